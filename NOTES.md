@@ -1,0 +1,14 @@
+# Notes
+
+## Open questions about the spec
+- **Which slot is "cheaper"?** We take it to be the one that the range coder would write in fewer bits at that moment. That's usually the more recent one, but not always. If two cost the same, the more recent wins.
+- **Which positions "inside copies" go in the tables?** All of them. Recording only some would read a little faster.
+- **Is "fixed" memory taken at the start?** No. It's a ceiling that the settings fix, and a short page takes only what it needs.
+
+## Rules that must always hold
+1. I get back exactly the bytes that I stored, however either side's input was divided between calls.
+2. The reader's tables hold the same places as the writer's at every byte, including inside copies.
+3. A copy never names text that has left the window, or that followed other bytes than the copy does.
+4. Between matches of the same length, the cheaper slot is the one that's written.
+5. Memory doesn't grow with the size of the input.
+6. A damaged or cut file is refused. It never crashes my program, or gives me wrong bytes as if they were right.
