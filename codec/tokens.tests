@@ -1,0 +1,55 @@
+fn expect_round_trip(tokens: [(u8, Token)]) {
+  var model = Model.new(), kinds = Writer.new(), details = Writer.new()
+  for (before, token) in tokens { model.write(token, before, edit kinds, edit details) }
+  (kind_bytes, detail_bytes) = (kinds.finish(), details.finish())
+
+  var readers_model = Model.new()
+  var kind_reader = Reader.new(kind_bytes), detail_reader = Reader.new(detail_bytes)
+  for (before, token) in tokens {
+    expect readers_model.read(before, edit kind_reader, edit detail_reader) == token
+  }
+
+  expect kind_reader.is_at_end() and detail_reader.is_at_end()
+  expect readers_model == model
+}
+
+test "tokens read back, and both ends learn the same odds" (tokens: List<(u8, Token)>) {
+  expect_round_trip(tokens)
+}
+
+test "every byte, slot and length reads back" {
+  var tokens = List<(u8, Token)>()
+  for byte in 0..256 { tokens.push(('a', :literal(u8(byte)))) }
+  for length in min_length..=max_length {
+    tokens.push(('a', :copy_of(Match { slot: length % max_depth, length })))
+  }
+
+  expect_round_trip(tokens)
+}
+
+fn model_after(slots: [Slot]) -> Model {
+  var model = Model.new(), kinds = Writer.new(), details = Writer.new()
+  for slot in slots {
+    model.write(:copy_of(Match { slot, length: 3 }), 'a', edit kinds, edit details)
+  }
+
+  model
+}
+
+fn true_bits(model: Model, slot: Slot) -> F64 {
+  group = Int(slot_groups[slot])
+  members = slot_starts[group + 1] - slot_starts[group]
+  -(F64(model.slots.spans().of(group).width) / F64(members) / 32768.0).log2()
+}
+
+test "costs put slots in their true order" (seen: List<Slot>, a: Slot, b: Slot) {
+  model = model_after(seen)
+  expect (model.slot_cost(a) < model.slot_cost(b)) == (true_bits(model, a) < true_bits(model, b))
+  expect (F64(model.slot_cost(a)) / F64(bit_cost) - true_bits(model, a)).abs() < 0.1
+}
+
+test "an old slot that's often named becomes cheaper than the newest" {
+  expect Model.new().slot_cost(0) < Model.new().slot_cost(20)
+  model = model_after([20, 20, 20, 20])
+  expect model.slot_cost(20) < model.slot_cost(0)
+}
