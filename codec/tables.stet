@@ -1,0 +1,130 @@
+// For each context, a table of the latest places that followed it. A context is two bytes, and
+// contexts share 4096 tables by a hash.
+//
+// A table is a ring that starts small and grows to the full depth as it fills. Nothing outside can
+// tell, but a short page then doesn't pay to clear megabytes.
+
+import hint
+import masks
+import ./tokens { Slot, max_depth }
+
+// The earlier of the two bytes is the low one.
+pub type Context = u16
+
+// An index into the window's text. No text is at `nowhere`, which is what an unused slot has.
+pub type Place = Int where 0 <= it <= place_mask
+pub const nowhere = 0
+
+pub type Depth = Int where group_size <= it <= max_depth and it.is_power_of_two()
+
+const table_bits = 12
+
+// An entry has a place in its low bits. Above that is a tag, which only a writer sets, so that its
+// search can pass over most entries without reading their text.
+const place_bits = 24
+const place_mask = (1 << place_bits) - 1
+
+// How many entries a search tests at once, which is also the size of the smallest ring.
+const group_size = 16
+
+// Slot s is `entries[start + (head + s) % (mask + 1)]`. `head` counts down, and reaches 0 when a
+// ring that can still grow is full. Tables that were never used share an empty ring at 0.
+type Ring { start: u32 = 0, head: u16 = 0, mask: u16 = group_size - 1 }
+
+pub type Tables { depth: Depth, rings: List<Ring>, entries: List<u32> }
+  where rings.size == 1 << table_bits
+
+pub fn Tables.new(depth: Depth) -> Tables {
+  Tables {
+    depth,
+    rings: List.filled(1 << table_bits, Ring {}),
+    entries: List.filled(group_size, u32(nowhere)),
+  }
+}
+
+// How many entries are in memory.
+pub fn Tables.size(self) -> Size { @entries.size }
+
+inline fn table_of(context: Context) -> Size {
+  Int((u32(context) *% 0x9e37_79b1) >> (32 - table_bits))
+}
+
+// Makes `place` slot 0 of the context's table. The other slots move up, and the last is forgotten.
+pub inline fn Tables.record(edit self, context: Context, place: Place, tag: u8 = 0) {
+  table = table_of(context)
+  if @rings[table].head == 0 {
+    hint.cold_path()
+    @make_room(table)
+  }
+
+  edit ring = @rings[table]
+  ring.head -= 1
+  @entries[Int(ring.start) + Int(ring.head & ring.mask)] = (u32(tag) << place_bits) | u32(place)
+}
+
+pub inline fn Tables.place_in(self, context: Context, slot: Slot) -> Place {
+  ring = @rings[table_of(context)]
+  if slot > ring.mask { return nowhere }
+  Int(@entries[Int(ring.start) + ((ring.head + slot) & ring.mask)] & place_mask)
+}
+
+// Visits the slots that have this tag and a place of `oldest` or later, from slot 0 up.
+pub inline fn Tables.each_tagged(
+  self,
+  context: Context,
+  tag: u8,
+  oldest: Place,
+  visit: fn(Slot, Place),
+) {
+  require oldest > nowhere
+
+  ring = @rings[table_of(context)]
+  entries = @entries[Int(ring.start)..Int(ring.start) + ring.mask + 1]
+
+  // Groups are aligned in the ring, so slot 0 is partway through the first. That group is tested
+  // again at the end, for the oldest slots.
+  skipped = Int(ring.head) % group_size
+  var first_slot = -skipped
+  while first_slot < entries.size {
+    at = (ring.head + first_slot) & ring.mask
+    group = entries[at..at + group_size]
+    var tagged = u64(masks.bitmask_x16(k => group[k] >> place_bits == u32(tag)))
+    while tagged != 0 {
+      lane = tagged.trailing_zeros()
+      tagged = masks.clear_first_set_bit(tagged)
+      slot = first_slot + lane
+      if not (0 <= slot < entries.size) { continue }
+
+      // Later slots are older still.
+      place = Int(group[lane] & place_mask)
+      if place < oldest { return }
+      visit(slot, place)
+    }
+
+    first_slot += group_size
+  }
+}
+
+// Follows the text when its first `count` bytes are dropped. Places among those become `nowhere`.
+pub simd fn Tables.drop_text(edit self, count: Place) {
+  dropped = u32(count)
+  for edit entry in @entries { entry -= min(entry & place_mask, dropped) }
+}
+
+fn Tables.make_room(edit self, table: Size) {
+  hint.no_inline()
+
+  ring = @rings[table]
+  old_size = if ring.start == 0 { 0 } else { Int(ring.mask) + 1 }
+  if old_size == @depth {
+    @rings[table].head = 1 << 15  // Any multiple of the depth leaves the slots where they are.
+    return
+  }
+
+  // The old ring isn't used again. Growing fourfold keeps that waste below the final ring's size.
+  size = (old_size * 4).clamp(group_size, @depth)
+  start = @entries.size
+  @entries.grow_by(size, nowhere)
+  @entries.copy_items(Int(ring.start), start + size - old_size, old_size)
+  @rings[table] = Ring { start: u32(start), head: u16(size - old_size), mask: u16(size - 1) }
+}
