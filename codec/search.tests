@@ -1,0 +1,70 @@
+import ./range_coder { Writer }
+import ./tokens { Slot }
+
+// Searches at the start of `rest`, after `earlier`.
+fn search(
+  earlier: [u8],
+  rest: [u8],
+  window_size: Int = 1000,
+  model: Model = Model.new(),
+) -> Match? {
+  var window = Window.new(window_size, 32)
+  window.text.extend(concat([earlier, rest, [u8(0); lookahead]]))
+  at = context_size + earlier.size
+  for place in context_size..at {
+    window.tables.record(window.context_at(place), place, tag_at(window.text, place))
+  }
+
+  best_copy(window, model, at, at + rest.size)?.best
+}
+
+fn model_that_favors(slot: Slot) -> Model {
+  var model = Model.new(), kinds = Writer.new(), details = Writer.new()
+  for _ in 0..8 {
+    model.write(:copy_of(Match { slot, length: 3 }), 0, edit kinds, edit details)
+  }
+
+  model
+}
+
+test "a longer match wins over a nearer one" {
+  expect search("<p>lecture <p>lector <p>", "lecture") == Match { slot: 1, length: 7 }
+}
+
+test "text that followed other bytes isn't a match" {
+  expect search("a lecture, the ", "lecture") is none
+}
+
+test "nor is it when the two contexts share a table and a tag" {
+  // Only 1 pair in 256 that shares a table has the same tag, so the tag is planted.
+  var window = Window.new(1000, 16)
+  window.text.extend(concat(["a lecture, the lecture", [u8(0); lookahead]]))
+  (source, at) = (context_size + 2, context_size + 15)
+  window.tables.record(window.context_at(at), source, tag_at(window.text, at))
+  expect best_copy(window, Model.new(), at, at + 7) is none
+}
+
+test "between equal matches, the cheaper slot wins, whether it's newer or older" {
+  earlier = "<p>seminar 1<p>seminar 2<p>seminar 3<p>"
+  slot = each(0, 1, 2)
+  expect search(earlier, "seminar 4", model: model_that_favors(slot)) == Match { slot, length: 8 }
+}
+
+test "between equal matches that cost the same, the newer wins" {
+  expect search("<p>seminar 1<p>seminar 2<p>", "seminar 4") == Match { slot: 0, length: 8 }
+}
+
+test "a match can start at the window's first byte, but not before it" {
+  earlier = "<p>seminar, and then<p>"
+  expect search(earlier, "seminar", window_size: 20) == Match { slot: 0, length: 7 }
+  expect search(earlier, "seminar", window_size: 19) is none
+}
+
+test "a match stops at the end, though the zeros after it would match too" {
+  length = each(3..20)
+  expect search([u8(0); 30], List.filled(length, u8(0))) == Match { slot: 0, length }
+}
+
+test "a match stops at the longest that a token can hold" {
+  expect search("aaaa", "a".repeat(5000))?.length == max_length
+}
