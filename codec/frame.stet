@@ -1,0 +1,88 @@
+// The headers of a stream and of its blocks. FORMAT.md describes them.
+
+import crc
+import ./tables { Depth }
+import ./window { WindowSize }
+
+pub const magic: [u8; 4] = ['R', 'L', 'Z', '1']
+pub const stream_header_size = 6
+pub const block_header_size = 13
+const max_block_size = 1 << 17
+
+pub type Level = Int where 1 <= it <= 7
+pub type WindowBits = Int where 10 <= it <= 22
+pub type BlockSize = Int where 0 <= it <= max_block_size
+
+pub data Options {
+  // Each level doubles the tables' depth, from 16 slots to 1024.
+  level: Level = 4,
+  // A copy can reach back 2^window_bits bytes.
+  window_bits: WindowBits = 22,
+}
+
+pub fn depth(options: Options) -> Depth { 8 << options.level }
+
+pub fn window_size(options: Options) -> WindowSize { 1 << options.window_bits }
+
+// Every block has this many bytes of text, except the last, which has fewer.
+pub fn full_block_size(options: Options) -> BlockSize { min(window_size(options), max_block_size) }
+
+pub fn stream_header(options: Options) -> [u8; stream_header_size] {
+  claim parse_stream_header(result) == options
+
+  [magic[0], magic[1], magic[2], magic[3], u8(options.level), u8(options.window_bits)]
+}
+
+pub fn parse_stream_header(bytes: [u8]) -> Options? {
+  require bytes.size == stream_header_size
+  claim never panics
+
+  if not bytes.starts_with(magic) { return none }
+  Options { level: try Level.of(bytes[4]), window_bits: try WindowBits.of(bytes[5]) }
+}
+
+// A block's checksum covers the stream's header and all the text so far, so a block that's missing
+// or out of order is noticed too.
+pub fn first_checksum(options: Options) -> u32 { crc.crc32(0, stream_header(options)) }
+
+pub fn next_checksum(checksum: u32, text: [u8]) -> u32 { crc.crc32(checksum, text) }
+
+// A payload is never longer than its text, so a reader never has to wait for more than a block.
+pub data BlockHeader {
+  size: BlockSize,
+  kinds_size: BlockSize,
+  details_size: BlockSize,
+  checksum: u32,
+} where kinds_size + details_size <= size
+
+pub fn block_header(header: BlockHeader) -> List<u8> {
+  claim result.size == block_header_size
+  claim parse_block_header(result, max_block_size) == header
+
+  var bytes = List<u8>()
+  put_le24(edit bytes, header.size)
+  put_le24(edit bytes, header.kinds_size)
+  put_le24(edit bytes, header.details_size)
+  bytes.put_le32(header.checksum)
+  bytes
+}
+
+pub fn parse_block_header(bytes: [u8], full_size: BlockSize) -> BlockHeader? {
+  require bytes.size == block_header_size
+  claim never panics
+  claim if result is some(header) { header.size <= full_size }
+
+  (size, kinds_size, details_size) = (le24(bytes, 0), le24(bytes, 3), le24(bytes, 6))
+  if size > full_size or kinds_size + details_size > size { return none }
+  BlockHeader { size, kinds_size, details_size, checksum: bytes.load_le32(9) }
+}
+
+fn put_le24(edit bytes: List<u8>, size: BlockSize) {
+  bytes.extend([u8(size % 256), u8(size / 256 % 256), u8(size / 65536)])
+}
+
+fn le24(bytes: [u8], at: Size) -> Size {
+  require at + 3 <= bytes.size
+
+  Int(bytes[at]) + 256 * Int(bytes[at + 1]) + 65536 * Int(bytes[at + 2])
+}
