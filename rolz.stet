@@ -2,8 +2,10 @@
 
 pub module
 
-part encoder
+part encoder, decoder
 
+import streams
+import system
 import ./codec/blocks { State }
 import ./codec/frame
 import ./codec/search { lookahead }
@@ -16,6 +18,16 @@ pub fn compress(bytes: [u8], options: Options = Options {}) -> List<u8> {
   var encoder = Encoder.new(options), out = List<u8>()
   encoder.write(bytes, edit out)
   encoder.finish(edit out)
+  out
+}
+
+// A few bytes can stand for megabytes, so set `max_bytes` if strangers choose the input.
+pub fn decompress(bytes: [u8], max_bytes: Size = system.default_decode_limit) -> List<u8>
+    fails DecodeError {
+  var decoder = Decoder.new(max_bytes), out = List<u8>()
+  decoder.push(bytes)
+  while decoder.next() is some(text) { out.append(text) }
+  decoder.finish()
   out
 }
 

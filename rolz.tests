@@ -43,3 +43,97 @@ test "a deeper table finds more" {
   text = page(20_000)
   expect compress(text, Options { level: 5 }).size < compress(text, Options { level: 1 }).size
 }
+
+fn decompress_pieces(pieces: [List<u8>]) -> List<u8> {
+  var decoder = Decoder.new(), out = List<u8>()
+  for piece in pieces {
+    decoder.push(piece)
+    while decoder.next() is some(text) { out.append(text) }
+  }
+
+  decoder.finish()
+  out
+}
+
+test "any bytes come back" (bytes: List<u8>, options: Options) {
+  expect decompress(compress(bytes, options)) == bytes
+}
+
+test "text comes back, however either input is divided" (
+  pieces: Pieces,
+  level: Level,
+  text_sizes: List<u16>,
+  stream_sizes: List<u16>,
+) {
+  text = concat([text_of(pieces), page(700), text_of(pieces)])
+  stream = compress_pieces(divided(text, text_sizes), Options { level, window_bits: 10 })
+  expect decompress_pieces(divided(stream, stream_sizes)) == text
+}
+
+test "text comes back a byte at a time, at each size around a block's end" {
+  text = page(each(0, 1, 2, 3, 1016, 1023, 1024, 1025, 1031, 1032, 1033, 2048))
+  stream = compress_pieces(text.map(byte => [byte]), small)
+  expect stream == compress(text, small)
+  expect decompress_pieces(stream.map(byte => [byte])) == text
+}
+
+// A coded block, a stored one and a short coded one.
+fn mixed_text() -> List<u8> { concat([page(1024), noise(1024), page(200, seed: 2)]) }
+
+test "a stream that's cut anywhere is refused" {
+  stream = compress(page(1024 + each(0, 60)), small)
+  for size in 0..stream.size { expect decompress(stream[..size]) fails :truncated }
+}
+
+test "a flipped bit is refused or harmless, and no wrong byte comes out first" (
+  place: u16,
+  bit: u8,
+) {
+  text = mixed_text()
+  var stream = compress(text, small)
+  stream[place % stream.size] ^= 1 << (bit % 8)
+
+  var decoder = Decoder.new(), out = List<u8>()
+  decoder.push(stream)
+  while (decoder.next() catch _ { none }) is some(block) { out.append(block) }
+  expect text.starts_with(out)
+  if out != text { expect decoder.finish() fails _ }
+}
+
+test "a block that's left out or repeated is noticed" {
+  stream = compress(noise(3000), small)
+  (second, third) = (6 + 13 + 1024, 6 + 2 * (13 + 1024))
+  expect decompress(concat([stream[..second], stream[third..]])) fails :damaged(1043)
+  expect decompress(concat([stream[..third], stream[second..]])) fails :damaged(2080)
+}
+
+test "a changed setting in the header is noticed" {
+  var stream = compress("hello")
+  stream[each(4, 5)] -= 1
+  expect decompress(stream) fails :damaged(6)
+}
+
+expect decompress("<html>") fails :not_rolz
+expect decompress("<") fails :not_rolz
+expect decompress("RLZ1\u{9}\u{16}") fails :not_rolz
+expect decompress(concat([compress("hello"), "!"])) fails :trailing_bytes(24)
+expect decompress_pieces([compress(""), ['!']]) fails :trailing_bytes(19)
+
+test "max_bytes allows exactly that many" {
+  text = mixed_text()
+  stream = compress(text, small)
+  expect decompress(stream, max_bytes: 2248) == text
+  expect decompress(stream, max_bytes: 2247) fails :too_large(2247)
+}
+
+test "a decoder returns the blocks before the damage, and then keeps failing" {
+  var stream = compress(noise(2000), small)
+  stream[1500] ^= 1
+  var decoder = Decoder.new()
+  decoder.push(stream)
+  expect decoder.next() == noise(1024)
+  expect decoder.next() fails :damaged(1043)
+  decoder.push(stream)
+  expect decoder.next() fails :damaged(1043)
+  expect decoder.finish() fails :damaged(1043)
+}

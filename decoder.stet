@@ -1,0 +1,102 @@
+part of rolz
+
+// An offset counts from the start of the compressed stream.
+pub type DecodeError =
+  | not_rolz
+  | truncated
+  | damaged(offset: Size)
+  | trailing_bytes(offset: Size)
+  | too_large(max_bytes: Size)
+
+DecodeError is Shown {
+  fn text(self) -> Text {
+    match self {
+      :not_rolz => "this doesn't start as a rolz stream does"
+      :truncated => "the compressed data is cut short"
+      :damaged(offset) => "the block at byte {offset} is damaged"
+      :trailing_bytes(offset) => "there's more data after the last block, at byte {offset}"
+      :too_large(max_bytes) => "the data expands to more than max_bytes, which is {max_bytes}"
+    }
+  }
+}
+
+// Decompresses bytes that arrive in pieces. `push` each piece, call `next` until it returns none,
+// and call `finish` after the last piece.
+pub unique type Decoder { input: streams.Buffer, max_bytes: Size, stage: Stage }
+
+type Stage = starting | reading(Stream) | ended | failed(DecodeError)
+
+type Stream { options: Options, state: State, checksum: u32, text_size: Size = 0 }
+
+// A few bytes can stand for megabytes, so set `max_bytes` if strangers choose the input.
+pub fn Decoder.new(max_bytes: Size = system.default_decode_limit) -> Decoder {
+  Decoder { input: streams.Buffer.new(), max_bytes, stage: :starting }
+}
+
+// Adds input, which is held until `next` decodes it.
+pub fn Decoder.push(edit self, bytes: [u8]) {
+  if @stage is not :failed(_) { @input.push(bytes) }
+}
+
+// Returns the next block of text, of at most 128 KiB, or none if that takes more input or the
+// stream has ended. The text has passed its checksum. Once this has failed, it fails at every call.
+pub fn Decoder.next(edit self) -> List<u8>? fails DecodeError {
+  @advance() catch error {
+    @stage = :failed(error)
+    fail error
+  }
+}
+
+// Fails unless the input was one whole stream. Without this, one that's cut short goes unnoticed.
+pub fn Decoder.finish(take self) fails DecodeError {
+  if @next() is not none { panic("call `next` until it returns none, before `finish`") }
+  if @stage is not :ended { fail :truncated }
+}
+
+fn Decoder.advance(edit self) -> List<u8>? fails DecodeError {
+  if @stage is :failed(error) { fail error }
+  if @stage is :starting { @stage = :reading(try read_stream_header(edit @input)) }
+  if edit @stage is :reading(stream) {
+    text = try stream.read_block(edit @input, @max_bytes)
+    if text.size < frame.full_block_size(stream.options) { @stage = :ended }
+    if not text.is_empty() { return text }
+  }
+
+  if not @input.is_empty() { fail :trailing_bytes(@input.position()) }
+  none
+}
+
+// Returns none, and takes no input, until the whole header has arrived.
+fn read_stream_header(edit input: streams.Buffer) -> Stream? fails DecodeError {
+  if not frame.magic.starts_with(input.buffered().first_items(frame.magic.size)) { fail :not_rolz }
+
+  header = try input.buffered().slice(0, frame.stream_header_size)
+  options = frame.parse_stream_header(header) else fail :not_rolz
+  input.skip(frame.stream_header_size)
+  Stream { options, state: starting_state(options), checksum: frame.first_checksum(options) }
+}
+
+// Returns none, and takes no input, until the whole block has arrived.
+fn Stream.read_block(edit self, edit input: streams.Buffer, max_bytes: Size) -> List<u8>?
+    fails DecodeError {
+  damaged = DecodeError.damaged(input.position())
+  bytes = input.buffered()
+  kinds_start = frame.block_header_size
+  header_bytes = try bytes.slice(0, kinds_start)
+  header = frame.parse_block_header(header_bytes, frame.full_block_size(@options)) else fail damaged
+  if header.size > max_bytes - @text_size { fail :too_large(max_bytes) }
+
+  details_start = kinds_start + header.kinds_size
+  end = details_start + header.details_size
+  details = try bytes.slice(details_start, end)
+
+  @state.window.slide()
+  @state.decode(header.size, bytes[kinds_start..details_start], details) catch _ { fail damaged }
+  text = @state.window.text.last_items(header.size)
+  @checksum = frame.next_checksum(@checksum, text)
+  if @checksum != header.checksum { fail damaged }
+
+  @text_size += text.size
+  input.skip(end)
+  text
+}
