@@ -1,0 +1,42 @@
+// Compresses standard input to standard output, or with -d decompresses it. It holds only a piece
+// at a time, so the input can be of any size.
+
+import cli
+import io
+import rolz
+
+// Compresses standard input to standard output.
+data Command {
+  decompress: Bool,       // decompress instead
+  level: rolz.Level = 4,  // the effort, from 1 to 7
+}
+
+Command is cli.Cli { decompress as "-d --decompress", level as "-l --level" }
+
+fn compress(level: rolz.Level) {
+  var encoder = rolz.Encoder.new(rolz.Options { level }), out = List<u8>()
+  while io.read_stdin_chunk() is some(piece) {
+    encoder.write(piece, edit out)
+    io.write_stdout(out)
+    out.clear()
+  }
+
+  encoder.finish(edit out)
+  io.write_stdout(out)
+}
+
+fn decompress() {
+  var decoder = rolz.Decoder.new()
+  while io.read_stdin_chunk() is some(piece) {
+    decoder.push(piece)
+    while decoder.next() is some(text) { io.write_stdout(text) }
+  }
+
+  decoder.finish()
+}
+
+fn main() -> u8 {
+  command = cli.read<Command>("rolz") catch e { return cli.report(e) }
+  if command.decompress { decompress() } else { compress(command.level) }
+  0
+}
