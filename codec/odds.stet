@@ -9,11 +9,11 @@ const settled_rate = 512
 
 // Lane k has the point at which symbol k's span starts. Symbol 0's always starts at 0, so lane 0
 // holds the rate instead.
-pub type Odds<n> { lanes: [i16; n] }
+pub type Odds<n> { lanes: [u16; n] }
 
 pub fn Odds.even() -> Odds<n> {
-  var lanes = [i16(first_rate); n]
-  for k in 1..n { lanes[k] = i16(k * total / n) }
+  var lanes = [u16(first_rate); n]
+  for k in 1..n { lanes[k] = u16(k * total / n) }
   Odds { lanes }
 }
 
@@ -23,31 +23,30 @@ pub fn Odds.even() -> Odds<n> {
 pub inline fn Odds.learn(edit self, symbol: Size) {
   require symbol < n
 
-  rate = @lanes[0]
+  rate = i16.wrap(@lanes[0])
   seen = i16(symbol)
   var lanes = @lanes
   for k in 0..n {
-    lowest = if k == 0 { i16(settled_rate) } else { i16(k) }
-    target = if i16(k) > seen { i16(total - n + k) } else { lowest }
+    lowest = if k == 0 { u16(settled_rate) } else { u16(k) }
+    target = if i16(k) > seen { u16(total - n + k) } else { lowest }
 
-    // Nothing here wraps, since a lane stays between its old value and its target. The wrapping
-    // forms are the ones that become single vector instructions.
-    lanes[k] = lanes[k] +% i16.wrap((i32(target -% lanes[k]) * i32(rate)) >> 16)
+    // The wrapping only carries the sign of the move. A lane stays between its value and its
+    // target.
+    lanes[k] = lanes[k] +% u16.wrap((i32(i16.wrap(target -% lanes[k])) * i32(rate)) >> 16)
   }
 
   @lanes = lanes
 }
 
-// The spans that a symbol is coded with, as the point at which each starts.
+// The spans that a symbol is coded with, as the point at which each starts. Lane 0 isn't used.
 pub type Spans<n> { starts: [u16; n] }
 
-pub inline fn Odds.spans(self) -> Spans<n> { @average_with(self) }
+pub inline fn Odds.spans(self) -> Spans<n> { Spans { starts: @lanes } }
 
 pub inline fn Odds.average_with(self, other: Odds<n>) -> Spans<n> {
   var starts = [u16(0); n]
   for k in 0..n {
-    mean = u16.wrap((u32(u16.wrap(@lanes[k])) + u32(u16.wrap(other.lanes[k])) + 1) >> 1)
-    starts[k] = if k == 0 { 0 } else { mean }
+    starts[k] = u16((u32(@lanes[k]) + u32(other.lanes[k]) + 1) >> 1)
   }
 
   Spans { starts }
@@ -56,9 +55,11 @@ pub inline fn Odds.average_with(self, other: Odds<n>) -> Spans<n> {
 pub inline fn Spans.of(self, symbol: Size) -> Span {
   require symbol < n
 
-  // The last span ends at `total`, which is the first one's start, modulo `total`.
-  start = Int(@starts[symbol])
-  Span { start, width: (Int(@starts[(symbol + 1) % n]) - start) & (total - 1) }
+  start = Int(@starts[symbol]) * Int(symbol > 0)
+  next = Int(@starts[(symbol + 1) % n]) * Int(symbol < n - 1)
+
+  // The last span ends at `total`, which is 0 modulo `total`.
+  Span { start, width: (next - start) & (total - 1) }
 }
 
 pub inline fn Spans.symbol_at(self, point: Point) -> Size {
