@@ -27,9 +27,15 @@ const place_mask = (1 << place_bits) - 1
 // How many entries a search tests at once, which is also the size of the smallest ring.
 const group_size = 16
 
-// Slot s is `entries[start + (head + s) % (mask + 1)]`. `head` counts down, and reaches 0 when a
-// ring that can still grow is full. Tables that were never used share an empty ring at 0.
-type Ring { start: u32 = 0, head: u16 = 0, mask: u16 = group_size - 1 }
+// A ring is `size` entries from `start`. Slot 0 is at `newest`, and later slots follow it and wrap
+// around. Tables that were never used share an empty ring at 0.
+//
+// `newest` is a whole index, and not a count to be masked, since it's stored to at every byte.
+type Ring { newest: u32 = 0, start: u32 = 0, size: u32 = group_size }
+
+inline fn Ring.position_of(self, slot: Int) -> Size {
+  (Int(@newest) - @start + slot) & (Int(@size) - 1)
+}
 
 pub type Tables { depth: Depth, rings: List<Ring>, entries: List<u32> }
   where rings.size == 1 << table_bits
@@ -52,20 +58,20 @@ inline fn table_of(context: Context) -> Size {
 // Makes `place` slot 0 of the context's table. The other slots move up, and the last is forgotten.
 pub inline fn Tables.record(edit self, context: Context, place: Place, tag: u8 = 0) {
   table = table_of(context)
-  if @rings[table].head == 0 {
+  if @rings[table].newest == @rings[table].start {
     hint.cold_path()
     @make_room(table)
   }
 
   edit ring = @rings[table]
-  ring.head -= 1
-  @entries[Int(ring.start) + Int(ring.head & ring.mask)] = (u32(tag) << place_bits) | u32(place)
+  ring.newest -= 1
+  @entries[ring.newest] = (u32(tag) << place_bits) | u32(place)
 }
 
 pub inline fn Tables.place_in(self, context: Context, slot: Slot) -> Place {
   ring = @rings[table_of(context)]
-  if slot > ring.mask { return nowhere }
-  Int(@entries[Int(ring.start) + ((ring.head + slot) & ring.mask)] & place_mask)
+  if slot >= ring.size { return nowhere }
+  Int(@entries[ring.start + ring.position_of(slot)] & place_mask)
 }
 
 // Visits the slots that have this tag and a place of `oldest` or later, from slot 0 up.
@@ -79,14 +85,13 @@ pub inline fn Tables.each_tagged(
   require oldest > nowhere
 
   ring = @rings[table_of(context)]
-  entries = @entries[Int(ring.start)..Int(ring.start) + ring.mask + 1]
+  entries = @entries[ring.start..][..ring.size]
 
   // Groups are aligned in the ring, so slot 0 is partway through the first. That group is tested
   // again at the end, for the oldest slots.
-  skipped = Int(ring.head) % group_size
-  var first_slot = -skipped
+  var first_slot = -(ring.position_of(0) % group_size)
   while first_slot < entries.size {
-    at = (ring.head + first_slot) & ring.mask
+    at = ring.position_of(first_slot)
     group = entries[at..at + group_size]
     var tagged = u64(masks.bitmask_x16(k => group[k] >> place_bits == u32(tag)))
     while tagged != 0 {
@@ -111,13 +116,14 @@ pub simd fn Tables.drop_text(edit self, count: Place) {
   for edit entry in @entries { entry -= min(entry & place_mask, dropped) }
 }
 
+// Called when slot 0 is at the start of its ring. A ring of the full depth wraps, and others grow.
 fn Tables.make_room(edit self, table: Size) {
   hint.no_inline()
 
   ring = @rings[table]
-  old_size = if ring.start == 0 { 0 } else { Int(ring.mask) + 1 }
+  old_size = if ring.start == 0 { 0 } else { Int(ring.size) }
   if old_size == @depth {
-    @rings[table].head = 1 << 15  // Any multiple of the depth leaves the slots where they are.
+    @rings[table].newest = ring.start + ring.size
     return
   }
 
@@ -125,6 +131,7 @@ fn Tables.make_room(edit self, table: Size) {
   size = (old_size * 4).clamp(group_size, @depth)
   start = @entries.size
   @entries.grow_by(size, nowhere)
-  @entries.copy_items(Int(ring.start), start + size - old_size, old_size)
-  @rings[table] = Ring { start: u32(start), head: u16(size - old_size), mask: u16(size - 1) }
+  newest = start + size - old_size
+  @entries.copy_items(Int(ring.start), newest, old_size)
+  @rings[table] = Ring { newest: u32(newest), start: u32(start), size: u32(size) }
 }
