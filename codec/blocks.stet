@@ -48,24 +48,32 @@ pub fn State.decode(edit self, size: Size, kinds: [u8], details: [u8]) fails Inv
 
 simd fn write_tokens(edit window: Window, edit model: Model, end: Place) -> Payload {
   var kinds = Writer.new(), details = Writer.new()
-  var at = window.at, found: Found? = none
+  var at = window.at, found: Found? = none, costs = model.slot_costs()
   while at < end {
-    if found is none { found = best_copy(window, model, at, end) }
+    window.tables.prefetch(window.context_at(at + 1))
+    if found is none { found = best_copy(window, costs, at, end) }
     record_tagged(edit window, at)
 
     // A copy is put off by one literal if that leads to a better one. A literal doesn't change what
     // slots cost, so that one is still the best when its turn comes.
-    next = if found is not none { best_copy(window, model, at + 1, end) } else { none }
+    better = if found is some(here) {
+      best_copy(window, costs, at + 1, end, here.gain)
+    } else {
+      none
+    }
+
     before = window.text[at - 1]
-    if found is some(here) and not (next is some(later) and later.gain > here.gain) {
+    if better is none and found is some(here) {
       model.write(:copy_of(here.best), before, edit kinds, edit details)
+      costs = model.slot_costs()
+      window.tables.prefetch(window.context_at(at + here.best.length))
       for place in at + 1..at + here.best.length { record_tagged(edit window, place) }
       at += here.best.length
       found = none
     } else {
       model.write(:literal(window.text[at]), before, edit kinds, edit details)
       at += 1
-      found = next
+      found = better
     }
   }
 

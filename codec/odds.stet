@@ -62,6 +62,16 @@ pub inline fn Spans.of(self, symbol: Size) -> Span {
   Span { start, width: (next - start) & (total - 1) }
 }
 
+pub inline fn Spans.widths(self) -> [u16; n] {
+  var widths = [u16(0); n]
+  for k in 0..n {
+    start = if k == 0 { 0 } else { @starts[k] }
+    widths[k] = (if k == n - 1 { total } else { @starts[k + 1] }) - start
+  }
+
+  widths
+}
+
 pub inline fn Spans.symbol_at(self, point: Point) -> Size {
   claim result < n
 

@@ -17,7 +17,7 @@ fn expect_tiling<n>(spans: Spans<n>) {
   var end = 0
   for symbol in 0..n {
     span = spans.of(symbol)
-    expect span.start == end and span.width >= 1
+    expect span.start == end and span.width >= 1 and spans.widths()[symbol] == span.width
     end += span.width
     expect spans.symbol_at(span.start) == symbol and spans.symbol_at(end - 1) == symbol
   }

@@ -1,7 +1,7 @@
 // The writer's search for the best copy at one place.
 
 import ./tables { Place }
-import ./tokens { Match, Model, bit_cost, max_length, min_length }
+import ./tokens { Match, SlotCosts, bit_cost, max_length, min_length }
 import ./window { Window, context_size }
 
 // The search reads whole words, so the text has to go on for this long after the part to be coded.
@@ -20,17 +20,24 @@ pub inline fn tag_at(text: [u8], place: Place) -> u8 {
   u8((shared_bytes *% 0x9e37_79b9_7f4a_7c15) >> 56)
 }
 
-// Returns the copy to `at` that gains most and doesn't pass `end`, if any gains at all. So between
-// equal lengths it picks the cheaper slot, and between equal costs the more recent.
-pub inline fn best_copy(window: Window, model: Model, at: Place, end: Place) -> Found? {
+// Returns the copy to `at` that gains most and doesn't pass `end`, if any gains more than
+// `to_beat`. So between equal lengths it picks the cheaper slot, and between equal costs the more
+// recent.
+pub inline fn best_copy(
+  window: Window,
+  costs: SlotCosts,
+  at: Place,
+  end: Place,
+  to_beat: Size = 0,
+) -> Found? {
   require at < end, end + lookahead <= window.text.size
 
   text = window.text[..]
   context = window.context_at(at)
   longest = min(end - at, max_length)
-  var best_slot = 0, best_length = 0, best_gain = 0
+  var best_slot = 0, best_length = 0, best_gain: Size = to_beat
   window.tables.each_tagged(context, tag_at(text, at), window.oldest_for(at), (slot, place) => {
-    cost = model.slot_cost(slot)
+    cost = costs.of(slot)
     needed = max((best_gain + cost) / byte_value + 1, min_length)
 
     // The last byte that it needs is the likeliest to differ.

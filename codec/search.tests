@@ -1,5 +1,5 @@
 import ./range_coder { Writer }
-import ./tokens { Slot }
+import ./tokens { Model, Slot }
 
 // Searches at the start of `rest`, after `earlier`.
 fn search(
@@ -15,7 +15,7 @@ fn search(
     window.tables.record(window.context_at(place), place, tag_at(window.text, place))
   }
 
-  best_copy(window, model, at, at + rest.size)?.best
+  best_copy(window, model.slot_costs(), at, at + rest.size)?.best
 }
 
 fn model_that_favors(slot: Slot) -> Model {
@@ -41,7 +41,7 @@ test "nor is it when the two contexts share a table and a tag" {
   window.text.extend(concat(["a lecture, the lecture", [u8(0); lookahead]]))
   (source, at) = (context_size + 2, context_size + 15)
   window.tables.record(window.context_at(at), source, tag_at(window.text, at))
-  expect best_copy(window, Model.new(), at, at + 7) is none
+  expect best_copy(window, Model.new().slot_costs(), at, at + 7) is none
 }
 
 test "between equal matches, the cheaper slot wins, whether it's newer or older" {

@@ -74,6 +74,13 @@ pub inline fn Tables.place_in(self, context: Context, slot: Slot) -> Place {
   Int(@entries[ring.start + ring.position_of(slot)] & place_mask)
 }
 
+// Starts to load the newest slots of a table that's about to be searched.
+pub inline fn Tables.prefetch(self, context: Context) {
+  newest = Int(@rings[table_of(context)].newest)
+  @entries.prefetch(newest)
+  @entries.prefetch(newest + group_size)
+}
+
 // Visits the slots that have this tag and a place of `oldest` or later, from slot 0 up.
 pub inline fn Tables.each_tagged(
   self,

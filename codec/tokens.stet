@@ -115,17 +115,28 @@ pub inline fn Model.read(edit self, before: u8, edit kinds: Reader, edit details
 // The cost of one bit of output.
 pub const bit_cost = range_coder.total
 
-// What it would cost to name this slot in the next copy. It's within a tenth of a bit of the true
-// cost, and puts any two slots in exactly their true order.
-pub inline fn Model.slot_cost(self, slot: Slot) -> Int {
-  group = Int(slot_groups[slot])
-  width = @slots.spans().of(group).width
+// What it would cost to name each slot in the next copy. A cost is within a tenth of a bit of the
+// truth, and any two slots are in exactly their true order.
+pub type SlotCosts { by_group: [i32; 16] }
 
-  // This is the width's logarithm, on a straight line between each two powers of two.
-  whole = width.bit_width() - 1
-  log = whole * bit_cost + ((width << (range_coder.total_bits - whole)) - bit_cost)
-  (range_coder.total_bits + plain_bits(slot_starts, group)) * bit_cost - log
+pub inline fn SlotCosts.of(self, slot: Slot) -> Int { @by_group[slot_groups[slot]] }
+
+pub inline fn Model.slot_costs(self) -> SlotCosts {
+  widths = @slots.spans().widths()
+  var by_group = [i32(0); 16]
+  for k in 0..16 { by_group[k] = narrowest_slot_costs[k] - logarithm(widths[k]) }
+  SlotCosts { by_group }
 }
+
+// What each group's slots cost if its span has a width of 1.
+const narrowest_slot_costs = List.filled_by(
+  16,
+  group => i32((range_coder.total_bits + plain_bits(slot_starts, group)) * bit_cost),
+)
+
+// The base 2 logarithm as a cost, on a straight line between each two powers of two. That's what a
+// float's bits hold, above their bias.
+inline fn logarithm(width: u16) -> i32 { i32(F32(width).bits() >> 8) - 127 * bit_cost }
 
 inline fn Model.kind_spans(self, before: u8) -> Spans<32> {
   @kinds_by_byte[before].average_with(@kinds_by_recent[@recent])

@@ -44,12 +44,13 @@ fn true_bits(model: Model, slot: Slot) -> F64 {
 
 test "costs put slots in their true order" (seen: List<Slot>, a: Slot, b: Slot) {
   model = model_after(seen)
-  expect (model.slot_cost(a) < model.slot_cost(b)) == (true_bits(model, a) < true_bits(model, b))
-  expect (F64(model.slot_cost(a)) / F64(bit_cost) - true_bits(model, a)).abs() < 0.1
+  expect (model.slot_costs().of(a) < model.slot_costs().of(b))
+    == (true_bits(model, a) < true_bits(model, b))
+  expect (F64(model.slot_costs().of(a)) / F64(bit_cost) - true_bits(model, a)).abs() < 0.1
 }
 
 test "an old slot that's often named becomes cheaper than the newest" {
-  expect Model.new().slot_cost(0) < Model.new().slot_cost(20)
+  expect Model.new().slot_costs().of(0) < Model.new().slot_costs().of(20)
   model = model_after([20, 20, 20, 20])
-  expect model.slot_cost(20) < model.slot_cost(0)
+  expect model.slot_costs().of(20) < model.slot_costs().of(0)
 }
