@@ -1,3 +1,4 @@
+import codec
 import ./codec/samples { Piece, noise, page, text_of }
 
 // With the smallest window, a few thousand bytes make several blocks.
@@ -136,4 +137,37 @@ test "a decoder returns the blocks before the damage, and then keeps failing" {
   decoder.push(stream)
   expect decoder.next() fails :damaged(1043)
   expect decoder.finish() fails :damaged(1043)
+}
+
+test "what each end holds has a ceiling that doesn't depend on the input's size" {
+  var encoder = Encoder.new(small), decoder = Decoder.new()
+  text = noise(1000).map(byte => byte % 4)
+
+  // The text has 16 contexts. Each one's ring grows from 16 entries to 32, after the empty ring.
+  most_entries = 16 + 16 * (16 + 32)
+
+  // That's the window, as much again before it slides, a block, a context and the lookahead.
+  most_text = 3 * 1024 + 2 + 8
+  for _ in 0..40 {
+    var out = List<u8>()
+    encoder.write(text, edit out)
+    decoder.push(out)
+    while decoder.next() is not none {}
+
+    :reading(stream) = decoder.stage else panic("the header has been pushed")
+    for window in [encoder.state.window, stream.state.window] {
+      expect window.text.size <= most_text and window.tables.size() <= most_entries
+    }
+
+    expect decoder.input.stored_size() <= 2 * 1024
+  }
+}
+
+// If this fails, the format has changed, and pages that are already stored can't be read.
+test "a stream from the first release still reads" {
+  stream = codec.from_hex(
+    "524c5a3104164400000d00000e000034209a451b2fa31c07a34911f83746d5d7cc77468662be89335965ea7b68be"
+  ) else panic("it's hex")
+  expect decompress(stream)
+    == "<li>lecture</li>\n<li>lecture</li>\n<li>seminar</li>\n<li>lecture</li>\n".bytes
 }
