@@ -2,8 +2,6 @@
 // range that it lies in. Whole bytes leave the top of the state, so the range is at least 2^56
 // between symbols.
 
-import hint
-
 // A symbol's probability is its share of `total`.
 pub const total_bits = 15
 pub const total = 1 << total_bits
@@ -117,7 +115,6 @@ inline fn Reader.narrow(edit self, offset: u64, range: u64) {
 inline fn word_at(bytes: [u8], at: Size) -> u64 {
   if at + 8 <= bytes.size { return bytes.load_be64(at) }
 
-  hint.cold_path()
   var word = u64(0)
   for i in at..bytes.size { word |= u64(bytes[i]) << (56 - 8 * (i - at)) }
   word

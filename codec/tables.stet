@@ -4,7 +4,6 @@
 // A table is a ring that starts small and grows to the full depth as it fills. Nothing outside can
 // tell, but a short page then doesn't pay to clear megabytes.
 
-import hint
 import masks
 import ./tokens { Slot, max_depth }
 
@@ -58,10 +57,7 @@ inline fn table_of(context: Context) -> Size {
 // Makes `place` slot 0 of the context's table. The other slots move up, and the last is forgotten.
 pub inline fn Tables.record(edit self, context: Context, place: Place, tag: u8 = 0) {
   table = table_of(context)
-  if @rings[table].newest == @rings[table].start {
-    hint.cold_path()
-    @make_room(table)
-  }
+  if @rings[table].newest == @rings[table].start { @make_room(table) }
 
   edit ring = @rings[table]
   ring.newest -= 1
@@ -125,8 +121,6 @@ pub simd fn Tables.drop_text(edit self, count: Place) {
 
 // Called when slot 0 is at the start of its ring. A ring of the full depth wraps, and others grow.
 fn Tables.make_room(edit self, table: Size) {
-  hint.no_inline()
-
   ring = @rings[table]
   old_size = if ring.start == 0 { 0 } else { Int(ring.size) }
   if old_size == @depth {
