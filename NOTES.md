@@ -12,3 +12,9 @@
 4. Between matches of the same length, the cheaper slot is the one that's written.
 5. Memory doesn't grow with the size of the input.
 6. A damaged or cut file is refused. It never crashes my program, or gives me wrong bytes as if they were right.
+
+## Other rules
+- A `Decoder` that has failed fails in the same way from then on. The blocks that it returned before are right.
+- Calling a `Decoder`'s `finish` while `next` still has text to return is the caller's mistake, and panics.
+- Two streams that are joined end to end aren't one stream. The second is refused as trailing bytes.
+- An `Encoder` has no flush. Text only comes out as whole blocks, or at `finish`.
