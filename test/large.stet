@@ -1,6 +1,7 @@
-// Streams enough through the largest window to slide it, at the lowest and highest levels.
-// The noise fills every table to its depth, which is when places come closest to their 24 bits.
+// Streams enough through the largest window to slide it, at the lowest, default and highest
+// levels. The noise fills every table to its depth.
 
+import crc
 import random
 import rolz
 
@@ -30,15 +31,17 @@ fn check_output(edit decoder: rolz.Decoder, edit owed: List<u8>) {
   }
 }
 
-fn round_trip(level: rolz.Level, piece_count: Int) {
+// `expected` is the CRC-32 of the stream that the first release wrote.
+fn round_trip(level: rolz.Level, piece_count: Int, expected: u32) {
   var encoder = rolz.Encoder.new(rolz.Options { level }), decoder = rolz.Decoder.new()
-  var owed = List<u8>(), out = List<u8>(), packed_size = 0
+  var owed = List<u8>(), out = List<u8>(), packed_size = 0, checksum = u32(0)
   for index in 0..piece_count {
     bytes = piece(index)
     owed.extend(bytes)
     encoder.write(bytes, edit out)
     decoder.push(out)
     packed_size += out.size
+    checksum = crc.crc32(checksum, out)
     out.clear()
     check_output(edit decoder, edit owed)
   }
@@ -50,11 +53,16 @@ fn round_trip(level: rolz.Level, piece_count: Int) {
   if not owed.is_empty() { panic("the last {owed.size} bytes didn't come back") }
 
   packed_size += out.size
+  checksum = crc.crc32(checksum, out)
   Console.print("level {level}: {piece_count * piece_size} bytes to {packed_size}")
   if packed_size > piece_count * piece_size / 2 { panic("the text wasn't halved") }
+  if checksum != expected {
+    panic("the stream has changed: its CRC is {checksum.hex(8)}")
+  }
 }
 
 fn main() {
-  round_trip(1, 200)
-  round_trip(7, 110)
+  round_trip(1, 200, 0x2a3b_53a1)
+  round_trip(4, 110, 0x1dff_b72b)
+  round_trip(7, 110, 0x17a1_c19c)
 }

@@ -1,8 +1,7 @@
 // A slow reader that's written from FORMAT.md, and shares no code with the package. It never drops
 // text, and at each copy it also checks the writer's choice against every other slot.
 
-const length_starts = [3, 4, 5, 6, 7, 8, 9, 11, 13, 17, 21, 29, 45, 77, 141, 269, 4365]
-const slot_starts = [0, 1, 2, 3, 4, 6, 8, 12, 16, 24, 32, 48, 64, 128, 256, 512, 1024]
+import ./plain_model { Odds, Use, crc32, length_starts, slot_starts }
 
 pub type Fault = malformed | out_of_window | other_context | cheaper_slot_missed
 
@@ -36,28 +35,6 @@ fn RangeDecoder.number_below(edit self, total: Int) -> Int {
   @narrow(number, number + 1, total)
   number
 }
-
-// `starts` ends with 32768.
-type Odds { starts: List<Int>, rate: Int = 32767 }
-
-fn Odds.new(n: Int) -> Odds { Odds { starts: List.filled_by(n + 1, k => k * 32768 / n) } }
-
-fn Odds.learn(edit self, symbol: Int) {
-  n = @starts.size - 1
-  for k in 1..n {
-    target = if k <= symbol { k } else { 32768 - n + k }
-    @starts[k] += ((target - @starts[k]) * @rate).floor_div(65536)
-  }
-
-  @rate += ((512 - @rate) * @rate).floor_div(65536)
-}
-
-type Use =
-  | kind_after_byte(u8)
-  | kind_after_tokens(Bool, Bool)
-  | low_bits_after_byte(u8, Int)
-  | low_bits(Int)
-  | slot_group
 
 pub type Reader {
   depth: Int,
@@ -98,16 +75,6 @@ fn number_in(bytes: [u8]) -> Int {
   var number = 0
   for byte in reverse bytes { number = number * 256 + byte }
   number
-}
-
-fn crc32(earlier: Int, bytes: [u8]) -> Int {
-  var register = earlier ^ 0xffff_ffff
-  for byte in bytes {
-    register ^= Int(byte)
-    for _ in 0..8 { register = (register / 2) ^ (register % 2 * 0xedb8_8320) }
-  }
-
-  register ^ 0xffff_ffff
 }
 
 fn Reader.read_stored(edit self, bytes: [u8]) {
