@@ -3,17 +3,17 @@
 // Both ends keep to one order at each place: they look in its context's table first, and then
 // record the place there. They record every place, whether it's a literal, in a copy or stored.
 
-import ./range_coder { Invalid, Reader, Writer }
+import ./range_coder { Invalid, Reader, Writer, padded }
 import ./search { Found, best_copy, byte_value, lookahead, tag_at }
 import ./tables { Context, Depth, Place }
-import ./tokens { Match, Model }
+import ./tokens { Match, Model, new_model }
 import ./window { Window, WindowSize }
 
 // What a writer and a reader both keep, and keep alike.
-pub data State { window: Window, model: Model }
+pub data State { window: Window, model: Box<Model> }
 
 pub fn State.new(window_size: WindowSize, depth: Depth) -> State {
-  State { window: Window.new(window_size, depth), model: Model.new() }
+  State { window: Window.new(window_size, depth), model: new_model() }
 }
 
 // A block that tokens wouldn't shrink is stored. It has no kinds, and its details are its text.
@@ -28,7 +28,7 @@ pub fn State.encode(edit self, size: Size) -> Payload {
   if payload.kinds.size + payload.details.size < size { return payload }
 
   // The reader won't see the tokens that these odds learned from, so both ends start again.
-  @model = Model.new()
+  @model = new_model()
   Payload { kinds: [], details: @window.text[start..start + size] }
 }
 
@@ -39,10 +39,10 @@ pub fn State.decode(edit self, size: Size, kinds: [u8], details: [u8]) fails Inv
   if kinds.is_empty() {
     if details.size != size { fail Invalid {} }
     add_stored(edit @window, details)
-    @model = Model.new()
+    @model = new_model()
   } else {
     @window.text.grow_by(size, 0)
-    read_tokens(edit @window, edit @model, kinds, details)
+    read_tokens(edit @window, edit @model, padded(kinds), padded(details))
   }
 }
 

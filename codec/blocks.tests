@@ -44,7 +44,7 @@ test "noise is stored, and later blocks can copy from it" {
 
 // Decodes tokens that no writer would choose, as a block of `size` bytes.
 fn decode_forged(text: Str, last: Match, size: Size, window_size: WindowSize = 100) -> List<u8> {
-  var model = Model.new(), kinds = Writer.new(), details = Writer.new(), before = u8(0)
+  var model = new_model(), kinds = Writer.new(), details = Writer.new(), before = u8(0)
   for byte in text.bytes {
     model.write(:literal(byte), before, edit kinds, edit details)
     before = byte
@@ -69,6 +69,7 @@ test "a reader refuses a copy that passes the end of its block" {
 
 test "no payload makes a reader panic" (size: u8, kinds: List<u8>, details: List<u8>) {
   var reader = State.new(100, 16)
-  reader.decode(size, kinds, details) catch _ { return }
-  expect reader.window.text.size == reader.window.at
+  var is_refused = false
+  reader.decode(size, kinds, details) catch _ { is_refused = true }
+  expect is_refused or reader.window.text.size == reader.window.at
 }

@@ -6,7 +6,7 @@ type Runs = List<(Symbol, u8)> where it.size <= 8
 fn trained(runs: Runs) -> Odds<32> {
   var odds = Odds<32>.even()
   for (symbol, count) in runs {
-    for _ in 0..count { odds.learn(symbol) }
+    for _ in 0..count { odds.learn(Target<32>.of(symbol)) }
   }
 
   odds
@@ -14,11 +14,11 @@ fn trained(runs: Runs) -> Odds<32> {
 
 // A symbol with no width couldn't be written, and a gap or an overlap would be read wrongly.
 fn expect_tiling<n>(spans: Spans<n>) {
-  var end = 0
+  var end = 0, scratch = Scratch<n>.new()
   for symbol in 0..n {
-    span = spans.of(symbol)
-    expect span.start == end and span.width >= 1 and spans.widths()[symbol] == span.width
-    end += span.width
+    span = spans.of(symbol, edit scratch)
+    expect span.start == end and span.end > end and spans.widths()[symbol] == span.end - end
+    end = span.end
     expect spans.symbol_at(span.start) == symbol and spans.symbol_at(end - 1) == symbol
   }
 
@@ -33,28 +33,28 @@ test "the spans cover every point once, whatever was learned" (a: Runs, b: Runs)
 test "a long run of one symbol gives it nearly everything, and leaves room for the others" {
   symbol = each(0, 7, 15)
   var odds = Odds<16>.even()
-  for _ in 0..3000 { odds.learn(symbol) }
+  for _ in 0..3000 { odds.learn(Target<16>.of(symbol)) }
   expect_tiling(odds.spans())
-  expect odds.spans().of(symbol).width > total * 99 / 100
-  expect odds.lanes[0] == settled_rate
+  expect odds.spans().widths()[symbol] > total * 99 / 100
+  expect odds.lanes[0] == rate_mark + settled_rate
 }
 
 test "new odds learn from the first symbol" {
-  expect trained([(5, 1)]).spans().of(5).width > total / 2
+  expect trained([(5, 1)]).spans().widths()[5] > total / 2
 }
 
 test "symbols read back as the odds change" (symbols: List<Symbol>) {
-  var writer = Writer.new(), odds = Odds<32>.even()
+  var writer = Writer.new(), odds = Odds<32>.even(), scratch = Scratch<32>.new()
   for symbol in symbols {
-    odds.spans().write(symbol, edit writer)
-    odds.learn(symbol)
+    odds.learn(odds.spans().write(symbol, edit writer, edit scratch))
   }
 
-  bytes = writer.finish()
+  bytes = range_coder.padded(writer.finish())
   var reader = Reader.new(bytes)
   odds = Odds<32>.even()
   for symbol in symbols {
-    expect odds.spans().read(edit reader) == symbol
-    odds.learn(symbol)
+    (found, target) = odds.spans().read(reader.peek(), edit reader, edit scratch)
+    expect found == symbol and target == Target<32>.of(symbol)
+    odds.learn(target)
   }
 }

@@ -7,10 +7,11 @@ pub const total_bits = 15
 pub const total = 1 << total_bits
 
 pub type Point = Int where 0 <= it < total
+pub type Edge = u16 where it <= total
 pub type BitCount = Int where 0 <= it <= 32
 
 // The part of `0..total` that stands for one symbol.
-pub data Span { start: Point, width: Point }
+pub data Span { start: Edge, end: Edge }
 
 // The bytes aren't any that a writer makes.
 pub data Invalid {}
@@ -20,13 +21,14 @@ const state_bytes = 8
 // How many bits have to be shifted in, as whole bytes, to bring a range back to 2^56 or more.
 inline fn missing_bits(range: u64) -> Int { range.leading_zeros() & 56 }
 
-pub type Writer { bytes: List<u8> = [], low: u64 = 0, range: u64 = u64.max_value() }
+// The first byte isn't output. It's there so that a carry, even of 0, always has a byte to go to.
+pub type Writer { bytes: List<u8> = [0], low: u64 = 0, range: u64 = u64.max_value() }
 
 pub fn Writer.new() -> Writer { Writer {} }
 
 pub inline fn Writer.put(edit self, span: Span) {
   step = @range >> total_bits
-  @narrow(step * u64(span.start), step * u64(span.width))
+  @narrow(step * u64(span.start), step * (u64(span.end) - u64(span.start)))
 }
 
 // Writes a number whose `count` bits are all as likely to be 0 as 1.
@@ -39,9 +41,10 @@ pub inline fn Writer.put_bits(edit self, value: Size, count: BitCount) {
 
 // The range always holds a number that has only one more byte before its zeros, and a reader
 // supplies the zeros.
-pub fn Writer.finish(take self) -> List<u8> {
+pub inline fn Writer.finish(take self) -> List<u8> {
   @add_to_low((1 << 56) - 1)
   @bytes.push(u8(@low >> 56))
+  @bytes.remove(0)
   @bytes
 }
 
@@ -57,9 +60,13 @@ inline fn Writer.narrow(edit self, offset: u64, range: u64) {
   @range = range <<% shift
 }
 
+// A carry is too common and too random to branch on, but one that goes past a byte is rare.
 inline fn Writer.add_to_low(edit self, offset: u64) {
   @low = @low +% offset
-  if @low < offset { carry_into(edit @bytes) }
+  last = @bytes.size - 1
+  sum = Int(@bytes[last]) + Int(@low < offset)
+  @bytes[last] = u8.wrap(sum)
+  if sum > 0xff { carry_into(edit @bytes[..last]) }
 }
 
 // The fraction stays below 1, so some byte can take the carry.
@@ -73,11 +80,16 @@ inline fn carry_into(edit bytes: [u8]) {
   bytes[at] += 1
 }
 
-// `code` is how far the fraction lies above the bottom of the range.
-pub type Reader { bytes: [u8], at: Size, code: u64, range: u64 }
+// A reader ends 7 bytes past its input, and loads a whole word from wherever it is. So it only runs
+// out of these zeros if the input is damaged.
+pub fn padded(bytes: [u8]) -> List<u8> { concat([bytes, [u8(0); 2 * state_bytes - 1]]) }
 
-pub inline fn Reader.new(bytes: [u8]) -> Reader {
-  Reader { bytes, at: state_bytes, code: word_at(bytes, 0), range: u64.max_value() }
+// `code` is how far the fraction lies above the bottom of the range.
+pub type Reader { padded: [u8], at: Size, code: u64, range: u64 }
+
+// Takes what `padded` returned.
+pub inline fn Reader.new(input: [u8]) -> Reader {
+  Reader { padded: input, at: state_bytes, code: input.load_be64(0), range: u64.max_value() }
 }
 
 // Returns a point in the next symbol's span. Find that span, and pass it to `skip`.
@@ -87,9 +99,9 @@ pub inline fn Reader.peek(self) -> Point fails Invalid {
   Int(point)
 }
 
-pub inline fn Reader.skip(edit self, span: Span) {
+pub inline fn Reader.skip(edit self, span: Span) fails Invalid {
   step = @range >> total_bits
-  @narrow(step * u64(span.start), step * u64(span.width))
+  @narrow(step * u64(span.start), step * (u64(span.end) - u64(span.start)))
 }
 
 pub inline fn Reader.get_bits(edit self, count: BitCount) -> Size fails Invalid {
@@ -101,21 +113,15 @@ pub inline fn Reader.get_bits(edit self, count: BitCount) -> Size fails Invalid 
 }
 
 // Whether a writer that finished here would have written just as many bytes.
-pub inline fn Reader.is_at_end(self) -> Bool { @at - state_bytes + 1 == @bytes.size }
+pub inline fn Reader.is_at_end(self) -> Bool { @at + state_bytes == @padded.size }
 
-inline fn Reader.narrow(edit self, offset: u64, range: u64) {
+inline fn Reader.narrow(edit self, offset: u64, range: u64) fails Invalid {
+  if @at > @padded.size - state_bytes { fail Invalid {} }
+
+  // That's 56 - shift, in a form that doesn't wait for `shift`.
   shift = missing_bits(range)
-  incoming = (word_at(@bytes, @at) >> 8) >> (56 - shift)
+  incoming = (@padded.load_be64(@at) >> 8) >> (~range.leading_zeros() & 56)
   @code = ((@code - offset) <<% shift) | incoming
   @range = range <<% shift
   @at += shift >> 3
-}
-
-// The eight bytes from `at` on, with zeros for those past the end.
-inline fn word_at(bytes: [u8], at: Size) -> u64 {
-  if at + 8 <= bytes.size { return bytes.load_be64(at) }
-
-  var word = u64(0)
-  for i in at..bytes.size { word |= u64(bytes[i]) << (56 - 8 * (i - at)) }
-  word
 }

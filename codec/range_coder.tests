@@ -4,7 +4,7 @@ type Item = symbol(Point, Point) | bits(u32, BitCount)
 
 // Any two different points make a span. Equal ones make the narrowest.
 fn span_between(a: Point, b: Point) -> Span {
-  Span { start: min(a, b), width: max((a - b).abs(), 1) }
+  Span { start: u16(min(a, b)), end: u16(max(max(a, b), min(a, b) + 1)) }
 }
 
 fn low_bits(value: u32, count: BitCount) -> Size { Int(value) % (1 << count) }
@@ -18,13 +18,13 @@ fn expect_round_trip(items: [Item]) {
     }
   }
 
-  bytes = writer.finish()
+  bytes = padded(writer.finish())
   var reader = Reader.new(bytes)
   for item in items {
     match item {
       :symbol(a, b) => {
         span = span_between(a, b)
-        expect span.start <= reader.peek() < span.start + span.width
+        expect span.start <= reader.peek() < span.end
         reader.skip(span)
       }
       :bits(value, count) => expect reader.get_bits(count) == low_bits(value, count)
@@ -49,25 +49,33 @@ test "a carry passes through a run of full bytes" {
 
 test "a fraction that stays close to a half reads back" {
   // Each symbol is the one that holds the fraction 0.5, so the bytes are 7f ff ff… until a carry.
-  half: List<u8> = [0x80]
+  half = concat([[u8(0x80)], [u8(0); 100]])
   var reader = Reader.new(half), items = List<Item>()
   for _ in 0..40 {
     start = reader.peek() / 3 * 3
     items.push(:symbol(start, start + 3))
-    reader.skip(Span { start, width: 3 })
+    reader.skip(Span { start: u16(start), end: u16(start + 3) })
     expect_round_trip(items)
   }
 }
 
 test "a symbol takes the bits that its probability calls for" {
   var writer = Writer.new()
-  for _ in 0..800 { writer.put(Span { start: 100, width: total / 8 }) }
+  for _ in 0..800 { writer.put(Span { start: 100, end: 100 + total / 8 }) }
   expect writer.finish().size == 800 * 3 / 8 + 1
 }
 
 test "a fraction above every span is refused" {
-  bytes = [u8(0xff); 8]
+  bytes = padded([u8(0xff); 8])
   var reader = Reader.new(bytes)
   expect reader.peek() fails Invalid {}
   expect reader.get_bits(4) fails Invalid {}
+}
+
+test "a reader that goes further past the end than any writer's bytes need is refused" {
+  bytes = padded([7])
+  var reader = Reader.new(bytes)
+  expect reader.get_bits(0) == 0 and reader.is_at_end()
+  expect reader.get_bits(16) == 0x0700 and not reader.is_at_end()
+  expect reader.get_bits(0) fails Invalid {}
 }

@@ -1,12 +1,12 @@
 import ./range_coder { Writer }
-import ./tokens { Model, Slot }
+import ./tokens { Model, Slot, new_model }
 
 // Searches at the start of `rest`, after `earlier`.
 fn search(
   earlier: [u8],
   rest: [u8],
   window_size: Int = 1000,
-  model: Model = Model.new(),
+  model: Box<Model> = new_model(),
 ) -> Match? {
   var window = Window.new(window_size, 32)
   window.text.extend(concat([earlier, rest, [u8(0); lookahead]]))
@@ -18,8 +18,8 @@ fn search(
   best_copy(window, model.slot_costs(), at, at + rest.size)?.best
 }
 
-fn model_that_favors(slot: Slot) -> Model {
-  var model = Model.new(), kinds = Writer.new(), details = Writer.new()
+fn model_that_favors(slot: Slot) -> Box<Model> {
+  var model = new_model(), kinds = Writer.new(), details = Writer.new()
   for _ in 0..8 {
     model.write(:copy_of(Match { slot, length: 3 }), 0, edit kinds, edit details)
   }
@@ -41,7 +41,7 @@ test "nor is it when the two contexts share a table and a tag" {
   window.text.extend(concat(["a lecture, the lecture", [u8(0); lookahead]]))
   (source, at) = (context_size + 2, context_size + 15)
   window.tables.record(window.context_at(at), source, tag_at(window.text, at))
-  expect best_copy(window, Model.new().slot_costs(), at, at + 7) is none
+  expect best_copy(window, new_model().slot_costs(), at, at + 7) is none
 }
 
 test "between equal matches, the cheaper slot wins, whether it's newer or older" {

@@ -4,7 +4,7 @@
 // Its *detail* is the literal's low four bits, or the copy's group of slots, which plain bits then
 // follow. Kinds and details have a range coder each, so that a reader's divisions overlap.
 
-import ./odds { Odds, Spans }
+import ./odds { Odds, Scratch, Spans, Target }
 import ./range_coder { BitCount, Invalid, Reader, Writer }
 
 pub const max_depth = 1024
@@ -33,8 +33,18 @@ fn groups_by_number(starts: [u16; 17]) -> List<u8> {
 }
 
 // How many plain bits tell a group's members apart.
-inline fn plain_bits(starts: [u16; 17], group: Size) -> BitCount {
-  (starts[group + 1] - starts[group]).trailing_zeros()
+type PlainBits = u8 where it <= 12
+
+const slot_group_bits = bits_by_group(slot_starts)
+const length_group_bits = bits_by_group(length_starts)
+
+fn bits_by_group(starts: [u16; 17]) -> [PlainBits; 16] {
+  var bits: [PlainBits; 16] = [0; 16]
+  for group in 0..16 {
+    bits[group] = u8((starts[group + 1] - starts[group]).trailing_zeros())
+  }
+
+  bits
 }
 
 // Whether each of the last two tokens was a copy, with the latest in the low bit.
@@ -42,24 +52,32 @@ type Recent = Int where 0 <= it < 4
 
 // Odds that depend on the byte before are sharp but slow to learn, so each is averaged with odds
 // that don't. That saves about 4% on a page of ordinary size.
+// It's all one block of memory, so that one register finds every part.
 pub type Model {
-  recent: Recent,
-  kinds_by_byte: List<Odds<32>>,
   kinds_by_recent: [Odds<32>; 4],
-  details_by_byte: List<[Odds<16>; 16]>,
+  kinds_by_byte: [Odds<32>; 256],
   details_by_kind: [Odds<16>; 16],
+  details_by_byte: [[Odds<16>; 16]; 256],
+  kind_scratch: Scratch<32>,
+  detail_scratch: Scratch<16>,
   slots: Odds<16>,
-} where kinds_by_byte.size == 256 and details_by_byte.size == 256
+  recent: Recent,
+}
 
-pub fn Model.new() -> Model {
-  Model {
+const even_32 = Odds<32>.even()
+const even_16 = Odds<16>.even()
+
+pub fn new_model() -> Box<Model> {
+  Box.of(Model {
+    kinds_by_recent: [even_32; 4],
+    kinds_by_byte: [even_32; 256],
+    details_by_kind: [even_16; 16],
+    details_by_byte: [[even_16; 16]; 256],
+    kind_scratch: Scratch<32>.new(),
+    detail_scratch: Scratch<16>.new(),
+    slots: even_16,
     recent: 0,
-    kinds_by_byte: List.filled(256, Odds<32>.even()),
-    kinds_by_recent: [Odds<32>.even(); 4],
-    details_by_byte: List.filled(256, [Odds<16>.even(); 16]),
-    details_by_kind: [Odds<16>.even(); 16],
-    slots: Odds<16>.even(),
-  }
+  })
 }
 
 // `before` is the byte before the token.
@@ -73,39 +91,48 @@ pub inline fn Model.write(
   match token {
     :literal(byte) => {
       (kind, detail) = (Int(byte >> 4), Int(byte & 15))
-      @kind_spans(before).write(kind, edit kinds)
-      @detail_spans(before, kind).write(detail, edit details)
-      @learn_literal(before, kind, detail)
+      @write_kind(before, kind, edit kinds)
+      spans = @detail_spans(before, kind)
+      @learn_detail(before, kind, spans.write(detail, edit details, edit @detail_scratch))
     }
     :copy_of(Match { slot, length }) => {
       (length_group, slot_group) = (Int(length_groups[length]), Int(slot_groups[slot]))
-      @kind_spans(before).write(first_copy_kind + length_group, edit kinds)
-      @slots.spans().write(slot_group, edit details)
-      @learn_copy(before, length_group, slot_group)
+      @write_kind(before, first_copy_kind + length_group, edit kinds)
+      spans = @slots.spans()
+      @slots.learn(spans.write(slot_group, edit details, edit @detail_scratch))
 
-      slot_bits = plain_bits(slot_starts, slot_group)
+      slot_bits = Int(slot_group_bits[slot_group])
       rest =
         ((length - length_starts[length_group]) << slot_bits) | (slot - slot_starts[slot_group])
-      details.put_bits(rest, plain_bits(length_starts, length_group) + slot_bits)
+      details.put_bits(rest, slot_bits + length_group_bits[length_group])
     }
   }
 }
 
+inline fn Model.write_kind(edit self, before: u8, kind: Size, edit kinds: Writer) {
+  spans = @kind_spans(before)
+  @learn_kind(before, kind, spans.write(kind, edit kinds, edit @kind_scratch))
+}
+
 pub inline fn Model.read(edit self, before: u8, edit kinds: Reader, edit details: Reader) -> Token
     fails Invalid {
-  kind = @kind_spans(before).read(edit kinds)
+  (kind, kind_target) = @kind_spans(before).read(kinds.peek(), edit kinds, edit @kind_scratch)
+  @learn_kind(before, kind, kind_target)
+
+  // Both branches need this, and here it goes on while a wrong guess of the branch is undone.
+  point = details.peek()
   if kind < first_copy_kind {
-    detail = @detail_spans(before, kind).read(edit details)
-    @learn_literal(before, kind, detail)
+    (detail, target) = @detail_spans(before, kind).read(point, edit details, edit @detail_scratch)
+    @learn_detail(before, kind, target)
     return :literal(u8(kind * 16 + detail))
   }
 
   length_group = kind - first_copy_kind
-  slot_group = @slots.spans().read(edit details)
-  @learn_copy(before, length_group, slot_group)
+  (slot_group, target) = @slots.spans().read(point, edit details, edit @detail_scratch)
+  @slots.learn(target)
 
-  slot_bits = plain_bits(slot_starts, slot_group)
-  rest = details.get_bits(plain_bits(length_starts, length_group) + slot_bits)
+  slot_bits = Int(slot_group_bits[slot_group])
+  rest = details.get_bits(slot_bits + length_group_bits[length_group])
   :copy_of(Match {
     slot: slot_starts[slot_group] + (rest & ((1 << slot_bits) - 1)),
     length: length_starts[length_group] + (rest >> slot_bits),
@@ -131,7 +158,7 @@ pub inline fn Model.slot_costs(self) -> SlotCosts {
 // What each group's slots cost if its span has a width of 1.
 const narrowest_slot_costs = List.filled_by(
   16,
-  group => i32((range_coder.total_bits + plain_bits(slot_starts, group)) * bit_cost),
+  group => i32((range_coder.total_bits + Int(slot_group_bits[group])) * bit_cost),
 )
 
 // The base 2 logarithm as a cost, on a straight line between each two powers of two. That's what a
@@ -146,19 +173,13 @@ inline fn Model.detail_spans(self, before: u8, kind: Size) -> Spans<16> {
   @details_by_byte[before][kind].average_with(@details_by_kind[kind])
 }
 
-inline fn Model.learn_literal(edit self, before: u8, kind: Size, detail: Size) {
-  @learn_kind(before, kind)
-  @details_by_byte[before][kind].learn(detail)
-  @details_by_kind[kind].learn(detail)
+inline fn Model.learn_kind(edit self, before: u8, kind: Size, target: Target<32>) {
+  @kinds_by_byte[before].learn(target)
+  @kinds_by_recent[@recent].learn(target)
+  @recent = (@recent & 1) * 2 + kind / first_copy_kind
 }
 
-inline fn Model.learn_copy(edit self, before: u8, length_group: Size, slot_group: Size) {
-  @learn_kind(before, first_copy_kind + length_group)
-  @slots.learn(slot_group)
-}
-
-inline fn Model.learn_kind(edit self, before: u8, kind: Size) {
-  @kinds_by_byte[before].learn(kind)
-  @kinds_by_recent[@recent].learn(kind)
-  @recent = (@recent & 1) * 2 + Int(kind >= first_copy_kind)
+inline fn Model.learn_detail(edit self, before: u8, kind: Size, target: Target<16>) {
+  @details_by_byte[before][kind].learn(target)
+  @details_by_kind[kind].learn(target)
 }

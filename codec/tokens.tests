@@ -1,9 +1,10 @@
 fn expect_round_trip(tokens: [(u8, Token)]) {
-  var model = Model.new(), kinds = Writer.new(), details = Writer.new()
+  var model = new_model(), kinds = Writer.new(), details = Writer.new()
   for (before, token) in tokens { model.write(token, before, edit kinds, edit details) }
-  (kind_bytes, detail_bytes) = (kinds.finish(), details.finish())
+  (kind_bytes, detail_bytes) =
+    (range_coder.padded(kinds.finish()), range_coder.padded(details.finish()))
 
-  var readers_model = Model.new()
+  var readers_model = new_model()
   var kind_reader = Reader.new(kind_bytes), detail_reader = Reader.new(detail_bytes)
   for (before, token) in tokens {
     expect readers_model.read(before, edit kind_reader, edit detail_reader) == token
@@ -27,8 +28,8 @@ test "every byte, slot and length reads back" {
   expect_round_trip(tokens)
 }
 
-fn model_after(slots: [Slot]) -> Model {
-  var model = Model.new(), kinds = Writer.new(), details = Writer.new()
+fn model_after(slots: [Slot]) -> Box<Model> {
+  var model = new_model(), kinds = Writer.new(), details = Writer.new()
   for slot in slots {
     model.write(:copy_of(Match { slot, length: 3 }), 'a', edit kinds, edit details)
   }
@@ -39,7 +40,7 @@ fn model_after(slots: [Slot]) -> Model {
 fn true_bits(model: Model, slot: Slot) -> F64 {
   group = Int(slot_groups[slot])
   members = slot_starts[group + 1] - slot_starts[group]
-  -(F64(model.slots.spans().of(group).width) / F64(members) / 32768.0).log2()
+  -(F64(model.slots.spans().widths()[group]) / F64(members) / 32768.0).log2()
 }
 
 test "costs put slots in their true order" (seen: List<Slot>, a: Slot, b: Slot) {
@@ -50,7 +51,7 @@ test "costs put slots in their true order" (seen: List<Slot>, a: Slot, b: Slot) 
 }
 
 test "an old slot that's often named becomes cheaper than the newest" {
-  expect Model.new().slot_costs().of(0) < Model.new().slot_costs().of(20)
+  expect new_model().slot_costs().of(0) < new_model().slot_costs().of(20)
   model = model_after([20, 20, 20, 20])
   expect model.slot_costs().of(20) < model.slot_costs().of(0)
 }
