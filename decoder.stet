@@ -26,7 +26,7 @@ pub unique type Decoder { input: streams.Buffer, max_bytes: Size, stage: Stage }
 
 type Stage = starting | reading(Stream) | ended | failed(DecodeError)
 
-type Stream { options: Options, state: State, checksum: u32, text_size: Size = 0 }
+type Stream { options: Options, blocks: BlockReader, checksum: u32, text_size: Size = 0 }
 
 // A few bytes can stand for megabytes, so set `max_bytes` if strangers choose the input.
 pub fn Decoder.new(max_bytes: Size = system.default_decode_limit) -> Decoder {
@@ -73,7 +73,8 @@ fn read_stream_header(edit input: streams.Buffer) -> Stream? fails DecodeError {
   header = try input.buffered().slice(0, frame.stream_header_size)
   options = frame.parse_stream_header(header) else fail :not_rolz
   input.skip(frame.stream_header_size)
-  Stream { options, state: starting_state(options), checksum: frame.first_checksum(options) }
+  blocks = BlockReader.new(frame.window_size(options), frame.depth(options))
+  Stream { options, blocks, checksum: frame.first_checksum(options) }
 }
 
 // Returns none, and takes no input, until the whole block has arrived.
@@ -90,9 +91,8 @@ fn Stream.read_block(edit self, edit input: streams.Buffer, max_bytes: Size) -> 
   end = details_start + header.details_size
   details = try bytes.slice(details_start, end)
 
-  @state.window.slide()
-  @state.decode(header.size, bytes[kinds_start..details_start], details) catch _ { fail damaged }
-  text = @state.window.text.last_items(header.size)
+  @blocks.decode(header.size, bytes[kinds_start..details_start], details) catch _ { fail damaged }
+  text = @blocks.window.text.last_items(header.size)
   @checksum = frame.next_checksum(@checksum, text)
   if @checksum != header.checksum { fail damaged }
 

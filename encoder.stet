@@ -1,10 +1,16 @@
 part of rolz
 
 // Compresses bytes that arrive in pieces. The output doesn't depend on how they're divided.
-pub unique type Encoder { options: Options, state: State, checksum: u32, has_header: Bool = false }
+pub unique type Encoder {
+  options: Options,
+  blocks: BlockWriter,
+  checksum: u32,
+  has_header: Bool = false,
+}
 
 pub fn Encoder.new(options: Options = Options {}) -> Encoder {
-  Encoder { options, state: starting_state(options), checksum: frame.first_checksum(options) }
+  blocks = BlockWriter.new(frame.window_size(options), frame.depth(options))
+  Encoder { options, blocks, checksum: frame.first_checksum(options) }
 }
 
 // Takes the next bytes, and appends to `out` any blocks that they complete.
@@ -20,7 +26,7 @@ pub fn Encoder.write(edit self, bytes: [u8], edit out: List<u8>) {
   var taken: Size = 0
   while taken < bytes.size {
     piece = bytes[taken..].first_items(full_size + lookahead - @waiting_size())
-    @state.window.text.extend(piece)
+    @blocks.window.text.extend(piece)
     taken += piece.size
     if @waiting_size() == full_size + lookahead { @write_block(full_size, edit out) }
   }
@@ -33,14 +39,13 @@ pub fn Encoder.finish(take self, edit out: List<u8>) {
   @write_block(@waiting_size() - lookahead, edit out)
 }
 
-fn Encoder.waiting_size(self) -> Size { @state.window.text.size - @state.window.at }
+fn Encoder.waiting_size(self) -> Size { @blocks.window.text.size - @blocks.window.at }
 
 fn Encoder.write_block(edit self, size: frame.BlockSize, edit out: List<u8>) {
-  @state.window.slide()
-  start = @state.window.at
-  @checksum = frame.next_checksum(@checksum, @state.window.text[start..start + size])
+  start = @blocks.window.at
+  @checksum = frame.next_checksum(@checksum, @blocks.window.text[start..start + size])
 
-  payload = @state.encode(size)
+  payload = @blocks.encode(size)
   header = frame.BlockHeader {
     size,
     kinds_size: payload.kinds.size,

@@ -6,7 +6,8 @@ part encoder, decoder
 
 import streams
 import system
-import ./codec/blocks { State }
+import ./codec/block_reader { BlockReader }
+import ./codec/block_writer { BlockWriter }
 import ./codec/frame
 import ./codec/search { lookahead }
 
@@ -29,8 +30,4 @@ pub fn decompress(bytes: [u8], max_bytes: Size = system.default_decode_limit) ->
   while decoder.next() is some(text) { out.append(text) }
   decoder.finish()
   out
-}
-
-fn starting_state(options: Options) -> State {
-  State.new(frame.window_size(options), frame.depth(options))
 }

@@ -155,10 +155,10 @@ test "what each end holds has a ceiling that doesn't depend on the input's size"
     while decoder.next() is not none {}
 
     :reading(stream) = decoder.stage else panic("the header has been pushed")
-    for window in [encoder.state.window, stream.state.window] {
-      expect window.text.size <= most_text and window.tables.size() <= most_entries
-    }
-
+    expect encoder.blocks.window.text.size <= most_text
+      and encoder.blocks.tables.size() <= most_entries
+    expect stream.blocks.window.text.size <= most_text
+      and stream.blocks.tables.size() <= most_entries
     expect decoder.input.stored_size() <= 2 * 1024
   }
 }

@@ -1,7 +1,7 @@
 // The headers of a stream and of its blocks. FORMAT.md describes them.
 
 import crc
-import ./tables { Depth }
+import ./contexts { Depth }
 import ./window { WindowSize }
 
 pub const magic: [u8; 4] = ['R', 'L', 'Z', '1']

@@ -120,16 +120,13 @@ pub inline fn Target.of(symbol: Size) -> Target<n> {
   Target { lanes }
 }
 
-// `point` is what the reader's `peek` returned. The target is worked out from that and not from the
-// symbol, so that it doesn't have to leave the vectors and come back.
-pub inline fn Spans.read(
-  self,
-  point: Point,
-  edit reader: Reader,
-  edit scratch: Scratch<n>,
-) -> (Size, Target<n>) fails Invalid {
+// Returns the symbol, and what the odds should learn. That's worked out from the point and not from
+// the symbol, so that it doesn't have to leave the vectors and come back.
+pub inline fn Spans.read(self, edit reader: Reader, edit scratch: Scratch<n>) -> (Size, Target<n>)
+    fails Invalid {
   claim if succeeds { result.0 < n }
 
+  point = reader.peek()
   symbol = @symbol_at(point)
   reader.skip(@of(symbol, edit scratch))
 

@@ -53,7 +53,7 @@ test "symbols read back as the odds change" (symbols: List<Symbol>) {
   var reader = Reader.new(bytes)
   odds = Odds<32>.even()
   for symbol in symbols {
-    (found, target) = odds.spans().read(reader.peek(), edit reader, edit scratch)
+    (found, target) = odds.spans().read(edit reader, edit scratch)
     expect found == symbol and target == Target<32>.of(symbol)
     odds.learn(target)
   }

@@ -1,8 +1,9 @@
 // The writer's search for the best copy at one place.
 
-import ./tables { Place }
+import ./contexts { Place, context_at, context_size }
+import ./tables { Tables }
 import ./tokens { Match, SlotCosts, bit_cost, max_length, min_length }
-import ./window { Window, context_size }
+import ./window { Window, oldest_for }
 
 // The search reads whole words, so the text has to go on for this long after the part to be coded.
 pub const lookahead = 8
@@ -25,6 +26,7 @@ pub inline fn tag_at(text: [u8], place: Place) -> u8 {
 // recent.
 pub inline fn best_copy(
   window: Window,
+  tables: Tables,
   costs: SlotCosts,
   at: Place,
   end: Place,
@@ -33,10 +35,10 @@ pub inline fn best_copy(
   require at < end, end + lookahead <= window.text.size
 
   text = window.text[..]
-  context = window.context_at(at)
+  context = context_at(text, at)
   longest = min(end - at, max_length)
   var best_slot = 0, best_length = 0, best_gain: Size = to_beat
-  window.tables.each_tagged(context, tag_at(text, at), window.oldest_for(at), (slot, place) => {
+  tables.each_tagged(context, tag_at(text, at), oldest_for(at, window.size), (slot, place) => {
     cost = costs.of(slot)
     needed = max((best_gain + cost) / byte_value + 1, min_length)
 
@@ -44,7 +46,7 @@ pub inline fn best_copy(
     if needed > longest or text[place + needed - 1] != text[at + needed - 1] { return }
 
     // Several contexts share each table.
-    if window.context_at(place) != context { return }
+    if context_at(text, place) != context { return }
 
     length = common_length(text, place, at, longest)
     if length >= needed {

@@ -8,14 +8,14 @@ fn search(
   window_size: Int = 1000,
   model: Box<Model> = new_model(),
 ) -> Match? {
-  var window = Window.new(window_size, 32)
+  var window = Window.new(window_size), tables = Tables.new(32)
   window.text.extend(concat([earlier, rest, [u8(0); lookahead]]))
   at = context_size + earlier.size
   for place in context_size..at {
-    window.tables.record(window.context_at(place), place, tag_at(window.text, place))
+    tables.record(context_at(window.text, place), place, tag_at(window.text, place))
   }
 
-  best_copy(window, model.slot_costs(), at, at + rest.size)?.best
+  best_copy(window, tables, model.slot_costs(), at, at + rest.size)?.best
 }
 
 fn model_that_favors(slot: Slot) -> Box<Model> {
@@ -37,11 +37,11 @@ test "text that followed other bytes isn't a match" {
 
 test "nor is it when the two contexts share a table and a tag" {
   // Only 1 pair in 256 that shares a table has the same tag, so the tag is planted.
-  var window = Window.new(1000, 16)
+  var window = Window.new(1000), tables = Tables.new(16)
   window.text.extend(concat(["a lecture, the lecture", [u8(0); lookahead]]))
   (source, at) = (context_size + 2, context_size + 15)
-  window.tables.record(window.context_at(at), source, tag_at(window.text, at))
-  expect best_copy(window, new_model().slot_costs(), at, at + 7) is none
+  tables.record(context_at(window.text, at), source, tag_at(window.text, at))
+  expect best_copy(window, tables, new_model().slot_costs(), at, at + 7) is none
 }
 
 test "between equal matches, the cheaper slot wins, whether it's newer or older" {

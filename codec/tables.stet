@@ -5,18 +5,8 @@
 // tell, but a short page then doesn't pay to clear megabytes.
 
 import masks
-import ./tokens { Slot, max_depth }
-
-// The earlier of the two bytes is the low one.
-pub type Context = u16
-
-// An index into the window's text. No text is at `nowhere`, which is what an unused slot has.
-pub type Place = Int where 0 <= it <= place_mask
-pub const nowhere = 0
-
-pub type Depth = Int where group_size <= it <= max_depth and it.is_power_of_two()
-
-const table_bits = 12
+import ./contexts { Context, Depth, Place, nowhere, table_count, table_of }
+import ./tokens { Slot }
 
 // An entry has a place in its low bits. Above that is a tag, which only a writer sets, so that its
 // search can pass over most entries without reading their text.
@@ -37,22 +27,18 @@ inline fn Ring.position_of(self, slot: Int) -> Size {
 }
 
 pub type Tables { depth: Depth, rings: List<Ring>, entries: List<u32> }
-  where rings.size == 1 << table_bits
+  where rings.size == table_count
 
 pub fn Tables.new(depth: Depth) -> Tables {
   Tables {
     depth,
-    rings: List.filled(1 << table_bits, Ring {}),
+    rings: List.filled(table_count, Ring {}),
     entries: List.filled(group_size, u32(nowhere)),
   }
 }
 
 // How many entries are in memory.
 pub fn Tables.size(self) -> Size { @entries.size }
-
-inline fn table_of(context: Context) -> Size {
-  Int((u32(context) *% 0x9e37_79b1) >> (32 - table_bits))
-}
 
 // Makes `place` slot 0 of the context's table. The other slots move up, and the last is forgotten.
 pub inline fn Tables.record(edit self, context: Context, place: Place, tag: u8 = 0) {

@@ -1,10 +1,12 @@
+import ./tokens { max_depth }
+
 type Which = Int where 0 <= it < 3
 type Tag = u8 where it < 3
 type DepthBits = Int where 4 <= it <= 10
 type Step = record(Which, Tag, times: u8) | drop_text(u8)
 type Steps = List<Step> where it.size <= 12
 
-const contexts: [Context; 3] = [0, 0x2020, 0x6874]
+const samples: [Context; 3] = [0, 0x2020, 0x6874]
 
 // Compares a table with a list of its tags and places, newest first.
 fn expect_holds(tables: Tables, context: Context, expected: [(u8, Int)], oldest: Place) {
@@ -29,7 +31,7 @@ test "tables agree with plain lists" (depth_bits: DepthBits, steps: Steps, too_o
   for step in steps {
     match step {
       :record(which, tag, times) => for _ in 0..times {
-        tables.record(contexts[which], next, tag)
+        tables.record(samples[which], next, tag)
         lists[which].insert(0, (tag, next))
         lists[which].truncate(depth)
         next += 1
@@ -46,7 +48,7 @@ test "tables agree with plain lists" (depth_bits: DepthBits, steps: Steps, too_o
     }
   }
 
-  for which, context in contexts {
+  for which, context in samples {
     expect_holds(tables, context, lists[which], Int(too_old) + 1)
   }
 }

@@ -53,16 +53,21 @@ type Recent = Int where 0 <= it < 4
 // Odds that depend on the byte before are sharp but slow to learn, so each is averaged with odds
 // that don't. That saves about 4% on a page of ordinary size.
 // It's all one block of memory, so that one register finds every part.
+//
+// A copy's detail has just one odds, but they're kept twice, as the last of each list of details.
+// Their average is the same odds, so a reader can decode a detail before it branches on the kind,
+// and the work goes on while a wrong guess of that branch is undone.
 pub type Model {
   kinds_by_recent: [Odds<32>; 4],
   kinds_by_byte: [Odds<32>; 256],
-  details_by_kind: [Odds<16>; 16],
-  details_by_byte: [[Odds<16>; 16]; 256],
   kind_scratch: Scratch<32>,
   detail_scratch: Scratch<16>,
-  slots: Odds<16>,
+  details_by_byte: [Odds<16>; after_any_copy + 1],
+  details_by_kind: [Odds<16>; first_copy_kind + 1],
   recent: Recent,
 }
+
+const after_any_copy = 256 * first_copy_kind
 
 const even_32 = Odds<32>.even()
 const even_16 = Odds<16>.even()
@@ -71,11 +76,10 @@ pub fn new_model() -> Box<Model> {
   Box.of(Model {
     kinds_by_recent: [even_32; 4],
     kinds_by_byte: [even_32; 256],
-    details_by_kind: [even_16; 16],
-    details_by_byte: [[even_16; 16]; 256],
     kind_scratch: Scratch<32>.new(),
     detail_scratch: Scratch<16>.new(),
-    slots: even_16,
+    details_by_byte: [even_16; after_any_copy + 1],
+    details_by_kind: [even_16; first_copy_kind + 1],
     recent: 0,
   })
 }
@@ -89,17 +93,10 @@ pub inline fn Model.write(
   edit details: Writer,
 ) {
   match token {
-    :literal(byte) => {
-      (kind, detail) = (Int(byte >> 4), Int(byte & 15))
-      @write_kind(before, kind, edit kinds)
-      spans = @detail_spans(before, kind)
-      @learn_detail(before, kind, spans.write(detail, edit details, edit @detail_scratch))
-    }
+    :literal(byte) => @write_symbols(before, byte >> 4, byte & 15, edit kinds, edit details)
     :copy_of(Match { slot, length }) => {
       (length_group, slot_group) = (Int(length_groups[length]), Int(slot_groups[slot]))
-      @write_kind(before, first_copy_kind + length_group, edit kinds)
-      spans = @slots.spans()
-      @slots.learn(spans.write(slot_group, edit details, edit @detail_scratch))
+      @write_symbols(before, first_copy_kind + length_group, slot_group, edit kinds, edit details)
 
       slot_bits = Int(slot_group_bits[slot_group])
       rest =
@@ -109,28 +106,29 @@ pub inline fn Model.write(
   }
 }
 
-inline fn Model.write_kind(edit self, before: u8, kind: Size, edit kinds: Writer) {
-  spans = @kind_spans(before)
-  @learn_kind(before, kind, spans.write(kind, edit kinds, edit @kind_scratch))
+inline fn Model.write_symbols(
+  edit self,
+  before: u8,
+  kind: Size,
+  detail: Size,
+  edit kinds: Writer,
+  edit details: Writer,
+) {
+  kind_target = @kind_spans(before).write(kind, edit kinds, edit @kind_scratch)
+  @learn_kind(before, kind, kind_target)
+  detail_target = @detail_spans(before, kind).write(detail, edit details, edit @detail_scratch)
+  @learn_detail(before, kind, detail_target)
 }
 
 pub inline fn Model.read(edit self, before: u8, edit kinds: Reader, edit details: Reader) -> Token
     fails Invalid {
-  (kind, kind_target) = @kind_spans(before).read(kinds.peek(), edit kinds, edit @kind_scratch)
+  (kind, kind_target) = @kind_spans(before).read(edit kinds, edit @kind_scratch)
   @learn_kind(before, kind, kind_target)
+  (detail, detail_target) = @detail_spans(before, kind).read(edit details, edit @detail_scratch)
+  @learn_detail(before, kind, detail_target)
+  if kind < first_copy_kind { return :literal(u8(kind * 16 + detail)) }
 
-  // Both branches need this, and here it goes on while a wrong guess of the branch is undone.
-  point = details.peek()
-  if kind < first_copy_kind {
-    (detail, target) = @detail_spans(before, kind).read(point, edit details, edit @detail_scratch)
-    @learn_detail(before, kind, target)
-    return :literal(u8(kind * 16 + detail))
-  }
-
-  length_group = kind - first_copy_kind
-  (slot_group, target) = @slots.spans().read(point, edit details, edit @detail_scratch)
-  @slots.learn(target)
-
+  (length_group, slot_group) = (kind - first_copy_kind, detail)
   slot_bits = Int(slot_group_bits[slot_group])
   rest = details.get_bits(slot_bits + length_group_bits[length_group])
   :copy_of(Match {
@@ -149,7 +147,7 @@ pub type SlotCosts { by_group: [i32; 16] }
 pub inline fn SlotCosts.of(self, slot: Slot) -> Int { @by_group[slot_groups[slot]] }
 
 pub inline fn Model.slot_costs(self) -> SlotCosts {
-  widths = @slots.spans().widths()
+  widths = @details_by_kind[first_copy_kind].spans().widths()
   var by_group = [i32(0); 16]
   for k in 0..16 { by_group[k] = narrowest_slot_costs[k] - logarithm(widths[k]) }
   SlotCosts { by_group }
@@ -169,8 +167,14 @@ inline fn Model.kind_spans(self, before: u8) -> Spans<32> {
   @kinds_by_byte[before].average_with(@kinds_by_recent[@recent])
 }
 
+inline fn byte_and_kind(before: u8, kind: Size) -> Size {
+  if kind < first_copy_kind { Int(before) * first_copy_kind + kind } else { after_any_copy }
+}
+
 inline fn Model.detail_spans(self, before: u8, kind: Size) -> Spans<16> {
-  @details_by_byte[before][kind].average_with(@details_by_kind[kind])
+  @details_by_byte[byte_and_kind(before, kind)].average_with(
+    @details_by_kind[min(kind, first_copy_kind)]
+  )
 }
 
 inline fn Model.learn_kind(edit self, before: u8, kind: Size, target: Target<32>) {
@@ -180,6 +184,6 @@ inline fn Model.learn_kind(edit self, before: u8, kind: Size, target: Target<32>
 }
 
 inline fn Model.learn_detail(edit self, before: u8, kind: Size, target: Target<16>) {
-  @details_by_byte[before][kind].learn(target)
-  @details_by_kind[kind].learn(target)
+  @details_by_byte[byte_and_kind(before, kind)].learn(target)
+  @details_by_kind[min(kind, first_copy_kind)].learn(target)
 }

@@ -40,7 +40,9 @@ fn model_after(slots: [Slot]) -> Box<Model> {
 fn true_bits(model: Model, slot: Slot) -> F64 {
   group = Int(slot_groups[slot])
   members = slot_starts[group + 1] - slot_starts[group]
-  -(F64(model.slots.spans().widths()[group]) / F64(members) / 32768.0).log2()
+  -(
+    F64(model.details_by_kind[first_copy_kind].spans().widths()[group]) / F64(members) / 32768.0
+  ).log2()
 }
 
 test "costs put slots in their true order" (seen: List<Slot>, a: Slot, b: Slot) {

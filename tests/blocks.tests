@@ -1,12 +1,20 @@
-import ./samples { Piece, noise, page, text_of }
-import ./tokens { Token }
+// Passes blocks from a writer to a reader, and looks inside both.
+
+import ../codec/block_reader { BlockReader }
+import ../codec/block_writer { BlockWriter }
+import ../codec/contexts { Context, Depth, context_at, table_of }
+import ../codec/range_coder { Invalid, Writer }
+import ../codec/samples { Piece, noise, page, text_of }
+import ../codec/search { lookahead }
+import ../codec/tokens { Match, new_model }
+import ../codec/window { Window, WindowSize, oldest_for }
 
 type Pieces = List<Piece> where it.size <= 4
 type Blocks = List<Pieces> where it.size <= 4
 
 // Passes the blocks from a writer to a reader, and returns whether each was stored.
 fn expect_in_step(blocks: [List<u8>], window_size: WindowSize, depth: Depth) -> List<Bool> {
-  var writer = State.new(window_size, depth), reader = State.new(window_size, depth)
+  var writer = BlockWriter.new(window_size, depth), reader = BlockReader.new(window_size, depth)
   var stored = List<Bool>(), contexts = Set<Context>()
   writer.window.text.extend(concat([blocks.flatten(), [u8(0); lookahead]]))
   for block in blocks {
@@ -17,20 +25,22 @@ fn expect_in_step(blocks: [List<u8>], window_size: WindowSize, depth: Depth) -> 
     expect reader.model == writer.model
 
     at = reader.window.at
-    for place in at - block.size..at { contexts.add(reader.window.context_at(place)) }
-    writer.window.slide()
-    reader.window.slide()
+    for place in at - block.size..at { contexts.add(context_at(reader.window.text, place)) }
   }
 
+  // The two needn't slide at the same times, so places are compared by how far back they are.
   for context in contexts {
-    expect places_in(reader, context, depth) == places_in(writer, context, depth)
+    for slot in 0..depth {
+      expect distance(reader.window, reader.tables.place_in(table_of(context), slot))
+        == distance(writer.window, writer.tables.place_in(context, slot))
+    }
   }
 
   stored
 }
 
-fn places_in(state: State, context: Context, depth: Depth) -> List<Int> {
-  List.filled_by(depth, slot => state.window.tables.place_in(context, slot))
+fn distance(window: Window, place: Int) -> Int? {
+  if place >= oldest_for(window.at, window.size) { window.at - place } else { none }
 }
 
 test "both ends have the same text, tables and odds" (blocks: Blocks, window_size: u8) {
@@ -44,16 +54,45 @@ test "noise is stored, and later blocks can copy from it" {
 
 // Decodes tokens that no writer would choose, as a block of `size` bytes.
 fn decode_forged(text: Str, last: Match, size: Size, window_size: WindowSize = 100) -> List<u8> {
+  reader = reader_after_forged(text, last, size, window_size)
+  reader.window.text.last_items(size)
+}
+
+fn reader_after_forged(
+  text: [u8],
+  last: Match,
+  size: Size,
+  window_size: WindowSize,
+) -> BlockReader {
   var model = new_model(), kinds = Writer.new(), details = Writer.new(), before = u8(0)
-  for byte in text.bytes {
+  for byte in text {
     model.write(:literal(byte), before, edit kinds, edit details)
     before = byte
   }
 
   model.write(:copy_of(last), before, edit kinds, edit details)
-  var reader = State.new(window_size, 16)
+  var reader = BlockReader.new(window_size, 16)
   reader.decode(size, kinds.finish(), details.finish())
-  reader.window.text.last_items(size)
+  reader
+}
+
+test "a copy from another context of the same table is read, and its new context recorded" {
+  table = table_of(0x6261)
+  twin = context_in(table) else panic("about 16 contexts share each table")
+  text = concat(["abcde", twin.le_bytes()])
+  reader = reader_after_forged(text, Match { slot: 0, length: 3 }, 10, 100)
+  expect reader.window.text.last_items(10) == concat([text, "cde"])
+
+  second = table_of(context_at(reader.window.text, 10))
+  expect [reader.tables.place_in(second, 0), reader.tables.place_in(second, 1)] == [10, 0]
+}
+
+fn context_in(table: Int) -> Context? {
+  for context in 0x8000..0x10000 {
+    if table_of(u16(context)) == table { return u16(context) }
+  }
+
+  none
 }
 
 test "a reader refuses a copy from a slot that's unused, too deep or out of the window" {
@@ -68,7 +107,7 @@ test "a reader refuses a copy that passes the end of its block" {
 }
 
 test "no payload makes a reader panic" (size: u8, kinds: List<u8>, details: List<u8>) {
-  var reader = State.new(100, 16)
+  var reader = BlockReader.new(100, 16)
   var is_refused = false
   reader.decode(size, kinds, details) catch _ { is_refused = true }
   expect is_refused or reader.window.text.size == reader.window.at

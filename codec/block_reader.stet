@@ -1,0 +1,118 @@
+// Turns each block back into text. The window, the tables and the odds carry over between blocks.
+//
+// It keeps to the writer's order at each place: it looks in the context's table first, and then
+// records the place there. It records every place, whether it's a literal, in a copy or stored.
+
+import ./contexts { Context, Depth, Place, context_at, context_size, each_table, table_of }
+import ./range_coder { Invalid, Reader, padded }
+import ./rings { Rings }
+import ./tokens { Match, Model, new_model }
+import ./window { Window, WindowSize, oldest_for }
+
+pub data BlockReader { window: Window, tables: Rings, model: Box<Model> }
+
+pub fn BlockReader.new(window_size: WindowSize, depth: Depth) -> BlockReader {
+  BlockReader { window: Window.new(window_size), tables: Rings.new(depth), model: new_model() }
+}
+
+// A copy moves this many bytes at a time, so it may write that far past its end.
+const stride = 64
+
+// Adds a block's `size` bytes to the window's text. After a failure, the reader is of no more use.
+pub fn BlockReader.decode(edit self, size: Size, kinds: [u8], details: [u8]) fails Invalid {
+  require @window.at == @window.text.size
+
+  if @window.slide(@tables.size()) is some(count) { @tables.drop_text(count) }
+  (start, end) = (@window.at, @window.at + size)
+  if kinds.is_empty() {
+    if details.size != size { fail Invalid {} }
+    @window.text.extend(details)
+    record_stored(edit @tables, @window.text, start)
+    @model = new_model()
+  } else {
+    @window.text.grow_by(size + stride, 0)
+    block = Block { start, end, window_size: @window.size }
+    read_tokens(block, padded(kinds), padded(details), edit @window.text, edit @tables, edit @model)
+    @window.text.truncate(end)
+  }
+
+  @window.at = end
+}
+
+fn record_stored(edit tables: Rings, text: [u8], start: Place) {
+  for place in start..text.size {
+    table = table_of(context_at(text, place))
+    tables.open(table)
+    tables.record(table, place)
+  }
+}
+
+data Block { start: Place, end: Place, window_size: WindowSize }
+
+// Fills in the block's part of the text.
+simd fn read_tokens(
+  block: Block,
+  kind_bytes: [u8],
+  detail_bytes: [u8],
+  edit text: [u8],
+  edit tables: Rings,
+  edit model: Model,
+) fails Invalid {
+  require context_size <= block.start <= block.end, block.end + stride <= text.size
+
+  var kinds = Reader.new(kind_bytes), details = Reader.new(detail_bytes)
+
+  // These are kept in variables, since loading bytes that were just stored is slow.
+  var at: Place = block.start
+  var context = context_at(text, block.start)
+  var before = text[block.start - 1]
+  while at < block.end {
+    table = table_of(context)
+    match model.read(before, edit kinds, edit details) {
+      :literal(byte) => {
+        text[at] = byte
+        tables.open(table)
+        tables.record(table, at)
+        (context, before) = (followed_by(context, byte), byte)
+        at += 1
+      }
+      :copy_of(Match { slot, length }) => {
+        source = tables.place_in(table, slot)
+        if source < oldest_for(at, block.window_size) or length > block.end - at { fail Invalid {} }
+        copy_text(edit text, source, at, length)
+        before = text[source + length - 1]
+
+        // The source may have followed another context of the same table. But from its third place
+        // on, a copy has its source's contexts, whose tables are open.
+        second = table_of(followed_by(context, text[source]))
+        tables.record(table, at)
+        tables.open(second)
+        tables.record(second, at + 1)
+        each_table(text, source + 2, length - 2, (i, later) => tables.record(later, at + 2 + i))
+        context = context_at(text, source + length)
+        at += length
+      }
+    }
+  }
+
+  if not (kinds.is_at_end() and details.is_at_end()) { fail Invalid {} }
+}
+
+inline fn followed_by(context: Context, byte: u8) -> Context { (context >> 8) | (u16(byte) << 8) }
+
+inline fn copy_text(edit text: [u8], source: Size, at: Place, length: Size) {
+  require source < at, at + length + stride <= text.size
+
+  if source + length <= at {
+    var i: Size = 0
+    while i < length {
+      var row = [u8(0); stride]
+      for k in 0..stride { row[k] = text[source + i + k] }
+      for k in 0..stride { text[at + i + k] = row[k] }
+      i += stride
+    }
+  } else {
+    // Going a byte at a time lets a copy overlap itself.
+    for i in 0..length { text[at + i] = text[source + i] }
+  }
+}
