@@ -143,8 +143,9 @@ test "what each end holds has a ceiling that doesn't depend on the input's size"
   var encoder = Encoder.new(small), decoder = Decoder.new()
   text = noise(1000).map(byte => byte % 4)
 
-  // The text has 16 contexts. Each one's ring grows from 16 entries to 32, after the empty ring.
-  most_entries = 16 + 16 * (16 + 32)
+  // The text has 16 contexts. Each one's ring has 32 places, and so does the empty ring. Those take
+  // 5 groups.
+  most_entries = 5 * 128
 
   // That's the window, as much again before it slides, a block, a context and the lookahead.
   most_text = 3 * 1024 + 2 + 8
@@ -156,7 +157,7 @@ test "what each end holds has a ceiling that doesn't depend on the input's size"
 
     :reading(stream) = decoder.stage else panic("the header has been pushed")
     expect encoder.blocks.window.text.size <= most_text
-      and encoder.blocks.tables.size() <= most_entries
+      and encoder.blocks.tables.rings.size() <= most_entries
     expect stream.blocks.window.text.size <= most_text
       and stream.blocks.tables.size() <= most_entries
     expect decoder.input.stored_size() <= 2 * 1024

@@ -7,7 +7,7 @@ import ./contexts { Context, Depth, Place, context_at, context_size, each_table,
 import ./range_coder { Invalid, Reader, padded }
 import ./rings { Rings }
 import ./tokens { Match, Model, new_model }
-import ./window { Window, WindowSize, oldest_for }
+import ./window { Block, Window, WindowSize, oldest_for }
 
 pub data BlockReader { window: Window, tables: Rings, model: Box<Model> }
 
@@ -23,20 +23,17 @@ pub fn BlockReader.decode(edit self, size: Size, kinds: [u8], details: [u8]) fai
   require @window.at == @window.text.size
 
   if @window.slide(@tables.size()) is some(count) { @tables.drop_text(count) }
-  (start, end) = (@window.at, @window.at + size)
+  block = @window.next_block(size)
   if kinds.is_empty() {
     if details.size != size { fail Invalid {} }
     @window.text.extend(details)
-    record_stored(edit @tables, @window.text, start)
+    record_stored(edit @tables, @window.text, block.start)
     @model = new_model()
   } else {
     @window.text.grow_by(size + stride, 0)
-    block = Block { start, end, window_size: @window.size }
     read_tokens(block, padded(kinds), padded(details), edit @window.text, edit @tables, edit @model)
-    @window.text.truncate(end)
+    @window.text.truncate(block.end)
   }
-
-  @window.at = end
 }
 
 fn record_stored(edit tables: Rings, text: [u8], start: Place) {
@@ -46,8 +43,6 @@ fn record_stored(edit tables: Rings, text: [u8], start: Place) {
     tables.record(table, place)
   }
 }
-
-data Block { start: Place, end: Place, window_size: WindowSize }
 
 // Fills in the block's part of the text.
 simd fn read_tokens(

@@ -17,14 +17,16 @@ pub data Span { start: Edge, end: Edge }
 pub data Invalid {}
 
 const state_bytes = 8
+const first_room = 4096
 
 // How many bits have to be shifted in, as whole bytes, to bring a range back to 2^56 or more.
 inline fn missing_bits(range: u64) -> Int { range.leading_zeros() & 56 }
 
-// The first byte isn't output. It's there so that a carry, even of 0, always has a byte to go to.
-pub type Writer { bytes: List<u8> = [0], low: u64 = 0, range: u64 = u64.max_value() }
+// The output is `bytes[1..at]`. The byte before it is there so that a carry, even of 0, always has
+// a byte to go to, and those after it are room.
+pub type Writer { bytes: List<u8>, at: Size = 1, low: u64 = 0, range: u64 = u64.max_value() }
 
-pub fn Writer.new() -> Writer { Writer {} }
+pub inline fn Writer.new() -> Writer { Writer { bytes: List.filled(first_room, u8(0)) } }
 
 pub inline fn Writer.put(edit self, span: Span) {
   step = @range >> total_bits
@@ -42,20 +44,18 @@ pub inline fn Writer.put_bits(edit self, value: Size, count: BitCount) {
 // The range always holds a number that has only one more byte before its zeros, and a reader
 // supplies the zeros.
 pub inline fn Writer.finish(take self) -> List<u8> {
-  @add_to_low((1 << 56) - 1)
-  @bytes.push(u8(@low >> 56))
-  @bytes.remove(0)
-  @bytes
+  @narrow((1 << 56) - 1, u64.max_value())
+  @bytes[1..@at + 1]
 }
 
 inline fn Writer.narrow(edit self, offset: u64, range: u64) {
+  if @at > @bytes.size - state_bytes { @bytes.grow_by(@bytes.size, 0) }
   @add_to_low(offset)
 
   // Writing all eight bytes and keeping some is faster than a loop.
   shift = missing_bits(range)
-  size = @bytes.size + (shift >> 3)
-  @bytes.put_be64(@low)
-  @bytes.truncate(size)
+  @bytes.store_be64(@at, @low)
+  @at += shift >> 3
   @low = @low <<% shift
   @range = range <<% shift
 }
@@ -63,7 +63,7 @@ inline fn Writer.narrow(edit self, offset: u64, range: u64) {
 // A carry is too common and too random to branch on, but one that goes past a byte is rare.
 inline fn Writer.add_to_low(edit self, offset: u64) {
   @low = @low +% offset
-  last = @bytes.size - 1
+  last = @at - 1
   sum = Int(@bytes[last]) + Int(@low < offset)
   @bytes[last] = u8.wrap(sum)
   if sum > 0xff { carry_into(edit @bytes[..last]) }

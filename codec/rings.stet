@@ -6,37 +6,62 @@ import ./tokens { Slot }
 
 type DepthBits = Int where 4 <= it <= 10
 
+// A position in `places`.
+pub type Index = Int where 0 <= it < 1 << 32
+
+// A search goes through the places in aligned groups of this many. A group has several rings if
+// they're small, and `places` is always whole groups.
+pub const group_size = 128
+
 // A cursor is the index of a table's slot 0, rotated so that its position in the ring is in the top
 // bits. So it wraps around the ring without a test or a mask. Later slots follow slot 0.
 //
 // Tables that aren't open have a cursor of 0, and share an empty ring.
-pub type Rings { depth_bits: DepthBits, cursors: Box<[u32; table_count]>, places: List<u32> }
+pub type Rings {
+  depth_bits: DepthBits,
+  ring_count: u32,
+  cursors: Box<[u32; table_count]>,
+  pub readonly places: List<u32>,
+}
 
 pub fn Rings.new(depth: Depth) -> Rings {
-  var places = List.filled(depth, u32(nowhere))
+  var places = List.filled(max(depth, group_size), u32(nowhere))
   places.reserve(table_count * depth)
-  Rings { depth_bits: depth.trailing_zeros(), cursors: Box.of([0; table_count]), places }
+  Rings {
+    depth_bits: depth.trailing_zeros(),
+    ring_count: 1,
+    cursors: Box.of([0; table_count]),
+    places,
+  }
 }
 
 pub inline fn Rings.depth(self) -> Size { 1 << @depth_bits }
 
 // How many places are in memory.
-pub fn Rings.size(self) -> Size { @places.size }
+pub inline fn Rings.size(self) -> Size { @places.size }
+
+pub inline fn Rings.is_open(self, table: Table) -> Bool { @cursors[table] != 0 }
 
 // A table has to be open before a place is recorded in it. That's a separate step since most places
 // are inside copies, where every context has come before.
 pub inline fn Rings.open(edit self, table: Table) {
-  if @cursors[table] == 0 {
-    @cursors[table] = u32(@places.size >> @depth_bits)
-    @places.grow_by(@depth(), nowhere)
+  if @is_open(table) { return }
+
+  @cursors[table] = @ring_count
+  if Int(@ring_count) << @depth_bits == @places.size {
+    @places.grow_by(max(@depth(), group_size), nowhere)
   }
+
+  @ring_count += 1
 }
 
 // Makes `place` slot 0 of the table. The other slots move up, and the last is forgotten.
-pub inline fn Rings.record(edit self, table: Table, place: Place) {
+pub inline fn Rings.record(edit self, table: Table, place: Place) -> ignorable Index {
   cursor = @cursors[table] -% @one_slot()
   @cursors[table] = cursor
-  @places[cursor.rotate_left(@depth_bits)] = u32(place)
+  index = cursor.rotate_left(@depth_bits)
+  @places[index] = u32(place)
+  index
 }
 
 pub inline fn Rings.place_in(self, table: Table, slot: Slot) -> Size {
@@ -46,6 +71,24 @@ pub inline fn Rings.place_in(self, table: Table, slot: Slot) -> Size {
 }
 
 inline fn Rings.one_slot(self) -> u32 { u32(1) << (32 - @depth_bits) }
+
+pub inline fn Rings.newest(self, table: Table) -> Index { @cursors[table].rotate_left(@depth_bits) }
+
+// Which of the table's slots is at this index in its ring.
+pub inline fn Rings.slot_at(self, table: Table, index: Size) -> Slot {
+  (index - @newest(table)) & (@depth() - 1)
+}
+
+// The first group that has any of the table's places. A ring fills from its end, so until its first
+// index is in use, nothing before slot 0 is.
+pub inline fn Rings.first_group(self, table: Table) -> Index {
+  newest = @newest(table)
+  start = newest & ~(@depth() - 1)
+  if @depth() > group_size and @places[start] != nowhere { return start }
+  newest & ~(group_size - 1)
+}
+
+pub inline fn Rings.ends_a_ring(self, index: Size) -> Bool { index & (@depth() - 1) == 0 }
 
 // Follows the text when its first `count` bytes are dropped. Places among those become `nowhere`.
 pub simd fn Rings.drop_text(edit self, count: Place) {

@@ -46,5 +46,5 @@ test "a busy table keeps just its latest places, and doesn't grow" {
   }
 
   expect_holds(rings, 7, List.filled_by(depth, slot => count - slot))
-  expect rings.size() == 2 * depth
+  expect rings.size() == max(2 * depth, group_size)
 }

@@ -8,14 +8,17 @@ fn search(
   window_size: Int = 1000,
   model: Box<Model> = new_model(),
 ) -> Match? {
-  var window = Window.new(window_size), tables = Tables.new(32)
-  window.text.extend(concat([earlier, rest, [u8(0); lookahead]]))
+  var tables = Tables.new(32)
+  text = concat([[u8(0); context_size], earlier, rest, [u8(0); margin]])
   at = context_size + earlier.size
   for place in context_size..at {
-    tables.record(context_at(window.text, place), place, tag_at(window.text, place))
+    table = table_of(context_at(text, place))
+    tables.open(table)
+    tables.record(table, place, tag_at(text, place))
   }
 
-  best_copy(window, tables, model.slot_costs(), at, at + rest.size)?.best
+  block = Block { start: at, end: at + rest.size, window_size }
+  best_copy(block, text, tables, model.slot_odds().costs(), at)?.best
 }
 
 fn model_that_favors(slot: Slot) -> Box<Model> {
@@ -37,11 +40,14 @@ test "text that followed other bytes isn't a match" {
 
 test "nor is it when the two contexts share a table and a tag" {
   // Only 1 pair in 256 that shares a table has the same tag, so the tag is planted.
-  var window = Window.new(1000), tables = Tables.new(16)
-  window.text.extend(concat(["a lecture, the lecture", [u8(0); lookahead]]))
+  var tables = Tables.new(16)
+  text = concat([[u8(0); context_size], "a lecture, the lecture", [u8(0); margin]])
   (source, at) = (context_size + 2, context_size + 15)
-  tables.record(context_at(window.text, at), source, tag_at(window.text, at))
-  expect best_copy(window, tables, new_model().slot_costs(), at, at + 7) is none
+  table = table_of(context_at(text, at))
+  tables.open(table)
+  tables.record(table, source, tag_at(text, at))
+  block = Block { start: at, end: at + 7, window_size: 1000 }
+  expect best_copy(block, text, tables, new_model().slot_odds().costs(), at) is none
 }
 
 test "between equal matches, the cheaper slot wins, whether it's newer or older" {
@@ -61,7 +67,7 @@ test "a match can start at the window's first byte, but not before it" {
 }
 
 test "a match stops at the end, though the zeros after it would match too" {
-  length = each(3..20)
+  length = each(3..140)
   expect search([u8(0); 30], List.filled(length, u8(0))) == Match { slot: 0, length }
 }
 

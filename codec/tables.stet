@@ -1,124 +1,91 @@
-// For each context, a table of the latest places that followed it. A context is two bytes, and
-// contexts share 4096 tables by a hash.
-//
-// A table is a ring that starts small and grows to the full depth as it fills. Nothing outside can
-// tell, but a short page then doesn't pay to clear megabytes.
+// The writer's tables. Beside each place is a tag, so that a search can pass over most of the slots
+// without reading their text.
 
 import masks
-import ./contexts { Context, Depth, Place, nowhere, table_count, table_of }
-import ./tokens { Slot }
+import ./contexts { Depth, Place, Table, context_size }
+import ./rings { Index, Rings, group_size }
+import ./tokens { min_length }
 
-// An entry has a place in its low bits. Above that is a tag, which only a writer sets, so that its
-// search can pass over most entries without reading their text.
-const place_bits = 24
-const place_mask = (1 << place_bits) - 1
-
-// How many entries a search tests at once, which is also the size of the smallest ring.
-const group_size = 16
-
-// A ring is `size` entries from `start`. Slot 0 is at `newest`, and later slots follow it and wrap
-// around. Tables that were never used share an empty ring at 0.
-//
-// `newest` is a whole index, and not a count to be masked, since it's stored to at every byte.
-type Ring { newest: u32 = 0, start: u32 = 0, size: u32 = group_size }
-
-inline fn Ring.position_of(self, slot: Int) -> Size {
-  (Int(@newest) - @start + slot) & (Int(@size) - 1)
+// A hash of the context and the `min_length` bytes after it, which any copy has to share.
+pub inline fn tag_at(text: [u8], place: Size) -> u8 {
+  // The multiplier's low zeros shift the word's other bytes out.
+  multiplier = u64(0x7f_4a7c_159b) << (64 - 8 * (context_size + min_length))
+  u8((text.load_le64(place - context_size) *% multiplier) >> 56)
 }
 
-pub type Tables { depth: Depth, rings: List<Ring>, entries: List<u32> }
-  where rings.size == table_count
+pub type Tables { pub readonly rings: Rings, tags: List<u8> }
 
 pub fn Tables.new(depth: Depth) -> Tables {
-  Tables {
-    depth,
-    rings: List.filled(table_count, Ring {}),
-    entries: List.filled(group_size, u32(nowhere)),
+  rings = Rings.new(depth)
+  Tables { tags: List.filled(rings.size(), u8(0)), rings }
+}
+
+pub inline fn Tables.open(edit self, table: Table) {
+  if not @rings.is_open(table) {
+    @rings.open(table)
+    @tags.grow_to(@rings.size(), 0)
   }
 }
 
-// How many entries are in memory.
-pub fn Tables.size(self) -> Size { @entries.size }
-
-// Makes `place` slot 0 of the context's table. The other slots move up, and the last is forgotten.
-pub inline fn Tables.record(edit self, context: Context, place: Place, tag: u8 = 0) {
-  table = table_of(context)
-  if @rings[table].newest == @rings[table].start { @make_room(table) }
-
-  edit ring = @rings[table]
-  ring.newest -= 1
-  @entries[ring.newest] = (u32(tag) << place_bits) | u32(place)
+pub inline fn Tables.record(edit self, table: Table, place: Place, tag: u8) {
+  @tags[@rings.record(table, place)] = tag
 }
 
-pub inline fn Tables.place_in(self, context: Context, slot: Slot) -> Place {
-  ring = @rings[table_of(context)]
-  if slot >= ring.size { return nowhere }
-  Int(@entries[ring.start + ring.position_of(slot)] & place_mask)
+pub fn Tables.drop_text(edit self, count: Place) { @rings.drop_text(count) }
+
+// Starts to load a table that's about to be searched.
+pub inline fn Tables.prefetch(self, table: Table) {
+  newest = @rings.newest(table)
+  @tags.prefetch(newest)
+  @tags.prefetch(newest ^ 64)
+  @rings.places.prefetch(newest)
 }
 
-// Starts to load the newest slots of a table that's about to be searched.
-pub inline fn Tables.prefetch(self, context: Context) {
-  newest = Int(@rings[table_of(context)].newest)
-  @entries.prefetch(newest)
-  @entries.prefetch(newest + group_size)
+// Some of the indexes in a group, as a bit for each.
+pub data Lanes { low: u64, high: u64 }
+
+pub inline fn Lanes.is_empty(self) -> Bool { @low | @high == 0 }
+
+// Removes the first lane and returns it, without a branch.
+pub inline fn Lanes.take_first(edit self) -> Size {
+  require not @is_empty()
+
+  lane = if @low != 0 { @low.trailing_zeros() } else { 64 + @high.trailing_zeros() }
+  @high &= @high -% u64(Int(@low == 0))
+  @low = masks.clear_first_set_bit(@low)
+  lane
 }
 
-// Visits the slots that have this tag and a place of `oldest` or later, from slot 0 up.
-pub inline fn Tables.each_tagged(
-  self,
-  context: Context,
-  tag: u8,
-  oldest: Place,
-  visit: fn(Slot, Place),
-) {
-  require oldest > nowhere
-
-  ring = @rings[table_of(context)]
-  entries = @entries[ring.start..][..ring.size]
-
-  // Groups are aligned in the ring, so slot 0 is partway through the first. That group is tested
-  // again at the end, for the oldest slots.
-  var first_slot = -(ring.position_of(0) % group_size)
-  while first_slot < entries.size {
-    at = ring.position_of(first_slot)
-    group = entries[at..at + group_size]
-    var tagged = u64(masks.bitmask_x16(k => group[k] >> place_bits == u32(tag)))
-    while tagged != 0 {
-      lane = tagged.trailing_zeros()
-      tagged = masks.clear_first_set_bit(tagged)
-      slot = first_slot + lane
-      if not (0 <= slot < entries.size) { continue }
-
-      // Later slots are older still.
-      place = Int(group[lane] & place_mask)
-      if place < oldest { return }
-      visit(slot, place)
-    }
-
-    first_slot += group_size
-  }
-}
-
-// Follows the text when its first `count` bytes are dropped. Places among those become `nowhere`.
-pub simd fn Tables.drop_text(edit self, count: Place) {
-  dropped = u32(count)
-  for edit entry in @entries { entry -= min(entry & place_mask, dropped) }
-}
-
-// Called when slot 0 is at the start of its ring. A ring of the full depth wraps, and others grow.
-fn Tables.make_room(edit self, table: Size) {
-  ring = @rings[table]
-  old_size = if ring.start == 0 { 0 } else { Int(ring.size) }
-  if old_size == @depth {
-    @rings[table].newest = ring.start + ring.size
-    return
+// Keeps the lanes that pass a test, which may also be tried on others. The two halves go side by
+// side, since the end of a loop is a wrong guess that costs more than several tests do.
+pub inline fn Lanes.filter(self, test: fn(Size) -> Bool) -> Lanes {
+  var low = @low, high = @high, passed = Lanes { low: 0, high: 0 }
+  while low | high != 0 {
+    (i, j) = (low.trailing_zeros() % 64, high.trailing_zeros() % 64)
+    if test(i) { passed.low |= u64(1) << i }
+    if test(64 + j) { passed.high |= u64(1) << j }
+    (low, high) = (masks.clear_first_set_bit(low), masks.clear_first_set_bit(high))
   }
 
-  // The old ring isn't used again. Growing fourfold keeps that waste below the final ring's size.
-  size = (old_size * 4).clamp(group_size, @depth)
-  start = @entries.size
-  @entries.grow_by(size, nowhere)
-  newest = start + size - old_size
-  @entries.copy_items(Int(ring.start), newest, old_size)
-  @rings[table] = Ring { newest: u32(newest), start: u32(start), size: u32(size) }
+  Lanes { low: @low & passed.low, high: @high & passed.high }
+}
+
+// The lanes that have this tag, in the group that starts at `group`.
+pub inline fn Tables.tagged(self, group: Index, tag: u8) -> Lanes {
+  tags = @tags[group..group + group_size]
+  Lanes { low: equal_lanes(tags[..64], tag), high: equal_lanes(tags[64..], tag) }
+}
+
+// Whether one look shows that no slot of the table has this tag.
+pub inline fn Tables.surely_lacks(self, table: Table, tag: u8) -> Bool {
+  @rings.depth() <= group_size and @tagged(@rings.first_group(table), tag).is_empty()
+}
+
+// Working on a whole row, and not just comparing, is what gets the search a version for AVX-512.
+inline fn equal_lanes(tags: [u8], tag: u8) -> u64 {
+  require tags.size == 64
+
+  var differences = [u8(0); 64]
+  for k in 0..64 { differences[k] = tags[k] ^ tag }
+  masks.bitmask_x64(k => differences[k] == 0)
 }

@@ -1,4 +1,4 @@
-import ./tokens { max_depth }
+import ./contexts { nowhere }
 
 type Which = Int where 0 <= it < 3
 type Tag = u8 where it < 3
@@ -6,31 +6,50 @@ type DepthBits = Int where 4 <= it <= 10
 type Step = record(Which, Tag, times: u8) | drop_text(u8)
 type Steps = List<Step> where it.size <= 12
 
-const samples: [Context; 3] = [0, 0x2020, 0x6874]
+const samples: [Table; 3] = [0, 77, 4095]
 
-// Compares a table with a list of its tags and places, newest first.
-fn expect_holds(tables: Tables, context: Context, expected: [(u8, Int)], oldest: Place) {
-  for slot in 0..max_depth {
-    expect tables.place_in(context, slot) == (expected.get(slot)?.1 else nowhere)
-  }
+fn lanes_in(take lanes: Lanes) -> List<Int> {
+  var list = List<Int>()
+  while not lanes.is_empty() { list.push(lanes.take_first()) }
+  list
+}
 
-  for tag in [u8(0), 1, 2] {
-    var visited = List<(Int, Int)>(), wanted = List<(Int, Int)>()
-    tables.each_tagged(context, tag, oldest, (slot, place) => visited.push((slot, place)))
-    for slot, (its_tag, place) in expected {
-      if its_tag == tag and place >= oldest { wanted.push((slot, place)) }
+// The slots and places that a search would look at. `is_own` stands for its test of the context.
+fn Tables.search(self, table: Table, tag: u8, is_own: fn(Int) -> Bool) -> List<(Int, Int)> {
+  var found = List<(Int, Int)>(), group = @rings.first_group(table)
+  loop {
+    for lane in lanes_in(@tagged(group, tag)) {
+      place = Int(@rings.places[group + lane])
+      if place != nowhere and is_own(place) {
+        found.push((@rings.slot_at(table, group + lane), place))
+      }
     }
 
-    expect visited == wanted
+    group += group_size
+    if @rings.ends_a_ring(group) { return found.sorted() }
   }
 }
 
-test "tables agree with plain lists" (depth_bits: DepthBits, steps: Steps, too_old: u8) {
+// Compares a table with a list of its tags and places, newest first.
+fn expect_holds(tables: Tables, table: Table, expected: [(u8, Int)], others: Set<Int>) {
+  for tag in [u8(0), 1, 2] {
+    var wanted = List<(Int, Int)>()
+    for slot, (its_tag, place) in expected {
+      if its_tag == tag and place != nowhere { wanted.push((slot, place)) }
+    }
+
+    expect tables.search(table, tag, place => not others.has(place)) == wanted
+    expect wanted.is_empty() or not tables.surely_lacks(table, tag)
+  }
+}
+
+test "tables agree with plain lists" (depth_bits: DepthBits, steps: Steps) {
   depth = 1 << depth_bits
   var tables = Tables.new(depth), lists = List.filled(3, List<(u8, Int)>()), next = 1
   for step in steps {
     match step {
       :record(which, tag, times) => for _ in 0..times {
+        tables.open(samples[which])
         tables.record(samples[which], next, tag)
         lists[which].insert(0, (tag, next))
         lists[which].truncate(depth)
@@ -48,16 +67,26 @@ test "tables agree with plain lists" (depth_bits: DepthBits, steps: Steps, too_o
     }
   }
 
-  for which, context in samples {
-    expect_holds(tables, context, lists[which], Int(too_old) + 1)
+  for which, table in samples {
+    others = [lists[(which + 1) % 3], lists[(which + 2) % 3]].flatten().map(entry => entry.1)
+    expect_holds(tables, table, lists[which], Set.of(others))
   }
 }
 
-test "a busy table keeps just its latest places, and stops growing" {
+test "a search of a busy table sees just its latest places, even once some are dropped" {
   depth = each(16, 128, 1024)
   count = each(1024, 1025, (1 << 15) + 1030)
+  dropped = each(0, count - 300, count - 3)
   var tables = Tables.new(depth)
+  tables.open(7)
   for place in 1..=count { tables.record(7, place, u8(place % 3)) }
-  expect_holds(tables, 7, List.filled_by(depth, slot => (u8((count - slot) % 3), count - slot)), 1)
-  expect tables.size() < group_size + 2 * depth
+  tables.drop_text(dropped)
+  expected = List.filled_by(depth, slot => (u8((count - slot) % 3), max(count - slot - dropped, 0)))
+  expect_holds(tables, 7, expected, Set())
+}
+
+test "a filter keeps the lanes that pass" (low: u64, high: u64, step: u8) {
+  lanes = Lanes { low, high }
+  expect lanes_in(lanes.filter(lane => lane * step % 3 == 0))
+    == lanes_in(lanes).filter(lane => lane * step % 3 == 0)
 }

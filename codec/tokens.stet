@@ -28,8 +28,10 @@ const length_groups = groups_by_number(length_starts)
 // The kinds below this are literals.
 const first_copy_kind = 16
 
-fn groups_by_number(starts: [u16; 17]) -> List<u8> {
-  List.filled_by(starts[16], number => u8(starts[1..].count(start => start <= number)))
+type Group = u8 where it < 16
+
+fn groups_by_number(starts: [u16; 17]) -> List<Group> {
+  List<Group>.filled_by(starts[16], number => u8(starts[1..].count(start => start <= number)))
 }
 
 // How many plain bits tell a group's members apart.
@@ -146,8 +148,24 @@ pub type SlotCosts { by_group: [i32; 16] }
 
 pub inline fn SlotCosts.of(self, slot: Slot) -> Int { @by_group[slot_groups[slot]] }
 
-pub inline fn Model.slot_costs(self) -> SlotCosts {
-  widths = @details_by_kind[first_copy_kind].spans().widths()
+pub inline fn SlotCosts.least(self) -> Int {
+  var least = @by_group[0]
+  for k in 0..16 { least = min(least, @by_group[k]) }
+  least
+}
+
+// The part of a model that decides what slots cost.
+pub type SlotOdds { odds: Odds<16> }
+
+pub fn Model.slot_odds(self) -> SlotOdds { SlotOdds { odds: @details_by_kind[first_copy_kind] } }
+
+// Changes as the model's do when a copy names this slot.
+pub inline fn SlotOdds.learn(edit self, slot: Slot) {
+  @odds.learn(Target<16>.of(slot_groups[slot]))
+}
+
+pub inline fn SlotOdds.costs(self) -> SlotCosts {
+  widths = @odds.spans().widths()
   var by_group = [i32(0); 16]
   for k in 0..16 { by_group[k] = narrowest_slot_costs[k] - logarithm(widths[k]) }
   SlotCosts { by_group }

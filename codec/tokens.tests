@@ -47,13 +47,20 @@ fn true_bits(model: Model, slot: Slot) -> F64 {
 
 test "costs put slots in their true order" (seen: List<Slot>, a: Slot, b: Slot) {
   model = model_after(seen)
-  expect (model.slot_costs().of(a) < model.slot_costs().of(b))
+  expect (model.slot_odds().costs().of(a) < model.slot_odds().costs().of(b))
     == (true_bits(model, a) < true_bits(model, b))
-  expect (F64(model.slot_costs().of(a)) / F64(bit_cost) - true_bits(model, a)).abs() < 0.1
+  expect (F64(model.slot_odds().costs().of(a)) / F64(bit_cost) - true_bits(model, a)).abs() < 0.1
 }
 
 test "an old slot that's often named becomes cheaper than the newest" {
-  expect new_model().slot_costs().of(0) < new_model().slot_costs().of(20)
+  expect new_model().slot_odds().costs().of(0) < new_model().slot_odds().costs().of(20)
   model = model_after([20, 20, 20, 20])
-  expect model.slot_costs().of(20) < model.slot_costs().of(0)
+  expect model.slot_odds().costs().of(20) < model.slot_odds().costs().of(0)
+}
+
+test "the odds of slots learn alone as they do in a model" (seen: List<Slot>, slot: Slot) {
+  var odds = new_model().slot_odds()
+  for earlier in seen { odds.learn(earlier) }
+  expect odds == model_after(seen).slot_odds()
+  expect odds.costs().least() <= odds.costs().of(slot)
 }

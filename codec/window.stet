@@ -15,6 +15,16 @@ pub fn Window.new(size: WindowSize) -> Window {
   Window { size, text: List.filled(context_size, u8(0)), at: context_size }
 }
 
+// The places that one block covers.
+pub data Block { start: Place, end: Place, window_size: WindowSize }
+
+// Moves `at` past the next `size` bytes, which the caller is about to code.
+pub fn Window.next_block(edit self, size: Size) -> Block {
+  block = Block { start: @at, end: @at + size, window_size: @size }
+  @at = block.end
+  block
+}
+
 // The first place that a copy to `place` may start from. It's never `nowhere`.
 pub inline fn oldest_for(place: Place, window_size: WindowSize) -> Place {
   claim place - result <= window_size and result >= context_size

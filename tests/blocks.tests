@@ -32,7 +32,7 @@ fn expect_in_step(blocks: [List<u8>], window_size: WindowSize, depth: Depth) -> 
   for context in contexts {
     for slot in 0..depth {
       expect distance(reader.window, reader.tables.place_in(table_of(context), slot))
-        == distance(writer.window, writer.tables.place_in(context, slot))
+        == distance(writer.window, writer.tables.rings.place_in(table_of(context), slot))
     }
   }
 
