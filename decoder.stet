@@ -26,7 +26,8 @@ pub unique type Decoder { input: streams.Buffer, max_bytes: Size, stage: Stage }
 
 type Stage = starting | reading(Stream) | ended | failed(DecodeError)
 
-type Stream { options: Options, blocks: BlockReader, checksum: u32, text_size: Size = 0 }
+// `blocks` is made at the first block, which shows whether the text is short.
+type Stream { options: Options, blocks: BlockReader? = none, checksum: u32, text_size: Size = 0 }
 
 // A few bytes can stand for megabytes, so set `max_bytes` if strangers choose the input.
 pub fn Decoder.new(max_bytes: Size = system.default_decode_limit) -> Decoder {
@@ -73,8 +74,7 @@ fn read_stream_header(edit input: streams.Buffer) -> Stream? fails DecodeError {
   header = try input.buffered().slice(0, frame.stream_header_size)
   options = frame.parse_stream_header(header) else fail :not_rolz
   input.skip(frame.stream_header_size)
-  blocks = BlockReader.new(frame.window_size(options), frame.depth(options))
-  Stream { options, blocks, checksum: frame.first_checksum(options) }
+  Stream { options, checksum: frame.first_checksum(options) }
 }
 
 // Returns none, and takes no input, until the whole block has arrived.
@@ -91,8 +91,14 @@ fn Stream.read_block(edit self, edit input: streams.Buffer, max_bytes: Size) -> 
   end = details_start + header.details_size
   details = try bytes.slice(details_start, end)
 
-  @blocks.decode(header.size, bytes[kinds_start..details_start], details) catch _ { fail damaged }
-  text = @blocks.window.text.last_items(header.size)
+  if @blocks is none {
+    whole_size = if header.size < frame.full_block_size(@options) { header.size } else { none }
+    @blocks = BlockReader.new(frame.window_size(@options), frame.depth(@options), whole_size)
+  }
+
+  edit blocks = @blocks else panic("it was just made")
+  blocks.decode(header.size, bytes[kinds_start..details_start], details) catch _ { fail damaged }
+  text = blocks.window.text.last_items(header.size)
   @checksum = frame.next_checksum(@checksum, text)
   if @checksum != header.checksum { fail damaged }
 

@@ -78,6 +78,11 @@ test "text comes back a byte at a time, at each size around a block's end" {
   expect decompress_pieces(stream.map(byte => [byte])) == text
 }
 
+test "text comes back at each size around the longest that's read as short" {
+  text = page(each(65_533, 65_534, 65_535))
+  expect decompress(compress(text, Options { level: 1 })) == text
+}
+
 // A coded block, a stored one and a short coded one.
 fn mixed_text() -> List<u8> { concat([page(1024), noise(1024), page(200, seed: 2)]) }
 
@@ -158,8 +163,9 @@ test "what each end holds has a ceiling that doesn't depend on the input's size"
     :reading(stream) = decoder.stage else panic("the header has been pushed")
     expect encoder.blocks.window.text.size <= most_text
       and encoder.blocks.tables.rings.size() <= most_entries
-    expect stream.blocks.window.text.size <= most_text
-      and stream.blocks.tables.size() <= most_entries
+    blocks = stream.blocks else continue
+    :long(rings) = blocks.tables else panic("the first block was full")
+    expect blocks.window.text.size <= most_text and rings.size() <= most_entries
     expect decoder.input.stored_size() <= 2 * 1024
   }
 }

@@ -3,16 +3,30 @@
 // It keeps to the writer's order at each place: it looks in the context's table first, and then
 // records the place there. It records every place, whether it's a literal, in a copy or stored.
 
-import ./contexts { Context, Depth, Place, context_at, context_size, each_table, table_of }
+import ./chains { Chains, most_places }
+import ./contexts { Context, Depth, Place, Places, context_at, context_size, table_of }
 import ./range_coder { Invalid, Reader, padded }
 import ./rings { Rings }
 import ./tokens { Match, Model, new_model }
 import ./window { Block, Window, WindowSize, oldest_for }
 
-pub data BlockReader { window: Window, tables: Rings, model: Box<Model> }
+pub type Tables = short(Chains) | long(Rings)
 
-pub fn BlockReader.new(window_size: WindowSize, depth: Depth) -> BlockReader {
-  BlockReader { window: Window.new(window_size), tables: Rings.new(depth), model: new_model() }
+pub data BlockReader { window: Window, tables: Tables, model: Box<Model> }
+
+// Pass `whole_size` if it's known how much text there will be.
+pub fn BlockReader.new(
+  window_size: WindowSize,
+  depth: Depth,
+  whole_size: Size? = none,
+) -> BlockReader {
+  tables: Tables = if whole_size is some(size) and context_size + size <= most_places {
+    :short(Chains.new(depth, context_size + size))
+  } else {
+    :long(Rings.new(depth))
+  }
+
+  BlockReader { window: Window.new(window_size), tables, model: new_model() }
 }
 
 // A copy moves this many bytes at a time, so it may write that far past its end.
@@ -22,35 +36,50 @@ const stride = 64
 pub fn BlockReader.decode(edit self, size: Size, kinds: [u8], details: [u8]) fails Invalid {
   require @window.at == @window.text.size
 
-  if @window.slide(@tables.size()) is some(count) { @tables.drop_text(count) }
-  block = @window.next_block(size)
-  if kinds.is_empty() {
-    if details.size != size { fail Invalid {} }
-    @window.text.extend(details)
-    record_stored(edit @tables, @window.text, block.start)
-    @model = new_model()
-  } else {
-    @window.text.grow_by(size + stride, 0)
-    read_tokens(block, padded(kinds), padded(details), edit @window.text, edit @tables, edit @model)
-    @window.text.truncate(block.end)
+  if edit @tables is :long(rings) {
+    if @window.slide(rings.size()) is some(count) { rings.drop_text(count) }
+    read_block(size, kinds, details, edit @window, edit rings, edit @model)
+  } else if edit @tables is :short(chains) {
+    read_block(size, kinds, details, edit @window, edit chains, edit @model)
   }
 }
 
-fn record_stored(edit tables: Rings, text: [u8], start: Place) {
+fn read_block<T: Places>(
+  size: Size,
+  kinds: [u8],
+  details: [u8],
+  edit window: Window,
+  edit tables: T,
+  edit model: Box<Model>,
+) fails Invalid {
+  block = window.next_block(size)
+  if kinds.is_empty() {
+    if details.size != size { fail Invalid {} }
+    window.text.extend(details)
+    record_stored(edit tables, window.text, block.start)
+    model = new_model()
+  } else {
+    window.text.grow_by(size + stride, 0)
+    read_tokens(block, padded(kinds), padded(details), edit window.text, edit tables, edit model)
+    window.text.truncate(block.end)
+  }
+}
+
+fn record_stored<T: Places>(edit tables: T, text: [u8], start: Place) {
   for place in start..text.size {
     table = table_of(context_at(text, place))
     tables.open(table)
-    tables.record(table, place)
+    tables.add(table, place)
   }
 }
 
 // Fills in the block's part of the text.
-simd fn read_tokens(
+simd fn read_tokens<T: Places>(
   block: Block,
   kind_bytes: [u8],
   detail_bytes: [u8],
   edit text: [u8],
-  edit tables: Rings,
+  edit tables: T,
   edit model: Model,
 ) fails Invalid {
   require context_size <= block.start <= block.end, block.end + stride <= text.size
@@ -67,7 +96,7 @@ simd fn read_tokens(
       :literal(byte) => {
         text[at] = byte
         tables.open(table)
-        tables.record(table, at)
+        tables.add(table, at)
         (context, before) = (followed_by(context, byte), byte)
         at += 1
       }
@@ -80,10 +109,10 @@ simd fn read_tokens(
         // The source may have followed another context of the same table. But from its third place
         // on, a copy has its source's contexts, whose tables are open.
         second = table_of(followed_by(context, text[source]))
-        tables.record(table, at)
+        tables.add(table, at)
         tables.open(second)
-        tables.record(second, at + 1)
-        each_table(text, source + 2, length - 2, (i, later) => tables.record(later, at + 2 + i))
+        tables.add(second, at + 1)
+        for i in 2..length { tables.add(table_of(context_at(text, source + i)), at + i) }
         context = context_at(text, source + length)
         at += length
       }

@@ -1,7 +1,7 @@
 // What the tables are made of. A context is two bytes, and contexts share 4096 tables by a hash. A
 // table has the latest places that followed its contexts.
 
-import ./tokens { max_depth }
+import ./tokens { Slot, max_depth }
 
 pub const context_size = 2
 
@@ -23,32 +23,18 @@ pub inline fn context_at(text: [u8], place: Size) -> Context {
 
 pub type Table = Int where 0 <= it < table_count
 
-const multiplier = 0x9e37_79b1
+// What a reader needs of its tables.
+pub trait Places {
+  // A table has to be open before a place is added to it. That's a separate step since most places
+  // are inside copies, where every context has come before.
+  open(edit self, table: Table)
 
-pub inline fn table_of(context: Context) -> Table {
-  Int((u32(context) *% multiplier) >> (32 - table_bits))
+  // Makes `place` slot 0 of the table. The other slots move up, and the last is forgotten.
+  add(edit self, table: Table, place: Place)
+
+  place_in(self, table: Table, slot: Slot) -> Size
 }
 
-// How many places `each_table` hashes at once. It may read that far past the last one.
-pub const row_size = 32
-
-// Calls `visit(i, table)` with the table of place `first + i`, for each `i` below `count`.
-pub inline fn each_table(text: [u8], first: Size, count: Size, visit: fn(Size, Table)) {
-  var done: Size = 0
-  while done < count {
-    bytes = text[first + done - context_size..first + done + row_size - 1]
-    var earlier = [u16(0); row_size], later = [u16(0); row_size], tables = [u16(0); row_size]
-    for k in 0..row_size { earlier[k] = bytes[k] }
-    for k in 0..row_size { later[k] = u16(bytes[k + 1]) << 8 }
-
-    // This is `table_of` in 16-bit lanes, which only works out the top half of the product.
-    for k in 0..row_size {
-      context = earlier[k] | later[k]
-      carried = u16((u32(context) * (multiplier & 0xffff)) >> 16)
-      tables[k] = (carried +% context *% (multiplier >> 16)) >> (16 - table_bits)
-    }
-
-    for k in 0..min(row_size, count - done) { visit(done + k, tables[k]) }
-    done += row_size
-  }
+pub inline fn table_of(context: Context) -> Table {
+  Int((u32(context) *% 0x9e37_79b1) >> (32 - table_bits))
 }

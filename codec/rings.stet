@@ -1,7 +1,7 @@
 // Keeps each table as a ring of places. A table gets its ring when it's first used, so that a page
 // doesn't pay to clear megabytes.
 
-import ./contexts { Depth, Place, Table, nowhere, table_count }
+import ./contexts { Depth, Place, Places, Table, nowhere, table_count }
 import ./tokens { Slot }
 
 type DepthBits = Int where 4 <= it <= 10
@@ -42,32 +42,34 @@ pub inline fn Rings.size(self) -> Size { @places.size }
 
 pub inline fn Rings.is_open(self, table: Table) -> Bool { @cursors[table] != 0 }
 
-// A table has to be open before a place is recorded in it. That's a separate step since most places
-// are inside copies, where every context has come before.
-pub inline fn Rings.open(edit self, table: Table) {
-  if @is_open(table) { return }
+pub Rings is Places {
+  inline fn open(edit self, table: Table) {
+    if @is_open(table) { return }
 
-  @cursors[table] = @ring_count
-  if Int(@ring_count) << @depth_bits == @places.size {
-    @places.grow_by(max(@depth(), group_size), nowhere)
+    @cursors[table] = @ring_count
+    if Int(@ring_count) << @depth_bits == @places.size {
+      @places.grow_by(max(@depth(), group_size), nowhere)
+    }
+
+    @ring_count += 1
   }
 
-  @ring_count += 1
+  inline fn add(edit self, table: Table, place: Place) { @record(table, place) }
+
+  inline fn place_in(self, table: Table, slot: Slot) -> Size {
+    if slot >= @depth() { return nowhere }
+    cursor = @cursors[table] +% u32(slot) *% @one_slot()
+    @places[cursor.rotate_left(@depth_bits)]
+  }
 }
 
-// Makes `place` slot 0 of the table. The other slots move up, and the last is forgotten.
+// Adds a place to an open table, and returns where it went.
 pub inline fn Rings.record(edit self, table: Table, place: Place) -> ignorable Index {
   cursor = @cursors[table] -% @one_slot()
   @cursors[table] = cursor
   index = cursor.rotate_left(@depth_bits)
   @places[index] = u32(place)
   index
-}
-
-pub inline fn Rings.place_in(self, table: Table, slot: Slot) -> Size {
-  if slot >= @depth() { return nowhere }
-  cursor = @cursors[table] +% u32(slot) *% @one_slot()
-  @places[cursor.rotate_left(@depth_bits)]
 }
 
 inline fn Rings.one_slot(self) -> u32 { u32(1) << (32 - @depth_bits) }

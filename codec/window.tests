@@ -1,4 +1,4 @@
-import ./contexts { context_at, nowhere, table_of }
+import ./contexts { Places, context_at, nowhere, table_of }
 import ./rings { Rings }
 
 type End { window: Window = Window.new(40), tables: Rings = Rings.new(16) }

@@ -2,7 +2,7 @@
 
 import ../codec/block_reader { BlockReader }
 import ../codec/block_writer { BlockWriter }
-import ../codec/contexts { Context, Depth, context_at, table_of }
+import ../codec/contexts { Context, Depth, Places, Table, context_at, table_of }
 import ../codec/range_coder { Invalid, Writer }
 import ../codec/samples { Piece, noise, page, text_of }
 import ../codec/search { lookahead }
@@ -13,8 +13,15 @@ type Pieces = List<Piece> where it.size <= 4
 type Blocks = List<Pieces> where it.size <= 4
 
 // Passes the blocks from a writer to a reader, and returns whether each was stored.
-fn expect_in_step(blocks: [List<u8>], window_size: WindowSize, depth: Depth) -> List<Bool> {
-  var writer = BlockWriter.new(window_size, depth), reader = BlockReader.new(window_size, depth)
+fn expect_in_step(
+  blocks: [List<u8>],
+  window_size: WindowSize,
+  depth: Depth,
+  is_short: Bool,
+) -> List<Bool> {
+  whole_size = if is_short { blocks.flatten().size } else { none }
+  var writer = BlockWriter.new(window_size, depth)
+  var reader = BlockReader.new(window_size, depth, whole_size)
   var stored = List<Bool>(), contexts = Set<Context>()
   writer.window.text.extend(concat([blocks.flatten(), [u8(0); lookahead]]))
   for block in blocks {
@@ -31,7 +38,7 @@ fn expect_in_step(blocks: [List<u8>], window_size: WindowSize, depth: Depth) -> 
   // The two needn't slide at the same times, so places are compared by how far back they are.
   for context in contexts {
     for slot in 0..depth {
-      expect distance(reader.window, reader.tables.place_in(table_of(context), slot))
+      expect distance(reader.window, reader.place_in(table_of(context), slot))
         == distance(writer.window, writer.tables.rings.place_in(table_of(context), slot))
     }
   }
@@ -39,17 +46,28 @@ fn expect_in_step(blocks: [List<u8>], window_size: WindowSize, depth: Depth) -> 
   stored
 }
 
+fn BlockReader.place_in(self, table: Table, slot: Int) -> Int {
+  match @tables {
+    :short(chains) => chains.place_in(table, slot)
+    :long(rings) => rings.place_in(table, slot)
+  }
+}
+
 fn distance(window: Window, place: Int) -> Int? {
   if place >= oldest_for(window.at, window.size) { window.at - place } else { none }
 }
 
-test "both ends have the same text, tables and odds" (blocks: Blocks, window_size: u8) {
-  _ = expect_in_step(blocks.map(pieces => text_of(pieces)), Int(window_size) + 1, 32)
+test "both ends have the same text, tables and odds" (
+  blocks: Blocks,
+  window_size: u8,
+  is_short: Bool,
+) {
+  _ = expect_in_step(blocks.map(pieces => text_of(pieces)), Int(window_size) + 1, 32, is_short)
 }
 
 test "noise is stored, and later blocks can copy from it" {
   blocks = [page(900), noise(900), noise(900), [], page(900, seed: 2)]
-  expect expect_in_step(blocks, 2000, 64) == [false, true, false, true, false]
+  expect expect_in_step(blocks, 2000, 64, each(false, true)) == [false, true, false, true, false]
 }
 
 // Decodes tokens that no writer would choose, as a block of `size` bytes.
@@ -71,7 +89,7 @@ fn reader_after_forged(
   }
 
   model.write(:copy_of(last), before, edit kinds, edit details)
-  var reader = BlockReader.new(window_size, 16)
+  var reader = BlockReader.new(window_size, 16, if each(false, true) { size } else { none })
   reader.decode(size, kinds.finish(), details.finish())
   reader
 }
@@ -84,7 +102,7 @@ test "a copy from another context of the same table is read, and its new context
   expect reader.window.text.last_items(10) == concat([text, "cde"])
 
   second = table_of(context_at(reader.window.text, 10))
-  expect [reader.tables.place_in(second, 0), reader.tables.place_in(second, 1)] == [10, 0]
+  expect [reader.place_in(second, 0), reader.place_in(second, 1)] == [10, 0]
 }
 
 fn context_in(table: Int) -> Context? {
@@ -106,8 +124,13 @@ test "a reader refuses a copy that passes the end of its block" {
   expect decode_forged("abcdeab", Match { slot: 0, length: 4 }, 10) fails Invalid {}
 }
 
-test "no payload makes a reader panic" (size: u8, kinds: List<u8>, details: List<u8>) {
-  var reader = BlockReader.new(100, 16)
+test "no payload makes a reader panic" (
+  size: u8,
+  kinds: List<u8>,
+  details: List<u8>,
+  is_short: Bool,
+) {
+  var reader = BlockReader.new(100, 16, if is_short { Int(size) } else { none })
   var is_refused = false
   reader.decode(size, kinds, details) catch _ { is_refused = true }
   expect is_refused or reader.window.text.size == reader.window.at
