@@ -42,10 +42,13 @@ pub fn Decoder.push(edit self, bytes: [u8]) {
 // Returns the next block of text, of at most 128 KiB, or none if that takes more input or the
 // stream has ended. The text has passed its checksum. Once this has failed, it fails at every call.
 pub fn Decoder.next(edit self) -> List<u8>? fails DecodeError {
-  @advance() catch error {
+  var text = List<u8>()
+  has_text = @advance(edit text) catch error {
     @stage = :failed(error)
     fail error
   }
+
+  if has_text { text } else { none }
 }
 
 // Fails unless the input was one whole stream. Without this, one that's cut short goes unnoticed.
@@ -54,17 +57,21 @@ pub fn Decoder.finish(take self) fails DecodeError {
   if @stage is not :ended { fail :truncated }
 }
 
-fn Decoder.advance(edit self) -> List<u8>? fails DecodeError {
+// Appends the next block of text to `out`, and returns whether there was one.
+fn Decoder.advance(edit self, edit out: List<u8>) -> Bool fails DecodeError {
   if @stage is :failed(error) { fail error }
-  if @stage is :starting { @stage = :reading(try read_stream_header(edit @input)) }
+  if @stage is :starting {
+    @stage = :reading(read_stream_header(edit @input) else return false)
+  }
+
   if edit @stage is :reading(stream) {
-    text = try stream.read_block(edit @input, @max_bytes)
-    if text.size < frame.full_block_size(stream.options) { @stage = :ended }
-    if not text.is_empty() { return text }
+    size = stream.read_block(edit @input, @max_bytes, edit out) else return false
+    if size < frame.full_block_size(stream.options) { @stage = :ended }
+    if size > 0 { return true }
   }
 
   if not @input.is_empty() { fail :trailing_bytes(@input.position()) }
-  none
+  false
 }
 
 // Returns none, and takes no input, until the whole header has arrived.
@@ -77,9 +84,14 @@ fn read_stream_header(edit input: streams.Buffer) -> Stream? fails DecodeError {
   Stream { options, checksum: frame.first_checksum(options) }
 }
 
-// Returns none, and takes no input, until the whole block has arrived.
-fn Stream.read_block(edit self, edit input: streams.Buffer, max_bytes: Size) -> List<u8>?
-    fails DecodeError {
+// Appends a block's text to `out`, and returns its size. Returns none, and takes no input, until
+// the whole block has arrived.
+fn Stream.read_block(
+  edit self,
+  edit input: streams.Buffer,
+  max_bytes: Size,
+  edit out: List<u8>,
+) -> Size? fails DecodeError {
   damaged = DecodeError.damaged(input.position())
   bytes = input.buffered()
   kinds_start = frame.block_header_size
@@ -104,5 +116,6 @@ fn Stream.read_block(edit self, edit input: streams.Buffer, max_bytes: Size) -> 
 
   @text_size += text.size
   input.skip(end)
-  text
+  out.extend(text)
+  text.size
 }

@@ -27,7 +27,7 @@ pub fn decompress(bytes: [u8], max_bytes: Size = system.default_decode_limit) ->
     fails DecodeError {
   var decoder = Decoder.new(max_bytes), out = List<u8>()
   decoder.push(bytes)
-  while decoder.next() is some(text) { out.append(text) }
+  while decoder.advance(edit out) {}
   decoder.finish()
   out
 }

@@ -2,7 +2,7 @@
 // without reading their text.
 
 import masks
-import ./contexts { Depth, Place, Table, context_size }
+import ./contexts { Depth, Place, Table, context_size, table_count }
 import ./rings { Index, Rings, group_size }
 import ./tokens { min_length }
 
@@ -17,7 +17,9 @@ pub type Tables { pub readonly rings: Rings, tags: List<u8> }
 
 pub fn Tables.new(depth: Depth) -> Tables {
   rings = Rings.new(depth)
-  Tables { tags: List.filled(rings.size(), u8(0)), rings }
+  var tags = List.filled(rings.size(), u8(0))
+  tags.reserve(table_count * depth)
+  Tables { rings, tags }
 }
 
 pub inline fn Tables.open(edit self, table: Table) {

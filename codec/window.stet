@@ -37,7 +37,7 @@ pub inline fn oldest_for(place: Place, window_size: WindowSize) -> Place {
 // follow.
 pub fn Window.slide(edit self, place_count: Size) -> Place? {
   unused = oldest_for(@at, @size) - context_size
-  if unused < max(@size, place_count) { return none }
+  if unused < max(@size / 4, place_count) { return none }
 
   @text.remove_range(0, unused)
   @at -= unused
