@@ -83,6 +83,11 @@ test "text comes back at each size around the longest that's read as short" {
   expect decompress(compress(text, Options { level: 1 })) == text
 }
 
+test "a copy that overlaps itself comes back, whatever its period" {
+  text = noise(each(1, 2, 3, 63, 64, 65, 200)).repeat(7).first_items(1000)
+  expect decompress(compress(concat([text, "!", text]))) == concat([text, "!", text])
+}
+
 // A coded block, a stored one and a short coded one.
 fn mixed_text() -> List<u8> { concat([page(1024), noise(1024), page(200, seed: 2)]) }
 

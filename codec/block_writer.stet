@@ -59,6 +59,7 @@ simd fn choose_copies(
     // Most places have nothing to copy, and are passed without setting up a search.
     (table, tag) = (table_at(text, at), tag_at(text, at))
     tables.open(table)
+    tables.prefetch(table_at(text, at + 2))
     if tables.surely_lacks(table, tag) {
       tables.record(table, at, tag)
       at += 1
