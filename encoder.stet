@@ -6,6 +6,7 @@ pub unique type Encoder {
   blocks: BlockWriter,
   checksum: u32,
   has_header: Bool = false,
+  has_block: Bool = false,
 }
 
 pub fn Encoder.new(options: Options = Options {}) -> Encoder {
@@ -43,6 +44,9 @@ fn Encoder.waiting_size(self) -> Size { @blocks.window.text.size - @blocks.windo
 
 fn Encoder.write_block(edit self, size: frame.BlockSize, edit out: List<u8>) {
   start = @blocks.window.at
+  is_whole_text = not @has_block and size < frame.full_block_size(@options)
+  if is_whole_text { @blocks.tables.plan_for(@blocks.window.text[..start + size]) }
+  @has_block = true
   @checksum = frame.next_checksum(@checksum, @blocks.window.text[start..start + size])
 
   payload = @blocks.encode(size)

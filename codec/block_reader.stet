@@ -29,9 +29,9 @@ pub fn BlockReader.new(
   BlockReader { window: Window.new(window_size), tables, model: new_model() }
 }
 
-// A copy moves this many bytes at a time, so it may write that far past its end. The
-// compiler only makes a version of `read_tokens` for AVX-512, which is 15% faster, if enough of its
-// rows are this wide, so check `stet build -v` after changing it.
+// A copy moves this many bytes at a time, so it may write that far past its end. The compiler only
+// makes a version of `read_tokens` for AVX-512, which is 15% faster, if enough of its rows are this
+// wide. So look for it in `stet build -v` after a change.
 const stride = 64
 
 // Adds a block's `size` bytes to the window's text. After a failure, the reader is of no more use.

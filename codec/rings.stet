@@ -16,20 +16,26 @@ pub const group_size = 128
 // A cursor is the index of a table's slot 0, rotated so that its position in the ring is in the top
 // bits. So it wraps around the ring without a test or a mask. Later slots follow slot 0.
 //
-// Tables that aren't open have a cursor of 0, and share an empty ring.
+// Tables that aren't open have a cursor of 0, and share an empty ring. Those that are before
+// `shallow_end` lie within one group.
 pub type Rings {
   depth_bits: DepthBits,
   ring_count: u32,
+  shallow_end: Size,
   cursors: Box<[u32; table_count]>,
   pub readonly places: List<u32>,
 }
 
+// Room that isn't used costs nothing, unless there's so much that it comes in huge pages.
+pub fn first_capacity(depth: Depth) -> Size { table_count * min(depth, group_size) }
+
 pub fn Rings.new(depth: Depth) -> Rings {
   var places = List.filled(max(depth, group_size), u32(nowhere))
-  places.reserve(table_count * depth)
+  places.reserve(first_capacity(depth))
   Rings {
     depth_bits: depth.trailing_zeros(),
     ring_count: 1,
+    shallow_end: if depth <= group_size { (table_count + 1) * depth } else { depth },
     cursors: Box.of([0; table_count]),
     places,
   }
@@ -72,6 +78,25 @@ pub inline fn Rings.record(edit self, table: Table, place: Place) -> ignorable I
   index
 }
 
+// Opens tables that will never have more than a group of places, before any others are opened. They
+// won't wrap, so each needs only a group of a deep ring. `place_in` doesn't know that, so this is
+// only for a writer.
+pub fn Rings.open_shallow(edit self, tables: [Table]) {
+  require @depth() > group_size, @ring_count == 1
+
+  @places.grow_by((tables.size * group_size).round_up(@depth()), nowhere)
+  for i, table in tables {
+    // The cursor is one slot past the group's last index, which is the first to be filled.
+    last = @depth() + (i + 1) * group_size - 1
+    @cursors[table] = u32(last).rotate_right(@depth_bits) +% @one_slot()
+  }
+
+  @shallow_end = @places.size
+  @ring_count = u32(@places.size >> @depth_bits)
+}
+
+pub inline fn Rings.is_shallow(self, table: Table) -> Bool { @newest(table) < @shallow_end }
+
 inline fn Rings.one_slot(self) -> u32 { u32(1) << (32 - @depth_bits) }
 
 pub inline fn Rings.newest(self, table: Table) -> Index { @cursors[table].rotate_left(@depth_bits) }
@@ -86,11 +111,14 @@ pub inline fn Rings.slot_at(self, table: Table, index: Size) -> Slot {
 pub inline fn Rings.first_group(self, table: Table) -> Index {
   newest = @newest(table)
   start = newest & ~(@depth() - 1)
-  if @depth() > group_size and @places[start] != nowhere { return start }
+  if not @is_shallow(table) and @places[start] != nowhere { return start }
   newest & ~(group_size - 1)
 }
 
-pub inline fn Rings.ends_a_ring(self, index: Size) -> Bool { index & (@depth() - 1) == 0 }
+// Whether this group is the last that has any of its table's places.
+pub inline fn Rings.is_last_group(self, group: Size) -> Bool {
+  group < @shallow_end or (group + group_size) & (@depth() - 1) == 0
+}
 
 // Follows the text when its first `count` bytes are dropped. Places among those become `nowhere`.
 pub simd fn Rings.drop_text(edit self, count: Place) {

@@ -78,8 +78,8 @@ pub inline fn best_copy(
         max(best_score, if length < min_length { 0 } else { score_of(length, slot, costs) })
     }
 
+    if tables.rings.is_last_group(group) { break }
     group += group_size
-    if tables.rings.ends_a_ring(group) { break }
   }
 
   if best_score == to_beat * max_depth { return none }

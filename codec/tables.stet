@@ -2,8 +2,8 @@
 // without reading their text.
 
 import masks
-import ./contexts { Depth, Place, Table, context_size, table_count }
-import ./rings { Index, Rings, group_size }
+import ./contexts { Depth, Place, Table, context_at, context_size, table_count, table_of }
+import ./rings { Index, Rings, first_capacity, group_size }
 import ./tokens { min_length }
 
 // A hash of the context and the `min_length` bytes after it, which any copy has to share.
@@ -18,7 +18,7 @@ pub type Tables { pub readonly rings: Rings, tags: List<u8> }
 pub fn Tables.new(depth: Depth) -> Tables {
   rings = Rings.new(depth)
   var tags = List.filled(rings.size(), u8(0))
-  tags.reserve(table_count * depth)
+  tags.reserve(first_capacity(depth))
   Tables { rings, tags }
 }
 
@@ -27,6 +27,22 @@ pub inline fn Tables.open(edit self, table: Table) {
     @rings.open(table)
     @tags.grow_to(@rings.size(), 0)
   }
+}
+
+// Says that `text` is all there will be. Most of its tables then get a shallow ring, so that a
+// short page doesn't pay for deep ones.
+pub fn Tables.plan_for(edit self, text: [u8]) {
+  if @rings.depth() <= group_size { return }
+
+  var counts = [u32(0); table_count], used = List<Table>()
+  for place in context_size..text.size {
+    table = table_of(context_at(text, place))
+    if counts[table] == 0 { used.push(table) }
+    counts[table] += 1
+  }
+
+  @rings.open_shallow(used.filter(table => counts[table] <= group_size))
+  @tags.grow_to(@rings.size(), 0)
 }
 
 pub inline fn Tables.record(edit self, table: Table, place: Place, tag: u8) {
@@ -80,7 +96,7 @@ pub inline fn Tables.tagged(self, group: Index, tag: u8) -> Lanes {
 
 // Whether one look shows that no slot of the table has this tag.
 pub inline fn Tables.surely_lacks(self, table: Table, tag: u8) -> Bool {
-  @rings.depth() <= group_size and @tagged(@rings.first_group(table), tag).is_empty()
+  @rings.is_shallow(table) and @tagged(@rings.first_group(table), tag).is_empty()
 }
 
 // Working on a whole row, and not just comparing, is what gets the search a version for AVX-512.

@@ -25,8 +25,8 @@ fn Tables.search(self, table: Table, tag: u8, is_own: fn(Int) -> Bool) -> List<(
       }
     }
 
+    if @rings.is_last_group(group) { return found.sorted() }
     group += group_size
-    if @rings.ends_a_ring(group) { return found.sorted() }
   }
 }
 
@@ -89,4 +89,24 @@ test "a filter keeps the lanes that pass" (low: u64, high: u64, step: u8) {
   lanes = Lanes { low, high }
   expect lanes_in(lanes.filter(lane => lane * step % 3 == 0))
     == lanes_in(lanes).filter(lane => lane * step % 3 == 0)
+}
+
+test "a planned text's tables hold the same places, in much less room" {
+  depth = each(256, 1024)
+  text = concat([[u8(0); 2], "ab".repeat(each(128, 129, 300)), List.filled_by(200, k => u8(k))])
+  var planned = Tables.new(depth), unplanned = Tables.new(depth)
+  planned.plan_for(text)
+  tables = List.filled_by(text.size - 2, i => table_of(context_at(text, i + 2)))
+  for i, table in tables {
+    is_own = List.filled_by(i + 2, place => place >= 2 and tables[place - 2] == table)
+    expect planned.search(table, 1, place => is_own[place])
+      == unplanned.search(table, 1, place => is_own[place])
+
+    planned.open(table)
+    planned.record(table, i + 2, 1)
+    unplanned.open(table)
+    unplanned.record(table, i + 2, 1)
+  }
+
+  expect planned.rings.size() <= 200 * group_size + 6 * depth
 }

@@ -20,7 +20,7 @@ test "generated text is written as the plain writer does" (pieces: Pieces, level
 }
 
 test "so is real text" {
-  expect_same(real_text, Options { window_bits: each(10, 22) })
+  expect_same(real_text, Options { level: each(4, 7), window_bits: each(10, 22) })
 }
 
 test "so is text that fills its tables, at each level" {
