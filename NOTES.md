@@ -3,7 +3,7 @@
 ## Open questions about the spec
 - **Which slot is "cheaper"?** We take it to be the one that the range coder would write in fewer bits at that moment. That's usually the more recent one, but not always. If two cost the same, the more recent wins.
 - **Which positions "inside copies" go in the tables?** All of them. Recording only some would read a little faster.
-- **Is "fixed" memory taken at the start?** No. It's a ceiling that the settings fix, and a short page takes only what it needs.
+- **Is "fixed" memory taken at the start?** No. It's a ceiling that the settings fix, and a page only gets room for the contexts that it has. Up to 2.6 MB is reserved at the start, but isn't touched until it's needed.
 
 ## Rules that must always hold
 1. I get back exactly the bytes that I stored, however either side's input was divided between calls.

@@ -1,5 +1,5 @@
 # rolz
-A compressor for text, such as stored web pages. It looks for a match only where the same two bytes came before, so a copy names a slot in a small table and not a distance. Pages come out about 40% smaller than with lz4 and 9% smaller than with gzip, and a 20 KB page reads back in under half a millisecond.
+A compressor for text, such as stored web pages. It looks for a match only where the same two bytes came before, so a copy names a slot in a small table and not a distance. Pages come out about 40% smaller than with lz4 and 9% smaller than with gzip, and a 20 KB page reads back in about 0.15 ms.
 
 Add it with `stet add DIR web/rolz`, where DIR is this folder.
 
@@ -22,7 +22,7 @@ Add it with `stet add DIR web/rolz`, where DIR is this folder.
 A reader gets both from the stream. FORMAT.md describes the bytes.
 
 ## Input of any size
-An `Encoder` and a `Decoder` take their input in pieces. Each needs at most about 15 MB at the default level and 35 MB at level 7, besides the pieces, and far less for a short page.
+An `Encoder` and a `Decoder` take their input in pieces. Each needs at most about 10 MB at the default level and 36 MB at level 7, besides the pieces, and about 1 MB for a short page.
 
 | Call | What it does |
 |-|-|
@@ -39,18 +39,27 @@ demo/main.stet uses them on a pipe:
     tmp/rolz -d < tmp/readme.rlz | cmp - README.md
 
 ## Size and speed
-These are for 247 HTML manual pages, 5,788 KB in all, on one core of a shared 2.1 GHz Xeon whose speed drifts by a third. bench/main.stet measures rolz on the files that you name.
+These sizes are for 247 HTML manual pages, 5,788 KB in all. bench/main.stet measures each level's size and speed on the files that you name.
 
-| | Each page alone | Write, read (MB/s) | As one file | Write, read (MB/s) |
-|-|-:|-:|-:|-:|
-| lz4 | 2,299 KB | | 1,705 KB | |
-| gzip | 1,457 KB | 26, 155 | 1,082 KB | 29, 230 |
-| xz | 1,360 KB | 2, 45 | 719 KB | 2, 95 |
-| Level 1 | 1,358 KB | 30, 55 | 842 KB | 50, 75 |
-| Level 4 | 1,322 KB | 20, 55 | 749 KB | 25, 75 |
-| Level 7 | 1,317 KB | 15, 55 | 715 KB | 6, 65 |
+| | Each page alone | As one file |
+|-|-:|-:|
+| lz4 | 2,299 KB | 1,705 KB |
+| gzip | 1,457 KB | 1,082 KB |
+| xz | 1,360 KB | 719 KB |
+| Level 1 | 1,358 KB | 842 KB |
+| Level 4 | 1,322 KB | 749 KB |
+| Level 7 | 1,317 KB | 715 KB |
 
-Bytes that can't be compressed grow by 6, and 13 for each block. They're also the slowest to write, at 8 MB/s by default and 1 MB/s at level 7.
+These speeds are for 2,000 HTML pages, 97 MB in all, at the default level. bench/store.stet measures them on a folder. They're from one core of a shared AMD EPYC whose speed drifts by a fifth. Without AVX-512, reading pages takes about a sixth longer.
+
+| | Write (MB/s) | Read (MB/s) |
+|-|-:|-:|
+| Each page alone | 85 | 195 |
+| As one stream, in pieces of 64 KB | 95 | 280 |
+
+Level 1 is hardly faster. Level 7 writes pages at half the speed.
+
+Bytes that can't be compressed grow by 6, and 13 for each block. They're also the slowest to write, at about 25 MB/s by default and 4 MB/s at level 7.
 
 ## What's proved, and what's tested
 Only a few small parts are proved:
@@ -59,7 +68,8 @@ Only a few small parts are proved:
 - The limit that both ends put on where a copy starts is inside the window. That they keep to the limit is only tested.
 
 The rest is tested, on generated input and at the edges of blocks and the window:
-- **Bytes come back exactly,** however either side's input is divided. One script streams enough to slide the largest window, at levels 1 and 7.
+- **Bytes come back exactly,** however either side's input is divided. One script streams enough to slide the largest window, at levels 1, 4 and 7.
+- **The writer makes the same bytes as the first release.** It's compared with a plain writer that tries every slot, and that script checks the first release's checksums.
 - **Both ends keep the same tables and odds.** The tests compare them directly.
 - **No copy leaves the window or its context, or passes over a cheaper slot with the same text.** A plain reader, which is written from FORMAT.md and shares no code with the package, checks each copy against every slot.
 - **What each end holds has a ceiling.** The figures for memory above were measured by hand.
