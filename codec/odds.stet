@@ -1,6 +1,8 @@
 // Adaptive probabilities for an alphabet of 16 or 32 symbols. Each step works on the whole alphabet
 // at once, as one or two vectors, so a symbol costs about what one bit does in a binary coder.
 
+part proofs/odds
+
 import ./range_coder { Edge, Invalid, Point, Reader, Span, Writer, total }
 
 // A rate is how far the odds move toward each symbol that's seen, out of 2^16.
@@ -11,10 +13,21 @@ const settled_rate = 512
 // holds the rate instead, plus `rate_mark`. That makes it negative as an i16, even in an average,
 // so it comes before every point just as 0 would.
 pub type Odds<n> { lanes: [u16; n] }
+  claim are_valid(@lanes)
 
 const rate_mark = 1 << 15
 
+// Every symbol has at least one point, and none has another's.
+spec fn are_valid(lanes: [u16]) -> Bool {
+  2 <= lanes.size <= 32
+    and lanes[0] >= rate_mark + settled_rate
+    and (every k in 1..lanes.size { k <= lanes[k] <= total - lanes.size + k })
+    and every k in 2..lanes.size { lanes[k - 1] < lanes[k] }
+}
+
 pub fn Odds.even() -> Odds<n> {
+  require n == 16 or n == 32
+
   var lanes = [u16(rate_mark + first_rate); n]
   for k in 1..n { lanes[k] = u16(k * total / n) }
   Odds { lanes }
@@ -22,6 +35,7 @@ pub fn Odds.even() -> Odds<n> {
 
 // Where each start would be if one symbol had all but one point for each of the others.
 pub type Target<n> { lanes: [u16; n] }
+  claim are_valid(@lanes)
 
 // The rate moves toward `settled_rate` as the starts move toward theirs. That makes it fall about
 // as 1/count does, so new odds learn quickly.
@@ -37,10 +51,26 @@ pub inline fn Odds.learn(edit self, target: Target<n>) {
   for k in 0..n { rates[k] &= rate_mark - 1 }
 
   // The wrapping only carries the sign of the move. A lane stays between its value and its target.
+  spec rate = @lanes[0] - rate_mark
+  prove every k in 0..n { rates[k] == rate }
   var lanes = @lanes
   for k in 0..n {
+    invariant every j in 0..k { lanes[j] == moved(@lanes[j], target.lanes[j], rate) }
+    invariant every j in k..n { lanes[j] == @lanes[j] }
+
+    proof lane_moves(lanes[k], target.lanes[k], rates[k])
     gap = i16.wrap(target.lanes[k] -% lanes[k])
     lanes[k] = lanes[k] +% u16.wrap((i32(gap) * i32(i16.wrap(rates[k]))) >> 16)
+  }
+
+  prove every k in 0..n {
+    min(@lanes[k], target.lanes[k]) <= lanes[k] <= max(@lanes[k], target.lanes[k])
+  } by {
+    stays_between(@lanes[k], target.lanes[k], rate)
+  }
+
+  prove every k in 2..n { lanes[k - 1] < lanes[k] } by {
+    keeps_order(@lanes[k - 1], @lanes[k], target.lanes[k - 1], target.lanes[k], rate)
   }
 
   @lanes = lanes
@@ -48,6 +78,12 @@ pub inline fn Odds.learn(edit self, target: Target<n>) {
 
 // The spans that a symbol is coded with, as the point at which each starts. Lane 0 is negative.
 pub type Spans<n> { starts: [u16; n] }
+  claim are_valid(@starts)
+
+// Symbol k has the points from edge k up to edge k + 1.
+pub spec fn Spans.edge(self, k: Int) -> Int {
+  if k <= 0 { 0 } else if k < n { @starts[k] } else { total }
+}
 
 pub inline fn Odds.spans(self) -> Spans<n> { Spans { starts: @lanes } }
 
@@ -63,11 +99,14 @@ pub inline fn Odds.average_with(self, other: Odds<n>) -> Spans<n> {
 // Room to lay out the starts and then `total`, so that a span is two loads. It's kept from one
 // symbol to the next, since only the starts have to be written again.
 pub type Scratch<n> { edges: [Edge; 64] }
+  claim every k in n..64 { @edges[k] == total }
 
 pub fn Scratch.new() -> Scratch<n> { Scratch { edges: [total; 64] } }
 
 pub inline fn Spans.of(self, symbol: Size, edit scratch: Scratch<n>) -> Span {
   require symbol < n
+  claim result.start == @edge(symbol) and result.end == @edge(symbol + 1)
+  claim result.start < result.end
 
   for k in 0..n {
     scratch.edges[k] = @starts[k] & (if k == 0 { 0 } else { total - 1 })
@@ -88,16 +127,25 @@ pub inline fn Spans.widths(self) -> [u16; n] {
 
 pub inline fn Spans.symbol_at(self, point: Point) -> Size {
   claim result < n
+  claim @edge(result) <= point < @edge(result + 1)
+  claim never panics
 
   wanted = i16(point)
   var reached = u32(0)
+  spec var count = 0
   for k in 0..n {
+    invariant 0 <= count <= k and reached == (1 << count) - 1
+    invariant k == 0 or (count > 0 and @edge(count - 1) <= point)
+    invariant count == k or point < @edge(count) <= @edge(k - 1)
+
+    prove (i16.wrap(@starts[k]) <= wanted) == (@edge(k) <= point)
+    proof low_bits(reached, count)
     reached |= if i16.wrap(@starts[k]) <= wanted { u32(1) << k } else { 0 }
+    spec count += Int(@edge(k) <= point)
   }
 
-  symbol = reached.count_ones() - 1
-  if not (0 <= symbol < n) { panic("lane 0 comes before every point") }
-  symbol
+  proof low_bits(reached, count)
+  reached.count_ones() - 1
 }
 
 // Returns what the odds behind these spans should learn.
@@ -112,7 +160,7 @@ pub inline fn Spans.write(
 }
 
 pub inline fn Target.of(symbol: Size) -> Target<n> {
-  require symbol < n
+  require symbol < n, n == 16 or n == 32
 
   seen = i16(symbol)
   var lanes = [u16(0); n]
@@ -125,6 +173,7 @@ pub inline fn Target.of(symbol: Size) -> Target<n> {
 pub inline fn Spans.read(self, edit reader: Reader, edit scratch: Scratch<n>) -> (Size, Target<n>)
     fails Invalid {
   claim if succeeds { result.0 < n }
+  claim never panics
 
   point = reader.peek()
   symbol = @symbol_at(point)

@@ -18,6 +18,7 @@ pub data Invalid {}
 
 const state_bytes = 8
 const first_room = 4096
+const least_range = 1 << 56
 
 // How many bits have to be shifted in, as whole bytes, to bring a range back to 2^56 or more.
 inline fn missing_bits(range: u64) -> Int { range.leading_zeros() & 56 }
@@ -82,10 +83,18 @@ inline fn carry_into(edit bytes: [u8]) {
 
 // A reader ends 7 bytes past its input, and loads a whole word from wherever it is. So it only runs
 // out of these zeros if the input is damaged.
-pub fn padded(bytes: [u8]) -> List<u8> { concat([bytes, [u8(0); 2 * state_bytes - 1]]) }
+pub fn padded(bytes: [u8]) -> List<u8> {
+  claim result == bytes + repeated_byte(0, 15)
+
+  concat([bytes, [u8(0); 2 * state_bytes - 1]])
+}
 
 // `code` is how far the fraction lies above the bottom of the range.
 pub type Reader { padded: [u8], at: Size, code: u64, range: u64 }
+  claim @range >= least_range
+
+// Where the fraction is, if the range is divided into `total` steps.
+pub spec fn Reader.point(self) -> Int { @code / (@range >> total_bits) }
 
 // Takes what `padded` returned.
 pub inline fn Reader.new(input: [u8]) -> Reader {
@@ -94,17 +103,26 @@ pub inline fn Reader.new(input: [u8]) -> Reader {
 
 // Returns a point in the next symbol's span. Find that span, and pass it to `skip`.
 pub inline fn Reader.peek(self) -> Point fails Invalid {
+  claim never panics
+  claim if @point() < total { succeeds and result == @point() } else { fails }
+
   point = @code / (@range >> total_bits)
   if point >= total { fail Invalid {} }
   Int(point)
 }
 
 pub inline fn Reader.skip(edit self, span: Span) fails Invalid {
+  proved require span.start <= @point() < span.end
+  claim never panics
+
   step = @range >> total_bits
   @narrow(step * u64(span.start), step * (u64(span.end) - u64(span.start)))
 }
 
 pub inline fn Reader.get_bits(edit self, count: BitCount) -> Size fails Invalid {
+  claim never panics
+  claim if succeeds { result < 1 << count }
+
   step = @range >> count
   value = @code / step
   if value >> count != 0 { fail Invalid {} }
@@ -116,6 +134,9 @@ pub inline fn Reader.get_bits(edit self, count: BitCount) -> Size fails Invalid 
 pub inline fn Reader.is_at_end(self) -> Bool { @at + state_bytes == @padded.size }
 
 inline fn Reader.narrow(edit self, offset: u64, range: u64) fails Invalid {
+  proved require offset <= @code and range >= 1 << 24
+  claim never panics
+
   if @at > @padded.size - state_bytes { fail Invalid {} }
 
   // That's 56 - shift, in a form that doesn't wait for `shift`.

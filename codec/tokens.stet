@@ -124,6 +124,8 @@ inline fn Model.write_symbols(
 
 pub inline fn Model.read(edit self, before: u8, edit kinds: Reader, edit details: Reader) -> Token
     fails Invalid {
+  claim never panics
+
   (kind, kind_target) = @kind_spans(before).read(edit kinds, edit @kind_scratch)
   @learn_kind(before, kind, kind_target)
   (detail, detail_target) = @detail_spans(before, kind).read(edit details, edit @detail_scratch)
