@@ -3,7 +3,7 @@
 
 part proofs/odds
 
-import ./range_coder { Edge, Invalid, Point, Reader, Span, Writer, total }
+import ./range_coder { Edge, Interval, Invalid, Point, Reader, Span, Writer, total }
 
 // A rate is how far the odds move toward each symbol that's seen, out of 2^16.
 const first_rate = 32767
@@ -46,7 +46,11 @@ inline fn target_lane<n>(k: Size, is_after_symbol: Bool) -> u16 {
   if is_after_symbol { u16(total - n + k) } else { lowest }
 }
 
-pub inline fn Odds.learn(edit self, target: Target<n>) {
+pub inline fn Odds.learn(edit self, target: Target<n>) { self = @taught(target) }
+
+pub inline fn Odds.taught(self, target: Target<n>) -> Odds<n> {
+  claim never panics
+
   var rates = [@lanes[0]; n]
   for k in 0..n { rates[k] &= rate_mark - 1 }
 
@@ -73,7 +77,7 @@ pub inline fn Odds.learn(edit self, target: Target<n>) {
     keeps_order(@lanes[k - 1], @lanes[k], target.lanes[k - 1], target.lanes[k], rate)
   }
 
-  @lanes = lanes
+  Odds { lanes }
 }
 
 // The spans that a symbol is coded with, as the point at which each starts. Lane 0 is negative.
@@ -94,6 +98,11 @@ pub inline fn Odds.average_with(self, other: Odds<n>) -> Spans<n> {
   }
 
   Spans { starts }
+}
+
+// What's left of an interval after this symbol.
+pub spec fn Spans.after(self, symbol: Int, interval: Interval) -> Interval {
+  interval.portion(@edge(symbol), @edge(symbol + 1), range_coder.total_bits)
 }
 
 // Room to lay out the starts and then `total`, so that a span is two loads. It's kept from one
@@ -155,12 +164,16 @@ pub inline fn Spans.write(
   edit writer: Writer,
   edit scratch: Scratch<n>,
 ) -> Target<n> {
+  claim writer.interval() == @after(symbol, (old writer).interval())
+  claim symbol < n and result == Target<n>.of(symbol)
+
   writer.put(@of(symbol, edit scratch))
   Target.of(symbol)
 }
 
 pub inline fn Target.of(symbol: Size) -> Target<n> {
-  require symbol < n, n == 16 or n == 32
+  require symbol < n, 2 <= n <= 32
+  claim every k in 0..n { result.lanes[k] == target_lane<n>(k, k > symbol) }
 
   seen = i16(symbol)
   var lanes = [u16(0); n]
@@ -172,11 +185,36 @@ pub inline fn Target.of(symbol: Size) -> Target<n> {
 // the symbol, so that it doesn't have to leave the vectors and come back.
 pub inline fn Spans.read(self, edit reader: Reader, edit scratch: Scratch<n>) -> (Size, Target<n>)
     fails Invalid {
-  claim if succeeds { result.0 < n }
   claim never panics
+  claim reader.padded == old reader.padded
+  claim if succeeds { result.0 < n and result.1 == Target<n>.of(result.0) }
+  claim if succeeds {
+    reader.interval() == @after(result.0, (old reader).interval())
+  }
+
+  // If the input goes on as it would after a writer put some symbol here, that symbol is returned.
+  claim every written in 0..n {
+    if @after(written, (old reader).interval()).holds(reader.padded) {
+      succeeds and result.0 == written
+    }
+  }
+
+  prove every written in 0..n {
+    if @after(written, reader.interval()).holds(reader.padded) {
+      reader.interval().holds(reader.padded)
+        and @edge(written) <= reader.point() < @edge(written + 1)
+    }
+  } by {
+    range_coder.finds_span(reader, @edge(written), @edge(written + 1))
+  }
 
   point = reader.peek()
   symbol = @symbol_at(point)
+  prove every k in 0..n + 1 { (@edge(k) > point) == (k > symbol) } by {
+    edges_rise(self, k, symbol)
+    edges_rise(self, symbol + 1, k)
+  }
+
   reader.skip(@of(symbol, edit scratch))
 
   wanted = i16(point)

@@ -4,8 +4,10 @@
 // Its *detail* is the literal's low four bits, or the copy's group of slots, which plain bits then
 // follow. Kinds and details have a range coder each, so that a reader's divisions overlap.
 
+part proofs/tokens
+
 import ./odds { Odds, Scratch, Spans, Target }
-import ./range_coder { BitCount, Invalid, Reader, Writer }
+import ./range_coder { BitCount, Interval, Invalid, Reader, Writer }
 
 pub const max_depth = 1024
 pub const min_length = 3
@@ -74,6 +76,57 @@ const after_any_copy = 256 * first_copy_kind
 const even_32 = Odds<32>.even()
 const even_16 = Odds<16>.even()
 
+// What the claims say a model stands for. It leaves out the scratch space.
+pub spec data Beliefs {
+  kinds_by_recent: List<Odds<32>>,
+  kinds_by_byte: List<Odds<32>>,
+  details_by_byte: List<Odds<16>>,
+  details_by_kind: List<Odds<16>>,
+  recent: Recent,
+}
+  where kinds_by_recent.size == 4
+    and kinds_by_byte.size == 256
+    and details_by_byte.size == after_any_copy + 1
+    and details_by_kind.size == first_copy_kind + 1
+
+pub spec fn Model.beliefs(self) -> Beliefs {
+  Beliefs {
+    kinds_by_recent: @kinds_by_recent,
+    kinds_by_byte: @kinds_by_byte,
+    details_by_byte: @details_by_byte,
+    details_by_kind: @details_by_kind,
+    recent: @recent,
+  }
+}
+
+// The state that both ends share between tokens.
+pub spec data Coder { beliefs: Beliefs, kinds: Interval, details: Interval }
+
+pub spec fn Model.with_intervals(self, kinds: Interval, details: Interval) -> Coder {
+  Coder { beliefs: @beliefs(), kinds, details }
+}
+
+// Whether a writer in this state could go on to write these inputs.
+pub spec fn Coder.leads_to(self, kinds: [u8], details: [u8]) -> Bool {
+  @kinds.holds(kinds) and @details.holds(details)
+}
+
+pub spec fn Coder.after(self, token: Token, before: u8) -> Coder {
+  opaque
+  match token {
+    :literal(byte) => @after_symbols(before, byte / 16, byte % 16)
+    :copy_of(found) => {
+      next = @after_symbols(
+        before,
+        first_copy_kind + length_groups[found.length],
+        slot_groups[found.slot],
+      )
+      rest = plain_number(found)
+      Coder { ..next, details: next.details.portion(rest, rest + 1, plain_bits(found)) }
+    }
+  }
+}
+
 pub fn new_model() -> Box<Model> {
   Box.of(Model {
     kinds_by_recent: [even_32; 4],
@@ -94,6 +147,10 @@ pub inline fn Model.write(
   edit kinds: Writer,
   edit details: Writer,
 ) {
+  claim @with_intervals(kinds.interval(), details.interval())
+    == (old self).with_intervals((old kinds).interval(), (old details).interval())
+      .after(token, before)
+
   match token {
     :literal(byte) => @write_symbols(before, byte >> 4, byte & 15, edit kinds, edit details)
     :copy_of(Match { slot, length }) => {
@@ -103,6 +160,7 @@ pub inline fn Model.write(
       slot_bits = Int(slot_group_bits[slot_group])
       rest =
         ((length - length_starts[length_group]) << slot_bits) | (slot - slot_starts[slot_group])
+      proof splits_into_groups(Match { slot, length })
       details.put_bits(rest, slot_bits + length_group_bits[length_group])
     }
   }
@@ -116,6 +174,11 @@ inline fn Model.write_symbols(
   edit kinds: Writer,
   edit details: Writer,
 ) {
+  proved require kind < 32 and detail < 16
+  claim @with_intervals(kinds.interval(), details.interval())
+    == (old self).with_intervals((old kinds).interval(), (old details).interval())
+      .after_symbols(before, kind, detail)
+
   kind_target = @kind_spans(before).write(kind, edit kinds, edit @kind_scratch)
   @learn_kind(before, kind, kind_target)
   detail_target = @detail_spans(before, kind).write(detail, edit details, edit @detail_scratch)
@@ -124,21 +187,84 @@ inline fn Model.write_symbols(
 
 pub inline fn Model.read(edit self, before: u8, edit kinds: Reader, edit details: Reader) -> Token
     fails Invalid {
+  spec first = (old self).with_intervals((old kinds).interval(), (old details).interval())
   claim never panics
+  claim kinds.padded == old kinds.padded and details.padded == old details.padded
+
+  // If the inputs go on as they would after a writer put some token here, that token is returned.
+  claim every token: Token {
+    if first.after(token, before).leads_to(kinds.padded, details.padded) {
+      succeeds
+        and result == token
+        and @with_intervals(kinds.interval(), details.interval()) == first.after(token, before)
+    }
+  }
+
+  prove every token: Token {
+    if first.after(token, before).leads_to(kinds.padded, details.padded) {
+      first.after_symbols(before, kind_of(token), detail_of(token))
+        .leads_to(kinds.padded, details.padded)
+    }
+  } by {
+    symbols_come_first(first, token, before, kinds.padded, details.padded)
+  }
+
+  (kind, detail) = @read_symbols(before, edit kinds, edit details)
+  if kind < first_copy_kind { return :literal(u8(kind * 16 + detail)) }
+
+  (length_group, slot_group) = (kind - first_copy_kind, detail)
+  slot_bits = Int(slot_group_bits[slot_group])
+  prove every found: Match { 0 <= plain_number(found) < 1 << plain_bits(found) } by {
+    splits_into_groups(found)
+  }
+
+  rest = details.get_bits(slot_bits + length_group_bits[length_group])
+  prove every found: Match {
+    if plain_number(found) == rest
+        and length_groups[found.length] == length_group
+        and slot_groups[found.slot] == slot_group {
+      found.slot == slot_starts[slot_group] + (rest & ((1 << slot_bits) - 1))
+        and found.length == length_starts[length_group] + (rest >> slot_bits)
+    }
+  } by {
+    splits_into_groups(found)
+  }
+
+  :copy_of(Match {
+    slot: slot_starts[slot_group] + (rest & ((1 << slot_bits) - 1)),
+    length: length_starts[length_group] + (rest >> slot_bits),
+  })
+}
+
+inline fn Model.read_symbols(
+  edit self,
+  before: u8,
+  edit kinds: Reader,
+  edit details: Reader,
+) -> (Size, Size) fails Invalid {
+  spec first = (old self).with_intervals((old kinds).interval(), (old details).interval())
+  claim never panics
+  claim kinds.padded == old kinds.padded and details.padded == old details.padded
+  claim if succeeds {
+    result.0 < 32
+      and result.1 < 16
+      and @with_intervals(kinds.interval(), details.interval())
+        == first.after_symbols(before, result.0, result.1)
+  }
+
+  claim every kind in 0..32 {
+    every detail in 0..16 {
+      if first.after_symbols(before, kind, detail).leads_to(kinds.padded, details.padded) {
+        succeeds and result == (kind, detail)
+      }
+    }
+  }
 
   (kind, kind_target) = @kind_spans(before).read(edit kinds, edit @kind_scratch)
   @learn_kind(before, kind, kind_target)
   (detail, detail_target) = @detail_spans(before, kind).read(edit details, edit @detail_scratch)
   @learn_detail(before, kind, detail_target)
-  if kind < first_copy_kind { return :literal(u8(kind * 16 + detail)) }
-
-  (length_group, slot_group) = (kind - first_copy_kind, detail)
-  slot_bits = Int(slot_group_bits[slot_group])
-  rest = details.get_bits(slot_bits + length_group_bits[length_group])
-  :copy_of(Match {
-    slot: slot_starts[slot_group] + (rest & ((1 << slot_bits) - 1)),
-    length: length_starts[length_group] + (rest >> slot_bits),
-  })
+  (kind, detail)
 }
 
 // The cost of one bit of output.
@@ -198,12 +324,17 @@ inline fn Model.detail_spans(self, before: u8, kind: Size) -> Spans<16> {
 }
 
 inline fn Model.learn_kind(edit self, before: u8, kind: Size, target: Target<32>) {
+  proved require kind < 32 and target == Target<32>.of(kind)
+  claim @beliefs() == (old self).beliefs().after_kind(before, kind)
+
   @kinds_by_byte[before].learn(target)
   @kinds_by_recent[@recent].learn(target)
   @recent = (@recent & 1) * 2 + kind / first_copy_kind
 }
 
 inline fn Model.learn_detail(edit self, before: u8, kind: Size, target: Target<16>) {
+  claim @beliefs() == (old self).beliefs().after_detail(before, kind, target)
+
   @details_by_byte[byte_and_kind(before, kind)].learn(target)
   @details_by_kind[min(kind, first_copy_kind)].learn(target)
 }

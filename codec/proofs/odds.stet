@@ -36,3 +36,10 @@ proof fn low_bits(mask: u32, count: Int) {
   claim mask.count_ones() == count by { cases count }
   claim if count < 32 { mask | (u32(1) << count) == (2 << count) - 1 } by { cases count }
 }
+
+proof fn edges_rise<n>(spans: Spans<n>, a: Int, b: Int) {
+  decreases max(b - a, 0)
+  claim if a <= b { spans.edge(a) <= spans.edge(b) }
+
+  if a < b { edges_rise(spans, a, b - 1) }
+}
