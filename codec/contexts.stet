@@ -25,14 +25,73 @@ pub type Table = Int where 0 <= it < table_count
 
 // What a reader needs of its tables.
 pub trait Places {
+  spec slot_count(self) -> Int
+
+  // The place that a slot has.
+  spec content(self, table: Table, slot: Int) -> Int
+
+  spec is_opened(self, table: Table) -> Bool
+
+  // Whether any tables could take the places in `start..end`, in that order.
+  spec has_room(self, start: Int, end: Int) -> Bool
+
   // A table has to be open before a place is added to it. That's a separate step since most places
   // are inside copies, where every context has come before.
   open(edit self, table: Table)
+    claim never panics
+    claim has_opened(old self, self, table)
+    claim every start: Place {
+      every end: Place {
+        if (old self).has_room(start, end) { @has_room(start, end) }
+      }
+    }
 
-  // Makes `place` slot 0 of the table. The other slots move up, and the last is forgotten.
   add(edit self, table: Table, place: Place)
+    proved require @is_opened(table) and @has_room(place, place + 1)
+    claim never panics
+    claim has_added(old self, self, table, place)
+    claim every end: Place {
+      if (old self).has_room(place, end) { @has_room(place + 1, end) }
+    }
 
   place_in(self, table: Table, slot: Slot) -> Size
+    proved require any start: Place { @has_room(start, start) }
+    claim never panics
+    claim result == if slot < @slot_count() { @content(table, slot) } else { nowhere }
+}
+
+pub spec fn is_empty<T: Places>(tables: T) -> Bool {
+  every table in 0..table_count {
+    every slot in 0..tables.slot_count() { tables.content(table, slot) == nowhere }
+  }
+}
+
+// The table is open, and no slot has changed.
+pub spec fn has_opened<T: Places>(before: T, after: T, table: Table) -> Bool {
+  after.slot_count() == before.slot_count()
+    and after.is_opened(table)
+    and every other in 0..table_count {
+      (after.is_opened(other) or not before.is_opened(other))
+        and every slot in 0..after.slot_count() {
+          after.content(other, slot) == before.content(other, slot)
+        }
+    }
+}
+
+// `place` is slot 0 of the table. Its other slots have moved up, and the last is forgotten.
+pub spec fn has_added<T: Places>(before: T, after: T, table: Table, place: Int) -> Bool {
+  after.slot_count() == before.slot_count() and every other in 0..table_count {
+    after.is_opened(other) == before.is_opened(other) and every slot in 0..after.slot_count() {
+      after.content(other, slot)
+        == if other != table {
+          before.content(other, slot)
+        } else if slot == 0 {
+          place
+        } else {
+          before.content(other, slot - 1)
+        }
+    }
+  }
 }
 
 pub inline fn table_of(context: Context) -> Table {

@@ -1,7 +1,9 @@
 // Keeps each table as a ring of places. A table gets its ring when it's first used, so that a page
 // doesn't pay to clear megabytes.
 
-import ./contexts { Depth, Place, Places, Table, nowhere, table_count }
+part proofs/rings
+
+import ./contexts { Depth, Place, Places, Table, has_added, has_opened, nowhere, table_count }
 import ./tokens { Slot }
 
 type DepthBits = Int where 4 <= it <= 10
@@ -24,12 +26,68 @@ pub type Rings {
   shallow_end: Size,
   cursors: Box<[u32; table_count]>,
   pub readonly places: List<u32>,
+  layout: ProofOnly<List<Ring>>,
 }
+  claim @layout.size == table_count
+  claim has_size(@places.size, @ring_count, @shallow_end, @depth_bits)
+  claim @ring_count <= 1 + @cursors.count(cursor => cursor != 0)
+  claim every table in 0..table_count {
+    points_to(@cursors[table], @layout[table], @shallow_end, @depth_bits)
+      and @layout[table].end <= rings_end(@ring_count, @depth_bits)
+  }
+  // No two open tables share an index.
+  claim every a in 0..table_count {
+    every b in 0..table_count { a == b or are_apart(@layout[a], @layout[b]) }
+  }
+  // The shared ring stays empty, and so does the room for new ones.
+  claim every index in 0..@places.size {
+    1 << @depth_bits <= index < rings_end(@ring_count, @depth_bits) or @places[index] == nowhere
+  }
+
+// A table has the indexes in `start..end`, and its slot 0 is at `first`. A ring that `open_shallow`
+// cut short has nothing before that, and can't wrap.
+data Ring { start: Int, first: Int, end: Int, is_cut: Bool }
+
+// Where a slot is in `places`, unless it's past the end of a ring that was cut short.
+pub spec fn Rings.index_of(self, table: Table, slot: Int) -> Int {
+  ring = @layout[table]
+  index = ring.first + slot
+  if index < ring.end or ring.is_cut { index } else { index - (ring.end - ring.start) }
+}
+
+pub spec fn Rings.slot_of(self, table: Table, index: Int) -> Int {
+  ring = @layout[table]
+  index - ring.first + if index < ring.first { ring.end - ring.start } else { 0 }
+}
+
+// Whether this index is one of an open table's slots.
+pub spec fn Rings.owns(self, table: Table, index: Int) -> Bool {
+  ring = @layout[table]
+  ring.start > 0 and (if ring.is_cut { ring.first } else { ring.start }) <= index < ring.end
+}
+
+// How many more places a table can take, if it has a limit.
+pub spec fn Rings.room_in(self, table: Table) -> Int? {
+  ring = @layout[table]
+  if ring.is_cut { ring.first - ring.start } else { none }
+}
+
+pub spec fn Rings.is_uncut(self) -> Bool {
+  every table in 0..table_count { @room_in(table) is none }
+}
+
+// That's a ring for each table and the shared one, in whole groups.
+pub spec fn most_size(depth: Int) -> Int { table_count * depth + max(depth, group_size) }
 
 // Room that isn't used costs nothing, unless there's so much that it comes in huge pages.
 pub fn first_capacity(depth: Depth) -> Size { table_count * min(depth, group_size) }
 
 pub fn Rings.new(depth: Depth) -> Rings {
+  claim never panics
+  claim contexts.is_empty(result) and result.slot_count() == depth and result.is_uncut()
+  claim result.is_new() and every place in result.places { place == nowhere }
+
+  proof starts_empty(depth)
   var places = List.filled(max(depth, group_size), u32(nowhere))
   places.reserve(first_capacity(depth))
   Rings {
@@ -38,32 +96,81 @@ pub fn Rings.new(depth: Depth) -> Rings {
     shallow_end: if depth <= group_size { (table_count + 1) * depth } else { depth },
     cursors: Box.of([0; table_count]),
     places,
+    layout: proof_only(range_list(0, table_count).map(_ => shared_ring(depth))),
   }
+}
+
+pub spec fn Rings.is_new(self) -> Bool {
+  @ring_count == 1 and every table in 0..table_count { not @is_opened(table) }
 }
 
 pub inline fn Rings.depth(self) -> Size { 1 << @depth_bits }
 
 // How many places are in memory.
-pub inline fn Rings.size(self) -> Size { @places.size }
+pub inline fn Rings.size(self) -> Size {
+  claim result == @places.size and group_size <= result <= most_size(@slot_count())
+
+  proof size_is_limited(self)
+  @places.size
+}
 
 pub inline fn Rings.is_open(self, table: Table) -> Bool { @cursors[table] != 0 }
 
 pub Rings is Places {
+  spec fn slot_count(self) -> Int { 1 << @depth_bits }
+
+  spec fn content(self, table: Table, slot: Int) -> Int {
+    index = @index_of(table, slot)
+    if index < @layout[table].end { @places.get(index) else nowhere } else { nowhere }
+  }
+
+  spec fn is_opened(self, table: Table) -> Bool { @cursors[table] != 0 }
+  spec fn has_room(self, _start: Int, _end: Int) -> Bool { @is_uncut() }
+
   inline fn open(edit self, table: Table) {
+    claim never panics
+    claim has_opened(old self, self, table)
+    claim every other in 0..table_count { @room_in(other) == (old self).room_in(other) }
+    claim every other in 0..table_count {
+      if (old self).is_opened(other) { @layout[other] == (old @layout)[other] }
+    }
+
+    claim @places.size >= old @places.size
+    claim every index in 0..@places.size {
+      @places[index] == ((old @places).get(index) else nowhere)
+    }
+
     if @is_open(table) { return }
 
+    proof rings_fit(self)
+    proof count_with(@cursors, table, @ring_count, cursor => cursor != 0)
+    prove @ring_count <= table_count
+    proof opens(@places.size, @ring_count, @shallow_end, @depth_bits)
+    spec start = rings_end(@ring_count, @depth_bits)
+    spec depth = @slot_count()
+    @layout = proof_only(
+      @layout.with_item_at(table, Ring { start, first: start, end: start + depth, is_cut: false })
+    )
     @cursors[table] = @ring_count
     if Int(@ring_count) << @depth_bits == @places.size {
-      @places.grow_by(max(@depth(), group_size), nowhere)
+      @places.grow_by(max(1 << @depth_bits, group_size), nowhere)
     }
 
     @ring_count += 1
   }
 
-  inline fn add(edit self, table: Table, place: Place) { @record(table, place) }
+  inline fn add(edit self, table: Table, place: Place) {
+    claim has_added(old self, self, table, place) and @is_uncut()
+
+    @record(table, place)
+  }
 
   inline fn place_in(self, table: Table, slot: Slot) -> Size {
+    claim result == if slot < @slot_count() { @content(table, slot) } else { nowhere }
+
     if slot >= @depth() { return nowhere }
+    proof rings_fit(self)
+    proof steps_forward(@cursors[table], @layout[table], @shallow_end, @depth_bits, slot)
     cursor = @cursors[table] +% u32(slot) *% @one_slot()
     @places[cursor.rotate_left(@depth_bits)]
   }
@@ -71,7 +178,26 @@ pub Rings is Places {
 
 // Adds a place to an open table, and returns where it went.
 pub inline fn Rings.record(edit self, table: Table, place: Place) -> ignorable Index {
+  proved require @is_opened(table) and @room_in(table) != 0
+  claim never panics
+  claim has_added(old self, self, table, place)
+  claim result < @places.size and @places == (old @places).with_item_at(result, u32(place))
+  claim @owns(table, result)
+  claim every other in 0..table_count {
+    every index in 0..@places.size {
+      if (old self).owns(other, index) { @owns(other, index) }
+    }
+  }
+
+  claim every other in 0..table_count {
+    @room_in(other) == (old self).room_in(other).map(room => room - Int(other == table))
+  }
+
+  proof rings_fit(self)
+  proof steps_back(@cursors[table], @layout[table], @shallow_end, @depth_bits)
   cursor = @cursors[table] -% @one_slot()
+  proof count_with(@cursors, table, cursor, other => other != 0)
+  @layout = proof_only(@layout.with_item_at(table, @layout[table].turned()))
   @cursors[table] = cursor
   index = cursor.rotate_left(@depth_bits)
   @places[index] = u32(place)
@@ -83,12 +209,45 @@ pub inline fn Rings.record(edit self, table: Table, place: Place) -> ignorable I
 // only for a writer.
 pub fn Rings.open_shallow(edit self, tables: [Table]) {
   require @depth() > group_size, @ring_count == 1
+  proved require @is_new() and tables.size <= table_count
+  proved require every j in 0..tables.size {
+    every i in 0..j { tables[i] != tables[j] }
+  }
 
-  @places.grow_by((tables.size * group_size).round_up(@depth()), nowhere)
+  claim never panics
+  claim @slot_count() == (old self).slot_count() and contexts.is_empty(self)
+  claim @places.size >= old @places.size and every place in @places { place == nowhere }
+  claim every table in 0..table_count {
+    @room_in(table) is none or (tables.has(table) and @room_in(table) == group_size)
+  }
+
+  proof rings_fit(self)
+  proof makes_room(@places.size, @shallow_end, @depth_bits, tables.size)
+  (depth, one_slot) = (@depth(), @one_slot())
+  @places.grow_by((tables.size * group_size).round_up(depth), nowhere)
   for i, table in tables {
+    invariant @layout.size == table_count and @cursors.count(cursor => cursor != 0) >= i
+    invariant every j in i..tables.size { @cursors[tables[j]] == 0 }
+    invariant every other in 0..table_count {
+      points_to(@cursors[other], @layout[other], @places.size, @depth_bits)
+        and @layout[other].end <= depth + i * group_size
+        and (@layout[other] == shared_ring(depth)
+          or (@layout[other].is_cut
+            and @layout[other].first == @layout[other].start + group_size
+            and tables.has(other)))
+    }
+
+    invariant every a in 0..table_count {
+      every b in 0..table_count { a == b or are_apart(@layout[a], @layout[b]) }
+    }
+
     // The cursor is one slot past the group's last index, which is the first to be filled.
-    last = @depth() + (i + 1) * group_size - 1
-    @cursors[table] = u32(last).rotate_right(@depth_bits) +% @one_slot()
+    last = depth + (i + 1) * group_size - 1
+    proof cuts(last, @places.size, @depth_bits)
+    cursor = u32(last).rotate_right(@depth_bits) +% one_slot
+    proof count_with(@cursors, table, cursor, other => other != 0)
+    @cursors[table] = cursor
+    @layout = proof_only(@layout.with_item_at(table, cut_ring(last + 1)))
   }
 
   @shallow_end = @places.size
@@ -122,6 +281,15 @@ pub inline fn Rings.is_last_group(self, group: Size) -> Bool {
 
 // Follows the text when its first `count` bytes are dropped. Places among those become `nowhere`.
 pub simd fn Rings.drop_text(edit self, count: Place) {
+  claim never panics
+  claim @slot_count() == (old self).slot_count()
+    and @layout == old @layout
+    and @cursors == old @cursors
+  claim @places.size == old @places.size
+  claim every index in 0..@places.size {
+    @places[index] == max((old @places)[index] - count, nowhere)
+  }
+
   dropped = u32(count)
   for edit place in @places { place -= min(place, dropped) }
 }

@@ -1,0 +1,218 @@
+part of rings
+
+// The arithmetic here is done for each depth in turn, and the code's proofs only use its results.
+
+spec fn shared_ring(depth: Size) -> Ring { Ring { start: 0, first: 0, end: depth, is_cut: false } }
+
+spec fn cut_ring(end: Size) -> Ring {
+  Ring { start: end - group_size, first: end, end, is_cut: true }
+}
+
+// The ring after a place is added.
+spec fn Ring.turned(self) -> Ring {
+  require 0 <= @start <= @first <= @end
+
+  Ring { ..self, first: (if @first == @start { @end } else { @first }) - 1 }
+}
+
+spec fn are_apart(a: Ring, b: Ring) -> Bool {
+  a.start == 0 or b.start == 0 or a.end <= b.start or b.end <= a.start
+}
+
+spec fn rings_end(count: Int, bits: DepthBits) -> Int {
+  opaque
+  count << bits
+}
+
+spec fn has_size(size: Int, count: Int, shallow_end: Int, bits: DepthBits) -> Bool {
+  opaque
+  depth = 1 << bits
+  count >= 1
+    and size % group_size == 0
+    and rings_end(count, bits) <= size < rings_end(count, bits) + group_size
+    and if depth <= group_size {
+      shallow_end == (table_count + 1) * depth
+    } else {
+      depth <= shallow_end <= size and shallow_end % depth == 0
+    }
+}
+
+spec fn points_to(cursor: u32, ring: Ring, shallow_end: Int, bits: DepthBits) -> Bool {
+  opaque
+  (depth, newest) = (1 << bits, Int(cursor.rotate_left(bits)))
+  if cursor == 0 {
+    ring == shared_ring(depth)
+  } else if ring.is_cut {
+    group_size < depth <= ring.start <= ring.first <= ring.end <= shallow_end
+      and ring.start % group_size == 0
+      and ring.end == ring.start + group_size
+      and newest
+        == ring.first - if ring.first == ring.end and ring.end % depth == 0 { depth } else { 0 }
+  } else {
+    newest == ring.first
+      and depth <= ring.start <= newest < ring.end == ring.start + depth
+      and ring.start % depth == 0
+      and if depth <= group_size { ring.end <= shallow_end } else { ring.start >= shallow_end }
+  }
+}
+
+spec fn is_plausible(cursor: u32, ring: Ring, depth: Int) -> Bool {
+  0 <= ring.start <= ring.first <= ring.end
+    and (cursor == 0) == (ring.start == 0)
+    and (cursor != 0 or (ring.first == 0 and not ring.is_cut))
+    and (cursor == 0 or ring.start >= depth)
+    and if ring.is_cut {
+      ring.end - ring.start == group_size < depth
+    } else {
+      ring.end - ring.start == depth and ring.first < ring.end
+    }
+}
+
+proof fn ring_is_plausible(cursor: u32, ring: Ring, shallow_end: Int, bits: DepthBits) {
+  require points_to(cursor, ring, shallow_end, bits)
+  claim is_plausible(cursor, ring, 1 << bits)
+
+  unfold points_to(cursor, ring, shallow_end, bits)
+}
+
+proof fn rings_fit(rings: Rings) {
+  claim rings.slot_count() <= rings_end(rings.ring_count, rings.depth_bits) <= rings.places.size
+  claim every table in 0..table_count {
+    is_plausible(rings.cursors[table], rings.layout[table], rings.slot_count())
+  } by {
+    ring_is_plausible(
+      rings.cursors[table],
+      rings.layout[table],
+      rings.shallow_end,
+      rings.depth_bits,
+    )
+  }
+
+  size_has_limits(rings.places.size, rings.ring_count, rings.shallow_end, rings.depth_bits)
+}
+
+proof fn size_is_limited(rings: Rings) {
+  claim group_size <= rings.places.size <= most_size(rings.slot_count())
+
+  size_has_limits(rings.places.size, rings.ring_count, rings.shallow_end, rings.depth_bits)
+}
+
+proof fn size_has_limits(size: Int, count: Int, shallow_end: Int, bits: DepthBits) {
+  require has_size(size, count, shallow_end, bits), count <= table_count + 1
+  claim 1 << bits <= rings_end(count, bits) <= size and group_size <= size <= most_size(1 << bits)
+
+  unfold has_size(size, count, shallow_end, bits)
+  unfold rings_end(count, bits)
+  cases bits
+}
+
+proof fn starts_empty(depth: Depth) {
+  spec bits = depth.trailing_zeros()
+  spec shallow_end = if depth <= group_size { (table_count + 1) * depth } else { depth }
+  claim 4 <= bits <= 10 and 1 << bits == depth
+  claim has_size(max(depth, group_size), 1, shallow_end, bits) and rings_end(1, bits) == depth
+  claim points_to(0, shared_ring(depth), shallow_end, bits)
+
+  prove 4 <= bits <= 10 and 1 << bits == depth
+  unfold has_size(max(depth, group_size), 1, shallow_end, bits)
+  unfold rings_end(1, bits)
+  cases bits
+}
+
+proof fn opens(size: Int, count: u32, shallow_end: Int, bits: DepthBits) {
+  require has_size(size, count, shallow_end, bits), count <= table_count
+
+  spec (start, depth) = (rings_end(count, bits), 1 << bits)
+  spec new_size = if start == size { size + max(depth, group_size) } else { size }
+  claim start == Int(count) << bits
+    and rings_end(count + 1, bits) == start + depth
+    and 0 < start < 1 << 32
+  claim has_size(new_size, count + 1, shallow_end, bits)
+  claim points_to(
+    count,
+    Ring { start, first: start, end: start + depth, is_cut: false },
+    shallow_end,
+    bits,
+  )
+
+  unfold has_size(size, count, shallow_end, bits)
+  unfold has_size(new_size, count + 1, shallow_end, bits)
+  unfold rings_end(count, bits)
+  unfold rings_end(count + 1, bits)
+  prove count.rotate_left(bits) == start by { cases bits }
+  cases bits
+}
+
+// Adding to a cursor's top bits moves it around its ring.
+proof fn rotates(cursor: u32, bits: DepthBits, slot: Int) {
+  require 0 <= slot < 1 << bits
+
+  spec (depth, newest) = (1 << bits, Int(cursor.rotate_left(bits)))
+  spec one_slot = u32(1) << (32 - bits)
+  claim (newest == 0) == (cursor == 0) by { cases bits }
+  claim (cursor -% one_slot).rotate_left(bits)
+      == newest - 1 + if newest % depth == 0 { depth } else { 0 } by {
+    cases bits
+  }
+
+  claim (cursor +% u32(slot) *% one_slot).rotate_left(bits)
+      == newest + slot - if newest % depth + slot >= depth { depth } else { 0 } by {
+    cases bits
+  }
+}
+
+proof fn steps_back(cursor: u32, ring: Ring, shallow_end: Int, bits: DepthBits) {
+  require points_to(cursor, ring, shallow_end, bits), cursor != 0
+  require 0 <= ring.start <= ring.first <= ring.end, not ring.is_cut or ring.first > ring.start
+
+  spec next = cursor -% (u32(1) << (32 - bits))
+  claim next.rotate_left(bits) == ring.turned().first and next != 0
+  claim points_to(next, ring.turned(), shallow_end, bits)
+
+  rotates(cursor, bits, 0)
+  rotates(next, bits, 0)
+  unfold points_to(cursor, ring, shallow_end, bits)
+  prove next.rotate_left(bits) == ring.turned().first by { cases bits }
+  unfold points_to(next, ring.turned(), shallow_end, bits)
+}
+
+proof fn steps_forward(cursor: u32, ring: Ring, shallow_end: Int, bits: DepthBits, slot: Int) {
+  require points_to(cursor, ring, shallow_end, bits), not ring.is_cut, 0 <= slot < 1 << bits
+  claim (cursor +% u32(slot) *% (u32(1) << (32 - bits))).rotate_left(bits)
+    == ring.first + slot - if ring.first + slot >= ring.end { 1 << bits } else { 0 }
+
+  rotates(cursor, bits, slot)
+  unfold points_to(cursor, ring, shallow_end, bits)
+  cases bits
+}
+
+proof fn makes_room(size: Int, shallow_end: Int, bits: DepthBits, count: Int) {
+  require has_size(size, 1, shallow_end, bits), 1 << bits > group_size, 0 <= count <= table_count
+
+  spec new_size = size + (count * group_size).round_up(1 << bits)
+  claim size == 1 << bits
+    and size + count * group_size <= new_size < 1 << 24
+    and new_size % (1 << bits) == 0
+  claim new_size >> bits <= 1 + count and rings_end(new_size >> bits, bits) == new_size
+  claim has_size(new_size, new_size >> bits, new_size, bits)
+  claim points_to(0, shared_ring(1 << bits), new_size, bits) and rings_end(1, bits) == size
+
+  unfold has_size(size, 1, shallow_end, bits)
+  unfold has_size(new_size, new_size >> bits, new_size, bits)
+  unfold rings_end(1, bits)
+  unfold rings_end(new_size >> bits, bits)
+  cases bits
+}
+
+proof fn cuts(last: Int, shallow_end: Int, bits: DepthBits) {
+  require group_size < 1 << bits <= last < shallow_end < 1 << 24, (last + 1) % group_size == 0
+
+  spec cursor = u32(last).rotate_right(bits) +% (u32(1) << (32 - bits))
+  claim cursor != 0 and points_to(cursor, cut_ring(last + 1), shallow_end, bits)
+
+  prove u32(last).rotate_right(bits).rotate_left(bits) == last by { cases bits }
+  rotates(u32(last).rotate_right(bits), bits, 1)
+  rotates(cursor, bits, 0)
+  unfold points_to(cursor, cut_ring(last + 1), shallow_end, bits)
+  cases bits
+}
