@@ -23,11 +23,37 @@ DecodeError is Shown {
 // Decompresses bytes that arrive in pieces. `push` each piece, call `next` until it returns none,
 // and call `finish` after the last piece.
 pub unique type Decoder { input: streams.Buffer, max_bytes: Size, stage: Stage }
+  claim @stage.is_ready(@max_bytes)
 
 type Stage = starting | reading(Stream) | ended | failed(DecodeError)
 
 // `blocks` is made at the first block, which shows whether the text is short.
 type Stream { options: Options, blocks: BlockReader? = none, checksum: u32, text_size: Size = 0 }
+
+spec fn Stage.is_ready(self, max_bytes: Int) -> Bool {
+  if self is :reading(stream) { stream.is_ready(max_bytes) } else { true }
+}
+
+spec fn Stream.is_ready(self, max_bytes: Int) -> Bool {
+  @text_size <= max_bytes
+    and if @blocks is some(blocks) {
+      blocks.tables is :long(_)
+        and blocks.is_ready_for(0)
+        and blocks.window.size == frame.window_size(@options)
+        and blocks.depth() == frame.depth(@options)
+    } else {
+      true
+    }
+}
+
+// How much more text may be returned.
+spec fn Stage.allowance(self, max_bytes: Int) -> Int {
+  match self {
+    :starting => max_bytes
+    :reading(stream) => max_bytes - stream.text_size
+    :ended | :failed(_) => 0
+  }
+}
 
 // A few bytes can stand for megabytes, so set `max_bytes` if strangers choose the input.
 pub fn Decoder.new(max_bytes: Size = system.default_decode_limit) -> Decoder {
@@ -36,41 +62,69 @@ pub fn Decoder.new(max_bytes: Size = system.default_decode_limit) -> Decoder {
 
 // Adds input, which is held until `next` decodes it.
 pub fn Decoder.push(edit self, bytes: [u8]) {
+  claim never panics
+
   if @stage is not :failed(_) { @input.push(bytes) }
 }
 
 // Returns the next block of text, of at most 128 KiB, or none if that takes more input or the
 // stream has ended. The text has passed its checksum. Once this has failed, it fails at every call.
 pub fn Decoder.next(edit self) -> List<u8>? fails DecodeError {
-  var text = List<u8>()
-  has_text = @advance(edit text) catch error {
-    @stage = :failed(error)
-    fail error
-  }
+  claim never panics
+  claim terminates
+  claim if fails error { @stage == :failed(error) }
+  claim if old @stage is :failed(error) { fails error }
 
-  if has_text { text } else { none }
+  var text = List<u8>()
+  if @advance(edit text) { text } else { none }
 }
 
 // Fails unless the input was one whole stream. Without this, one that's cut short goes unnoticed.
 pub fn Decoder.finish(take self) fails DecodeError {
-  if @next() is not none { panic("call `next` until it returns none, before `finish`") }
+  claim never panics except [finished_early]
+
+  if @next() is not none { finished_early() }
+  @expect_end()
+}
+
+fn finished_early() -> never { panic("call `next` until it returns none, before `finish`") }
+
+fn Decoder.expect_end(self) fails DecodeError {
   if @stage is not :ended { fail :truncated }
 }
 
 // Appends the next block of text to `out`, and returns whether there was one.
 fn Decoder.advance(edit self, edit out: List<u8>) -> Bool fails DecodeError {
-  if @stage is :failed(error) { fail error }
-  if @stage is :starting {
-    @stage = :reading(read_stream_header(edit @input) else return false)
+  @stage.advance(edit @input, @max_bytes, edit out) catch error {
+    @stage = :failed(error)
+    fail error
+  }
+}
+
+fn Stage.advance(edit self, edit input: streams.Buffer, max_bytes: Size, edit out: List<u8>) -> Bool
+    fails DecodeError {
+  proved require @is_ready(max_bytes)
+  claim never panics
+  claim terminates
+  claim if old self is :failed(error) { fails error }
+  claim if succeeds {
+    @is_ready(max_bytes)
+      and out.size + @allowance(max_bytes) <= old out.size + (old self).allowance(max_bytes)
+      and (not result or input.size() < (old input).size())
   }
 
-  if edit @stage is :reading(stream) {
-    size = stream.read_block(edit @input, @max_bytes, edit out) else return false
-    if size < frame.full_block_size(stream.options) { @stage = :ended }
+  if self is :failed(error) { fail error }
+  if self is :starting {
+    self = :reading(read_stream_header(edit input) else return false)
+  }
+
+  if edit self is :reading(stream) {
+    size = stream.read_block(edit input, max_bytes, edit out) else return false
+    if size < frame.full_block_size(stream.options) { self = :ended }
     if size > 0 { return true }
   }
 
-  if not @input.is_empty() { fail :trailing_bytes(@input.position()) }
+  if not input.is_empty() { fail :trailing_bytes(input.position()) }
   false
 }
 
@@ -92,6 +146,29 @@ fn Stream.read_block(
   max_bytes: Size,
   edit out: List<u8>,
 ) -> Size? fails DecodeError {
+  proved require @is_ready(max_bytes)
+  claim never panics
+  claim terminates
+  claim @options == old @options
+  claim if fails { out == old out }
+  claim if succeeds and result is none {
+    out == old out and identical(self, old self) and identical(input, old input)
+  }
+
+  claim if succeeds and result is some(size) {
+    out.size == old out.size + size
+      and @text_size == old @text_size + size <= max_bytes
+      and input.size() < (old input).size()
+      and (size < frame.full_block_size(@options) or @is_ready(max_bytes))
+  }
+
+  // No text comes out unless it has the checksum that's in its block's header.
+  claim if succeeds and result is not none {
+    out[..old out.size] == old out
+      and @checksum == frame.next_checksum(old @checksum, out[old out.size..])
+      and (old input).buffered().le32(9) == @checksum
+  }
+
   damaged = DecodeError.damaged(input.position())
   bytes = input.buffered()
   kinds_start = frame.block_header_size

@@ -25,9 +25,20 @@ pub fn compress(bytes: [u8], options: Options = Options {}) -> List<u8> {
 // A few bytes can stand for megabytes, so set `max_bytes` if strangers choose the input.
 pub fn decompress(bytes: [u8], max_bytes: Size = system.default_decode_limit) -> List<u8>
     fails DecodeError {
+  claim never panics
+  claim terminates
+  claim if succeeds { result.size <= max_bytes }
+
   var decoder = Decoder.new(max_bytes), out = List<u8>()
   decoder.push(bytes)
-  while decoder.advance(edit out) {}
-  decoder.finish()
+  loop {
+    invariant decoder.max_bytes == max_bytes
+      and out.size + decoder.stage.allowance(max_bytes) <= max_bytes
+    decreases decoder.input.size()
+
+    if not decoder.advance(edit out) { break }
+  }
+
+  decoder.expect_end()
   out
 }

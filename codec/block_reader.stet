@@ -4,7 +4,11 @@
 // records the place there. It records every place, whether it's a literal, in a copy or stored.
 
 import ./chains { Chains, most_places }
-import ./contexts { Context, Depth, Place, Places, context_at, context_size, table_of }
+import ./contexts {
+  Context, Depth, Place, Places, agree_before, context_at, context_before, context_size, is_current,
+  table_of,
+}
+import ./frame { BlockSize }
 import ./range_coder { Invalid, Reader, padded }
 import ./rings { Rings }
 import ./tokens { Match, Model, new_model }
@@ -14,19 +18,47 @@ pub type Tables = short(Chains) | long(Rings)
 
 pub data BlockReader { window: Window, tables: Tables, model: Box<Model> }
 
+// Whether the tables have recorded all of the text, and can take `size` more bytes.
+pub spec fn BlockReader.is_ready_for(self, size: Int) -> Bool {
+  Window { text, at, .. } = @window
+  at == text.size and match @tables {
+    :short(chains) => is_current(chains, text, at) and chains.has_room(at, at + size)
+    :long(rings) => is_current(rings, text, at) and rings.is_uncut()
+  }
+}
+
+pub spec fn BlockReader.depth(self) -> Int {
+  match @tables {
+    :short(chains) => chains.slot_count()
+    :long(rings) => rings.slot_count()
+  }
+}
+
 // Pass `whole_size` if it's known how much text there will be.
 pub fn BlockReader.new(
   window_size: WindowSize,
   depth: Depth,
   whole_size: Size? = none,
 ) -> BlockReader {
+  claim never panics
+  claim result.is_ready_for(whole_size else 0)
+    and (whole_size is not none or result.tables is :long(_))
+  claim result.window.size == window_size and result.depth() == depth
+  claim result.window.text == [0, 0]
+
   tables: Tables = if whole_size is some(size) and context_size + size <= most_places {
     :short(Chains.new(depth, context_size + size))
   } else {
     :long(Rings.new(depth))
   }
 
-  BlockReader { window: Window.new(window_size), tables, model: new_model() }
+  window = Window.new(window_size)
+  proof {
+    if tables is :short(chains) { contexts.starts_current(chains, window.text) }
+    if tables is :long(rings) { contexts.starts_current(rings, window.text) }
+  }
+
+  BlockReader { window, tables, model: new_model() }
 }
 
 // A copy moves this many bytes at a time, so it may write that far past its end. The compiler only
@@ -35,11 +67,23 @@ pub fn BlockReader.new(
 const stride = 64
 
 // Adds a block's `size` bytes to the window's text. After a failure, the reader is of no more use.
-pub fn BlockReader.decode(edit self, size: Size, kinds: [u8], details: [u8]) fails Invalid {
-  require @window.at == @window.text.size
+pub fn BlockReader.decode(edit self, size: BlockSize, kinds: [u8], details: [u8]) fails Invalid {
+  proved require @is_ready_for(size) and kinds.size + details.size <= 1 << 32
+  claim never panics
+  claim @window.size == old @window.size and @depth() == (old self).depth()
+  claim (@tables is :long(_)) == (old @tables is :long(_))
+  claim if succeeds {
+    @is_ready_for(0) and @window.text.size >= context_size + size
+  }
 
   if edit @tables is :long(rings) {
-    if @window.slide(rings.size()) is some(count) { rings.drop_text(count) }
+    spec (text, at, before) = (@window.text, @window.at, rings)
+    proof contexts.slot_is_latest(rings, text, at, 0, 0)
+    if @window.slide(rings.size()) is some(count) {
+      rings.drop_text(count)
+      proof contexts.dropping_keeps_current(before, rings, text, at, count)
+    }
+
     read_block(size, kinds, details, edit @window, edit rings, edit @model)
   } else if edit @tables is :short(chains) {
     read_block(size, kinds, details, edit @window, edit chains, edit @model)
@@ -54,21 +98,48 @@ fn read_block<T: Places>(
   edit tables: T,
   edit model: Box<Model>,
 ) fails Invalid {
+  proved require window.at == window.text.size
+    and window.at + size < 1 << 24
+    and kinds.size + details.size <= 1 << 32
+  proved require is_current(tables, window.text, window.at)
+    and tables.has_room(window.at, window.at + size)
+  claim never panics
+  claim window.size == old window.size and tables.slot_count() == (old tables).slot_count()
+  claim if succeeds {
+    window.at == window.text.size == old window.at + size
+      and is_current(tables, window.text, window.at)
+      and tables.has_room(window.at, window.at)
+  }
+
+  prove context_size <= window.at
   block = window.next_block(size)
   if kinds.is_empty() {
     if details.size != size { fail Invalid {} }
     window.text.extend(details)
+    proof contexts.later_text_is_ignored(tables, old window.text, window.text, block.start)
     record_stored(edit tables, window.text, block.start)
     model = new_model()
   } else {
     window.text.grow_by(size + stride, 0)
+    proof contexts.later_text_is_ignored(tables, old window.text, window.text, block.start)
     read_tokens(block, padded(kinds), padded(details), edit window.text, edit tables, edit model)
+    spec with_margin = window.text
     window.text.truncate(block.end)
+    proof contexts.later_text_is_ignored(tables, with_margin, window.text, block.end)
   }
 }
 
 fn record_stored<T: Places>(edit tables: T, text: [u8], start: Place) {
+  proved require context_size <= start <= text.size < 1 << 24
+  proved require is_current(tables, text, start) and tables.has_room(start, text.size)
+  claim never panics
+  claim is_current(tables, text, text.size) and tables.has_room(text.size, text.size)
+  claim tables.slot_count() == (old tables).slot_count()
+
   for place in start..text.size {
+    invariant is_current(tables, text, place) and tables.has_room(place, text.size)
+    invariant tables.slot_count() == (old tables).slot_count()
+
     table = table_of(context_at(text, place))
     tables.open(table)
     tables.add(table, place)
@@ -85,6 +156,13 @@ simd fn read_tokens<T: Places>(
   edit model: Model,
 ) fails Invalid {
   require context_size <= block.start <= block.end, block.end + stride <= text.size
+  proved require kind_bytes.size >= 8 and detail_bytes.size >= 8
+  proved require is_current(tables, text, block.start) and tables.has_room(block.start, block.end)
+  claim never panics
+  claim tables.slot_count() == (old tables).slot_count()
+  claim if succeeds {
+    is_current(tables, text, block.end) and tables.has_room(block.end, block.end)
+  }
 
   var kinds = Reader.new(kind_bytes), details = Reader.new(detail_bytes)
 
@@ -93,10 +171,18 @@ simd fn read_tokens<T: Places>(
   var context = context_at(text, block.start)
   var before = text[block.start - 1]
   while at < block.end {
+    invariant block.start <= at <= block.end
+      and context == context_before(text, at)
+      and before == text[at - 1]
+    invariant is_current(tables, text, at) and tables.has_room(at, block.end)
+    invariant tables.slot_count() == (old tables).slot_count()
+
+    spec earlier = text
     table = table_of(context)
     match model.read(before, edit kinds, edit details) {
       :literal(byte) => {
         text[at] = byte
+        proof contexts.later_text_is_ignored(tables, earlier, text, at)
         tables.open(table)
         tables.add(table, at)
         (context, before) = (followed_by(context, byte), byte)
@@ -105,16 +191,28 @@ simd fn read_tokens<T: Places>(
       :copy_of(Match { slot, length }) => {
         source = tables.place_in(table, slot)
         if source < oldest_for(at, block.window_size) or length > block.end - at { fail Invalid {} }
-        copy_text(edit text, source, at, length)
+        proof contexts.slot_is_latest(tables, text, at, table, slot)
+        proof contexts.earlier_is_open(tables, text, at, source)
+        copy_text(edit text, source, at, length, proof_only(block.window_size))
+        proof contexts.later_text_is_ignored(tables, earlier, text, at)
         before = text[source + length - 1]
 
         // The source may have followed another context of the same table. But from its third place
         // on, a copy has its source's contexts, whose tables are open.
         second = table_of(followed_by(context, text[source]))
+        prove context_before(text, at) == context and second == contexts.table_before(text, at + 1)
         tables.add(table, at)
         tables.open(second)
         tables.add(second, at + 1)
-        for i in 2..length { tables.add(table_of(context_at(text, source + i)), at + i) }
+        for i in 2..length {
+          invariant is_current(tables, text, at + i) and tables.has_room(at + i, block.end)
+          invariant tables.slot_count() == (old tables).slot_count()
+
+          prove context_before(text, source + i) == context_before(text, at + i)
+          proof contexts.earlier_is_open(tables, text, at + i, source + i)
+          tables.add(table_of(context_at(text, source + i)), at + i)
+        }
+
         context = context_at(text, source + length)
         at += length
       }
@@ -124,14 +222,35 @@ simd fn read_tokens<T: Places>(
   if not (kinds.is_at_end() and details.is_at_end()) { fail Invalid {} }
 }
 
-inline fn followed_by(context: Context, byte: u8) -> Context { (context >> 8) | (u16(byte) << 8) }
+inline fn followed_by(context: Context, byte: u8) -> Context {
+  claim result == context / 256 + 256 * u16(byte)
 
-inline fn copy_text(edit text: [u8], source: Size, at: Place, length: Size) {
+  (context >> 8) | (u16(byte) << 8)
+}
+
+inline fn copy_text(
+  edit text: [u8],
+  source: Size,
+  at: Place,
+  length: Size,
+  window_size: ProofOnly<Int>,
+) {
   require source < at, at + length + stride <= text.size
+
+  // Whatever a stream says, nothing is copied from outside the window.
+  proved require context_size <= source and at - source <= window_size
+  claim never panics
+  claim agree_before(old text, text, at)
+  claim every place in at..at + length { text[place] == text[place - (at - source)] }
 
   if source + length <= at {
     var i: Size = 0
     while i < length {
+      invariant agree_before(old text, text, at)
+      invariant every place in at..at + min(i, length) {
+        text[place] == text[place - (at - source)]
+      }
+
       var row = [u8(0); stride]
       for k in 0..stride { row[k] = text[source + i + k] }
       for k in 0..stride { text[at + i + k] = row[k] }
@@ -141,6 +260,11 @@ inline fn copy_text(edit text: [u8], source: Size, at: Place, length: Size) {
     // A copy that overlaps itself repeats, so each pass can move twice as much as the last.
     var done: Size = 0
     while done < length {
+      invariant agree_before(old text, text, at) and done <= length
+      invariant every place in at..at + done { text[place] == text[place - (at - source)] }
+      invariant done == length
+        or every place in at + done - (at - source)..at + done { text[place] == text[place - done] }
+
       count = min(at + done - source, length - done)
       text.copy_items(source, at + done, count)
       done += count

@@ -285,7 +285,7 @@ pub simd fn Rings.drop_text(edit self, count: Place) {
   claim @slot_count() == (old self).slot_count()
     and @layout == old @layout
     and @cursors == old @cursors
-  claim @places.size == old @places.size
+  claim contexts.has_dropped(old self, self, count) and @places.size == old @places.size
   claim every index in 0..@places.size {
     @places[index] == max((old @places)[index] - count, nowhere)
   }

@@ -128,6 +128,8 @@ pub spec fn Coder.after(self, token: Token, before: u8) -> Coder {
 }
 
 pub fn new_model() -> Box<Model> {
+  claim never panics
+
   Box.of(Model {
     kinds_by_recent: [even_32; 4],
     kinds_by_byte: [even_32; 256],

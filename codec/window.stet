@@ -28,14 +28,28 @@ pub fn Window.next_block(edit self, size: Size) -> Block {
 // The first place that a copy to `place` may start from. It's never `nowhere`.
 pub inline fn oldest_for(place: Place, window_size: WindowSize) -> Place {
   claim place - result <= window_size and result >= context_size
+  claim result == context_size or place - result == window_size
 
   max(place - window_size, context_size)
+}
+
+pub spec fn most_kept(window_size: Int, place_count: Int) -> Int {
+  context_size + window_size + max(window_size / 4, place_count)
 }
 
 // Drops the text that has left the window, once there's enough of it to pay for moving the rest and
 // visiting all the places in the tables. Returns how many bytes it dropped, for the tables to
 // follow.
 pub fn Window.slide(edit self, place_count: Size) -> Place? {
+  require @at <= @text.size
+  claim never panics
+  claim @size == old @size
+  claim @text == (old @text)[(result else 0)..] and @at == old @at - (result else 0)
+
+  // It keeps the window and the context before that, and not much more.
+  claim @at >= min(old @at, context_size + @size)
+  claim @at <= most_kept(@size, place_count)
+
   unused = oldest_for(@at, @size) - context_size
   if unused < max(@size / 4, place_count) { return none }
 
