@@ -132,7 +132,9 @@ pub Rings is Places {
     claim has_opened(old self, self, table)
     claim every other in 0..table_count { @room_in(other) == (old self).room_in(other) }
     claim every other in 0..table_count {
-      if (old self).is_opened(other) { @layout[other] == (old @layout)[other] }
+      every index in 0..old @places.size {
+        if (old self).owns(other, index) { @owns(other, index) }
+      }
     }
 
     claim @places.size >= old @places.size
@@ -182,7 +184,7 @@ pub inline fn Rings.record(edit self, table: Table, place: Place) -> ignorable I
   claim never panics
   claim has_added(old self, self, table, place)
   claim result < @places.size and @places == (old @places).with_item_at(result, u32(place))
-  claim @owns(table, result)
+  claim @owns(table, result) and result == @index_of(table, 0)
   claim every other in 0..table_count {
     every index in 0..@places.size {
       if (old self).owns(other, index) { @owns(other, index) }
@@ -262,16 +264,56 @@ pub inline fn Rings.newest(self, table: Table) -> Index { @cursors[table].rotate
 
 // Which of the table's slots is at this index in its ring.
 pub inline fn Rings.slot_at(self, table: Table, index: Size) -> Slot {
+  claim never panics
+  claim if @owns(table, index) { result == @slot_of(table, index) }
+
+  proof rings_fit(self)
+  proof finds_slot(@cursors[table], @layout[table], @shallow_end, @depth_bits, index)
   (index - @newest(table)) & (@depth() - 1)
 }
 
 // The first group that has any of the table's places. A ring fills from its end, so until its first
 // index is in use, nothing before slot 0 is.
 pub inline fn Rings.first_group(self, table: Table) -> Index {
+  spec last = @last_group(table)
+  claim never panics
+  claim result % group_size == 0
+    and last % group_size == 0
+    and result <= last <= @places.size - group_size
+  claim every index in 0..@places.size {
+    if @owns(table, index) { index < last + group_size }
+  }
+
+  claim every group in result..last + 1 {
+    if group % group_size == 0 { @is_last_group(group) == (group == last) }
+  }
+
+  claim not @is_shallow(table) or result == last
+
+  // The slots that it leaves out come after one that's unused.
+  spec unused = @slot_of(table, @ring_start(table))
+  claim every index in 0..result {
+    if @owns(table, index) {
+      0 <= unused <= @slot_of(table, index) and @content(table, unused) == nowhere
+    }
+  }
+
+  proof rings_fit(self)
+  proof finds_groups(self, table)
   newest = @newest(table)
   start = newest & ~(@depth() - 1)
   if not @is_shallow(table) and @places[start] != nowhere { return start }
   newest & ~(group_size - 1)
+}
+
+pub spec fn Rings.ring_start(self, table: Table) -> Int { @layout[table].start }
+
+pub spec fn Rings.last_group(self, table: Table) -> Int {
+  if @is_shallow(table) {
+    @newest(table) / group_size * group_size
+  } else {
+    @layout[table].end - group_size
+  }
 }
 
 // Whether this group is the last that has any of its table's places.

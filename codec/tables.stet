@@ -1,21 +1,63 @@
 // The writer's tables. Beside each place is a tag, so that a search can pass over most of the slots
 // without reading their text.
 
+part proofs/tables
+
 import masks
-import ./contexts { Depth, Place, Table, context_at, context_size, table_count, table_of }
+import ./contexts {
+  Depth, Place, Table, agree_before, context_at, context_size, is_current, nowhere, table_before,
+  table_count, table_of,
+}
 import ./rings { Index, Rings, first_capacity, group_size }
 import ./tokens { min_length }
 
 // A hash of the context and the `min_length` bytes after it, which any copy has to share.
 pub inline fn tag_at(text: [u8], place: Size) -> u8 {
+  claim result == tag_of(text, place)
+
+  proof if context_size <= place <= text.size - 6 { ignores_other_bytes(text, place) }
+
   // The multiplier's low zeros shift the word's other bytes out.
   multiplier = u64(0x7f_4a7c_159b) << (64 - 8 * (context_size + min_length))
   u8((text.load_le64(place - context_size) *% multiplier) >> 56)
 }
 
 pub type Tables { pub readonly rings: Rings, tags: List<u8> }
+  claim @tags.size == @rings.places.size
+
+// Whether the tables have recorded the places before `end`, and hold nothing else.
+pub spec fn Tables.have_recorded(self, text: [u8], end: Int) -> Bool {
+  opaque
+  is_current(@rings, text, end) and every index in 0..@tags.size { @is_filed(text, end, index) }
+}
+
+// Whether the place at this index is in its own table, and has its own tag.
+pub spec fn Tables.is_filed(self, text: [u8], end: Int, index: Int) -> Bool {
+  require 0 <= index < @tags.size
+
+  place = Int(@rings.places[index])
+  place < end
+    and (place < context_size
+      or (place + min_length <= text.size
+        and @rings.owns(table_before(text, place), index)
+        and @tags[index] == tag_of(text, place)))
+}
+
+// Whether the places in `start..end` can be recorded without a shallow ring having to wrap.
+pub spec fn Tables.have_room_for(self, text: [u8], start: Int, end: Int) -> Bool {
+  opaque
+  every table in 0..table_count {
+    if @rings.room_in(table) is some(room) {
+      room >= uses(text, end, table) - uses(text, start, table)
+    }
+  }
+}
 
 pub fn Tables.new(depth: Depth) -> Tables {
+  claim never panics
+  claim result.rings.slot_count() == depth and result.rings.is_new() and result.rings.is_uncut()
+  claim result.is_blank()
+
   rings = Rings.new(depth)
   var tags = List.filled(rings.size(), u8(0))
   tags.reserve(first_capacity(depth))
@@ -23,6 +65,9 @@ pub fn Tables.new(depth: Depth) -> Tables {
 }
 
 pub inline fn Tables.open(edit self, table: Table) {
+  claim never panics
+  claim have_opened(old self, self, table)
+
   if not @rings.is_open(table) {
     @rings.open(table)
     @tags.grow_to(@rings.size(), 0)
@@ -32,24 +77,46 @@ pub inline fn Tables.open(edit self, table: Table) {
 // Says that `text` is all there will be. Most of its tables then get a shallow ring, so that a
 // short page doesn't pay for deep ones.
 pub fn Tables.plan_for(edit self, text: [u8]) {
+  proved require @rings.is_new() and @rings.is_uncut() and @is_blank() and text.size < 1 << 24
+  claim never panics
+  claim @rings.slot_count() == (old @rings).slot_count() and @is_blank()
+  claim @have_room_for(text, context_size, text.size)
+
   if @rings.depth() <= group_size { return }
 
   var counts = [u32(0); table_count], used = List<Table>()
   for place in context_size..text.size {
+    invariant every other in 0..table_count { counts[other] == uses(text, place, other) }
+    invariant every other in used { counts[other] > 0 }
+    invariant every j in 0..used.size {
+      every i in 0..j { used[i] != used[j] }
+    }
+
     table = table_of(context_at(text, place))
     if counts[table] == 0 { used.push(table) }
     counts[table] += 1
   }
 
-  @rings.open_shallow(used.filter(table => counts[table] <= group_size))
+  rare = used.filter(table => counts[table] <= group_size)
+  proof pigeonhole_in_range(used, table => table, 0, table_count)
+  @rings.open_shallow(rare)
   @tags.grow_to(@rings.size(), 0)
 }
 
 pub inline fn Tables.record(edit self, table: Table, place: Place, tag: u8) {
+  proved require @rings.is_opened(table) and @rings.room_in(table) != 0
+  claim never panics
+  claim have_stored(old self, self, table, place, tag)
+
   @tags[@rings.record(table, place)] = tag
 }
 
-pub fn Tables.drop_text(edit self, count: Place) { @rings.drop_text(count) }
+pub fn Tables.drop_text(edit self, count: Place) {
+  claim never panics
+  claim have_dropped(old self, self, count)
+
+  @rings.drop_text(count)
+}
 
 // Starts to load a table that's about to be searched.
 pub inline fn Tables.prefetch(self, table: Table) {
@@ -62,12 +129,28 @@ pub inline fn Tables.prefetch(self, table: Table) {
 // Some of the indexes in a group, as a bit for each.
 pub data Lanes { low: u64, high: u64 }
 
-pub inline fn Lanes.is_empty(self) -> Bool { @low | @high == 0 }
+pub spec fn Lanes.has(self, lane: Int) -> Bool { has_bit(@low, lane) or has_bit(@high, lane - 64) }
+
+pub spec fn Lanes.weight(self) -> Int { Int(@low) + Int(@high) }
+
+pub inline fn Lanes.is_empty(self) -> Bool {
+  claim result == (@weight() == 0)
+  claim if result {
+    every lane in 0..group_size { not @has(lane) }
+  }
+
+  @low | @high == 0
+}
 
 // Removes the first lane and returns it, without a branch.
 pub inline fn Lanes.take_first(edit self) -> Size {
   require not @is_empty()
+  claim never panics
+  claim result < group_size and @weight() < (old self).weight()
+  claim every lane in 0..group_size { lane == result or @has(lane) == (old self).has(lane) }
 
+  proof clears_first(@low)
+  proof clears_first(@high)
   lane = if @low != 0 { @low.trailing_zeros() } else { 64 + @high.trailing_zeros() }
   @high &= @high -% u64(Int(@low == 0))
   @low = masks.clear_first_set_bit(@low)
@@ -77,8 +160,24 @@ pub inline fn Lanes.take_first(edit self) -> Size {
 // Keeps the lanes that pass a test, which may also be tried on others. The two halves go side by
 // side, since the end of a loop is a wrong guess that costs more than several tests do.
 pub inline fn Lanes.filter(self, test: fn(Size) -> Bool) -> Lanes {
+  claim every lane in 0..group_size {
+    if @has(lane) and test(lane) { result.has(lane) }
+  }
+
   var low = @low, high = @high, passed = Lanes { low: 0, high: 0 }
   while low | high != 0 {
+    invariant every k in 0..64 {
+      if has_bit(@low, k) and test(k) { has_bit(low, k) or has_bit(passed.low, k) }
+    }
+
+    invariant every k in 0..64 {
+      if has_bit(@high, k) and test(64 + k) { has_bit(high, k) or has_bit(passed.high, k) }
+    }
+
+    decreases Int(low) + Int(high)
+
+    proof clears_first(low)
+    proof clears_first(high)
     (i, j) = (low.trailing_zeros() % 64, high.trailing_zeros() % 64)
     if test(i) { passed.low |= u64(1) << i }
     if test(64 + j) { passed.high |= u64(1) << j }
@@ -88,8 +187,12 @@ pub inline fn Lanes.filter(self, test: fn(Size) -> Bool) -> Lanes {
   Lanes { low: @low & passed.low, high: @high & passed.high }
 }
 
+pub spec fn Tables.tag_in(self, index: Int) -> u8 { @tags.get(index) else 0 }
+
 // The lanes that have this tag, in the group that starts at `group`.
 pub inline fn Tables.tagged(self, group: Index, tag: u8) -> Lanes {
+  claim every lane in 0..group_size { result.has(lane) == (@tag_in(group + lane) == tag) }
+
   tags = @tags[group..group + group_size]
   Lanes { low: equal_lanes(tags[..64], tag), high: equal_lanes(tags[64..], tag) }
 }
@@ -102,6 +205,7 @@ pub inline fn Tables.surely_lacks(self, table: Table, tag: u8) -> Bool {
 // Working on a whole row, and not just comparing, is what gets the search a version for AVX-512.
 inline fn equal_lanes(tags: [u8], tag: u8) -> u64 {
   require tags.size == 64
+  claim every k in 0..64 { has_bit(result, k) == (tags[k] == tag) }
 
   var differences = [u8(0); 64]
   for k in 0..64 { differences[k] = tags[k] ^ tag }

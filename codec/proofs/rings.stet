@@ -216,3 +216,120 @@ proof fn cuts(last: Int, shallow_end: Int, bits: DepthBits) {
   unfold points_to(cursor, cut_ring(last + 1), shallow_end, bits)
   cases bits
 }
+
+proof fn finds_slot(cursor: u32, ring: Ring, shallow_end: Int, bits: DepthBits, index: Size) {
+  require points_to(cursor, ring, shallow_end, bits)
+  claim if ring.start > 0
+      and (if ring.is_cut { ring.first } else { ring.start }) <= index < ring.end {
+    (index - Int(cursor.rotate_left(bits))) & ((1 << bits) - 1)
+      == index - ring.first + if index < ring.first { 1 << bits } else { 0 }
+  }
+
+  unfold points_to(cursor, ring, shallow_end, bits)
+  masks_divide(index - Int(cursor.rotate_left(bits)), bits)
+  cases bits
+}
+
+proof fn masks_divide(number: Int, bits: DepthBits) {
+  require -(1 << 60) <= number <= 1 << 60
+  claim number & ((1 << bits) - 1) == number.floor_mod(1 << bits) by { cases bits }
+  claim number & ~((1 << bits) - 1) == number - number.floor_mod(1 << bits) by { cases bits }
+}
+
+proof fn finds_groups(rings: Rings, table: Table) {
+  spec (ring, newest, last) = (rings.layout[table], rings.newest(table), rings.last_group(table))
+  claim newest & ~(group_size - 1) == newest / group_size * group_size
+  claim last % group_size == 0 and 0 <= last <= rings.places.size - group_size
+  claim if rings.is_shallow(table) {
+    last < rings.shallow_end
+      and (ring.start == 0
+        or ring.first == ring.end
+        or (last <= ring.start and ring.end <= last + group_size))
+  } else {
+    not ring.is_cut
+      and newest == ring.first
+      and newest & ~(rings.depth() - 1) == ring.start
+      and ring.start % group_size == 0
+      and rings.shallow_end <= ring.start
+      and every group in ring.start..last + 1 {
+        ((group + group_size) & (rings.depth() - 1) == 0) == (group == last)
+      }
+  }
+
+  (cursor, bits) = (rings.cursors[table], rings.depth_bits)
+  rings_fit(rings)
+  rotates(cursor, bits, 0)
+  masks_divide(newest, bits)
+  masks_divide(newest, 7)
+  prove points_to(cursor, ring, rings.shallow_end, bits) and ring.end <= rings.places.size
+  groups_of_ring(cursor, ring, rings.shallow_end, bits, rings.places.size, rings.ring_count)
+  if not rings.is_shallow(table) {
+    prove every group in ring.start..last + 1 {
+      ((group + group_size) & (rings.depth() - 1) == 0) == (group == last)
+    } by {
+      ends_ring(ring.start, group + group_size, bits)
+    }
+  }
+}
+
+proof fn ends_ring(start: Int, index: Int, bits: DepthBits) {
+  require start % (1 << bits) == 0, 0 <= start < index <= start + (1 << bits), index < 1 << 60
+  claim (index & ((1 << bits) - 1) == 0) == (index == start + (1 << bits))
+
+  masks_divide(index, bits)
+  cases bits
+}
+
+proof fn groups_of_ring(
+  cursor: u32,
+  ring: Ring,
+  shallow_end: Int,
+  bits: DepthBits,
+  size: Int,
+  count: Int,
+) {
+  require points_to(cursor, ring, shallow_end, bits),
+    has_size(size, count, shallow_end, bits),
+    ring.end <= size
+
+  spec newest = Int(cursor.rotate_left(bits))
+  spec group = newest / group_size * group_size
+
+  require (newest == 0) == (cursor == 0)
+
+  claim if newest < shallow_end {
+    group + group_size <= size
+      and (ring.start == 0
+        or ring.first == ring.end
+        or (group <= ring.start and ring.end <= group + group_size))
+  } else {
+    not ring.is_cut
+      and newest == ring.first
+      and newest - newest.floor_mod(1 << bits) == ring.start
+      and ring.start % (1 << bits) == 0
+      and ring.start % group_size == 0
+      and ring.end % group_size == 0
+      and shallow_end <= ring.start
+  }
+
+  unfold points_to(cursor, ring, shallow_end, bits)
+  unfold has_size(size, count, shallow_end, bits)
+  cases bits
+}
+
+// A table's slots and its indexes correspond.
+pub proof fn index_has_slot(rings: Rings, table: Table, index: Int) {
+  require rings.owns(table, index)
+  claim 0 <= index < rings.places.size and 0 <= rings.slot_of(table, index) < rings.slot_count()
+  claim rings.content(table, rings.slot_of(table, index)) == rings.places[index]
+
+  rings_fit(rings)
+}
+
+pub proof fn slot_has_index(rings: Rings, table: Table, slot: Int) {
+  require 0 <= slot < rings.slot_count(), rings.content(table, slot) != nowhere
+  claim rings.owns(table, rings.index_of(table, slot))
+  claim rings.slot_of(table, rings.index_of(table, slot)) == slot
+
+  rings_fit(rings)
+}

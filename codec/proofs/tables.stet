@@ -1,0 +1,240 @@
+part of tables
+
+pub spec fn tag_of(text: [u8], place: Int) -> u8 {
+  opaque
+  key = Int(contexts.context_before(text, place))
+    + (Int(text.get(place) else 0) << 16)
+    + (Int(text.get(place + 1) else 0) << 24)
+    + (Int(text.get(place + 2) else 0) << 32)
+  u8(key * 0x7f_4a7c_159b % (1 << 40) / (1 << 32))
+}
+
+proof fn ignores_other_bytes(text: [u8], place: Int) {
+  require context_size <= place <= text.size - 6
+  claim (text.load_le64(place - context_size) *% (u64(0x7f_4a7c_159b) << 24)) >> 56
+    == tag_of(text, place)
+
+  word = text.load_le64(place - context_size)
+  prove word % (1 << 40)
+    == Int(contexts.context_before(text, place))
+      + (Int(text[place]) << 16)
+      + (Int(text[place + 1]) << 24)
+      + (Int(text[place + 2]) << 32)
+  top_byte(word)
+}
+
+proof fn top_byte(word: u64) {
+  claim (word *% (u64(0x7f_4a7c_159b) << 24)) >> 56
+    == Int(word) % (1 << 40) * 0x7f_4a7c_159b % (1 << 40) / (1 << 32)
+}
+
+pub proof fn same_bytes_same_tag(a: [u8], a_place: Int, b: [u8], b_place: Int) {
+  require contexts.context_before(a, a_place) == contexts.context_before(b, b_place)
+  require a.get(a_place) == b.get(b_place),
+    a.get(a_place + 1) == b.get(b_place + 1),
+    a.get(a_place + 2) == b.get(b_place + 2)
+  claim tag_of(a, a_place) == tag_of(b, b_place)
+}
+
+proof fn clears_first(mask: u64) {
+  claim mask & (mask -% 1) == masks.clear_first_set_bit(mask)
+  claim mask.trailing_zeros() == masks.first_set_bit(mask)
+}
+
+// How many of the places before `end` go in this table.
+spec fn uses(text: [u8], end: Int, table: Table) -> Int {
+  decreases max(end, 0)
+  claim 0 <= result <= max(end, 0)
+
+  if end <= context_size { return 0 }
+  uses(text, end - 1, table) + Int(table_before(text, end - 1) == table)
+}
+
+proof fn uses_grow(text: [u8], start: Int, end: Int, table: Table) {
+  require start <= end
+  decreases end - start
+  claim uses(text, start, table) <= uses(text, end, table)
+
+  if start < end { uses_grow(text, start, end - 1, table) }
+}
+
+proof fn uses_ignore_later_text(a: [u8], b: [u8], end: Int, table: Table) {
+  require agree_before(a, b, end)
+  decreases max(end, 0)
+  claim uses(a, end, table) == uses(b, end, table)
+
+  if end > context_size {
+    prove contexts.context_before(a, end - 1) == contexts.context_before(b, end - 1)
+    uses_ignore_later_text(a, b, end - 1, table)
+  }
+}
+
+pub spec fn Tables.is_blank(self) -> Bool {
+  contexts.is_empty(@rings) and every place in @rings.places { place == nowhere }
+}
+
+pub spec fn have_opened(before: Tables, after: Tables, table: Table) -> Bool {
+  opaque
+  contexts.has_opened(before.rings, after.rings, table)
+    and keep_indexes(before.rings, after.rings)
+    and after.tags.size >= before.tags.size
+    and (every other in 0..table_count {
+      after.rings.room_in(other) == before.rings.room_in(other)
+    })
+    and (every index in 0..before.tags.size { after.tags[index] == before.tags[index] })
+    and every index in 0..after.tags.size {
+      after.rings.places[index] == (before.rings.places.get(index) else nowhere)
+    }
+}
+
+pub spec fn have_stored(
+  before: Tables,
+  after: Tables,
+  table: Table,
+  place: Place,
+  tag: u8,
+) -> Bool {
+  opaque
+  index = after.rings.index_of(table, 0)
+  contexts.has_added(before.rings, after.rings, table, place)
+    and keep_indexes(before.rings, after.rings)
+    and before.rings.is_opened(table)
+    and 0 <= index < before.tags.size
+    and after.rings.owns(table, index)
+    and after.rings.places == before.rings.places.with_item_at(index, u32(place))
+    and after.tags == before.tags.with_item_at(index, tag)
+    and every other in 0..table_count {
+      after.rings.room_in(other)
+        == before.rings.room_in(other).map(room => room - Int(other == table))
+    }
+}
+
+pub spec fn have_dropped(before: Tables, after: Tables, count: Int) -> Bool {
+  contexts.has_dropped(before.rings, after.rings, count)
+    and keep_indexes(before.rings, after.rings)
+    and after.tags == before.tags
+    and after.rings.is_uncut() == before.rings.is_uncut()
+    and every index in 0..after.tags.size {
+      after.rings.places[index] == max(before.rings.places[index] - count, nowhere)
+    }
+}
+
+spec fn keep_indexes(before: Rings, after: Rings) -> Bool {
+  every table in 0..table_count {
+    every index in 0..before.places.size {
+      if before.owns(table, index) { after.owns(table, index) }
+    }
+  }
+}
+
+pub proof fn start_blank(tables: Tables, text: [u8]) {
+  require tables.is_blank(), text.size >= context_size
+  claim tables.have_recorded(text, context_size)
+
+  contexts.starts_current(tables.rings, text)
+}
+
+pub proof fn uncut_have_room(tables: Tables, text: [u8], start: Int, end: Int) {
+  require tables.rings.is_uncut()
+  claim tables.have_room_for(text, start, end)
+}
+
+pub proof fn next_place_fits(tables: Tables, text: [u8], at: Int, end: Int) {
+  require tables.have_room_for(text, at, end), context_size <= at < end
+  claim tables.rings.room_in(table_before(text, at)) != 0
+
+  uses_grow(text, at + 1, end, table_before(text, at))
+}
+
+pub proof fn opening_keeps(
+  before: Tables,
+  after: Tables,
+  table: Table,
+  text: [u8],
+  at: Int,
+  end: Int,
+) {
+  require have_opened(before, after, table),
+    before.have_recorded(text, at),
+    before.have_room_for(text, at, end)
+  claim after.have_recorded(text, at)
+    and after.have_room_for(text, at, end)
+    and after.rings.is_opened(table)
+  claim after.rings.slot_count() == before.rings.slot_count()
+    and after.rings.is_uncut() == before.rings.is_uncut()
+
+  unfold have_opened(before, after, table)
+  unfold before.have_recorded(text, at)
+  contexts.slot_is_latest(before.rings, text, at, 0, 0)
+  prove every index in 0..after.tags.size { after.is_filed(text, at, index) }
+}
+
+pub proof fn storing_keeps(before: Tables, after: Tables, text: [u8], at: Place, end: Int) {
+  require have_stored(before, after, table_before(text, at), at, tag_of(text, at)),
+    at + min_length <= text.size
+  require before.have_recorded(text, at), before.have_room_for(text, at, end)
+  claim after.have_recorded(text, at + 1) and after.have_room_for(text, at + 1, end)
+  claim after.rings.slot_count() == before.rings.slot_count()
+    and after.rings.is_uncut() == before.rings.is_uncut()
+
+  unfold have_stored(before, after, table_before(text, at), at, tag_of(text, at))
+  unfold before.have_recorded(text, at)
+  contexts.slot_is_latest(before.rings, text, at, 0, 0)
+  prove every index in 0..after.tags.size { after.is_filed(text, at + 1, index) }
+}
+
+pub proof fn dropping_keeps(before: Tables, after: Tables, text: [u8], at: Int, count: Int) {
+  require have_dropped(before, after, count),
+    before.have_recorded(text, at),
+    0 <= count <= at - context_size
+  claim at <= text.size and after.have_recorded(text[count..], at - count)
+
+  unfold before.have_recorded(text, at)
+  contexts.dropping_keeps_current(before.rings, after.rings, text, at, count)
+  prove every index in 0..after.tags.size { after.is_filed(text[count..], at - count, index) } by {
+    place = Int(after.rings.places[index])
+    prove before.is_filed(text, at, index)
+    if place >= context_size {
+      same_bytes_same_tag(text[count..], place, text, place + count)
+    }
+  }
+}
+
+// A tag reads two bytes past the last place.
+pub proof fn later_text_is_ignored(tables: Tables, before: [u8], after: [u8], at: Int) {
+  require tables.have_recorded(before, at), agree_before(before, after, min(at + 2, before.size))
+  claim tables.have_recorded(after, at)
+
+  unfold tables.have_recorded(before, at)
+  contexts.slot_is_latest(tables.rings, before, at, 0, 0)
+  contexts.later_text_is_ignored(tables.rings, before, after, at)
+  prove every index in 0..tables.tags.size { tables.is_filed(after, at, index) } by {
+    place = Int(tables.rings.places[index])
+    prove tables.is_filed(before, at, index)
+    if place >= context_size { same_bytes_same_tag(before, place, after, place) }
+  }
+}
+
+pub proof fn room_ignores_later_text(
+  tables: Tables,
+  before: [u8],
+  after: [u8],
+  start: Int,
+  end: Int,
+) {
+  require tables.have_room_for(before, start, end), start <= end, agree_before(before, after, end)
+  claim tables.have_room_for(after, start, end)
+
+  prove every table in 0..table_count {
+    uses(before, start, table) == uses(after, start, table)
+      and uses(before, end, table) == uses(after, end, table)
+  } by {
+    uses_ignore_later_text(before, after, start, table)
+    uses_ignore_later_text(before, after, end, table)
+  }
+}
+
+pub proof fn index_is_filed(tables: Tables, text: [u8], at: Int, index: Int) {
+  require tables.have_recorded(text, at), 0 <= index < tables.rings.places.size
+  claim is_current(tables.rings, text, at) and tables.is_filed(text, at, index)
+}
