@@ -125,6 +125,9 @@ pub inline fn Spans.of(self, symbol: Size, edit scratch: Scratch<n>) -> Span {
 }
 
 pub inline fn Spans.widths(self) -> [u16; n] {
+  claim never panics
+  claim every k in 0..n { 1 <= result[k] == @edge(k + 1) - @edge(k) }
+
   var widths = [u16(0); n]
   for k in 0..n {
     start = if k == 0 { 0 } else { @starts[k] }

@@ -70,6 +70,7 @@ pub type Model {
   details_by_kind: [Odds<16>; first_copy_kind + 1],
   recent: Recent,
 }
+  claim @details_by_byte[after_any_copy] == @details_by_kind[first_copy_kind]
 
 const after_any_copy = 256 * first_copy_kind
 
@@ -97,6 +98,18 @@ pub spec fn Model.beliefs(self) -> Beliefs {
     details_by_kind: @details_by_kind,
     recent: @recent,
   }
+}
+
+// How likely the next copy is to name this slot, out of 2^27. That's its group's span, shared among
+// the group's members. A likelier slot takes fewer bits.
+pub spec fn Beliefs.chance(self, slot: Slot) -> Int {
+  chance_in(@detail_spans(0, first_copy_kind), slot)
+}
+
+spec fn chance_in(spans: Spans<16>, slot: Slot) -> Int {
+  opaque
+  group = slot_groups[slot]
+  (spans.edge(group + 1) - spans.edge(group)) << (12 - slot_group_bits[group])
 }
 
 // The state that both ends share between tokens.
@@ -152,6 +165,12 @@ pub inline fn Model.write(
   claim @with_intervals(kinds.interval(), details.interval())
     == (old self).with_intervals((old kinds).interval(), (old details).interval())
       .after(token, before)
+  claim @slot_odds()
+    == if token is :copy_of(found) {
+      (old self).slot_odds().after(found.slot)
+    } else {
+      (old self).slot_odds()
+    }
 
   match token {
     :literal(byte) => @write_symbols(before, byte >> 4, byte & 15, edit kinds, edit details)
@@ -275,10 +294,19 @@ pub const bit_cost = range_coder.total
 // What it would cost to name each slot in the next copy. A cost is within a tenth of a bit of the
 // truth, and any two slots are in exactly their true order.
 pub type SlotCosts { by_group: [i32; 16] }
+  claim every k in 0..16 { 0 <= @by_group[k] <= most_cost }
 
-pub inline fn SlotCosts.of(self, slot: Slot) -> Int { @by_group[slot_groups[slot]] }
+pub const most_cost = 27 * bit_cost
+
+pub inline fn SlotCosts.of(self, slot: Slot) -> Int {
+  claim 0 <= result <= most_cost
+
+  @by_group[slot_groups[slot]]
+}
 
 pub inline fn SlotCosts.least(self) -> Int {
+  claim 0 <= result <= most_cost and every slot in 0..max_depth { result <= @of(slot) }
+
   var least = @by_group[0]
   for k in 0..16 { least = min(least, @by_group[k]) }
   least
@@ -287,17 +315,60 @@ pub inline fn SlotCosts.least(self) -> Int {
 // The part of a model that decides what slots cost.
 pub type SlotOdds { odds: Odds<16> }
 
-pub fn Model.slot_odds(self) -> SlotOdds { SlotOdds { odds: @details_by_kind[first_copy_kind] } }
+pub spec fn SlotOdds.chance(self, slot: Slot) -> Int { chance_in(@odds.spans(), slot) }
+
+pub spec fn SlotOdds.after(self, slot: Slot) -> SlotOdds {
+  SlotOdds { odds: @odds.taught(Target<16>.of(slot_groups[slot])) }
+}
+
+pub fn Model.slot_odds(self) -> SlotOdds {
+  claim every slot in 0..max_depth { result.chance(slot) == @beliefs().chance(slot) }
+
+  prove @beliefs().detail_spans(0, first_copy_kind) == @details_by_kind[first_copy_kind].spans()
+  SlotOdds { odds: @details_by_kind[first_copy_kind] }
+}
 
 // Changes as the model's do when a copy names this slot.
 pub inline fn SlotOdds.learn(edit self, slot: Slot) {
+  claim self == (old self).after(slot)
+
   @odds.learn(Target<16>.of(slot_groups[slot]))
 }
 
+// Whether one slot costs less than another exactly when it's likelier.
+pub spec fn SlotCosts.follow(self, odds: SlotOdds) -> Bool {
+  opaque
+  every a in 0..max_depth {
+    every b in 0..max_depth { (@of(a) < @of(b)) == (odds.chance(a) > odds.chance(b)) }
+  }
+}
+
 pub inline fn SlotOdds.costs(self) -> SlotCosts {
+  claim never panics
+  claim result.follow(self)
+
   widths = @odds.spans().widths()
   var by_group = [i32(0); 16]
-  for k in 0..16 { by_group[k] = narrowest_slot_costs[k] - logarithm(widths[k]) }
+  for k in 0..16 {
+    invariant every j in 0..k {
+      by_group[j] == cost_of(widths[j], slot_group_bits[j]) and 0 <= by_group[j] <= most_cost
+    }
+
+    proof cost_is_exact(widths[k], k)
+    by_group[k] = narrowest_slot_costs[k] - logarithm(widths[k])
+  }
+
+  prove every a in 0..max_depth {
+    every b in 0..max_depth {
+      (by_group[slot_groups[a]] < by_group[slot_groups[b]]) == (@chance(a) > @chance(b))
+    }
+  } by {
+    (i, j) = (slot_groups[a], slot_groups[b])
+    costs_keep_order(widths[i], slot_group_bits[i], widths[j], slot_group_bits[j])
+    unfold chance_in(@odds.spans(), a)
+    unfold chance_in(@odds.spans(), b)
+  }
+
   SlotCosts { by_group }
 }
 

@@ -135,3 +135,17 @@ pub proof fn dropping_keeps_current<T: Places>(
     latest_after_drop(text, count, end, table, slot)
   }
 }
+
+// A table's slots are in use from the first on.
+pub proof fn later_slot_is_older(text: [u8], end: Int, table: Table, slot: Int, later: Int) {
+  require 0 <= slot <= later
+  decreases max(end, 0)
+  claim latest(text, end, table, later) <= latest(text, end, table, slot)
+
+  if end > context_size {
+    later_slot_is_older(text, end - 1, table, slot, later)
+    if slot > 0 {
+      later_slot_is_older(text, end - 1, table, slot - 1, later - 1)
+    }
+  }
+}

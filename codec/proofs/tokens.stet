@@ -77,16 +77,6 @@ spec fn plain_number(found: Match) -> Int {
     + (found.slot - slot_starts[slot_group])
 }
 
-// The build works these out, since the tables are too long for the prover to go through.
-const are_lengths_in_groups = are_in_groups(length_groups, length_starts, length_group_bits)
-const are_slots_in_groups = are_in_groups(slot_groups, slot_starts, slot_group_bits)
-
-fn are_in_groups(groups: [Group], starts: [u16; 17], bits: [PlainBits; 16]) -> Bool {
-  every number in Int(starts[0])..groups.size {
-    0 <= number - starts[groups[number]] < 1 << bits[groups[number]]
-  }
-}
-
 proof fn splits_into_groups(found: Match) {
   spec (length_group, slot_group) = (length_groups[found.length], slot_groups[found.slot])
   spec (length_rest, slot_rest) =
@@ -97,7 +87,6 @@ proof fn splits_into_groups(found: Match) {
   claim plain_number(found) >> bits == length_rest
     and plain_number(found) & ((1 << bits) - 1) == slot_rest
 
-  prove are_lengths_in_groups and are_slots_in_groups
   prove 0 <= length_rest < 1 << length_group_bits[length_group]
   prove 0 <= slot_rest < 1 << bits
   joins_bits(length_rest, length_group_bits[length_group], slot_rest, bits)
@@ -157,4 +146,85 @@ pub proof fn looks_back(coder: Coder, token: Token, before: u8, kinds: [u8], det
     15,
     details,
   )
+}
+
+spec fn log_of(width: Int) -> Int {
+  opaque
+  if 1 <= width <= 1 << 15 { logarithm(u16(width)) } else { 0 }
+}
+
+spec fn keeps_log_laws(width: u16) -> Bool {
+  width < 1 << 15
+    and logarithm(width) >= 0
+    and logarithm(width) < logarithm(width + 1)
+    and (width > 1 << 14 or logarithm(2 * width) == logarithm(width) + bit_cost)
+}
+
+// The prover doesn't follow a float's bits, so it tries every width, a few thousand at a time.
+proof fn log_laws(width: Int) {
+  require 1 <= width < 1 << 15
+  claim log_of(1) == 0 and log_of(1 << 14) == 14 * bit_cost and log_of(1 << 15) == 15 * bit_cost
+  claim log_of(width) < log_of(width + 1)
+  claim width > 1 << 14 or log_of(2 * width) == log_of(width) + bit_cost
+
+  prove every tried in 1..4096 { keeps_log_laws(u16(tried)) }
+  prove every tried in 4096..8192 { keeps_log_laws(u16(tried)) }
+  prove every tried in 8192..12288 { keeps_log_laws(u16(tried)) }
+  prove every tried in 12288..16384 { keeps_log_laws(u16(tried)) }
+  prove every tried in 16384..20480 { keeps_log_laws(u16(tried)) }
+  prove every tried in 20480..24576 { keeps_log_laws(u16(tried)) }
+  prove every tried in 24576..28672 { keeps_log_laws(u16(tried)) }
+  prove every tried in 28672..32768 { keeps_log_laws(u16(tried)) }
+  prove keeps_log_laws(u16(width))
+}
+
+proof fn log_rises(a: Int, b: Int) {
+  require 1 <= a <= 1 << 15, 1 <= b <= 1 << 15
+  decreases b
+  claim if a < b { log_of(a) < log_of(b) }
+
+  if a < b { log_laws(b - 1) }
+  if a < b - 1 { log_rises(a, b - 1) }
+}
+
+proof fn log_scales(a: Int, b: Int, bits: Int) {
+  require 1 <= a <= 1 << 15, 1 <= b <= 1 << 15, 0 <= bits <= 12
+  decreases bits
+  claim (log_of(a) < log_of(b) + bits * bit_cost) == (a < b << bits)
+  claim (log_of(a) > log_of(b) + bits * bit_cost) == (a > b << bits)
+
+  log_rises(a, b)
+  log_rises(b, a)
+  log_rises(a, 1 << 15)
+  log_rises(1 << 14, b)
+  log_laws(min(b, 1 << 14))
+  if bits > 0 and b <= 1 << 14 { log_scales(a, 2 * b, bits - 1) }
+  cases bits
+}
+
+spec fn cost_of(width: Int, bits: Int) -> Int { (15 + bits) * bit_cost - log_of(width) }
+
+proof fn cost_is_exact(width: u16, group: Int) {
+  require 1 <= width <= 1 << 15, 0 <= group < 16
+  claim narrowest_slot_costs[group] - logarithm(width) == cost_of(width, slot_group_bits[group])
+  claim 0 <= cost_of(width, slot_group_bits[group]) <= most_cost and logarithm(width) >= 0
+
+  log_laws(1)
+  unfold log_of(width)
+  log_rises(1, width)
+  log_rises(width, 1 << 15)
+  cases group
+}
+
+proof fn costs_keep_order(a: Int, a_bits: PlainBits, b: Int, b_bits: PlainBits) {
+  require 1 <= a <= 1 << 15, 1 <= b <= 1 << 15
+  claim (cost_of(a, a_bits) < cost_of(b, b_bits)) == (a << (12 - a_bits) > b << (12 - b_bits))
+
+  if a_bits >= b_bits {
+    log_scales(a, b, a_bits - b_bits)
+  } else {
+    log_scales(b, a, b_bits - a_bits)
+  }
+
+  cases a_bits, b_bits
 }
