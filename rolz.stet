@@ -8,6 +8,7 @@ import streams
 import system
 import ./codec/block_reader { BlockReader }
 import ./codec/block_writer { BlockWriter }
+import ./codec/contexts { context_size }
 import ./codec/frame
 import ./codec/search { lookahead }
 
@@ -16,6 +17,9 @@ pub type Level = frame.Level
 pub type WindowBits = frame.WindowBits
 
 pub fn compress(bytes: [u8], options: Options = Options {}) -> List<u8> {
+  claim never panics
+  claim terminates
+
   var encoder = Encoder.new(options), out = List<u8>()
   encoder.write(bytes, edit out)
   encoder.finish(edit out)

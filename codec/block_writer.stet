@@ -4,33 +4,146 @@
 // Both ends keep to one order at each place: they look in its context's table first, and then
 // record the place there. They record every place, whether it's a literal, in a copy or stored.
 
-import ./contexts { Depth, Place, Table, context_at, context_size, table_of }
+part proofs/block_writer
+
+import ./contexts { Depth, Place, Table, context_at, context_size, table_before, table_of }
+import ./frame { BlockSize }
 import ./range_coder { Writer }
-import ./search { best_copy, lookahead, margin }
-import ./tables { Tables, tag_at }
-import ./tokens { Match, Model, SlotOdds, Token, new_model }
+import ./rules { Outcome, Source, first_coder, outcome_of }
+import ./search { best_copy, is_choice, lookahead, margin, source_of }
+import ./tables as writers_tables { Tables, tag_at }
+import ./tokens {
+  Beliefs, Coder, Match, Model, SlotCosts, SlotOdds, Token, first_beliefs, max_depth, max_length,
+  min_length, new_model,
+}
 import ./window { Block, Window, WindowSize }
 
 pub data BlockWriter { window: Window, tables: Tables, model: Box<Model> }
 
 pub fn BlockWriter.new(window_size: WindowSize, depth: Depth) -> BlockWriter {
-  BlockWriter { window: Window.new(window_size), tables: Tables.new(depth), model: new_model() }
+  claim never panics
+  claim result.has_recorded() and result.tables.rings.is_uncut()
+  claim result.tables.rings.is_new() and result.tables.is_blank()
+  claim result.window.size == window_size and result.depth() == depth
+  claim result.window.text == [0, 0] and result.window.at == context_size
+  claim result.model.beliefs() == first_beliefs()
+
+  (window, tables) = (Window.new(window_size), Tables.new(depth))
+  proof writers_tables.start_blank(tables, window.text)
+  BlockWriter { window, tables, model: new_model() }
+}
+
+pub spec fn BlockWriter.has_recorded(self) -> Bool {
+  context_size <= @window.at <= @window.text.size
+    and @tables.have_recorded(@window.text, @window.at)
+}
+
+pub spec fn BlockWriter.depth(self) -> Int { @tables.rings.slot_count() }
+
+// The text, up to the end of the latest block.
+pub spec fn BlockWriter.source(self) -> Source {
+  Source { text: @window.text, end: @window.at, window_size: @window.size, depth: @depth() }
+}
+
+// Shallow rings only have room for the one block that they were planned for.
+pub spec fn BlockWriter.is_ready_for(self, size: Int) -> Bool {
+  Window { text, at, .. } = @window
+  @has_recorded()
+    and at + size + lookahead <= text.size < 1 << 32
+    and (@tables.rings.is_uncut()
+      or (at == context_size and @tables.have_room_for(text, at, at + size)))
+}
+
+pub fn BlockWriter.add_text(edit self, bytes: [u8]) {
+  proved require @has_recorded()
+  claim never panics
+  claim @has_recorded() and @window == Window { ..old @window, text: old @window.text + bytes }
+  claim identical(@tables, old @tables) and identical(@model, old @model)
+
+  @window.text.extend(bytes)
+  proof writers_tables.later_text_is_ignored(@tables, old @window.text, @window.text, @window.at)
+}
+
+// Says that the first block, of `size` bytes, will be the only one.
+pub fn BlockWriter.plan_for_only(edit self, size: BlockSize) {
+  proved require @is_ready_for(size) and @window.at == context_size
+  proved require @tables.rings.is_new() and @tables.rings.is_uncut() and @tables.is_blank()
+  claim never panics
+  claim @is_ready_for(size) and @depth() == (old self).depth()
+  claim @window == old @window and identical(@model, old @model)
+
+  end = context_size + size
+  @tables.plan_for(@window.text[..end])
+  proof writers_tables.start_blank(@tables, @window.text)
+  proof writers_tables.room_ignores_later_text(
+    @tables,
+    @window.text[..end],
+    @window.text,
+    context_size,
+    end,
+  )
 }
 
 // A block that tokens wouldn't shrink is stored. It has no kinds, and its details are its text.
 pub data Payload { kinds: List<u8>, details: List<u8> }
 
 // Codes the next `size` bytes of the window's text.
-pub fn BlockWriter.encode(edit self, size: Size) -> Payload {
+pub fn BlockWriter.encode(edit self, size: BlockSize) -> Payload {
   require @window.at + size + lookahead <= @window.text.size
+  proved require @is_ready_for(size)
+  claim never panics
+  claim terminates
+  claim @has_recorded() and @tables.rings.is_uncut() == (old @tables).rings.is_uncut()
+  claim @window.size == old @window.size and @depth() == (old self).depth()
+  claim @window.has_moved_on(old @window, size)
+  claim result.kinds.size + result.details.size <= size
+  claim @source().is_block(
+    @window.at - size,
+    result.kinds,
+    result.details,
+    (old @model).beliefs(),
+    @model.beliefs(),
+  )
 
-  if @window.slide(@tables.rings.size()) is some(count) { @tables.drop_text(count) }
+  if @window.slide(@tables.rings.size()) is some(count) {
+    @tables.drop_text(count)
+    proof writers_tables.dropping_keeps(
+      old @tables,
+      @tables,
+      old @window.text,
+      old @window.at,
+      count,
+    )
+  }
+
+  proof if @tables.rings.is_uncut() {
+    writers_tables.uncut_have_room(@tables, @window.text, @window.at, @window.at + size)
+  }
+
   block = @window.next_block(size)
   text_size = @window.text.size
+  spec without_margin = @window.text
   @window.text.grow_by(margin, 0)
+  proof writers_tables.later_text_is_ignored(@tables, without_margin, @window.text, block.start)
+  proof writers_tables.room_ignores_later_text(
+    @tables, without_margin, @window.text, block.start, block.end,
+  )
   choices = choose_copies(block, @window.text, edit @tables, @model.slot_odds())
-  payload = write_tokens(block, @window.text, choices, edit @model)
+  spec source = source_of(block, @window.text, @tables)
+  payload = write_tokens(block, @window.text, choices, edit @model, proof_only(source))
   @window.text.truncate(text_size)
+  prove @window.text == without_margin
+  proof writers_tables.later_text_is_ignored(@tables, source.text, @window.text, block.end)
+  proof rules.block_is_same(
+    source,
+    @source(),
+    0,
+    block.start,
+    payload.kinds,
+    payload.details,
+    (old @model).beliefs(),
+    @model.beliefs(),
+  )
   if payload.kinds.size + payload.details.size < size { return payload }
 
   // The reader won't see the tokens that these odds learned from, so both ends start again.
@@ -39,7 +152,7 @@ pub fn BlockWriter.encode(edit self, size: Size) -> Payload {
 }
 
 // A copy that was chosen, and where it starts. The text between copies is literals.
-type Choice { at: u32, slot: u16, length: u16 }
+type Choice { at: u32, slot: u16, length: u16, odds: ProofOnly<SlotOdds> }
 
 // Choosing and coding are separate passes, so that each one's loop has its own registers and cache.
 // Only the odds of slots bear on the choices, so this pass learns its own copy of those.
@@ -50,45 +163,76 @@ simd fn choose_copies(
   first_odds: SlotOdds,
 ) -> List<Choice> {
   require context_size <= block.start, block.end + margin <= text.size
+  proved require block.start <= block.end and is_at(tables, tables, text, block.start, block.end)
+  spec source = source_of(block, text, old tables)
+  claim never panics
+  claim terminates
+  claim is_at(tables, old tables, text, block.end, block.end)
+  claim are_chosen(result, source, block.start, first_odds)
 
   var choices = List<Choice>()
   var odds = first_odds
   var costs = first_odds.costs()
   var at: Place = block.start
   while at < block.end {
+    invariant block.start <= at <= block.end and is_at(tables, old tables, text, at, block.end)
+    invariant are_chosen(choices, source, block.start, first_odds)
+      and end_of(choices, choices.size, block.start) <= at
+    invariant odds == odds_after(choices, choices.size, first_odds) and costs.follow(odds)
+    decreases block.end - at
+
     // Most places have nothing to copy, and are passed without setting up a search.
     (table, tag) = (table_at(text, at), tag_at(text, at))
+    spec (first_at, unopened) = (at, tables)
     tables.open(table)
+    proof writers_tables.opening_keeps(unopened, tables, table, text, at, block.end)
     tables.prefetch(table_at(text, at + 2))
     if tables.surely_lacks(table, tag) {
-      tables.record(table, at, tag)
+      record(edit tables, text, at, table, tag, proof_only(block.end))
       at += 1
       continue
     }
 
     tables.prefetch(table_at(text, at + 1))
     first = best_copy(block, text, tables, costs, at)
-    tables.record(table, at, tag)
+    record(edit tables, text, at, table, tag, proof_only(block.end))
     var found = first else {
       at += 1
       continue
     }
 
+    proof search.best_is_cheapest(source, at, found, costs, odds)
+
     // A copy is put off by one literal if that leads to a better one. A literal doesn't change what
     // slots cost, so that one is still the best when its turn comes.
     while best_copy(block, text, tables, costs, at + 1, found.gain) is some(better) {
+      invariant first_at <= at and is_at(tables, old tables, text, at + 1, block.end)
+      invariant is_choice(source, at, found.best, odds) and at + found.best.length <= block.end
+      invariant found.gain <= found.best.length * search.byte_value
+      decreases block.end - at
+
       found = better
       at += 1
-      record_in_copy(edit tables, text, at)
+      proof search.best_is_cheapest(source, at, found, costs, odds)
+      proof copy_is_open(source, tables, at, found.best, at)
+      record_in_copy(edit tables, text, at, proof_only(block.end))
     }
 
     Match { slot, length } = found.best
     tables.prefetch(table_at(text, at + length))
     tables.prefetch(table_at(text, at + length + 1))
-    choices.push(Choice { at: u32(at), slot: u16(slot), length: u16(length) })
+    choice = Choice { at: u32(at), slot: u16(slot), length: u16(length), odds: proof_only(odds) }
+    proof one_more_choice(choices, choice, source, block.start, first_odds)
+    choices.push(choice)
     odds.learn(slot)
     costs = odds.costs()
-    for place in at + 1..at + length { record_in_copy(edit tables, text, place) }
+    for place in at + 1..at + length {
+      invariant is_at(tables, old tables, text, place, block.end)
+
+      proof copy_is_open(source, tables, at, found.best, place)
+      record_in_copy(edit tables, text, place, proof_only(block.end))
+    }
+
     at += length
   }
 
@@ -98,29 +242,121 @@ simd fn choose_copies(
 inline fn table_at(text: [u8], place: Size) -> Table { table_of(context_at(text, place)) }
 
 // A place inside a copy that was found has the context of one in its source, so its table is open.
-inline fn record_in_copy(edit tables: Tables, text: [u8], place: Place) {
-  tables.record(table_at(text, place), place, tag_at(text, place))
+inline fn record_in_copy(edit tables: Tables, text: [u8], place: Place, end: ProofOnly<Int>) {
+  proved require is_at(tables, tables, text, place, end)
+    and context_size <= place < end <= text.size - lookahead
+  proved require tables.rings.is_opened(table_before(text, place))
+  claim never panics
+  claim is_at(tables, old tables, text, place + 1, end)
+
+  record(edit tables, text, place, table_at(text, place), tag_at(text, place), end)
 }
 
-simd fn write_tokens(block: Block, text: [u8], choices: [Choice], edit model: Model) -> Payload {
+inline fn record(
+  edit tables: Tables,
+  _text: [u8],
+  place: Place,
+  table: Table,
+  tag: u8,
+  _end: ProofOnly<Int>,
+) {
+  proved require is_at(tables, tables, _text, place, _end)
+    and context_size <= place < _end <= _text.size - lookahead
+  proved require table == table_before(_text, place) and tag == writers_tables.tag_of(_text, place)
+  proved require tables.rings.is_opened(table)
+  claim never panics
+  claim is_at(tables, old tables, _text, place + 1, _end)
+
+  proof writers_tables.next_place_fits(tables, _text, place, _end)
+  tables.record(table, place, tag)
+  proof writers_tables.storing_keeps(old tables, tables, _text, place, _end)
+}
+
+simd fn write_tokens(
+  block: Block,
+  text: [u8],
+  choices: [Choice],
+  edit model: Model,
+  source: ProofOnly<Source>,
+) -> Payload {
   require context_size <= block.start, block.end <= text.size
+  proved require source.text == text and block.start <= block.end == source.end
+  proved require are_chosen(choices, source, block.start, model.slot_odds())
+  spec first = first_coder((old model).beliefs())
+  claim never panics
+  claim terminates
+  claim result.kinds.size > 0
+  claim source.is_block(
+    block.start,
+    result.kinds,
+    result.details,
+    (old model).beliefs(),
+    model.beliefs(),
+  )
 
   var kinds = Writer.new(), details = Writer.new(), at: Size = block.start
-  for choice in choices {
+  for i, choice in choices {
+    invariant block.start <= at <= block.end and at == end_of(choices, i, block.start)
+    invariant model.slot_odds() == odds_after(choices, i, (old model).slot_odds())
+    invariant gets_to(source, block.start, first, at, coder_of(model, kinds, details))
+
+    proof choice_is_right(choices, i, source, block.start, (old model).slot_odds())
     start = Int(choice.at)
-    write_literals(text[at - 1..start], edit model, edit kinds, edit details)
+    write_literals(
+      text[at - 1..start],
+      edit model,
+      edit kinds,
+      edit details,
+      source,
+      proof_only(at),
+    )
     token = Token.copy_of(Match { slot: choice.slot, length: choice.length })
+    proof choice_is_allowed(source, start, choice.found(), model)
+    proof takes_step(source, start, coder_of(model, kinds, details), token)
     model.write(token, text[start - 1], edit kinds, edit details)
     at = start + choice.length
   }
 
-  write_literals(text[at - 1..block.end], edit model, edit kinds, edit details)
-  Payload { kinds: kinds.finish(), details: details.finish() }
+  write_literals(
+    text[at - 1..block.end],
+    edit model,
+    edit kinds,
+    edit details,
+    source,
+    proof_only(at),
+  )
+  spec last = coder_of(model, kinds, details)
+  payload = Payload { kinds: kinds.finish(), details: details.finish() }
+  prove source.is_coded(
+    block.end,
+    last,
+    outcome_of(payload.kinds, payload.details, model.beliefs()),
+  )
+  payload
 }
 
 // The first byte is only the one before them.
-inline fn write_literals(bytes: [u8], edit model: Model, edit kinds: Writer, edit details: Writer) {
+inline fn write_literals(
+  bytes: [u8],
+  edit model: Model,
+  edit kinds: Writer,
+  edit details: Writer,
+  _source: ProofOnly<Source>,
+  _start: ProofOnly<Int>,
+) {
+  spec first = coder_of(old model, old kinds, old details)
+  spec end = _start - 1 + bytes.size
+  proved require context_size <= _start <= end <= _source.end <= _source.text.size
+  proved require bytes == _source.text[_start - 1..end]
+  claim never panics
+  claim model.slot_odds() == (old model).slot_odds()
+  claim gets_to(_source, _start, first, end, coder_of(model, kinds, details))
+
   for i in 1..bytes.size {
+    invariant model.slot_odds() == (old model).slot_odds()
+    invariant gets_to(_source, _start, first, _start - 1 + i, coder_of(model, kinds, details))
+
+    proof takes_step(_source, _start - 1 + i, coder_of(model, kinds, details), :literal(bytes[i]))
     model.write(:literal(bytes[i]), bytes[i - 1], edit kinds, edit details)
   }
 }

@@ -105,7 +105,7 @@ pub inline fn Writer.put_bits(edit self, value: Size, count: BitCount) {
 // supplies the zeros.
 pub inline fn Writer.finish(take self) -> List<u8> {
   claim @interval().holds(result + repeated_byte(0, 15))
-  claim result.size + 7 == @interval().size
+  claim 1 <= result.size == @interval().size - 7
 
   spec interval = @interval()
   var Writer { bytes, at, low, .. } = take self

@@ -9,7 +9,7 @@ import ./contexts {
 import ./rings { group_size, index_has_slot, slot_has_index }
 import ./rules { Source }
 import ./tables { Tables, index_is_filed, same_bytes_same_tag, tag_at, tag_of }
-import ./tokens { Match, Slot, SlotCosts, bit_cost, max_depth, max_length, min_length }
+import ./tokens { Match, Slot, SlotCosts, SlotOdds, bit_cost, max_depth, max_length, min_length }
 import ./window { Block, oldest_for }
 
 // A place's tag is read as a whole word, so the text has to go on for this long after the part to
@@ -24,7 +24,7 @@ pub const margin = 2 * row_size
 
 // What each byte of a copy is taken to save. It's less than a literal costs, since a byte that one
 // copy leaves out is often covered by the next.
-const byte_value = 4 * bit_cost
+pub const byte_value = 4 * bit_cost
 
 // `gain` is what the copy's bytes save, less what its slot costs.
 pub data Found { best: Match, gain: Size }

@@ -100,6 +100,11 @@ pub spec fn Model.beliefs(self) -> Beliefs {
   }
 }
 
+pub spec fn first_beliefs() -> Beliefs {
+  opaque
+  new_model().beliefs()
+}
+
 // How likely the next copy is to name this slot, out of 2^27. That's its group's span, shared among
 // the group's members. A likelier slot takes fewer bits.
 pub spec fn Beliefs.chance(self, slot: Slot) -> Int {
@@ -165,6 +170,7 @@ pub inline fn Model.write(
   claim @with_intervals(kinds.interval(), details.interval())
     == (old self).with_intervals((old kinds).interval(), (old details).interval())
       .after(token, before)
+  claim never panics
   claim @slot_odds()
     == if token is :copy_of(found) {
       (old self).slot_odds().after(found.slot)

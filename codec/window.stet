@@ -15,6 +15,18 @@ pub fn Window.new(size: WindowSize) -> Window {
   Window { size, text: List.filled(context_size, u8(0)), at: context_size }
 }
 
+// Whether this is the earlier window after a block of `size` bytes, less any text that it no longer
+// needs.
+pub spec fn Window.has_moved_on(self, earlier: Window, size: Int) -> Bool {
+  dropped = earlier.at + size - @at
+  0 <= dropped <= earlier.text.size
+    and @text == earlier.text[dropped..]
+    and (dropped == 0 or @at - size >= context_size + @size)
+}
+
+// How much text has been added and not yet coded.
+pub fn Window.waiting_size(self) -> Int { @text.size - @at }
+
 // The places that one block covers.
 pub data Block { start: Place, end: Place, window_size: WindowSize }
 

@@ -194,3 +194,38 @@ proof fn copy_has_index(search: Search, found: Match) {
   prove count >= found.length or text[at + count] == text[at + count - (at - place)]
   prove count >= found.length
 }
+
+// Whether this is a copy, and no other slot that has the same text is cheaper under these odds.
+pub spec fn is_choice(source: Source, at: Int, found: Match, odds: SlotOdds) -> Bool {
+  opaque
+  source.has_copy(at, found) and every slot in 0..max_depth {
+    if source.has_copy(at, Match { slot, length: found.length }) {
+      odds.chance(slot) < odds.chance(found.slot)
+        or (odds.chance(slot) == odds.chance(found.slot) and slot >= found.slot)
+    }
+  }
+}
+
+pub proof fn best_is_cheapest(
+  source: Source,
+  at: Int,
+  found: Found,
+  costs: SlotCosts,
+  odds: SlotOdds,
+) {
+  require costs.follow(odds),
+    source.has_copy(at, found.best),
+    found.gain == gain_of(found.best, costs)
+  require every other: Match {
+    if source.has_copy(at, other) {
+      gain_of(other, costs) < found.gain
+        or (gain_of(other, costs) == found.gain and other.slot >= found.best.slot)
+    }
+  }
+
+  claim is_choice(source, at, found.best, odds)
+  claim at + found.best.length <= source.end and found.gain <= found.best.length * byte_value
+
+  unfold costs.follow(odds)
+  prove at + found.best.length <= source.end by { unfold source.has_copy(at, found.best) }
+}
