@@ -3,6 +3,8 @@
 // It keeps to the writer's order at each place: it looks in the context's table first, and then
 // records the place there. It records every place, whether it's a literal, in a copy or stored.
 
+part proofs/block_reader
+
 import ./chains { Chains, most_places }
 import ./contexts {
   Context, Depth, Place, Places, agree_before, context_at, context_before, context_size, is_current,
@@ -11,7 +13,8 @@ import ./contexts {
 import ./frame { BlockSize }
 import ./range_coder { Invalid, Reader, padded }
 import ./rings { Rings }
-import ./tokens { Match, Model, new_model }
+import ./rules { Outcome, Source, first_coder }
+import ./tokens { Beliefs, Coder, Match, Model, Token, first_beliefs, new_model }
 import ./window { Block, Window, WindowSize, oldest_for }
 
 pub type Tables = short(Chains) | long(Rings)
@@ -34,6 +37,29 @@ pub spec fn BlockReader.depth(self) -> Int {
   }
 }
 
+// What a writer meant by a block: all the text so far, and the odds that it leaves.
+pub spec data Meant { source: Source, beliefs: Beliefs }
+
+// Whether that's what this payload means, to a reader that has this window, depth and model.
+pub spec fn Meant.is_next(
+  self,
+  size: Int,
+  kinds: [u8],
+  details: [u8],
+  window: Window,
+  depth: Int,
+  model: Model,
+) -> Bool {
+  start = @source.end - size
+  (@source.window_size, @source.depth) == (window.size, depth)
+    and window.is_tail_of(@source.text, start)
+    and @source.is_block(start, kinds, details, model.beliefs(), @beliefs)
+}
+
+pub spec fn Meant.is_reached(self, window: Window, model: Model) -> Bool {
+  window.is_tail_of(@source.text, @source.end) and model.beliefs() == @beliefs
+}
+
 // Pass `whole_size` if it's known how much text there will be.
 pub fn BlockReader.new(
   window_size: WindowSize,
@@ -44,7 +70,7 @@ pub fn BlockReader.new(
   claim result.is_ready_for(whole_size else 0)
     and (whole_size is not none or result.tables is :long(_))
   claim result.window.size == window_size and result.depth() == depth
-  claim result.window.text == [0, 0]
+  claim result.window.text == [0, 0] and result.model.beliefs() == first_beliefs()
 
   tables: Tables = if whole_size is some(size) and context_size + size <= most_places {
     :short(Chains.new(depth, context_size + size))
@@ -76,12 +102,24 @@ pub fn BlockReader.decode(edit self, size: BlockSize, kinds: [u8], details: [u8]
     @is_ready_for(0) and @window.text.size >= context_size + size
   }
 
+  claim every meant: Meant {
+    if meant.is_next(size, kinds, details, old @window, @depth(), old @model) {
+      succeeds and meant.is_reached(@window, @model)
+    }
+  }
+
   if edit @tables is :long(rings) {
     spec (text, at, before) = (@window.text, @window.at, rings)
     proof contexts.slot_is_latest(rings, text, at, 0, 0)
     if @window.slide(rings.size()) is some(count) {
       rings.drop_text(count)
       proof contexts.dropping_keeps_current(before, rings, text, at, count)
+    }
+
+    prove every meant: Meant {
+      if (old @window).is_tail_of(meant.source.text, meant.source.end - size) {
+        @window.is_tail_of(meant.source.text, meant.source.end - size)
+      }
     }
 
     read_block(size, kinds, details, edit @window, edit rings, edit @model)
@@ -111,7 +149,22 @@ fn read_block<T: Places>(
       and tables.has_room(window.at, window.at)
   }
 
+  claim every meant: Meant {
+    if meant.is_next(size, kinds, details, old window, tables.slot_count(), old model) {
+      succeeds and meant.is_reached(window, model)
+    }
+  }
+
   prove context_size <= window.at
+  spec depth = tables.slot_count()
+  prove every meant: Meant {
+    if meant.is_next(size, kinds, details, window, depth, model) {
+      meant.seen_from(window.at + size).is_local(size, kinds, details, window, depth, model)
+    }
+  } by {
+    moves_to_window(meant, size, kinds, details, window, depth, model)
+  }
+
   block = window.next_block(size)
   if kinds.is_empty() {
     if details.size != size { fail Invalid {} }
@@ -122,7 +175,19 @@ fn read_block<T: Places>(
   } else {
     window.text.grow_by(size + stride, 0)
     proof contexts.later_text_is_ignored(tables, old window.text, window.text, block.start)
-    read_tokens(block, padded(kinds), padded(details), edit window.text, edit tables, edit model)
+    (kind_bytes, detail_bytes) = (padded(kinds), padded(details))
+    prove every meant: Meant {
+      if meant.is_next(size, kinds, details, old window, depth, model) {
+        meant.seen_from(block.end).is_ahead(
+          Input { block, depth, kind_bytes, detail_bytes },
+          window.text,
+          block.start,
+          first_coder(model.beliefs()),
+        )
+      }
+    }
+
+    read_tokens(block, kind_bytes, detail_bytes, edit window.text, edit tables, edit model)
     spec with_margin = window.text
     window.text.truncate(block.end)
     proof contexts.later_text_is_ignored(tables, with_margin, window.text, block.end)
@@ -164,6 +229,16 @@ simd fn read_tokens<T: Places>(
     is_current(tables, text, block.end) and tables.has_room(block.end, block.end)
   }
 
+  spec input = Input { block, depth: (old tables).slot_count(), kind_bytes, detail_bytes }
+  spec first = first_coder((old model).beliefs())
+  claim every meant: Meant {
+    if meant.is_ahead(input, old text, block.start, first) {
+      succeeds
+        and agree_before(text, meant.source.text, block.end)
+        and model.beliefs() == meant.beliefs
+    }
+  }
+
   var kinds = Reader.new(kind_bytes), details = Reader.new(detail_bytes)
 
   // These are kept in variables, since loading bytes that were just stored is slow.
@@ -175,13 +250,40 @@ simd fn read_tokens<T: Places>(
       and context == context_before(text, at)
       and before == text[at - 1]
     invariant is_current(tables, text, at) and tables.has_room(at, block.end)
-    invariant tables.slot_count() == (old tables).slot_count()
+    invariant tables.slot_count() == input.depth
+      and kinds.padded == kind_bytes
+      and details.padded == detail_bytes
+    invariant every meant: Meant {
+      if meant.is_ahead(input, old text, block.start, first) {
+        meant.is_ahead(input, text, at, model.with_intervals(kinds.interval(), details.interval()))
+      }
+    }
 
-    spec earlier = text
+    spec (earlier, coder) = (text, model.with_intervals(kinds.interval(), details.interval()))
+    prove every meant: Meant {
+      if meant.is_ahead(input, text, at, coder) {
+        any token: Token {
+          coder.after(token, before).leads_to(kind_bytes, detail_bytes)
+            and meant.goes_on(input, text, at, token, coder.after(token, before))
+        }
+      }
+    } by {
+      has_next_token(meant, input, text, at, coder)
+    }
+
     table = table_of(context)
-    match model.read(before, edit kinds, edit details) {
+    token = model.read(before, edit kinds, edit details)
+    spec next = model.with_intervals(kinds.interval(), details.interval())
+    prove every meant: Meant {
+      if meant.is_ahead(input, old text, block.start, first) {
+        meant.goes_on(input, text, at, token, next)
+      }
+    }
+
+    match token {
       :literal(byte) => {
         text[at] = byte
+        proof literal_is_right(input, earlier, text, at, byte, next)
         proof contexts.later_text_is_ignored(tables, earlier, text, at)
         tables.open(table)
         tables.add(table, at)
@@ -190,11 +292,13 @@ simd fn read_tokens<T: Places>(
       }
       :copy_of(Match { slot, length }) => {
         source = tables.place_in(table, slot)
+        proof copy_is_allowed(input, tables, text, at, Match { slot, length }, source, next)
         if source < oldest_for(at, block.window_size) or length > block.end - at { fail Invalid {} }
         proof contexts.slot_is_latest(tables, text, at, table, slot)
         proof contexts.earlier_is_open(tables, text, at, source)
         copy_text(edit text, source, at, length, proof_only(block.window_size))
         proof contexts.later_text_is_ignored(tables, earlier, text, at)
+        proof copy_is_right(input, earlier, text, at, Match { slot, length }, source, next)
         before = text[source + length - 1]
 
         // The source may have followed another context of the same table. But from its third place
@@ -219,6 +323,7 @@ simd fn read_tokens<T: Places>(
     }
   }
 
+  proof ends_there(input, text, model.with_intervals(kinds.interval(), details.interval()))
   if not (kinds.is_at_end() and details.is_at_end()) { fail Invalid {} }
 }
 

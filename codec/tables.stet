@@ -161,17 +161,19 @@ pub inline fn Lanes.take_first(edit self) -> Size {
 // side, since the end of a loop is a wrong guess that costs more than several tests do.
 pub inline fn Lanes.filter(self, test: fn(Size) -> Bool) -> Lanes {
   claim every lane in 0..group_size {
-    if @has(lane) and test(lane) { result.has(lane) }
+    if @has(lane) and test(lane) returns true { result.has(lane) }
   }
 
   var low = @low, high = @high, passed = Lanes { low: 0, high: 0 }
   while low | high != 0 {
     invariant every k in 0..64 {
-      if has_bit(@low, k) and test(k) { has_bit(low, k) or has_bit(passed.low, k) }
+      if has_bit(@low, k) and test(k) returns true { has_bit(low, k) or has_bit(passed.low, k) }
     }
 
     invariant every k in 0..64 {
-      if has_bit(@high, k) and test(64 + k) { has_bit(high, k) or has_bit(passed.high, k) }
+      if has_bit(@high, k) and test(64 + k) returns true {
+        has_bit(high, k) or has_bit(passed.high, k)
+      }
     }
 
     decreases Int(low) + Int(high)

@@ -24,6 +24,15 @@ pub spec fn Window.has_moved_on(self, earlier: Window, size: Int) -> Bool {
     and (dropped == 0 or @at - size >= context_size + @size)
 }
 
+// Whether the coded text is the end of `history[..position]`, with at least a window of it.
+pub spec fn Window.is_tail_of(self, history: [u8], position: Int) -> Bool {
+  dropped = position - @at
+  (dropped == 0 or (dropped > 0 and @at >= context_size + @size))
+    and @at <= @text.size
+    and position <= history.size
+    and every i in 0..@at { @text[i] == history[i + dropped] }
+}
+
 // How much text has been added and not yet coded.
 pub fn Window.waiting_size(self) -> Int { @text.size - @at }
 
