@@ -2,12 +2,21 @@ part of rolz
 
 // Compresses bytes that arrive in pieces. The output doesn't depend on how they're divided.
 pub unique type Encoder {
-  options: Options,
+  pub readonly options: Options,
   blocks: BlockWriter,
   checksum: u32,
   has_header: Bool = false,
   has_block: Bool = false,
+
+  // For claims, all that it has been given, and all that it has appended to any `out`.
+  pub readonly given: ProofOnly<List<u8>> = proof_only([]),
+  pub readonly written: ProofOnly<List<u8>> = proof_only([]),
 }
+  claim if @has_header {
+    has_written(@written, @given, @options, @blocks, @checksum)
+  } else {
+    @written.size == 0 and is_at_start(@given, @options, @blocks, @checksum)
+  }
   claim is_set_up(@blocks, @options) and @blocks.tables.rings.is_uncut()
   claim @blocks.window.waiting_size() < frame.full_block_size(@options) + lookahead
   claim @has_block
@@ -23,6 +32,7 @@ spec fn is_set_up(blocks: BlockWriter, options: Options) -> Bool {
 
 pub fn Encoder.new(options: Options = Options {}) -> Encoder {
   claim never panics
+  claim result.options == options and result.given == [] and result.written == []
 
   blocks = BlockWriter.new(frame.window_size(options), frame.depth(options))
   Encoder { options, blocks, checksum: frame.first_checksum(options) }
@@ -33,9 +43,14 @@ pub fn Encoder.write(edit self, bytes: [u8], edit out: List<u8>) {
   claim never panics
   claim terminates
   claim @options == old @options and @blocks.window.waiting_size() >= min(bytes.size, lookahead)
+  claim @has_header and @given == old @given + bytes
+  claim (old out).is_prefix_of(out) and @written == old @written + out[old out.size..]
 
   if not @has_header {
-    out.extend(frame.stream_header(@options))
+    proof header_starts_stream(@given, @options, @blocks, @checksum)
+    header = frame.stream_header(@options)
+    out.extend(header)
+    @written = proof_only(header)
     @has_header = true
   }
 
@@ -52,13 +67,31 @@ pub fn Encoder.write(edit self, bytes: [u8], edit out: List<u8>) {
       or (@blocks.window.at == context_size
         and @blocks.tables.rings.is_new()
         and @blocks.tables.is_blank())
+    invariant has_written(@written, @given, @options, @blocks, @checksum)
+      and @given == old @given + bytes[..taken]
+    invariant (old out).is_prefix_of(out) and @written == old @written + out[old out.size..]
     decreases bytes.size - taken
 
     piece = bytes[taken..].first_items(full_size + lookahead - @blocks.window.waiting_size())
+    spec without_piece = @blocks
     @blocks.add_text(piece)
+    proof text_can_wait(@written, @given, piece, @options, without_piece, @blocks, @checksum)
+    @given = proof_only(@given + piece)
     taken += piece.size
     if @blocks.window.waiting_size() == full_size + lookahead {
+      spec (blocks, checksum, out_size) = (@blocks, @checksum, out.size)
       write_block(edit @blocks, edit @checksum, full_size, edit out)
+      proof full_block_goes_on(
+        @written,
+        @given,
+        @options,
+        blocks,
+        checksum,
+        out[out_size..],
+        @blocks,
+        @checksum,
+      )
+      @written = proof_only(@written + out[out_size..])
       @has_block = true
     }
   }
@@ -68,13 +101,36 @@ pub fn Encoder.write(edit self, bytes: [u8], edit out: List<u8>) {
 pub fn Encoder.finish(take self, edit out: List<u8>) {
   claim never panics
   claim terminates
+  claim (old out).is_prefix_of(out)
+  claim Whole { text: @given, options: @options, bytes: @written + out[old out.size..] }.is_valid()
+
+  spec (text, options, earlier) = (@given, @options, @written)
 
   // These are only read ahead, and never coded.
   @write([u8(0); lookahead], edit out)
+  spec (written, given, unplanned, last_checksum, out_size) =
+    (@written, @given, @blocks, @checksum, out.size)
   var Encoder { blocks, checksum, has_block, .. } = take self
   size = blocks.window.waiting_size() - lookahead
   if not has_block { blocks.plan_for_only(size) }
+  spec planned = blocks
   write_block(edit blocks, edit checksum, size, edit out)
+  prove has_written(written, given, options, planned, last_checksum) by {
+    unfold has_written(written, given, options, unplanned, last_checksum)
+  }
+
+  proof last_block_ends(
+    written,
+    given,
+    text,
+    options,
+    planned,
+    last_checksum,
+    out[out_size..],
+    blocks,
+    checksum,
+  )
+  prove earlier + out[old out.size..] == written + out[out_size..]
 }
 
 fn write_block(
@@ -89,7 +145,8 @@ fn write_block(
   claim blocks.has_recorded()
     and blocks.tables.rings.is_uncut() == (old blocks).tables.rings.is_uncut()
   claim blocks.window.size == old blocks.window.size and blocks.depth() == (old blocks).depth()
-  claim blocks.window.has_moved_on(old blocks.window, size)
+  claim (old out).is_prefix_of(out)
+  claim is_written_block(out[old out.size..], size, old blocks, old checksum, blocks, checksum)
 
   start = blocks.window.at
   checksum = frame.next_checksum(checksum, blocks.window.text[start..start + size])
@@ -105,4 +162,12 @@ fn write_block(
   out.extend(frame.block_header(header))
   out.extend(payload.kinds)
   out.extend(payload.details)
+  prove out[old out.size..] == frame.block_header(header) + payload.kinds + payload.details
+  proof parts_make_block(
+    out[old out.size..],
+    frame.block_header(header),
+    header,
+    payload.kinds,
+    payload.details,
+  )
 }

@@ -2,7 +2,7 @@
 
 pub module
 
-part encoder, decoder
+part encoder, decoder, proofs/encoder
 
 import streams
 import system
@@ -10,7 +10,9 @@ import ./codec/block_reader { BlockReader }
 import ./codec/block_writer { BlockWriter }
 import ./codec/contexts { context_size }
 import ./codec/frame
+import ./codec/rules { Source }
 import ./codec/search { lookahead }
+import ./codec/stream_rules { Progress, Whole, first_progress }
 
 pub type Options = frame.Options
 pub type Level = frame.Level
@@ -19,6 +21,7 @@ pub type WindowBits = frame.WindowBits
 pub fn compress(bytes: [u8], options: Options = Options {}) -> List<u8> {
   claim never panics
   claim terminates
+  claim Whole { text: bytes, options, bytes: result }.is_valid()
 
   var encoder = Encoder.new(options), out = List<u8>()
   encoder.write(bytes, edit out)

@@ -7,7 +7,7 @@ import ./window { WindowSize }
 pub const magic: [u8; 4] = ['R', 'L', 'Z', '1']
 pub const stream_header_size = 6
 pub const block_header_size = 13
-const max_block_size = 1 << 17
+pub const max_block_size = 1 << 17
 
 pub type Level = Int where 1 <= it <= 7
 pub type WindowBits = Int where 10 <= it <= 22

@@ -79,16 +79,12 @@ const even_16 = Odds<16>.even()
 
 // What the claims say a model stands for. It leaves out the scratch space.
 pub spec data Beliefs {
-  kinds_by_recent: List<Odds<32>>,
-  kinds_by_byte: List<Odds<32>>,
-  details_by_byte: List<Odds<16>>,
-  details_by_kind: List<Odds<16>>,
+  kinds_by_recent: [Odds<32>; 4],
+  kinds_by_byte: [Odds<32>; 256],
+  details_by_byte: [Odds<16>; after_any_copy + 1],
+  details_by_kind: [Odds<16>; first_copy_kind + 1],
   recent: Recent,
 }
-  where kinds_by_recent.size == 4
-    and kinds_by_byte.size == 256
-    and details_by_byte.size == after_any_copy + 1
-    and details_by_kind.size == first_copy_kind + 1
 
 pub spec fn Model.beliefs(self) -> Beliefs {
   Beliefs {

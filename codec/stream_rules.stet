@@ -1,0 +1,91 @@
+// What the claims mean by a stream that keeps the rules. None of this is built into a program.
+
+import ./contexts { context_size }
+import ./frame { BlockHeader, Options, block_header_size, stream_header_size }
+import ./rules { Source }
+import ./tokens { Beliefs, first_beliefs }
+
+// A text, and bytes that may be its stream.
+pub spec data Whole { text: List<u8>, options: Options, bytes: List<u8> }
+
+// Where an end has got to between blocks, in the text and in the bytes.
+pub spec data Progress { text_size: Int, offset: Int, beliefs: Beliefs, checksum: u32 }
+
+pub spec fn first_progress(options: Options) -> Progress {
+  Progress {
+    text_size: 0,
+    offset: stream_header_size,
+    beliefs: first_beliefs(),
+    checksum: frame.first_checksum(options),
+  }
+}
+
+pub spec fn Whole.is_valid(self) -> Bool {
+  opaque
+  frame.stream_header(@options).is_prefix_of(@bytes) and @goes_on_from(first_progress(@options))
+}
+
+// The text, after the two zeros that are its first context.
+pub spec fn Whole.history(self) -> List<u8> { [0, 0] + @text }
+
+pub spec fn Whole.source_up_to(self, text_size: Int) -> Source {
+  Source {
+    text: @history(),
+    end: context_size + text_size,
+    window_size: frame.window_size(@options),
+    depth: frame.depth(@options),
+  }
+}
+
+pub spec fn Whole.header_at(self, offset: Int) -> BlockHeader? {
+  if not (0 <= offset <= @bytes.size - block_header_size) { return none }
+  frame.parse_block_header(
+    @bytes[offset..offset + block_header_size],
+    frame.full_block_size(@options),
+  )
+}
+
+// Whether the rest of the bytes are blocks that give the rest of the text.
+pub spec fn Whole.goes_on_from(self, now: Progress) -> Bool {
+  opaque
+
+  decreases max(@bytes.size - now.offset, 0)
+
+  header = @header_at(now.offset) else return false
+  any beliefs: Beliefs {
+    @has_block(now, header, beliefs)
+      and if header.size < frame.full_block_size(@options) {
+        now.text_size + header.size == @text.size
+          and now.after(header, beliefs).offset == @bytes.size
+      } else {
+        @goes_on_from(now.after(header, beliefs))
+      }
+  }
+}
+
+pub spec fn Progress.after(self, header: BlockHeader, beliefs: Beliefs) -> Progress {
+  Progress {
+    text_size: @text_size + header.size,
+    offset: @offset + block_header_size + header.kinds_size + header.details_size,
+    beliefs,
+    checksum: header.checksum,
+  }
+}
+
+// Whether the next block has the right checksum and payload, and leaves these odds.
+pub spec fn Whole.has_block(self, now: Progress, header: BlockHeader, beliefs: Beliefs) -> Bool {
+  (next, kinds_start) = (now.after(header, beliefs), now.offset + block_header_size)
+  details_start = kinds_start + header.kinds_size
+  now.text_size >= 0
+    and now.offset >= 0
+    and next.text_size <= @text.size
+    and next.offset <= @bytes.size
+    and header.checksum == frame.next_checksum(now.checksum, @text[now.text_size..next.text_size])
+    and @source_up_to(next.text_size).is_block(
+      context_size + now.text_size,
+      @bytes[kinds_start..details_start],
+      @bytes[details_start..next.offset],
+      now.beliefs,
+      beliefs,
+    )
+}

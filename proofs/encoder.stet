@@ -1,0 +1,249 @@
+part of rolz
+
+// Whether the window's text is the end of all that was given.
+spec fn holds_end_of(blocks: BlockWriter, given: [u8]) -> Bool {
+  (history, window) = ([0, 0] + given, blocks.window)
+  dropped = history.size - window.text.size
+  context_size <= window.at <= window.text.size
+    and (dropped == 0 or (dropped > 0 and window.at >= context_size + window.size))
+    and window.text == history[dropped..]
+}
+
+spec fn progress_of(written: [u8], given: [u8], blocks: BlockWriter, checksum: u32) -> Progress {
+  Progress {
+    text_size: given.size - blocks.window.waiting_size(),
+    offset: written.size,
+    beliefs: blocks.model.beliefs(),
+    checksum,
+  }
+}
+
+spec fn is_at_start(given: [u8], options: Options, blocks: BlockWriter, checksum: u32) -> Bool {
+  given.size == 0
+    and blocks.window.text == [0, 0]
+    and blocks.window.at == context_size
+    and blocks.model.beliefs() == first_progress(options).beliefs
+    and checksum == frame.first_checksum(options)
+}
+
+spec fn starts_with(
+  whole: Whole,
+  options: Options,
+  written: [u8],
+  given: [u8],
+  text_size: Int,
+) -> Bool {
+  whole.options == options
+    and written.is_prefix_of(whole.bytes)
+    and 0 <= text_size <= min(given.size, whole.text.size)
+    and every i in 0..text_size { whole.text[i] == given[i] }
+}
+
+// Whether what's written is the start of a valid stream, whatever valid blocks come after it.
+spec fn has_written(
+  written: [u8],
+  given: [u8],
+  options: Options,
+  blocks: BlockWriter,
+  checksum: u32,
+) -> Bool {
+  opaque
+  now = progress_of(written, given, blocks, checksum)
+  holds_end_of(blocks, given) and every whole: Whole {
+    if starts_with(whole, options, written, given, now.text_size) and whole.goes_on_from(now) {
+      whole.is_valid()
+    }
+  }
+}
+
+proof fn header_starts_stream(given: [u8], options: Options, blocks: BlockWriter, checksum: u32) {
+  require is_at_start(given, options, blocks, checksum)
+  claim has_written(frame.stream_header(options), given, options, blocks, checksum)
+
+  prove progress_of(frame.stream_header(options), given, blocks, checksum)
+    == first_progress(options)
+}
+
+proof fn text_can_wait(
+  written: [u8],
+  given: [u8],
+  piece: [u8],
+  options: Options,
+  before: BlockWriter,
+  after: BlockWriter,
+  checksum: u32,
+) {
+  require has_written(written, given, options, before, checksum),
+    identical(after.model, before.model)
+  require after.window.text == before.window.text + piece
+  require (after.window.at, after.window.size) == (before.window.at, before.window.size)
+  claim has_written(written, given + piece, options, after, checksum)
+
+  unfold has_written(written, given, options, before, checksum)
+  now = progress_of(written, given, before, checksum)
+  prove progress_of(written, given + piece, after, checksum) == now
+  prove holds_end_of(after, given + piece)
+  prove every whole: Whole {
+    if starts_with(whole, options, written, given + piece, now.text_size) {
+      starts_with(whole, options, written, given, now.text_size)
+    }
+  }
+}
+
+// Whether these bytes are a header and a payload for the writer's next `size` bytes.
+spec fn is_written_block(
+  bytes: [u8],
+  size: Int,
+  before: BlockWriter,
+  first_checksum: u32,
+  after: BlockWriter,
+  checksum: u32,
+) -> Bool {
+  start = frame.block_header_size
+  if bytes.size < start { return false }
+  header = frame.parse_block_header(bytes[..start], frame.max_block_size) else return false
+  (window, middle) = (before.window, start + header.kinds_size)
+  (header.size, header.checksum) == (size, checksum)
+    and bytes.size == middle + header.details_size
+    and window.at + size <= window.text.size
+    and checksum == frame.next_checksum(first_checksum, window.text[window.at..window.at + size])
+    and after.window.has_moved_on(window, size)
+    and after.source().is_block(
+      after.window.at - size,
+      bytes[start..middle],
+      bytes[middle..],
+      before.model.beliefs(),
+      after.model.beliefs(),
+    )
+}
+
+proof fn parts_make_block(
+  bytes: [u8],
+  first: [u8],
+  header: frame.BlockHeader,
+  kinds: [u8],
+  details: [u8],
+) {
+  require bytes == first + kinds + details, first.size == frame.block_header_size
+  require (header.kinds_size, header.details_size) == (kinds.size, details.size)
+
+  spec middle = first.size + header.kinds_size
+  claim bytes[..frame.block_header_size] == first
+    and bytes[frame.block_header_size..middle] == kinds
+    and bytes[middle..] == details
+}
+
+proof fn block_is_in_stream(
+  whole: Whole,
+  written: [u8],
+  given: [u8],
+  size: Int,
+  before: BlockWriter,
+  first_checksum: u32,
+  bytes: [u8],
+  after: BlockWriter,
+  checksum: u32,
+) {
+  spec now = progress_of(written, given, before, first_checksum)
+  spec next = progress_of(written + bytes, given, after, checksum)
+
+  require holds_end_of(before, given),
+    is_set_up(after, whole.options),
+    before.window.size == after.window.size
+  require is_written_block(bytes, size, before, first_checksum, after, checksum),
+    size <= frame.full_block_size(whole.options)
+  require starts_with(whole, whole.options, written + bytes, given, next.text_size)
+
+  claim starts_with(whole, whole.options, written, given, now.text_size)
+  claim whole.header_at(now.offset) is some(header)
+    and header.size == size
+    and now.after(header, next.beliefs) == next
+    and whole.has_block(now, header, next.beliefs)
+
+  start = frame.block_header_size
+  prove whole.bytes[now.offset..next.offset] == bytes
+  prove whole.bytes[now.offset..now.offset + start] == bytes[..start]
+  if frame.parse_block_header(bytes[..start], frame.max_block_size) is some(header) {
+    prove whole.header_at(now.offset) == header
+    middle = start + header.kinds_size
+    prove whole.bytes[now.offset + start..now.offset + middle] == bytes[start..middle]
+    prove whole.bytes[now.offset + middle..next.offset] == bytes[middle..]
+    prove whole.text[now.text_size..next.text_size]
+      == before.window.text[before.window.at..before.window.at + size]
+    rules.block_is_same(
+      whole.source_up_to(next.text_size),
+      after.source(),
+      context_size + next.text_size - after.window.at,
+      after.window.at - size,
+      bytes[start..middle],
+      bytes[middle..],
+      now.beliefs,
+      next.beliefs,
+    )
+  }
+}
+
+proof fn full_block_goes_on(
+  written: [u8],
+  given: [u8],
+  options: Options,
+  before: BlockWriter,
+  first_checksum: u32,
+  bytes: [u8],
+  after: BlockWriter,
+  checksum: u32,
+) {
+  spec size = frame.full_block_size(options)
+
+  require has_written(written, given, options, before, first_checksum),
+    is_set_up(before, options),
+    is_set_up(after, options)
+  require is_written_block(bytes, size, before, first_checksum, after, checksum)
+
+  claim has_written(written + bytes, given, options, after, checksum)
+
+  unfold has_written(written, given, options, before, first_checksum)
+  (now, next) = (
+    progress_of(written, given, before, first_checksum),
+    progress_of(written + bytes, given, after, checksum),
+  )
+  prove holds_end_of(after, given)
+  prove every whole: Whole {
+    if starts_with(whole, options, written + bytes, given, next.text_size)
+        and whole.goes_on_from(next) {
+      starts_with(whole, options, written, given, now.text_size) and whole.goes_on_from(now)
+    }
+  } by {
+    block_is_in_stream(whole, written, given, size, before, first_checksum, bytes, after, checksum)
+    unfold whole.goes_on_from(now)
+  }
+}
+
+proof fn last_block_ends(
+  written: [u8],
+  given: [u8],
+  text: [u8],
+  options: Options,
+  before: BlockWriter,
+  first_checksum: u32,
+  bytes: [u8],
+  after: BlockWriter,
+  checksum: u32,
+) {
+  spec size = before.window.waiting_size() - lookahead
+
+  require has_written(written, given, options, before, first_checksum),
+    is_set_up(before, options),
+    is_set_up(after, options)
+  require is_written_block(bytes, size, before, first_checksum, after, checksum),
+    size < frame.full_block_size(options)
+  require text.is_prefix_of(given), given.size == text.size + lookahead
+
+  spec whole = Whole { text, options, bytes: written + bytes }
+  claim whole.is_valid()
+
+  unfold has_written(written, given, options, before, first_checksum)
+  now = progress_of(written, given, before, first_checksum)
+  block_is_in_stream(whole, written, given, size, before, first_checksum, bytes, after, checksum)
+  prove whole.goes_on_from(now) by { unfold whole.goes_on_from(now) }
+}
