@@ -22,8 +22,28 @@ DecodeError is Shown {
 
 // Decompresses bytes that arrive in pieces. `push` each piece, call `next` until it returns none,
 // and call `finish` after the last piece.
-pub unique type Decoder { input: streams.Buffer, max_bytes: Size, stage: Stage }
+pub unique type Decoder {
+  input: streams.Buffer,
+  pub readonly max_bytes: Size,
+  stage: Stage,
+
+  // For claims, all the input that it has been given, and all the text that it has returned.
+  pub readonly pushed: ProofOnly<List<u8>> = proof_only([]),
+  pub readonly returned: ProofOnly<List<u8>> = proof_only([]),
+}
   claim @stage.is_ready(@max_bytes)
+  claim every whole: Whole {
+    if may_be(whole, @pushed, @max_bytes) {
+      @stage.follows(whole, @input.buffered(), @pushed, @returned)
+    }
+  }
+
+pub spec fn Decoder.has_ended(self) -> Bool { @stage is :ended }
+
+// Whether the input so far is the start of this stream, and its text isn't too large.
+spec fn may_be(whole: Whole, pushed: [u8], max_bytes: Int) -> Bool {
+  whole.is_valid() and pushed.is_prefix_of(whole.bytes) and whole.text.size <= max_bytes
+}
 
 type Stage = starting | reading(Stream) | ended | failed(DecodeError)
 
@@ -57,14 +77,23 @@ spec fn Stage.allowance(self, max_bytes: Int) -> Int {
 
 // A few bytes can stand for megabytes, so set `max_bytes` if strangers choose the input.
 pub fn Decoder.new(max_bytes: Size = system.default_decode_limit) -> Decoder {
+  claim result.max_bytes == max_bytes and result.pushed == [] and result.returned == []
+
   Decoder { input: streams.Buffer.new(), max_bytes, stage: :starting }
 }
 
 // Adds input, which is held until `next` decodes it.
 pub fn Decoder.push(edit self, bytes: [u8]) {
   claim never panics
+  claim @pushed == old @pushed + bytes
+    and @returned == old @returned
+    and @max_bytes == old @max_bytes
 
   if @stage is not :failed(_) { @input.push(bytes) }
+  @pushed = proof_only(@pushed + bytes)
+  prove every whole: Whole {
+    if may_be(whole, @pushed, @max_bytes) { may_be(whole, old @pushed, @max_bytes) }
+  }
 }
 
 // Returns the next block of text, of at most 128 KiB, or none if that takes more input or the
@@ -74,6 +103,21 @@ pub fn Decoder.next(edit self) -> List<u8>? fails DecodeError {
   claim terminates
   claim if fails error { @stage == :failed(error) }
   claim if old @stage is :failed(error) { fails error }
+  claim if old @stage is :ended and succeeds { result is none }
+  claim @pushed == old @pushed and @max_bytes == old @max_bytes
+  claim if succeeds { @returned == old @returned + (result else []) }
+  claim if succeeds and result is some(block) { block.size > 0 }
+
+  // A valid stream is never refused, and gives just its own text. All of that comes out once the
+  // whole stream is in.
+  claim every whole: Whole {
+    if may_be(whole, @pushed, @max_bytes) {
+      succeeds
+        and @returned.is_prefix_of(whole.text)
+        and (result is not none or (@stage is :ended) == (@pushed == whole.bytes))
+        and (@stage is not :ended or @returned == whole.text)
+    }
+  }
 
   var text = List<u8>()
   if @advance(edit text) { text } else { none }
@@ -82,6 +126,11 @@ pub fn Decoder.next(edit self) -> List<u8>? fails DecodeError {
 // Fails unless the input was one whole stream. Without this, one that's cut short goes unnoticed.
 pub fn Decoder.finish(take self) fails DecodeError {
   claim never panics except [finished_early]
+  claim every whole: Whole {
+    if may_be(whole, @pushed, @max_bytes) {
+      if @pushed == whole.bytes { succeeds and @returned == whole.text } else { fails :truncated }
+    }
+  }
 
   if @next() is not none { finished_early() }
   @expect_end()
@@ -95,14 +144,23 @@ fn Decoder.expect_end(self) fails DecodeError {
 
 // Appends the next block of text to `out`, and returns whether there was one.
 fn Decoder.advance(edit self, edit out: List<u8>) -> Bool fails DecodeError {
-  @stage.advance(edit @input, @max_bytes, edit out) catch error {
+  has_text = @stage.advance(edit @input, @max_bytes, edit out, @pushed, @returned) catch error {
     @stage = :failed(error)
     fail error
   }
+
+  @returned = proof_only(@returned + out[old out.size..])
+  has_text
 }
 
-fn Stage.advance(edit self, edit input: streams.Buffer, max_bytes: Size, edit out: List<u8>) -> Bool
-    fails DecodeError {
+fn Stage.advance(
+  edit self,
+  edit input: streams.Buffer,
+  max_bytes: Size,
+  edit out: List<u8>,
+  pushed: ProofOnly<List<u8>>,
+  _returned: ProofOnly<List<u8>>,
+) -> Bool fails DecodeError {
   proved require @is_ready(max_bytes)
   claim never panics
   claim terminates
@@ -110,16 +168,30 @@ fn Stage.advance(edit self, edit input: streams.Buffer, max_bytes: Size, edit ou
   claim if succeeds {
     @is_ready(max_bytes)
       and out.size + @allowance(max_bytes) <= old out.size + (old self).allowance(max_bytes)
-      and (not result or input.size() < (old input).size())
+      and (old out).is_prefix_of(out)
+      and if result {
+        out.size > old out.size and input.size() < (old input).size() and old self is not :ended
+      } else {
+        out == old out
+      }
+  }
+
+  claim every whole: Whole {
+    if may_be(whole, pushed, max_bytes)
+        and (old self).follows(whole, (old input).buffered(), pushed, _returned) {
+      succeeds
+        and @follows(whole, input.buffered(), pushed, _returned + out[old out.size..])
+        and (result or (self is :ended) == (pushed == whole.bytes))
+    }
   }
 
   if self is :failed(error) { fail error }
   if self is :starting {
-    self = :reading(read_stream_header(edit input) else return false)
+    self = :reading(read_stream_header(edit input, pushed) else return false)
   }
 
   if edit self is :reading(stream) {
-    size = stream.read_block(edit input, max_bytes, edit out) else return false
+    size = stream.read_block(edit input, max_bytes, edit out, pushed) else return false
     if size < frame.full_block_size(stream.options) { self = :ended }
     if size > 0 { return true }
   }
@@ -129,7 +201,27 @@ fn Stage.advance(edit self, edit input: streams.Buffer, max_bytes: Size, edit ou
 }
 
 // Returns none, and takes no input, until the whole header has arrived.
-fn read_stream_header(edit input: streams.Buffer) -> Stream? fails DecodeError {
+fn read_stream_header(edit input: streams.Buffer, _pushed: ProofOnly<List<u8>>) -> Stream?
+    fails DecodeError {
+  claim if succeeds and result is some(stream) {
+    stream.blocks is none and stream.text_size == 0 and input.size() < (old input).size()
+  }
+
+  claim if succeeds and result is none { identical(input, old input) }
+  claim every whole: Whole {
+    if whole.is_valid()
+        and _pushed.is_prefix_of(whole.bytes)
+        and (old input).buffered() == _pushed {
+      succeeds
+        and if result is some(stream) {
+          stream.follows(whole, input.buffered(), _pushed)
+        } else {
+          _pushed.size < whole.bytes.size
+        }
+    }
+  }
+
+  proof starts_with_header(_pushed)
   if not frame.magic.starts_with(input.buffered().first_items(frame.magic.size)) { fail :not_rolz }
 
   header = try input.buffered().slice(0, frame.stream_header_size)
@@ -145,6 +237,7 @@ fn Stream.read_block(
   edit input: streams.Buffer,
   max_bytes: Size,
   edit out: List<u8>,
+  _pushed: ProofOnly<List<u8>>,
 ) -> Size? fails DecodeError {
   proved require @is_ready(max_bytes)
   claim never panics
@@ -169,6 +262,21 @@ fn Stream.read_block(
       and (old input).buffered().le32(9) == @checksum
   }
 
+  spec first = old self
+  spec waiting = (old input).buffered()
+  claim every whole: Whole {
+    if may_be(whole, _pushed, max_bytes) and first.follows(whole, waiting, _pushed) {
+      succeeds
+        and if result is some(size) {
+          @has_read(whole, size, input.buffered(), _pushed)
+            and out == old out + whole.text[first.text_size..@text_size]
+        } else {
+          _pushed.size < whole.bytes.size
+        }
+    }
+  }
+
+  proof block_is_coming(self, waiting, _pushed)
   damaged = DecodeError.damaged(input.position())
   bytes = input.buffered()
   kinds_start = frame.block_header_size
@@ -186,7 +294,9 @@ fn Stream.read_block(
   }
 
   edit blocks = @blocks else panic("it was just made")
+  proof block_has_come(first, waiting, _pushed, header, blocks)
   blocks.decode(header.size, bytes[kinds_start..details_start], details) catch _ { fail damaged }
+  proof block_was_read(first, waiting, _pushed, header, blocks)
   text = blocks.window.text.last_items(header.size)
   @checksum = frame.next_checksum(@checksum, text)
   if @checksum != header.checksum { fail damaged }

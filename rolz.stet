@@ -2,17 +2,18 @@
 
 pub module
 
-part encoder, decoder, proofs/encoder
+part encoder, decoder, proofs/encoder, proofs/decoder
 
 import streams
 import system
-import ./codec/block_reader { BlockReader }
+import ./codec/block_reader { BlockReader, Meant }
 import ./codec/block_writer { BlockWriter }
 import ./codec/contexts { context_size }
 import ./codec/frame
 import ./codec/rules { Source }
 import ./codec/search { lookahead }
 import ./codec/stream_rules { Progress, Whole, first_progress }
+import ./codec/tokens { Beliefs }
 
 pub type Options = frame.Options
 pub type Level = frame.Level
@@ -35,12 +36,18 @@ pub fn decompress(bytes: [u8], max_bytes: Size = system.default_decode_limit) ->
   claim never panics
   claim terminates
   claim if succeeds { result.size <= max_bytes }
+  claim every whole: Whole {
+    if may_be(whole, bytes, max_bytes) {
+      if bytes == whole.bytes { succeeds and result == whole.text } else { fails :truncated }
+    }
+  }
 
   var decoder = Decoder.new(max_bytes), out = List<u8>()
   decoder.push(bytes)
   loop {
     invariant decoder.max_bytes == max_bytes
       and out.size + decoder.stage.allowance(max_bytes) <= max_bytes
+    invariant decoder.pushed == bytes and decoder.returned == out
     decreases decoder.input.size()
 
     if not decoder.advance(edit out) { break }

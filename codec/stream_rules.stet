@@ -55,12 +55,15 @@ pub spec fn Whole.goes_on_from(self, now: Progress) -> Bool {
   any beliefs: Beliefs {
     @has_block(now, header, beliefs)
       and if header.size < frame.full_block_size(@options) {
-        now.text_size + header.size == @text.size
-          and now.after(header, beliefs).offset == @bytes.size
+        @ends_at(now.after(header, beliefs))
       } else {
         @goes_on_from(now.after(header, beliefs))
       }
   }
+}
+
+pub spec fn Whole.ends_at(self, now: Progress) -> Bool {
+  (now.text_size, now.offset) == (@text.size, @bytes.size)
 }
 
 pub spec fn Progress.after(self, header: BlockHeader, beliefs: Beliefs) -> Progress {

@@ -1,0 +1,90 @@
+// The package's first rule, proved of the calls that a user makes.
+
+import ./rolz { Decoder, Encoder, Options }
+import ./codec/stream_rules { Whole }
+
+pub proof fn bytes_come_back(bytes: [u8], options: Options) {
+  claim rolz.decompress(rolz.compress(bytes, options)) == bytes
+
+  prove Whole { text: bytes, options, bytes: rolz.compress(bytes, options) }.is_valid()
+}
+
+pub proof fn a_cut_stream_is_refused(bytes: [u8], options: Options, size: Size) {
+  spec stream = rolz.compress(bytes, options)
+  claim if size < stream.size { rolz.decompress(stream[..size]) fails :truncated }
+
+  prove Whole { text: bytes, options, bytes: stream }.is_valid()
+}
+
+// Writes the text in pieces of one list of sizes, and pushes the stream in pieces of the other.
+pub fn round_trip(
+  text: [u8],
+  options: Options,
+  text_sizes: [Size],
+  stream_sizes: [Size],
+) -> List<u8> {
+  claim succeeds and result == text
+  claim never panics
+  claim terminates
+
+  stream = write_in_pieces(text, options, text_sizes)
+  read_in_pieces(stream, stream_sizes, proof_only(Whole { text, options, bytes: stream }))
+}
+
+fn write_in_pieces(text: [u8], options: Options, sizes: [Size]) -> List<u8> {
+  claim Whole { text, options, bytes: result }.is_valid()
+
+  var encoder = Encoder.new(options), stream = List<u8>(), at: Size = 0
+  for size in sizes {
+    invariant at <= text.size and encoder.options == options
+    invariant encoder.given == text[..at] and encoder.written == stream
+
+    piece = text[at..].first_items(size)
+    encoder.write(piece, edit stream)
+    at += piece.size
+  }
+
+  encoder.write(text[at..], edit stream)
+  prove encoder.given == text and encoder.written == stream
+  spec before = stream
+  encoder.finish(edit stream)
+  prove before + stream[before.size..] == stream
+  stream
+}
+
+fn read_in_pieces(stream: [u8], sizes: [Size], whole: ProofOnly<Whole>) -> List<u8> {
+  proved require whole.is_valid() and whole.bytes == stream and whole.text.size <= 1 << 48
+  claim succeeds and result == whole.text
+
+  var decoder = Decoder.new(), text = List<u8>(), at: Size = 0
+  for size in sizes {
+    invariant at <= stream.size and decoder.max_bytes >= whole.text.size
+    invariant decoder.pushed == stream[..at] and decoder.returned == text
+
+    piece = stream[at..].first_items(size)
+    decoder.push(piece)
+    at += piece.size
+    drain(edit decoder, edit text, whole)
+  }
+
+  decoder.push(stream[at..])
+  drain(edit decoder, edit text, whole)
+  decoder.finish()
+  text
+}
+
+fn drain(edit decoder: Decoder, edit text: List<u8>, _whole: ProofOnly<Whole>) {
+  proved require _whole.is_valid() and decoder.pushed.is_prefix_of(_whole.bytes)
+  proved require decoder.returned == text and decoder.max_bytes >= _whole.text.size
+  claim succeeds and decoder.returned == text
+  claim decoder.pushed == old decoder.pushed and decoder.max_bytes == old decoder.max_bytes
+  claim if decoder.pushed == _whole.bytes { decoder.has_ended() }
+
+  loop {
+    invariant decoder.returned == text
+    invariant decoder.pushed == old decoder.pushed and decoder.max_bytes == old decoder.max_bytes
+    decreases max(_whole.text.size - text.size, 0)
+
+    text.extend(decoder.next() else break)
+  }
+}
