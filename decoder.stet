@@ -32,6 +32,11 @@ pub unique type Decoder {
   pub readonly returned: ProofOnly<List<u8>> = proof_only([]),
 }
   claim @stage.is_ready(@max_bytes)
+  // A slot takes 4 bytes. No other stage has any text or tables.
+  claim if @stage is :reading(stream) and stream.blocks is some(blocks) {
+    blocks.tables is :long(rings)
+      and blocks.window.text.size + 4 * rings.size() <= ceiling(stream.options)
+  }
   claim every whole: Whole {
     if may_be(whole, @pushed, @max_bytes) {
       @stage.follows(whole, @input.buffered(), @pushed, @returned)
@@ -61,6 +66,7 @@ spec fn Stream.is_ready(self, max_bytes: Int) -> Bool {
         and blocks.is_ready_for(0)
         and blocks.window.size == frame.window_size(@options)
         and blocks.depth() == frame.depth(@options)
+        and blocks.window.at <= most_coded(@options)
     } else {
       true
     }
@@ -106,7 +112,10 @@ pub fn Decoder.next(edit self) -> List<u8>? fails DecodeError {
   claim if old @stage is :ended and succeeds { result is none }
   claim @pushed == old @pushed and @max_bytes == old @max_bytes
   claim if succeeds { @returned == old @returned + (result else []) }
-  claim if succeeds and result is some(block) { block.size > 0 }
+  claim if succeeds and result is some(block) { 0 < block.size <= 128 * 1024 }
+
+  // It never waits for more than a block of input.
+  claim if succeeds and result is none { @input.size() < 13 + 128 * 1024 }
 
   // A valid stream is never refused, and gives just its own text. All of that comes out once the
   // whole stream is in.
@@ -170,9 +179,11 @@ fn Stage.advance(
       and out.size + @allowance(max_bytes) <= old out.size + (old self).allowance(max_bytes)
       and (old out).is_prefix_of(out)
       and if result {
-        out.size > old out.size and input.size() < (old input).size() and old self is not :ended
+        0 < out.size - old out.size <= frame.max_block_size
+          and input.size() < (old input).size()
+          and old self is not :ended
       } else {
-        out == old out
+        out == old out and input.size() < frame.block_header_size + frame.max_block_size
       }
   }
 
@@ -207,7 +218,10 @@ fn read_stream_header(edit input: streams.Buffer, _pushed: ProofOnly<List<u8>>) 
     stream.blocks is none and stream.text_size == 0 and input.size() < (old input).size()
   }
 
-  claim if succeeds and result is none { identical(input, old input) }
+  claim if succeeds and result is none {
+    identical(input, old input) and input.size() < frame.stream_header_size
+  }
+
   claim every whole: Whole {
     if whole.is_valid()
         and _pushed.is_prefix_of(whole.bytes)
@@ -245,11 +259,15 @@ fn Stream.read_block(
   claim @options == old @options
   claim if fails { out == old out }
   claim if succeeds and result is none {
-    out == old out and identical(self, old self) and identical(input, old input)
+    out == old out
+      and identical(self, old self)
+      and identical(input, old input)
+      and input.size() < frame.block_header_size + frame.max_block_size
   }
 
   claim if succeeds and result is some(size) {
     out.size == old out.size + size
+      and size <= frame.max_block_size
       and @text_size == old @text_size + size <= max_bytes
       and input.size() < (old input).size()
       and (size < frame.full_block_size(@options) or @is_ready(max_bytes))

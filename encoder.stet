@@ -23,11 +23,14 @@ pub unique type Encoder {
     or (@blocks.window.at == context_size
       and @blocks.tables.rings.is_new()
       and @blocks.tables.is_blank())
+  // A slot takes 4 bytes for its place and 1 for its tag.
+  claim @blocks.window.text.size + 5 * @blocks.tables.rings.size() <= ceiling(@options)
 
 spec fn is_set_up(blocks: BlockWriter, options: Options) -> Bool {
   blocks.has_recorded()
     and blocks.window.size == frame.window_size(options)
     and blocks.depth() == frame.depth(options)
+    and blocks.window.at <= most_coded(options)
 }
 
 pub fn Encoder.new(options: Options = Options {}) -> Encoder {
@@ -145,6 +148,7 @@ fn write_block(
   claim blocks.has_recorded()
     and blocks.tables.rings.is_uncut() == (old blocks).tables.rings.is_uncut()
   claim blocks.window.size == old blocks.window.size and blocks.depth() == (old blocks).depth()
+  claim blocks.window.at <= most_kept(blocks.window.size, most_size(blocks.depth())) + size
   claim (old out).is_prefix_of(out)
   claim is_written_block(out[old out.size..], size, old blocks, old checksum, blocks, checksum)
 

@@ -10,14 +10,32 @@ import ./codec/block_reader { BlockReader, Meant }
 import ./codec/block_writer { BlockWriter }
 import ./codec/contexts { context_size }
 import ./codec/frame
+import ./codec/rings { most_size }
 import ./codec/rules { Source }
 import ./codec/search { lookahead }
 import ./codec/stream_rules { Progress, Whole, first_progress }
 import ./codec/tokens { Beliefs }
+import ./codec/window { most_kept }
 
 pub type Options = frame.Options
 pub type Level = frame.Level
 pub type WindowBits = frame.WindowBits
+
+// The most bytes of text and tables that either end holds between calls. README.md's figures add
+// the odds, which have a fixed size, and room to work on one block.
+spec fn ceiling(options: Options) -> Int {
+  if options.level <= 4 { 8_200_000 } else { 30_000_000 }
+}
+
+// The most coded text that a window has after a block.
+spec fn most_coded(options: Options) -> Int {
+  claim result + frame.max_block_size + lookahead + 5 * most_size(frame.depth(options))
+      <= ceiling(options) by {
+    cases options.level, options.window_bits
+  }
+
+  most_kept(frame.window_size(options), most_size(frame.depth(options))) + frame.max_block_size
+}
 
 pub fn compress(bytes: [u8], options: Options = Options {}) -> List<u8> {
   claim never panics

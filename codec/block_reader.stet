@@ -12,10 +12,10 @@ import ./contexts {
 }
 import ./frame { BlockSize }
 import ./range_coder { Invalid, Reader, padded }
-import ./rings { Rings }
+import ./rings { Rings, most_size }
 import ./rules { Outcome, Source, first_coder }
 import ./tokens { Beliefs, Coder, Match, Model, Token, first_beliefs, new_model }
-import ./window { Block, Window, WindowSize, oldest_for }
+import ./window { Block, Window, WindowSize, most_kept, oldest_for }
 
 pub type Tables = short(Chains) | long(Rings)
 
@@ -98,6 +98,10 @@ pub fn BlockReader.decode(edit self, size: BlockSize, kinds: [u8], details: [u8]
   claim never panics
   claim @window.size == old @window.size and @depth() == (old self).depth()
   claim (@tables is :long(_)) == (old @tables is :long(_))
+  claim if succeeds and @tables is :long(_) {
+    @window.at <= most_kept(@window.size, most_size(@depth())) + size
+  }
+
   claim if succeeds {
     @is_ready_for(0) and @window.text.size >= context_size + size
   }

@@ -9,6 +9,7 @@ part proofs/block_writer
 import ./contexts { Depth, Place, Table, context_at, context_size, table_before, table_of }
 import ./frame { BlockSize }
 import ./range_coder { Writer }
+import ./rings { most_size }
 import ./rules { Outcome, Source, first_coder, outcome_of }
 import ./search { best_copy, is_choice, lookahead, margin, source_of }
 import ./tables as writers_tables { Tables, tag_at }
@@ -16,7 +17,7 @@ import ./tokens {
   Beliefs, Coder, Match, Model, SlotCosts, SlotOdds, Token, first_beliefs, max_depth, max_length,
   min_length, new_model,
 }
-import ./window { Block, Window, WindowSize }
+import ./window { Block, Window, WindowSize, most_kept }
 
 pub data BlockWriter { window: Window, tables: Tables, model: Box<Model> }
 
@@ -96,6 +97,7 @@ pub fn BlockWriter.encode(edit self, size: BlockSize) -> Payload {
   claim @has_recorded() and @tables.rings.is_uncut() == (old @tables).rings.is_uncut()
   claim @window.size == old @window.size and @depth() == (old self).depth()
   claim @window.has_moved_on(old @window, size)
+  claim @window.at <= most_kept(@window.size, most_size(@depth())) + size
   claim result.kinds.size + result.details.size <= size
   claim @source().is_block(
     @window.at - size,
