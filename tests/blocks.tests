@@ -4,6 +4,7 @@ import ../codec/block_reader { BlockReader }
 import ../codec/block_writer { BlockWriter }
 import ../codec/contexts { Context, Depth, Places, Table, context_at, table_of }
 import ../codec/range_coder { Invalid, Writer }
+import ../codec/rings { group_size }
 import ../codec/samples { Piece, noise, page, text_of }
 import ../codec/search { lookahead }
 import ../codec/tokens { Match, new_model }
@@ -11,6 +12,7 @@ import ../codec/window { Window, WindowSize, oldest_for }
 
 type Pieces = List<Piece> where it.size <= 4
 type Blocks = List<Pieces> where it.size <= 4
+type DepthBits = Int where 4 <= it <= 10
 
 // Passes the blocks from a writer to a reader, and returns whether each was stored.
 fn expect_in_step(
@@ -63,6 +65,72 @@ test "both ends have the same text, tables and odds" (
   is_short: Bool,
 ) {
   _ = expect_in_step(blocks.map(pieces => text_of(pieces)), Int(window_size) + 1, 32, is_short)
+}
+
+// Four contexts share all of this text's places.
+fn two_letters(size: Size, seed: Int) -> List<u8> { noise(size, seed).map(byte => 'a' + byte % 2) }
+
+test "and at every depth, once their rings have wrapped" {
+  depth = 1 << each(4..=10)
+  blocks = [two_letters(3000, 1), noise(100), two_letters(2500, 2)]
+  expect expect_in_step(blocks, 5000, depth, each(false, true)) == [false, true, false]
+}
+
+test "and after deep rings have followed the window's slide" {
+  blocks = List.filled_by(7, seed => two_letters(2000, seed))
+  expect not expect_in_step(blocks, 3000, each(256, 1024), false).has(true)
+}
+
+// A table's places, newest first, as a search finds them. `place_in` can't read a shallow ring.
+fn searched_places(writer: BlockWriter, table: Table) -> List<Int> {
+  rings = writer.tables.rings
+  var places = List.filled(rings.depth(), 0), group = rings.first_group(table)
+  loop {
+    for index in group..group + group_size {
+      place = Int(rings.places[index])
+      if place > 0 and table_of(context_at(writer.window.text, place)) == table {
+        places[rings.slot_at(table, index)] = place
+      }
+    }
+
+    if rings.is_last_group(group) { return places }
+    group += group_size
+  }
+}
+
+// Writes the text as the only block, and returns how many of its tables had a shallow ring.
+fn expect_planned_in_step(text: [u8], depth: Depth, is_short: Bool) -> Int {
+  var writer = BlockWriter.new(1 << 22, depth)
+  var reader = BlockReader.new(1 << 22, depth, if is_short { text.size } else { none })
+  writer.add_text(concat([text, [u8(0); lookahead]]))
+  writer.plan_for_only(text.size)
+  payload = writer.encode(text.size)
+  reader.decode(text.size, payload.kinds, payload.details)
+  expect reader.window.text[2..] == text
+
+  tables = Set.of(List.filled_by(text.size, i => table_of(context_at(reader.window.text, i + 2))))
+  for table in tables {
+    expect searched_places(writer, table)
+      == List.filled_by(depth, slot => reader.place_in(table, slot))
+  }
+
+  tables.count(table => writer.tables.rings.is_shallow(table))
+}
+
+test "a planned text's tables are the reader's too" (
+  pieces: Pieces,
+  depth_bits: DepthBits,
+  is_short: Bool,
+) {
+  _ = expect_planned_in_step(text_of(pieces), 1 << depth_bits, is_short)
+}
+
+test "a ring is shallow up to exactly a group of places, and is the reader's on both sides of that" {
+  // The contexts "ab" and "ba" have this many places each. Three other contexts have one each.
+  count = each(127, 128, 129, 1100)
+  text = "ab".repeat(count) + "a!?"
+  shallow_count = expect_planned_in_step(text, each(256, 512, 1024), each(false, true))
+  expect shallow_count == if count <= group_size { 5 } else { 3 }
 }
 
 test "noise is stored, and later blocks can copy from it" {
