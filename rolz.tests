@@ -111,6 +111,35 @@ test "a flipped bit is refused or harmless, and no wrong byte comes out first" (
   if out != text { expect decoder.finish() fails _ }
 }
 
+type Damage = overwrite(u16, u8) | insert(u16, u8) | remove(u16)
+type Damages = List<Damage> where 1 <= it.size <= 4
+
+// With the smallest window this is several blocks, which slide. With a larger one it's a short
+// text.
+test "no wrong byte comes out at any level, when bytes are changed, added or lost" (
+  damages: Damages,
+  level: Level,
+  has_small_window: Bool,
+  seed: u8,
+) {
+  text = concat([noise(3000, seed).map(byte => byte % 4), noise(1100, seed), page(1500, seed)])
+  window_bits = if has_small_window { 10 } else { 22 }
+  var stream = compress(text, Options { level, window_bits })
+  for damage in damages {
+    match damage {
+      :overwrite(place, byte) => stream[place % stream.size] = byte
+      :insert(place, byte) => stream.insert(place % (stream.size + 1), byte)
+      :remove(place) => { stream.remove(place % stream.size) }
+    }
+  }
+
+  var decoder = Decoder.new(), out = List<u8>()
+  decoder.push(stream)
+  while (decoder.next() catch _ { none }) is some(block) { out.append(block) }
+  expect text.starts_with(out)
+  if out != text { expect decoder.finish() fails _ }
+}
+
 test "a block that's left out or repeated is noticed" {
   stream = compress(noise(3000), small)
   (second, third) = (6 + 13 + 1024, 6 + 2 * (13 + 1024))

@@ -8,7 +8,7 @@ import ../codec/rings { group_size }
 import ../codec/samples { Piece, noise, page, text_of }
 import ../codec/search { lookahead }
 import ../codec/tokens { Match, new_model }
-import ../codec/window { Window, WindowSize, oldest_for }
+import ../codec/window { Window, WindowSize, max_window_size, oldest_for }
 
 type Pieces = List<Piece> where it.size <= 4
 type Blocks = List<Pieces> where it.size <= 4
@@ -186,6 +186,25 @@ test "a reader refuses a copy from a slot that's unused, too deep or out of the 
     == "abcdeabcde".bytes
   expect decode_forged("abcdeab", Match { slot: 0, length: 3 }, 10, window_size: 4) fails Invalid {}
   expect decode_forged("abcdeab", Match { slot: each(1, 16, 1023), length: 3 }, 10) fails Invalid {}
+}
+
+// Enough comes before the source, in the second case, that the reader has slid its window.
+test "a reader's limit is exact in the largest window too" {
+  set_time_limit(120s)
+  (distance, lead) = (max_window_size + each(0, 1), each(0, 1_300_000))
+  text = concat([List.filled(lead, u8(0)), "abcde", List.filled(distance - 5, u8(0)), "ab"])
+  var reader = BlockReader.new(max_window_size, 16)
+  for block in text.chunks(1 << 17) { reader.decode(block.size, [], block) }
+  expect (reader.window.at < text.size) == (lead > 0)
+
+  var model = new_model(), kinds = Writer.new(), details = Writer.new()
+  model.write(:copy_of(Match { slot: 0, length: 3 }), 'b', edit kinds, edit details)
+  if distance == max_window_size {
+    reader.decode(3, kinds.finish(), details.finish())
+    expect reader.window.text.last_items(5) == "abcde".bytes
+  } else {
+    expect reader.decode(3, kinds.finish(), details.finish()) fails Invalid {}
+  }
 }
 
 test "a reader refuses a copy that passes the end of its block" {
