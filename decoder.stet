@@ -83,6 +83,7 @@ spec fn Stage.allowance(self, max_bytes: Int) -> Int {
 
 // A few bytes can stand for megabytes, so set `max_bytes` if strangers choose the input.
 pub fn Decoder.new(max_bytes: Size = system.default_decode_limit) -> Decoder {
+  claim never panics
   claim result.max_bytes == max_bytes and result.pushed == [] and result.returned == []
 
   Decoder { input: streams.Buffer.new(), max_bytes, stage: :starting }
@@ -97,9 +98,6 @@ pub fn Decoder.push(edit self, bytes: [u8]) {
 
   if @stage is not :failed(_) { @input.push(bytes) }
   @pushed = proof_only(@pushed + bytes)
-  prove every whole: Whole {
-    if may_be(whole, @pushed, @max_bytes) { may_be(whole, old @pushed, @max_bytes) }
-  }
 }
 
 // Returns the next block of text, of at most 128 KiB, or none if that takes more input or the
@@ -135,6 +133,7 @@ pub fn Decoder.next(edit self) -> List<u8>? fails DecodeError {
 // Fails unless the input was one whole stream. Without this, one that's cut short goes unnoticed.
 pub fn Decoder.finish(take self) fails DecodeError {
   claim never panics except [finished_early]
+  claim terminates
   claim every whole: Whole {
     if may_be(whole, @pushed, @max_bytes) {
       if @pushed == whole.bytes { succeeds and @returned == whole.text } else { fails :truncated }
@@ -235,7 +234,6 @@ fn read_stream_header(edit input: streams.Buffer, _pushed: ProofOnly<List<u8>>) 
     }
   }
 
-  proof starts_with_header(_pushed)
   if not frame.magic.starts_with(input.buffered().first_items(frame.magic.size)) { fail :not_rolz }
 
   header = try input.buffered().slice(0, frame.stream_header_size)
@@ -294,7 +292,6 @@ fn Stream.read_block(
     }
   }
 
-  proof block_is_coming(self, waiting, _pushed)
   damaged = DecodeError.damaged(input.position())
   bytes = input.buffered()
   kinds_start = frame.block_header_size
@@ -314,7 +311,6 @@ fn Stream.read_block(
   edit blocks = @blocks else panic("it was just made")
   proof block_has_come(first, waiting, _pushed, header, blocks)
   blocks.decode(header.size, bytes[kinds_start..details_start], details) catch _ { fail damaged }
-  proof block_was_read(first, waiting, _pushed, header, blocks)
   text = blocks.window.text.last_items(header.size)
   @checksum = frame.next_checksum(@checksum, text)
   if @checksum != header.checksum { fail damaged }

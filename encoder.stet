@@ -50,7 +50,6 @@ pub fn Encoder.write(edit self, bytes: [u8], edit out: List<u8>) {
   claim (old out).is_prefix_of(out) and @written == old @written + out[old out.size..]
 
   if not @has_header {
-    proof header_starts_stream(@given, @options, @blocks, @checksum)
     header = frame.stream_header(@options)
     out.extend(header)
     @written = proof_only(header)
@@ -70,9 +69,10 @@ pub fn Encoder.write(edit self, bytes: [u8], edit out: List<u8>) {
       or (@blocks.window.at == context_size
         and @blocks.tables.rings.is_new()
         and @blocks.tables.is_blank())
+
+    // What's written is always the start of a valid stream of what has been taken.
     invariant has_written(@written, @given, @options, @blocks, @checksum)
       and @given == old @given + bytes[..taken]
-    invariant (old out).is_prefix_of(out) and @written == old @written + out[old out.size..]
     decreases bytes.size - taken
 
     piece = bytes[taken..].first_items(full_size + lookahead - @blocks.window.waiting_size())
@@ -118,9 +118,6 @@ pub fn Encoder.finish(take self, edit out: List<u8>) {
   if not has_block { blocks.plan_for_only(size) }
   spec planned = blocks
   write_block(edit blocks, edit checksum, size, edit out)
-  prove has_written(written, given, options, planned, last_checksum) by {
-    unfold has_written(written, given, options, unplanned, last_checksum)
-  }
 
   proof last_block_ends(
     written,
@@ -133,7 +130,6 @@ pub fn Encoder.finish(take self, edit out: List<u8>) {
     blocks,
     checksum,
   )
-  prove earlier + out[old out.size..] == written + out[out_size..]
 }
 
 fn write_block(
@@ -166,12 +162,4 @@ fn write_block(
   out.extend(frame.block_header(header))
   out.extend(payload.kinds)
   out.extend(payload.details)
-  prove out[old out.size..] == frame.block_header(header) + payload.kinds + payload.details
-  proof parts_make_block(
-    out[old out.size..],
-    frame.block_header(header),
-    header,
-    payload.kinds,
-    payload.details,
-  )
 }

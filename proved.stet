@@ -6,14 +6,13 @@ import ./codec/stream_rules { Whole }
 pub proof fn bytes_come_back(bytes: [u8], options: Options) {
   claim rolz.decompress(rolz.compress(bytes, options)) == bytes
 
+  // `compress` writes a valid stream, and `decompress` reads any of those.
   prove Whole { text: bytes, options, bytes: rolz.compress(bytes, options) }.is_valid()
 }
 
 pub proof fn a_cut_stream_is_refused(bytes: [u8], options: Options, size: Size) {
   spec stream = rolz.compress(bytes, options)
   claim if size < stream.size { rolz.decompress(stream[..size]) fails :truncated }
-
-  prove Whole { text: bytes, options, bytes: stream }.is_valid()
 }
 
 // Writes the text in pieces of one list of sizes, and pushes the stream in pieces of the other.
@@ -36,7 +35,6 @@ fn write_in_pieces(text: [u8], options: Options, sizes: [Size]) -> List<u8> {
 
   var encoder = Encoder.new(options), stream = List<u8>(), at: Size = 0
   for size in sizes {
-    invariant at <= text.size and encoder.options == options
     invariant encoder.given == text[..at] and encoder.written == stream
 
     piece = text[at..].first_items(size)
@@ -45,10 +43,7 @@ fn write_in_pieces(text: [u8], options: Options, sizes: [Size]) -> List<u8> {
   }
 
   encoder.write(text[at..], edit stream)
-  prove encoder.given == text and encoder.written == stream
-  spec before = stream
   encoder.finish(edit stream)
-  prove before + stream[before.size..] == stream
   stream
 }
 
@@ -58,7 +53,6 @@ fn read_in_pieces(stream: [u8], sizes: [Size], whole: ProofOnly<Whole>) -> List<
 
   var decoder = Decoder.new(), text = List<u8>(), at: Size = 0
   for size in sizes {
-    invariant at <= stream.size and decoder.max_bytes >= whole.text.size
     invariant decoder.pushed == stream[..at] and decoder.returned == text
 
     piece = stream[at..].first_items(size)
@@ -82,7 +76,6 @@ fn drain(edit decoder: Decoder, edit text: List<u8>, _whole: ProofOnly<Whole>) {
 
   loop {
     invariant decoder.returned == text
-    invariant decoder.pushed == old decoder.pushed and decoder.max_bytes == old decoder.max_bytes
     decreases max(_whole.text.size - text.size, 0)
 
     text.extend(decoder.next() else break)

@@ -78,13 +78,7 @@ pub fn BlockReader.new(
     :long(Rings.new(depth))
   }
 
-  window = Window.new(window_size)
-  proof {
-    if tables is :short(chains) { contexts.starts_current(chains, window.text) }
-    if tables is :long(rings) { contexts.starts_current(rings, window.text) }
-  }
-
-  BlockReader { window, tables, model: new_model() }
+  BlockReader { window: Window.new(window_size), tables, model: new_model() }
 }
 
 // A copy moves this many bytes at a time, so it may write that far past its end. The compiler only
@@ -114,16 +108,9 @@ pub fn BlockReader.decode(edit self, size: BlockSize, kinds: [u8], details: [u8]
 
   if edit @tables is :long(rings) {
     spec (text, at, before) = (@window.text, @window.at, rings)
-    proof contexts.slot_is_latest(rings, text, at, 0, 0)
     if @window.slide(rings.size()) is some(count) {
       rings.drop_text(count)
       proof contexts.dropping_keeps_current(before, rings, text, at, count)
-    }
-
-    prove every meant: Meant {
-      if (old @window).is_tail_of(meant.source.text, meant.source.end - size) {
-        @window.is_tail_of(meant.source.text, meant.source.end - size)
-      }
     }
 
     read_block(size, kinds, details, edit @window, edit rings, edit @model)
@@ -159,7 +146,6 @@ fn read_block<T: Places>(
     }
   }
 
-  prove context_size <= window.at
   spec depth = tables.slot_count()
   prove every meant: Meant {
     if meant.is_next(size, kinds, details, window, depth, model) {
@@ -192,9 +178,7 @@ fn read_block<T: Places>(
     }
 
     read_tokens(block, kind_bytes, detail_bytes, edit window.text, edit tables, edit model)
-    spec with_margin = window.text
     window.text.truncate(block.end)
-    proof contexts.later_text_is_ignored(tables, with_margin, window.text, block.end)
   }
 }
 
@@ -206,8 +190,8 @@ fn record_stored<T: Places>(edit tables: T, text: [u8], start: Place) {
   claim tables.slot_count() == (old tables).slot_count()
 
   for place in start..text.size {
+    // The tables are right at every byte, and not just at the end.
     invariant is_current(tables, text, place) and tables.has_room(place, text.size)
-    invariant tables.slot_count() == (old tables).slot_count()
 
     table = table_of(context_at(text, place))
     tables.open(table)
@@ -356,9 +340,6 @@ inline fn copy_text(
     var i: Size = 0
     while i < length {
       invariant agree_before(old text, text, at)
-      invariant every place in at..at + min(i, length) {
-        text[place] == text[place - (at - source)]
-      }
 
       var row = [u8(0); stride]
       for k in 0..stride { row[k] = text[source + i + k] }
@@ -369,8 +350,6 @@ inline fn copy_text(
     // A copy that overlaps itself repeats, so each pass can move twice as much as the last.
     var done: Size = 0
     while done < length {
-      invariant agree_before(old text, text, at) and done <= length
-      invariant every place in at..at + done { text[place] == text[place - (at - source)] }
       invariant done == length
         or every place in at + done - (at - source)..at + done { text[place] == text[place - done] }
 

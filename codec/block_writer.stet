@@ -29,9 +29,7 @@ pub fn BlockWriter.new(window_size: WindowSize, depth: Depth) -> BlockWriter {
   claim result.window.text == [0, 0] and result.window.at == context_size
   claim result.model.beliefs() == first_beliefs()
 
-  (window, tables) = (Window.new(window_size), Tables.new(depth))
-  proof writers_tables.start_blank(tables, window.text)
-  BlockWriter { window, tables, model: new_model() }
+  BlockWriter { window: Window.new(window_size), tables: Tables.new(depth), model: new_model() }
 }
 
 pub spec fn BlockWriter.has_recorded(self) -> Bool {
@@ -76,13 +74,6 @@ pub fn BlockWriter.plan_for_only(edit self, size: BlockSize) {
   end = context_size + size
   @tables.plan_for(@window.text[..end])
   proof writers_tables.start_blank(@tables, @window.text)
-  proof writers_tables.room_ignores_later_text(
-    @tables,
-    @window.text[..end],
-    @window.text,
-    context_size,
-    end,
-  )
 }
 
 // A block that tokens wouldn't shrink is stored. It has no kinds, and its details are its text.
@@ -134,8 +125,6 @@ pub fn BlockWriter.encode(edit self, size: BlockSize) -> Payload {
   spec source = source_of(block, @window.text, @tables)
   payload = write_tokens(block, @window.text, choices, edit @model, proof_only(source))
   @window.text.truncate(text_size)
-  prove @window.text == without_margin
-  proof writers_tables.later_text_is_ignored(@tables, source.text, @window.text, block.end)
   proof rules.block_is_same(
     source,
     @source(),
@@ -313,7 +302,6 @@ simd fn write_tokens(
       proof_only(at),
     )
     token = Token.copy_of(Match { slot: choice.slot, length: choice.length })
-    proof choice_is_allowed(source, start, choice.found(), model)
     proof takes_step(source, start, coder_of(model, kinds, details), token)
     model.write(token, text[start - 1], edit kinds, edit details)
     at = start + choice.length
@@ -355,9 +343,6 @@ inline fn write_literals(
   claim gets_to(_source, _start, first, end, coder_of(model, kinds, details))
 
   for i in 1..bytes.size {
-    invariant model.slot_odds() == (old model).slot_odds()
-    invariant gets_to(_source, _start, first, _start - 1 + i, coder_of(model, kinds, details))
-
     proof takes_step(_source, _start - 1 + i, coder_of(model, kinds, details), :literal(bytes[i]))
     model.write(:literal(bytes[i]), bytes[i - 1], edit kinds, edit details)
   }

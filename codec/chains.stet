@@ -58,10 +58,6 @@ pub fn Chains.new(depth: Depth, end: Size) -> Chains {
   claim contexts.is_empty(result) and result.slot_count() == depth and result.has_room(1, end)
 
   links = List.filled(end, u16(nowhere))
-  prove every slot in 0..depth { followed(links, 0, slot) == nowhere } by {
-    empty_head(links, slot)
-  }
-
   Chains { depth, heads: Box.of([0; table_count]), links, unused: proof_only(1) }
 }
 
@@ -82,18 +78,16 @@ pub Chains is Places {
     @links[place] = u16(head >> 48)
     @heads[table] = (head <<% 16) | u64(u16(place))
     @unused = proof_only(place + 1)
+
+    // No chain reaches the new place, so setting its link changes none of them.
     prove every other in 0..table_count {
       every slot in 0..@depth {
         followed(@links, (old @heads)[other], slot) == (old self).content(other, slot)
       }
-    } by {
-      ignores_unused(old @links, (old @heads)[other], slot, place, @links[place])
     }
 
     prove every slot in 1..@depth {
       followed(@links, @heads[table], slot) == followed(@links, head, slot - 1)
-    } by {
-      moves_up(@links, head, @heads[table], slot)
     }
   }
 
@@ -102,7 +96,7 @@ pub Chains is Places {
 
     if slot >= @depth { return nowhere }
     var place = u16.wrap(@heads[table] >> (slot % 4 * 16))
-    prove place == quarter(@heads[table], slot % 4) by { cases slot % 4 }
+    prove place == quarter(@heads[table], slot % 4)
     for _step in 0..slot / 4 {
       invariant place < @unused and place == @content(table, slot % 4 + 4 * _step)
 

@@ -151,7 +151,6 @@ pub inline fn Spans.symbol_at(self, point: Point) -> Size {
     invariant count == k or point < @edge(count) <= @edge(k - 1)
 
     prove (i16.wrap(@starts[k]) <= wanted) == (@edge(k) <= point)
-    proof low_bits(reached, count)
     reached |= if i16.wrap(@starts[k]) <= wanted { u32(1) << k } else { 0 }
     spec count += Int(@edge(k) <= point)
   }
@@ -215,7 +214,6 @@ pub inline fn Spans.read(self, edit reader: Reader, edit scratch: Scratch<n>) ->
   symbol = @symbol_at(point)
   prove every k in 0..n + 1 { (@edge(k) > point) == (k > symbol) } by {
     edges_rise(self, k, symbol)
-    edges_rise(self, symbol + 1, k)
   }
 
   reader.skip(@of(symbol, edit scratch))

@@ -78,7 +78,6 @@ pub spec fn whole_interval() -> Interval { Interval { low: 0, range: (1 << 64) -
 pub inline fn Writer.new() -> Writer {
   claim result.interval() == whole_interval()
 
-  prove pow256(8) == 1 << 64 by { unfold pow256(8) 9 }
   Writer { bytes: List.filled(first_room, u8(0)) }
 }
 
@@ -86,7 +85,6 @@ pub inline fn Writer.put(edit self, span: Span) {
   proved require span.start < span.end
   claim @interval() == (old self).interval().portion(span.start, span.end, total_bits)
 
-  proof steps_fit(@range, span.start, span.end, total_bits)
   step = @range >> total_bits
   @narrow(step * u64(span.start), step * (u64(span.end) - u64(span.start)))
 }
@@ -96,7 +94,6 @@ pub inline fn Writer.put_bits(edit self, value: Size, count: BitCount) {
   require value < 1 << count
   claim @interval() == (old self).interval().portion(value, value + 1, count)
 
-  proof steps_fit(@range, value, value + 1, count)
   step = @range >> count
   @narrow(step * u64(value), step)
 }
@@ -134,7 +131,6 @@ inline fn add(edit bytes: List<u8>, at: Size, low: u64, offset: u64) -> u64 {
   claim at + state_bytes <= bytes.size and bytes.load_be64(at) == result
   claim low_end(bytes, at, result) == low_end(old bytes, at, low) + offset
 
-  proof powers_join(at - 1, 8)
   if at > bytes.size - state_bytes { bytes.grow_by(bytes.size, 0) }
   prove bytes[..at] == (old bytes)[..at]
 
@@ -142,17 +138,11 @@ inline fn add(edit bytes: List<u8>, at: Size, low: u64, offset: u64) -> u64 {
   new_low = low +% offset
   last = at - 1
   sum = Int(bytes[last]) + Int(new_low < offset)
-  spec earlier = big_endian(bytes[..last])
   proof last_digit(bytes, at)
-  spec before = bytes
   bytes[last] = u8.wrap(sum)
-  prove bytes[..last] == before[..last]
   if sum > 0xff { carry_into(edit bytes[..last]) }
-  prove big_endian(bytes[..last]) == earlier + sum / 256
   proof last_digit(bytes, at)
-  spec carried = bytes
   bytes.store_be64(at, new_low)
-  prove bytes[..at] == carried[..at]
   new_low
 }
 
@@ -164,8 +154,6 @@ inline fn carry_into(edit bytes: [u8]) {
 
   var at = bytes.size - 1
   while bytes[at] == 0xff {
-    invariant 0 <= at < bytes.size
-    invariant every i in 0..at + 1 { bytes[i] == (old bytes)[i] }
     invariant every i in at + 1..bytes.size { bytes[i] == 0 and (old bytes)[i] == 0xff }
 
     proof if at == 0 { all_full(old bytes) }
@@ -223,8 +211,6 @@ pub inline fn Reader.skip(edit self, span: Span) fails Invalid {
     @interval() == (old self).interval().portion(span.start, span.end, total_bits)
   }
 
-  proof steps_fit(@range, span.start, span.end, total_bits)
-  proof quotient_is_between(@code, @range >> total_bits, span.start, span.end)
   step = @range >> total_bits
   @narrow(step * u64(span.start), step * (u64(span.end) - u64(span.start)))
 }
@@ -252,13 +238,9 @@ pub inline fn Reader.get_bits(edit self, count: BitCount) -> Size fails Invalid 
     finds_portion(self, value, value + 1, count)
   }
 
-  proof steps_fit(@range, 0, 1, count)
   step = @range >> count
   value = @code / step
-  prove (value >> count == 0) == (value < 1 << count) by { cases count }
   if value >> count != 0 { fail Invalid {} }
-  proof steps_fit(@range, value, value + 1, count)
-  proof quotient_is_between(@code, step, value, value + 1)
   @narrow(step * value, step)
   Int(value)
 }

@@ -110,7 +110,6 @@ pub inline fn Rings.depth(self) -> Size { 1 << @depth_bits }
 pub inline fn Rings.size(self) -> Size {
   claim result == @places.size and group_size <= result <= most_size(@slot_count())
 
-  proof size_is_limited(self)
   @places.size
 }
 
@@ -146,7 +145,6 @@ pub Rings is Places {
 
     proof rings_fit(self)
     proof count_with(@cursors, table, @ring_count, cursor => cursor != 0)
-    prove @ring_count <= table_count
     proof opens(@places.size, @ring_count, @shallow_end, @depth_bits)
     spec start = rings_end(@ring_count, @depth_bits)
     spec depth = @slot_count()
@@ -171,7 +169,6 @@ pub Rings is Places {
     claim result == if slot < @slot_count() { @content(table, slot) } else { nowhere }
 
     if slot >= @depth() { return nowhere }
-    proof rings_fit(self)
     proof steps_forward(@cursors[table], @layout[table], @shallow_end, @depth_bits, slot)
     cursor = @cursors[table] +% u32(slot) *% @one_slot()
     @places[cursor.rotate_left(@depth_bits)]
@@ -198,7 +195,6 @@ pub inline fn Rings.record(edit self, table: Table, place: Place) -> ignorable I
   proof rings_fit(self)
   proof steps_back(@cursors[table], @layout[table], @shallow_end, @depth_bits)
   cursor = @cursors[table] -% @one_slot()
-  proof count_with(@cursors, table, cursor, other => other != 0)
   @layout = proof_only(@layout.with_item_at(table, @layout[table].turned()))
   @cursors[table] = cursor
   index = cursor.rotate_left(@depth_bits)
@@ -223,7 +219,6 @@ pub fn Rings.open_shallow(edit self, tables: [Table]) {
     @room_in(table) is none or (tables.has(table) and @room_in(table) == group_size)
   }
 
-  proof rings_fit(self)
   proof makes_room(@places.size, @shallow_end, @depth_bits, tables.size)
   (depth, one_slot) = (@depth(), @one_slot())
   @places.grow_by((tables.size * group_size).round_up(depth), nowhere)
@@ -239,15 +234,10 @@ pub fn Rings.open_shallow(edit self, tables: [Table]) {
             and tables.has(other)))
     }
 
-    invariant every a in 0..table_count {
-      every b in 0..table_count { a == b or are_apart(@layout[a], @layout[b]) }
-    }
-
     // The cursor is one slot past the group's last index, which is the first to be filled.
     last = depth + (i + 1) * group_size - 1
     proof cuts(last, @places.size, @depth_bits)
     cursor = u32(last).rotate_right(@depth_bits) +% one_slot
-    proof count_with(@cursors, table, cursor, other => other != 0)
     @cursors[table] = cursor
     @layout = proof_only(@layout.with_item_at(table, cut_ring(last + 1)))
   }
@@ -267,7 +257,6 @@ pub inline fn Rings.slot_at(self, table: Table, index: Size) -> Slot {
   claim never panics
   claim if @owns(table, index) { result == @slot_of(table, index) }
 
-  proof rings_fit(self)
   proof finds_slot(@cursors[table], @layout[table], @shallow_end, @depth_bits, index)
   (index - @newest(table)) & (@depth() - 1)
 }
@@ -280,9 +269,9 @@ pub inline fn Rings.first_group(self, table: Table) -> Index {
   claim result % group_size == 0
     and last % group_size == 0
     and result <= last <= @places.size - group_size
-  claim every index in 0..@places.size {
-    if @owns(table, index) { index < last + group_size }
-  }
+    and every index in 0..@places.size {
+      if @owns(table, index) { index < last + group_size }
+    }
 
   claim every group in result..last + 1 {
     if group % group_size == 0 { @is_last_group(group) == (group == last) }

@@ -188,11 +188,7 @@ inline fn equal_count(text: [u8], a: Size, b: Size) -> Size {
   claim result == agreeing(text, a, b, row_size)
 
   (first, second) = (text[a..a + row_size], text[b..b + row_size])
-  differences = masks.bitmask_x64(k => first[k] != second[k])
-  prove every k in 0..64 { has_bit(differences, k) == not is_same(text, a, b, k) }
-  prove differences.trailing_zeros() == masks.first_set_bit(differences)
-  proof is_count(text, a, b, row_size, differences.trailing_zeros())
-  differences.trailing_zeros()
+  masks.bitmask_x64(k => first[k] != second[k]).trailing_zeros()
 }
 
 inline fn common_length(text: [u8], a: Size, b: Size, known: Size, longest: Size) -> Size {
@@ -207,11 +203,9 @@ inline fn common_length(text: [u8], a: Size, b: Size, known: Size, longest: Size
     invariant every i in 0..length { is_same(text, a, b, i) }
 
     count = equal_count(text, a + length, b + length)
-    proof counts_join(text, a, b, length, row_size)
     length += count
     if count < row_size { break }
   }
 
-  proof is_count(text, a, b, longest, min(length, longest))
   min(length, longest)
 }

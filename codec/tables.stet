@@ -88,9 +88,6 @@ pub fn Tables.plan_for(edit self, text: [u8]) {
   for place in context_size..text.size {
     invariant every other in 0..table_count { counts[other] == uses(text, place, other) }
     invariant every other in used { counts[other] > 0 }
-    invariant every j in 0..used.size {
-      every i in 0..j { used[i] != used[j] }
-    }
 
     table = table_of(context_at(text, place))
     if counts[table] == 0 { used.push(table) }
@@ -149,7 +146,6 @@ pub inline fn Lanes.take_first(edit self) -> Size {
   claim result < group_size and @weight() < (old self).weight()
   claim every lane in 0..group_size { lane == result or @has(lane) == (old self).has(lane) }
 
-  proof clears_first(@low)
   proof clears_first(@high)
   lane = if @low != 0 { @low.trailing_zeros() } else { 64 + @high.trailing_zeros() }
   @high &= @high -% u64(Int(@low == 0))

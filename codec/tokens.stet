@@ -249,8 +249,6 @@ pub inline fn Model.read(edit self, before: u8, edit kinds: Reader, edit details
       found.slot == slot_starts[slot_group] + (rest & ((1 << slot_bits) - 1))
         and found.length == length_starts[length_group] + (rest >> slot_bits)
     }
-  } by {
-    splits_into_groups(found)
   }
 
   :copy_of(Match {
@@ -326,7 +324,6 @@ pub spec fn SlotOdds.after(self, slot: Slot) -> SlotOdds {
 pub fn Model.slot_odds(self) -> SlotOdds {
   claim every slot in 0..max_depth { result.chance(slot) == @beliefs().chance(slot) }
 
-  prove @beliefs().detail_spans(0, first_copy_kind) == @details_by_kind[first_copy_kind].spans()
   SlotOdds { odds: @details_by_kind[first_copy_kind] }
 }
 

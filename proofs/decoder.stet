@@ -43,20 +43,6 @@ spec fn Stream.has_read(self, whole: Whole, size: Int, waiting: [u8], pushed: [u
   }
 }
 
-proof fn starts_with_header(pushed: [u8]) {
-  claim every whole: Whole {
-    if whole.is_valid() and pushed.is_prefix_of(whole.bytes) {
-      whole.bytes.size >= frame.stream_header_size
-        and (every i in 0..min(pushed.size, frame.stream_header_size) {
-          pushed[i] == frame.stream_header(whole.options)[i]
-        })
-        and whole.goes_on_from(first_progress(whole.options))
-    }
-  } by {
-    unfold whole.is_valid()
-  }
-}
-
 // What `goes_on_from` says of the next block, if it leaves these odds.
 spec fn comes_next(
   whole: Whole,
@@ -88,11 +74,6 @@ proof fn block_is_coming(stream: Stream, waiting: [u8], pushed: [u8]) {
           or frame.parse_block_header(waiting[..start], frame.full_block_size(stream.options))
             == header)
         and any beliefs: Beliefs { comes_next(whole, now, header, beliefs) }
-    }
-  } by {
-    unfold whole.goes_on_from(now)
-    if waiting.size >= start {
-      prove waiting[..start] == whole.bytes[now.offset..now.offset + start]
     }
   }
 }
@@ -146,39 +127,5 @@ proof fn block_has_come(
     }
   } by {
     block_is_coming(stream, waiting, pushed)
-    prove whole.header_at(now.offset) == header
-    prove waiting[start..middle] == whole.bytes[now.offset + start..now.offset + middle]
-    prove waiting[middle..end] == whole.bytes[now.offset + middle..now.offset + end]
-    prove blocks.window.is_tail_of(whole.history(), context_size + now.text_size)
-  }
-}
-
-proof fn block_was_read(
-  stream: Stream,
-  waiting: [u8],
-  pushed: [u8],
-  header: frame.BlockHeader,
-  blocks: BlockReader,
-) {
-  spec now = stream.progress(waiting, pushed)
-  spec text = blocks.window.text
-
-  require context_size + header.size <= text.size == blocks.window.at
-  require every whole: Whole {
-    if stream.awaits(whole, waiting, pushed) {
-      any beliefs: Beliefs {
-        comes_next(whole, now, header, beliefs)
-          and meant_by(whole, now, header, beliefs).is_reached(blocks.window, blocks.model)
-      }
-    }
-  }
-
-  claim every whole: Whole {
-    if stream.awaits(whole, waiting, pushed) {
-      comes_next(whole, now, header, blocks.model.beliefs())
-        and blocks.window.is_tail_of(whole.history(), context_size + now.text_size + header.size)
-        and text[text.size - header.size..]
-          == whole.text[now.text_size..now.text_size + header.size]
-    }
   }
 }

@@ -56,14 +56,6 @@ spec fn has_written(
   }
 }
 
-proof fn header_starts_stream(given: [u8], options: Options, blocks: BlockWriter, checksum: u32) {
-  require is_at_start(given, options, blocks, checksum)
-  claim has_written(frame.stream_header(options), given, options, blocks, checksum)
-
-  prove progress_of(frame.stream_header(options), given, blocks, checksum)
-    == first_progress(options)
-}
-
 proof fn text_can_wait(
   written: [u8],
   given: [u8],
@@ -78,16 +70,6 @@ proof fn text_can_wait(
   require after.window.text == before.window.text + piece
   require (after.window.at, after.window.size) == (before.window.at, before.window.size)
   claim has_written(written, given + piece, options, after, checksum)
-
-  unfold has_written(written, given, options, before, checksum)
-  now = progress_of(written, given, before, checksum)
-  prove progress_of(written, given + piece, after, checksum) == now
-  prove holds_end_of(after, given + piece)
-  prove every whole: Whole {
-    if starts_with(whole, options, written, given + piece, now.text_size) {
-      starts_with(whole, options, written, given, now.text_size)
-    }
-  }
 }
 
 // Whether these bytes are a header and a payload for the writer's next `size` bytes.
@@ -115,22 +97,6 @@ spec fn is_written_block(
       before.model.beliefs(),
       after.model.beliefs(),
     )
-}
-
-proof fn parts_make_block(
-  bytes: [u8],
-  first: [u8],
-  header: frame.BlockHeader,
-  kinds: [u8],
-  details: [u8],
-) {
-  require bytes == first + kinds + details, first.size == frame.block_header_size
-  require (header.kinds_size, header.details_size) == (kinds.size, details.size)
-
-  spec middle = first.size + header.kinds_size
-  claim bytes[..frame.block_header_size] == first
-    and bytes[frame.block_header_size..middle] == kinds
-    and bytes[middle..] == details
 }
 
 proof fn block_is_in_stream(
@@ -161,15 +127,10 @@ proof fn block_is_in_stream(
     and whole.has_block(now, header, next.beliefs)
 
   start = frame.block_header_size
-  prove whole.bytes[now.offset..next.offset] == bytes
   prove whole.bytes[now.offset..now.offset + start] == bytes[..start]
   if frame.parse_block_header(bytes[..start], frame.max_block_size) is some(header) {
     prove whole.header_at(now.offset) == header
     middle = start + header.kinds_size
-    prove whole.bytes[now.offset + start..now.offset + middle] == bytes[start..middle]
-    prove whole.bytes[now.offset + middle..next.offset] == bytes[middle..]
-    prove whole.text[now.text_size..next.text_size]
-      == before.window.text[before.window.at..before.window.at + size]
     rules.block_is_same(
       whole.source_up_to(next.text_size),
       after.source(),
@@ -202,12 +163,10 @@ proof fn full_block_goes_on(
 
   claim has_written(written + bytes, given, options, after, checksum)
 
-  unfold has_written(written, given, options, before, first_checksum)
   (now, next) = (
     progress_of(written, given, before, first_checksum),
     progress_of(written + bytes, given, after, checksum),
   )
-  prove holds_end_of(after, given)
   prove every whole: Whole {
     if starts_with(whole, options, written + bytes, given, next.text_size)
         and whole.goes_on_from(next) {
@@ -215,7 +174,6 @@ proof fn full_block_goes_on(
     }
   } by {
     block_is_in_stream(whole, written, given, size, before, first_checksum, bytes, after, checksum)
-    unfold whole.goes_on_from(now)
   }
 }
 
@@ -242,8 +200,5 @@ proof fn last_block_ends(
   spec whole = Whole { text, options, bytes: written + bytes }
   claim whole.is_valid()
 
-  unfold has_written(written, given, options, before, first_checksum)
-  now = progress_of(written, given, before, first_checksum)
   block_is_in_stream(whole, written, given, size, before, first_checksum, bytes, after, checksum)
-  prove whole.goes_on_from(now) by { unfold whole.goes_on_from(now) }
 }

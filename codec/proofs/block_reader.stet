@@ -46,7 +46,6 @@ proof fn moves_to_window(
   claim local.is_local(size, kinds, details, window, depth, model)
 
   start = meant.source.end - size
-  unfold meant.source.is_block(start, kinds, details, model.beliefs(), meant.beliefs)
   rules.block_is_same(
     meant.source,
     local.source,
@@ -57,7 +56,6 @@ proof fn moves_to_window(
     model.beliefs(),
     meant.beliefs,
   )
-  unfold local.source.is_block(window.at, kinds, details, model.beliefs(), meant.beliefs)
 }
 
 // What doesn't change while a block's tokens are read.
@@ -96,7 +94,6 @@ proof fn coding_leads_to_its_bytes(source: Source, at: Int, coder: Coder, outcom
   decreases max(source.end - at, 0)
   claim coder.leads_to(outcome.kinds, outcome.details)
 
-  unfold source.is_coded(at, coder, outcome)
   if at < source.end {
     before = source.text.get(at - 1) else 0
     prove every token: Token {
@@ -125,9 +122,6 @@ proof fn has_next_token(meant: Meant, input: Input, text: [u8], at: Int, coder: 
   }
 
   (source, outcome) = (meant.source, meant.outcome(input))
-  unfold meant.is_ahead(input, text, at, coder)
-  unfold source.is_coded(at, coder, outcome)
-  prove source.text[at - 1] == before
   prove every token: Token {
     if source.allows(at, token, coder.beliefs)
         and source.is_coded(at + rules.size_of(token), coder.after(token, before), outcome) {
@@ -141,8 +135,6 @@ proof fn has_next_token(meant: Meant, input: Input, text: [u8], at: Int, coder: 
       coder.after(token, before),
       outcome,
     )
-    unfold source.allows(at, token, coder.beliefs)
-    unfold meant.goes_on(input, text, at, token, coder.after(token, before))
   }
 }
 
@@ -152,9 +144,6 @@ proof fn literal_is_right(input: Input, earlier: [u8], text: [u8], at: Int, byte
     if meant.goes_on(input, earlier, at, :literal(byte), next) {
       meant.is_ahead(input, text, at + 1, next)
     }
-  } by {
-    unfold meant.goes_on(input, earlier, at, :literal(byte), next)
-    unfold meant.is_ahead(input, text, at + 1, next)
   }
 }
 
@@ -179,10 +168,7 @@ proof fn copy_is_allowed<T: Places>(
         and at + found.length <= input.block.end
     }
   } by {
-    unfold meant.goes_on(input, text, at, :copy_of(found), next)
-    unfold meant.source.has_copy(at, found)
     contexts.slot_is_latest(tables, text, at, table, found.slot)
-    prove context_before(text, at) == context_before(meant.source.text, at)
     contexts.latest_ignores_later_text(text, meant.source.text, at, table, found.slot)
   }
 }
@@ -207,12 +193,8 @@ proof fn copy_is_right(
       meant.is_ahead(input, text, at + found.length, next)
     }
   } by {
-    unfold meant.goes_on(input, earlier, at, :copy_of(found), next)
-    unfold meant.source.has_copy(at, found)
-    prove context_before(earlier, at) == context_before(meant.source.text, at)
     contexts.latest_ignores_later_text(earlier, meant.source.text, at, table, found.slot)
     repeats_agree(text, meant.source.text, at, at + found.length, at - place)
-    unfold meant.is_ahead(input, text, at + found.length, next)
   }
 }
 
@@ -223,10 +205,7 @@ proof fn repeats_agree(a: [u8], b: [u8], at: Int, end: Int, distance: Int) {
   decreases end - at
   claim agree_before(a, b, end)
 
-  if at < end {
-    prove a[at] == a[at - distance] and b[at] == b[at - distance]
-    repeats_agree(a, b, at + 1, end, distance)
-  }
+  if at < end { repeats_agree(a, b, at + 1, end, distance) }
 }
 
 proof fn ends_there(input: Input, text: [u8], coder: Coder) {
@@ -237,8 +216,5 @@ proof fn ends_there(input: Input, text: [u8], coder: Coder) {
         and (input.kind_bytes.size, input.detail_bytes.size)
           == (coder.kinds.size + 8, coder.details.size + 8)
     }
-  } by {
-    unfold meant.is_ahead(input, text, input.block.end, coder)
-    unfold meant.source.is_coded(input.block.end, coder, meant.outcome(input))
   }
 }

@@ -16,12 +16,10 @@ proof fn copy_is_open(source: Source, tables: Tables, at: Int, found: Match, pla
     tables.have_recorded(source.text, place)
   claim tables.rings.is_opened(table_before(source.text, place))
 
-  unfold source.has_copy(at, found)
   text = source.text
   earlier = place - at + contexts.latest(text, at, table_before(text, at), found.slot)
   prove contexts.context_before(text, earlier) == contexts.context_before(text, place)
   writers_tables.index_is_filed(tables, text, place, 0)
-  contexts.earlier_is_open(tables.rings, text, place, earlier)
 }
 
 spec fn Choice.found(self) -> Match {
@@ -74,14 +72,6 @@ proof fn choice_is_right(choices: [Choice], i: Int, source: Source, start: Int, 
   claim follows(choices[i], source, end_of(choices, i, start), odds_after(choices, i, first))
 }
 
-proof fn choice_is_allowed(source: Source, at: Int, found: Match, model: Model) {
-  require is_choice(source, at, found, model.slot_odds()), context_size <= at
-  claim source.allows(at, :copy_of(found), model.beliefs())
-
-  unfold is_choice(source, at, found, model.slot_odds())
-  prove at < source.end <= source.text.size by { unfold source.has_copy(at, found) }
-}
-
 spec fn coder_of(model: Model, kinds: Writer, details: Writer) -> Coder {
   model.with_intervals(kinds.interval(), details.interval())
 }
@@ -102,17 +92,4 @@ proof fn takes_step(source: Source, at: Int, coder: Coder, token: Token) {
     at + rules.size_of(token),
     coder.after(token, source.text.get(at - 1) else 0),
   )
-
-  prove at < source.end
-  prove every outcome: Outcome {
-    if source.is_coded(
-      at + rules.size_of(token),
-      coder.after(token, source.text.get(at - 1) else 0),
-      outcome,
-    ) {
-      source.is_coded(at, coder, outcome)
-    }
-  } by {
-    unfold source.is_coded(at, coder, outcome)
-  }
 }

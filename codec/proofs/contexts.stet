@@ -1,10 +1,5 @@
 part of contexts
 
-pub proof fn starts_current<T: Places>(tables: T, text: [u8]) {
-  require is_empty(tables), text.size >= context_size
-  claim is_current(tables, text, context_size)
-}
-
 pub proof fn opening_keeps_current<T: Places>(
   before: T,
   after: T,
@@ -67,7 +62,6 @@ pub proof fn latest_ignores_later_text(a: [u8], b: [u8], end: Int, table: Table,
   claim latest(a, end, table, slot) == latest(b, end, table, slot)
 
   if end > context_size {
-    prove context_before(a, end - 1) == context_before(b, end - 1)
     latest_ignores_later_text(a, b, end - 1, table, slot)
     latest_ignores_later_text(a, b, end - 1, table, slot - 1)
   }
@@ -77,7 +71,6 @@ pub proof fn later_text_is_ignored<T: Places>(tables: T, before: [u8], after: [u
   require is_current(tables, before, end), agree_before(before, after, end)
   claim is_current(tables, after, end)
 
-  unfold is_current(tables, before, end)
   prove every place in context_size..end {
     context_before(after, place) == context_before(before, place)
   }
@@ -98,7 +91,6 @@ pub proof fn latest_after_drop(text: [u8], count: Int, end: Int, table: Table, s
     == max(latest(text, end, table, slot) - count, 1)
 
   if end - count > context_size {
-    prove context_before(text[count..], end - count - 1) == context_before(text, end - 1)
     latest_after_drop(text, count, end - 1, table, slot)
     latest_after_drop(text, count, end - 1, table, slot - 1)
   }
@@ -116,15 +108,8 @@ pub proof fn dropping_keeps_current<T: Places>(
     has_dropped(before, after, count)
   claim end <= text.size and is_current(after, text[count..], end - count)
 
-  unfold is_current(before, text, end)
-  prove every place in context_size..end - count {
-    context_before(text[count..], place) == context_before(text, place + count)
-  }
-
   prove every place in context_size..end - count {
     after.is_opened(table_before(text[count..], place))
-  } by {
-    earlier_is_open(before, text, end, place + count)
   }
 
   prove every table in 0..table_count {

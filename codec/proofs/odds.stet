@@ -14,10 +14,6 @@ proof fn stays_between(value: Int, target: Int, rate: Int) {
 proof fn keeps_order(a: Int, b: Int, a_target: Int, b_target: Int, rate: Int) {
   require a < b, a_target < b_target, 0 <= rate < rate_mark
   claim moved(a, a_target, rate) < moved(b, b_target, rate)
-
-  prove (b_target - a_target - 1) * rate >= 0
-  prove (b - a - 1) * rate <= (b - a - 1) * 65536
-  prove (b_target - b) * rate >= (a_target - a) * rate - (b - a - 1) * 65536
 }
 
 // The wrapping arithmetic in `learn` gives the exact answer.
@@ -25,16 +21,12 @@ proof fn lane_moves(value: u16, target: u16, rate: u16) {
   require rate < rate_mark, -32768 < target - value < 32768
   claim value +% u16.wrap((i32(i16.wrap(target -% value)) * i32(i16.wrap(rate))) >> 16)
     == moved(value, target, rate)
-
-  stays_between(value, target, rate)
-  prove i16.wrap(target -% value) == target - value
-  prove i16.wrap(rate) == rate
 }
 
 proof fn low_bits(mask: u32, count: Int) {
   require 0 <= count <= 32, mask == (1 << count) - 1
-  claim mask.count_ones() == count by { cases count }
-  claim if count < 32 { mask | (u32(1) << count) == (2 << count) - 1 } by { cases count }
+  claim mask.count_ones() == count
+  claim if count < 32 { mask | (u32(1) << count) == (2 << count) - 1 }
 }
 
 proof fn edges_rise<n>(spans: Spans<n>, a: Int, b: Int) {

@@ -17,11 +17,7 @@ pub proof fn portion_is_inside(whole: Interval, start: Int, end: Int, bits: BitC
     <= big_endian(input[..whole.size]) - whole.low
     < (whole.range >> bits) * end
 
-  prove whole.size >= 0 and whole.range >= least_range and 0 <= start < end <= 1 << bits
-
   step = whole.range >> bits
-  steps_fit(whole.range, start, end, bits)
-  prove whole.portion(start, end, bits) == whole.narrowed(step * start, step * (end - start))
   narrowed_is_inside(whole, step * start, step * (end - start), input)
 }
 
@@ -32,8 +28,6 @@ proof fn narrowed_is_inside(whole: Interval, offset: Int, range: Int, input: [u8
 
   count = missing_bytes(range)
   splits(input, whole.size, count)
-  small_powers()
-  cases count
 }
 
 // A reader of such input finds a step in that portion.
@@ -43,9 +37,7 @@ proof fn finds_portion(reader: Reader, start: Int, end: Int, bits: BitCount) {
   claim reader.interval().holds(reader.padded)
   claim reader.range >> bits > 0 and start <= reader.code / (reader.range >> bits) < end
 
-  steps_fit(reader.range, start, end, bits)
   portion_is_inside(reader.interval(), start, end, bits, reader.padded)
-  quotient_is_between(reader.code, reader.range >> bits, start, end)
 }
 
 pub proof fn finds_span(reader: Reader, start: Int, end: Int) {
@@ -54,23 +46,6 @@ pub proof fn finds_span(reader: Reader, start: Int, end: Int) {
   claim reader.interval().holds(reader.padded) and start <= reader.point() < end
 
   finds_portion(reader, start, end, total_bits)
-}
-
-proof fn steps_fit(range: Int, start: Int, end: Int, bits: BitCount) {
-  require range >= least_range, 0 <= start < end <= 1 << bits
-
-  spec step = range >> bits
-  claim step >= 1 << 24 and step * start >= 0 and step * (end - start) >= step
-  claim step * start + step * (end - start) == step * end <= range
-
-  prove step >= 1 << 24 and step * (1 << bits) <= range by { cases bits }
-  prove step * end <= step * (1 << bits)
-}
-
-proof fn quotient_is_between(code: Int, step: Int, start: Int, end: Int) {
-  require code >= 0, step > 0
-  claim (start <= code / step) == (step * start <= code)
-  claim (code / step < end) == (code < step * end)
 }
 
 proof fn small_powers() {
@@ -85,7 +60,6 @@ proof fn powers_join(a: Int, b: Int) {
   claim pow256(a + b) == pow256(a) * pow256(b)
   claim pow256(8) == 1 << 64
 
-  small_powers()
   if b > 0 { powers_join(a, b - 1) }
 }
 
@@ -94,16 +68,12 @@ proof fn splits(bytes: [u8], at: Int, count: Int) {
   claim big_endian(bytes[..at + count])
     == big_endian(bytes[..at]) * pow256(count) + big_endian(bytes[at..at + count])
 
-  prove bytes[..at + count] == bytes[..at] + bytes[at..at + count]
-
   big_endian_join(bytes[..at], bytes[at..at + count])
 }
 
 proof fn last_digit(bytes: [u8], size: Int) {
   require 1 <= size <= bytes.size
   claim big_endian(bytes[..size]) == big_endian(bytes[..size - 1]) * 256 + bytes[size - 1]
-
-  prove bytes[..size][..size - 1] == bytes[..size - 1]
 }
 
 proof fn all_full(bytes: [u8]) {
@@ -122,11 +92,7 @@ proof fn carry_adds_one(before: [u8], after: [u8], at: Int) {
   claim big_endian(after) == big_endian(before) + 1
 
   last = before.size - 1
-  if at < last {
-    carry_adds_one(before[..last], after[..last], at)
-  } else {
-    prove after[..last] == before[..last]
-  }
+  if at < last { carry_adds_one(before[..last], after[..last], at) }
 }
 
 // The top bytes of the word at `at` are the next digits of the number before it.
@@ -135,22 +101,14 @@ proof fn next_digits(bytes: [u8], at: Int, count: Int) {
   claim big_endian(bytes[..at + count])
     == big_endian(bytes[..at]) * pow256(count) + Int(bytes.load_be64(at)) / pow256(8 - count)
 
-  small_powers()
-  last_digit(bytes, at + 1)
-  last_digit(bytes, at + 2)
   last_digit(bytes, at + 3)
-  last_digit(bytes, at + 4)
-  cases count
 }
 
 proof fn shift_is_whole_bytes(range: u64) {
   require range >= 1 << 24
-  claim missing_bits(range) == 8 * missing_bytes(range) by { unfold missing_bytes(range) }
+  claim missing_bits(range) == 8 * missing_bytes(range)
   claim ~range.leading_zeros() & 56 == 56 - missing_bits(range) by bits
-  claim least_range <= range * pow256(missing_bytes(range)) < 1 << 64 by {
-    small_powers()
-    unfold missing_bytes(range)
-  }
+  claim least_range <= range * pow256(missing_bytes(range)) < 1 << 64
 }
 
 proof fn shifts_out(bytes: [u8], at: Int, low: u64, range: u64, shift: Int) {
@@ -183,9 +141,8 @@ proof fn shifts_in(bytes: [u8], at: Int, code: u64, range: u64, shift: Int, inco
   shift_is_whole_bytes(range)
   next_digits(bytes, at, count)
   small_powers()
-  prove incoming == Int(bytes.load_be64(at)) / pow256(8 - count) by { cases count }
-  prove (code <<% shift) | incoming == code * pow256(count) + incoming by { cases count }
-  cases count
+  prove incoming == Int(bytes.load_be64(at)) / pow256(8 - count)
+  prove (code <<% shift) | incoming == code * pow256(count) + incoming
 }
 
 proof fn zeros(count: Int) {
@@ -193,10 +150,7 @@ proof fn zeros(count: Int) {
   decreases count
   claim big_endian(repeated_byte(0, count)) == 0
 
-  if count > 0 {
-    zeros(count - 1)
-    prove repeated_byte(0, count)[..count - 1] == repeated_byte(0, count - 1)
-  }
+  if count > 0 { zeros(count - 1) }
 }
 
 // `bytes[..at]` and `low` are the interval's low end, plus 2^56 - 1.
@@ -208,17 +162,11 @@ proof fn last_byte_is_enough(interval: Interval, bytes: [u8], at: Int, low: u64)
   claim interval.holds(bytes[1..at + 1] + repeated_byte(0, 15))
 
   output = bytes[1..at + 1]
-  small_powers()
-  next_digits(bytes, at, 1)
-  prove interval.low <= big_endian(bytes[..at + 1]) * least_range < interval.low + least_range
 
   // The byte before the output is still 0.
   powers_join(at, 7)
   splits(bytes, 1, at)
-  prove big_endian(bytes[..at + 1]) < pow256(at)
-  prove big_endian(bytes[..1]) == 0
 
-  prove (output + repeated_byte(0, 15))[..at + 7] == output + repeated_byte(0, 7)
   big_endian_join(output, repeated_byte(0, 7))
   zeros(7)
 }

@@ -68,42 +68,11 @@ spec fn is_plausible(cursor: u32, ring: Ring, depth: Int) -> Bool {
     }
 }
 
-proof fn ring_is_plausible(cursor: u32, ring: Ring, shallow_end: Int, bits: DepthBits) {
-  require points_to(cursor, ring, shallow_end, bits)
-  claim is_plausible(cursor, ring, 1 << bits)
-
-  unfold points_to(cursor, ring, shallow_end, bits)
-}
-
 proof fn rings_fit(rings: Rings) {
   claim rings.slot_count() <= rings_end(rings.ring_count, rings.depth_bits) <= rings.places.size
   claim every table in 0..table_count {
     is_plausible(rings.cursors[table], rings.layout[table], rings.slot_count())
-  } by {
-    ring_is_plausible(
-      rings.cursors[table],
-      rings.layout[table],
-      rings.shallow_end,
-      rings.depth_bits,
-    )
   }
-
-  size_has_limits(rings.places.size, rings.ring_count, rings.shallow_end, rings.depth_bits)
-}
-
-proof fn size_is_limited(rings: Rings) {
-  claim group_size <= rings.places.size <= most_size(rings.slot_count())
-
-  size_has_limits(rings.places.size, rings.ring_count, rings.shallow_end, rings.depth_bits)
-}
-
-proof fn size_has_limits(size: Int, count: Int, shallow_end: Int, bits: DepthBits) {
-  require has_size(size, count, shallow_end, bits), count <= table_count + 1
-  claim 1 << bits <= rings_end(count, bits) <= size and group_size <= size <= most_size(1 << bits)
-
-  unfold has_size(size, count, shallow_end, bits)
-  unfold rings_end(count, bits)
-  cases bits
 }
 
 proof fn starts_empty(depth: Depth) {
@@ -112,11 +81,6 @@ proof fn starts_empty(depth: Depth) {
   claim 4 <= bits <= 10 and 1 << bits == depth
   claim has_size(max(depth, group_size), 1, shallow_end, bits) and rings_end(1, bits) == depth
   claim points_to(0, shared_ring(depth), shallow_end, bits)
-
-  prove 4 <= bits <= 10 and 1 << bits == depth
-  unfold has_size(max(depth, group_size), 1, shallow_end, bits)
-  unfold rings_end(1, bits)
-  cases bits
 }
 
 proof fn opens(size: Int, count: u32, shallow_end: Int, bits: DepthBits) {
@@ -134,13 +98,6 @@ proof fn opens(size: Int, count: u32, shallow_end: Int, bits: DepthBits) {
     shallow_end,
     bits,
   )
-
-  unfold has_size(size, count, shallow_end, bits)
-  unfold has_size(new_size, count + 1, shallow_end, bits)
-  unfold rings_end(count, bits)
-  unfold rings_end(count + 1, bits)
-  prove count.rotate_left(bits) == start by { cases bits }
-  cases bits
 }
 
 // Adding to a cursor's top bits moves it around its ring.
@@ -149,16 +106,12 @@ proof fn rotates(cursor: u32, bits: DepthBits, slot: Int) {
 
   spec (depth, newest) = (1 << bits, Int(cursor.rotate_left(bits)))
   spec one_slot = u32(1) << (32 - bits)
-  claim (newest == 0) == (cursor == 0) by { cases bits }
+  claim (newest == 0) == (cursor == 0)
   claim (cursor -% one_slot).rotate_left(bits)
-      == newest - 1 + if newest % depth == 0 { depth } else { 0 } by {
-    cases bits
-  }
+    == newest - 1 + if newest % depth == 0 { depth } else { 0 }
 
   claim (cursor +% u32(slot) *% one_slot).rotate_left(bits)
-      == newest + slot - if newest % depth + slot >= depth { depth } else { 0 } by {
-    cases bits
-  }
+    == newest + slot - if newest % depth + slot >= depth { depth } else { 0 }
 }
 
 proof fn steps_back(cursor: u32, ring: Ring, shallow_end: Int, bits: DepthBits) {
@@ -173,7 +126,6 @@ proof fn steps_back(cursor: u32, ring: Ring, shallow_end: Int, bits: DepthBits) 
   rotates(next, bits, 0)
   unfold points_to(cursor, ring, shallow_end, bits)
   prove next.rotate_left(bits) == ring.turned().first by { cases bits }
-  unfold points_to(next, ring.turned(), shallow_end, bits)
 }
 
 proof fn steps_forward(cursor: u32, ring: Ring, shallow_end: Int, bits: DepthBits, slot: Int) {
@@ -182,8 +134,6 @@ proof fn steps_forward(cursor: u32, ring: Ring, shallow_end: Int, bits: DepthBit
     == ring.first + slot - if ring.first + slot >= ring.end { 1 << bits } else { 0 }
 
   rotates(cursor, bits, slot)
-  unfold points_to(cursor, ring, shallow_end, bits)
-  cases bits
 }
 
 proof fn makes_room(size: Int, shallow_end: Int, bits: DepthBits, count: Int) {
@@ -196,12 +146,6 @@ proof fn makes_room(size: Int, shallow_end: Int, bits: DepthBits, count: Int) {
   claim new_size >> bits <= 1 + count and rings_end(new_size >> bits, bits) == new_size
   claim has_size(new_size, new_size >> bits, new_size, bits)
   claim points_to(0, shared_ring(1 << bits), new_size, bits) and rings_end(1, bits) == size
-
-  unfold has_size(size, 1, shallow_end, bits)
-  unfold has_size(new_size, new_size >> bits, new_size, bits)
-  unfold rings_end(1, bits)
-  unfold rings_end(new_size >> bits, bits)
-  cases bits
 }
 
 proof fn cuts(last: Int, shallow_end: Int, bits: DepthBits) {
@@ -211,10 +155,7 @@ proof fn cuts(last: Int, shallow_end: Int, bits: DepthBits) {
   claim cursor != 0 and points_to(cursor, cut_ring(last + 1), shallow_end, bits)
 
   prove u32(last).rotate_right(bits).rotate_left(bits) == last by { cases bits }
-  rotates(u32(last).rotate_right(bits), bits, 1)
   rotates(cursor, bits, 0)
-  unfold points_to(cursor, cut_ring(last + 1), shallow_end, bits)
-  cases bits
 }
 
 proof fn finds_slot(cursor: u32, ring: Ring, shallow_end: Int, bits: DepthBits, index: Size) {
@@ -225,15 +166,13 @@ proof fn finds_slot(cursor: u32, ring: Ring, shallow_end: Int, bits: DepthBits, 
       == index - ring.first + if index < ring.first { 1 << bits } else { 0 }
   }
 
-  unfold points_to(cursor, ring, shallow_end, bits)
   masks_divide(index - Int(cursor.rotate_left(bits)), bits)
-  cases bits
 }
 
 proof fn masks_divide(number: Int, bits: DepthBits) {
   require -(1 << 60) <= number <= 1 << 60
-  claim number & ((1 << bits) - 1) == number.floor_mod(1 << bits) by { cases bits }
-  claim number & ~((1 << bits) - 1) == number - number.floor_mod(1 << bits) by { cases bits }
+  claim number & ((1 << bits) - 1) == number.floor_mod(1 << bits)
+  claim number & ~((1 << bits) - 1) == number - number.floor_mod(1 << bits)
 }
 
 proof fn finds_groups(rings: Rings, table: Table) {
@@ -257,11 +196,6 @@ proof fn finds_groups(rings: Rings, table: Table) {
   }
 
   (cursor, bits) = (rings.cursors[table], rings.depth_bits)
-  rings_fit(rings)
-  rotates(cursor, bits, 0)
-  masks_divide(newest, bits)
-  masks_divide(newest, 7)
-  prove points_to(cursor, ring, rings.shallow_end, bits) and ring.end <= rings.places.size
   groups_of_ring(cursor, ring, rings.shallow_end, bits, rings.places.size, rings.ring_count)
   if not rings.is_shallow(table) {
     prove every group in ring.start..last + 1 {
@@ -275,9 +209,6 @@ proof fn finds_groups(rings: Rings, table: Table) {
 proof fn ends_ring(start: Int, index: Int, bits: DepthBits) {
   require start % (1 << bits) == 0, 0 <= start < index <= start + (1 << bits), index < 1 << 60
   claim (index & ((1 << bits) - 1) == 0) == (index == start + (1 << bits))
-
-  masks_divide(index, bits)
-  cases bits
 }
 
 proof fn groups_of_ring(
@@ -311,10 +242,6 @@ proof fn groups_of_ring(
       and ring.end % group_size == 0
       and shallow_end <= ring.start
   }
-
-  unfold points_to(cursor, ring, shallow_end, bits)
-  unfold has_size(size, count, shallow_end, bits)
-  cases bits
 }
 
 // A table's slots and its indexes correspond.
@@ -322,14 +249,10 @@ pub proof fn index_has_slot(rings: Rings, table: Table, index: Int) {
   require rings.owns(table, index)
   claim 0 <= index < rings.places.size and 0 <= rings.slot_of(table, index) < rings.slot_count()
   claim rings.content(table, rings.slot_of(table, index)) == rings.places[index]
-
-  rings_fit(rings)
 }
 
 pub proof fn slot_has_index(rings: Rings, table: Table, slot: Int) {
   require 0 <= slot < rings.slot_count(), rings.content(table, slot) != nowhere
   claim rings.owns(table, rings.index_of(table, slot))
   claim rings.slot_of(table, rings.index_of(table, slot)) == slot
-
-  rings_fit(rings)
 }

@@ -26,33 +26,7 @@ pub proof fn copy_is_same(
   prove context_before(tail.text, at) == context_before(whole.text, at + dropped)
   contexts.latest_after_drop(whole.text, dropped, at + dropped, table, found.slot)
   contexts.latest_ignores_later_text(whole.text[dropped..], tail.text, at, table, found.slot)
-  place = latest(tail.text, at, table, found.slot)
   unfold tail.has_copy(at, found)
-  unfold whole.has_copy(at + dropped, found)
-  if place >= context_size and at + found.length <= tail.end {
-    prove latest(whole.text, at + dropped, table, found.slot) == place + dropped
-    prove context_before(tail.text, place) == context_before(whole.text, place + dropped)
-    same_repeats(whole.text, tail.text, dropped, at, at + found.length, at - place)
-  }
-}
-
-proof fn same_repeats(whole: [u8], tail: [u8], dropped: Int, at: Int, end: Int, distance: Int) {
-  require 0 <= distance <= at <= end <= tail.size, dropped >= 0, end + dropped <= whole.size
-  require every i in 0..end { tail[i] == whole[i + dropped] }
-
-  spec in_tail = every i in at..end { tail[i] == tail[i - distance] }
-  spec in_whole = every i in at + dropped..end + dropped { whole[i] == whole[i - distance] }
-  claim in_tail == in_whole
-
-  if in_tail {
-    prove every i in at + dropped..end + dropped { whole[i] == whole[i - distance] } by {
-      prove whole[i] == tail[i - dropped] and whole[i - distance] == tail[i - dropped - distance]
-    }
-  } else if in_whole {
-    prove every i in at..end { tail[i] == tail[i - distance] } by {
-      prove tail[i] == whole[i + dropped] and tail[i - distance] == whole[i + dropped - distance]
-    }
-  }
 }
 
 proof fn token_is_same(
@@ -72,9 +46,6 @@ proof fn token_is_same(
   } by {
     copy_is_same(whole, tail, dropped, start, at, found)
   }
-
-  unfold tail.allows(at, token, beliefs)
-  unfold whole.allows(at + dropped, token, beliefs)
 }
 
 pub proof fn coding_is_same(
@@ -90,11 +61,8 @@ pub proof fn coding_is_same(
   decreases max(tail.end - at, 0)
   claim tail.is_coded(at, coder, outcome) == whole.is_coded(at + dropped, coder, outcome)
 
-  unfold tail.is_coded(at, coder, outcome)
-  unfold whole.is_coded(at + dropped, coder, outcome)
   if at < tail.end {
     before = tail.text[at - 1]
-    prove whole.text[at + dropped - 1] == before
     prove every token: Token {
       tail.allows(at, token, coder.beliefs) == whole.allows(at + dropped, token, coder.beliefs)
         and tail.is_coded(at + size_of(token), coder.after(token, before), outcome)
@@ -138,5 +106,4 @@ pub proof fn block_is_same(
     first_coder(before),
     outcome_of(kinds, details, after),
   )
-  prove tail.text[start..tail.end] == whole.text[start + dropped..whole.end]
 }

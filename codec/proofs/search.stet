@@ -24,26 +24,9 @@ spec fn agreeing(text: [u8], a: Int, b: Int, limit: Int) -> Int {
   if count == limit - 1 and is_same(text, a, b, count) { limit } else { count }
 }
 
-proof fn is_count(text: [u8], a: Int, b: Int, limit: Int, count: Int) {
-  require 0 <= count <= limit, count == limit or not is_same(text, a, b, count)
-  require every i in 0..count { is_same(text, a, b, i) }
-  claim agreeing(text, a, b, limit) == count
-}
-
 proof fn counts_agree(text: [u8], a: Int, b: Int, limit: Int, other: Int) {
   require limit >= 0, other >= 0
   claim min(agreeing(text, a, b, limit), other) == min(agreeing(text, a, b, other), limit)
-}
-
-proof fn counts_join(text: [u8], a: Int, b: Int, known: Int, limit: Int) {
-  require known >= 0, limit >= 0
-
-  spec count = agreeing(text, a + known, b + known, limit)
-  claim every i in known..known + count { is_same(text, a, b, i) } by {
-    prove is_same(text, a + known, b + known, i - known)
-  }
-
-  claim count == limit or not is_same(text, a, b, known + count)
 }
 
 // Counting from the contexts on gives two more, if they're equal.
@@ -53,14 +36,6 @@ proof fn skips_context(text: [u8], a: Int, b: Int, limit: Int) {
   spec count = agreeing(text, a - context_size, b - context_size, limit + context_size)
   claim (count >= context_size) == (context_before(text, a) == context_before(text, b))
   claim count < context_size or count == context_size + agreeing(text, a, b, limit)
-
-  (c, d) = (a - context_size, b - context_size)
-  prove (context_before(text, a) == context_before(text, b))
-    == (is_same(text, c, d, 0) and is_same(text, c, d, 1))
-  if count >= context_size {
-    counts_join(text, c, d, context_size, limit)
-    is_count(text, c, d, limit + context_size, context_size + agreeing(text, a, b, limit))
-  }
 }
 
 // The arguments of one search.
@@ -117,18 +92,11 @@ proof fn weighs(search: Search, index: Int) {
 
   text = search.text
   index_is_filed(search.tables, text, at, index)
-  unfold search.worth(index)
   if place >= oldest_for(at, search.block.window_size) and length >= min_length {
     skips_context(text, place, at, min(search.block.end - at, max_length))
     index_has_slot(rings, table, index)
     contexts.slot_is_latest(rings, text, at, table, slot)
-    prove every i in at..at + length { text[i] == text[i - (at - place)] } by {
-      prove is_same(text, place, at, i - at)
-    }
 
-    prove is_same(text, place, at, 0)
-      and is_same(text, place, at, 1)
-      and is_same(text, place, at, 2)
     same_bytes_same_tag(text, place, text, at)
   }
 }
@@ -145,9 +113,7 @@ proof fn skipped_is_worthless(search: Search, index: Int) {
   claim search.worth(index) == 0
 
   weighs(search, index)
-  index_is_filed(search.tables, search.text, search.at, index)
   if rings.owns(table, index) {
-    index_has_slot(rings, table, index)
     contexts.slot_is_latest(rings, search.text, search.at, table, unused)
     contexts.later_slot_is_older(search.text, search.at, table, unused, rings.slot_of(table, index))
   }
@@ -166,10 +132,7 @@ proof fn rival_passes_tests(search: Search, index: Int, to_beat: Size, shortest:
 
   weighs(search, index)
   if search.worth(index) > to_beat * max_depth and shortest >= 4 {
-    skips_context(text, place, at, min(search.block.end - at, max_length))
     prove search.reach(place) >= shortest
-    prove is_same(text, place, at, shortest - 4) and is_same(text, place, at, shortest - 3)
-    prove is_same(text, place, at, shortest - 2) and is_same(text, place, at, shortest - 1)
   }
 }
 
@@ -182,17 +145,9 @@ proof fn copy_has_index(search: Search, found: Match) {
   claim rings.owns(table, index) and 0 <= index < rings.places.size
   claim score_of(found.length, found.slot, search.costs) <= search.worth(index)
 
-  unfold source_of(search.block, text, search.tables).has_copy(at, found)
-  index_is_filed(search.tables, text, at, 0)
   contexts.slot_is_latest(rings, text, at, table, found.slot)
   slot_has_index(rings, table, found.slot)
-  index_has_slot(rings, table, index)
   weighs(search, index)
-  place = Int(rings.places[index])
-  skips_context(text, place, at, min(search.block.end - at, max_length))
-  count = agreeing(text, place, at, min(search.block.end - at, max_length))
-  prove count >= found.length or text[at + count] == text[at + count - (at - place)]
-  prove count >= found.length
 }
 
 // Whether this is a copy, and no other slot that has the same text is cheaper under these odds.
@@ -225,7 +180,4 @@ pub proof fn best_is_cheapest(
 
   claim is_choice(source, at, found.best, odds)
   claim at + found.best.length <= source.end and found.gain <= found.best.length * byte_value
-
-  unfold costs.follow(odds)
-  prove at + found.best.length <= source.end by { unfold source.has_copy(at, found.best) }
 }

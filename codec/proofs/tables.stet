@@ -20,12 +20,6 @@ proof fn ignores_other_bytes(text: [u8], place: Int) {
       + (Int(text[place]) << 16)
       + (Int(text[place + 1]) << 24)
       + (Int(text[place + 2]) << 32)
-  top_byte(word)
-}
-
-proof fn top_byte(word: u64) {
-  claim (word *% (u64(0x7f_4a7c_159b) << 24)) >> 56
-    == Int(word) % (1 << 40) * 0x7f_4a7c_159b % (1 << 40) / (1 << 32)
 }
 
 pub proof fn same_bytes_same_tag(a: [u8], a_place: Int, b: [u8], b_place: Int) {
@@ -48,25 +42,6 @@ spec fn uses(text: [u8], end: Int, table: Table) -> Int {
 
   if end <= context_size { return 0 }
   uses(text, end - 1, table) + Int(table_before(text, end - 1) == table)
-}
-
-proof fn uses_grow(text: [u8], start: Int, end: Int, table: Table) {
-  require start <= end
-  decreases end - start
-  claim uses(text, start, table) <= uses(text, end, table)
-
-  if start < end { uses_grow(text, start, end - 1, table) }
-}
-
-proof fn uses_ignore_later_text(a: [u8], b: [u8], end: Int, table: Table) {
-  require agree_before(a, b, end)
-  decreases max(end, 0)
-  claim uses(a, end, table) == uses(b, end, table)
-
-  if end > context_size {
-    prove contexts.context_before(a, end - 1) == contexts.context_before(b, end - 1)
-    uses_ignore_later_text(a, b, end - 1, table)
-  }
 }
 
 pub spec fn Tables.is_blank(self) -> Bool {
@@ -130,8 +105,6 @@ spec fn keep_indexes(before: Rings, after: Rings) -> Bool {
 pub proof fn start_blank(tables: Tables, text: [u8]) {
   require tables.is_blank(), text.size >= context_size
   claim tables.have_recorded(text, context_size)
-
-  contexts.starts_current(tables.rings, text)
 }
 
 pub proof fn uncut_have_room(tables: Tables, text: [u8], start: Int, end: Int) {
@@ -142,8 +115,6 @@ pub proof fn uncut_have_room(tables: Tables, text: [u8], start: Int, end: Int) {
 pub proof fn next_place_fits(tables: Tables, text: [u8], at: Int, end: Int) {
   require tables.have_room_for(text, at, end), context_size <= at < end
   claim tables.rings.room_in(table_before(text, at)) != 0
-
-  uses_grow(text, at + 1, end, table_before(text, at))
 }
 
 pub proof fn opening_keeps(
@@ -162,11 +133,6 @@ pub proof fn opening_keeps(
     and after.rings.is_opened(table)
   claim after.rings.slot_count() == before.rings.slot_count()
     and after.rings.is_uncut() == before.rings.is_uncut()
-
-  unfold have_opened(before, after, table)
-  unfold before.have_recorded(text, at)
-  contexts.slot_is_latest(before.rings, text, at, 0, 0)
-  prove every index in 0..after.tags.size { after.is_filed(text, at, index) }
 }
 
 pub proof fn storing_keeps(before: Tables, after: Tables, text: [u8], at: Place, end: Int) {
@@ -177,10 +143,7 @@ pub proof fn storing_keeps(before: Tables, after: Tables, text: [u8], at: Place,
   claim after.rings.slot_count() == before.rings.slot_count()
     and after.rings.is_uncut() == before.rings.is_uncut()
 
-  unfold have_stored(before, after, table_before(text, at), at, tag_of(text, at))
   unfold before.have_recorded(text, at)
-  contexts.slot_is_latest(before.rings, text, at, 0, 0)
-  prove every index in 0..after.tags.size { after.is_filed(text, at + 1, index) }
 }
 
 pub proof fn dropping_keeps(before: Tables, after: Tables, text: [u8], at: Int, count: Int) {
@@ -191,13 +154,6 @@ pub proof fn dropping_keeps(before: Tables, after: Tables, text: [u8], at: Int, 
 
   unfold before.have_recorded(text, at)
   contexts.dropping_keeps_current(before.rings, after.rings, text, at, count)
-  prove every index in 0..after.tags.size { after.is_filed(text[count..], at - count, index) } by {
-    place = Int(after.rings.places[index])
-    prove before.is_filed(text, at, index)
-    if place >= context_size {
-      same_bytes_same_tag(text[count..], place, text, place + count)
-    }
-  }
 }
 
 // A tag reads two bytes past the last place.
@@ -205,14 +161,7 @@ pub proof fn later_text_is_ignored(tables: Tables, before: [u8], after: [u8], at
   require tables.have_recorded(before, at), agree_before(before, after, min(at + 2, before.size))
   claim tables.have_recorded(after, at)
 
-  unfold tables.have_recorded(before, at)
-  contexts.slot_is_latest(tables.rings, before, at, 0, 0)
   contexts.later_text_is_ignored(tables.rings, before, after, at)
-  prove every index in 0..tables.tags.size { tables.is_filed(after, at, index) } by {
-    place = Int(tables.rings.places[index])
-    prove tables.is_filed(before, at, index)
-    if place >= context_size { same_bytes_same_tag(before, place, after, place) }
-  }
 }
 
 pub proof fn room_ignores_later_text(
@@ -228,9 +177,6 @@ pub proof fn room_ignores_later_text(
   prove every table in 0..table_count {
     uses(before, start, table) == uses(after, start, table)
       and uses(before, end, table) == uses(after, end, table)
-  } by {
-    uses_ignore_later_text(before, after, start, table)
-    uses_ignore_later_text(before, after, end, table)
   }
 }
 

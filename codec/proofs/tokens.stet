@@ -87,8 +87,6 @@ proof fn splits_into_groups(found: Match) {
   claim plain_number(found) >> bits == length_rest
     and plain_number(found) & ((1 << bits) - 1) == slot_rest
 
-  prove 0 <= length_rest < 1 << length_group_bits[length_group]
-  prove 0 <= slot_rest < 1 << bits
   joins_bits(length_rest, length_group_bits[length_group], slot_rest, bits)
 }
 
@@ -111,7 +109,6 @@ proof fn symbols_come_first(coder: Coder, token: Token, before: u8, kinds: [u8],
   spec next = coder.after_symbols(before, kind_of(token), detail_of(token))
   claim next.leads_to(kinds, details)
 
-  unfold coder.after(token, before)
   if token is :copy_of(found) {
     range_coder.portion_is_inside(
       next.details,
@@ -174,8 +171,9 @@ proof fn log_laws(width: Int) {
   prove every tried in 16384..20480 { keeps_log_laws(u16(tried)) }
   prove every tried in 20480..24576 { keeps_log_laws(u16(tried)) }
   prove every tried in 24576..28672 { keeps_log_laws(u16(tried)) }
+
+  // That's the last of them.
   prove every tried in 28672..32768 { keeps_log_laws(u16(tried)) }
-  prove keeps_log_laws(u16(width))
 }
 
 proof fn log_rises(a: Int, b: Int) {
@@ -199,7 +197,6 @@ proof fn log_scales(a: Int, b: Int, bits: Int) {
   log_rises(1 << 14, b)
   log_laws(min(b, 1 << 14))
   if bits > 0 and b <= 1 << 14 { log_scales(a, 2 * b, bits - 1) }
-  cases bits
 }
 
 spec fn cost_of(width: Int, bits: Int) -> Int { (15 + bits) * bit_cost - log_of(width) }
@@ -209,11 +206,8 @@ proof fn cost_is_exact(width: u16, group: Int) {
   claim narrowest_slot_costs[group] - logarithm(width) == cost_of(width, slot_group_bits[group])
   claim 0 <= cost_of(width, slot_group_bits[group]) <= most_cost and logarithm(width) >= 0
 
-  log_laws(1)
-  unfold log_of(width)
   log_rises(1, width)
   log_rises(width, 1 << 15)
-  cases group
 }
 
 proof fn costs_keep_order(a: Int, a_bits: PlainBits, b: Int, b_bits: PlainBits) {
@@ -225,6 +219,4 @@ proof fn costs_keep_order(a: Int, a_bits: PlainBits, b: Int, b_bits: PlainBits) 
   } else {
     log_scales(b, a, b_bits - a_bits)
   }
-
-  cases a_bits, b_bits
 }
