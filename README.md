@@ -22,7 +22,7 @@ Add it with `stet add DIR web/rolz`, where DIR is this folder.
 A reader gets both from the stream. FORMAT.md describes the bytes.
 
 ## Input of any size
-An `Encoder` and a `Decoder` take their input in pieces. Each needs at most about 10 MB at the default level and 36 MB at level 7, besides the pieces, and about 1 MB for a short page.
+An `Encoder` and a `Decoder` take their input in pieces. Each needs at most about 10 MB at the default level and 36 MB at level 7, besides the pieces, and about 1 MB for a short page, or 3 MB to write one at level 7.
 
 | Call | What it does |
 |-|-|
@@ -62,17 +62,27 @@ Level 1 is hardly faster. Level 7 writes pages at half the speed.
 Bytes that can't be compressed grow by 6, and 13 for each block. They're also the slowest to write, at about 25 MB/s by default and 4 MB/s at level 7.
 
 ## What's proved, and what's tested
-Only a few small parts are proved:
-- The header of a stream or a block reads back as it was written, and no bytes make either one's parser panic.
-- A block's header is only accepted if it asks for no more than one block of text.
-- The limit that both ends put on where a copy starts is inside the window. That they keep to the limit is only tested.
+These are proved for every input, level and window, as long as memory doesn't run out.
+
+| What's proved | Where the proof stops |
+|-|-|
+| **Bytes come back exactly,** however either side's input is divided | It says that the two ends agree. That their bytes are FORMAT.md's is only tested |
+| **Both ends keep the same tables.** Each slot has the latest place that FORMAT.md says it should, including places inside copies | The claims share the hash of a context with the code, so that's only tested |
+| **A copy that's written is in the window,** and its text followed the same two bytes | |
+| **The reader never copies from outside the window,** whatever a stream says | It doesn't ask that a forged copy followed the same two bytes |
+| **Between matches of the same length, the cheaper slot is written.** That's the likelier under the odds that it's coded with, or the newer if they tie | A writer that never copied would keep the rules about copies. Each search is proved to find its best copy, but that the text shrinks is only tested |
+| **Each end's text and tables take at most 8.2 MB** up to level 4, and 30 MB above that. When `next` returns none, a `Decoder` is waiting with less than a block of input | That counts what's held between calls. It leaves out the odds, a list's spare room and the work on one block, so the totals of 10 MB and 36 MB are measured by hand, on 40 MB of noise |
+| **No input makes either end panic or hang** | Calling a `Decoder`'s `finish` too early panics on purpose |
+| **A stream that's cut anywhere is refused** as truncated, and the text that came out before is right | For other damage, see below |
+| **`decompress` returns at most `max_bytes`,** and a `Decoder` that has failed keeps failing in the same way | |
+
+Other damage is caught by a CRC-32, which is checked for every block at run time. It's proved that no text comes out without passing that check. But a CRC misses about one accident in four billion, and doesn't stop forgery.
+
+proved.stet states the round trip, of the calls that a user makes. codec/rules.stet and codec/stream_rules.stet say what the claims mean by a valid block and stream. The lemmas are in the two proofs/ folders.
 
 The rest is tested, on generated input and at the edges of blocks and the window:
-- **Bytes come back exactly,** however either side's input is divided. One script streams enough to slide the largest window, at levels 1, 4 and 7.
-- **The writer makes the same bytes as the first release.** It's compared with a plain writer that tries every slot, and that script checks the first release's checksums.
-- **Both ends keep the same tables and odds.** The tests compare them directly.
-- **No copy leaves the window or its context, or passes over a cheaper slot with the same text.** A plain reader, which is written from FORMAT.md and shares no code with the package, checks each copy against every slot.
-- **What each end holds has a ceiling.** The figures for memory above were measured by hand.
-- **Damaged input is refused, without a panic or a wrong byte.** That rests on a CRC-32, which is checked for every block at run time. It catches accidents, and not forgery.
-
-Indexes and arithmetic that aren't proved are checked at run time, so a bug there would panic.
+- **The bytes are those of FORMAT.md, and of the first release.** A plain reader and a plain writer share no code with the package. The reader checks each copy against every slot, and the writer has to make the same bytes. One script streams enough to slide the largest window, at levels 1, 4 and 7, and checks the first release's checksums.
+- **The bytes don't depend on how the input is divided.**
+- **Changed, added or lost bytes never give a wrong byte,** at every level, and trailing bytes are refused.
+- **A copy reaches the window's last byte,** with small windows and with the default 4 MiB.
+- **The two ends' tables are compared directly,** at every depth, including the shallow rings that a short text gets.
