@@ -45,6 +45,9 @@ pub unique type Decoder {
 
 pub spec fn Decoder.has_ended(self) -> Bool { @stage is :ended }
 
+// Whether `next` has no more text to return from the input so far.
+pub spec fn Decoder.is_drained(self) -> Bool { @stage.is_drained(@input.buffered()) }
+
 // Whether the input so far is the start of this stream, and its text isn't too large.
 spec fn may_be(whole: Whole, pushed: [u8], max_bytes: Int) -> Bool {
   whole.is_valid() and pushed.is_prefix_of(whole.bytes) and whole.text.size <= max_bytes
@@ -70,6 +73,22 @@ spec fn Stream.is_ready(self, max_bytes: Int) -> Bool {
     } else {
       true
     }
+}
+
+spec fn Stage.is_drained(self, waiting: [u8]) -> Bool {
+  match self {
+    :starting => waiting.size < frame.stream_header_size
+    :reading(stream) => lacks_block(waiting, stream.options)
+    :ended | :failed(_) => true
+  }
+}
+
+// Whether some of the next block has yet to arrive.
+spec fn lacks_block(waiting: [u8], options: Options) -> Bool {
+  start = frame.block_header_size
+  waiting.size < start
+    or (frame.parse_block_header(waiting[..start], frame.full_block_size(options)) is some(header)
+      and waiting.size < start + header.kinds_size + header.details_size)
 }
 
 // How much more text may be returned.
@@ -107,7 +126,8 @@ pub fn Decoder.next(edit self) -> List<u8>? fails DecodeError {
   claim terminates
   claim if fails error { @stage == :failed(error) }
   claim if old @stage is :failed(error) { fails error }
-  claim if old @stage is :ended and succeeds { result is none }
+  claim if fails or result is none { @is_drained() }
+  claim if (old self).is_drained() and succeeds { result is none }
   claim @pushed == old @pushed and @max_bytes == old @max_bytes
   claim if succeeds { @returned == old @returned + (result else []) }
   claim if succeeds and result is some(block) { 0 < block.size <= 128 * 1024 }
@@ -173,6 +193,8 @@ fn Stage.advance(
   claim never panics
   claim terminates
   claim if old self is :failed(error) { fails error }
+  claim if succeeds and not result { @is_drained(input.buffered()) }
+  claim if succeeds and (old self).is_drained((old input).buffered()) { not result }
   claim if succeeds {
     @is_ready(max_bytes)
       and out.size + @allowance(max_bytes) <= old out.size + (old self).allowance(max_bytes)
@@ -213,13 +235,15 @@ fn Stage.advance(
 // Returns none, and takes no input, until the whole header has arrived.
 fn read_stream_header(edit input: streams.Buffer, _pushed: ProofOnly<List<u8>>) -> Stream?
     fails DecodeError {
+  claim if succeeds {
+    (result is none) == ((old input).size() < frame.stream_header_size)
+  }
+
   claim if succeeds and result is some(stream) {
     stream.blocks is none and stream.text_size == 0 and input.size() < (old input).size()
   }
 
-  claim if succeeds and result is none {
-    identical(input, old input) and input.size() < frame.stream_header_size
-  }
+  claim if succeeds and result is none { identical(input, old input) }
 
   claim every whole: Whole {
     if whole.is_valid()
@@ -256,6 +280,10 @@ fn Stream.read_block(
   claim terminates
   claim @options == old @options
   claim if fails { out == old out }
+  claim if succeeds {
+    (result is none) == lacks_block((old input).buffered(), @options)
+  }
+
   claim if succeeds and result is none {
     out == old out
       and identical(self, old self)

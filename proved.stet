@@ -81,3 +81,21 @@ fn drain(edit decoder: Decoder, edit text: List<u8>, _whole: ProofOnly<Whole>) {
     text.extend(decoder.next() else break)
   }
 }
+
+// Reads bytes that may be anything, in pieces of these sizes, as README.md says to.
+pub fn read_any_bytes(bytes: [u8], sizes: [Size], max_bytes: Size) -> List<u8> {
+  claim never panics
+
+  var decoder = Decoder.new(max_bytes), text = List<u8>(), at: Size = 0
+  for size in sizes {
+    piece = bytes[at..].first_items(size)
+    decoder.push(piece)
+    at += piece.size
+    while decoder.next() is some(block) { text.extend(block) }
+  }
+
+  decoder.push(bytes[at..])
+  while decoder.next() is some(block) { text.extend(block) }
+  decoder.finish()
+  text
+}

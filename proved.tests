@@ -4,3 +4,9 @@ test "the round trip that's proved also runs" {
   text = page(3000)
   expect round_trip(text, Options { window_bits: 10 }, [0, 1, 1500], [3, 0, 20, 400]) == text
 }
+
+test "so does the reading of any bytes" {
+  stream = rolz.compress(page(3000), Options { window_bits: 10 })
+  expect read_any_bytes(stream, [3, 0, 400], 3000) == page(3000)
+  expect read_any_bytes(stream[..500], [3, 0, 400], 3000) fails :truncated
+}

@@ -93,7 +93,10 @@ fn mixed_text() -> List<u8> { concat([page(1024), noise(1024), page(200, seed: 2
 
 test "a stream that's cut anywhere is refused" {
   stream = compress(page(1024 + each(0, 60)), small)
-  for size in 0..stream.size { expect decompress(stream[..size]) fails :truncated }
+  for size in 0..stream.size {
+    expect decompress(stream[..size]) fails :truncated
+    expect decompress_pieces([stream[..size]]) fails :truncated
+  }
 }
 
 test "a flipped bit is refused or harmless, and no wrong byte comes out first" (
