@@ -114,6 +114,7 @@ pub fn Decoder.push(edit self, bytes: [u8]) {
   claim @pushed == old @pushed + bytes
     and @returned == old @returned
     and @max_bytes == old @max_bytes
+  claim identical(@stage, old @stage)
 
   if @stage is not :failed(_) { @input.push(bytes) }
   @pushed = proof_only(@pushed + bytes)
@@ -126,6 +127,7 @@ pub fn Decoder.next(edit self) -> List<u8>? fails DecodeError {
   claim terminates
   claim if fails error { @stage == :failed(error) }
   claim if old @stage is :failed(error) { fails error }
+  claim if (old self).has_ended() { succeeds == (old @input).is_empty() }
   claim if fails or result is none { @is_drained() }
   claim if (old self).is_drained() and succeeds { result is none }
   claim @pushed == old @pushed and @max_bytes == old @max_bytes
@@ -154,6 +156,8 @@ pub fn Decoder.next(edit self) -> List<u8>? fails DecodeError {
 pub fn Decoder.finish(take self) fails DecodeError {
   claim never panics except [finished_early]
   claim terminates
+  claim if @stage is :failed(error) { fails error }
+  claim if @has_ended() { succeeds == @input.is_empty() }
   claim every whole: Whole {
     if may_be(whole, @pushed, @max_bytes) {
       if @pushed == whole.bytes { succeeds and @returned == whole.text } else { fails :truncated }
@@ -193,6 +197,7 @@ fn Stage.advance(
   claim never panics
   claim terminates
   claim if old self is :failed(error) { fails error }
+  claim if old self is :ended { succeeds == (old input).is_empty() }
   claim if succeeds and not result { @is_drained(input.buffered()) }
   claim if succeeds and (old self).is_drained((old input).buffered()) { not result }
   claim if succeeds {

@@ -181,6 +181,39 @@ test "a decoder returns the blocks before the damage, and then keeps failing" {
   expect decoder.finish() fails :damaged(1043)
 }
 
+test "each kind of failure is repeated by every later call" {
+  stream = compress(noise(2000), small)
+  (input, max_bytes, error): (List<u8>, Size, DecodeError) = each(
+    (stream[1..], 2000, :not_rolz),
+    (concat([stream[..1500], stream[1499..]]), 2000, :damaged(1043)),
+    (concat([stream, "!"]), 2000, :trailing_bytes(2032)),
+    (stream, 1999, :too_large(1999)),
+  )
+
+  var decoder = Decoder.new(max_bytes)
+  decoder.push(input)
+  while (decoder.next() catch _ { none }) is not none {}
+  decoder.push(stream)
+  expect (failure_of_next(edit decoder), failure_of_finish(decoder)) == (error, error)
+}
+
+fn failure_of_next(edit decoder: Decoder) -> DecodeError? {
+  _ = decoder.next() catch error { return error }
+  none
+}
+
+fn failure_of_finish(take decoder: Decoder) -> DecodeError? {
+  decoder.finish() catch error { return error }
+  none
+}
+
+test "finish refuses trailing bytes that next hasn't seen" {
+  var decoder = Decoder.new()
+  decoder.push(concat([compress("hello"), "!"]))
+  expect decoder.next() == "hello".bytes
+  expect decoder.finish() fails :trailing_bytes(24)
+}
+
 test "what each end holds has a ceiling that doesn't depend on the input's size" {
   var encoder = Encoder.new(small), decoder = Decoder.new()
   text = noise(1000).map(byte => byte % 4)
