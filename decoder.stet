@@ -32,6 +32,7 @@ pub unique type Decoder {
   pub readonly returned: ProofOnly<List<u8>> = proof_only([]),
 }
   claim @stage.is_ready(@max_bytes)
+  claim @returned.size + @stage.allowance(@max_bytes) <= @max_bytes
   // A slot takes 4 bytes. No other stage has any text or tables.
   claim if @stage is :reading(stream) and stream.blocks is some(blocks) {
     blocks.tables is :long(rings)
@@ -132,6 +133,7 @@ pub fn Decoder.next(edit self) -> List<u8>? fails DecodeError {
   claim if (old self).is_drained() and succeeds { result is none }
   claim @pushed == old @pushed and @max_bytes == old @max_bytes
   claim if succeeds { @returned == old @returned + (result else []) }
+  claim @returned.size <= @max_bytes
   claim if succeeds and result is some(block) { 0 < block.size <= 128 * 1024 }
 
   // It never waits for more than a block of input.

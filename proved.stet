@@ -85,17 +85,34 @@ fn drain(edit decoder: Decoder, edit text: List<u8>, _whole: ProofOnly<Whole>) {
 // Reads bytes that may be anything, in pieces of these sizes, as README.md says to.
 pub fn read_any_bytes(bytes: [u8], sizes: [Size], max_bytes: Size) -> List<u8> {
   claim never panics
+  claim terminates
+  claim if succeeds { result.size <= max_bytes }
 
   var decoder = Decoder.new(max_bytes), text = List<u8>(), at: Size = 0
   for size in sizes {
+    invariant decoder.returned == text and decoder.max_bytes == max_bytes
+
     piece = bytes[at..].first_items(size)
     decoder.push(piece)
     at += piece.size
-    while decoder.next() is some(block) { text.extend(block) }
+    drain_any(edit decoder, edit text)
   }
 
   decoder.push(bytes[at..])
-  while decoder.next() is some(block) { text.extend(block) }
+  drain_any(edit decoder, edit text)
   decoder.finish()
   text
+}
+
+fn drain_any(edit decoder: Decoder, edit text: List<u8>) {
+  proved require decoder.returned == text
+  claim decoder.max_bytes == old decoder.max_bytes
+  claim if succeeds { decoder.is_drained() and decoder.returned == text }
+
+  loop {
+    invariant decoder.returned == text
+    decreases decoder.max_bytes - text.size
+
+    text.extend(decoder.next() else break)
+  }
 }

@@ -9,4 +9,5 @@ test "so does the reading of any bytes" {
   stream = rolz.compress(page(3000), Options { window_bits: 10 })
   expect read_any_bytes(stream, [3, 0, 400], 3000) == page(3000)
   expect read_any_bytes(stream[..500], [3, 0, 400], 3000) fails :truncated
+  expect read_any_bytes(stream, [3, 0, 400], 2999) fails :too_large(2999)
 }

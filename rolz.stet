@@ -64,7 +64,6 @@ pub fn decompress(bytes: [u8], max_bytes: Size = system.default_decode_limit) ->
   decoder.push(bytes)
   loop {
     invariant decoder.max_bytes == max_bytes
-      and out.size + decoder.stage.allowance(max_bytes) <= max_bytes
     invariant decoder.pushed == bytes and decoder.returned == out
     decreases decoder.input.size()
 
