@@ -65,10 +65,6 @@ pub fn Encoder.write(edit self, bytes: [u8], edit out: List<u8>) {
       and @blocks.tables.rings.is_uncut()
       and taken <= bytes.size
     invariant min(taken, lookahead) <= @blocks.window.waiting_size() < full_size + lookahead
-    invariant @has_block
-      or (@blocks.window.at == context_size
-        and @blocks.tables.rings.is_new()
-        and @blocks.tables.is_blank())
 
     // What's written is always the start of a valid stream of what has been taken.
     invariant has_written(@written, @given, @options, @blocks, @checksum)

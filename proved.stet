@@ -90,8 +90,6 @@ pub fn read_any_bytes(bytes: [u8], sizes: [Size], max_bytes: Size) -> List<u8> {
 
   var decoder = Decoder.new(max_bytes), text = List<u8>(), at: Size = 0
   for size in sizes {
-    invariant decoder.returned == text and decoder.max_bytes == max_bytes
-
     piece = bytes[at..].first_items(size)
     decoder.push(piece)
     at += piece.size

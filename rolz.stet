@@ -63,7 +63,6 @@ pub fn decompress(bytes: [u8], max_bytes: Size = system.default_decode_limit) ->
   var decoder = Decoder.new(max_bytes), out = List<u8>()
   decoder.push(bytes)
   loop {
-    invariant decoder.max_bytes == max_bytes
     invariant decoder.pushed == bytes and decoder.returned == out
     decreases decoder.input.size()
 

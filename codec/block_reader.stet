@@ -164,7 +164,6 @@ fn read_block<T: Places>(
     model = new_model()
   } else {
     window.text.grow_by(size + stride, 0)
-    proof contexts.later_text_is_ignored(tables, old window.text, window.text, block.start)
     (kind_bytes, detail_bytes) = (padded(kinds), padded(details))
     prove every meant: Meant {
       if meant.is_next(size, kinds, details, old window, depth, model) {

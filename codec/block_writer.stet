@@ -73,6 +73,8 @@ pub fn BlockWriter.plan_for_only(edit self, size: BlockSize) {
 
   end = context_size + size
   @tables.plan_for(@window.text[..end])
+
+  // Planned tables are still blank, which is right for the start of any text.
   proof writers_tables.start_blank(@tables, @window.text)
 }
 

@@ -132,13 +132,11 @@ inline fn add(edit bytes: List<u8>, at: Size, low: u64, offset: u64) -> u64 {
   claim low_end(bytes, at, result) == low_end(old bytes, at, low) + offset
 
   if at > bytes.size - state_bytes { bytes.grow_by(bytes.size, 0) }
-  prove bytes[..at] == (old bytes)[..at]
 
   // A carry is too common and too random to branch on, but one that goes past a byte is rare.
   new_low = low +% offset
   last = at - 1
   sum = Int(bytes[last]) + Int(new_low < offset)
-  proof last_digit(bytes, at)
   bytes[last] = u8.wrap(sum)
   if sum > 0xff { carry_into(edit bytes[..last]) }
   proof last_digit(bytes, at)

@@ -200,6 +200,7 @@ inline fn common_length(text: [u8], a: Size, b: Size, known: Size, longest: Size
 
   var length = known
   while length < longest {
+    // Every byte that's been passed is equal.
     invariant every i in 0..length { is_same(text, a, b, i) }
 
     count = equal_count(text, a + length, b + length)

@@ -127,7 +127,6 @@ proof fn block_is_in_stream(
     and whole.has_block(now, header, next.beliefs)
 
   start = frame.block_header_size
-  prove whole.bytes[now.offset..now.offset + start] == bytes[..start]
   if frame.parse_block_header(bytes[..start], frame.max_block_size) is some(header) {
     prove whole.header_at(now.offset) == header
     middle = start + header.kinds_size

@@ -19,7 +19,6 @@ proof fn copy_is_open(source: Source, tables: Tables, at: Int, found: Match, pla
   text = source.text
   earlier = place - at + contexts.latest(text, at, table_before(text, at), found.slot)
   prove contexts.context_before(text, earlier) == contexts.context_before(text, place)
-  writers_tables.index_is_filed(tables, text, place, 0)
 }
 
 spec fn Choice.found(self) -> Match {

@@ -108,10 +108,6 @@ pub proof fn dropping_keeps_current<T: Places>(
     has_dropped(before, after, count)
   claim end <= text.size and is_current(after, text[count..], end - count)
 
-  prove every place in context_size..end - count {
-    after.is_opened(table_before(text[count..], place))
-  }
-
   prove every table in 0..table_count {
     every slot in 0..after.slot_count() {
       max(after.content(table, slot), 1) == max(latest(text[count..], end - count, table, slot), 1)

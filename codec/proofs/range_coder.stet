@@ -68,6 +68,7 @@ proof fn splits(bytes: [u8], at: Int, count: Int) {
   claim big_endian(bytes[..at + count])
     == big_endian(bytes[..at]) * pow256(count) + big_endian(bytes[at..at + count])
 
+  // The longer prefix is these two parts, joined.
   big_endian_join(bytes[..at], bytes[at..at + count])
 }
 

@@ -23,7 +23,6 @@ pub proof fn copy_is_same(
   claim tail.has_copy(at, found) == whole.has_copy(at + dropped, found)
 
   table = table_before(tail.text, at)
-  prove context_before(tail.text, at) == context_before(whole.text, at + dropped)
   contexts.latest_after_drop(whole.text, dropped, at + dropped, table, found.slot)
   contexts.latest_ignores_later_text(whole.text[dropped..], tail.text, at, table, found.slot)
   unfold tail.has_copy(at, found)

@@ -131,9 +131,6 @@ proof fn rival_passes_tests(search: Search, index: Int, to_beat: Size, shortest:
   }
 
   weighs(search, index)
-  if search.worth(index) > to_beat * max_depth and shortest >= 4 {
-    prove search.reach(place) >= shortest
-  }
 }
 
 proof fn copy_has_index(search: Search, found: Match) {

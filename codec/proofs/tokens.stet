@@ -170,9 +170,9 @@ proof fn log_laws(width: Int) {
   prove every tried in 12288..16384 { keeps_log_laws(u16(tried)) }
   prove every tried in 16384..20480 { keeps_log_laws(u16(tried)) }
   prove every tried in 20480..24576 { keeps_log_laws(u16(tried)) }
-  prove every tried in 24576..28672 { keeps_log_laws(u16(tried)) }
 
-  // That's the last of them.
+  // The last two ranges complete the widths.
+  prove every tried in 24576..28672 { keeps_log_laws(u16(tried)) }
   prove every tried in 28672..32768 { keeps_log_laws(u16(tried)) }
 }
 
