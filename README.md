@@ -12,17 +12,19 @@ Add it with `stet add DIR web/rolz`, where DIR is this folder.
       Console.print("{page.size} bytes became {stored.size}, and then {text.size}")
     }
 
-`decompress` fails with a `DecodeError` if its input is damaged, cut short, followed by other bytes or not rolz's at all, or would expand past `max_bytes`. There's no limit unless you give one, so do if strangers choose the input.
+`decompress` fails with a `DecodeError` if its input is damaged in a way that changes the text, cut short, followed by other bytes or not rolz's at all, or would expand past `max_bytes`. There's no limit unless you give one, so do if strangers choose the input.
 
 | Option | Values | What it sets |
 |-|-|-|
-| `level` | 1 to 7, and 4 by default | The tables' depth, from 16 slots to 1024. Deeper tables find more, and write more slowly |
-| `window_bits` | 10 to 22, and 22 by default | How far back a copy can reach, from 1 KiB to 4 MiB |
+| `level` | 1 to 7, and 4 by default | The tables' depth, from 16 slots to 1024. Deeper tables find more, and write more slowly. Their slots cost more to name, so some texts, such as lists of numbers, come out larger |
+| `window_bits` | 10 to 22, and 22 by default | How far back a copy can reach, from 1 KiB to 4 MiB. Its place also has to be still in the table |
 
 A reader gets both from the stream. FORMAT.md describes the bytes.
 
 ## Input of any size
-An `Encoder` and a `Decoder` take their input in pieces. Each needs at most about 10 MB at the default level and 36 MB at level 7, besides the pieces, and about 1 MB for a short page, or 3 MB to write one at level 7.
+An `Encoder` and a `Decoder` take their input in pieces. Each needs at most about 10 MB at the default level and 36 MB at level 7, besides the pieces. A `Decoder` copies each piece, and keeps room for the largest.
+
+A page under 64 KB takes about 1 MB to read, and 1 to 3 MB to write. At level 7, a page that's only a little longer can take 15 MB to read.
 
 | Call | What it does |
 |-|-|
@@ -30,7 +32,7 @@ An `Encoder` and a `Decoder` take their input in pieces. Each needs at most abou
 | `encoder.finish(edit out)` | Appends the rest |
 | `decoder.push(piece)` | Adds input |
 | `decoder.next()` | Returns up to 128 KiB of text that has passed its checksum. Call it until it returns none |
-| `decoder.finish()` | Fails unless the stream was whole |
+| `decoder.finish()` | Fails unless the stream was whole. It panics if `next` still has text to return, so to stop early, just drop the decoder |
 
 demo/main.stet uses them on a pipe:
 
@@ -59,7 +61,7 @@ These speeds are for 2,000 HTML pages, 97 MB in all, at the default level. bench
 
 Level 1 is hardly faster. Level 7 writes pages at half the speed.
 
-Bytes that can't be compressed grow by 6, and 13 for each block. They're also the slowest to write, at about 25 MB/s by default and 4 MB/s at level 7.
+Bytes that can't be compressed grow by 6, and 13 for each block. They're slow to write, at about 25 MB/s by default and 4 MB/s at level 7. Text in which one short phrase alternates with random bytes takes two or three times as long again.
 
 ## What's proved, and what's tested
 These are proved for every input, level and window, as long as memory doesn't run out.
@@ -67,18 +69,20 @@ These are proved for every input, level and window, as long as memory doesn't ru
 | What's proved | Where the proof stops |
 |-|-|
 | **Bytes come back exactly,** however either side's input is divided | It says that the two ends agree. That their bytes are FORMAT.md's is only tested |
-| **Both ends keep the same tables.** Each slot has the latest place that FORMAT.md says it should, including places inside copies | The claims share the hash of a context with the code, so that's only tested |
+| **Both ends keep the same tables.** Each slot has the latest place that FORMAT.md says it should, including places inside copies | |
 | **A copy that's written is in the window,** and its text followed the same two bytes | |
 | **The reader never copies from outside the window,** whatever a stream says | It doesn't ask that a forged copy followed the same two bytes |
 | **Between matches of the same length, the cheaper slot is written.** That's the likelier under the odds that it's coded with, or the newer if they tie | A writer that never copied would keep the rules about copies. Each search is proved to find its best copy, but that the text shrinks is only tested |
 | **Each end's text and tables take at most 8.2 MB** up to level 4, and 30 MB above that. When `next` returns none, a `Decoder` is waiting with less than a block of input | That counts what's held between calls. It leaves out the odds, a list's spare room and the work on one block, so the totals of 10 MB and 36 MB are measured by hand, on 40 MB of noise |
-| **No input makes either end panic or hang** | Calling a `Decoder`'s `finish` too early panics on purpose |
+| **No input makes either end panic or hang** | That's if you call `next` until it returns none or fails, before a `Decoder`'s `finish` |
 | **A stream that's cut anywhere is refused** as truncated, and the text that came out before is right | For other damage, see below |
-| **`decompress` returns at most `max_bytes`,** and a `Decoder` that has failed keeps failing in the same way | |
+| **`decompress` and a `Decoder` return at most `max_bytes`,** and a `Decoder` that has failed keeps failing in the same way | |
 
-Other damage is caught by a CRC-32, which is checked for every block at run time. It's proved that no text comes out without passing that check. But a CRC misses about one accident in four billion, and doesn't stop forgery.
+The claims share some definitions with the code: the hash of a context, the depth and window that the options give, how the odds learn, and the checksum. That those are FORMAT.md's is only tested.
 
-proved.stet states the round trip, of the calls that a user makes. codec/rules.stet and codec/stream_rules.stet say what the claims mean by a valid block and stream. The lemmas are in the two proofs/ folders.
+Other damage is caught by a CRC-32 of the text, which is checked for every block at run time. It's proved that no text comes out without passing that check. But a CRC misses about one accident in four billion, and doesn't stop forgery. Damage that leaves the text the same isn't noticed, so a file that reads correctly may still differ from the one that was written.
+
+proved.stet states the round trip, and that any bytes are safe to read, of the calls that a user makes. codec/rules.stet and codec/stream_rules.stet say what the claims mean by a valid block and stream. The lemmas are in the two proofs/ folders.
 
 The rest is tested, on generated input and at the edges of blocks and the window:
 - **The bytes are those of FORMAT.md, and of the first release.** A plain reader and a plain writer share no code with the package. The reader checks each copy against every slot, and the writer has to make the same bytes. One script streams enough to slide the largest window, at levels 1, 4 and 7, and checks the first release's checksums.
