@@ -4,9 +4,10 @@ Numbers in headers have their low byte first. Division rounds down, even below z
 ## The stream
 | Bytes | What |
 |-|-|
-| 4 | `RLZ1` |
+| 4 | `RLZ1`, or `RLZS` if it was written with a sample |
 | 1 | The level, from 1 to 7. The *depth* is 8 × 2^level |
 | 1 | The window's bits, from 10 to 22. The *window* is 2^bits bytes |
+| 4 | Only after `RLZS`, the sample's *id*. That's the CRC-32, as in gzip, of its bytes |
 
 Blocks follow. Each has 128 KiB of text, or the window's size if that's less. The first block with fewer bytes is the last, and may be empty. Nothing comes after it.
 

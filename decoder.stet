@@ -7,6 +7,7 @@ pub type DecodeError =
   | damaged(offset: Size)
   | trailing_bytes(offset: Size)
   | too_large(max_bytes: Size)
+  | needs_sample(id: u32)
 
 DecodeError is Shown {
   fn text(self) -> Text {
@@ -16,8 +17,22 @@ DecodeError is Shown {
       :damaged(offset) => "the block at byte {offset} is damaged"
       :trailing_bytes(offset) => "there's more data after the last block, at byte {offset}"
       :too_large(max_bytes) => "the data expands to more than max_bytes, which is {max_bytes}"
+      :needs_sample(id) => "this needs the sample whose id is {id} (0x{id.hex(8)})"
     }
   }
+}
+
+// Returns the id of the sample that a stream needs, or none if it needs none. The stream's first 16
+// bytes are always enough, and nothing after its header is checked.
+pub fn needed_sample(stream: [u8]) -> u32? fails DecodeError {
+  claim never panics
+
+  header = stream_header_in(stream) else fail :truncated
+  header.sample_id
+}
+
+fn stream_header_in(bytes: [u8]) -> frame.StreamHeader? fails DecodeError {
+  frame.parse_stream_header(bytes) catch _ { fail :not_rolz }
 }
 
 // Decompresses bytes that arrive in pieces. `push` each piece, call `next` until it returns none,
@@ -78,10 +93,14 @@ spec fn Stream.is_ready(self, max_bytes: Int) -> Bool {
 
 spec fn Stage.is_drained(self, waiting: [u8]) -> Bool {
   match self {
-    :starting => waiting.size < frame.stream_header_size
+    :starting => lacks_header(waiting)
     :reading(stream) => lacks_block(waiting, stream.options)
     :ended | :failed(_) => true
   }
+}
+
+spec fn lacks_header(waiting: [u8]) -> Bool {
+  frame.parse_stream_header(waiting) returns header and header is none
 }
 
 // Whether some of the next block has yet to arrive.
@@ -242,9 +261,7 @@ fn Stage.advance(
 // Returns none, and takes no input, until the whole header has arrived.
 fn read_stream_header(edit input: streams.Buffer, _pushed: ProofOnly<List<u8>>) -> Stream?
     fails DecodeError {
-  claim if succeeds {
-    (result is none) == ((old input).size() < frame.stream_header_size)
-  }
+  claim if succeeds { (result is none) == lacks_header((old input).buffered()) }
 
   claim if succeeds and result is some(stream) {
     stream.blocks is none and stream.text_size == 0 and input.size() < (old input).size()
@@ -265,12 +282,11 @@ fn read_stream_header(edit input: streams.Buffer, _pushed: ProofOnly<List<u8>>) 
     }
   }
 
-  if not frame.magic.starts_with(input.buffered().first_items(frame.magic.size)) { fail :not_rolz }
+  header = try stream_header_in(input.buffered())
+  if header.sample_id is some(id) { fail :needs_sample(id) }
 
-  header = try input.buffered().slice(0, frame.stream_header_size)
-  options = frame.parse_stream_header(header) else fail :not_rolz
-  input.skip(frame.stream_header_size)
-  Stream { options, checksum: frame.first_checksum(options) }
+  input.skip(header.size())
+  Stream { options: header.options, checksum: frame.first_checksum(header.options) }
 }
 
 // Appends a block's text to `out`, and returns its size. Returns none, and takes no input, until

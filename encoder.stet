@@ -50,7 +50,7 @@ pub fn Encoder.write(edit self, bytes: [u8], edit out: List<u8>) {
   claim (old out).is_prefix_of(out) and @written == old @written + out[old out.size..]
 
   if not @has_header {
-    header = frame.stream_header(@options)
+    header = frame.stream_header(frame.StreamHeader { options: @options })
     out.extend(header)
     @written = proof_only(header)
     @has_header = true

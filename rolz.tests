@@ -162,6 +162,19 @@ expect decompress("RLZ1\u{9}\u{16}") fails :not_rolz
 expect decompress(concat([compress("hello"), "!"])) fails :trailing_bytes(24)
 expect decompress_pieces([compress(""), ['!']]) fails :trailing_bytes(19)
 
+test needed_sample {
+  compress("hello")             => none
+  "RLZ1\u{4}\u{16}"             => none
+  "RLZS\u{4}\u{16}abcd, and so" => 0x6463_6261
+  "RLZS\u{4}\u{16}abc"          => fails :truncated
+  "RL"                          => fails :truncated
+  ""                            => fails :truncated
+  "<!DOCTYPE html><"            => fails :not_rolz
+  "<"                           => fails :not_rolz
+}
+
+expect decompress("RLZS\u{4}\u{16}abcd") fails :needs_sample(0x6463_6261)
+
 test "max_bytes allows exactly that many" {
   text = mixed_text()
   stream = compress(text, small)

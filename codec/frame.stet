@@ -4,8 +4,13 @@ import crc
 import ./contexts { Depth }
 import ./window { WindowSize }
 
-pub const magic: [u8; 4] = ['R', 'L', 'Z', '1']
-pub const stream_header_size = 6
+const magic: [u8; 4] = ['R', 'L', 'Z', '1']
+const sample_magic: [u8; 4] = ['R', 'L', 'Z', 'S']
+
+// Where a sample's id is in a stream's header. Without a sample, the header stops before that.
+const id_start = 6
+const id_end = 10
+
 pub const block_header_size = 13
 pub const max_block_size = 1 << 17
 
@@ -27,23 +32,44 @@ pub fn window_size(options: Options) -> WindowSize { 1 << options.window_bits }
 // Every block has this many bytes of text, except the last, which has fewer.
 pub fn full_block_size(options: Options) -> BlockSize { min(window_size(options), max_block_size) }
 
-pub fn stream_header(options: Options) -> [u8; stream_header_size] {
-  claim parse_stream_header(result) == options
+// `sample_id` is that of the sample which the stream was written with, if it had one.
+pub data StreamHeader { options: Options, sample_id: u32? = none }
 
-  [magic[0], magic[1], magic[2], magic[3], u8(options.level), u8(options.window_bits)]
+pub fn StreamHeader.size(self) -> Size {
+  if @sample_id is none { id_start } else { id_end }
 }
 
-pub fn parse_stream_header(bytes: [u8]) -> Options? {
-  require bytes.size == stream_header_size
+pub fn stream_header(header: StreamHeader) -> List<u8> {
+  claim never panics
+  claim result.size == header.size() and parse_stream_header(result) == header
+
+  settings = [u8(header.options.level), u8(header.options.window_bits)]
+  id = header.sample_id else return concat([magic, settings])
+  concat([sample_magic, settings, id.le_bytes()])
+}
+
+pub data Foreign {}
+
+// Reads the header that the bytes start with, or returns none if they're too few to tell.
+pub fn parse_stream_header(bytes: [u8]) -> StreamHeader? fails Foreign {
   claim never panics
 
-  if not bytes.starts_with(magic) { return none }
-  Options { level: try Level.of(bytes[4]), window_bits: try WindowBits.of(bytes[5]) }
+  start = bytes.first_items(magic.size)
+  if not (magic.starts_with(start) or sample_magic.starts_with(start)) { fail Foreign {} }
+  if bytes.size < id_start { return none }
+
+  level = Level.of(bytes[4]) else fail Foreign {}
+  window_bits = WindowBits.of(bytes[5]) else fail Foreign {}
+  options = Options { level, window_bits }
+  if start == magic { return StreamHeader { options } }
+  StreamHeader { options, sample_id: try bytes.le32(id_start) }
 }
 
 // A block's checksum covers the stream's header and all the text so far, so a block that's missing
 // or out of order is noticed too.
-pub fn first_checksum(options: Options) -> u32 { crc.crc32(0, stream_header(options)) }
+pub fn first_checksum(options: Options) -> u32 {
+  crc.crc32(0, stream_header(StreamHeader { options }))
+}
 
 pub fn next_checksum(checksum: u32, text: [u8]) -> u32 { crc.crc32(checksum, text) }
 

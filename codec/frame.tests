@@ -1,11 +1,19 @@
 test parse_stream_header {
-  "RLZ1\u{1}\u{a}"  => Options { level: 1, window_bits: 10 }
-  "RLZ1\u{7}\u{16}" => Options { level: 7, window_bits: 22 }
-  "RLZ2\u{4}\u{16}" => none
-  "RLZ1\u{0}\u{16}" => none
-  "RLZ1\u{8}\u{16}" => none
-  "RLZ1\u{4}\u{9}"  => none
-  "RLZ1\u{4}\u{17}" => none
+  "RLZ1\u{1}\u{a}"      => StreamHeader { options: Options { level: 1, window_bits: 10 }, sample_id: none }
+  "RLZ1\u{7}\u{16}"     => StreamHeader { options: Options { level: 7, window_bits: 22 }, sample_id: none }
+  "RLZS\u{4}\u{16}abcd" => StreamHeader { options: Options { level: 4, window_bits: 22 }, sample_id: 0x6463_6261 }
+  "RLZS\u{4}\u{16}abc"  => none
+  "RLZ1\u{4}"           => none
+  "RLZ2\u{4}\u{16}"     => fails Foreign {}
+  "RLZ1\u{0}\u{16}"     => fails Foreign {}
+  "RLZ1\u{8}\u{16}"     => fails Foreign {}
+  "RLZ1\u{4}\u{9}"      => fails Foreign {}
+  "RLZ1\u{4}\u{17}"     => fails Foreign {}
+  "RLZS\u{8}\u{16}"     => fails Foreign {}
+}
+
+test "a stream's header reads back, whatever follows it" (header: StreamHeader, rest: List<u8>) {
+  expect parse_stream_header(stream_header(header) + rest) == header
 }
 
 expect (depth(Options { level: 1 }), depth(Options { level: 7 })) == (16, 1024)

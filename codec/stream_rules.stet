@@ -1,7 +1,7 @@
 // What the claims mean by a stream that keeps the rules. None of this is built into a program.
 
 import ./contexts { context_size }
-import ./frame { BlockHeader, Options, block_header_size, stream_header_size }
+import ./frame { BlockHeader, Options, StreamHeader, block_header_size }
 import ./rules { Source }
 import ./tokens { Beliefs, first_beliefs }
 
@@ -14,7 +14,7 @@ pub spec data Progress { text_size: Int, offset: Int, beliefs: Beliefs, checksum
 pub spec fn first_progress(options: Options) -> Progress {
   Progress {
     text_size: 0,
-    offset: stream_header_size,
+    offset: StreamHeader { options }.size(),
     beliefs: first_beliefs(),
     checksum: frame.first_checksum(options),
   }
@@ -22,7 +22,8 @@ pub spec fn first_progress(options: Options) -> Progress {
 
 pub spec fn Whole.is_valid(self) -> Bool {
   opaque
-  frame.stream_header(@options).is_prefix_of(@bytes) and @goes_on_from(first_progress(@options))
+  frame.stream_header(StreamHeader { options: @options }).is_prefix_of(@bytes)
+    and @goes_on_from(first_progress(@options))
 }
 
 // The text, after the two zeros that are its first context.
