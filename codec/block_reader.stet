@@ -65,20 +65,26 @@ pub fn BlockReader.new(
   window_size: WindowSize,
   depth: Depth,
   whole_size: Size? = none,
+  sample: [u8] = [],
 ) -> BlockReader {
   claim never panics
   claim result.is_ready_for(whole_size else 0)
     and (whole_size is not none or result.tables is :long(_))
   claim result.window.size == window_size and result.depth() == depth
-  claim result.window.text == [0, 0] and result.model.beliefs() == first_beliefs()
+  claim result.window.starts_after(sample) and result.model.beliefs() == first_beliefs()
 
-  tables: Tables = if whole_size is some(size) and context_size + size <= most_places {
-    :short(Chains.new(depth, context_size + size))
+  window = Window.new(window_size, sample)
+  tables: Tables = if whole_size is some(size) and window.at + size <= most_places {
+    var chains = Chains.new(depth, window.at + size)
+    record_stored(edit chains, window.text, context_size)
+    :short(chains)
   } else {
-    :long(Rings.new(depth))
+    var rings = Rings.new(depth)
+    record_stored(edit rings, window.text, context_size)
+    :long(rings)
   }
 
-  BlockReader { window: Window.new(window_size), tables, model: new_model() }
+  BlockReader { window, tables, model: new_model() }
 }
 
 // A copy moves this many bytes at a time, so it may write that far past its end. The compiler only

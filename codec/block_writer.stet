@@ -21,15 +21,16 @@ import ./window { Block, Window, WindowSize, most_kept }
 
 pub data BlockWriter { window: Window, tables: Tables, model: Box<Model> }
 
-pub fn BlockWriter.new(window_size: WindowSize, depth: Depth) -> BlockWriter {
+// If there's a sample, call `record_sample` just before the first block.
+pub fn BlockWriter.new(window_size: WindowSize, depth: Depth, sample: [u8] = []) -> BlockWriter {
   claim never panics
-  claim result.has_recorded() and result.tables.rings.is_uncut()
-  claim result.tables.rings.is_new() and result.tables.is_blank()
+  claim result.tables.rings.is_new() and result.tables.rings.is_uncut() and result.tables.is_blank()
   claim result.window.size == window_size and result.depth() == depth
-  claim result.window.text == [0, 0] and result.window.at == context_size
+  claim result.window.starts_after(sample) and result.window.at <= context_size + window_size
   claim result.model.beliefs() == first_beliefs()
 
-  BlockWriter { window: Window.new(window_size), tables: Tables.new(depth), model: new_model() }
+  window = Window.new(window_size, sample)
+  BlockWriter { window, tables: Tables.new(depth), model: new_model() }
 }
 
 pub spec fn BlockWriter.has_recorded(self) -> Bool {
@@ -71,11 +72,21 @@ pub fn BlockWriter.plan_for_only(edit self, size: BlockSize) {
   claim @is_ready_for(size) and @depth() == (old self).depth()
   claim @window == old @window and identical(@model, old @model)
 
-  end = context_size + size
-  @tables.plan_for(@window.text[..end])
+  @tables.plan_for(@window.text[..@window.at + size])
 
   // Planned tables are still blank, which is right for the start of any text.
   proof writers_tables.start_blank(@tables, @window.text)
+}
+
+// Puts the sample's places in the tables. That waits for the first block, since the last ones' tags
+// depend on the text after them, and the tables' shape on whether it's the only block.
+pub fn BlockWriter.record_sample(edit self) {
+  Window { text, at, .. } = @window
+  for place in context_size..at {
+    table = table_at(text, place)
+    @tables.open(table)
+    record(edit @tables, text, place, table, tag_at(text, place), proof_only(at))
+  }
 }
 
 // A block that tokens wouldn't shrink is stored. It has no kinds, and its details are its text.

@@ -8,11 +8,22 @@ pub const max_window_size = 1 << 22
 pub type WindowSize = Int where 1 <= it <= max_window_size
 
 // The text before `at` has been coded, and each of its places recorded. A stream starts as if after
-// two zero bytes, which can't be copied.
+// two zero bytes, which can't be copied, and then its sample.
 pub data Window { size: WindowSize, text: List<u8>, at: Place }
 
-pub fn Window.new(size: WindowSize) -> Window {
-  Window { size, text: List.filled(context_size, u8(0)), at: context_size }
+pub fn Window.new(size: WindowSize, sample: [u8] = []) -> Window {
+  claim never panics
+  claim result.size == size and result.starts_after(sample) and result.at <= context_size + size
+
+  kept = sample.last_items(context_size + size)
+  var text = List.filled(min(context_size, context_size + size - kept.size), u8(0))
+  text.extend(kept)
+  Window { size, at: text.size, text }
+}
+
+// Whether it has just the sample, or as much of that as a copy can reach.
+pub spec fn Window.starts_after(self, sample: [u8]) -> Bool {
+  context_size <= @at == @text.size and @is_tail_of([0, 0] + sample, context_size + sample.size)
 }
 
 // Whether this is the earlier window after a block of `size` bytes, less any text that it no longer

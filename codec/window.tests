@@ -38,3 +38,9 @@ test "sliding changes nothing that a copy can name" (pattern: [Bool; 11]) {
 }
 
 expect oldest_for(context_size, 40) > nowhere
+
+test "a new window has as much of a sample as a copy can reach, and the context before that" {
+  sample = "abcdef".first_bytes(each(0..=6))
+  window = Window.new(3, sample)
+  expect window.text == concat([[u8(0); 2], sample]).last_items(5) and window.waiting_size() == 0
+}

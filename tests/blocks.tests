@@ -20,12 +20,15 @@ fn expect_in_step(
   window_size: WindowSize,
   depth: Depth,
   is_short: Bool,
+  sample: [u8] = [],
 ) -> List<Bool> {
   whole_size = if is_short { blocks.flatten().size } else { none }
-  var writer = BlockWriter.new(window_size, depth)
-  var reader = BlockReader.new(window_size, depth, whole_size)
+  var writer = BlockWriter.new(window_size, depth, sample)
+  var reader = BlockReader.new(window_size, depth, whole_size, sample)
   var stored = List<Bool>(), contexts = Set<Context>()
+  for place in 2..reader.window.at { contexts.add(context_at(reader.window.text, place)) }
   writer.window.text.extend(concat([blocks.flatten(), [u8(0); lookahead]]))
+  writer.record_sample()
   for block in blocks {
     payload = writer.encode(block.size)
     reader.decode(block.size, payload.kinds, payload.details)
@@ -67,6 +70,16 @@ test "both ends have the same text, tables and odds" (
   _ = expect_in_step(blocks.map(pieces => text_of(pieces)), Int(window_size) + 1, 32, is_short)
 }
 
+test "and after a sample, whether or not it fits the window" (
+  sample: Pieces,
+  blocks: Blocks,
+  window_size: u8,
+  is_short: Bool,
+) {
+  texts = blocks.map(pieces => text_of(pieces))
+  _ = expect_in_step(texts, 4 * Int(window_size) + 1, 32, is_short, text_of(sample))
+}
+
 // Four contexts share all of this text's places.
 fn two_letters(size: Size, seed: Int) -> List<u8> { noise(size, seed).map(byte => 'a' + byte % 2) }
 
@@ -74,6 +87,12 @@ test "and at every depth, once their rings have wrapped" {
   depth = 1 << each(4..=10)
   blocks = [two_letters(3000, 1), noise(100), two_letters(2500, 2)]
   expect expect_in_step(blocks, 5000, depth, each(false, true)) == [false, true, false]
+}
+
+test "and at every depth, after a sample that fills their rings or nearly does" {
+  (depth, sample) = (1 << each(4..=10), two_letters(each(500, 4500), 3))
+  blocks = [two_letters(200, 1), two_letters(800, 2)]
+  expect expect_in_step(blocks, 5000, depth, each(false, true), sample) == [false, false]
 }
 
 test "and after deep rings have followed the window's slide" {
@@ -99,16 +118,18 @@ fn searched_places(writer: BlockWriter, table: Table) -> List<Int> {
 }
 
 // Writes the text as the only block, and returns how many of its tables had a shallow ring.
-fn expect_planned_in_step(text: [u8], depth: Depth, is_short: Bool) -> Int {
-  var writer = BlockWriter.new(1 << 22, depth)
-  var reader = BlockReader.new(1 << 22, depth, if is_short { text.size } else { none })
+fn expect_planned_in_step(text: [u8], depth: Depth, is_short: Bool, sample: [u8] = []) -> Int {
+  var writer = BlockWriter.new(1 << 22, depth, sample)
+  var reader = BlockReader.new(1 << 22, depth, if is_short { text.size } else { none }, sample)
   writer.add_text(concat([text, [u8(0); lookahead]]))
   writer.plan_for_only(text.size)
+  writer.record_sample()
   payload = writer.encode(text.size)
   reader.decode(text.size, payload.kinds, payload.details)
-  expect reader.window.text[2..] == text
+  all = concat([sample, text])
+  expect reader.window.text[2..] == all
 
-  tables = Set.of(List.filled_by(text.size, i => table_of(context_at(reader.window.text, i + 2))))
+  tables = Set.of(List.filled_by(all.size, i => table_of(context_at(reader.window.text, i + 2))))
   for table in tables {
     expect searched_places(writer, table)
       == List.filled_by(depth, slot => reader.place_in(table, slot))
@@ -125,11 +146,28 @@ test "a planned text's tables are the reader's too" (
   _ = expect_planned_in_step(text_of(pieces), 1 << depth_bits, is_short)
 }
 
+test "and so are they after a sample" (
+  sample: Pieces,
+  pieces: Pieces,
+  depth_bits: DepthBits,
+  is_short: Bool,
+) {
+  _ = expect_planned_in_step(text_of(pieces), 1 << depth_bits, is_short, text_of(sample))
+}
+
 test "a ring is shallow up to exactly a group of places, and is the reader's on both sides of that" {
   // The contexts "ab" and "ba" have this many places each. Three other contexts have one each.
   count = each(127, 128, 129, 1100)
   text = "ab".repeat(count) + "a!?"
   shallow_count = expect_planned_in_step(text, each(256, 512, 1024), each(false, true))
+  expect shallow_count == if count <= group_size { 5 } else { 3 }
+}
+
+test "a sample's places count towards that group" {
+  count = each(128, 129, 1100)
+  all = concat(["ab".repeat(count), "a!?"])
+  split = each(1, 2, 3, 100, all.size - 3, all.size)
+  shallow_count = expect_planned_in_step(all[split..], each(256, 1024), true, all[..split])
   expect shallow_count == if count <= group_size { 5 } else { 3 }
 }
 
