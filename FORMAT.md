@@ -16,13 +16,18 @@ Blocks follow. Each has 128 KiB of text, or the window's size if that's less. Th
 | 3 | The size of the block's text |
 | 3 | The size of its *kinds* |
 | 3 | The size of its *details*. The two together are no larger than the text |
-| 4 | The CRC-32, as in gzip, of the stream's header and all the text up to the end of this block |
+| 4 | The CRC-32, as in gzip, of the stream's header, any sample's digest, and all the text up to the end of this block |
 | | The kinds, and then the details |
 
 A block with no kinds is *stored*: its details are its text, and after it the odds start again. Any other is a series of tokens that give exactly its text. Tables and odds carry over between blocks.
 
+## A sample
+A sample has from 1 to 1,048,576 bytes, and isn't in the stream. It counts as text that came just before the first block, so its places are in the tables, copies may come from it, and it leaves the window as other text does. The odds learn nothing from it. It's in no block, and isn't part of the text that's checked or returned.
+
+Its *digest* is the 32 bytes of its SHA-256. That isn't in the stream either, but the checksums cover it, so a wrong sample fails the first one even if it has the right id.
+
 ## Tables
-A place's *context* is a + 256b, where a and then b are the two bytes before it. Zeros come before the first byte. Its table, of 4096, is (context × 0x9e3779b1 mod 2^32) / 2^20.
+A place's *context* is a + 256b, where a and then b are the two bytes before it. Zeros come before the first byte, which is the sample's if there is one. Its table, of 4096, is (context × 0x9e3779b1 mod 2^32) / 2^20.
 
 Every place in the text, however it was coded, is put at the front of its table, which keeps the latest *depth* of them. Slot 0 is the front. A copy's slot is looked up in the table of the place where the copy starts, before that place is added. It has to be in use, and at most *window* bytes back. A copy may overlap the bytes that it makes.
 

@@ -40,6 +40,7 @@ fn stream_header_in(bytes: [u8]) -> frame.StreamHeader? fails DecodeError {
 pub unique type Decoder {
   input: streams.Buffer,
   pub readonly max_bytes: Size,
+  sample: Frozen<Prepared>?,
   stage: Stage,
 
   // For claims, all the input that it has been given, and all the text that it has returned.
@@ -54,25 +55,38 @@ pub unique type Decoder {
       and blocks.window.text.size + 4 * rings.size() <= ceiling(stream.options)
   }
   claim every whole: Whole {
-    if may_be(whole, @pushed, @max_bytes) {
+    if may_be(whole, @pushed, @max_bytes, bytes_of(@sample)) {
       @stage.follows(whole, @input.buffered(), @pushed, @returned)
     }
   }
+
+pub spec fn Decoder.sample_bytes(self) -> [u8] { bytes_of(@sample) }
 
 pub spec fn Decoder.has_ended(self) -> Bool { @stage is :ended }
 
 // Whether `next` has no more text to return from the input so far.
 pub spec fn Decoder.is_drained(self) -> Bool { @stage.is_drained(@input.buffered()) }
 
-// Whether the input so far is the start of this stream, and its text isn't too large.
-spec fn may_be(whole: Whole, pushed: [u8], max_bytes: Int) -> Bool {
-  whole.is_valid() and pushed.is_prefix_of(whole.bytes) and whole.text.size <= max_bytes
+// Whether the input so far is the start of this stream, its text isn't too large, and it was
+// written with this sample or with none.
+spec fn may_be(whole: Whole, pushed: [u8], max_bytes: Int, sample: [u8]) -> Bool {
+  whole.is_valid()
+    and pushed.is_prefix_of(whole.bytes)
+    and whole.text.size <= max_bytes
+    and (whole.sample.size == 0 or whole.sample == sample)
 }
 
 type Stage = starting | reading(Stream) | ended | failed(DecodeError)
 
-// `blocks` is made at the first block, which shows whether the text is short.
-type Stream { options: Options, blocks: BlockReader? = none, checksum: u32, text_size: Size = 0 }
+// `sample` is the one that it was written with. `blocks` is made at the first block, which shows
+// whether the text is short.
+type Stream {
+  options: Options,
+  sample: Frozen<Prepared>?,
+  blocks: BlockReader? = none,
+  checksum: u32,
+  text_size: Size = 0,
+}
 
 spec fn Stage.is_ready(self, max_bytes: Int) -> Bool {
   if self is :reading(stream) { stream.is_ready(max_bytes) } else { true }
@@ -120,12 +134,17 @@ spec fn Stage.allowance(self, max_bytes: Int) -> Int {
   }
 }
 
-// A few bytes can stand for megabytes, so set `max_bytes` if strangers choose the input.
-pub fn Decoder.new(max_bytes: Size = system.default_decode_limit) -> Decoder {
+// A few bytes can stand for megabytes, so set `max_bytes` if strangers choose the input. The
+// sample is only used if the stream needs one.
+pub fn Decoder.new(
+  max_bytes: Size = system.default_decode_limit,
+  sample: Sample? = none,
+) -> Decoder {
   claim never panics
   claim result.max_bytes == max_bytes and result.pushed == [] and result.returned == []
+  claim result.sample_bytes() == sample_bytes(sample)
 
-  Decoder { input: streams.Buffer.new(), max_bytes, stage: :starting }
+  Decoder { input: streams.Buffer.new(), max_bytes, sample: sample?.prepared, stage: :starting }
 }
 
 // Adds input, which is held until `next` decodes it.
@@ -134,7 +153,7 @@ pub fn Decoder.push(edit self, bytes: [u8]) {
   claim @pushed == old @pushed + bytes
     and @returned == old @returned
     and @max_bytes == old @max_bytes
-  claim identical(@stage, old @stage)
+  claim identical(@stage, old @stage) and identical(@sample, old @sample)
 
   if @stage is not :failed(_) { @input.push(bytes) }
   @pushed = proof_only(@pushed + bytes)
@@ -150,7 +169,7 @@ pub fn Decoder.next(edit self) -> List<u8>? fails DecodeError {
   claim if (old self).has_ended() { succeeds == (old @input).is_empty() }
   claim if fails or result is none { @is_drained() }
   claim if (old self).is_drained() and succeeds { result is none }
-  claim @pushed == old @pushed and @max_bytes == old @max_bytes
+  claim @pushed == old @pushed and @max_bytes == old @max_bytes and identical(@sample, old @sample)
   claim if succeeds { @returned == old @returned + (result else []) }
   claim @returned.size <= @max_bytes
   claim if succeeds and result is some(block) { 0 < block.size <= 128 * 1024 }
@@ -161,7 +180,7 @@ pub fn Decoder.next(edit self) -> List<u8>? fails DecodeError {
   // A valid stream is never refused, and gives just its own text. All of that comes out once the
   // whole stream is in.
   claim every whole: Whole {
-    if may_be(whole, @pushed, @max_bytes) {
+    if may_be(whole, @pushed, @max_bytes, @sample_bytes()) {
       succeeds
         and @returned.is_prefix_of(whole.text)
         and (result is not none or (@stage is :ended) == (@pushed == whole.bytes))
@@ -180,7 +199,7 @@ pub fn Decoder.finish(take self) fails DecodeError {
   claim if @stage is :failed(error) { fails error }
   claim if @has_ended() { succeeds == @input.is_empty() }
   claim every whole: Whole {
-    if may_be(whole, @pushed, @max_bytes) {
+    if may_be(whole, @pushed, @max_bytes, @sample_bytes()) {
       if @pushed == whole.bytes { succeeds and @returned == whole.text } else { fails :truncated }
     }
   }
@@ -197,7 +216,14 @@ fn Decoder.expect_end(self) fails DecodeError {
 
 // Appends the next block of text to `out`, and returns whether there was one.
 fn Decoder.advance(edit self, edit out: List<u8>) -> Bool fails DecodeError {
-  has_text = @stage.advance(edit @input, @max_bytes, edit out, @pushed, @returned) catch error {
+  has_text = @stage.advance(
+    edit @input,
+    @max_bytes,
+    @sample,
+    edit out,
+    @pushed,
+    @returned,
+  ) catch error {
     @stage = :failed(error)
     fail error
   }
@@ -210,6 +236,7 @@ fn Stage.advance(
   edit self,
   edit input: streams.Buffer,
   max_bytes: Size,
+  sample: Frozen<Prepared>?,
   edit out: List<u8>,
   pushed: ProofOnly<List<u8>>,
   _returned: ProofOnly<List<u8>>,
@@ -235,7 +262,7 @@ fn Stage.advance(
   }
 
   claim every whole: Whole {
-    if may_be(whole, pushed, max_bytes)
+    if may_be(whole, pushed, max_bytes, bytes_of(sample))
         and (old self).follows(whole, (old input).buffered(), pushed, _returned) {
       succeeds
         and @follows(whole, input.buffered(), pushed, _returned + out[old out.size..])
@@ -245,7 +272,7 @@ fn Stage.advance(
 
   if self is :failed(error) { fail error }
   if self is :starting {
-    self = :reading(read_stream_header(edit input, pushed) else return false)
+    self = :reading(read_stream_header(edit input, sample, pushed) else return false)
   }
 
   if edit self is :reading(stream) {
@@ -259,8 +286,11 @@ fn Stage.advance(
 }
 
 // Returns none, and takes no input, until the whole header has arrived.
-fn read_stream_header(edit input: streams.Buffer, _pushed: ProofOnly<List<u8>>) -> Stream?
-    fails DecodeError {
+fn read_stream_header(
+  edit input: streams.Buffer,
+  sample: Frozen<Prepared>?,
+  _pushed: ProofOnly<List<u8>>,
+) -> Stream? fails DecodeError {
   claim if succeeds { (result is none) == lacks_header((old input).buffered()) }
 
   claim if succeeds and result is some(stream) {
@@ -270,8 +300,7 @@ fn read_stream_header(edit input: streams.Buffer, _pushed: ProofOnly<List<u8>>) 
   claim if succeeds and result is none { identical(input, old input) }
 
   claim every whole: Whole {
-    if whole.is_valid()
-        and _pushed.is_prefix_of(whole.bytes)
+    if may_be(whole, _pushed, whole.text.size, bytes_of(sample))
         and (old input).buffered() == _pushed {
       succeeds
         and if result is some(stream) {
@@ -283,10 +312,12 @@ fn read_stream_header(edit input: streams.Buffer, _pushed: ProofOnly<List<u8>>) 
   }
 
   header = try stream_header_in(input.buffered())
-  if header.sample_id is some(id) { fail :needs_sample(id) }
+  if header.sample_id is some(id) and sample?.label.id != id { fail :needs_sample(id) }
 
   input.skip(header.size())
-  Stream { options: header.options, checksum: frame.first_checksum(header.options) }
+  used = if header.sample_id is none { none } else { sample }
+  checksum = frame.first_checksum(header.options, used?.label)
+  Stream { options: header.options, sample: used, checksum }
 }
 
 // Appends a block's text to `out`, and returns its size. Returns none, and takes no input, until
@@ -332,7 +363,7 @@ fn Stream.read_block(
   spec first = old self
   spec waiting = (old input).buffered()
   claim every whole: Whole {
-    if may_be(whole, _pushed, max_bytes) and first.follows(whole, waiting, _pushed) {
+    if may_be(whole, _pushed, max_bytes, whole.sample) and first.follows(whole, waiting, _pushed) {
       succeeds
         and if result is some(size) {
           @has_read(whole, size, input.buffered(), _pushed)
@@ -356,7 +387,12 @@ fn Stream.read_block(
 
   if @blocks is none {
     whole_size = if header.size < frame.full_block_size(@options) { header.size } else { none }
-    @blocks = BlockReader.new(frame.window_size(@options), frame.depth(@options), whole_size)
+    @blocks = BlockReader.new(
+      frame.window_size(@options),
+      frame.depth(@options),
+      whole_size,
+      bytes_of(@sample),
+    )
   }
 
   edit blocks = @blocks else panic("it was just made")

@@ -3,6 +3,7 @@ part of rolz
 // Compresses bytes that arrive in pieces. The output doesn't depend on how they're divided.
 pub unique type Encoder {
   pub readonly options: Options,
+  sample: Frozen<Prepared>?,
   blocks: BlockWriter,
   checksum: u32,
   has_header: Bool = false,
@@ -13,9 +14,9 @@ pub unique type Encoder {
   pub readonly written: ProofOnly<List<u8>> = proof_only([]),
 }
   claim if @has_header {
-    has_written(@written, @given, @options, @blocks, @checksum)
+    has_written(@written, @given, @options, bytes_of(@sample), @blocks, @checksum)
   } else {
-    @written.size == 0 and is_at_start(@given, @options, @blocks, @checksum)
+    @written.size == 0 and is_at_start(@given, @options, bytes_of(@sample), @blocks, @checksum)
   }
   claim is_set_up(@blocks, @options) and @blocks.tables.rings.is_uncut()
   claim @blocks.window.waiting_size() < frame.full_block_size(@options) + lookahead
@@ -26,6 +27,8 @@ pub unique type Encoder {
   // A slot takes 4 bytes for its place and 1 for its tag.
   claim @blocks.window.text.size + 5 * @blocks.tables.rings.size() <= ceiling(@options)
 
+pub spec fn Encoder.sample_bytes(self) -> [u8] { bytes_of(@sample) }
+
 spec fn is_set_up(blocks: BlockWriter, options: Options) -> Bool {
   blocks.has_recorded()
     and blocks.window.size == frame.window_size(options)
@@ -33,12 +36,14 @@ spec fn is_set_up(blocks: BlockWriter, options: Options) -> Bool {
     and blocks.window.at <= most_coded(options)
 }
 
-pub fn Encoder.new(options: Options = Options {}) -> Encoder {
+pub fn Encoder.new(options: Options = Options {}, sample: Sample? = none) -> Encoder {
   claim never panics
   claim result.options == options and result.given == [] and result.written == []
+  claim result.sample_bytes() == sample_bytes(sample)
 
-  blocks = BlockWriter.new(frame.window_size(options), frame.depth(options))
-  Encoder { options, blocks, checksum: frame.first_checksum(options) }
+  ready = sample?.prepared
+  blocks = BlockWriter.new(frame.window_size(options), frame.depth(options), bytes_of(ready))
+  Encoder { options, sample: ready, blocks, checksum: frame.first_checksum(options, ready?.label) }
 }
 
 // Takes the next bytes, and appends to `out` any blocks that they complete.
@@ -46,11 +51,12 @@ pub fn Encoder.write(edit self, bytes: [u8], edit out: List<u8>) {
   claim never panics
   claim terminates
   claim @options == old @options and @blocks.window.waiting_size() >= min(bytes.size, lookahead)
+  claim identical(@sample, old @sample)
   claim @has_header and @given == old @given + bytes
   claim (old out).is_prefix_of(out) and @written == old @written + out[old out.size..]
 
   if not @has_header {
-    header = frame.stream_header(frame.StreamHeader { options: @options })
+    header = frame.stream_header(frame.header_for(@options, @sample?.label))
     out.extend(header)
     @written = proof_only(header)
     @has_header = true
@@ -67,23 +73,34 @@ pub fn Encoder.write(edit self, bytes: [u8], edit out: List<u8>) {
     invariant min(taken, lookahead) <= @blocks.window.waiting_size() < full_size + lookahead
 
     // What's written is always the start of a valid stream of what has been taken.
-    invariant has_written(@written, @given, @options, @blocks, @checksum)
+    invariant has_written(@written, @given, @options, bytes_of(@sample), @blocks, @checksum)
       and @given == old @given + bytes[..taken]
     decreases bytes.size - taken
 
     piece = bytes[taken..].first_items(full_size + lookahead - @blocks.window.waiting_size())
     spec without_piece = @blocks
     @blocks.add_text(piece)
-    proof text_can_wait(@written, @given, piece, @options, without_piece, @blocks, @checksum)
+    proof text_can_wait(
+      @written,
+      @given,
+      piece,
+      @options,
+      bytes_of(@sample),
+      without_piece,
+      @blocks,
+      @checksum,
+    )
     @given = proof_only(@given + piece)
     taken += piece.size
     if @blocks.window.waiting_size() == full_size + lookahead {
+      if not @has_block { @blocks.record_sample() }
       spec (blocks, checksum, out_size) = (@blocks, @checksum, out.size)
       write_block(edit @blocks, edit @checksum, full_size, edit out)
       proof full_block_goes_on(
         @written,
         @given,
         @options,
+        bytes_of(@sample),
         blocks,
         checksum,
         out[out_size..],
@@ -101,9 +118,14 @@ pub fn Encoder.finish(take self, edit out: List<u8>) {
   claim never panics
   claim terminates
   claim (old out).is_prefix_of(out)
-  claim Whole { text: @given, options: @options, bytes: @written + out[old out.size..] }.is_valid()
+  claim Whole {
+    text: @given,
+    options: @options,
+    sample: @sample_bytes(),
+    bytes: @written + out[old out.size..],
+  }.is_valid()
 
-  spec (text, options, earlier) = (@given, @options, @written)
+  spec (text, options, sample) = (@given, @options, @sample_bytes())
 
   // These are only read ahead, and never coded.
   @write([u8(0); lookahead], edit out)
@@ -111,7 +133,11 @@ pub fn Encoder.finish(take self, edit out: List<u8>) {
     (@written, @given, @blocks, @checksum, out.size)
   var Encoder { blocks, checksum, has_block, .. } = take self
   size = blocks.window.waiting_size() - lookahead
-  if not has_block { blocks.plan_for_only(size) }
+  if not has_block {
+    blocks.plan_for_only(size)
+    blocks.record_sample()
+  }
+
   spec planned = blocks
   write_block(edit blocks, edit checksum, size, edit out)
 
@@ -120,6 +146,7 @@ pub fn Encoder.finish(take self, edit out: List<u8>) {
     given,
     text,
     options,
+    sample,
     planned,
     last_checksum,
     out[out_size..],

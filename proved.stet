@@ -7,7 +7,7 @@ pub proof fn bytes_come_back(bytes: [u8], options: Options) {
   claim rolz.decompress(rolz.compress(bytes, options)) == bytes
 
   // `compress` writes a valid stream, and `decompress` reads any of those.
-  prove Whole { text: bytes, options, bytes: rolz.compress(bytes, options) }.is_valid()
+  prove Whole { text: bytes, options, sample: [], bytes: rolz.compress(bytes, options) }.is_valid()
 }
 
 pub proof fn a_cut_stream_is_refused(bytes: [u8], options: Options, size: Size) {
@@ -27,11 +27,15 @@ pub fn round_trip(
   claim terminates
 
   stream = write_in_pieces(text, options, text_sizes)
-  read_in_pieces(stream, stream_sizes, proof_only(Whole { text, options, bytes: stream }))
+  read_in_pieces(
+    stream,
+    stream_sizes,
+    proof_only(Whole { text, options, sample: [], bytes: stream }),
+  )
 }
 
 fn write_in_pieces(text: [u8], options: Options, sizes: [Size]) -> List<u8> {
-  claim Whole { text, options, bytes: result }.is_valid()
+  claim Whole { text, options, sample: [], bytes: result }.is_valid()
 
   var encoder = Encoder.new(options), stream = List<u8>(), at: Size = 0
   for size in sizes {

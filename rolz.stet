@@ -2,14 +2,16 @@
 
 pub module
 
-part encoder, decoder, proofs/encoder, proofs/decoder
+part sample, encoder, decoder, proofs/encoder, proofs/decoder
 
+import crc
 import streams
 import system
 import ./codec/block_reader { BlockReader, Meant }
 import ./codec/block_writer { BlockWriter }
 import ./codec/contexts { context_size }
 import ./codec/frame
+import ./codec/prepared { Prepared, bytes_of }
 import ./codec/rings { most_size }
 import ./codec/rules { Source }
 import ./codec/search { lookahead }
@@ -37,30 +39,34 @@ spec fn most_coded(options: Options) -> Int {
   most_kept(frame.window_size(options), most_size(frame.depth(options))) + frame.max_block_size
 }
 
-pub fn compress(bytes: [u8], options: Options = Options {}) -> List<u8> {
+pub fn compress(bytes: [u8], options: Options = Options {}, sample: Sample? = none) -> List<u8> {
   claim never panics
   claim terminates
-  claim Whole { text: bytes, options, bytes: result }.is_valid()
+  claim Whole { text: bytes, options, sample: sample_bytes(sample), bytes: result }.is_valid()
 
-  var encoder = Encoder.new(options), out = List<u8>()
+  var encoder = Encoder.new(options, sample), out = List<u8>()
   encoder.write(bytes, edit out)
   encoder.finish(edit out)
   out
 }
 
-// A few bytes can stand for megabytes, so set `max_bytes` if strangers choose the input.
-pub fn decompress(bytes: [u8], max_bytes: Size = system.default_decode_limit) -> List<u8>
-    fails DecodeError {
+// A few bytes can stand for megabytes, so set `max_bytes` if strangers choose the input. The
+// sample is only used if the stream needs one.
+pub fn decompress(
+  bytes: [u8],
+  max_bytes: Size = system.default_decode_limit,
+  sample: Sample? = none,
+) -> List<u8> fails DecodeError {
   claim never panics
   claim terminates
   claim if succeeds { result.size <= max_bytes }
   claim every whole: Whole {
-    if may_be(whole, bytes, max_bytes) {
+    if may_be(whole, bytes, max_bytes, sample_bytes(sample)) {
       if bytes == whole.bytes { succeeds and result == whole.text } else { fails :truncated }
     }
   }
 
-  var decoder = Decoder.new(max_bytes), out = List<u8>()
+  var decoder = Decoder.new(max_bytes, sample), out = List<u8>()
   decoder.push(bytes)
   loop {
     invariant decoder.pushed == bytes and decoder.returned == out

@@ -1,6 +1,7 @@
 // The headers of a stream and of its blocks. FORMAT.md describes them.
 
 import crc
+import sha256
 import ./contexts { Depth }
 import ./window { WindowSize }
 
@@ -65,10 +66,40 @@ pub fn parse_stream_header(bytes: [u8]) -> StreamHeader? fails Foreign {
   StreamHeader { options, sample_id: try bytes.le32(id_start) }
 }
 
+// What a stream's header and checksums take from its sample.
+pub data Label { id: u32, digest: [u8; 32] }
+
+pub fn Label.of(sample: [u8]) -> Label {
+  require sample.size > 0
+  claim result == label_for(sample)
+
+  Label { id: crc.crc32(0, sample), digest: sha256.sha256(sample) }
+}
+
+pub spec fn label_for(sample: [u8]) -> Label? {
+  opaque
+
+  claim (result is none) == (sample.size == 0)
+  claim if result is some(label) { label.id == crc.crc32_of(0, sample) }
+
+  if sample.size == 0 { return none }
+  Label { id: crc.crc32_of(0, sample), digest: sha256.sha256_of(sample) }
+}
+
+pub fn header_for(options: Options, label: Label?) -> StreamHeader {
+  StreamHeader { options, sample_id: label?.id }
+}
+
 // A block's checksum covers the stream's header and all the text so far, so a block that's missing
 // or out of order is noticed too.
-pub fn first_checksum(options: Options) -> u32 {
-  crc.crc32(0, stream_header(StreamHeader { options }))
+//
+// It also covers a digest of the sample. Another CRC wouldn't do: if two samples have the same id,
+// a page that copies all of either one has the same CRC too.
+pub fn first_checksum(options: Options, label: Label?) -> u32 {
+  claim never panics
+
+  checksum = crc.crc32(0, stream_header(header_for(options, label)))
+  if label is some(known) { crc.crc32(checksum, known.digest) } else { checksum }
 }
 
 pub fn next_checksum(checksum: u32, text: [u8]) -> u32 { crc.crc32(checksum, text) }

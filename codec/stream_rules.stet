@@ -1,38 +1,42 @@
 // What the claims mean by a stream that keeps the rules. None of this is built into a program.
 
 import ./contexts { context_size }
-import ./frame { BlockHeader, Options, StreamHeader, block_header_size }
+import ./frame { BlockHeader, Options, block_header_size }
 import ./rules { Source }
 import ./tokens { Beliefs, first_beliefs }
 
-// A text, and bytes that may be its stream.
-pub spec data Whole { text: List<u8>, options: Options, bytes: List<u8> }
+// A text, and bytes that may be its stream. The sample is empty if there's none.
+pub spec data Whole { text: List<u8>, options: Options, sample: List<u8>, bytes: List<u8> }
 
 // Where an end has got to between blocks, in the text and in the bytes.
 pub spec data Progress { text_size: Int, offset: Int, beliefs: Beliefs, checksum: u32 }
 
-pub spec fn first_progress(options: Options) -> Progress {
+pub spec fn first_progress(options: Options, sample: [u8]) -> Progress {
+  label = frame.label_for(sample)
   Progress {
     text_size: 0,
-    offset: StreamHeader { options }.size(),
+    offset: frame.header_for(options, label).size(),
     beliefs: first_beliefs(),
-    checksum: frame.first_checksum(options),
+    checksum: frame.first_checksum(options, label),
   }
 }
 
 pub spec fn Whole.is_valid(self) -> Bool {
   opaque
-  frame.stream_header(StreamHeader { options: @options }).is_prefix_of(@bytes)
-    and @goes_on_from(first_progress(@options))
+  frame.stream_header(frame.header_for(@options, frame.label_for(@sample))).is_prefix_of(@bytes)
+    and @goes_on_from(first_progress(@options, @sample))
 }
 
-// The text, after the two zeros that are its first context.
-pub spec fn Whole.history(self) -> List<u8> { [0, 0] + @text }
+// The text, after the sample and the two zeros that are the first context.
+pub spec fn Whole.history(self) -> List<u8> { [0, 0] + @sample + @text }
+
+// Where a position in the text is in that.
+pub spec fn Whole.place_of(self, position: Int) -> Int { context_size + @sample.size + position }
 
 pub spec fn Whole.source_up_to(self, text_size: Int) -> Source {
   Source {
     text: @history(),
-    end: context_size + text_size,
+    end: @place_of(text_size),
     window_size: frame.window_size(@options),
     depth: frame.depth(@options),
   }
@@ -86,7 +90,7 @@ pub spec fn Whole.has_block(self, now: Progress, header: BlockHeader, beliefs: B
     and next.offset <= @bytes.size
     and header.checksum == frame.next_checksum(now.checksum, @text[now.text_size..next.text_size])
     and @source_up_to(next.text_size).is_block(
-      context_size + now.text_size,
+      @place_of(now.text_size),
       @bytes[kinds_start..details_start],
       @bytes[details_start..next.offset],
       now.beliefs,

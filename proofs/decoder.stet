@@ -24,12 +24,13 @@ spec fn Stream.progress(self, waiting: [u8], pushed: [u8]) -> Progress {
 
 spec fn Stream.follows(self, whole: Whole, waiting: [u8], pushed: [u8]) -> Bool {
   @options == whole.options
+    and bytes_of(@sample) == whole.sample
     and @text_size <= whole.text.size
     and waiting.size <= pushed.size
     and waiting == pushed[pushed.size - waiting.size..]
     and whole.goes_on_from(@progress(waiting, pushed))
     and if @blocks is some(blocks) {
-      blocks.window.is_tail_of(whole.history(), context_size + @text_size)
+      blocks.window.is_tail_of(whole.history(), whole.place_of(@text_size))
     } else {
       @text_size == 0
     }
@@ -108,7 +109,7 @@ proof fn block_has_come(
   require if stream.blocks is some(own) {
     blocks.window == own.window
   } else {
-    blocks.window.text == [0, 0] and blocks.window.at == context_size
+    blocks.window.starts_after(bytes_of(stream.sample))
   }
 
   claim every whole: Whole {

@@ -1,8 +1,8 @@
 part of rolz
 
-// Whether the window's text is the end of all that was given.
-spec fn holds_end_of(blocks: BlockWriter, given: [u8]) -> Bool {
-  (history, window) = ([0, 0] + given, blocks.window)
+// Whether the window's text is the end of the sample and all that was given.
+spec fn holds_end_of(blocks: BlockWriter, sample: [u8], given: [u8]) -> Bool {
+  (history, window) = ([0, 0] + sample + given, blocks.window)
   dropped = history.size - window.text.size
   context_size <= window.at <= window.text.size
     and (dropped == 0 or (dropped > 0 and window.at >= context_size + window.size))
@@ -18,22 +18,29 @@ spec fn progress_of(written: [u8], given: [u8], blocks: BlockWriter, checksum: u
   }
 }
 
-spec fn is_at_start(given: [u8], options: Options, blocks: BlockWriter, checksum: u32) -> Bool {
+spec fn is_at_start(
+  given: [u8],
+  options: Options,
+  sample: [u8],
+  blocks: BlockWriter,
+  checksum: u32,
+) -> Bool {
   given.size == 0
-    and blocks.window.text == [0, 0]
-    and blocks.window.at == context_size
-    and blocks.model.beliefs() == first_progress(options).beliefs
-    and checksum == frame.first_checksum(options)
+    and blocks.window.starts_after(sample)
+    and blocks.model.beliefs() == first_progress(options, sample).beliefs
+    and checksum == first_progress(options, sample).checksum
 }
 
 spec fn starts_with(
   whole: Whole,
   options: Options,
+  sample: [u8],
   written: [u8],
   given: [u8],
   text_size: Int,
 ) -> Bool {
   whole.options == options
+    and whole.sample == sample
     and written.is_prefix_of(whole.bytes)
     and 0 <= text_size <= min(given.size, whole.text.size)
     and every i in 0..text_size { whole.text[i] == given[i] }
@@ -44,13 +51,15 @@ spec fn has_written(
   written: [u8],
   given: [u8],
   options: Options,
+  sample: [u8],
   blocks: BlockWriter,
   checksum: u32,
 ) -> Bool {
   opaque
   now = progress_of(written, given, blocks, checksum)
-  holds_end_of(blocks, given) and every whole: Whole {
-    if starts_with(whole, options, written, given, now.text_size) and whole.goes_on_from(now) {
+  holds_end_of(blocks, sample, given) and every whole: Whole {
+    if starts_with(whole, options, sample, written, given, now.text_size)
+        and whole.goes_on_from(now) {
       whole.is_valid()
     }
   }
@@ -61,15 +70,16 @@ proof fn text_can_wait(
   given: [u8],
   piece: [u8],
   options: Options,
+  sample: [u8],
   before: BlockWriter,
   after: BlockWriter,
   checksum: u32,
 ) {
-  require has_written(written, given, options, before, checksum),
+  require has_written(written, given, options, sample, before, checksum),
     identical(after.model, before.model)
   require after.window.text == before.window.text + piece
   require (after.window.at, after.window.size) == (before.window.at, before.window.size)
-  claim has_written(written, given + piece, options, after, checksum)
+  claim has_written(written, given + piece, options, sample, after, checksum)
 }
 
 // Whether these bytes are a header and a payload for the writer's next `size` bytes.
@@ -113,14 +123,14 @@ proof fn block_is_in_stream(
   spec now = progress_of(written, given, before, first_checksum)
   spec next = progress_of(written + bytes, given, after, checksum)
 
-  require holds_end_of(before, given),
+  require holds_end_of(before, whole.sample, given),
     is_set_up(after, whole.options),
     before.window.size == after.window.size
   require is_written_block(bytes, size, before, first_checksum, after, checksum),
     size <= frame.full_block_size(whole.options)
-  require starts_with(whole, whole.options, written + bytes, given, next.text_size)
+  require starts_with(whole, whole.options, whole.sample, written + bytes, given, next.text_size)
 
-  claim starts_with(whole, whole.options, written, given, now.text_size)
+  claim starts_with(whole, whole.options, whole.sample, written, given, now.text_size)
   claim whole.header_at(now.offset) is some(header)
     and header.size == size
     and now.after(header, next.beliefs) == next
@@ -133,7 +143,7 @@ proof fn block_is_in_stream(
     rules.block_is_same(
       whole.source_up_to(next.text_size),
       after.source(),
-      context_size + next.text_size - after.window.at,
+      whole.place_of(next.text_size) - after.window.at,
       after.window.at - size,
       bytes[start..middle],
       bytes[middle..],
@@ -147,6 +157,7 @@ proof fn full_block_goes_on(
   written: [u8],
   given: [u8],
   options: Options,
+  sample: [u8],
   before: BlockWriter,
   first_checksum: u32,
   bytes: [u8],
@@ -155,21 +166,21 @@ proof fn full_block_goes_on(
 ) {
   spec size = frame.full_block_size(options)
 
-  require has_written(written, given, options, before, first_checksum),
+  require has_written(written, given, options, sample, before, first_checksum),
     is_set_up(before, options),
     is_set_up(after, options)
   require is_written_block(bytes, size, before, first_checksum, after, checksum)
 
-  claim has_written(written + bytes, given, options, after, checksum)
+  claim has_written(written + bytes, given, options, sample, after, checksum)
 
   (now, next) = (
     progress_of(written, given, before, first_checksum),
     progress_of(written + bytes, given, after, checksum),
   )
   prove every whole: Whole {
-    if starts_with(whole, options, written + bytes, given, next.text_size)
+    if starts_with(whole, options, sample, written + bytes, given, next.text_size)
         and whole.goes_on_from(next) {
-      starts_with(whole, options, written, given, now.text_size) and whole.goes_on_from(now)
+      starts_with(whole, options, sample, written, given, now.text_size) and whole.goes_on_from(now)
     }
   } by {
     block_is_in_stream(whole, written, given, size, before, first_checksum, bytes, after, checksum)
@@ -181,6 +192,7 @@ proof fn last_block_ends(
   given: [u8],
   text: [u8],
   options: Options,
+  sample: [u8],
   before: BlockWriter,
   first_checksum: u32,
   bytes: [u8],
@@ -189,14 +201,14 @@ proof fn last_block_ends(
 ) {
   spec size = before.window.waiting_size() - lookahead
 
-  require has_written(written, given, options, before, first_checksum),
+  require has_written(written, given, options, sample, before, first_checksum),
     is_set_up(before, options),
     is_set_up(after, options)
   require is_written_block(bytes, size, before, first_checksum, after, checksum),
     size < frame.full_block_size(options)
   require text.is_prefix_of(given), given.size == text.size + lookahead
 
-  spec whole = Whole { text, options, bytes: written + bytes }
+  spec whole = Whole { text, options, sample, bytes: written + bytes }
   claim whole.is_valid()
 
   block_is_in_stream(whole, written, given, size, before, first_checksum, bytes, after, checksum)

@@ -1,0 +1,118 @@
+// Writes and reads pages that start from a sample, as a caller does.
+
+import rolz {
+  Decoder, Encoder, Options, Sample, SampleTooLarge, compress, decompress, needed_sample,
+}
+import ../codec/samples { noise, page }
+
+test "a page that repeats its sample takes a few bytes, at each level" {
+  text = noise(8000)
+  sample = Sample.new(text)
+  expect compress(text).size == 8019
+  for level in 1..=7 {
+    stream = compress(text, Options { level }, sample)
+    expect stream.size < 100
+    expect decompress(stream, max_bytes: 8000, sample: sample) == text
+    expect decompress(stream, max_bytes: 7999, sample: sample) fails :too_large(7999)
+  }
+}
+
+test "a stream names its sample, and reads with that one" {
+  sample = Sample.new("123456789")
+  stream = compress("hello", sample: sample)
+  expect sample.id == 3_421_780_262 and needed_sample(stream[..16]) == sample.id
+  expect decompress(stream, sample: sample) == "hello".bytes
+  for size in 0..stream.size {
+    expect decompress(stream[..size], sample: sample) fails :truncated
+  }
+}
+
+test "a reader that has no sample, or another, keeps failing with the id that's needed" {
+  stream = compress("hello", sample: Sample.new("123456789"))
+  other: Sample? = each(none, Sample.new(""), Sample.new("12345678"))
+  expect decompress(stream, sample: other) fails :needs_sample(0xcbf4_3926)
+
+  var decoder = Decoder.new(sample: other)
+  decoder.push(stream[..9])
+  expect decoder.next() is none
+  for byte in stream[9..] {
+    decoder.push([byte])
+    expect decoder.next() fails :needs_sample(0xcbf4_3926)
+  }
+
+  expect decoder.finish() fails :needs_sample(0xcbf4_3926)
+}
+
+test "a wrong sample that has the right id gives no text" {
+  (text, twin) = ("plumless".repeat(100), "buckeroo".repeat(100))
+  (right, wrong) = (Sample.new(text), Sample.new(twin))
+  expect right.id == 0x5e9d_353b and wrong.id == 0x5e9d_353b
+
+  stream = compress(text, Options { level: each(1..=7), window_bits: each(10, 22) }, right)
+  expect decompress(stream, sample: right) == text.bytes
+  var decoder = Decoder.new(sample: wrong)
+  decoder.push(stream)
+  expect decoder.next() fails :damaged(10)
+}
+
+test "a sample whose id is 0 isn't taken for none" {
+  (zero, empty) = (Sample.new([u8(0x9d), 0x0a, 0xd9, 0x6d]), Sample.new(""))
+  expect zero.id == 0 and empty.id == 0
+
+  stream = compress("hello", sample: zero)
+  expect needed_sample(stream) == 0 and decompress(stream, sample: zero) == "hello".bytes
+  expect decompress(stream) fails :needs_sample(0)
+  expect decompress(stream, sample: empty) fails :needs_sample(0)
+}
+
+test "a sample leaves the window as other text does" {
+  extra = each(0, 1)
+  (text, sample) = (noise(1024)[..1000], Sample.new(concat([noise(1024), "!".repeat(extra)])))
+  stream = compress(text, Options { window_bits: 10 }, sample)
+  expect if extra == 0 { stream.size < 100 } else { stream.size > 1000 }
+  expect decompress(stream, sample: sample) == text
+}
+
+test "an empty sample is none, and a stream that needs none ignores the reader's" {
+  stream = compress(page(3000))
+  expect compress(page(3000), sample: Sample.new("")) == stream and needed_sample(stream) is none
+  expect decompress(stream, sample: Sample.new(each("", "123456789", "<li>lecture"))) == page(3000)
+}
+
+test "an empty page needs its sample too" {
+  sample = Sample.new("123456789")
+  stream = compress("", sample: sample)
+  expect stream.size == 23 and needed_sample(stream) == sample.id
+  expect decompress(stream, sample: sample) == []
+}
+
+test "a sample can have a mebibyte, and no more" {
+  expect Sample.new(List.filled(1_048_576, u8(0))).id == 0xa738_ea1c
+  expect Sample.new(List.filled(1_048_577, u8(0))) fails SampleTooLarge { size: 1_048_577 }
+}
+
+test "nothing that's done with a sample changes what it writes" {
+  options = Options { level: each(4, 7), window_bits: each(10, 22) }
+  (a, b, sample) = (page(2500, seed: 2), page(2500, seed: 3), Sample.new(page(3000)))
+  (first_a, first_b) = (compress(a, options, sample), compress(b, options, sample))
+
+  var damaged = copy first_b
+  damaged[30] ^= 1
+  expect decompress(damaged, sample: sample) fails :damaged(10)
+  var dropped = Decoder.new(sample: sample)
+  dropped.push(first_b[..first_b.size / 2])
+  _ = dropped.next()
+
+  var a_encoder = Encoder.new(options, sample), a_out = List<u8>()
+  var b_encoder = Encoder.new(options, sample), b_out = List<u8>()
+  for i in 0..a.size {
+    a_encoder.write([a[i]], edit a_out)
+    b_encoder.write([b[i]], edit b_out)
+  }
+
+  a_encoder.finish(edit a_out)
+  b_encoder.finish(edit b_out)
+  expect a_out == first_a and b_out == first_b
+  expect compress(a, options, Sample.new(page(3000))) == first_a
+  expect decompress(first_a, sample: sample) == a and decompress(first_b, sample: sample) == b
+}
