@@ -1,6 +1,6 @@
 // Checks the package's streams with the plain reader, which fails if a copy breaks a rule.
 
-import rolz { Level, Options, compress }
+import rolz { Level, Options, Sample, compress }
 import ../codec/samples { Piece, noise, page, text_of }
 import ./plain { read_stream }
 
@@ -13,6 +13,13 @@ test "the plain reader gets the text back, and finds no fault" (
 ) {
   text = concat([text_of(pieces, seed), page(500, seed), text_of(pieces, seed)])
   expect read_stream(compress(text, Options { level, window_bits: 10 })).text == text
+}
+
+test "nor after a sample" (pieces: Pieces, level: Level, seed: u8) {
+  sample = concat([page(700, seed), text_of(pieces, seed)])
+  text = concat([text_of(pieces, seed), page(500, seed)])
+  stream = compress(text, Options { level, window_bits: 10 + seed % 3 }, Sample.new(sample))
+  expect read_stream(stream, sample).text == text
 }
 
 test "nor in a text that slides through the window many times" {

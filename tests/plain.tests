@@ -1,7 +1,7 @@
 // A slow reader that's written from FORMAT.md, and shares no code with the package. It never drops
 // text, and at each copy it also checks the writer's choice against every other slot.
 
-import ./plain_model { Odds, Use, crc32, length_starts, slot_starts }
+import ./plain_model { Odds, Use, crc32, first_checksum, length_starts, slot_starts }
 
 pub type Fault = malformed | out_of_window | other_context | cheaper_slot_missed
 
@@ -46,10 +46,18 @@ pub type Reader {
   were_copies: (Bool, Bool) = (false, false),
 }
 
-pub fn read_stream(stream: [u8]) -> Reader {
-  if not stream.starts_with("RLZ1") { fail Fault.malformed }
+// The sample has to be the one that the stream was written with.
+pub fn read_stream(stream: [u8], sample: [u8] = []) -> Reader {
+  if not stream.starts_with(if sample.is_empty() { "RLZ1" } else { "RLZS" }) {
+    fail Fault.malformed
+  }
+
+  var at = if sample.is_empty() { 6 } else { 10 }
+  if number_in(stream[6..at]) != crc32(0, sample) { fail Fault.malformed }
+
   var reader = Reader { depth: 8 << stream[4], window: 1 << stream[5] }
-  var at = 6, checksum = crc32(0, stream[..6])
+  var checksum = first_checksum(stream[..at], sample)
+  reader.read_stored(sample)
   loop {
     size = number_in(stream[at..at + 3])
     kinds = stream[at + 13..][..number_in(stream[at + 3..at + 6])]
@@ -68,6 +76,7 @@ pub fn read_stream(stream: [u8]) -> Reader {
   }
 
   if at != stream.size { fail Fault.malformed }
+  reader.text.remove_range(0, sample.size)
   reader
 }
 

@@ -1,5 +1,7 @@
 // What the plain reader and the plain writer share. It follows FORMAT.md, and not the package.
 
+import sha256
+
 pub const length_starts = [3, 4, 5, 6, 7, 8, 9, 11, 13, 17, 21, 29, 45, 77, 141, 269, 4365]
 pub const slot_starts = [0, 1, 2, 3, 4, 6, 8, 12, 16, 24, 32, 48, 64, 128, 256, 512, 1024]
 
@@ -33,4 +35,9 @@ pub fn crc32(earlier: Int, bytes: [u8]) -> Int {
   }
 
   register ^ 0xffff_ffff
+}
+
+// Both this and the package use std's SHA-256, so same_bytes.tests has a stream that didn't.
+pub fn first_checksum(header: [u8], sample: [u8]) -> Int {
+  crc32(0, if sample.is_empty() { copy header } else { concat([header, sha256.sha256(sample)]) })
 }

@@ -1,7 +1,7 @@
 // A slow writer that shares no code with the package, which has to write exactly the same bytes.
 // It never drops text, and it tries every slot at every place.
 
-import ./plain_model { Odds, Use, crc32, length_starts, slot_starts }
+import ./plain_model { Odds, Use, crc32, first_checksum, length_starts, slot_starts }
 
 // Costs and gains are in 32768ths of a bit.
 const bit = 32768
@@ -50,14 +50,18 @@ type Writer {
   were_copies: (Bool, Bool) = (false, false),
 }
 
-pub fn write_stream(text: [u8], level: Int, window_bits: Int) -> List<u8> {
-  var writer = Writer { depth: 8 << level, window: 1 << window_bits, text }
-  var stream = concat(["RLZ1", [u8(level), u8(window_bits)]])
-  var checksum = crc32(0, stream)
+pub fn write_stream(text: [u8], level: Int, window_bits: Int, sample: [u8] = []) -> List<u8> {
+  var writer = Writer { depth: 8 << level, window: 1 << window_bits, text: concat([sample, text]) }
+  for _ in sample { writer.pass() }
+
+  var stream =
+    concat([if sample.is_empty() { "RLZ1" } else { "RLZS" }, [u8(level), u8(window_bits)]])
+  if not sample.is_empty() { stream.put_le32(u32(crc32(0, sample))) }
+  var checksum = first_checksum(stream, sample)
   full_size = min(writer.window, 128 * 1024)
   for start in 0..=text.size by full_size {
     block = text[start..].first_items(full_size)
-    var (kinds, details) = writer.write_tokens(start + block.size)
+    var (kinds, details) = writer.write_tokens(sample.size + start + block.size)
     if kinds.size + details.size >= block.size {
       (kinds, details) = ([], block)
       (writer.odds, writer.were_copies) = (Map(), (false, false))

@@ -1,6 +1,7 @@
 // Checks that the package writes exactly what the plain writer does, and reads that back.
 
-import rolz { Level, Options, compress, decompress }
+import codec
+import rolz { Level, Options, Sample, compress, decompress }
 import ../codec/samples { Piece, noise, page, text_of }
 import ./plain_writer { write_stream }
 
@@ -8,10 +9,11 @@ type Pieces = List<Piece> where it.size <= 8
 
 const real_text: [u8] = embed "../FORMAT.md"
 
-fn expect_same(text: [u8], options: Options) {
-  stream = write_stream(text, options.level, options.window_bits)
-  expect compress(text, options) == stream
-  expect decompress(stream) == text
+fn expect_same(text: [u8], options: Options, sample_text: [u8] = []) {
+  sample: Sample? = if sample_text.is_empty() { none } else { Sample.new(sample_text) }
+  stream = write_stream(text, options.level, options.window_bits, sample_text)
+  expect compress(text, options, sample) == stream
+  expect decompress(stream, sample: sample) == text
 }
 
 test "generated text is written as the plain writer does" (pieces: Pieces, level: Level, seed: u8) {
@@ -34,4 +36,37 @@ test "so is text that slides through the window, with a stored block in it" {
 
 test "so is a run that's longer than any copy" {
   expect_same(concat(["<p>", List.filled(9000, u8(each(0, 32))), "</p>"]), Options { level: 1 })
+}
+
+test "so is generated text after a sample" (
+  sample: Pieces,
+  pieces: Pieces,
+  level: Level,
+  seed: u8,
+) {
+  text = concat([text_of(pieces, seed), page(200, seed), text_of(sample, seed)])
+  window_bits = if seed % 2 == 0 { 10 } else { 22 }
+  expect_same(text, Options { level, window_bits }, text_of(sample, seed))
+}
+
+test "so is real text, after a sample that's of any size around a context or the window" {
+  split = each(1, 2, 3, 4, 5, 1023, 1024, 1025, 1026, 1027, 2500)
+  text = real_text[split..][..each(1000, 1100)]
+  expect_same(text, Options { level: 5, window_bits: 10 }, real_text[..split])
+}
+
+test "so is text after a sample that fills its tables, at each level" {
+  (text, sample) = (noise(600, seed: 2).map(byte => byte % 2), noise(4500).map(byte => byte % 2))
+  expect_same(text, Options { level: each(1..=7), window_bits: each(11, 22) }, sample)
+}
+
+test "so is a copy that starts in the sample's last bytes, and runs on into the page" {
+  expect_same("abcdefg".repeat(9), Options {}, "<p>fgabcdefg".first_bytes(each(3..=12)))
+  expect_same("a".repeat(50), Options {}, "a".repeat(each(1..=5)))
+}
+
+// This was put together from FORMAT.md, with Python's zlib and hashlib.
+test "a stream with a sample has the id and the digest that other tools give" {
+  expect codec.hex(compress("hello", sample: Sample.new("123456789")))
+    == "524c5a5304162639f4cb0500000000000500003f3630ca68656c6c6f"
 }
