@@ -9,12 +9,19 @@ import rolz
 data Command {
   decompress: Bool,       // decompress instead
   level: rolz.Level = 4,  // the effort, from 1 to 7
+  sample: cli.File?,      // a sample to start from, which decompressing then needs too
 }
 
-Command is cli.Cli { decompress as "-d --decompress", level as "-l --level" }
+Command is cli.Cli {
+  decompress as "-d --decompress", level as "-l --level", sample as "--sample"
+}
 
-fn compress(level: rolz.Level) {
-  var encoder = rolz.Encoder.new(rolz.Options { level }), out = List<u8>()
+fn read_sample(file: cli.File?) -> rolz.Sample? {
+  rolz.Sample.new(io.read((try file).path(), max_bytes: rolz.max_sample_size))
+}
+
+fn compress(level: rolz.Level, sample: rolz.Sample?) {
+  var encoder = rolz.Encoder.new(rolz.Options { level }, sample), out = List<u8>()
   while io.read_stdin_chunk() is some(piece) {
     encoder.write(piece, edit out)
     io.write_stdout(out)
@@ -25,8 +32,8 @@ fn compress(level: rolz.Level) {
   io.write_stdout(out)
 }
 
-fn decompress() {
-  var decoder = rolz.Decoder.new()
+fn decompress(sample: rolz.Sample?) {
+  var decoder = rolz.Decoder.new(sample: sample)
   while io.read_stdin_chunk() is some(piece) {
     decoder.push(piece)
     while decoder.next() is some(text) { io.write_stdout(text) }
@@ -37,6 +44,7 @@ fn decompress() {
 
 fn main() -> u8 {
   command = cli.read<Command>("rolz") catch e { return cli.report(e) }
-  if command.decompress { decompress() } else { compress(command.level) }
+  sample = read_sample(command.sample)
+  if command.decompress { decompress(sample) } else { compress(command.level, sample) }
   0
 }
