@@ -387,12 +387,8 @@ fn Stream.read_block(
 
   if @blocks is none {
     whole_size = if header.size < frame.full_block_size(@options) { header.size } else { none }
-    @blocks = BlockReader.new(
-      frame.window_size(@options),
-      frame.depth(@options),
-      whole_size,
-      bytes_of(@sample),
-    )
+    @blocks =
+      BlockReader.new(frame.window_size(@options), frame.depth(@options), whole_size, @sample)
   }
 
   edit blocks = @blocks else panic("it was just made")

@@ -11,13 +11,15 @@ import ./contexts {
   table_of,
 }
 import ./frame { BlockSize }
+import ./layers { Layers }
+import ./prepared { Prepared, bytes_of }
 import ./range_coder { Invalid, Reader, padded }
 import ./rings { Rings, most_size }
 import ./rules { Outcome, Source, first_coder }
 import ./tokens { Beliefs, Coder, Match, Model, Token, first_beliefs, new_model }
 import ./window { Block, Window, WindowSize, most_kept, oldest_for }
 
-pub type Tables = short(Chains) | long(Rings)
+pub type Tables = short(Chains) | layered(Layers) | long(Rings)
 
 pub data BlockReader { window: Window, tables: Tables, model: Box<Model> }
 
@@ -26,6 +28,7 @@ pub spec fn BlockReader.is_ready_for(self, size: Int) -> Bool {
   Window { text, at, .. } = @window
   at == text.size and match @tables {
     :short(chains) => is_current(chains, text, at) and chains.has_room(at, at + size)
+    :layered(layers) => is_current(layers, text, at) and layers.has_room(at, at + size)
     :long(rings) => is_current(rings, text, at) and rings.is_uncut()
   }
 }
@@ -33,6 +36,7 @@ pub spec fn BlockReader.is_ready_for(self, size: Int) -> Bool {
 pub spec fn BlockReader.depth(self) -> Int {
   match @tables {
     :short(chains) => chains.slot_count()
+    :layered(layers) => layers.slot_count()
     :long(rings) => rings.slot_count()
   }
 }
@@ -65,26 +69,30 @@ pub fn BlockReader.new(
   window_size: WindowSize,
   depth: Depth,
   whole_size: Size? = none,
-  sample: [u8] = [],
+  sample: Frozen<Prepared>? = none,
 ) -> BlockReader {
   claim never panics
   claim result.is_ready_for(whole_size else 0)
     and (whole_size is not none or result.tables is :long(_))
   claim result.window.size == window_size and result.depth() == depth
-  claim result.window.starts_after(sample) and result.model.beliefs() == first_beliefs()
+  claim result.window.starts_after(bytes_of(sample)) and result.model.beliefs() == first_beliefs()
 
-  window = Window.new(window_size, sample)
-  tables: Tables = if whole_size is some(size) and window.at + size <= most_places {
-    var chains = Chains.new(depth, window.at + size)
-    record_stored(edit chains, window.text, context_size)
-    :short(chains)
-  } else {
+  size = whole_size else most_places
+  if context_size + size > most_places {
+    // A long text pays for recording as much of the sample as is in the window.
+    window = Window.new(window_size, bytes_of(sample))
     var rings = Rings.new(depth)
     record_stored(edit rings, window.text, context_size)
-    :long(rings)
+    return BlockReader { window, tables: :long(rings), model: new_model() }
   }
 
-  BlockReader { window, tables, model: new_model() }
+  tables: Tables = if sample is some(prepared) {
+    :layered(Layers.new(prepared, depth, size))
+  } else {
+    :short(Chains.new(depth, context_size + size))
+  }
+
+  BlockReader { window: Window.whole(window_size, bytes_of(sample)), tables, model: new_model() }
 }
 
 // A copy moves this many bytes at a time, so it may write that far past its end. The compiler only
@@ -122,6 +130,8 @@ pub fn BlockReader.decode(edit self, size: BlockSize, kinds: [u8], details: [u8]
     read_block(size, kinds, details, edit @window, edit rings, edit @model)
   } else if edit @tables is :short(chains) {
     read_block(size, kinds, details, edit @window, edit chains, edit @model)
+  } else if edit @tables is :layered(layers) {
+    read_block(size, kinds, details, edit @window, edit layers, edit @model)
   }
 }
 

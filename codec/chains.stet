@@ -12,7 +12,7 @@ pub const most_places = 1 << 16
 // A table's head has its first four slots, from the low bits up. A place's link is the place that's
 // four slots after it.
 pub type Chains {
-  depth: Depth,
+  pub readonly depth: Depth,
   heads: Box<[u64; table_count]>,
   links: List<u16>,
   unused: ProofOnly<Size>,  // No table has this place, or any after it.

@@ -21,6 +21,15 @@ pub fn Window.new(size: WindowSize, sample: [u8] = []) -> Window {
   Window { size, at: text.size, text }
 }
 
+// Keeps all of the sample, so that its places are those that were prepared.
+pub fn Window.whole(size: WindowSize, sample: [u8]) -> Window {
+  proved require sample.size <= max_window_size
+  claim never panics
+  claim result.size == size and result.starts_after(sample) and result.text == [0, 0] + sample
+
+  Window { size, text: concat([[u8(0); context_size], sample]), at: context_size + sample.size }
+}
+
 // Whether it has just the sample, or as much of that as a copy can reach.
 pub spec fn Window.starts_after(self, sample: [u8]) -> Bool {
   context_size <= @at == @text.size and @is_tail_of([0, 0] + sample, context_size + sample.size)

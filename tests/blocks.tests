@@ -3,6 +3,7 @@
 import ../codec/block_reader { BlockReader }
 import ../codec/block_writer { BlockWriter }
 import ../codec/contexts { Context, Depth, Places, Table, context_at, table_of }
+import ../codec/prepared { Prepared }
 import ../codec/range_coder { Invalid, Writer }
 import ../codec/rings { group_size }
 import ../codec/samples { Piece, noise, page, text_of }
@@ -14,6 +15,10 @@ type Pieces = List<Piece> where it.size <= 4
 type Blocks = List<Pieces> where it.size <= 4
 type DepthBits = Int where 4 <= it <= 10
 
+fn prepare(sample: [u8]) -> Frozen<Prepared>? {
+  if sample.is_empty() { none } else { Frozen.of(Prepared.new(sample)) }
+}
+
 // Passes the blocks from a writer to a reader, and returns whether each was stored.
 fn expect_in_step(
   blocks: [List<u8>],
@@ -24,7 +29,7 @@ fn expect_in_step(
 ) -> List<Bool> {
   whole_size = if is_short { blocks.flatten().size } else { none }
   var writer = BlockWriter.new(window_size, depth, sample)
-  var reader = BlockReader.new(window_size, depth, whole_size, sample)
+  var reader = BlockReader.new(window_size, depth, whole_size, prepare(sample))
   var stored = List<Bool>(), contexts = Set<Context>()
   for place in 2..reader.window.at { contexts.add(context_at(reader.window.text, place)) }
   writer.window.text.extend(concat([blocks.flatten(), [u8(0); lookahead]]))
@@ -54,6 +59,7 @@ fn expect_in_step(
 fn BlockReader.place_in(self, table: Table, slot: Int) -> Int {
   match @tables {
     :short(chains) => chains.place_in(table, slot)
+    :layered(layers) => layers.place_in(table, slot)
     :long(rings) => rings.place_in(table, slot)
   }
 }
@@ -120,7 +126,8 @@ fn searched_places(writer: BlockWriter, table: Table) -> List<Int> {
 // Writes the text as the only block, and returns how many of its tables had a shallow ring.
 fn expect_planned_in_step(text: [u8], depth: Depth, is_short: Bool, sample: [u8] = []) -> Int {
   var writer = BlockWriter.new(1 << 22, depth, sample)
-  var reader = BlockReader.new(1 << 22, depth, if is_short { text.size } else { none }, sample)
+  var reader =
+    BlockReader.new(1 << 22, depth, if is_short { text.size } else { none }, prepare(sample))
   writer.add_text(concat([text, [u8(0); lookahead]]))
   writer.plan_for_only(text.size)
   writer.record_sample()

@@ -1,0 +1,60 @@
+// A reader's tables for a short text that follows a sample. The text's own places are a table's
+// first slots, and the rest are looked up in the prepared sample, which is never copied or changed.
+
+import ./chains { Chains, most_places }
+import ./contexts { Depth, Place, Places, Table, context_size, has_added, nowhere, table_count }
+import ./prepared { Prepared }
+import ./tokens { Slot }
+
+// `own` has the text's places as they'd be with no sample, and `counts` says how many each table
+// has been given.
+pub type Layers { sample: Frozen<Prepared>, own: Chains, counts: Box<[u16; table_count]> }
+
+// Makes tables for the sample and `size` bytes after it.
+pub fn Layers.new(take sample: Frozen<Prepared>, depth: Depth, size: Size) -> Layers {
+  require context_size + size <= most_places
+
+  Layers { sample, own: Chains.new(depth, context_size + size), counts: Box.of([0; table_count]) }
+}
+
+inline fn Layers.shift(self) -> Size { @sample.bytes.size }
+
+pub Layers is Places {
+  spec fn slot_count(self) -> Int { @own.slot_count() }
+
+  spec fn content(self, table: Table, slot: Int) -> Int {
+    count = Int(@counts[table])
+    if slot < count {
+      @own.content(table, slot) + @shift()
+    } else {
+      @sample.place_in(table, slot - count)
+    }
+  }
+
+  spec fn is_opened(self, _table: Table) -> Bool { true }
+
+  spec fn has_room(self, start: Int, end: Int) -> Bool {
+    @own.has_room(start - @shift(), end - @shift())
+  }
+
+  inline fn open(edit self, _table: Table) {}
+
+  inline fn add(edit self, table: Table, place: Place) {
+    claim has_added(old self, self, table, place)
+
+    @own.add(table, place - @shift())
+    @counts[table] += 1
+  }
+
+  inline fn place_in(self, table: Table, slot: Slot) -> Size {
+    claim result == if slot < @slot_count() { @content(table, slot) } else { nowhere }
+
+    if slot >= @own.depth { return nowhere }
+    count = Int(@counts[table])
+    if slot < count {
+      @own.place_in(table, slot) + @shift()
+    } else {
+      @sample.place_in(table, slot - count)
+    }
+  }
+}
