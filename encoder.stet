@@ -42,7 +42,7 @@ pub fn Encoder.new(options: Options = Options {}, sample: Sample? = none) -> Enc
   claim result.sample_bytes() == sample_bytes(sample)
 
   ready = sample?.prepared
-  blocks = BlockWriter.new(frame.window_size(options), frame.depth(options), bytes_of(ready))
+  blocks = BlockWriter.new(frame.window_size(options), frame.depth(options), ready)
   Encoder { options, sample: ready, blocks, checksum: frame.first_checksum(options, ready?.label) }
 }
 

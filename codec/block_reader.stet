@@ -77,7 +77,9 @@ pub fn BlockReader.new(
   claim result.window.size == window_size and result.depth() == depth
   claim result.window.starts_after(bytes_of(sample)) and result.model.beliefs() == first_beliefs()
 
-  size = whole_size else most_places
+  // This is how many places a short text's own tables would have to take.
+  size = (whole_size else most_places)
+    + if sample is some(prepared) { prepared.unrecorded_size() } else { 0 }
   if context_size + size > most_places {
     // A long text pays for recording as much of the sample as is in the window.
     window = Window.new(window_size, bytes_of(sample))
@@ -86,13 +88,16 @@ pub fn BlockReader.new(
     return BlockReader { window, tables: :long(rings), model: new_model() }
   }
 
+  window = Window.whole(window_size, bytes_of(sample))
   tables: Tables = if sample is some(prepared) {
-    :layered(Layers.new(prepared, depth, size))
+    var layers = Layers.new(prepared, depth, size)
+    record_stored(edit layers, window.text, prepared.end)
+    :layered(layers)
   } else {
     :short(Chains.new(depth, context_size + size))
   }
 
-  BlockReader { window: Window.whole(window_size, bytes_of(sample)), tables, model: new_model() }
+  BlockReader { window, tables, model: new_model() }
 }
 
 // A copy moves this many bytes at a time, so it may write that far past its end. The compiler only

@@ -8,6 +8,7 @@ part proofs/block_writer
 
 import ./contexts { Depth, Place, Table, context_at, context_size, table_before, table_of }
 import ./frame { BlockSize }
+import ./prepared { Prepared, bytes_of }
 import ./range_coder { Writer }
 import ./rings { most_size }
 import ./rules { Outcome, Source, first_coder, outcome_of }
@@ -19,18 +20,30 @@ import ./tokens {
 }
 import ./window { Block, Window, WindowSize, most_kept }
 
-pub data BlockWriter { window: Window, tables: Tables, model: Box<Model> }
+// `prepared` is the sample, if the window has all of it. Otherwise its places aren't the window's.
+pub data BlockWriter {
+  window: Window,
+  tables: Tables,
+  model: Box<Model>,
+  prepared: Frozen<Prepared>?,
+}
 
 // If there's a sample, call `record_sample` just before the first block.
-pub fn BlockWriter.new(window_size: WindowSize, depth: Depth, sample: [u8] = []) -> BlockWriter {
+pub fn BlockWriter.new(
+  window_size: WindowSize,
+  depth: Depth,
+  sample: Frozen<Prepared>? = none,
+) -> BlockWriter {
   claim never panics
   claim result.tables.rings.is_new() and result.tables.rings.is_uncut() and result.tables.is_blank()
   claim result.window.size == window_size and result.depth() == depth
-  claim result.window.starts_after(sample) and result.window.at <= context_size + window_size
+  claim result.window.starts_after(bytes_of(sample))
+    and result.window.at <= context_size + window_size
   claim result.model.beliefs() == first_beliefs()
 
-  window = Window.new(window_size, sample)
-  BlockWriter { window, tables: Tables.new(depth), model: new_model() }
+  window = Window.new(window_size, bytes_of(sample))
+  prepared = if bytes_of(sample).size <= window_size { sample } else { none }
+  BlockWriter { window, tables: Tables.new(depth), model: new_model(), prepared }
 }
 
 pub spec fn BlockWriter.has_recorded(self) -> Bool {
@@ -72,7 +85,7 @@ pub fn BlockWriter.plan_for_only(edit self, size: BlockSize) {
   claim @is_ready_for(size) and @depth() == (old self).depth()
   claim @window == old @window and identical(@model, old @model)
 
-  @tables.plan_for(@window.text[..@window.at + size])
+  @tables.plan_for(@window.text[..@window.at + size], @prepared)
 
   // Planned tables are still blank, which is right for the start of any text.
   proof writers_tables.start_blank(@tables, @window.text)
@@ -82,7 +95,8 @@ pub fn BlockWriter.plan_for_only(edit self, size: BlockSize) {
 // depend on the text after them, and the tables' shape on whether it's the only block.
 pub fn BlockWriter.record_sample(edit self) {
   Window { text, at, .. } = @window
-  for place in context_size..at {
+  if @prepared is some(sample) { @tables.load(sample) }
+  for place in (@prepared?.end else context_size)..at {
     table = table_at(text, place)
     @tables.open(table)
     record(edit @tables, text, place, table, tag_at(text, place), proof_only(at))

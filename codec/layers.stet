@@ -6,18 +6,18 @@ import ./contexts { Depth, Place, Places, Table, context_size, has_added, nowher
 import ./prepared { Prepared }
 import ./tokens { Slot }
 
-// `own` has the text's places as they'd be with no sample, and `counts` says how many each table
+// `own` has the places that weren't prepared, less `shift`, and `counts` says how many each table
 // has been given.
 pub type Layers { sample: Frozen<Prepared>, own: Chains, counts: Box<[u16; table_count]> }
 
-// Makes tables for the sample and `size` bytes after it.
+// Makes tables for the prepared places, and up to `size` more.
 pub fn Layers.new(take sample: Frozen<Prepared>, depth: Depth, size: Size) -> Layers {
   require context_size + size <= most_places
 
   Layers { sample, own: Chains.new(depth, context_size + size), counts: Box.of([0; table_count]) }
 }
 
-inline fn Layers.shift(self) -> Size { @sample.bytes.size }
+inline fn Layers.shift(self) -> Size { @sample.end - context_size }
 
 pub Layers is Places {
   spec fn slot_count(self) -> Int { @own.slot_count() }

@@ -13,14 +13,15 @@ fn slots_of<T: Places>(tables: T, table: Table) -> List<Int> {
 // Compares layers with rings that were given every place of the sample and of the text after it.
 fn expect_as_rings(sample: [u8], rest: [u8], depth: Depth) {
   text = concat([[u8(0); context_size], sample, rest])
-  var layers = Layers.new(Frozen.of(Prepared.new(sample)), depth, rest.size)
+  ready = Frozen.of(Prepared.new(sample))
+  var layers = Layers.new(ready, depth, text.size - ready.end)
   var rings = Rings.new(depth), used = Set<Table>()
   for place in context_size..text.size {
     table = table_of(context_at(text, place))
     used.add(table)
     rings.open(table)
     rings.add(table, place)
-    if place >= context_size + sample.size { layers.add(table, place) }
+    if place >= ready.end { layers.add(table, place) }
   }
 
   for table in used { expect slots_of(layers, table) == slots_of(rings, table) }
@@ -33,5 +34,5 @@ test "layers agree with rings" (depth_bits: DepthBits, sample_size: Length, size
 
 test "they hold the longest sample, and the longest text in one table" {
   sample = List.filled(prepared.max_size, u8(7))
-  expect_as_rings(sample, List.filled(each(5, most_places - context_size), u8(7)), max_depth)
+  expect_as_rings(sample, List.filled(each(5, most_places - 4), u8(7)), max_depth)
 }

@@ -202,6 +202,15 @@ pub inline fn Rings.record(edit self, table: Table, place: Place) -> ignorable I
   index
 }
 
+// Gives an open table its first places, from slot 0 on, and returns where they start.
+pub fn Rings.fill(edit self, table: Table, places: [u32]) -> Index {
+  cursor = @cursors[table] -% u32(places.size) *% @one_slot()
+  @cursors[table] = cursor
+  first = Int(cursor.rotate_left(@depth_bits))
+  @places[first..first + places.size].copy_from(places)
+  first
+}
+
 // Opens tables that will never have more than a group of places, before any others are opened. They
 // won't wrap, so each needs only a group of a deep ring. `place_in` doesn't know that, so this is
 // only for a writer.

@@ -8,6 +8,7 @@ import ./contexts {
   Depth, Place, Table, agree_before, context_at, context_size, is_current, nowhere, table_before,
   table_count, table_of,
 }
+import ./prepared { Prepared }
 import ./rings { Index, Rings, first_capacity, group_size }
 import ./tokens { min_length }
 
@@ -75,8 +76,8 @@ pub inline fn Tables.open(edit self, table: Table) {
 }
 
 // Says that `text` is all there will be. Most of its tables then get a shallow ring, so that a
-// short page doesn't pay for deep ones.
-pub fn Tables.plan_for(edit self, text: [u8]) {
+// short page doesn't pay for deep ones. If the text starts with a sample, passing that saves time.
+pub fn Tables.plan_for(edit self, text: [u8], sample: Frozen<Prepared>? = none) {
   proved require @rings.is_new() and @rings.is_uncut() and @is_blank() and text.size < 1 << 24
   claim never panics
   claim @rings.slot_count() == (old @rings).slot_count() and @is_blank()
@@ -85,7 +86,14 @@ pub fn Tables.plan_for(edit self, text: [u8]) {
   if @rings.depth() <= group_size { return }
 
   var counts = [u32(0); table_count], used = List<Table>()
-  for place in context_size..text.size {
+  if sample is some(prepared) {
+    for table, row in prepared.rows {
+      if not row.places.is_empty() { used.push(table) }
+      counts[table] = u32(row.places.size)
+    }
+  }
+
+  for place in (sample?.end else context_size)..text.size {
     invariant every other in 0..table_count { counts[other] == uses(text, place, other) }
     invariant every other in used { counts[other] > 0 }
 
@@ -98,6 +106,18 @@ pub fn Tables.plan_for(edit self, text: [u8]) {
   proof pigeonhole_in_range(used, table => table, 0, table_count)
   @rings.open_shallow(rare)
   @tags.grow_to(@rings.size(), 0)
+}
+
+// Gives blank tables a sample's prepared places.
+pub fn Tables.load(edit self, sample: Prepared) {
+  for table, row in sample.rows {
+    count = min(row.places.size, @rings.depth())
+    if count == 0 { continue }
+
+    @open(table)
+    first = @rings.fill(table, row.places[..count])
+    @tags[first..first + count].copy_from(row.tags[..count])
+  }
 }
 
 pub inline fn Tables.record(edit self, table: Table, place: Place, tag: u8) {

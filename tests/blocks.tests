@@ -28,7 +28,7 @@ fn expect_in_step(
   sample: [u8] = [],
 ) -> List<Bool> {
   whole_size = if is_short { blocks.flatten().size } else { none }
-  var writer = BlockWriter.new(window_size, depth, sample)
+  var writer = BlockWriter.new(window_size, depth, prepare(sample))
   var reader = BlockReader.new(window_size, depth, whole_size, prepare(sample))
   var stored = List<Bool>(), contexts = Set<Context>()
   for place in 2..reader.window.at { contexts.add(context_at(reader.window.text, place)) }
@@ -125,7 +125,7 @@ fn searched_places(writer: BlockWriter, table: Table) -> List<Int> {
 
 // Writes the text as the only block, and returns how many of its tables had a shallow ring.
 fn expect_planned_in_step(text: [u8], depth: Depth, is_short: Bool, sample: [u8] = []) -> Int {
-  var writer = BlockWriter.new(1 << 22, depth, sample)
+  var writer = BlockWriter.new(1 << 22, depth, prepare(sample))
   var reader =
     BlockReader.new(1 << 22, depth, if is_short { text.size } else { none }, prepare(sample))
   writer.add_text(concat([text, [u8(0); lookahead]]))
