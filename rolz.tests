@@ -19,8 +19,8 @@ fn divided(bytes: [u8], sizes: [u16]) -> List<List<u8>> {
   pieces
 }
 
-fn compress_pieces(pieces: [List<u8>], options: Options) -> List<u8> {
-  var encoder = Encoder.new(options), out = List<u8>()
+fn compress_pieces(pieces: [List<u8>], options: Options, sample: Sample? = none) -> List<u8> {
+  var encoder = Encoder.new(options, sample), out = List<u8>()
   for piece in pieces { encoder.write(piece, edit out) }
   encoder.finish(edit out)
   out
@@ -45,8 +45,8 @@ test "a deeper table finds more" {
   expect compress(text, Options { level: 5 }).size < compress(text, Options { level: 1 }).size
 }
 
-fn decompress_pieces(pieces: [List<u8>]) -> List<u8> {
-  var decoder = Decoder.new(), out = List<u8>()
+fn decompress_pieces(pieces: [List<u8>], sample: Sample? = none) -> List<u8> {
+  var decoder = Decoder.new(sample: sample), out = List<u8>()
   for piece in pieces {
     decoder.push(piece)
     while decoder.next() is some(text) { out.append(text) }
@@ -71,6 +71,20 @@ test "text comes back, however either input is divided" (
   expect decompress_pieces(divided(stream, stream_sizes)) == text
 }
 
+test "and with a sample, whose stream doesn't depend on that either" (
+  pieces: Pieces,
+  level: Level,
+  has_small_window: Bool,
+  text_sizes: List<u16>,
+  stream_sizes: List<u16>,
+) {
+  options = Options { level, window_bits: if has_small_window { 10 } else { 22 } }
+  (sample, text) = (Sample.new(text_of(pieces)), concat([page(700), text_of(pieces)]))
+  stream = compress_pieces(divided(text, text_sizes), options, sample)
+  expect stream == compress(text, options, sample)
+  expect decompress_pieces(divided(stream, stream_sizes), sample) == text
+}
+
 test "text comes back a byte at a time, at each size around a block's end" {
   text = page(each(0, 1, 2, 3, 1016, 1023, 1024, 1025, 1031, 1032, 1033, 2048))
   stream = compress_pieces(text.map(byte => [byte]), small)
@@ -81,6 +95,19 @@ test "text comes back a byte at a time, at each size around a block's end" {
 test "text comes back at each size around the longest that's read as short" {
   text = page(each(65_533, 65_534, 65_535))
   expect decompress(compress(text, Options { level: 1 })) == text
+}
+
+test "and around both of those, after a sample" {
+  sample = Sample.new(page(each(1, 2, 1024, 3000), seed: 2))
+  text = page(each(0, 1, 2, 1015, 1016, 1023, 1024, 1025, 1032))
+  stream = compress_pieces(text.map(byte => [byte]), small, sample)
+  expect stream == compress(text, small, sample)
+  expect decompress_pieces(stream.map(byte => [byte]), sample) == text
+}
+
+test "the longest that's read as short is two bytes less after a sample" {
+  (text, sample) = (page(each(65_532, 65_533)), Sample.new(page(3000, seed: 2)))
+  expect decompress(compress(text, Options { level: 1 }, sample), sample: sample) == text
 }
 
 test "a copy that overlaps itself comes back, whatever its period" {
@@ -127,7 +154,18 @@ test "no wrong byte comes out at any level, when bytes are changed, added or los
 ) {
   text = concat([noise(3000, seed).map(byte => byte % 4), noise(1100, seed), page(1500, seed)])
   window_bits = if has_small_window { 10 } else { 22 }
-  var stream = compress(text, Options { level, window_bits })
+  stream = compress(text, Options { level, window_bits })
+  expect_no_wrong_byte(text, stream, damages, none)
+}
+
+test "nor with a sample" (damages: Damages, level: Level, has_small_window: Bool, seed: u8) {
+  text = concat([page(1200, seed), noise(1100, seed), page(500, seed: 256)])
+  options = Options { level, window_bits: if has_small_window { 10 } else { 22 } }
+  sample = Sample.new(page(900, seed))
+  expect_no_wrong_byte(text, compress(text, options, sample), damages, sample)
+}
+
+fn expect_no_wrong_byte(text: [u8], take stream: List<u8>, damages: Damages, sample: Sample?) {
   for damage in damages {
     match damage {
       :overwrite(place, byte) => stream[place % stream.size] = byte
@@ -136,7 +174,7 @@ test "no wrong byte comes out at any level, when bytes are changed, added or los
     }
   }
 
-  var decoder = Decoder.new(), out = List<u8>()
+  var decoder = Decoder.new(sample: sample), out = List<u8>()
   decoder.push(stream)
   while (decoder.next() catch _ { none }) is some(block) { out.append(block) }
   expect text.starts_with(out)
@@ -148,6 +186,22 @@ test "a block that's left out or repeated is noticed" {
   (second, third) = (6 + 13 + 1024, 6 + 2 * (13 + 1024))
   expect decompress(concat([stream[..second], stream[third..]])) fails :damaged(1043)
   expect decompress(concat([stream[..third], stream[second..]])) fails :damaged(2080)
+}
+
+test "with a sample, offsets still count from the stream's start" {
+  sample = Sample.new("123456789")
+  var stream = compress(noise(2000), small, sample)
+  expect decompress(concat([stream, "!"]), sample: sample) fails :trailing_bytes(2036)
+  stream[1500] ^= 1
+  expect decompress(stream, sample: sample) fails :damaged(1047)
+}
+
+test "a stream can't be made to need another sample, or none" {
+  (sample, other) = (Sample.new("123456789"), Sample.new("12345678"))
+  stream = compress("hello", sample: sample)
+  renamed = concat([stream[..6], other.id.le_bytes(), stream[10..]])
+  expect decompress(renamed, sample: other) fails :damaged(10)
+  expect decompress(concat(["RLZ1", stream[4..6], stream[10..]]), sample: sample) fails :damaged(6)
 }
 
 test "a changed setting in the header is noticed" {
@@ -228,7 +282,8 @@ test "finish refuses trailing bytes that next hasn't seen" {
 }
 
 test "what each end holds has a ceiling that doesn't depend on the input's size" {
-  var encoder = Encoder.new(small), decoder = Decoder.new()
+  sample = Sample.new(noise(each(0, 1024, 9000), seed: 2).map(byte => byte % 4))
+  var encoder = Encoder.new(small, sample), decoder = Decoder.new(sample: sample)
   text = noise(1000).map(byte => byte % 4)
 
   // The text has 16 contexts. Each one's ring has 32 places, and so does the empty ring. Those take

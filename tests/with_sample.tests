@@ -3,6 +3,7 @@
 import rolz {
   Decoder, Encoder, Options, Sample, SampleTooLarge, compress, decompress, needed_sample,
 }
+import tasks
 import ../codec/samples { noise, page }
 
 test "a page that repeats its sample takes a few bytes, at each level" {
@@ -115,4 +116,41 @@ test "nothing that's done with a sample changes what it writes" {
   expect a_out == first_a and b_out == first_b
   expect compress(a, options, Sample.new(page(3000))) == first_a
   expect decompress(first_a, sample: sample) == a and decompress(first_b, sample: sample) == b
+}
+
+// Gives the other tasks a turn after each piece.
+fn round_trip_slowly(text: [u8], options: Options, sample: Sample) -> List<u8> {
+  var encoder = Encoder.new(options, sample), stream = List<u8>()
+  for piece in text.chunks(500) {
+    encoder.write(piece, edit stream)
+    _ = tasks.sleep(1ms)
+  }
+
+  encoder.finish(edit stream)
+  var decoder = Decoder.new(sample: sample), read_back = List<u8>()
+  for piece in stream.chunks(100) {
+    decoder.push(piece)
+    while decoder.next() is some(block) { read_back.append(block) }
+    _ = tasks.sleep(1ms)
+  }
+
+  decoder.finish()
+  expect read_back == text
+  stream
+}
+
+test "tasks share one sample, each at its own level and window" {
+  sample = Sample.new(page(2000))
+  jobs = List.filled_by(7, i => (page(3000, i), Options { level: i + 1, window_bits: 10 + i % 3 }))
+  expect tasks.map(jobs, ((text, options)) => round_trip_slowly(text, options, sample))
+    == jobs.map(((text, options)) => compress(text, options, Sample.new(page(2000))))
+}
+
+// bench/sample.stet measures this on a real site.
+test "a site's pages take under half as much after a sample of the others" {
+  (head, foot) = (noise(2500).map(byte => 'a' + byte % 26), page(1000, seed: 100))
+  pages = List.filled_by(30, seed => concat([head, page(4000, seed), foot]))
+  sample = Sample.new(pages[..10].flatten().first_items(65_536))
+  with_sample = pages[10..].sum(text => compress(text, sample: sample).size)
+  expect 2 * with_sample < pages[10..].sum(text => compress(text).size)
 }
