@@ -20,17 +20,14 @@ pub unique type Encoder {
   }
   claim is_set_up(@blocks, @options) and @blocks.tables.rings.is_uncut()
   claim @blocks.window.waiting_size() < frame.full_block_size(@options) + lookahead
-  claim @has_block
-    or (@blocks.window.at == context_size
-      and @blocks.tables.rings.is_new()
-      and @blocks.tables.is_blank())
+  claim if @has_block { @blocks.has_recorded() } else { @blocks.is_new() }
   // A slot takes 4 bytes for its place and 1 for its tag.
   claim @blocks.window.text.size + 5 * @blocks.tables.rings.size() <= ceiling(@options)
 
 pub spec fn Encoder.sample_bytes(self) -> [u8] { bytes_of(@sample) }
 
 spec fn is_set_up(blocks: BlockWriter, options: Options) -> Bool {
-  blocks.has_recorded()
+  context_size <= blocks.window.at <= blocks.window.text.size
     and blocks.window.size == frame.window_size(options)
     and blocks.depth() == frame.depth(options)
     and blocks.window.at <= most_coded(options)
@@ -70,6 +67,7 @@ pub fn Encoder.write(edit self, bytes: [u8], edit out: List<u8>) {
     invariant is_set_up(@blocks, @options)
       and @blocks.tables.rings.is_uncut()
       and taken <= bytes.size
+    invariant if @has_block { @blocks.has_recorded() } else { @blocks.is_new() }
     invariant min(taken, lookahead) <= @blocks.window.waiting_size() < full_size + lookahead
 
     // What's written is always the start of a valid stream of what has been taken.
@@ -93,7 +91,7 @@ pub fn Encoder.write(edit self, bytes: [u8], edit out: List<u8>) {
     @given = proof_only(@given + piece)
     taken += piece.size
     if @blocks.window.waiting_size() == full_size + lookahead {
-      if not @has_block { @blocks.record_sample() }
+      if not @has_block { @blocks.record_sample(proof_only(full_size)) }
       spec (blocks, checksum, out_size) = (@blocks, @checksum, out.size)
       write_block(edit @blocks, edit @checksum, full_size, edit out)
       proof full_block_goes_on(
@@ -135,7 +133,7 @@ pub fn Encoder.finish(take self, edit out: List<u8>) {
   size = blocks.window.waiting_size() - lookahead
   if not has_block {
     blocks.plan_for_only(size)
-    blocks.record_sample()
+    blocks.record_sample(proof_only(size))
   }
 
   spec planned = blocks

@@ -1,18 +1,36 @@
 // The package's first rule, proved of the calls that a user makes.
 
-import ./rolz { Decoder, Encoder, Options }
+import ./rolz { Decoder, Encoder, Options, Sample, sample_bytes }
 import ./codec/stream_rules { Whole }
 
-pub proof fn bytes_come_back(bytes: [u8], options: Options) {
-  claim rolz.decompress(rolz.compress(bytes, options)) == bytes
-
-  // `compress` writes a valid stream, and `decompress` reads any of those.
-  prove Whole { text: bytes, options, sample: [], bytes: rolz.compress(bytes, options) }.is_valid()
+// Whether a stream was written with no sample, or with the same bytes as the reader's sample has.
+pub spec fn agree(writers: Sample?, readers: Sample?) -> Bool {
+  sample_bytes(writers).size == 0 or sample_bytes(writers) == sample_bytes(readers)
 }
 
-pub proof fn a_cut_stream_is_refused(bytes: [u8], options: Options, size: Size) {
-  spec stream = rolz.compress(bytes, options)
-  claim if size < stream.size { rolz.decompress(stream[..size]) fails :truncated }
+pub proof fn bytes_come_back(bytes: [u8], options: Options, writers: Sample?, readers: Sample?) {
+  require agree(writers, readers)
+
+  spec stream = rolz.compress(bytes, options, writers)
+  claim rolz.decompress(stream, sample: readers) == bytes
+
+  // `compress` writes a valid stream, and `decompress` reads any of those.
+  prove Whole { text: bytes, options, sample: sample_bytes(writers), bytes: stream }.is_valid()
+}
+
+pub proof fn a_cut_stream_is_refused(
+  bytes: [u8],
+  options: Options,
+  size: Size,
+  writers: Sample?,
+  readers: Sample?,
+) {
+  require agree(writers, readers)
+
+  spec stream = rolz.compress(bytes, options, writers)
+  claim if size < stream.size {
+    rolz.decompress(stream[..size], sample: readers) fails :truncated
+  }
 }
 
 // Writes the text in pieces of one list of sizes, and pushes the stream in pieces of the other.
@@ -21,23 +39,23 @@ pub fn round_trip(
   options: Options,
   text_sizes: [Size],
   stream_sizes: [Size],
+  writers: Sample? = none,
+  readers: Sample? = none,
 ) -> List<u8> {
+  proved require agree(writers, readers)
   claim succeeds and result == text
   claim never panics
   claim terminates
 
-  stream = write_in_pieces(text, options, text_sizes)
-  read_in_pieces(
-    stream,
-    stream_sizes,
-    proof_only(Whole { text, options, sample: [], bytes: stream }),
-  )
+  stream = write_in_pieces(text, options, writers, text_sizes)
+  spec whole = Whole { text, options, sample: sample_bytes(writers), bytes: stream }
+  read_in_pieces(stream, readers, stream_sizes, proof_only(whole))
 }
 
-fn write_in_pieces(text: [u8], options: Options, sizes: [Size]) -> List<u8> {
-  claim Whole { text, options, sample: [], bytes: result }.is_valid()
+fn write_in_pieces(text: [u8], options: Options, sample: Sample?, sizes: [Size]) -> List<u8> {
+  claim Whole { text, options, sample: sample_bytes(sample), bytes: result }.is_valid()
 
-  var encoder = Encoder.new(options), stream = List<u8>(), at: Size = 0
+  var encoder = Encoder.new(options, sample), stream = List<u8>(), at: Size = 0
   for size in sizes {
     invariant encoder.given == text[..at] and encoder.written == stream
 
@@ -51,11 +69,17 @@ fn write_in_pieces(text: [u8], options: Options, sizes: [Size]) -> List<u8> {
   stream
 }
 
-fn read_in_pieces(stream: [u8], sizes: [Size], whole: ProofOnly<Whole>) -> List<u8> {
+fn read_in_pieces(
+  stream: [u8],
+  sample: Sample?,
+  sizes: [Size],
+  whole: ProofOnly<Whole>,
+) -> List<u8> {
   proved require whole.is_valid() and whole.bytes == stream and whole.text.size <= 1 << 48
+  proved require whole.sample.size == 0 or whole.sample == sample_bytes(sample)
   claim succeeds and result == whole.text
 
-  var decoder = Decoder.new(), text = List<u8>(), at: Size = 0
+  var decoder = Decoder.new(sample: sample), text = List<u8>(), at: Size = 0
   for size in sizes {
     invariant decoder.pushed == stream[..at] and decoder.returned == text
 
@@ -74,6 +98,8 @@ fn read_in_pieces(stream: [u8], sizes: [Size], whole: ProofOnly<Whole>) -> List<
 fn drain(edit decoder: Decoder, edit text: List<u8>, _whole: ProofOnly<Whole>) {
   proved require _whole.is_valid() and decoder.pushed.is_prefix_of(_whole.bytes)
   proved require decoder.returned == text and decoder.max_bytes >= _whole.text.size
+  proved require _whole.sample.size == 0 or _whole.sample == decoder.sample_bytes()
+  claim decoder.sample_bytes() == (old decoder).sample_bytes()
   claim succeeds and decoder.returned == text
   claim decoder.pushed == old decoder.pushed and decoder.max_bytes == old decoder.max_bytes
   claim if decoder.pushed == _whole.bytes { decoder.has_ended() }
@@ -87,12 +113,17 @@ fn drain(edit decoder: Decoder, edit text: List<u8>, _whole: ProofOnly<Whole>) {
 }
 
 // Reads bytes that may be anything, in pieces of these sizes, as README.md says to.
-pub fn read_any_bytes(bytes: [u8], sizes: [Size], max_bytes: Size) -> List<u8> {
+pub fn read_any_bytes(
+  bytes: [u8],
+  sizes: [Size],
+  max_bytes: Size,
+  sample: Sample? = none,
+) -> List<u8> {
   claim never panics
   claim terminates
   claim if succeeds { result.size <= max_bytes }
 
-  var decoder = Decoder.new(max_bytes), text = List<u8>(), at: Size = 0
+  var decoder = Decoder.new(max_bytes, sample), text = List<u8>(), at: Size = 0
   for size in sizes {
     piece = bytes[at..].first_items(size)
     decoder.push(piece)

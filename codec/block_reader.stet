@@ -90,7 +90,7 @@ pub fn BlockReader.new(
 
   window = Window.whole(window_size, bytes_of(sample))
   tables: Tables = if sample is some(prepared) {
-    var layers = Layers.new(prepared, depth, size)
+    var layers = Layers.new(prepared, depth, size, proof_only(window.text))
     record_stored(edit layers, window.text, prepared.end)
     :layered(layers)
   } else {

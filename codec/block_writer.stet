@@ -35,15 +35,30 @@ pub fn BlockWriter.new(
   sample: Frozen<Prepared>? = none,
 ) -> BlockWriter {
   claim never panics
-  claim result.tables.rings.is_new() and result.tables.rings.is_uncut() and result.tables.is_blank()
+  claim result.is_new()
   claim result.window.size == window_size and result.depth() == depth
   claim result.window.starts_after(bytes_of(sample))
-    and result.window.at <= context_size + window_size
   claim result.model.beliefs() == first_beliefs()
 
   window = Window.new(window_size, bytes_of(sample))
   prepared = if bytes_of(sample).size <= window_size { sample } else { none }
   BlockWriter { window, tables: Tables.new(depth), model: new_model(), prepared }
+}
+
+// Whether the window's coded text is just a sample, and the tables don't have its places yet.
+pub spec fn BlockWriter.is_unrecorded(self) -> Bool {
+  Window { size, text, at } = @window
+  @tables.is_blank()
+    and context_size <= at <= min(text.size, context_size + size)
+    and if @prepared is some(sample) {
+      sample.starts(text) and at == context_size + sample.bytes.size
+    } else {
+      true
+    }
+}
+
+pub spec fn BlockWriter.is_new(self) -> Bool {
+  @is_unrecorded() and @tables.rings.is_new() and @tables.rings.is_uncut()
 }
 
 pub spec fn BlockWriter.has_recorded(self) -> Bool {
@@ -64,42 +79,61 @@ pub spec fn BlockWriter.is_ready_for(self, size: Int) -> Bool {
   @has_recorded()
     and at + size + lookahead <= text.size < 1 << 32
     and (@tables.rings.is_uncut()
-      or (at == context_size and @tables.have_room_for(text, at, at + size)))
+      or (at <= context_size + @window.size and @tables.have_room_for(text, at, at + size)))
 }
 
 pub fn BlockWriter.add_text(edit self, bytes: [u8]) {
-  proved require @has_recorded()
   claim never panics
-  claim @has_recorded() and @window == Window { ..old @window, text: old @window.text + bytes }
+  claim @window == Window { ..old @window, text: old @window.text + bytes }
   claim identical(@tables, old @tables) and identical(@model, old @model)
+  claim if (old self).has_recorded() { @has_recorded() }
+  claim if (old self).is_new() { @is_new() }
 
   @window.text.extend(bytes)
-  proof writers_tables.later_text_is_ignored(@tables, old @window.text, @window.text, @window.at)
+  proof if (old self).has_recorded() {
+    writers_tables.later_text_is_ignored(@tables, old @window.text, @window.text, @window.at)
+  }
 }
 
 // Says that the first block, of `size` bytes, will be the only one.
 pub fn BlockWriter.plan_for_only(edit self, size: BlockSize) {
-  proved require @is_ready_for(size) and @window.at == context_size
-  proved require @tables.rings.is_new() and @tables.rings.is_uncut() and @tables.is_blank()
+  proved require @is_new() and size <= @window.waiting_size()
+  spec end = old @window.at + size
   claim never panics
-  claim @is_ready_for(size) and @depth() == (old self).depth()
-  claim @window == old @window and identical(@model, old @model)
+  claim @is_unrecorded() and @tables.have_room_for(@window.text, context_size, end)
+  claim @window == old @window and identical(@model, old @model) and @depth() == (old self).depth()
 
-  @tables.plan_for(@window.text[..@window.at + size], @prepared)
-
-  // Planned tables are still blank, which is right for the start of any text.
-  proof writers_tables.start_blank(@tables, @window.text)
+  text = @window.text[..@window.at + size]
+  @tables.plan_for(text, @prepared)
+  proof writers_tables.room_ignores_later_text(@tables, text, @window.text, context_size, end)
 }
 
 // Puts the sample's places in the tables. That waits for the first block, since the last ones' tags
 // depend on the text after them, and the tables' shape on whether it's the only block.
-pub fn BlockWriter.record_sample(edit self) {
+pub fn BlockWriter.record_sample(edit self, _first_size: ProofOnly<Size>) {
+  spec end = old @window.at + _first_size
+  proved require @is_unrecorded() and _first_size + lookahead <= @window.waiting_size()
+  proved require @tables.rings.is_uncut()
+    or @tables.have_room_for(@window.text, context_size, @window.at + _first_size)
+  claim never panics
+  claim is_at(@tables, old @tables, @window.text, @window.at, end)
+  claim @window == old @window and identical(@model, old @model)
+
   Window { text, at, .. } = @window
-  if @prepared is some(sample) { @tables.load(sample) }
+  proof writers_tables.start_blank(@tables, text)
+  proof if @tables.rings.is_uncut() {
+    writers_tables.uncut_have_room(@tables, text, context_size, end)
+  }
+
+  if @prepared is some(sample) { @tables.load(sample, proof_only(text), proof_only(end)) }
   for place in (@prepared?.end else context_size)..at {
+    invariant is_at(@tables, old @tables, text, place, end)
+
     table = table_at(text, place)
+    spec unopened = @tables
     @tables.open(table)
-    record(edit @tables, text, place, table, tag_at(text, place), proof_only(at))
+    proof writers_tables.opening_keeps(unopened, @tables, table, text, place, end)
+    record(edit @tables, text, place, table, tag_at(text, place), proof_only(end))
   }
 }
 

@@ -15,7 +15,7 @@ pub type Chains {
   pub readonly depth: Depth,
   heads: Box<[u64; table_count]>,
   links: List<u16>,
-  unused: ProofOnly<Size>,  // No table has this place, or any after it.
+  pub readonly unused: ProofOnly<Size>,  // No table has this place, or any after it.
 }
   claim 1 <= @unused <= @links.size <= most_places and @links[nowhere] == nowhere
   claim every link in @links { link < @unused }

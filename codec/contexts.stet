@@ -130,8 +130,17 @@ pub spec fn latest(text: [u8], end: Int, table: Table, slot: Int) -> Int {
   if slot == 0 { place } else { latest(text, place, table, slot - 1) }
 }
 
-// Whether every slot has just that. When text is dropped, a place can be left inside the first
-// context, and that counts as nowhere.
+// How many of the places before `end` go in this table.
+pub spec fn uses(text: [u8], end: Int, table: Table) -> Int {
+  decreases max(end, 0)
+  claim 0 <= result <= max(end, 0)
+
+  if end <= context_size { return 0 }
+  uses(text, end - 1, table) + Int(table_before(text, end - 1) == table)
+}
+
+// Whether every slot has what `latest` says. When text is dropped, a place can be left inside the
+// first context, and that counts as nowhere.
 pub spec fn is_current<T: Places>(tables: T, text: [u8], end: Int) -> Bool {
   opaque
   context_size <= end <= text.size

@@ -9,11 +9,21 @@ import ./tokens { Slot }
 // `own` has the places that weren't prepared, less `shift`, and `counts` says how many each table
 // has been given.
 pub type Layers { sample: Frozen<Prepared>, own: Chains, counts: Box<[u16; table_count]> }
+  claim every table in 0..table_count { @counts[table] < @own.unused }
 
 // Makes tables for the prepared places, and up to `size` more.
-pub fn Layers.new(take sample: Frozen<Prepared>, depth: Depth, size: Size) -> Layers {
+pub fn Layers.new(
+  take sample: Frozen<Prepared>,
+  depth: Depth,
+  size: Size,
+  _text: ProofOnly<List<u8>>,
+) -> Layers {
   require context_size + size <= most_places
+  proved require sample.starts(_text)
+  claim contexts.is_current(result, _text, sample.end)
+  claim result.slot_count() == depth and result.has_room(sample.end, sample.end + size)
 
+  proof prepared.places_are_latest(sample, _text)
   Layers { sample, own: Chains.new(depth, context_size + size), counts: Box.of([0; table_count]) }
 }
 
@@ -27,7 +37,7 @@ pub Layers is Places {
     if slot < count {
       @own.content(table, slot) + @shift()
     } else {
-      @sample.place_in(table, slot - count)
+      @sample.rows[table].places.get(slot - count) else nowhere
     }
   }
 
@@ -41,6 +51,9 @@ pub Layers is Places {
 
   inline fn add(edit self, table: Table, place: Place) {
     claim has_added(old self, self, table, place)
+    claim every end: Place {
+      if (old self).has_room(place, end) { @has_room(place + 1, end) }
+    }
 
     @own.add(table, place - @shift())
     @counts[table] += 1
@@ -50,6 +63,7 @@ pub Layers is Places {
     claim result == if slot < @slot_count() { @content(table, slot) } else { nowhere }
 
     if slot >= @own.depth { return nowhere }
+    prove @own.has_room(@own.unused, @own.unused)
     count = Int(@counts[table])
     if slot < count {
       @own.place_in(table, slot) + @shift()

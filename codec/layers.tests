@@ -14,7 +14,7 @@ fn slots_of<T: Places>(tables: T, table: Table) -> List<Int> {
 fn expect_as_rings(sample: [u8], rest: [u8], depth: Depth) {
   text = concat([[u8(0); context_size], sample, rest])
   ready = Frozen.of(Prepared.new(sample))
-  var layers = Layers.new(ready, depth, text.size - ready.end)
+  var layers = Layers.new(ready, depth, text.size - ready.end, proof_only(text))
   var rings = Rings.new(depth), used = Set<Table>()
   for place in context_size..text.size {
     table = table_of(context_at(text, place))

@@ -76,6 +76,16 @@ pub spec fn Rings.is_uncut(self) -> Bool {
   every table in 0..table_count { @room_in(table) is none }
 }
 
+// Whether a table's slot 0 is where it was when its ring was made.
+pub spec fn Rings.is_unfilled(self, table: Table) -> Bool {
+  ring = @layout[table]
+  ring.first == if ring.is_cut { ring.end } else { ring.start }
+}
+
+pub spec fn Rings.is_unused(self) -> Bool {
+  every table in 0..table_count { @is_unfilled(table) }
+}
+
 // That's a ring for each table and the shared one, in whole groups.
 pub spec fn most_size(depth: Int) -> Int { table_count * depth + max(depth, group_size) }
 
@@ -85,7 +95,7 @@ pub fn first_capacity(depth: Depth) -> Size { table_count * min(depth, group_siz
 pub fn Rings.new(depth: Depth) -> Rings {
   claim never panics
   claim contexts.is_empty(result) and result.slot_count() == depth and result.is_uncut()
-  claim result.is_new() and every place in result.places { place == nowhere }
+  claim result.is_new() and result.is_unused() and every place in result.places { place == nowhere }
 
   proof starts_empty(depth)
   var places = List.filled(max(depth, group_size), u32(nowhere))
@@ -129,7 +139,11 @@ pub Rings is Places {
   inline fn open(edit self, table: Table) {
     claim never panics
     claim has_opened(old self, self, table)
-    claim every other in 0..table_count { @room_in(other) == (old self).room_in(other) }
+    claim every other in 0..table_count {
+      @room_in(other) == (old self).room_in(other)
+        and @is_unfilled(other) == (old self).is_unfilled(other)
+    }
+
     claim every other in 0..table_count {
       every index in 0..old @places.size {
         if (old self).owns(other, index) { @owns(other, index) }
@@ -204,7 +218,16 @@ pub inline fn Rings.record(edit self, table: Table, place: Place) -> ignorable I
 
 // Gives an open table its first places, from slot 0 on, and returns where they start.
 pub fn Rings.fill(edit self, table: Table, places: [u32]) -> Index {
-  cursor = @cursors[table] -% u32(places.size) *% @one_slot()
+  proved require @is_opened(table) and @is_unfilled(table)
+  proved require 0 < places.size <= min(@slot_count(), @room_in(table) else places.size)
+  claim never panics
+  claim has_filled(old self, self, table, places)
+  claim result == @index_of(table, 0) and result + places.size <= @places.size == old @places.size
+
+  proof rings_fit(self)
+  proof fills(@cursors[table], @layout[table], @shallow_end, @depth_bits, places.size)
+  cursor = @cursors[table] +% u32(@depth() - places.size) *% @one_slot()
+  @layout = proof_only(@layout.with_item_at(table, @layout[table].filled(places.size)))
   @cursors[table] = cursor
   first = Int(cursor.rotate_left(@depth_bits))
   @places[first..first + places.size].copy_from(places)
@@ -222,7 +245,7 @@ pub fn Rings.open_shallow(edit self, tables: [Table]) {
   }
 
   claim never panics
-  claim @slot_count() == (old self).slot_count() and contexts.is_empty(self)
+  claim @slot_count() == (old self).slot_count() and contexts.is_empty(self) and @is_unused()
   claim @places.size >= old @places.size and every place in @places { place == nowhere }
   claim every table in 0..table_count {
     @room_in(table) is none or (tables.has(table) and @room_in(table) == group_size)

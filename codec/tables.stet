@@ -5,12 +5,12 @@ part proofs/tables
 
 import masks
 import ./contexts {
-  Depth, Place, Table, agree_before, context_at, context_size, is_current, nowhere, table_before,
-  table_count, table_of,
+  Depth, Place, Table, agree_before, context_at, context_size, is_current, latest, nowhere, uses,
+  table_before, table_count, table_of,
 }
-import ./prepared { Prepared }
+import ./prepared { Prepared, Row }
 import ./rings { Index, Rings, first_capacity, group_size }
-import ./tokens { min_length }
+import ./tokens { max_depth, min_length }
 
 // A hash of the context and the `min_length` bytes after it, which any copy has to share.
 pub inline fn tag_at(text: [u8], place: Size) -> u8 {
@@ -79,6 +79,7 @@ pub inline fn Tables.open(edit self, table: Table) {
 // short page doesn't pay for deep ones. If the text starts with a sample, passing that saves time.
 pub fn Tables.plan_for(edit self, text: [u8], sample: Frozen<Prepared>? = none) {
   proved require @rings.is_new() and @rings.is_uncut() and @is_blank() and text.size < 1 << 24
+  proved require if sample is some(ready) { ready.starts(text) }
   claim never panics
   claim @rings.slot_count() == (old @rings).slot_count() and @is_blank()
   claim @have_room_for(text, context_size, text.size)
@@ -86,15 +87,33 @@ pub fn Tables.plan_for(edit self, text: [u8], sample: Frozen<Prepared>? = none) 
   if @rings.depth() <= group_size { return }
 
   var counts = [u32(0); table_count], used = List<Table>()
-  if sample is some(prepared) {
-    for table, row in prepared.rows {
+  if sample is some(ready) {
+    proof prepared.rows_suit(ready, text)
+    for table, row in ready.rows {
+      invariant every other in 0..table_count {
+        counts[other] == if other < table { ready.rows[other].places.size } else { 0 }
+      }
+
+      invariant every other in used { counts[other] > 0 and other < table }
+      invariant every j in 0..used.size {
+        every i in 0..j { used[i] != used[j] }
+      }
+
       if not row.places.is_empty() { used.push(table) }
       counts[table] = u32(row.places.size)
     }
   }
 
   for place in (sample?.end else context_size)..text.size {
-    invariant every other in 0..table_count { counts[other] == uses(text, place, other) }
+    // A row's count stops at the greatest depth, which is far more than a group.
+    invariant every other in 0..table_count {
+      min(uses(text, place, other), max_depth) <= counts[other] <= uses(text, place, other)
+    }
+
+    invariant every j in 0..used.size {
+      every i in 0..j { used[i] != used[j] }
+    }
+
     invariant every other in used { counts[other] > 0 }
 
     table = table_of(context_at(text, place))
@@ -109,15 +128,46 @@ pub fn Tables.plan_for(edit self, text: [u8], sample: Frozen<Prepared>? = none) 
 }
 
 // Gives blank tables a sample's prepared places.
-pub fn Tables.load(edit self, sample: Prepared) {
-  for table, row in sample.rows {
-    count = min(row.places.size, @rings.depth())
-    if count == 0 { continue }
+pub fn Tables.load(edit self, sample: Prepared, _text: ProofOnly<List<u8>>, _end: ProofOnly<Int>) {
+  proved require @is_blank() and sample.starts(_text)
+  proved require sample.end <= _end and @have_room_for(_text, context_size, _end)
+  claim never panics
+  claim @have_recorded(_text, sample.end) and @have_room_for(_text, sample.end, _end)
+  claim @rings.slot_count() == (old @rings).slot_count()
+    and @rings.is_uncut() == (old @rings).is_uncut()
 
+  proof prepared.rows_suit(sample, _text)
+  for table, row in sample.rows {
+    invariant is_loaded_to(old self, self, _text, sample.end, table)
+    invariant @rings.slot_count() == (old @rings).slot_count()
+
+    count = min(row.places.size, @rings.depth())
+    if count == 0 {
+      proof skipping_keeps(old self, self, _text, sample.end, table)
+      continue
+    }
+
+    spec unopened = self
     @open(table)
-    first = @rings.fill(table, row.places[..count])
-    @tags[first..first + count].copy_from(row.tags[..count])
+    proof opening_keeps_loaded(old self, unopened, self, _text, sample.end, table)
+    proof contexts.uses_grow(_text, sample.end, _end, table)
+    spec unfilled = self
+    @fill(table, row.places[..count], row.tags[..count])
+    proof filling_keeps(old self, unfilled, self, _text, sample.end, table, row, count)
   }
+
+  proof loading_ends(old self, self, _text, sample.end, _end)
+}
+
+fn Tables.fill(edit self, table: Table, places: [u32], tags: [u8]) {
+  proved require @rings.is_opened(table) and @rings.is_unfilled(table) and tags.size == places.size
+  proved require 0 < places.size <= min(@rings.slot_count(), @rings.room_in(table) else places.size)
+  claim never panics
+  claim have_filled(old self, self, table, places, tags)
+  claim @rings.slot_count() == (old @rings).slot_count()
+
+  first = @rings.fill(table, places)
+  @tags[first..first + tags.size].copy_from(tags)
 }
 
 pub inline fn Tables.record(edit self, table: Table, place: Place, tag: u8) {

@@ -5,6 +5,7 @@ spec fn holds_end_of(blocks: BlockWriter, sample: [u8], given: [u8]) -> Bool {
   (history, window) = ([0, 0] + sample + given, blocks.window)
   dropped = history.size - window.text.size
   context_size <= window.at <= window.text.size
+    and window.waiting_size() <= given.size
     and (dropped == 0 or (dropped > 0 and window.at >= context_size + window.size))
     and window.text == history[dropped..]
 }

@@ -130,3 +130,30 @@ pub proof fn later_slot_is_older(text: [u8], end: Int, table: Table, slot: Int, 
     }
   }
 }
+
+pub proof fn slot_is_used(text: [u8], end: Int, table: Table, slot: Int) {
+  require slot >= 0
+  decreases max(end, 0)
+  claim (latest(text, end, table, slot) != nowhere) == (slot < uses(text, end, table))
+
+  if end > context_size {
+    slot_is_used(text, end - 1, table, slot)
+    if slot > 0 { slot_is_used(text, end - 1, table, slot - 1) }
+  }
+}
+
+pub proof fn uses_grow(text: [u8], start: Int, end: Int, table: Table) {
+  require start <= end
+  decreases end - start
+  claim uses(text, start, table) <= uses(text, end, table)
+
+  if start < end { uses_grow(text, start, end - 1, table) }
+}
+
+pub proof fn uses_ignore_later_text(a: [u8], b: [u8], end: Int, table: Table) {
+  require agree_before(a, b, end)
+  decreases max(end, 0)
+  claim uses(a, end, table) == uses(b, end, table)
+
+  if end > context_size { uses_ignore_later_text(a, b, end - 1, table) }
+}

@@ -15,6 +15,52 @@ spec fn Ring.turned(self) -> Ring {
   Ring { ..self, first: (if @first == @start { @end } else { @first }) - 1 }
 }
 
+// An unfilled ring, after it's given this many places.
+spec fn Ring.filled(self, count: Int) -> Ring {
+  require 0 <= count <= @end
+
+  Ring { ..self, first: @end - count }
+}
+
+// These are the table's first slots, and lie side by side. Nothing else has changed.
+pub spec fn has_filled(before: Rings, after: Rings, table: Table, places: [u32]) -> Bool {
+  opaque
+  (first, count) = (after.index_of(table, 0), places.size)
+  after.slot_count() == before.slot_count()
+    and after.places.size == before.places.size
+    and after.is_opened(table)
+    and (every index in 0..after.places.size {
+      if first <= index < first + count {
+        after.places[index] == places[index - first] and after.owns(table, index)
+      } else {
+        after.places[index] == before.places[index]
+      }
+    })
+    and (every other in 0..table_count {
+      every index in 0..after.places.size {
+        if before.owns(other, index) { after.owns(other, index) }
+      }
+    })
+    and (every other in 0..table_count {
+      after.is_opened(other) == before.is_opened(other)
+        and (other == table or after.is_unfilled(other) == before.is_unfilled(other))
+        and after.room_in(other)
+          == before.room_in(other).map(room => room - if other == table { count } else { 0 })
+    })
+    and every other in 0..table_count {
+      every slot in 0..after.slot_count() {
+        after.content(other, slot)
+          == if other != table {
+            before.content(other, slot)
+          } else if slot < count {
+            Int(places[slot])
+          } else {
+            before.content(other, slot - count)
+          }
+      }
+    }
+}
+
 spec fn are_apart(a: Ring, b: Ring) -> Bool {
   a.start == 0 or b.start == 0 or a.end <= b.start or b.end <= a.start
 }
@@ -126,6 +172,21 @@ proof fn steps_back(cursor: u32, ring: Ring, shallow_end: Int, bits: DepthBits) 
   rotates(next, bits, 0)
   unfold points_to(cursor, ring, shallow_end, bits)
   prove next.rotate_left(bits) == ring.turned().first by { cases bits }
+}
+
+proof fn fills(cursor: u32, ring: Ring, shallow_end: Int, bits: DepthBits, count: Int) {
+  require points_to(cursor, ring, shallow_end, bits), cursor != 0
+  require ring.first == if ring.is_cut { ring.end } else { ring.start }
+  require ring.start >= 0, 0 < count <= ring.end - ring.start, count <= 1 << bits
+
+  spec next = cursor +% u32((1 << bits) - count) *% (u32(1) << (32 - bits))
+  claim next.rotate_left(bits) == ring.end - count and next != 0
+  claim points_to(next, ring.filled(count), shallow_end, bits)
+
+  rotates(cursor, bits, (1 << bits) - count)
+  rotates(next, bits, 0)
+  unfold points_to(cursor, ring, shallow_end, bits)
+  prove next.rotate_left(bits) == ring.end - count by { cases bits }
 }
 
 proof fn steps_forward(cursor: u32, ring: Ring, shallow_end: Int, bits: DepthBits, slot: Int) {

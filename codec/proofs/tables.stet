@@ -35,17 +35,10 @@ proof fn clears_first(mask: u64) {
   claim mask.trailing_zeros() == masks.first_set_bit(mask)
 }
 
-// How many of the places before `end` go in this table.
-spec fn uses(text: [u8], end: Int, table: Table) -> Int {
-  decreases max(end, 0)
-  claim 0 <= result <= max(end, 0)
-
-  if end <= context_size { return 0 }
-  uses(text, end - 1, table) + Int(table_before(text, end - 1) == table)
-}
-
 pub spec fn Tables.is_blank(self) -> Bool {
-  contexts.is_empty(@rings) and every place in @rings.places { place == nowhere }
+  contexts.is_empty(@rings)
+    and @rings.is_unused()
+    and every place in @rings.places { place == nowhere }
 }
 
 pub spec fn have_opened(before: Tables, after: Tables, table: Table) -> Bool {
@@ -55,6 +48,7 @@ pub spec fn have_opened(before: Tables, after: Tables, table: Table) -> Bool {
     and after.tags.size >= before.tags.size
     and (every other in 0..table_count {
       after.rings.room_in(other) == before.rings.room_in(other)
+        and after.rings.is_unfilled(other) == before.rings.is_unfilled(other)
     })
     and (every index in 0..before.tags.size { after.tags[index] == before.tags[index] })
     and every index in 0..after.tags.size {
@@ -99,6 +93,120 @@ spec fn keep_indexes(before: Rings, after: Rings) -> Bool {
     every index in 0..before.places.size {
       if before.owns(table, index) { after.owns(table, index) }
     }
+  }
+}
+
+// Whether the tables before `next` have the places before `end`, and the rest are as they were at
+// first.
+spec fn is_loaded_to(first: Tables, tables: Tables, text: [u8], end: Int, next: Int) -> Bool {
+  opaque
+  rings = tables.rings
+  rings.slot_count() == first.rings.slot_count()
+    and (every index in 0..tables.tags.size { tables.is_filed(text, end, index) })
+    and (every table in 0..table_count {
+      every slot in 0..rings.slot_count() {
+        rings.content(table, slot)
+          == if table < next { latest(text, end, table, slot) } else { nowhere }
+      }
+    })
+    and every table in 0..table_count {
+      count = if table < next { min(uses(text, end, table), rings.slot_count()) } else { 0 }
+      (if count == 0 { rings.is_unfilled(table) } else { rings.is_opened(table) })
+        and rings.room_in(table) == first.rings.room_in(table).map(room => room - count)
+    }
+}
+
+// `places` is slots 0 on of a table that had none, and they have these tags.
+spec fn have_filled(
+  before: Tables,
+  after: Tables,
+  table: Table,
+  places: [u32],
+  tags: [u8],
+) -> Bool {
+  opaque
+  first = after.rings.index_of(table, 0)
+  rings.has_filled(before.rings, after.rings, table, places)
+    and tags.size == places.size
+    and after.tags.size == before.tags.size
+    and every index in 0..after.tags.size {
+      after.tags[index]
+        == if first <= index < first + tags.size { tags[index - first] } else { before.tags[index] }
+    }
+}
+
+proof fn skipping_keeps(first: Tables, tables: Tables, text: [u8], end: Int, table: Table) {
+  require is_loaded_to(first, tables, text, end, table), uses(text, end, table) == 0
+  claim is_loaded_to(first, tables, text, end, table + 1)
+
+  prove every slot in 0..tables.rings.slot_count() {
+    latest(text, end, table, slot) == nowhere
+  } by {
+    contexts.slot_is_used(text, end, table, slot)
+  }
+}
+
+proof fn opening_keeps_loaded(
+  first: Tables,
+  before: Tables,
+  after: Tables,
+  text: [u8],
+  end: Int,
+  table: Table,
+) {
+  require is_loaded_to(first, before, text, end, table), have_opened(before, after, table), end > 0
+  claim is_loaded_to(first, after, text, end, table)
+  claim after.rings.is_opened(table) and after.rings.is_unfilled(table)
+  claim after.rings.room_in(table) == first.rings.room_in(table)
+  claim after.rings.slot_count() == first.rings.slot_count()
+}
+
+proof fn filling_keeps(
+  first: Tables,
+  before: Tables,
+  after: Tables,
+  text: [u8],
+  end: Int,
+  table: Table,
+  row: Row,
+  count: Int,
+) {
+  require is_loaded_to(first, before, text, end, table), row.is_of(text, end, table)
+  require row.tags.size == row.places.size,
+    0 < count == min(row.places.size, first.rings.slot_count())
+  require have_filled(before, after, table, row.places[..count], row.tags[..count])
+  require end + min_length - 1 <= text.size
+  claim is_loaded_to(first, after, text, end, table + 1)
+
+  unfold is_loaded_to(first, before, text, end, table)
+  unfold have_filled(before, after, table, row.places[..count], row.tags[..count])
+  unfold rings.has_filled(before.rings, after.rings, table, row.places[..count])
+  unfold row.is_of(text, end, table)
+  prove every slot in 0..first.rings.slot_count() {
+    (latest(text, end, table, slot) != nowhere) == (slot < count)
+  } by {
+    contexts.slot_is_used(text, end, table, slot)
+  }
+
+  prove every index in 0..after.tags.size { after.is_filed(text, end, index) } by {
+    slot = index - after.rings.index_of(table, 0)
+    prove before.is_filed(text, end, index)
+    if 0 <= slot < count {
+      prove after.rings.places[index] == latest(text, end, table, slot)
+    }
+  }
+}
+
+proof fn loading_ends(first: Tables, tables: Tables, text: [u8], end: Int, last: Int) {
+  require is_loaded_to(first, tables, text, end, table_count), context_size <= end <= text.size
+  require first.have_room_for(text, context_size, last)
+  claim tables.have_recorded(text, end) and tables.have_room_for(text, end, last)
+  claim tables.rings.slot_count() == first.rings.slot_count()
+    and tables.rings.is_uncut() == first.rings.is_uncut()
+
+  prove every place in context_size..end { tables.rings.is_opened(table_before(text, place)) } by {
+    contexts.uses_grow(text, place + 1, end, table_before(text, place))
+    prove uses(text, place + 1, table_before(text, place)) > 0
   }
 }
 
