@@ -26,6 +26,15 @@ DecodeError is Shown {
 // bytes are always enough, and nothing after its header is checked.
 pub fn needed_sample(stream: [u8]) -> u32? fails DecodeError {
   claim never panics
+  claim every whole: Whole {
+    if whole.is_valid() and stream.is_prefix_of(whole.bytes) {
+      if whole.sample.size == 0 {
+        if stream.size >= 6 { succeeds and result is none } else { fails :truncated }
+      } else {
+        if stream.size >= 10 { succeeds and result == whole.sample_id() } else { fails :truncated }
+      }
+    }
+  }
 
   header = stream_header_in(stream) else fail :truncated
   header.sample_id
@@ -59,6 +68,16 @@ pub unique type Decoder {
       @stage.follows(whole, @input.buffered(), @pushed, @returned)
     }
   }
+  claim every whole: Whole {
+    if needs_another(whole, @pushed, bytes_of(@sample)) {
+      @returned.size == 0
+        and if @stage is :starting {
+          @input.buffered() == @pushed
+        } else {
+          @stage == :failed(:needs_sample(whole.sample_id())) and @pushed.size >= 10
+        }
+    }
+  }
 
 pub spec fn Decoder.sample_bytes(self) -> [u8] { bytes_of(@sample) }
 
@@ -74,6 +93,15 @@ spec fn may_be(whole: Whole, pushed: [u8], max_bytes: Int, sample: [u8]) -> Bool
     and pushed.is_prefix_of(whole.bytes)
     and whole.text.size <= max_bytes
     and (whole.sample.size == 0 or whole.sample == sample)
+}
+
+// Whether the input so far is the start of this stream, and that has a sample whose id isn't this
+// one's. `sample` is empty if the reader has none.
+spec fn needs_another(whole: Whole, pushed: [u8], sample: [u8]) -> Bool {
+  whole.is_valid()
+    and pushed.is_prefix_of(whole.bytes)
+    and whole.sample.size > 0
+    and (sample.size == 0 or crc.crc32_of(0, sample) != whole.sample_id())
 }
 
 type Stage = starting | reading(Stream) | ended | failed(DecodeError)
@@ -188,6 +216,18 @@ pub fn Decoder.next(edit self) -> List<u8>? fails DecodeError {
     }
   }
 
+  // Without the sample that it needs, a stream gives no text, and fails once its header is in.
+  claim every whole: Whole {
+    if needs_another(whole, @pushed, @sample_bytes()) {
+      @returned.size == 0
+        and if @pushed.size >= 10 {
+          fails :needs_sample(whole.sample_id())
+        } else {
+          succeeds and result is none
+        }
+    }
+  }
+
   var text = List<u8>()
   if @advance(edit text) { text } else { none }
 }
@@ -270,6 +310,18 @@ fn Stage.advance(
     }
   }
 
+  claim every whole: Whole {
+    if needs_another(whole, pushed, bytes_of(sample))
+        and old self is :starting
+        and (old input).buffered() == pushed {
+      if pushed.size >= 10 {
+        fails :needs_sample(whole.sample_id())
+      } else {
+        succeeds and not result and self is :starting and input.buffered() == pushed
+      }
+    }
+  }
+
   if self is :failed(error) { fail error }
   if self is :starting {
     self = :reading(read_stream_header(edit input, sample, pushed) else return false)
@@ -308,6 +360,16 @@ fn read_stream_header(
         } else {
           _pushed.size < whole.bytes.size
         }
+    }
+  }
+
+  claim every whole: Whole {
+    if needs_another(whole, _pushed, bytes_of(sample)) and (old input).buffered() == _pushed {
+      if _pushed.size >= 10 {
+        fails :needs_sample(whole.sample_id())
+      } else {
+        succeeds and result is none
+      }
     }
   }
 

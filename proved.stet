@@ -1,4 +1,4 @@
-// The package's first rule, proved of the calls that a user makes.
+// The package's main rules, proved of the calls that a user makes.
 
 import ./rolz { Decoder, Encoder, Options, Sample, sample_bytes }
 import ./codec/stream_rules { Whole }
@@ -31,6 +31,23 @@ pub proof fn a_cut_stream_is_refused(
   claim if size < stream.size {
     rolz.decompress(stream[..size], sample: readers) fails :truncated
   }
+}
+
+pub proof fn a_stream_needs_its_sample(
+  bytes: [u8],
+  options: Options,
+  writers: Sample,
+  readers: Sample?,
+) {
+  require sample_bytes(writers).size > 0
+
+  spec stream = rolz.compress(bytes, options, writers)
+  claim rolz.needed_sample(stream.first_items(16)) == writers.id
+  claim if sample_bytes(readers).size == 0 or readers?.id != writers.id {
+    rolz.decompress(stream, sample: readers) fails :needs_sample(writers.id)
+  }
+
+  prove Whole { text: bytes, options, sample: sample_bytes(writers), bytes: stream }.is_valid()
 }
 
 // Writes the text in pieces of one list of sizes, and pushes the stream in pieces of the other.

@@ -66,6 +66,12 @@ pub fn decompress(
     }
   }
 
+  claim every whole: Whole {
+    if needs_another(whole, bytes, sample_bytes(sample)) {
+      if bytes.size >= 10 { fails :needs_sample(whole.sample_id()) } else { fails :truncated }
+    }
+  }
+
   var decoder = Decoder.new(max_bytes, sample), out = List<u8>()
   decoder.push(bytes)
   loop {

@@ -1,5 +1,6 @@
 // What the claims mean by a stream that keeps the rules. None of this is built into a program.
 
+import crc
 import ./contexts { context_size }
 import ./frame { BlockHeader, Options, block_header_size }
 import ./rules { Source }
@@ -26,6 +27,8 @@ pub spec fn Whole.is_valid(self) -> Bool {
   frame.stream_header(frame.header_for(@options, frame.label_for(@sample))).is_prefix_of(@bytes)
     and @goes_on_from(first_progress(@options, @sample))
 }
+
+pub spec fn Whole.sample_id(self) -> u32 { crc.crc32_of(0, @sample) }
 
 // The text, after the sample and the two zeros that are the first context.
 pub spec fn Whole.history(self) -> List<u8> { [0, 0] + @sample + @text }
