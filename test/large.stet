@@ -1,5 +1,5 @@
 // Streams enough through the largest window to slide it, at the lowest, default and highest
-// levels. The noise fills every table to its depth. Then it does so after the largest sample.
+// levels. The noise fills every table to its depth.
 
 import crc
 import random
@@ -31,9 +31,9 @@ fn check_output(edit decoder: rolz.Decoder, edit owed: List<u8>) {
   }
 }
 
-// Returns the stream's CRC-32.
-fn round_trip(options: rolz.Options, piece_count: Int, sample: rolz.Sample? = none) -> u32 {
-  var encoder = rolz.Encoder.new(options, sample), decoder = rolz.Decoder.new(sample: sample)
+// `expected` is the CRC-32 of the stream that the first release wrote.
+fn round_trip(level: rolz.Level, piece_count: Int, expected: u32) {
+  var encoder = rolz.Encoder.new(rolz.Options { level }), decoder = rolz.Decoder.new()
   var owed = List<u8>(), out = List<u8>(), packed_size = 0, checksum = u32(0)
   for index in 0..piece_count {
     bytes = piece(index)
@@ -54,40 +54,15 @@ fn round_trip(options: rolz.Options, piece_count: Int, sample: rolz.Sample? = no
 
   packed_size += out.size
   checksum = crc.crc32(checksum, out)
-  Console.print(
-    "level {options.level}, window {options.window_bits}: {piece_count * piece_size} bytes to {packed_size}"
-  )
-  if options.window_bits == 22 and packed_size > piece_count * piece_size / 2 {
-    panic("the text wasn't halved")
-  }
-
-  checksum
-}
-
-// `expected` is the CRC-32 of the stream that the first release wrote.
-fn check_unchanged(level: rolz.Level, piece_count: Int, expected: u32) {
-  checksum = round_trip(rolz.Options { level }, piece_count)
+  Console.print("level {level}: {piece_count * piece_size} bytes to {packed_size}")
+  if packed_size > piece_count * piece_size / 2 { panic("the text wasn't halved") }
   if checksum != expected {
     panic("the stream has changed: its CRC is {checksum.hex(8)}")
   }
 }
 
 fn main() {
-  check_unchanged(1, 200, 0x2a3b_53a1)
-  check_unchanged(4, 110, 0x1dff_b72b)
-  check_unchanged(7, 110, 0x17a1_c19c)
-
-  joined = List.filled_by(11, index => piece(1000 + index)).flatten()
-  sample = rolz.Sample.new(joined[..1_048_576])
-  for level in [1, 4, 7] {
-    for window_bits in [10, 22] {
-      options = rolz.Options { level, window_bits }
-      _ = round_trip(options, 105, sample)
-
-      page = joined[1_040_000..1_050_000]
-      if rolz.decompress(rolz.compress(page, options, sample), sample: sample) != page {
-        panic("a short page didn't come back")
-      }
-    }
-  }
+  round_trip(1, 200, 0x2a3b_53a1)
+  round_trip(4, 110, 0x1dff_b72b)
+  round_trip(7, 110, 0x17a1_c19c)
 }

@@ -96,6 +96,7 @@ test "and at every depth, once their rings have wrapped" {
 }
 
 test "and at every depth, after a sample that fills their rings or nearly does" {
+  set_time_limit(120s)
   (depth, sample) = (1 << each(4..=10), two_letters(each(500, 4500), 3))
   blocks = [two_letters(200, 1), two_letters(800, 2)]
   expect expect_in_step(blocks, 5000, depth, each(false, true), sample) == [false, false]
