@@ -12,7 +12,7 @@ Add it with `stet add DIR web/rolz`, where DIR is this folder.
       Console.print("{page.size} bytes became {stored.size}, and then {text.size}")
     }
 
-`decompress` fails with a `DecodeError` if its input is damaged in a way that changes the text, cut short, followed by other bytes or not rolz's at all, or would expand past `max_bytes`. There's no limit unless you give one, so do if strangers choose the input.
+`decompress` fails with a `DecodeError` if its input is damaged in a way that changes the text, cut short, followed by other bytes or not rolz's at all, needs a sample that it wasn't given, or would expand past `max_bytes`. There's no limit unless you give one, so do if strangers choose the input.
 
 | Option | Values | What it sets |
 |-|-|-|
@@ -20,6 +20,41 @@ Add it with `stet add DIR web/rolz`, where DIR is this folder.
 | `window_bits` | 10 to 22, and 22 by default | How far back a copy can reach, from 1 KiB to 4 MiB. Its place also has to be still in the table |
 
 A reader gets both from the stream. FORMAT.md describes the bytes.
+
+## Pages that share a template
+A small page spends most of its bytes on the site's template. A *sample* is text that counts as coming just before each page, so the page can copy from it. Each page is still read alone.
+
+**If you lose a sample, you lose every page that was written with it.** It isn't in the stream, and one changed byte makes it useless. So save its bytes before you store a page, back them up, and keep old samples when the template changes. Don't count on making it again from pages that may have changed.
+
+To make one, join some typical pages. About 64 KB is enough.
+
+    import io
+    import web/rolz
+
+    fn main() {
+      typical = ["index.html", "courses.html", "staff.html"].map(name => io.read("site/{name}"))
+      bytes = typical.flatten().first_items(65_536)
+      sample = rolz.Sample.new(bytes)
+      io.save("{sample.id}.sample", bytes)
+
+      stored = rolz.compress(io.read("site/news.html"), sample: sample)
+
+      // Later, a reader asks which sample the page needs.
+      id = rolz.needed_sample(stored) else panic("it was written with one")
+      same = rolz.Sample.new(io.read("{id}.sample"))
+      text = rolz.decompress(stored, max_bytes: 10_000_000, sample: same)
+      Console.print("{stored.size} bytes hold {text.size}")
+    }
+
+| Call | What it does |
+|-|-|
+| `Sample.new(bytes)` | Prepares a sample. Do that once, and use it for any number of streams at a time, at any level and window. More than 1,048,576 bytes fail with `SampleTooLarge`, and an empty sample is the same as none |
+| `sample.id` | The CRC-32 of its bytes. A stream carries it, which adds 4 bytes. Two samples can have the same id, so check that a new one's isn't in use |
+| `needed_sample(stream)` | The id that a stream needs, or none. Its first 16 bytes are enough. Too few fail as `:truncated`, and foreign ones as `:not_rolz` |
+
+`compress`, `decompress`, `Encoder.new` and `Decoder.new` all take a `sample`. If a stream needs one, and the reader has none or one with another id, it fails with `:needs_sample(id)` before any text comes out. A wrong sample that has the right id fails as `:damaged`. A stream that needs none ignores the reader's. Releases from before samples refuse a stream that has one as `:not_rolz`.
+
+A sample leaves the window as other text does, so it saves little unless the window can hold both it and the page.
 
 ## Input of any size
 An `Encoder` and a `Decoder` take their input in pieces. Each needs at most about 10 MB at the default level and 36 MB at level 7, besides the pieces. A `Decoder` copies each piece, and keeps room for the largest.
@@ -39,6 +74,8 @@ demo/main.stet uses them on a pipe:
     stet build demo/main.stet -o tmp/rolz
     tmp/rolz --level 5 < README.md > tmp/readme.rlz
     tmp/rolz -d < tmp/readme.rlz | cmp - README.md
+
+It takes `--sample FILE` in both directions.
 
 ## Size and speed
 These sizes are for 247 HTML manual pages, 5,788 KB in all. bench/main.stet measures each level's size and speed on the files that you name.
@@ -63,30 +100,68 @@ Level 1 is hardly faster. Level 7 writes pages at half the speed.
 
 Bytes that can't be compressed grow by 6, and 13 for each block. They're slow to write, at about 25 MB/s by default and 4 MB/s at level 7. Text in which one short phrase alternates with random bytes takes two or three times as long again.
 
+### With a sample
+bench/sample.stet takes a site's pages under 32 KB, makes a sample of 64 KB from every third one, and stores each of the others alone. These sizes are at the default level.
+
+| Site | Pages | Their size | With no sample | With the sample |
+|-|-:|-:|-:|-:|
+| npm's manual | 54 | 575,603 | 192,107 | 80,543 |
+| Rust's library reference, in part | 319 | 2,198,607 | 711,227 | 222,476 |
+| The Rustonomicon | 38 | 654,250 | 170,884 | 35,529 |
+| libxslt's site | 14 | 227,619 | 53,589 | 27,612 |
+| Valgrind's manual | 18 | 166,925 | 52,565 | 37,497 |
+
+These are the times for one of npm's pages, of about 10 KB, on a shared Intel Xeon. Preparing the sample takes under 1 ms.
+
+| Level | Write, with none | With the sample | Read, with none | With the sample |
+|-|-:|-:|-:|-:|
+| 1 | 170 µs | 120 µs | 100 µs | 60 µs |
+| 4 | 175 µs | 155 µs | 100 µs | 60 µs |
+| 7 | 200 µs | 310 µs | 100 µs | 60 µs |
+
+On all five sites, a page took at most about as long to read as with no sample, and twice as long to write. Made-up text can be slower to write. Pages of ten words in random order take 3.5 times as long at level 7, since the sample fills every slot with a match to try. A page that's one line repeated takes 3 times its usual 17 µs at level 4.
+
+A reader records the sample's last window again for a text of 64 KB or more, or one that fills its window. So does a writer whose window is smaller than the sample. That takes a few nanoseconds a byte.
+
+A prepared sample's memory is shared by all its streams. These peaks are for the demo, and include preparing it.
+
+| Sample | A 16 KB page, at level 4 | At level 7 | 40 MB of noise, at level 4 | At level 7 |
+|-|-:|-:|-:|-:|
+| None | 3 MB | 3 MB | 10 MB | 36 MB |
+| 64 KB of pages | 3 MB | 4 MB | 11 MB | 37 MB |
+| 1 MiB of pages | 11 MB | 12 MB | 16 MB | 43 MB |
+| 1 MiB of noise | 15 MB | 38 MB | 19 MB | 47 MB |
+
 ## What's proved, and what's tested
-These are proved for every input, level and window, as long as memory doesn't run out.
+These are proved for every input, level, window and sample, as long as memory doesn't run out.
 
 | What's proved | Where the proof stops |
 |-|-|
-| **Bytes come back exactly,** however either side's input is divided | It says that the two ends agree. That their bytes are FORMAT.md's is only tested |
-| **Both ends keep the same tables.** Each slot has the latest place that FORMAT.md says it should, including places inside copies | |
+| **Bytes come back exactly,** however either side's input is divided, if the reader's sample has the same bytes as the writer's or the writer had none | It says that the two ends agree. That their bytes are FORMAT.md's is only tested |
+| **Both ends keep the same tables.** Each slot has the latest place that FORMAT.md says it should, including places inside copies and in the sample | |
 | **A copy that's written is in the window,** and its text followed the same two bytes | |
 | **The reader never copies from outside the window,** whatever a stream says | It doesn't ask that a forged copy followed the same two bytes |
 | **Between matches of the same length, the cheaper slot is written.** That's the likelier under the odds that it's coded with, or the newer if they tie | A writer that never copied would keep the rules about copies. Each search is proved to find its best copy, but that the text shrinks is only tested |
-| **Each end's text and tables take at most 8.2 MB** up to level 4, and 30 MB above that. When `next` returns none, a `Decoder` is waiting with less than a block of input | That counts what's held between calls. It leaves out the odds, a list's spare room and the work on one block, so the totals of 10 MB and 36 MB are measured by hand, on 40 MB of noise |
+| **Each end's text and tables take at most 8.2 MB** up to level 4, and 30 MB above that. When `next` returns none, a `Decoder` is waiting with less than a block of input | That counts what's held between calls. It includes the end's copy of a sample's text. It leaves out the prepared sample, the odds, a list's spare room and the work on one block, so the totals of 10 MB and 36 MB are measured by hand, on 40 MB of noise |
 | **No input makes either end panic or hang** | That's if you call `next` until it returns none or fails, before a `Decoder`'s `finish` |
-| **A stream that's cut anywhere is refused** as truncated, and the text that came out before is right | For other damage, see below |
+| **A stream that's cut anywhere is refused** as truncated, and the text that came out before is right | That's if the reader has any sample that it needs. For other damage, see below |
+| **A stream tells its sample's id, and gives no text** to a reader that has none or one with another id. It fails with `:needs_sample` once its header is in | For a wrong sample that has the right id, see below |
+| **A sample is refused just when it's too long,** and is never cut | That preparing one doesn't panic is only tested |
 | **`decompress` and a `Decoder` return at most `max_bytes`,** and a `Decoder` that has failed keeps failing in the same way | |
 
-The claims share some definitions with the code: the hash of a context, the depth and window that the options give, how the odds learn, and the checksum. That those are FORMAT.md's is only tested.
+The claims share some definitions with the code: the hash of a context, the depth and window that the options give, how the odds learn, the headers, and the checksum. That those are FORMAT.md's is only tested.
 
 Other damage is caught by a CRC-32 of the text, which is checked for every block at run time. It's proved that no text comes out without passing that check. But a CRC misses about one accident in four billion, and doesn't stop forgery. Damage that leaves the text the same isn't noticed, so a file that reads correctly may still differ from the one that was written.
 
-proved.stet states the round trip, and that any bytes are safe to read, of the calls that a user makes. codec/rules.stet and codec/stream_rules.stet say what the claims mean by a valid block and stream. The lemmas are in the two proofs/ folders.
+A wrong sample that has the right id is caught by the same check, since the checksum covers the sample's SHA-256. That's tested and not proved, and it too misses about one in four billion.
+
+proved.stet states the round trip, the need for a sample, and that any bytes are safe to read, of the calls that a user makes. codec/rules.stet and codec/stream_rules.stet say what the claims mean by a valid block and stream. The lemmas are in the two proofs/ folders.
 
 The rest is tested, on generated input and at the edges of blocks and the window:
-- **The bytes are those of FORMAT.md, and of the first release.** A plain reader and a plain writer share no code with the package. The reader checks each copy against every slot, and the writer has to make the same bytes. One script streams enough to slide the largest window, at levels 1, 4 and 7, and checks the first release's checksums.
+- **The bytes are those of FORMAT.md, and of the first release.** A plain reader and a plain writer share no code with the package, apart from std's SHA-256, and both know about samples. The reader checks each copy against every slot, and the writer has to make the same bytes. One script streams enough to slide the largest window, at levels 1, 4 and 7, and checks the first release's checksums.
 - **The bytes don't depend on how the input is divided.**
-- **Changed, added or lost bytes never give a wrong byte,** at every level, and trailing bytes are refused.
+- **Changed, added or lost bytes never give a wrong byte,** at every level, with a sample or without, and trailing bytes are refused.
 - **A copy reaches the window's last byte,** with small windows and with the default 4 MiB.
 - **The two ends' tables are compared directly,** at every depth, including the shallow rings that a short text gets.
+- **A page's bytes don't depend on what else its sample was used for,** even by other streams and tasks at the same time. No code can change a prepared sample, since it's a `Frozen` value that's never edited.
+- **The largest sample works** for 10 MB of pages, at levels 1, 4 and 7 and in the smallest and largest windows.
