@@ -105,7 +105,6 @@ pub fn BlockWriter.plan_for_only(edit self, size: BlockSize) {
 
   text = @window.text[..@window.at + size]
   @tables.plan_for(text, @prepared)
-  proof writers_tables.room_ignores_later_text(@tables, text, @window.text, context_size, end)
 }
 
 // Puts the sample's places in the tables. That waits for the first block, since the last ones' tags
@@ -121,12 +120,9 @@ pub fn BlockWriter.record_sample(edit self, _first_size: ProofOnly<Size>) {
 
   Window { text, at, .. } = @window
   proof writers_tables.start_blank(@tables, text)
-  proof if @tables.rings.is_uncut() {
-    writers_tables.uncut_have_room(@tables, text, context_size, end)
-  }
-
   if @prepared is some(sample) { @tables.load(sample, proof_only(text), proof_only(end)) }
   for place in (@prepared?.end else context_size)..at {
+    // The tables are right at each of these places, and still have room for the first block.
     invariant is_at(@tables, old @tables, text, place, end)
 
     table = table_at(text, place)

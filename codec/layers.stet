@@ -63,7 +63,6 @@ pub Layers is Places {
     claim result == if slot < @slot_count() { @content(table, slot) } else { nowhere }
 
     if slot >= @own.depth { return nowhere }
-    prove @own.has_room(@own.unused, @own.unused)
     count = Int(@counts[table])
     if slot < count {
       @own.place_in(table, slot) + @shift()

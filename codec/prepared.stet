@@ -51,7 +51,6 @@ pub fn Prepared.new(bytes: [u8]) -> Prepared {
   end = context_size + max(bytes.size - (min_length - 1), 0)
   var oldest_first = List.filled(table_count, List<u32>())
   for place in context_size..end {
-    invariant oldest_first.size == table_count
     invariant every table in 0..table_count { is_history(oldest_first[table], text, place, table) }
 
     oldest_first[table_of(context_at(text, place))].push(u32(place))
@@ -59,7 +58,6 @@ pub fn Prepared.new(bytes: [u8]) -> Prepared {
 
   rows = oldest_first.map(places => Row.of(places, text))
   prove every table in 0..table_count { rows[table].is_of([0, 0] + bytes, end, table) } by {
-    prove rows[table].is_of(text, end, table)
     row_ignores_later_text(rows[table], text, [0, 0] + bytes, context_size + bytes.size, end, table)
   }
 

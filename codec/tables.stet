@@ -90,14 +90,7 @@ pub fn Tables.plan_for(edit self, text: [u8], sample: Frozen<Prepared>? = none) 
   if sample is some(ready) {
     proof prepared.rows_suit(ready, text)
     for table, row in ready.rows {
-      invariant every other in 0..table_count {
-        counts[other] == if other < table { ready.rows[other].places.size } else { 0 }
-      }
-
       invariant every other in used { counts[other] > 0 and other < table }
-      invariant every j in 0..used.size {
-        every i in 0..j { used[i] != used[j] }
-      }
 
       if not row.places.is_empty() { used.push(table) }
       counts[table] = u32(row.places.size)
@@ -139,13 +132,9 @@ pub fn Tables.load(edit self, sample: Prepared, _text: ProofOnly<List<u8>>, _end
   proof prepared.rows_suit(sample, _text)
   for table, row in sample.rows {
     invariant is_loaded_to(old self, self, _text, sample.end, table)
-    invariant @rings.slot_count() == (old @rings).slot_count()
 
     count = min(row.places.size, @rings.depth())
-    if count == 0 {
-      proof skipping_keeps(old self, self, _text, sample.end, table)
-      continue
-    }
+    if count == 0 { continue }
 
     spec unopened = self
     @open(table)

@@ -149,11 +149,3 @@ pub proof fn uses_grow(text: [u8], start: Int, end: Int, table: Table) {
 
   if start < end { uses_grow(text, start, end - 1, table) }
 }
-
-pub proof fn uses_ignore_later_text(a: [u8], b: [u8], end: Int, table: Table) {
-  require agree_before(a, b, end)
-  decreases max(end, 0)
-  claim uses(a, end, table) == uses(b, end, table)
-
-  if end > context_size { uses_ignore_later_text(a, b, end - 1, table) }
-}

@@ -12,12 +12,10 @@ proof fn row_ignores_later_text(row: Row, a: [u8], b: [u8], size: Int, end: Int,
     end == max(size - 2, context_size) <= size
   claim row.is_of(b, end, table)
 
-  contexts.uses_ignore_later_text(a, b, end, table)
   prove every slot in 0..row.places.size {
     row.places[slot] == latest(b, end, table, slot)
       and row.tags[slot] == tag_of(b, row.places[slot])
   } by {
-    contexts.slot_is_used(a, end, table, slot)
     contexts.latest_ignores_later_text(a, b, end, table, slot)
     tables.same_bytes_same_tag(a, row.places[slot], b, row.places[slot])
   }

@@ -184,9 +184,7 @@ proof fn fills(cursor: u32, ring: Ring, shallow_end: Int, bits: DepthBits, count
   claim points_to(next, ring.filled(count), shallow_end, bits)
 
   rotates(cursor, bits, (1 << bits) - count)
-  rotates(next, bits, 0)
-  unfold points_to(cursor, ring, shallow_end, bits)
-  prove next.rotate_left(bits) == ring.end - count by { cases bits }
+  prove next.rotate_left(bits) == ring.end - count
 }
 
 proof fn steps_forward(cursor: u32, ring: Ring, shallow_end: Int, bits: DepthBits, slot: Int) {

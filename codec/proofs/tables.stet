@@ -135,17 +135,6 @@ spec fn have_filled(
     }
 }
 
-proof fn skipping_keeps(first: Tables, tables: Tables, text: [u8], end: Int, table: Table) {
-  require is_loaded_to(first, tables, text, end, table), uses(text, end, table) == 0
-  claim is_loaded_to(first, tables, text, end, table + 1)
-
-  prove every slot in 0..tables.rings.slot_count() {
-    latest(text, end, table, slot) == nowhere
-  } by {
-    contexts.slot_is_used(text, end, table, slot)
-  }
-}
-
 proof fn opening_keeps_loaded(
   first: Tables,
   before: Tables,
@@ -180,21 +169,13 @@ proof fn filling_keeps(
 
   unfold is_loaded_to(first, before, text, end, table)
   unfold have_filled(before, after, table, row.places[..count], row.tags[..count])
-  unfold rings.has_filled(before.rings, after.rings, table, row.places[..count])
-  unfold row.is_of(text, end, table)
   prove every slot in 0..first.rings.slot_count() {
     (latest(text, end, table, slot) != nowhere) == (slot < count)
   } by {
     contexts.slot_is_used(text, end, table, slot)
   }
 
-  prove every index in 0..after.tags.size { after.is_filed(text, end, index) } by {
-    slot = index - after.rings.index_of(table, 0)
-    prove before.is_filed(text, end, index)
-    if 0 <= slot < count {
-      prove after.rings.places[index] == latest(text, end, table, slot)
-    }
-  }
+  prove every index in 0..after.tags.size { after.is_filed(text, end, index) }
 }
 
 proof fn loading_ends(first: Tables, tables: Tables, text: [u8], end: Int, last: Int) {
@@ -203,11 +184,6 @@ proof fn loading_ends(first: Tables, tables: Tables, text: [u8], end: Int, last:
   claim tables.have_recorded(text, end) and tables.have_room_for(text, end, last)
   claim tables.rings.slot_count() == first.rings.slot_count()
     and tables.rings.is_uncut() == first.rings.is_uncut()
-
-  prove every place in context_size..end { tables.rings.is_opened(table_before(text, place)) } by {
-    contexts.uses_grow(text, place + 1, end, table_before(text, place))
-    prove uses(text, place + 1, table_before(text, place)) > 0
-  }
 }
 
 pub proof fn start_blank(tables: Tables, text: [u8]) {
