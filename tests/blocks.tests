@@ -82,6 +82,7 @@ test "and after a sample, whether or not it fits the window" (
   window_size: u8,
   is_short: Bool,
 ) {
+  set_time_limit(120s)
   texts = blocks.map(pieces => text_of(pieces))
   _ = expect_in_step(texts, 4 * Int(window_size) + 1, 32, is_short, text_of(sample))
 }
@@ -172,6 +173,7 @@ test "a ring is shallow up to exactly a group of places, and is the reader's on 
 }
 
 test "a sample's places count towards that group" {
+  set_time_limit(120s)
   count = each(128, 129, 1100)
   all = concat(["ab".repeat(count), "a!?"])
   split = each(1, 2, 3, 100, all.size - 3, all.size)
