@@ -2,6 +2,7 @@
 
 ## Open questions about the spec
 - **Should the odds learn from a sample too?** They don't. The ticket names the tables, copies and the window, so a sample counts as a stored block does, and a page starts with even odds. Teaching them would save a little more, but would make the writer's choices on the sample part of the format, at each level and window.
+- **Does the limit on a sample's cost hold for any text?** We take it to mean a site's real pages. Made-up ones can take over three times as long to write, as README.md shows. At level 7 that's the search of a table that the sample has filled, and cutting it short could miss the cheaper slot (rule 4).
 
 ## Rules that must always hold
 The first six hold with a sample as they do without one, so long as both ends have the same sample.

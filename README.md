@@ -120,7 +120,7 @@ These are the times for one of npm's pages, of about 10 KB, on a shared Intel Xe
 | 4 | 175 µs | 155 µs | 100 µs | 60 µs |
 | 7 | 200 µs | 310 µs | 100 µs | 60 µs |
 
-On all five sites, a page took at most about as long to read as with no sample, and twice as long to write. Made-up text can be slower to write. Pages of ten words in random order take 3.5 times as long at level 7, since the sample fills every slot with a match to try. A page that's one line repeated takes 3 times its usual 17 µs at level 4.
+On all five sites, at the default window, a page took at most about as long to read as with no sample, and twice as long to write. Made-up text can be slower to write. Pages of ten words in random order take 3.5 times as long at level 7, since the sample fills every slot with a match to try. A page that's one line repeated takes 3 times its usual 17 µs at level 4.
 
 A reader records the sample's last window again for a text of 64 KB or more, or one that fills its window. So does a writer whose window is smaller than the sample. That takes a few nanoseconds a byte.
 
