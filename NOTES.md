@@ -1,8 +1,7 @@
 # Notes
 
 ## Open questions about the spec
-- **Should the odds learn from a sample too?** They don't. The ticket names the tables, copies and the window, so a sample counts as a stored block does, and a page starts with even odds. Teaching them would save a little more, but would make the writer's choices on the sample part of the format, at each level and window.
-- **Does the limit on a sample's cost hold for any text?** We take it to mean a site's real pages. Made-up ones can take over three times as long to write, as README.md shows. At level 7 that's the search of a table that the sample has filled, and cutting it short could miss the cheaper slot (rule 4).
+None.
 
 ## Rules that must always hold
 The first six hold with a sample as they do without one, so long as both ends have the same sample.
@@ -14,6 +13,8 @@ The first six hold with a sample as they do without one, so long as both ends ha
 6. A file that's cut, or whose text is damaged, is refused. It never crashes my program, or gives me wrong bytes as if they were right.
 7. A missing or wrong sample never gives me wrong bytes as if they were right, even if it has the right id.
 8. Using a sample never changes it. No page's stored bytes, or text, depend on what else was written or read with it.
+9. A moved page has exactly the bytes that storing its text afresh with the new sample would give, at its own level and window.
+10. Moving a page a second time, with the same two samples, changes nothing.
 
 ## Other rules
 - A `Decoder` that has failed fails in the same way from then on. The blocks that it returned before are right.
@@ -27,3 +28,8 @@ The first six hold with a sample as they do without one, so long as both ends ha
 - An empty sample tells the id 0, but is still no sample. It doesn't read a stream that needs a sample whose id is 0.
 - A stream needs its sample even if it copies nothing from it.
 - Asking which sample a stream needs only looks at its header, which is 6 bytes, or 10 with a sample. Nothing checks the id there, so a damaged one is reported as a sample that's needed.
+- With a prepared sample of 64 KB, a site's real pages of about 10 KB take at most twice as long to read as with none, and three times as long to write. Made-up text may take longer.
+- A page that already has the new sample comes back as it is, and isn't written again. It's still read, so one that's cut or damaged is refused (rule 6).
+- A page has the new sample only if it reads with it. If the old and new samples have the same id, their pages are still told apart, and the old one's are moved (rules 7 and 9).
+- Moving a page that needs a third sample fails with that sample's id. If the old or new sample has that id too, it fails as damage to the first block.
+- Moving a page never holds its whole text (rule 5), and has no limit on its size.
