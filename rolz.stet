@@ -2,7 +2,7 @@
 
 pub module
 
-part sample, encoder, decoder, proofs/encoder, proofs/decoder
+part sample, encoder, decoder, move, proofs/encoder, proofs/decoder
 
 import crc
 import streams
