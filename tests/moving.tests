@@ -60,7 +60,7 @@ test "a page is moved even if that makes it larger" {
   expect stored.size < 100 and moved.size == 8019 and decompress(moved) == text
 }
 
-test "a moved page has the bytes that storing it afresh gives" (
+test "a moved page has the bytes that storing it afresh gives, and keeps them" (
   old_pieces: Pieces,
   new_pieces: Pieces,
   level: Level,
@@ -69,7 +69,9 @@ test "a moved page has the bytes that storing it afresh gives" (
   (from, to) = (Sample.new(text_of(old_pieces)), Sample.new(text_of(new_pieces)))
   text = concat([text_of(new_pieces), page(1000), text_of(old_pieces)])
   options = Options { level, window_bits }
-  expect move_page(compress(text, options, from), from, to) == compress(text, options, to)
+  moved = move_page(compress(text, options, from), from, to)
+  expect moved == compress(text, options, to)
+  expect move_page(moved, from, to) == moved
 }
 
 test "so does a page of each size around a block's end" {
@@ -87,4 +89,88 @@ test "and one whose stored bytes end around the end of a piece" {
   expect stored.size == text.size + 23
   expect move_page(stored, a, b) == compress(text, options, b)
   expect move_page(concat([stored, "!"]), a, b) fails :trailing_bytes(stored.size)
+}
+
+test "a page that has the new sample comes back as it is, whatever old sample is given" {
+  (a, b) = (sample_a(), sample_b())
+  moved = move_page(compress("hello", sample: a), a, b)
+  from: Sample? = each(a, none, b, Sample.new("12345678"))
+  expect move_page(moved, from, b) == moved
+}
+
+test "so does a page with no sample, when the new one is none or empty" {
+  stored = compress("hello")
+  to: Sample? = each(none, Sample.new(""))
+  expect stored.size == 24 and move_page(stored, sample_a(), to) == stored
+}
+
+// The writer would code this text, but a stored block is valid too.
+test "such a page isn't written again" {
+  (text, sample) = ("a".repeat(100), Sample.new(each("", "abcdefghi")))
+  fresh = compress(text, sample: sample)
+  start = if needed_sample(fresh) is none { 6 } else { 10 }
+  sizes: [u8; 9] = [100, 0, 0, 0, 0, 0, 100, 0, 0]
+  stored = concat([fresh[..start], sizes, fresh[start + 9..start + 13], text])
+  expect stored != fresh and decompress(stored, sample: sample) == text.bytes
+  expect move_page(stored, sample_a(), sample) == stored
+}
+
+// These have the same id.
+fn twins() -> (Sample, Sample) {
+  (Sample.new("plumless".repeat(100)), Sample.new("buckeroo".repeat(100)))
+}
+
+test "a page is moved between two samples that have the same id, just once" {
+  (from, to) = twins()
+  text = each("", "hello", "plumless".repeat(100), "plumless buckeroo ".repeat(200))
+  options = Options { window_bits: each(10, 22) }
+  moved = move_page(compress(text, options, from), from, to)
+  expect from.id == to.id and moved == compress(text, options, to)
+  expect move_page(moved, from, to) == moved
+}
+
+test "a third sample that has the id of the old or new one shows as damage" {
+  (third, twin) = twins()
+  stored = compress("plumless".repeat(100), sample: third)
+  other: Sample? = each(none, sample_a(), twin)
+  expect move_page(stored, other, twin) fails :damaged(10)
+  expect move_page(stored, twin, other) fails :damaged(10)
+}
+
+test "a sample whose id is 0 isn't taken for none, in either direction" {
+  (zero, empty) = (Sample.new([u8(0x9d), 0x0a, 0xd9, 0x6d]), Sample.new(""))
+  (with_zero, with_none) = (compress("hello", sample: zero), compress("hello"))
+  expect move_page(with_zero, zero, empty) == with_none
+  expect move_page(with_none, empty, zero) == with_zero
+  expect move_page(with_zero, empty, empty) fails :needs_sample(0)
+}
+
+// A page of three blocks, and the samples that it's moved between. It has one of them, or none.
+type Job { stored: List<u8>, own: Sample?, from: Sample?, to: Sample? }
+
+fn each_job() -> Job {
+  (from, to): (Sample?, Sample?) = each((sample_a(), sample_b()), (sample_a(), none), twins())
+  own: Sample? = each(from, to, none)
+  Job { stored: compress(page(2100), Options { level: 1, window_bits: 10 }, own), own, from, to }
+}
+
+test "a page that's cut anywhere, or has more after it, is refused even if it has the new sample" {
+  Job { stored, from, to, .. } = each_job()
+  for size in 0..stored.size { expect move_page(stored[..size], from, to) fails :truncated }
+  expect move_page(concat([stored, "!"]), from, to) fails :trailing_bytes(stored.size)
+}
+
+test "a damaged page fails just as it does when read with its own sample" {
+  Job { stored, own, from, to } = each_job()
+  for place in 10..stored.size by 7 {
+    var damaged = copy stored
+    damaged[place] ^= 0x80
+    error = failure_of_reading(damaged, own) else panic("the damage wasn't noticed")
+    expect move_page(damaged, from, to) fails error
+  }
+}
+
+fn failure_of_reading(stored: [u8], sample: Sample?) -> rolz.DecodeError? {
+  _ = decompress(stored, sample: sample) catch error { return error }
+  none
 }
