@@ -4,9 +4,67 @@ part of rolz
 // with `to`, at the same level and window. A page that already has `to` comes back as it is. Any
 // page is read to its end, so one that's cut or damaged fails as it does in `decompress`.
 pub fn move_page(stored: [u8], from: Sample?, to: Sample?) -> List<u8> fails DecodeError {
+  claim never panics
+  claim terminates
+
+  // Whatever the input, a page that comes back changed is a valid one with the new sample.
+  claim if succeeds and result != stored { is_stored_with(result, to) }
+
+  // No page is replaced by one with other text, even if the two samples have the same id.
+  claim every whole: Whole {
+    if may_be(whole, stored, system.no_limit, sample_bytes(from)) and succeeds {
+      result == stored or is_moved(whole, result, to)
+    }
+  }
+
+  // A page with the old sample, or none, is moved.
+  claim every whole: Whole {
+    if may_be(whole, stored, system.no_limit, sample_bytes(from))
+        and id_needed_by(whole) != id_in_header(to) {
+      if stored == whole.bytes {
+        succeeds and is_moved(whole, result, to)
+      } else {
+        fails :truncated
+      }
+    }
+  }
+
+  // One with the new sample is left alone, whatever the old one is.
+  claim every whole: Whole {
+    if may_be(whole, stored, system.no_limit, whole.sample) and whole.sample == sample_bytes(to) {
+      write_again never called
+        and if stored == whole.bytes { succeeds and result == stored } else { fails :truncated }
+    }
+  }
+
+  claim every whole: Whole {
+    if needs_another(whole, stored, sample_bytes(from))
+        and needs_another(whole, stored, sample_bytes(to)) {
+      if stored.size >= 10 { fails :needs_sample(whole.sample_id()) } else { fails :truncated }
+    }
+  }
+
   header = stream_header_in(stored) else fail :truncated
   if is_already_moved(stored, header, from, to) { return copy stored }
   write_again(stored, header.options, from, to)
+}
+
+spec fn id_needed_by(whole: Whole) -> u32? {
+  if whole.sample.size == 0 { none } else { whole.sample_id() }
+}
+
+// Whether these bytes are a stream of the same text, level and window, with this sample.
+spec fn is_moved(whole: Whole, bytes: [u8], sample: Sample?) -> Bool {
+  Whole { text: whole.text, options: whole.options, sample: sample_bytes(sample), bytes }.is_valid()
+}
+
+spec fn is_stored_with(bytes: [u8], sample: Sample?) -> Bool {
+  any whole: Whole {
+    whole.is_valid()
+      and whole.bytes == bytes
+      and whole.sample == sample_bytes(sample)
+      and whole.text.size <= system.no_limit
+  }
 }
 
 // The id alone can't settle this. The page may be damaged, or the old sample may have the same id,
@@ -28,21 +86,67 @@ fn is_already_moved(stored: [u8], header: frame.StreamHeader, from: Sample?, to:
 fn id_in_header(sample: Sample?) -> u32? { sample?.prepared?.label.id }
 
 fn read_through(stored: [u8], sample: Sample?) fails DecodeError {
+  claim never panics
+  claim terminates
+  claim every whole: Whole {
+    if may_be(whole, stored, system.no_limit, sample_bytes(sample)) {
+      if stored == whole.bytes { succeeds } else { fails :truncated }
+    }
+  }
+
   var page = PageReader.new(stored, sample)
-  while page.next() is not none {}
+  while page.next() is not none {
+    invariant page.reads(stored, sample)
+    decreases page.allowance()
+  }
 }
 
 // A few stored bytes can stand for megabytes, so the text is passed on a block at a time.
 fn write_again(stored: [u8], options: Options, from: Sample?, to: Sample?) -> List<u8>
     fails DecodeError {
+  claim never panics
+  claim terminates
+  claim if succeeds { is_stored_with(result, to) }
+  claim every whole: Whole {
+    if may_be(whole, stored, system.no_limit, sample_bytes(from)) and whole.options == options {
+      if stored == whole.bytes {
+        succeeds and is_moved(whole, result, to)
+      } else {
+        fails :truncated
+      }
+    }
+  }
+
+  claim every whole: Whole {
+    if needs_another(whole, stored, sample_bytes(from)) and stored.size >= 10 {
+      fails :needs_sample(whole.sample_id())
+    }
+  }
+
   var page = PageReader.new(stored, from), encoder = Encoder.new(options, to), out = List<u8>()
-  while page.next() is some(text) { encoder.write(text, edit out) }
+  while page.next() is some(text) {
+    invariant page.reads(stored, from)
+    invariant encoder.given == page.decoder.returned and encoder.written == out
+    decreases page.allowance()
+
+    encoder.write(text, edit out)
+  }
+
   encoder.finish(edit out)
   out
 }
 
 // Reads a stream that's all in memory. It's pushed in pieces, since a `Decoder` copies its input.
 unique type PageReader { stored: [u8], pushed_size: Size = 0, decoder: Decoder }
+  claim @pushed_size <= @stored.size and @decoder.pushed == @stored[..@pushed_size]
+  claim @decoder.max_bytes == system.no_limit
+
+spec fn PageReader.reads(self, stored: [u8], sample: Sample?) -> Bool {
+  @stored == stored and @decoder.sample_bytes() == sample_bytes(sample)
+}
+
+// How much more text may be returned.
+spec fn PageReader.allowance(self) -> Int { system.no_limit - @decoder.returned.size }
 
 fn PageReader.new(stored: [u8], sample: Sample?) -> PageReader {
   PageReader { stored, decoder: Decoder.new(system.no_limit, sample) }
@@ -50,7 +154,33 @@ fn PageReader.new(stored: [u8], sample: Sample?) -> PageReader {
 
 // Returns the next block of text, or none once the stream has turned out to be whole.
 fn PageReader.next(edit self) -> List<u8>? fails DecodeError {
+  claim never panics
+  claim terminates
+  claim @stored == old @stored and identical(@decoder.sample, old @decoder.sample)
+  claim if succeeds {
+    @decoder.returned == old @decoder.returned + (result else [])
+  }
+
+  claim if succeeds and result is some(text) { text.size > 0 }
+  claim every whole: Whole {
+    if may_be(whole, @stored, system.no_limit, @decoder.sample_bytes()) {
+      if succeeds {
+        result is not none or (@stored == whole.bytes and @decoder.returned == whole.text)
+      } else {
+        fails :truncated and @stored != whole.bytes
+      }
+    }
+  }
+
+  claim every whole: Whole {
+    if needs_another(whole, @stored, @decoder.sample_bytes()) and @stored.size >= 10 {
+      fails :needs_sample(whole.sample_id())
+    }
+  }
+
   loop {
+    decreases @stored.size - @pushed_size
+
     if @decoder.next() is some(text) { return text }
     if @pushed_size == @stored.size { break }
 

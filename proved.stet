@@ -50,6 +50,35 @@ pub proof fn a_stream_needs_its_sample(
   prove Whole { text: bytes, options, sample: sample_bytes(writers), bytes: stream }.is_valid()
 }
 
+// The ids are as a stream's header has them, so none isn't the same as 0.
+spec fn have_same_id(a: Sample?, b: Sample?) -> Bool {
+  if sample_bytes(a).size == 0 or sample_bytes(b).size == 0 { return false }
+  a?.id == b?.id
+}
+
+// `own` is the sample that the page was written with.
+pub proof fn a_moved_page_reads_with_the_new_sample(
+  text: [u8],
+  options: Options,
+  own: Sample?,
+  from: Sample?,
+  to: Sample?,
+) {
+  require sample_bytes(own) == sample_bytes(to) or (agree(own, from) and not have_same_id(own, to))
+
+  spec stored = rolz.compress(text, options, own)
+  claim rolz.decompress(rolz.move_page(stored, from, to), sample: to) == text
+
+  prove Whole { text, options, sample: sample_bytes(own), bytes: stored }.is_valid()
+}
+
+// This is for any bytes and samples, even two that have the same id.
+pub proof fn moving_again_changes_nothing(stored: [u8], from: Sample?, to: Sample?) {
+  claim if rolz.move_page(stored, from, to) returns moved {
+    rolz.move_page(moved, from, to) == moved
+  }
+}
+
 // Writes the text in pieces of one list of sizes, and pushes the stream in pieces of the other.
 pub fn round_trip(
   text: [u8],
