@@ -96,7 +96,6 @@ fn read_through(stored: [u8], sample: Sample?) fails DecodeError {
 
   var page = PageReader.new(stored, sample)
   while page.next() is not none {
-    invariant page.reads(stored, sample)
     decreases page.allowance()
   }
 }
@@ -125,7 +124,6 @@ fn write_again(stored: [u8], options: Options, from: Sample?, to: Sample?) -> Li
 
   var page = PageReader.new(stored, from), encoder = Encoder.new(options, to), out = List<u8>()
   while page.next() is some(text) {
-    invariant page.reads(stored, from)
     invariant encoder.given == page.decoder.returned and encoder.written == out
     decreases page.allowance()
 
@@ -140,10 +138,6 @@ fn write_again(stored: [u8], options: Options, from: Sample?, to: Sample?) -> Li
 unique type PageReader { stored: [u8], pushed_size: Size = 0, decoder: Decoder }
   claim @pushed_size <= @stored.size and @decoder.pushed == @stored[..@pushed_size]
   claim @decoder.max_bytes == system.no_limit
-
-spec fn PageReader.reads(self, stored: [u8], sample: Sample?) -> Bool {
-  @stored == stored and @decoder.sample_bytes() == sample_bytes(sample)
-}
 
 // How much more text may be returned.
 spec fn PageReader.allowance(self) -> Int { system.no_limit - @decoder.returned.size }
