@@ -1,5 +1,5 @@
 // Streams 10 MB of pages after the largest sample, through the smallest and largest windows, at the
-// lowest, default and highest levels.
+// lowest, default and highest levels. It also moves them to another sample of that size.
 
 import random
 import rolz { Decoder, Encoder, Options, Sample }
@@ -19,8 +19,8 @@ fn site(size: Size) -> List<u8> {
   text[..size]
 }
 
-// Returns the stream's size.
-fn round_trip(text: [u8], options: Options, sample: Sample) -> Size {
+// Returns the stream.
+fn round_trip(text: [u8], options: Options, sample: Sample) -> List<u8> {
   var encoder = Encoder.new(options, sample), stream = List<u8>()
   for piece in text.chunks(piece_size) { encoder.write(piece, edit stream) }
   encoder.finish(edit stream)
@@ -33,23 +33,33 @@ fn round_trip(text: [u8], options: Options, sample: Sample) -> Size {
 
   decoder.finish()
   if read_back != text { panic("the text didn't come back") }
-  stream.size
+  stream
+}
+
+fn move_twice(stored: [u8], text: [u8], options: Options, from: Sample, to: Sample) {
+  moved = rolz.move_page(stored, from, to)
+  if moved != rolz.compress(text, options, to) { panic("it isn't as if stored afresh") }
+  if rolz.move_page(moved, from, to) != moved { panic("moving it again changed it") }
 }
 
 fn main() {
   all = site(1_048_576 + 10 * 1024 * 1024)
   (sample, pages) = (Sample.new(all[..1_048_576]), all[1_048_576..])
+  other = Sample.new(all.last_items(1_048_576))
   for level in [1, 4, 7] {
     for window_bits in [10, 22] {
       options = Options { level, window_bits }
-      size = round_trip(pages, options, sample)
-      Console.print("level {level}, window {window_bits}: {pages.size} bytes to {size}")
+      stored = round_trip(pages, options, sample)
+      Console.print("level {level}, window {window_bits}: {pages.size} bytes to {stored.size}")
+      move_twice(stored, pages, options, sample, other)
 
       // These are the longest pages that each end takes as short, and one between them.
       for page_size in [65_532, 65_533, 131_071] {
         page = pages[..page_size]
-        is_smaller = round_trip(page, options, sample) < rolz.compress(page, options).size
+        stream = round_trip(page, options, sample)
+        is_smaller = stream.size < rolz.compress(page, options).size
         if window_bits == 22 and not is_smaller { panic("the sample wasn't used") }
+        move_twice(stream, page, options, sample, other)
       }
     }
   }
