@@ -24,7 +24,7 @@ A reader gets both from the stream. FORMAT.md describes the bytes.
 ## Pages that share a template
 A small page spends most of its bytes on the site's template. A *sample* is text that counts as coming just before each page, so the page can copy from it. Each page is still read alone.
 
-**If you lose a sample, you lose every page that was written with it.** It isn't in the stream, and one changed byte makes it useless. So save its bytes before you store a page, back them up, and keep old samples when the template changes. Don't count on making it again from pages that may have changed.
+**If you lose a sample, you lose every page that was written with it.** It isn't in the stream, and one changed byte makes it useless. So save its bytes before you store a page, back them up, and keep an old sample until all its pages have been moved. Don't count on making it again from pages that may have changed.
 
 To make one, join some typical pages. About 64 KB is enough.
 
@@ -56,6 +56,39 @@ To make one, join some typical pages. About 64 KB is enough.
 `compress`, `decompress`, `Encoder.new` and `Decoder.new` all take a `sample`. If a stream needs one, and the reader has none or one with another id, it fails with `:needs_sample(id)` before any text comes out. A wrong sample that has the right id fails as `:damaged`. A stream that needs none ignores the reader's. Releases from before samples refuse a stream that has one as `:not_rolz`.
 
 A sample leaves the window as other text does, so it saves little unless the window can hold both it and the page.
+
+## Moving a page to another sample
+`move_page(stored, from, to)` returns the bytes that `compress` would give for the page's text with the sample `to`, at the page's own level and window. That may be larger. Either sample may be `none`, and an empty one is the same as none.
+
+    import file_trees
+    import io
+    import web/rolz
+
+    fn main() {
+      from = rolz.Sample.new(io.read("samples/old"))
+      to = rolz.Sample.new(io.read("samples/new"))
+
+      // `io.save` replaces a file whole, so this can be stopped at any point, and run again.
+      for name in io.list_names("pages") {
+        if file_trees.is_unfinished(name) { continue }
+        stored = io.read("pages/{name}")
+        moved = rolz.move_page(stored, from, to)
+        if moved != stored { io.save("pages/{name}", moved) }
+      }
+    }
+
+Throw the old sample away only after a run has got through all its pages without failing. Any backups of those pages still need it.
+
+| The page | What happens |
+|-|-|
+| Already has `to`, or has no sample when `to` is none | It comes back as it is, whatever `from` is. It's read, but isn't written again |
+| Has `from`, or no sample | It's moved, even if `from` and `to` have the same id |
+| Needs a third sample | It fails with `:needs_sample(id)`, or as `:damaged` if `from` or `to` has that id too |
+| Is cut, damaged, followed by other bytes or not rolz's | It fails as it does when read, even if it names `to` |
+
+A move takes as long as reading the page and writing it. For npm's pages, one that's already moved takes under a third of that.
+
+The text is passed on a block at a time. So besides the stored page and the result, a move needs the memory of one `Encoder` and one `Decoder`. There's no limit on the text's size, so if strangers choose the input, read it with `max_bytes` first.
 
 ## Input of any size
 An `Encoder` and a `Decoder` take their input in pieces. Each needs at most about 10 MB at the default level and 36 MB at level 7, besides the pieces. A `Decoder` copies each piece, and keeps room for the largest.
@@ -148,15 +181,17 @@ These are proved for every input, level, window and sample, as long as memory do
 | **A stream that's cut anywhere is refused** as truncated, and the text that came out before is right | That's if the reader has any sample that it needs. For other damage, see below |
 | **A stream tells its sample's id, and gives no text** to a reader that has none or one with another id. It fails with `:needs_sample` once its header is in | For a wrong sample that has the right id, see below |
 | **A sample is refused just when it's too long,** and is never cut | That preparing one doesn't panic is only tested |
+| **A moved page reads back exactly with the new sample,** and keeps its level and window. One that already has the new sample comes back as it is, without being written. One that's cut is refused, and one that needs a third sample fails with its id | That's if different samples have different ids. If the old and new share one, it's proved that a page with the new one is left alone, and that no page is rewritten with other text. That one with the old is moved rests on the checksum, as below. That the bytes are exactly `compress`'s is only tested |
+| **Moving a page again changes nothing,** and no input makes a move panic or hang | |
 | **`decompress` and a `Decoder` return at most `max_bytes`,** and a `Decoder` that has failed keeps failing in the same way | |
 
 The claims share some definitions with the code: the hash of a context, the depth and window that the options give, how the odds learn, the headers, and the checksum. That those are FORMAT.md's is only tested.
 
 Other damage is caught by a CRC-32 of the text, which is checked for every block at run time. It's proved that no text comes out without passing that check. But a CRC misses about one accident in four billion, and doesn't stop forgery. Damage that leaves the text the same isn't noticed, so a file that reads correctly may still differ from the one that was written.
 
-A wrong sample that has the right id is caught by the same check, since the checksum covers the sample's SHA-256. That's tested and not proved, and it too misses about one in four billion.
+A wrong sample that has the right id is caught by the same check, since the checksum covers the sample's SHA-256. That's tested and not proved, and it too misses about one in four billion. A move tells two such samples' pages apart in the same way.
 
-proved.stet states the round trip, the need for a sample, and that any bytes are safe to read, of the calls that a user makes. codec/rules.stet and codec/stream_rules.stet say what the claims mean by a valid block and stream. The lemmas are in the two proofs/ folders.
+proved.stet states the round trip, the need for a sample, moving a page, and that any bytes are safe to read, of the calls that a user makes. codec/rules.stet and codec/stream_rules.stet say what the claims mean by a valid block and stream. The lemmas are in the two proofs/ folders.
 
 The rest is tested, on generated input and at the edges of blocks and the window:
 - **The bytes are those of FORMAT.md, and of the first release.** A plain reader and a plain writer share no code with the package, apart from std's SHA-256, and both know about samples. The reader checks each copy against every slot, and the writer has to make the same bytes. One script streams enough to slide the largest window, at levels 1, 4 and 7, and checks the first release's checksums.
@@ -165,4 +200,5 @@ The rest is tested, on generated input and at the edges of blocks and the window
 - **A copy reaches the window's last byte,** with small windows and with the default 4 MiB.
 - **The two ends' tables are compared directly,** at every depth, including the shallow rings that a short text gets.
 - **A page's bytes don't depend on what else its sample was used for,** even by other streams and tasks at the same time. No code can change a prepared sample, since it's a `Frozen` value that's never edited.
-- **The largest sample works** for 10 MB of pages, at levels 1, 4 and 7 and in the smallest and largest windows.
+- **A moved page has the bytes that storing it afresh gives,** even between samples that have the same id, and a damaged one fails as it does when read. A move's memory is measured by hand: a page with 5 GB of text, stored in 2 MB, took 22 MB.
+- **The largest sample works** for 10 MB of pages, at levels 1, 4 and 7 and in the smallest and largest windows. So does moving them to another.
