@@ -167,29 +167,31 @@ A prepared sample's memory is shared by all its streams. These peaks are for the
 | 1 MiB of noise | 15 MB | 38 MB | 19 MB | 47 MB |
 
 ## What's proved, and what's tested
-These are proved for every input, level, window and sample, as long as memory doesn't run out.
+These are proved for every input, level, window and sample, as long as memory doesn't run out. The two *ends* are the writer and the reader.
 
 | What's proved | Where the proof stops |
 |-|-|
 | **Bytes come back exactly,** however either side's input is divided, if the reader's sample has the same bytes as the writer's or the writer had none | It says that the two ends agree. That their bytes are FORMAT.md's is only tested |
-| **Both ends keep the same tables.** Each slot has the latest place that FORMAT.md says it should, including places inside copies and in the sample | |
+| **Both ends keep the same tables.** Each slot has the latest place that FORMAT.md says it should, including places inside copies and in the sample | Either end may forget a place that has left the window |
 | **A copy that's written is in the window,** and its text followed the same two bytes | |
-| **The reader never copies from outside the window,** whatever a stream says | It doesn't ask that a forged copy followed the same two bytes |
+| **The reader never copies from outside the window,** whatever a stream says | In a forged stream, it may accept a copy whose text followed two other bytes |
 | **Between matches of the same length, the cheaper slot is written.** That's the likelier under the odds that it's coded with, or the newer if they tie | A writer that never copied would keep the rules about copies. Each search is proved to find its best copy, but that the text shrinks is only tested |
 | **Each end's text and tables take at most 8.2 MB** up to level 4, and 30 MB above that. When `next` returns none, a `Decoder` is waiting with less than a block of input | That counts what's held between calls. It includes the end's copy of a sample's text. It leaves out the prepared sample, the odds, a list's spare room and the work on one block, so the totals of 10 MB and 36 MB are measured by hand, on 40 MB of noise |
 | **No input makes either end panic or hang** | That's if you call `next` until it returns none or fails, before a `Decoder`'s `finish` |
-| **A stream that's cut anywhere is refused** as truncated, and the text that came out before is right | That's if the reader has any sample that it needs. For other damage, see below |
+| **A stream that's cut anywhere is refused** as truncated, and the text that came out before is right | That's if the reader has any sample that it needs. A `Decoder` only reports the cut when you call `finish`. For other damage, see below |
 | **A stream tells its sample's id, and gives no text** to a reader that has none or one with another id. It fails with `:needs_sample` once its header is in | For a wrong sample that has the right id, see below |
 | **A sample is refused just when it's too long,** and is never cut | That preparing one doesn't panic is only tested |
-| **A moved page reads back exactly with the new sample,** and keeps its level and window. One that already has the new sample comes back as it is, without being written. One that's cut is refused, and one that needs a third sample fails with its id | That's if different samples have different ids. If the old and new share one, it's proved that a page with the new one is left alone, and that no page is rewritten with other text. That one with the old is moved rests on the checksum, as below. That the bytes are exactly `compress`'s is only tested |
-| **Moving a page again changes nothing,** and no input makes a move panic or hang | |
+| **A moved page reads back exactly with the new sample,** and keeps its level and window | That's for a page with no sample, or with an old one whose id isn't the new one's. For samples that share an id, see below. That the bytes are exactly `compress`'s is only tested |
+| **A page that already has the new sample comes back as it is,** without being written | |
+| **A move refuses a page that's cut,** and fails with the id of any third sample that a page needs | For samples that share an id, and for other damage, see below |
+| **Moving a page again changes nothing,** and no input makes a move panic or hang | The proofs about moving cover one page's bytes, and not the loop over a folder. That example can overwrite a page that's edited while it runs |
 | **`decompress` and a `Decoder` return at most `max_bytes`,** and a `Decoder` that has failed keeps failing in the same way | |
 
 The claims share some definitions with the code: the hash of a context, the depth and window that the options give, how the odds learn, the headers, and the checksum. That those are FORMAT.md's is only tested.
 
 Other damage is caught by a CRC-32 of the text, which is checked for every block at run time. It's proved that no text comes out without passing that check. But a CRC misses about one accident in four billion, and doesn't stop forgery. Damage that leaves the text the same isn't noticed, so a file that reads correctly may still differ from the one that was written.
 
-A wrong sample that has the right id is caught by the same check, since the checksum covers the sample's SHA-256. That's tested and not proved, and it too misses about one in four billion. A move tells two such samples' pages apart in the same way.
+Two samples that share an id are told apart by the same check, both when reading and when moving. That's tested and not proved, and it too misses about one accident in four billion. But someone who chooses both samples can make a pair that passes it, in under a second. A page can then read as other text, with no error. A move can leave it unmoved, or rewrite it with other text if it needs a third sample. So don't use a new sample whose id is already in use.
 
 proved.stet states the round trip, the need for a sample, moving a page, and that any bytes are safe to read, of the calls that a user makes. codec/rules.stet and codec/stream_rules.stet say what the claims mean by a valid block and stream. The lemmas are in the two proofs/ folders.
 
