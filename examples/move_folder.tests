@@ -1,5 +1,8 @@
 import codec
-import server/scenarios { CommandResult, read_file_bytes, run_command, write_file }
+import server/scenarios {
+  CommandResult, HostProcess, read_file_bytes, remove_file, run_command, set_disk_fault,
+  start_command, wait, write_file,
+}
 
 const old_sample = "123456789"
 const new_sample = "abcdefghi"
@@ -27,5 +30,35 @@ test "every page is moved, and a second run succeeds too" with scenarios {
       expect run_command("") == CommandResult {}
       expect is_moved("a") and is_moved("z")
     }
+  })
+}
+
+// Each sync takes a second, so this returns while the moved `a` is being written.
+fn start_moving_a() -> HostProcess {
+  write_folder()
+  set_disk_fault(:slow(1s))
+  run = start_command("")
+  wait(500ms)
+  run
+}
+
+test "a page that's replaced while it's being moved keeps its new edition, and is named"
+    with scenarios {
+  scenarios.run(main, autostart: false, () => {
+    run = start_moving_a()
+    edition = stored_with(old_sample, "new edition")
+    write_file("pages/a", edition)
+    exit_code = run.wait_for_exit(1m)
+    expect read_file_bytes("pages/a") == edition
+    expect exit_code == 1 and run.stderr().contains("pages/a")
+  })
+}
+
+test "a page that's removed while it's being moved stays removed" with scenarios {
+  scenarios.run(main, autostart: false, () => {
+    run = start_moving_a()
+    remove_file("pages/a")
+    expect run.wait_for_exit(1m) is not none
+    expect read_file_bytes("pages/a") is none
   })
 }
