@@ -1,7 +1,7 @@
 import codec
 import server/scenarios {
-  CommandResult, HostProcess, read_file_bytes, remove_file, run_command, set_disk_fault,
-  start_command, wait, write_file,
+  CommandResult, HostProcess, check_concurrent, main_host, read_file_bytes, remove_file,
+  run_command, set_disk_fault, start_command, wait, write_file,
 }
 
 const old_sample = "123456789"
@@ -9,7 +9,7 @@ const new_sample = "abcdefghi"
 const moved_hello = "524c5a530416af88a98d050000000000050000a1ce5aa068656c6c6f"
 
 fn stored_with(sample: Str, text: [u8]) -> List<u8> {
-  rolz.compress(text, sample: rolz.Sample.new(sample) catch _ { panic("it's short") })
+  rolz.compress(text, sample: rolz.Sample.new(sample))
 }
 
 // Pages `a` and `z` have the old sample.
@@ -60,5 +60,89 @@ test "a page that's removed while it's being moved stays removed" with scenarios
     remove_file("pages/a")
     expect run.wait_for_exit(1m) is not none
     expect read_file_bytes("pages/a") is none
+  })
+}
+
+type Change = replace | rewrite | update | remove
+
+fn make_change(change: Change, name: Str, edition: [u8]) {
+  match change {
+    :replace => {
+      io.save("draft", edition, durable: false)
+      io.rename("draft", "pages/{name}", durable: false)
+    }
+    :rewrite => io.open_to_write("pages/{name}", durable: false).write_at(0, edition)
+    :update => io.update("pages/{name}", _ => copy edition)
+    :remove => io.remove("pages/{name}", durable: false)
+  }
+}
+
+// The page's text, for someone who has both samples.
+fn text_of(name: Str) -> List<u8>? {
+  stored = try read_file_bytes("pages/{name}")
+  (from, to) = (rolz.Sample.new(old_sample), rolz.Sample.new(new_sample))
+  rolz.decompress(stored, sample: if rolz.needed_sample(stored) == to.id { to } else { from })
+}
+
+fn has_new_sample(name: Str) -> Bool {
+  stored = read_file_bytes("pages/{name}") else return false
+  rolz.needed_sample(stored) == rolz.Sample.new(new_sample).id
+}
+
+test "any change to a page is kept, whichever sync of the run it comes in" with scenarios {
+  scenarios.run(main, autostart: false, () => {
+    (change, name, sample) = (each(Change.all), each("a", "z"), each(old_sample, new_sample))
+    run = start_moving_a()
+    wait(1s * each(0..4))
+    was_moved = is_moved(name)
+    main_host().run_function(() => {
+      make_change(change, name, stored_with(sample, "howdy")) catch e { panic("{e}") }
+    })
+
+    exit_code = run.wait_for_exit(1m)
+    expect text_of(name) == if change == :remove { none } else { "howdy".bytes }
+
+    // A page that's still the run's job isn't left with the old sample in silence.
+    is_named = exit_code == 1 and run.stderr().contains("pages/{name}")
+    expect is_named or exit_code == 0
+    expect is_named or was_moved or change == :remove or has_new_sample(name)
+  })
+}
+
+test "a page that's open for writing keeps what's written after the run" with scenarios {
+  scenarios.run(main, autostart: false, () => {
+    write_folder()
+    main_host().run_function(() => {
+      {
+        file = io.open_to_write("pages/a")
+        run = run_command("")
+        file.write_at(0, stored_with(new_sample, "howdy"))
+        expect text_of("a") == "howdy".bytes
+        expect run.exit_code == 1 and run.stderr.contains("pages/a")
+      } catch e {
+        panic("{e}")
+      }
+    })
+  })
+}
+
+// Runs the example, or if it's given an argument, stores a new edition of `a`.
+fn move_or_update() -> u8 {
+  if Env.args().is_empty() { return main() }
+  make_change(:update, "a", stored_with(new_sample, "howdy")) catch e { panic("{e}") }
+  0
+}
+
+test "an `io.update` is kept, whichever step of the run it comes at" with scenarios {
+  scenarios.run(move_or_update, autostart: false, () => {
+    write_folder()
+    check_concurrent("", "update", busy: ["changed"])
+  })
+}
+
+test "two runs at once both succeed" with scenarios {
+  scenarios.run(main, autostart: false, () => {
+    write_folder()
+    check_concurrent("", "")
   })
 }
