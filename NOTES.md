@@ -15,6 +15,7 @@ The first six hold with a sample as they do without one, so long as both ends ha
 8. Using a sample never changes it. No page's stored bytes, or text, depend on what else was written or read with it.
 9. A moved page has exactly the bytes that storing its text afresh with the new sample would give, at its own level and window.
 10. Moving a page a second time, with the same two samples, changes nothing.
+11. A page that's replaced, rewritten or removed while README.md's folder example is moving it keeps that change, and a new edition is moved too or named. README.md gives the instants that aren't covered.
 
 ## Other rules
 - A `Decoder` that has failed fails in the same way from then on. The blocks that it returned before are right.
@@ -33,3 +34,5 @@ The first six hold with a sample as they do without one, so long as both ends ha
 - A page has the new sample only if it reads with it. If the old and new samples have the same id, their pages are still told apart, and the old one's are moved (rules 7 and 9).
 - Moving a page that needs a third sample fails with that sample's id. If the old or new sample has that id too, it fails as damage to the first block.
 - Moving a page never holds its whole text (rule 5), and has no limit on its size.
+- The folder example names a page that has gone since the run began, and exits with 1, since it may have been renamed and still need the old sample.
+- Two runs of the folder example at once don't count each other's moves as edits.

@@ -64,20 +64,36 @@ A sample leaves the window as other text does, so it saves little unless the win
     import io
     import web/rolz
 
+    fn move_file(path: Path, from: rolz.Sample, to: rolz.Sample) {
+      stored = io.read(path)
+      moved = rolz.move_page(stored, from, to)
+      if moved == stored { return }
+
+      // This replaces the file whole, unless someone is writing it or has changed it.
+      if io.is_open_for_writing(path) == true { fail io.error(path, :busy) }
+      io.update(path, current => {
+        if current != stored and current != moved { fail io.error(path, :changed) }
+        copy moved
+      })
+    }
+
     fn main() {
       from = rolz.Sample.new(io.read("samples/old"))
       to = rolz.Sample.new(io.read("samples/new"))
 
-      // `io.save` replaces a file whole, so this can be stopped at any point, and run again.
       for name in io.list_names("pages") {
         if file_trees.is_unfinished(name) { continue }
-        stored = io.read("pages/{name}")
-        moved = rolz.move_page(stored, from, to)
-        if moved != stored { io.save("pages/{name}", moved) }
+        move_file("pages/{name}", from, to)
       }
     }
 
-Throw the old sample away only after a run has got through all its pages without failing. Any backups of those pages still need it.
+**Whatever stores pages has to use the new sample before a run starts.** A run looks at each page once, so it can miss one that's stored with the old sample meanwhile. Throw the old sample away only after a run that exits with 0. Any backups of those pages still need it.
+
+Pages can be edited during a run. One that's replaced, rewritten or removed while it's being moved keeps that change. The run names it and exits with 1, so run it again. There are two limits:
+- **The last instant isn't covered.** The page is compared once more when the moved one is on the disk, and is then replaced. A change between those two steps is lost, and a removal is undone.
+- **Nor is a write to a file that was opened before it was replaced.** A page that's open for writing when its save begins is left alone, but only Linux can tell, for a local file that's yours, or any if you're root.
+
+A Stet program on the same machine avoids both if it stores pages with `io.update(path, _ => copy stored)`, which takes turns with the run. An `io.save` doesn't, and may fail as `:busy` while the run is saving that page.
 
 | The page | What happens |
 |-|-|
@@ -184,7 +200,7 @@ These are proved for every input, level, window and sample, as long as memory do
 | **A moved page reads back exactly with the new sample,** and keeps its level and window | That's for a page with no sample, or with an old one whose id isn't the new one's. For samples that share an id, see below. That the bytes are exactly `compress`'s is only tested |
 | **A page that already has the new sample comes back as it is,** without being written | |
 | **A move refuses a page that's cut,** and fails with the id of any third sample that a page needs | For samples that share an id, and for other damage, see below |
-| **Moving a page again changes nothing,** and no input makes a move panic or hang | The proofs about moving cover one page's bytes, and not the loop over a folder. That example can overwrite a page that's edited while it runs |
+| **Moving a page again changes nothing,** and no input makes a move panic or hang | The proofs about moving cover one page's bytes, and not the loop over a folder. That example is only tested |
 | **`decompress` and a `Decoder` return at most `max_bytes`,** and a `Decoder` that has failed keeps failing in the same way | |
 
 The claims share some definitions with the code: the hash of a context, the depth and window that the options give, how the odds learn, the headers, and the checksum. That those are FORMAT.md's is only tested.

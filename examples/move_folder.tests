@@ -65,16 +65,23 @@ test "a page that's removed while it's being moved stays removed" with scenarios
 
 type Change = replace | rewrite | update | remove
 
-fn make_change(change: Change, name: Str, edition: [u8]) {
+// Returns the bytes that the page had just before. An update may have to wait for its turn.
+fn make_change(change: Change, name: Str, edition: [u8]) -> List<u8> {
+  var previous = io.read("pages/{name}")
   match change {
     :replace => {
       io.save("draft", edition, durable: false)
       io.rename("draft", "pages/{name}", durable: false)
     }
     :rewrite => io.open_to_write("pages/{name}", durable: false).write_at(0, edition)
-    :update => io.update("pages/{name}", _ => copy edition)
+    :update => io.update("pages/{name}", current => {
+      previous = current else []
+      copy edition
+    })
     :remove => io.remove("pages/{name}", durable: false)
   }
+
+  previous
 }
 
 // The page's text, for someone who has both samples.
@@ -94,8 +101,7 @@ test "any change to a page is kept, whichever sync of the run it comes in" with 
     (change, name, sample) = (each(Change.all), each("a", "z"), each(old_sample, new_sample))
     run = start_moving_a()
     wait(1s * each(0..4))
-    was_moved = is_moved(name)
-    main_host().run_function(() => {
+    previous = main_host().run_function(() => {
       make_change(change, name, stored_with(sample, "howdy")) catch e { panic("{e}") }
     })
 
@@ -103,6 +109,7 @@ test "any change to a page is kept, whichever sync of the run it comes in" with 
     expect text_of(name) == if change == :remove { none } else { "howdy".bytes }
 
     // A page that's still the run's job isn't left with the old sample in silence.
+    was_moved = codec.hex(previous) == moved_hello
     is_named = exit_code == 1 and run.stderr().contains("pages/{name}")
     expect is_named or exit_code == 0
     expect is_named or was_moved or change == :remove or has_new_sample(name)
@@ -129,7 +136,7 @@ test "a page that's open for writing keeps what's written after the run" with sc
 // Runs the example, or if it's given an argument, stores a new edition of `a`.
 fn move_or_update() -> u8 {
   if Env.args().is_empty() { return main() }
-  make_change(:update, "a", stored_with(new_sample, "howdy")) catch e { panic("{e}") }
+  _ = make_change(:update, "a", stored_with(new_sample, "howdy")) catch e { panic("{e}") }
   0
 }
 
