@@ -1,3 +1,4 @@
+import codec
 import server/scenarios { CommandResult, read_file_bytes, run_command, write_file }
 
 // The sample is then just the index page.
@@ -15,5 +16,32 @@ test "a sample is saved under its id, and making it again succeeds" with scenari
       expect run_command("") == CommandResult { stdout: "28 bytes hold 5\n" }
       expect read_file_bytes("samples/1306201125") == "plumless".bytes
     }
+  })
+}
+
+fn expect_refused(id: u32, saved: [u8]) {
+  run = run_command("")
+  expect read_file_bytes("samples/{id}") == saved
+  expect run.exit_code == 1 and run.stdout == "" and run.stderr.contains("{id}")
+}
+
+fn bytes_of(hex: Str) -> List<u8> { codec.from_hex(hex) else panic("it's hex") }
+
+test "a sample that has an older one's id is refused" with scenarios {
+  scenarios.run(main, autostart: false, () => {
+    write_site("plumless")
+    expect run_command("").exit_code == 0
+    write_site("buckeroo")
+    expect_refused(1_306_201_125, "plumless")
+  })
+}
+
+test "so is the second of a crafted pair" with scenarios {
+  scenarios.run(main, autostart: false, () => {
+    first = bytes_of("3c703e4665653a203130383730313c2f703ea2176d5b")
+    write_site(first)
+    expect run_command("").exit_code == 0
+    write_site(bytes_of("3c703e4665653a203134373934343c2f703e39e2efdc"))
+    expect_refused(558_161_692, first)
   })
 }
