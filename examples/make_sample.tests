@@ -1,5 +1,7 @@
 import codec
-import server/scenarios { CommandResult, read_file_bytes, run_command, write_file }
+import server/scenarios {
+  CommandResult, check_all_or_nothing, check_concurrent, read_file_bytes, run_command, write_file,
+}
 
 // The sample is then just the index page.
 fn write_site(index: [u8]) {
@@ -43,5 +45,50 @@ test "so is the second of a crafted pair" with scenarios {
     expect run_command("").exit_code == 0
     write_site(bytes_of("3c703e4665653a203134373934343c2f703e39e2efdc"))
     expect_refused(558_161_692, first)
+  })
+}
+
+test "whatever is saved under the id stays, and only the same bytes succeed" (
+  index: List<u8>,
+  other: List<u8>,
+) with scenarios {
+  scenarios.run(main, autostart: false, () => {
+    id = rolz.Sample.new(index).id
+    saved = each(index, other, index + other, index.first_items(index.size / 2))
+    write_site(index)
+    write_file("samples/{id}", saved)
+    if saved == index {
+      expect run_command("") == CommandResult { stdout: "28 bytes hold 5\n" }
+      expect read_file_bytes("samples/{id}") == saved
+    } else {
+      expect_refused(id, saved)
+    }
+  })
+}
+
+// Runs the example, or if it's given an argument, saves another sample with the same id.
+fn make_or_save_twin() -> u8 {
+  if Env.args().is_empty() { return main() }
+  {
+    io.make_folders("samples")
+    io.save_new("samples/1306201125", "buckeroo")
+  } catch e {
+    return io.report(1, "{e}")
+  }
+
+  0
+}
+
+test "a sample that's saved at any step of a run stays" with scenarios {
+  scenarios.run(make_or_save_twin, autostart: false, () => {
+    write_site("plumless")
+    check_concurrent("", each("twin", ""))
+  })
+}
+
+test "a sample is saved whole, and is on the disk once a run has succeeded" with scenarios {
+  scenarios.run(main, autostart: false, () => {
+    write_site("plumless")
+    check_all_or_nothing("")
   })
 }
