@@ -16,6 +16,7 @@ The first six hold with a sample as they do without one, so long as both ends ha
 9. A moved page has exactly the bytes that storing its text afresh with the new sample would give, at its own level and window.
 10. Moving a page a second time, with the same two samples, changes nothing.
 11. A page that's replaced, rewritten or removed while README.md's folder example is moving it keeps that change, and a new edition is moved too or named. README.md gives the instants that aren't covered.
+12. Making a sample, as README.md's example does, never changes one that's already saved.
 
 ## Other rules
 - A `Decoder` that has failed fails in the same way from then on. The blocks that it returned before are right.

@@ -26,17 +26,27 @@ A small page spends most of its bytes on the site's template. A *sample* is text
 
 **If you lose a sample, you lose every page that was written with it.** It isn't in the stream, and one changed byte makes it useless. So save its bytes before you store a page, back them up, and keep an old sample until all its pages have been moved. Don't count on making it again from pages that may have changed.
 
-To make one, join some typical pages. About 64 KB is enough.
+To make one, join some typical pages. About 64 KB is enough. If other bytes are already saved under its id, this leaves them, and exits with 1 before it stores a page. Choose other pages then.
 
+    import error
     import io
     import web/rolz
+
+    // Two samples can have the same id, and replacing the older one would lose its pages.
+    fn save_sample(id: u32, bytes: [u8]) {
+      path: Path = "samples/{id}"
+      io.make_folders("samples")
+      io.save_new(path, bytes) catch io.Error { reason: :exists, .. } {
+        if io.read(path) != bytes { fail error.other("another sample already has the id {id}") }
+        io.sync_parent(path)  // The run that saved it may have been stopped before this.
+      }
+    }
 
     fn main() {
       typical = ["index.html", "courses.html", "staff.html"].map(name => io.read("site/{name}"))
       bytes = typical.flatten().first_items(65_536)
       sample = rolz.Sample.new(bytes)
-      io.make_folders("samples")
-      io.save("samples/{sample.id}", bytes)
+      save_sample(sample.id, bytes)
 
       stored = rolz.compress(io.read("site/news.html"), sample: sample)
 
@@ -50,7 +60,7 @@ To make one, join some typical pages. About 64 KB is enough.
 | Call | What it does |
 |-|-|
 | `Sample.new(bytes)` | Prepares a sample. Do that once, and use it for any number of streams at a time, at any level and window. More than 1,048,576 bytes fail with `SampleTooLarge`, and an empty sample is the same as none |
-| `sample.id` | The CRC-32 of its bytes. A stream carries it, which adds 4 bytes. Two samples can have the same id, so check that a new one's isn't in use |
+| `sample.id` | The CRC-32 of its bytes. A stream carries it, which adds 4 bytes. Two samples can have the same id, so check that a new one's isn't in use, as `save_sample` does |
 | `needed_sample(stream)` | The id that a stream needs, or none. Its first 16 bytes are enough. Too few fail as `:truncated`, and foreign ones as `:not_rolz` |
 
 `compress`, `decompress`, `Encoder.new` and `Decoder.new` all take a `sample`. If a stream needs one, and the reader has none or one with another id, it fails with `:needs_sample(id)` before any text comes out. A wrong sample that has the right id fails as `:damaged`. A stream that needs none ignores the reader's. Releases from before samples refuse a stream that has one as `:not_rolz`.
