@@ -58,7 +58,8 @@ test "whatever is saved under the id stays, and only the same bytes succeed" (
     write_site(index)
     write_file("samples/{id}", saved)
     if saved == index {
-      expect run_command("") == CommandResult { stdout: "28 bytes hold 5\n" }
+      size = if index.is_empty() { 24 } else { 28 }  // With no sample, a stream has no id.
+      expect run_command("") == CommandResult { stdout: "{size} bytes hold 5\n" }
       expect read_file_bytes("samples/{id}") == saved
     } else {
       expect_refused(id, saved)
@@ -90,5 +91,12 @@ test "a sample is saved whole, and is on the disk once a run has succeeded" with
   scenarios.run(main, autostart: false, () => {
     write_site("plumless")
     check_all_or_nothing("")
+  })
+}
+
+test "empty typical pages make an empty sample, which the page doesn't need" with scenarios {
+  scenarios.run(main, autostart: false, () => {
+    write_site("")
+    expect run_command("") == CommandResult { stdout: "24 bytes hold 5\n" }
   })
 }
