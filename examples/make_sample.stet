@@ -20,9 +20,8 @@ fn main() {
 
   stored = rolz.compress(io.read("site/news.html"), sample: sample)
 
-  // Later, a reader asks which sample the page needs.
-  id = rolz.needed_sample(stored) else panic("it was written with one")
-  same = rolz.Sample.new(io.read("samples/{id}"))
+  // Later, a reader asks which sample the page needs, if any.
+  same = rolz.needed_sample(stored).map(id => rolz.Sample.new(io.read("samples/{id}")))
   text = rolz.decompress(stored, max_bytes: 10_000_000, sample: same)
   Console.print("{stored.size} bytes hold {text.size}")
 }
