@@ -153,3 +153,40 @@ test "two runs at once both succeed" with scenarios {
     check_concurrent("", "")
   })
 }
+
+// Every file on the disk, and its bytes.
+fn all_files() -> Map<Text, List<u8>> { main_host().edit_disk(disk => disk.files) }
+
+test "pages that can't be moved are named and left, and the rest are moved" with scenarios {
+  scenarios.run(main, autostart: false, () => {
+    write_folder()
+    hello = stored_with(old_sample, "hello")
+    write_file("pages/e", "")
+    main_host().run_function(() => io.make_folders("pages/f") catch e { panic("{e}") })
+    write_file("pages/k", hello[..hello.size - 1])
+    write_file("pages/m", stored_with("12345678", "hello"))
+    var expected = all_files()
+    for name in ["a", "z"] { expected["pages/{name}"] = stored_with(new_sample, "hello") }
+
+    stderr = """
+      pages/e: the compressed data is cut short
+      pages/f: "pages/f": it's a folder
+      pages/k: the compressed data is cut short
+      pages/m: this needs the sample whose id is 2598427311 (0x9ae0daaf)
+      """
+    for _ in 0..2 {
+      expect run_command("") == CommandResult { exit_code: 1, stderr: "{stderr}\n" }
+      expect is_moved("a") and is_moved("z") and all_files() == expected
+    }
+
+    main_host().run_function(() => {
+      for name in ["e", "f", "k", "m"] {
+        io.remove("pages/{name}") catch e { panic("{e}") }
+      }
+    })
+
+    left = all_files()
+    expect run_command("") == CommandResult {}
+    expect all_files() == left
+  })
+}
