@@ -1,7 +1,8 @@
 import codec
+import file_details
 import server/scenarios {
-  CommandResult, HostProcess, check_concurrent, main_host, read_file_bytes, remove_file,
-  run_command, set_disk_fault, start_command, wait, write_file,
+  CommandResult, HostProcess, check_all_or_nothing, check_concurrent, main_host, read_file_bytes,
+  remove_file, run_command, set_disk_fault, start_command, wait, write_file,
 }
 
 const old_sample = "123456789"
@@ -188,5 +189,117 @@ test "pages that can't be moved are named and left, and the rest are moved" with
     left = all_files()
     expect run_command("") == CommandResult {}
     expect all_files() == left
+  })
+}
+
+type Entry = good(Good) | bad(Bad)
+type Good = has_old | has_new | has_none
+
+type Bad =
+  | has_third
+  | cut
+  | extended
+  | foreign
+  | folder
+  | broken_link
+  | pipe
+  | unreadable
+  | read_only
+
+type Entries = List<Entry> where it.size <= 8
+
+fn make_good(path: Path, good: Good, text: Str) {
+  sample = match good {
+    :has_old => old_sample
+    :has_new => new_sample
+    :has_none => ""
+  }
+
+  io.save(path, stored_with(sample, text))
+}
+
+fn make_bad(path: Path, bad: Bad) {
+  page = stored_with(old_sample, "hello")
+  match bad {
+    :has_third => io.save(path, stored_with("12345678", "hello"))
+    :cut => io.save(path, page[..page.size - 1])
+    :extended => io.save(path, page + page)
+    :foreign => io.save(path, "<html>")
+    :folder => io.make_folders(path)
+    :broken_link => file_details.make_symlink("nowhere", path)
+    :pipe => file_details.make_pipe(path, 0o644)
+    :unreadable | :read_only => {
+      io.save(path, page)
+      file_details.chmod(path, if bad == :unreadable { 0 } else { 0o444 })
+    }
+  }
+}
+
+test "in any folder, each page is either moved, or left and named in one line" (entries: Entries)
+    with scenarios {
+  scenarios.run(main, autostart: false, () => {
+    write_folder()
+    ending = each("", "\nz")
+    main_host().run_function(() => {
+      for i, entry in entries {
+        path: Path = "pages/page{i}{ending}"
+        match entry {
+          :good(good) => make_good(path, good, "text {i}")
+          :bad(bad) => make_bad(path, bad)
+        } catch e {
+          panic("{e}")
+        }
+      }
+    })
+
+    var expected = all_files(), named = List<Text>()
+    for name in ["a", "z"] { expected["pages/{name}"] = stored_with(new_sample, "hello") }
+    for i, entry in entries {
+      match entry {
+        :good(_) => expected["pages/page{i}{ending}"] = stored_with(new_sample, "text {i}")
+        :bad(_) => named.push("page{i}")
+      }
+    }
+
+    run = run_command("")
+    lines = run.stderr.lines()
+    expect all_files() == expected
+    expect run.exit_code == if named.is_empty() { 0 } else { 1 }
+    expect lines.size == named.size
+    for i, name in named { expect lines[i].contains(name) }
+  })
+}
+
+test "on a full disk, every page is named and left" with scenarios {
+  scenarios.run(main, autostart: false, () => {
+    write_folder()
+    files = all_files()
+    set_disk_fault(:full)
+    run = run_command("")
+    expect run.exit_code == 1 and all_files() == files
+    expect run.stderr.lines().map(line => line.cut(':').0) == ["pages/a", "pages/z"]
+  })
+}
+
+test "a page whose editor has stalled is named, and the rest are moved" with scenarios {
+  scenarios.run(move_or_update, autostart: false, () => {
+    write_folder()
+    set_disk_fault(:slow(1h))
+    editor = start_command("update")
+    wait(1s)
+    set_disk_fault(:ok)
+
+    run = start_command("")
+    expect run.wait_for_exit(1m) == 1 and is_moved("z")
+    expect run.stderr().lines().map(line => line.cut(':').0) == ["pages/a"]
+    expect editor.wait_for_exit(2h) == 0 and text_of("a") == "howdy".bytes
+  })
+}
+
+test "a page is saved whole, and is on the disk once a run has succeeded" with scenarios {
+  scenarios.run(main, autostart: false, () => {
+    write_folder()
+    remove_file("pages/z")
+    check_all_or_nothing("")
   })
 }
