@@ -17,6 +17,7 @@ The first six hold with a sample as they do without one, so long as both ends ha
 10. Moving a page a second time, with the same two samples, changes nothing.
 11. A page that's replaced, rewritten or removed while README.md's folder example is moving it keeps that change, and a new edition is moved too or named. README.md gives the instants that aren't covered.
 12. Making a sample, as README.md's example does, never changes one that's already saved.
+13. A page that the folder example can't move is named and left as it was, and never stops another from being moved.
 
 ## Other rules
 - A `Decoder` that has failed fails in the same way from then on. The blocks that it returned before are right.
@@ -37,3 +38,6 @@ The first six hold with a sample as they do without one, so long as both ends ha
 - Moving a page never holds its whole text (rule 5), and has no limit on its size.
 - The folder example names a page that has gone since the run began, and exits with 1, since it may have been renamed and still need the old sample.
 - Two runs of the folder example at once don't count each other's moves as edits.
+- The folder example waits 5 s for another program's update of a page, and then names the page as busy (rule 13).
+- If the disk fails just after a moved page has taken the old one's place, the page is named although it has been moved. A run that exits with 0 has made every move durable.
+- The folder example doesn't save through a link, or read through one that leaves the folder. It names the link, and Stet adds a line of advice the first time.

@@ -74,27 +74,36 @@ A sample leaves the window as other text does, so it saves little unless the win
     import web/rolz
 
     fn move_file(path: Path, from: rolz.Sample, to: rolz.Sample) {
-      stored = io.read(path)
+      // A stray file may be too large for memory, so its header is checked first.
+      file = io.open(path)
+      if file.read_exact(0, 16) is some(start) { _ = rolz.needed_sample(start) }
+      stored = file.read_all()
       moved = rolz.move_page(stored, from, to)
       if moved == stored { return }
 
       // This replaces the file whole, unless someone is writing it or has changed it.
       if io.is_open_for_writing(path) == true { fail io.error(path, :busy) }
-      io.update(path, current => {
+      io.update(path, wait: 5s, current => {
         if current != stored and current != moved { fail io.error(path, :changed) }
         copy moved
       })
     }
 
-    fn main() {
+    fn main() -> u8 {
       from = rolz.Sample.new(io.read("samples/old"))
       to = rolz.Sample.new(io.read("samples/new"))
 
+      var exit_code: u8 = 0
       for name in io.list_names("pages") {
         if file_trees.is_unfinished(name) { continue }
-        move_file("pages/{name}", from, to)
+        move_file("pages/{name}", from, to) catch e { exit_code = io.report(1, "pages/{name}: {e}") }
       }
+
+      io.sync("pages")  // An earlier run may have been stopped before its moves were durable.
+      exit_code
     }
+
+Anything that it can't read, move or save is left as it is, and gets a line on standard error, with its name and the reason. The run goes on, and then exits with 1. It can be stopped at any point, and run again. A stored page has to fit in memory a few times over, but a stray file can be of any size.
 
 **Whatever stores pages has to use the new sample before a run starts.** A run looks at each page once, so it can miss one that's stored with the old sample meanwhile. Throw the old sample away only after a run that exits with 0. Any backups of those pages still need it.
 

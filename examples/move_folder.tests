@@ -150,8 +150,17 @@ test "an `io.update` is kept, whichever step of the run it comes at" with scenar
 
 test "two runs at once both succeed" with scenarios {
   scenarios.run(main, autostart: false, () => {
+    first = start_moving_a()
+    wait(1s * each(0..4))
+    expect run_command("") == CommandResult {}
+    expect first.wait_for_exit(1m) == 0 and is_moved("a") and is_moved("z")
+  })
+}
+
+test "a run that stalls at any step can only make another report a page as busy" with scenarios {
+  scenarios.run(main, autostart: false, () => {
     write_folder()
-    check_concurrent("", "")
+    check_concurrent("", "", busy: ["busy"])
   })
 }
 
@@ -170,10 +179,10 @@ test "pages that can't be moved are named and left, and the rest are moved" with
     for name in ["a", "z"] { expected["pages/{name}"] = stored_with(new_sample, "hello") }
 
     stderr = """
-      pages/e: the compressed data is cut short
+      pages/e: "the compressed data is cut short"
       pages/f: "pages/f": it's a folder
-      pages/k: the compressed data is cut short
-      pages/m: this needs the sample whose id is 2598427311 (0x9ae0daaf)
+      pages/k: "the compressed data is cut short"
+      pages/m: "this needs the sample whose id is 2598427311 (0x9ae0daaf)"
       """
     for _ in 0..2 {
       expect run_command("") == CommandResult { exit_code: 1, stderr: "{stderr}\n" }
