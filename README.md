@@ -17,7 +17,7 @@ Add it with `stet add DIR web/rolz`, where DIR is this folder.
 | Option | Values | What it sets |
 |-|-|-|
 | `level` | 1 to 7, and 4 by default | The tables' depth, from 16 slots to 1024. Deeper tables find more, and write more slowly. Their slots cost more to name, so some texts, such as lists of numbers, come out larger |
-| `window_bits` | 10 to 22, and 22 by default | How far back a copy can reach, from 1 KiB to 4 MiB. Its place also has to be still in the table |
+| `window_bits` | 10 to 22, and 22 by default | How far back a copy can reach, from 1 KiB to 4 MiB. Its place also has to be still in the table. A smaller window can be slower, and can take more memory for a short page |
 
 A reader gets both from the stream. FORMAT.md describes the bytes.
 
@@ -127,7 +127,17 @@ The text is passed on a block at a time. So besides the stored page and the resu
 ## Input of any size
 An `Encoder` and a `Decoder` take their input in pieces. Each needs at most about 10 MB at the default level and 36 MB at level 7, besides the pieces. A `Decoder` copies each piece, and keeps room for the largest.
 
-A page under 64 KB takes about 1 MB to read, and 1 to 3 MB to write. At level 7, a page that's only a little longer can take 15 MB to read.
+A short page can take much of that. These are the most that a process takes for a page under 64 KB, at any window. Noise is the worst case, and at level 7 a real page takes about a third as much. bench/memory.stet shows how to measure your own.
+
+| Level | To write | To read |
+|-|-:|-:|
+| 1 to 3 | 3 MB | 3 MB |
+| 4 | 4 MB | 4 MB |
+| 5 | 9 MB | 8 MB |
+| 6 | 15 MB | 13 MB |
+| 7 | 28 MB | 22 MB |
+
+A page takes less if it's shorter than its window and has at most 64,000 bytes. Then it takes about 1 MB to read, and up to 6 MB to write, at any level. So a smaller window can take more memory. A sample of 64 KB adds up to 2 MB to all these figures.
 
 | Call | What it does |
 |-|-|
@@ -166,6 +176,8 @@ These speeds are for 2,000 HTML pages, 97 MB in all, at the default level. bench
 
 Level 1 is hardly faster. Level 7 writes pages at half the speed.
 
+A smaller window can be slower. With `window_bits: 10`, 24 MB of pages took three times as long to write as with the default window, or five times at level 7, and over twice as long to read.
+
 Bytes that can't be compressed grow by 6, and 13 for each block. They're slow to write, at about 25 MB/s by default and 4 MB/s at level 7. Text in which one short phrase alternates with random bytes takes two or three times as long again.
 
 ### With a sample
@@ -191,7 +203,7 @@ On all five sites, at the default window, a page took at most about as long to r
 
 A reader records the sample's last window again for a text of 64 KB or more, or one that fills its window. So does a writer whose window is smaller than the sample. That takes a few nanoseconds a byte.
 
-A prepared sample's memory is shared by all its streams. These peaks are for the demo, and include preparing it.
+A prepared sample's memory is shared by all its streams. These peaks are for the demo, and include preparing it. They're at the default window. At any window, a short page takes no more than the last two columns give.
 
 | Sample | A 16 KB page, at level 4 | At level 7 | 40 MB of noise, at level 4 | At level 7 |
 |-|-:|-:|-:|-:|
