@@ -24,7 +24,7 @@ A block with no kinds is *stored*: its details are its text, and after it the od
 ## A sample
 A sample has from 1 to 1,048,576 bytes, and isn't in the stream. It counts as text that came just before the first block, so its places are in the tables, copies may come from it, and it leaves the window as other text does. The odds learn nothing from it. It's in no block, and isn't part of the text that's checked or returned.
 
-Its *digest* is the 32 bytes of its SHA-256. That isn't in the stream either, but the checksums cover it, so a wrong sample fails the first one even if it has the right id.
+Its *digest* is the 32 bytes of its SHA-256. That isn't in the stream either, but the checksums cover it, so a wrong sample fails the first one even if it has the right id. That misses about one accident in four billion, and samples that were crafted as a pair.
 
 ## Tables
 A place's *context* is a + 256b, where a and then b are the two bytes before it. Zeros come before the first byte, which is the sample's if there is one. Its table, of 4096, is (context × 0x9e3779b1 mod 2^32) / 2^20.

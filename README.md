@@ -12,7 +12,7 @@ Add it with `stet add DIR web/rolz`, where DIR is this folder.
       Console.print("{page.size} bytes became {stored.size}, and then {text.size}")
     }
 
-`decompress` fails with a `DecodeError` if its input is damaged in a way that changes the text, cut short, followed by other bytes or not rolz's at all, needs a sample that it wasn't given, or would expand past `max_bytes`. There's no limit unless you give one, so do if strangers choose the input.
+`decompress` fails with a `DecodeError` if its input is damaged in a way that changes the text, cut short, followed by other bytes or not rolz's at all, needs a sample that it wasn't given, or would expand past `max_bytes`. There's no limit unless you give one, so do if strangers choose the input. The check for damage is for accidents, and doesn't stop forgery.
 
 | Option | Values | What it sets |
 |-|-|-|
@@ -62,7 +62,7 @@ To make one, join some typical pages. About 64 KB is enough. If other bytes are 
 | `sample.id` | The CRC-32 of its bytes. A stream carries it, which adds 4 bytes. Two samples can have the same id, so check that a new one's isn't in use, as `save_sample` does |
 | `needed_sample(stream)` | The id that a stream needs, or none. Its first 16 bytes are enough. Too few fail as `:truncated`, and foreign ones as `:not_rolz` |
 
-`compress`, `decompress`, `Encoder.new` and `Decoder.new` all take a `sample`. If a stream needs one, and the reader has none or one with another id, it fails with `:needs_sample(id)` before any text comes out. A wrong sample that has the right id fails as `:damaged`. A stream that needs none ignores the reader's. Releases from before samples refuse a stream that has one as `:not_rolz`.
+`compress`, `decompress`, `Encoder.new` and `Decoder.new` all take a `sample`. If a stream needs one, and the reader has none or one with another id, it fails with `:needs_sample(id)` before any text comes out. A wrong sample that has the right id fails as `:damaged`, unless the two were crafted as a pair (see the last section). A stream that needs none ignores the reader's. Releases from before samples refuse a stream that has one as `:not_rolz`.
 
 A sample leaves the window as other text does, so it saves little unless the window can hold both it and the page.
 
@@ -116,7 +116,7 @@ A Stet program on the same machine avoids both if it stores pages with `io.updat
 | The page | What happens |
 |-|-|
 | Already has `to`, or has no sample when `to` is none | It comes back as it is, whatever `from` is. It's read, but isn't written again |
-| Has `from`, or no sample | It's moved, even if `from` and `to` have the same id |
+| Has `from`, or no sample | It's moved, even if `from` and `to` have the same id, unless they were crafted as a pair |
 | Needs a third sample | It fails with `:needs_sample(id)`, or as `:damaged` if `from` or `to` has that id too |
 | Is cut, damaged, followed by other bytes or not rolz's | It fails as it does when read, even if it names `to` |
 
@@ -244,9 +244,10 @@ proved.stet states the round trip, the need for a sample, moving a page, and tha
 The rest is tested, on generated input and at the edges of blocks and the window:
 - **The bytes are those of FORMAT.md, and of the first release.** A plain reader and a plain writer share no code with the package, apart from std's SHA-256, and both know about samples. The reader checks each copy against every slot, and the writer has to make the same bytes. One script streams enough to slide the largest window, at levels 1, 4 and 7, and checks the first release's checksums.
 - **The bytes don't depend on how the input is divided.**
-- **Changed, added or lost bytes never give a wrong byte,** at every level, with a sample or without, and trailing bytes are refused.
+- **Bytes that are changed, added or lost by accident don't give a wrong byte,** at every level, with a sample or without, and trailing bytes are refused.
 - **A copy reaches the window's last byte,** with small windows and with the default 4 MiB.
 - **The two ends' tables are compared directly,** at every depth, including the shallow rings that a short text gets.
 - **A page's bytes don't depend on what else its sample was used for,** even by other streams and tasks at the same time. No code can change a prepared sample, since it's a `Frozen` value that's never edited.
 - **A moved page has the bytes that storing it afresh gives,** even between samples that have the same id, and a damaged one fails as it does when read. A move's memory is measured by hand: a page with 5 GB of text, stored in 2 MB, took 22 MB.
 - **The largest sample works** for 10 MB of pages, at levels 1, 4 and 7 and in the smallest and largest windows. So does moving them to another.
+- **The examples of making a sample and moving a folder** are the programs in examples/. They're run on a simulated disk, with other programs at work, kills, power cuts and pages of every bad kind. test/move_folder.sh also edits a page of 8 MB on a real disk.

@@ -1,4 +1,5 @@
 # Reviews
+The bug and the five questions below have been settled, by the ticket "Following the README can lose an edit or a sample". README.md and NOTES.md say what holds now.
 
 ## 2027-01-09, at d8f6c59
 I found no lost or wrong text, panic or stall in the library on input that wasn't crafted. One figure in README.md is wrong, and three things are for the owner to decide.

@@ -56,6 +56,22 @@ test "a wrong sample that has the right id gives no text" {
   expect decoder.next() fails :damaged(10)
 }
 
+test "it fails as damage even if the page copies nothing from it" {
+  stream = compress("hello", sample: Sample.new("plumless"))
+  expect decompress(stream, sample: Sample.new("buckeroo")) fails :damaged(10)
+}
+
+// These two show the limit that NOTES.md and README.md give, which comes with the format.
+test "samples that were crafted as a pair aren't told apart" {
+  p = concat(["<p>Fee: 108701</p>", [u8(0xa2), 0x17, 0x6d, 0x5b]])
+  q = concat(["<p>Fee: 147944</p>", [u8(0x39), 0xe2, 0xef, 0xdc]])
+  expect decompress(compress(p, sample: Sample.new(p)), sample: Sample.new(q)) == q
+}
+
+test "a forged page isn't noticed" {
+  expect decompress(compress("plumless").replace("plumless", "buckeroo")) == "buckeroo".bytes
+}
+
 test "a sample whose id is 0 isn't taken for none" {
   (zero, empty) = (Sample.new([u8(0x9d), 0x0a, 0xd9, 0x6d]), Sample.new(""))
   expect zero.id == 0 and empty.id == 0
