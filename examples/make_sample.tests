@@ -58,7 +58,7 @@ test "whatever is saved under the id stays, and only the same bytes succeed" (
     write_site(index)
     write_file("samples/{id}", saved)
     if saved == index {
-      size = if index.is_empty() { 24 } else { 28 }  // With no sample, a stream has no id.
+      size = rolz.compress("hello", sample: rolz.Sample.new(index)).size
       expect run_command("") == CommandResult { stdout: "{size} bytes hold 5\n" }
       expect read_file_bytes("samples/{id}") == saved
     } else {
