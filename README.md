@@ -113,6 +113,8 @@ Pages can be edited during a run. One that's replaced, rewritten or removed whil
 
 A Stet program on the same machine avoids both if it stores pages with `io.update(path, _ => copy stored)`, which takes turns with the run. An `io.save` doesn't, and may fail as `:busy` while the run is saving that page.
 
+This is what `move_page` does with each kind of page.
+
 | The page | What happens |
 |-|-|
 | Already has `to`, or has no sample when `to` is none | It comes back as it is, whatever `from` is. It's read, but isn't written again |
@@ -137,7 +139,7 @@ A short page can take much of that. These are the most that a process takes for 
 | 6 | 15 MB | 13 MB |
 | 7 | 28 MB | 22 MB |
 
-A page takes less if it's shorter than its window and has at most 64,000 bytes. Then it takes about 1 MB to read, and up to 6 MB to write, at any level. So a smaller window can take more memory. A sample of 64 KB adds up to 2 MB to all these figures.
+A page that's shorter than its window, and has at most 64,000 bytes, takes about 1 MB to read at any level, and at most 6 MB to write even at level 7. So a smaller window can take more memory. A sample of 64 KB adds up to 2 MB to all these figures.
 
 | Call | What it does |
 |-|-|
@@ -250,4 +252,4 @@ The rest is tested, on generated input and at the edges of blocks and the window
 - **A page's bytes don't depend on what else its sample was used for,** even by other streams and tasks at the same time. No code can change a prepared sample, since it's a `Frozen` value that's never edited.
 - **A moved page has the bytes that storing it afresh gives,** even between samples that have the same id, and a damaged one fails as it does when read. A move's memory is measured by hand: a page with 5 GB of text, stored in 2 MB, took 22 MB.
 - **The largest sample works** for 10 MB of pages, at levels 1, 4 and 7 and in the smallest and largest windows. So does moving them to another.
-- **The examples of making a sample and moving a folder** are the programs in examples/. They're run on a simulated disk, with other programs at work, kills, power cuts and pages of every bad kind. test/move_folder.sh also edits a page of 8 MB on a real disk.
+- **The examples of making a sample and moving a folder** are the programs in examples/. They're run on a simulated disk, with other programs at work, kills, power cuts and many kinds of bad page. test/move_folder.sh also edits a page of 8 MB on a real disk.
