@@ -1,4 +1,4 @@
-import ./codec/samples { page }
+import ./codec/texts { page }
 
 test "the round trip that's proved also runs" {
   text = page(3000)

@@ -1,10 +1,8 @@
 import codec
-import ./codec/samples { Piece, noise, page, text_of }
+import ./codec/texts { Pieces, letters, noise, page, text_of }
 
 // With the smallest window, a few thousand bytes make several blocks.
 const small = Options { level: 2, window_bits: 10 }
-
-type Pieces = List<Piece> where it.size <= 12
 
 // Divides the bytes into pieces of the given sizes, and then the rest.
 fn divided(bytes: [u8], sizes: [u16]) -> List<List<u8>> {
@@ -26,7 +24,10 @@ fn compress_pieces(pieces: [List<u8>], options: Options, sample: Sample? = none)
   out
 }
 
-test "the output doesn't depend on how the input is divided" (pieces: Pieces, sizes: List<u16>) {
+test "the output doesn't depend on how the input is divided" (
+  pieces: Pieces<12>,
+  sizes: List<u16>,
+) {
   text = concat([page(1000), text_of(pieces)])
   expect compress_pieces(divided(text, sizes), small) == compress(text, small)
 }
@@ -61,7 +62,7 @@ test "any bytes come back" (bytes: List<u8>, options: Options) {
 }
 
 test "text comes back, however either input is divided" (
-  pieces: Pieces,
+  pieces: Pieces<12>,
   level: Level,
   text_sizes: List<u16>,
   stream_sizes: List<u16>,
@@ -72,7 +73,7 @@ test "text comes back, however either input is divided" (
 }
 
 test "and with a sample, whose stream doesn't depend on that either" (
-  pieces: Pieces,
+  pieces: Pieces<12>,
   level: Level,
   has_small_window: Bool,
   text_sizes: List<u16>,
@@ -152,7 +153,7 @@ test "no wrong byte comes out at any level, when bytes are changed, added or los
   has_small_window: Bool,
   seed: u8,
 ) {
-  text = concat([noise(3000, seed).map(byte => byte % 4), noise(1100, seed), page(1500, seed)])
+  text = concat([letters(3000, 4, seed), noise(1100, seed), page(1500, seed)])
   window_bits = if has_small_window { 10 } else { 22 }
   stream = compress(text, Options { level, window_bits })
   expect_no_wrong_byte(text, stream, damages, none)
@@ -282,9 +283,9 @@ test "finish refuses trailing bytes that next hasn't seen" {
 }
 
 test "what each end holds has a ceiling that doesn't depend on the input's size" {
-  sample = Sample.new(noise(each(0, 1024, 9000), seed: 2).map(byte => byte % 4))
+  sample = Sample.new(letters(each(0, 1024, 9000), 4, seed: 2))
   var encoder = Encoder.new(small, sample), decoder = Decoder.new(sample: sample)
-  text = noise(1000).map(byte => byte % 4)
+  text = letters(1000, 4)
 
   // The text has 16 contexts. Each one's ring has 32 places, and so does the empty ring. Those take
   // 5 groups.

@@ -1,28 +1,21 @@
 import ./rings { Rings }
+import ./table_helpers { DepthBits, Which, few_tables, slots_of }
 import ./tokens { max_depth }
 
-type Which = Int where 0 <= it < 3
-type DepthBits = Int where 4 <= it <= 10
 type Runs = List<(Which, u8)> where it.size <= 12
-
-const samples: [Table; 3] = [0, 77, table_count - 1]
-
-fn slots_of<T: Places>(tables: T, table: Table) -> List<Int> {
-  List.filled_by(max_depth, slot => Int(tables.place_in(table, slot)))
-}
 
 test "chains agree with rings" (depth_bits: DepthBits, runs: Runs) {
   var chains = Chains.new(1 << depth_bits, 4000), rings = Rings.new(1 << depth_bits), next = 1
   for (which, times) in runs {
-    rings.open(samples[which])
+    rings.open(few_tables[which])
     for _ in 0..times {
-      chains.add(samples[which], next)
-      rings.add(samples[which], next)
+      chains.add(few_tables[which], next)
+      rings.add(few_tables[which], next)
       next += 1
     }
   }
 
-  for table in samples { expect slots_of(chains, table) == slots_of(rings, table) }
+  for table in few_tables { expect slots_of(chains, table) == slots_of(rings, table) }
 }
 
 test "they hold the highest place, and the deepest slot" {

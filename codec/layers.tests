@@ -1,14 +1,10 @@
 import ./contexts { context_at, table_of }
 import ./rings { Rings }
-import ./samples { noise }
+import ./table_helpers { DepthBits, slots_of }
+import ./texts { letters }
 import ./tokens { max_depth }
 
-type DepthBits = Int where 4 <= it <= 10
 type Length = Int where 1 <= it <= 5000
-
-fn slots_of<T: Places>(tables: T, table: Table) -> List<Int> {
-  List.filled_by(max_depth, slot => Int(tables.place_in(table, slot)))
-}
 
 // Compares layers with rings that were given every place of the sample and of the text after it.
 fn expect_as_rings(sample: [u8], rest: [u8], depth: Depth) {
@@ -28,8 +24,8 @@ fn expect_as_rings(sample: [u8], rest: [u8], depth: Depth) {
 }
 
 test "layers agree with rings" (depth_bits: DepthBits, sample_size: Length, size: Length) {
-  letters = noise(sample_size + size - 1).map(byte => byte % 2)
-  expect_as_rings(letters[..sample_size], letters[sample_size..], 1 << depth_bits)
+  text = letters(sample_size + size - 1, 2)
+  expect_as_rings(text[..sample_size], text[sample_size..], 1 << depth_bits)
 }
 
 test "they hold the longest sample, and the longest text in one table" {

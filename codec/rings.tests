@@ -1,14 +1,12 @@
+import ./table_helpers { Which, few_tables, slots_of }
 import ./tokens { max_depth }
 
-type Which = Int where 0 <= it < 3
 type Step = record(Which, times: u8) | drop_text(u8)
 type Steps = List<Step> where it.size <= 12
 
-const samples: [Table; 3] = [0, 77, table_count - 1]
-
 // Compares a table with a list of its places, newest first.
 fn expect_holds(rings: Rings, table: Table, expected: [Int]) {
-  expect List.filled_by(max_depth, slot => Int(rings.place_in(table, slot)))
+  expect slots_of(rings, table)
     == List.filled_by(max_depth, slot => expected.get(slot) else nowhere)
 }
 
@@ -18,8 +16,8 @@ test "rings agree with plain lists" (depth_bits: DepthBits, steps: Steps) {
   for step in steps {
     match step {
       :record(which, times) => for _ in 0..times {
-        rings.open(samples[which])
-        rings.record(samples[which], next)
+        rings.open(few_tables[which])
+        rings.record(few_tables[which], next)
         lists[which].insert(0, next)
         lists[which].truncate(depth)
         next += 1
@@ -33,7 +31,7 @@ test "rings agree with plain lists" (depth_bits: DepthBits, steps: Steps) {
     }
   }
 
-  for which, table in samples { expect_holds(rings, table, lists[which]) }
+  for which, table in few_tables { expect_holds(rings, table, lists[which]) }
 }
 
 test "a busy table keeps just its latest places, and doesn't grow" {

@@ -1,12 +1,9 @@
 import ./contexts { nowhere }
+import ./table_helpers { DepthBits, Which, few_tables }
 
-type Which = Int where 0 <= it < 3
 type Tag = u8 where it < 3
-type DepthBits = Int where 4 <= it <= 10
 type Step = record(Which, Tag, times: u8) | drop_text(u8)
 type Steps = List<Step> where it.size <= 12
-
-const samples: [Table; 3] = [0, 77, 4095]
 
 fn lanes_in(take lanes: Lanes) -> List<Int> {
   var list = List<Int>()
@@ -49,8 +46,8 @@ test "tables agree with plain lists" (depth_bits: DepthBits, steps: Steps) {
   for step in steps {
     match step {
       :record(which, tag, times) => for _ in 0..times {
-        tables.open(samples[which])
-        tables.record(samples[which], next, tag)
+        tables.open(few_tables[which])
+        tables.record(few_tables[which], next, tag)
         lists[which].insert(0, (tag, next))
         lists[which].truncate(depth)
         next += 1
@@ -67,7 +64,7 @@ test "tables agree with plain lists" (depth_bits: DepthBits, steps: Steps) {
     }
   }
 
-  for which, table in samples {
+  for which, table in few_tables {
     others = [lists[(which + 1) % 3], lists[(which + 2) % 3]].flatten().map(entry => entry.1)
     expect_holds(tables, table, lists[which], Set.of(others))
   }

@@ -6,14 +6,13 @@ import ../codec/contexts { Context, Depth, Places, Table, context_at, table_of }
 import ../codec/prepared { Prepared }
 import ../codec/range_coder { Invalid, Writer }
 import ../codec/rings { group_size }
-import ../codec/samples { Piece, noise, page, text_of }
 import ../codec/search { lookahead }
+import ../codec/table_helpers { DepthBits }
+import ../codec/texts { Pieces, letters, noise, page, text_of }
 import ../codec/tokens { Match, new_model }
 import ../codec/window { Window, WindowSize, max_window_size, oldest_for }
 
-type Pieces = List<Piece> where it.size <= 4
-type Blocks = List<Pieces> where it.size <= 4
-type DepthBits = Int where 4 <= it <= 10
+type Blocks = List<Pieces<4>> where it.size <= 4
 
 fn prepare(sample: [u8]) -> Frozen<Prepared>? {
   if sample.is_empty() { none } else { Frozen.of(Prepared.new(sample)) }
@@ -77,7 +76,7 @@ test "both ends have the same text, tables and odds" (
 }
 
 test "and after a sample, whether or not it fits the window" (
-  sample: Pieces,
+  sample: Pieces<4>,
   blocks: Blocks,
   window_size: u8,
   is_short: Bool,
@@ -87,24 +86,25 @@ test "and after a sample, whether or not it fits the window" (
   _ = expect_in_step(texts, 4 * Int(window_size) + 1, 32, is_short, text_of(sample))
 }
 
-// Four contexts share all of this text's places.
-fn two_letters(size: Size, seed: Int) -> List<u8> { noise(size, seed).map(byte => 'a' + byte % 2) }
-
 test "and at every depth, once their rings have wrapped" {
   depth = 1 << each(4..=10)
-  blocks = [two_letters(3000, 1), noise(100), two_letters(2500, 2)]
+  blocks = [
+    letters(3000, 2, seed: 1, first: 'a'),
+    noise(100),
+    letters(2500, 2, seed: 2, first: 'a'),
+  ]
   expect expect_in_step(blocks, 5000, depth, each(false, true)) == [false, true, false]
 }
 
 test "and at every depth, after a sample that fills their rings or nearly does" {
   set_time_limit(120s)
-  (depth, sample) = (1 << each(4..=10), two_letters(each(500, 4500), 3))
-  blocks = [two_letters(200, 1), two_letters(800, 2)]
+  (depth, sample) = (1 << each(4..=10), letters(each(500, 4500), 2, seed: 3, first: 'a'))
+  blocks = [letters(200, 2, seed: 1, first: 'a'), letters(800, 2, seed: 2, first: 'a')]
   expect expect_in_step(blocks, 5000, depth, each(false, true), sample) == [false, false]
 }
 
 test "and after deep rings have followed the window's slide" {
-  blocks = List.filled_by(7, seed => two_letters(2000, seed))
+  blocks = List.filled_by(7, seed => letters(2000, 2, seed, first: 'a'))
   expect not expect_in_step(blocks, 3000, each(256, 1024), false).has(true)
 }
 
@@ -148,7 +148,7 @@ fn expect_planned_in_step(text: [u8], depth: Depth, is_short: Bool, sample: [u8]
 }
 
 test "a planned text's tables are the reader's too" (
-  pieces: Pieces,
+  pieces: Pieces<4>,
   depth_bits: DepthBits,
   is_short: Bool,
 ) {
@@ -156,8 +156,8 @@ test "a planned text's tables are the reader's too" (
 }
 
 test "and so are they after a sample" (
-  sample: Pieces,
-  pieces: Pieces,
+  sample: Pieces<4>,
+  pieces: Pieces<4>,
   depth_bits: DepthBits,
   is_short: Bool,
 ) {

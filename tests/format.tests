@@ -1,13 +1,11 @@
 // Checks the package's streams with the plain reader, which fails if a copy breaks a rule.
 
 import rolz { Level, Options, Sample, compress }
-import ../codec/samples { Piece, noise, page, text_of }
+import ../codec/texts { Pieces, letters, noise, page, text_of }
 import ./plain { read_stream }
 
-type Pieces = List<Piece> where it.size <= 8
-
 test "the plain reader gets the text back, and finds no fault" (
-  pieces: Pieces,
+  pieces: Pieces<8>,
   level: Level,
   seed: u8,
 ) {
@@ -15,7 +13,7 @@ test "the plain reader gets the text back, and finds no fault" (
   expect read_stream(compress(text, Options { level, window_bits: 10 })).text == text
 }
 
-test "nor after a sample" (pieces: Pieces, level: Level, seed: u8) {
+test "nor after a sample" (pieces: Pieces<8>, level: Level, seed: u8) {
   sample = concat([page(700, seed), text_of(pieces, seed)])
   text = concat([text_of(pieces, seed), page(500, seed)])
   stream = compress(text, Options { level, window_bits: 10 + seed % 3 }, Sample.new(sample))
@@ -29,7 +27,7 @@ test "nor in a text that slides through the window many times" {
 }
 
 test "nor where deep tables are full of equal matches" {
-  text = noise(6000).map(byte => byte % 2)
+  text = letters(6000, 2)
   reader = read_stream(compress(text, Options { level: 7 }))
   expect reader.text == text and reader.distances.size > 300
 }

@@ -2,9 +2,7 @@
 
 import codec
 import rolz { Level, Options, Sample, WindowBits, compress, decompress, move_page, needed_sample }
-import ../codec/samples { Piece, noise, page, text_of }
-
-type Pieces = List<Piece> where it.size <= 8
+import ../codec/texts { Pieces, noise, page, text_of }
 
 fn sample_a() -> Sample { Sample.new("123456789") }
 
@@ -61,8 +59,8 @@ test "a page is moved even if that makes it larger" {
 }
 
 test "a moved page has the bytes that storing it afresh gives, and keeps them" (
-  old_pieces: Pieces,
-  new_pieces: Pieces,
+  old_pieces: Pieces<8>,
+  new_pieces: Pieces<8>,
   level: Level,
   window_bits: WindowBits,
 ) {

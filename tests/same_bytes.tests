@@ -2,10 +2,8 @@
 
 import codec
 import rolz { Level, Options, Sample, compress, decompress }
-import ../codec/samples { Piece, noise, page, text_of }
+import ../codec/texts { Pieces, letters, noise, page, text_of }
 import ./plain_writer { write_stream }
-
-type Pieces = List<Piece> where it.size <= 8
 
 const real_text: [u8] = embed "../FORMAT.md"
 
@@ -16,7 +14,11 @@ fn expect_same(text: [u8], options: Options, sample_text: [u8] = []) {
   expect decompress(stream, sample: sample) == text
 }
 
-test "generated text is written as the plain writer does" (pieces: Pieces, level: Level, seed: u8) {
+test "generated text is written as the plain writer does" (
+  pieces: Pieces<8>,
+  level: Level,
+  seed: u8,
+) {
   text = concat([text_of(pieces, seed), page(300, seed), text_of(pieces, seed)])
   expect_same(text, Options { level, window_bits: if seed % 2 == 0 { 10 } else { 22 } })
 }
@@ -26,7 +28,7 @@ test "so is real text" {
 }
 
 test "so is text that fills its tables, at each level" {
-  expect_same(noise(5000).map(byte => byte % 2), Options { level: each(1..=7) })
+  expect_same(letters(5000, 2), Options { level: each(1..=7) })
 }
 
 test "so is text that slides through the window, with a stored block in it" {
@@ -39,8 +41,8 @@ test "so is a run that's longer than any copy" {
 }
 
 test "so is generated text after a sample" (
-  sample: Pieces,
-  pieces: Pieces,
+  sample: Pieces<8>,
+  pieces: Pieces<8>,
   level: Level,
   seed: u8,
 ) {
@@ -56,7 +58,7 @@ test "so is real text, after a sample that's of any size around a context or the
 }
 
 test "so is text after a sample that fills its tables, at each level" {
-  (text, sample) = (noise(600, seed: 2).map(byte => byte % 2), noise(4500).map(byte => byte % 2))
+  (text, sample) = (letters(600, 2, seed: 2), letters(4500, 2))
   expect_same(text, Options { level: each(1..=7), window_bits: each(11, 22) }, sample)
 }
 

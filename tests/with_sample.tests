@@ -4,7 +4,7 @@ import rolz {
   Decoder, Encoder, Options, Sample, SampleTooLarge, compress, decompress, needed_sample,
 }
 import tasks
-import ../codec/samples { noise, page }
+import ../codec/texts { letters, noise, page }
 
 test "a page that repeats its sample takes a few bytes, at each level" {
   text = noise(8000)
@@ -164,7 +164,7 @@ test "tasks share one sample, each at its own level and window" {
 
 // bench/sample.stet measures this on a real site.
 test "a site's pages take under half as much after a sample of the others" {
-  (head, foot) = (noise(2500).map(byte => 'a' + byte % 26), page(1000, seed: 100))
+  (head, foot) = (letters(2500, 26, first: 'a'), page(1000, seed: 100))
   pages = List.filled_by(30, seed => concat([head, page(4000, seed), foot]))
   sample = Sample.new(pages[..10].flatten().first_items(65_536))
   with_sample = pages[10..].sum(text => compress(text, sample: sample).size)

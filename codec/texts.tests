@@ -23,6 +23,7 @@ const words: [Str] = [
 ]
 
 pub type Piece = words(u8) | noise(u8) | run(u8, u8) | again(back: u16, length: u8)
+pub type Pieces<most> = List<Piece> where it.size <= most
 
 pub fn text_of(pieces: [Piece], seed: Int = 1) -> List<u8> {
   var text = List<u8>(), rng = random.new(seed)
@@ -47,4 +48,9 @@ pub fn page(size: Size, seed: Int = 1) -> List<u8> {
 
 pub fn noise(size: Size, seed: Int = 1) -> List<u8> {
   text_of(List.filled(size / 200 + 1, Piece.noise(200)), seed)[..size]
+}
+
+// Noise from an alphabet of `count` bytes. A few letters make few contexts, whose tables fill up.
+pub fn letters(size: Size, count: u8, seed: Int = 1, first: u8 = 0) -> List<u8> {
+  noise(size, seed).map(byte => first + byte % count)
 }
