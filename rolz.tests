@@ -134,12 +134,7 @@ test "a flipped bit is refused or harmless, and no wrong byte comes out first" (
   text = mixed_text()
   var stream = compress(text, small)
   stream[place % stream.size] ^= 1 << (bit % 8)
-
-  var decoder = Decoder.new(), out = List<u8>()
-  decoder.push(stream)
-  while (decoder.next() catch _ { none }) is some(block) { out.append(block) }
-  expect text.starts_with(out)
-  if out != text { expect decoder.finish() fails _ }
+  expect_no_wrong_byte(text, stream)
 }
 
 type Damage = overwrite(u16, u8) | insert(u16, u8) | remove(u16)
@@ -156,17 +151,17 @@ test "no wrong byte comes out at any level, when bytes are changed, added or los
   text = concat([letters(3000, 4, seed), noise(1100, seed), page(1500, seed)])
   window_bits = if has_small_window { 10 } else { 22 }
   stream = compress(text, Options { level, window_bits })
-  expect_no_wrong_byte(text, stream, damages, none)
+  expect_no_wrong_byte(text, damaged(stream, damages))
 }
 
 test "nor with a sample" (damages: Damages, level: Level, has_small_window: Bool, seed: u8) {
   text = concat([page(1200, seed), noise(1100, seed), page(500, seed: 256)])
   options = Options { level, window_bits: if has_small_window { 10 } else { 22 } }
   sample = Sample.new(page(900, seed))
-  expect_no_wrong_byte(text, compress(text, options, sample), damages, sample)
+  expect_no_wrong_byte(text, damaged(compress(text, options, sample), damages), sample)
 }
 
-fn expect_no_wrong_byte(text: [u8], take stream: List<u8>, damages: Damages, sample: Sample?) {
+fn damaged(take stream: List<u8>, damages: Damages) -> List<u8> {
   for damage in damages {
     match damage {
       :overwrite(place, byte) => stream[place % stream.size] = byte
@@ -175,6 +170,11 @@ fn expect_no_wrong_byte(text: [u8], take stream: List<u8>, damages: Damages, sam
     }
   }
 
+  stream
+}
+
+// Expects the stream to give all of the text, or else only the start of it and then a failure.
+fn expect_no_wrong_byte(text: [u8], stream: [u8], sample: Sample? = none) {
   var decoder = Decoder.new(sample: sample), out = List<u8>()
   decoder.push(stream)
   while (decoder.next() catch _ { none }) is some(block) { out.append(block) }

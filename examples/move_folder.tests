@@ -102,9 +102,8 @@ test "any change to a page is kept, whichever sync of the run it comes in" with 
     (change, name, sample) = (each(Change.all), each("a", "z"), each(old_sample, new_sample))
     run = start_moving_a()
     wait(1s * each(0..4))
-    previous = main_host().run_function(() => {
-      make_change(change, name, stored_with(sample, "howdy")) catch e { panic("{e}") }
-    })
+    previous =
+      main_host().run_function(() => { make_change(change, name, stored_with(sample, "howdy")) })
 
     exit_code = run.wait_for_exit(1m)
     expect text_of(name) == if change == :remove { none } else { "howdy".bytes }
@@ -121,15 +120,11 @@ test "a page that's open for writing keeps what's written after the run" with sc
   scenarios.run(main, autostart: false, () => {
     write_folder()
     main_host().run_function(() => {
-      {
-        file = io.open_to_write("pages/a")
-        run = run_command("")
-        file.write_at(0, stored_with(new_sample, "howdy"))
-        expect text_of("a") == "howdy".bytes
-        expect run.exit_code == 1 and run.stderr.contains("pages/a")
-      } catch e {
-        panic("{e}")
-      }
+      file = io.open_to_write("pages/a")
+      run = run_command("")
+      file.write_at(0, stored_with(new_sample, "howdy"))
+      expect text_of("a") == "howdy".bytes
+      expect run.exit_code == 1 and run.stderr.contains("pages/a")
     })
   })
 }
@@ -172,7 +167,7 @@ test "pages that can't be moved are named and left, and the rest are moved" with
     write_folder()
     hello = stored_with(old_sample, "hello")
     write_file("pages/e", "")
-    main_host().run_function(() => io.make_folders("pages/f") catch e { panic("{e}") })
+    main_host().run_function(() => io.make_folders("pages/f"))
     write_file("pages/k", hello[..hello.size - 1])
     write_file("pages/m", stored_with("12345678", "hello"))
     var expected = all_files()
@@ -190,9 +185,7 @@ test "pages that can't be moved are named and left, and the rest are moved" with
     }
 
     main_host().run_function(() => {
-      for name in ["e", "f", "k", "m"] {
-        io.remove("pages/{name}") catch e { panic("{e}") }
-      }
+      for name in ["e", "f", "k", "m"] { io.remove("pages/{name}") }
     })
 
     left = all_files()
@@ -255,8 +248,6 @@ test "in any folder, each page is either moved, or left and named in one line" (
         match entry {
           :good(good) => make_good(path, good, "text {i}")
           :bad(bad) => make_bad(path, bad)
-        } catch e {
-          panic("{e}")
         }
       }
     })
