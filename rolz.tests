@@ -1,27 +1,10 @@
+// Writes and reads pages that have no sample. tests/with_sample.tests has those that do. The one
+// exception is the test of memory, since only this file can look inside an Encoder or a Decoder.
+
 import codec
 import ./codec/texts { Pieces, letters, noise, page, text_of }
-
-// With the smallest window, a few thousand bytes make several blocks.
-const small = Options { level: 2, window_bits: 10 }
-
-// Divides the bytes into pieces of the given sizes, and then the rest.
-fn divided(bytes: [u8], sizes: [u16]) -> List<List<u8>> {
-  var pieces = List<List<u8>>(), at = 0
-  for size in sizes {
-    piece = bytes[at..].first_items(size % 1100)
-    pieces.push(piece)
-    at += piece.size
-  }
-
-  pieces.push(bytes[at..])
-  pieces
-}
-
-fn compress_pieces(pieces: [List<u8>], options: Options, sample: Sample? = none) -> List<u8> {
-  var encoder = Encoder.new(options, sample), out = List<u8>()
-  for piece in pieces { encoder.write(piece, edit out) }
-  encoder.finish(edit out)
-  out
+import ./tests/helpers {
+  Damages, compress_pieces, damaged, decompress_pieces, divided, expect_no_wrong_byte, small,
 }
 
 test "the output doesn't depend on how the input is divided" (
@@ -46,17 +29,6 @@ test "a deeper table finds more" {
   expect compress(text, Options { level: 5 }).size < compress(text, Options { level: 1 }).size
 }
 
-fn decompress_pieces(pieces: [List<u8>], sample: Sample? = none) -> List<u8> {
-  var decoder = Decoder.new(sample: sample), out = List<u8>()
-  for piece in pieces {
-    decoder.push(piece)
-    while decoder.next() is some(text) { out.append(text) }
-  }
-
-  decoder.finish()
-  out
-}
-
 test "any bytes come back" (bytes: List<u8>, options: Options) {
   expect decompress(compress(bytes, options)) == bytes
 }
@@ -72,20 +44,6 @@ test "text comes back, however either input is divided" (
   expect decompress_pieces(divided(stream, stream_sizes)) == text
 }
 
-test "and with a sample, whose stream doesn't depend on that either" (
-  pieces: Pieces<12>,
-  level: Level,
-  has_small_window: Bool,
-  text_sizes: List<u16>,
-  stream_sizes: List<u16>,
-) {
-  options = Options { level, window_bits: if has_small_window { 10 } else { 22 } }
-  (sample, text) = (Sample.new(text_of(pieces)), concat([page(700), text_of(pieces)]))
-  stream = compress_pieces(divided(text, text_sizes), options, sample)
-  expect stream == compress(text, options, sample)
-  expect decompress_pieces(divided(stream, stream_sizes), sample) == text
-}
-
 test "text comes back a byte at a time, at each size around a block's end" {
   text = page(each(0, 1, 2, 3, 1016, 1023, 1024, 1025, 1031, 1032, 1033, 2048))
   stream = compress_pieces(text.map(byte => [byte]), small)
@@ -96,19 +54,6 @@ test "text comes back a byte at a time, at each size around a block's end" {
 test "text comes back at each size around the longest that's read as short" {
   text = page(each(65_533, 65_534, 65_535))
   expect decompress(compress(text, Options { level: 1 })) == text
-}
-
-test "and around both of those, after a sample" {
-  sample = Sample.new(page(each(1, 2, 1024, 3000), seed: 2))
-  text = page(each(0, 1, 2, 1015, 1016, 1023, 1024, 1025, 1032))
-  stream = compress_pieces(text.map(byte => [byte]), small, sample)
-  expect stream == compress(text, small, sample)
-  expect decompress_pieces(stream.map(byte => [byte]), sample) == text
-}
-
-test "the longest that's read as short is two bytes less after a sample" {
-  (text, sample) = (page(each(65_532, 65_533)), Sample.new(page(3000, seed: 2)))
-  expect decompress(compress(text, Options { level: 1 }, sample), sample: sample) == text
 }
 
 test "a copy that overlaps itself comes back, whatever its period" {
@@ -137,9 +82,6 @@ test "a flipped bit is refused or harmless, and no wrong byte comes out first" (
   expect_no_wrong_byte(text, stream)
 }
 
-type Damage = overwrite(u16, u8) | insert(u16, u8) | remove(u16)
-type Damages = List<Damage> where 1 <= it.size <= 4
-
 // With the smallest window this is several blocks, which slide. With a larger one it's a short
 // text.
 test "no wrong byte comes out at any level, when bytes are changed, added or lost" (
@@ -154,55 +96,11 @@ test "no wrong byte comes out at any level, when bytes are changed, added or los
   expect_no_wrong_byte(text, damaged(stream, damages))
 }
 
-test "nor with a sample" (damages: Damages, level: Level, has_small_window: Bool, seed: u8) {
-  text = concat([page(1200, seed), noise(1100, seed), page(500, seed: 256)])
-  options = Options { level, window_bits: if has_small_window { 10 } else { 22 } }
-  sample = Sample.new(page(900, seed))
-  expect_no_wrong_byte(text, damaged(compress(text, options, sample), damages), sample)
-}
-
-fn damaged(take stream: List<u8>, damages: Damages) -> List<u8> {
-  for damage in damages {
-    match damage {
-      :overwrite(place, byte) => stream[place % stream.size] = byte
-      :insert(place, byte) => stream.insert(place % (stream.size + 1), byte)
-      :remove(place) => { stream.remove(place % stream.size) }
-    }
-  }
-
-  stream
-}
-
-// Expects the stream to give all of the text, or else only the start of it and then a failure.
-fn expect_no_wrong_byte(text: [u8], stream: [u8], sample: Sample? = none) {
-  var decoder = Decoder.new(sample: sample), out = List<u8>()
-  decoder.push(stream)
-  while (decoder.next() catch _ { none }) is some(block) { out.append(block) }
-  expect text.starts_with(out)
-  if out != text { expect decoder.finish() fails _ }
-}
-
 test "a block that's left out or repeated is noticed" {
   stream = compress(noise(3000), small)
   (second, third) = (6 + 13 + 1024, 6 + 2 * (13 + 1024))
   expect decompress(concat([stream[..second], stream[third..]])) fails :damaged(1043)
   expect decompress(concat([stream[..third], stream[second..]])) fails :damaged(2080)
-}
-
-test "with a sample, offsets still count from the stream's start" {
-  sample = Sample.new("123456789")
-  var stream = compress(noise(2000), small, sample)
-  expect decompress(concat([stream, "!"]), sample: sample) fails :trailing_bytes(2036)
-  stream[1500] ^= 1
-  expect decompress(stream, sample: sample) fails :damaged(1047)
-}
-
-test "a stream can't be made to need another sample, or none" {
-  (sample, other) = (Sample.new("123456789"), Sample.new("12345678"))
-  stream = compress("hello", sample: sample)
-  renamed = concat([stream[..6], other.id.le_bytes(), stream[10..]])
-  expect decompress(renamed, sample: other) fails :damaged(10)
-  expect decompress(concat(["RLZ1", stream[4..6], stream[10..]]), sample: sample) fails :damaged(6)
 }
 
 test "a changed setting in the header is noticed" {
@@ -216,19 +114,6 @@ expect decompress("<") fails :not_rolz
 expect decompress("RLZ1\u{9}\u{16}") fails :not_rolz
 expect decompress(concat([compress("hello"), "!"])) fails :trailing_bytes(24)
 expect decompress_pieces([compress(""), ['!']]) fails :trailing_bytes(19)
-
-test needed_sample {
-  compress("hello")             => none
-  "RLZ1\u{4}\u{16}"             => none
-  "RLZS\u{4}\u{16}abcd, and so" => 0x6463_6261
-  "RLZS\u{4}\u{16}abc"          => fails :truncated
-  "RL"                          => fails :truncated
-  ""                            => fails :truncated
-  "<!DOCTYPE html><"            => fails :not_rolz
-  "<"                           => fails :not_rolz
-}
-
-expect decompress("RLZS\u{4}\u{16}abcd") fails :needs_sample(0x6463_6261)
 
 test "max_bytes allows exactly that many" {
   text = mixed_text()

@@ -1,10 +1,13 @@
 // Writes and reads pages that start from a sample, as a caller does.
 
 import rolz {
-  Decoder, Encoder, Options, Sample, SampleTooLarge, compress, decompress, needed_sample,
+  Decoder, Encoder, Level, Options, Sample, SampleTooLarge, compress, decompress, needed_sample,
 }
 import tasks
-import ../codec/texts { letters, noise, page }
+import ../codec/texts { Pieces, letters, noise, page, text_of }
+import ./helpers {
+  Damages, compress_pieces, damaged, decompress_pieces, divided, expect_no_wrong_byte, small,
+}
 
 test "a page that repeats its sample takes a few bytes, at each level" {
   text = noise(8000)
@@ -108,14 +111,77 @@ test "a sample can have a mebibyte, and no more" {
   expect Sample.new(List.filled(1_048_577, u8(0))) fails SampleTooLarge { size: 1_048_577 }
 }
 
+test "and with a sample, whose stream doesn't depend on that either" (
+  pieces: Pieces<12>,
+  level: Level,
+  has_small_window: Bool,
+  text_sizes: List<u16>,
+  stream_sizes: List<u16>,
+) {
+  options = Options { level, window_bits: if has_small_window { 10 } else { 22 } }
+  (sample, text) = (Sample.new(text_of(pieces)), concat([page(700), text_of(pieces)]))
+  stream = compress_pieces(divided(text, text_sizes), options, sample)
+  expect stream == compress(text, options, sample)
+  expect decompress_pieces(divided(stream, stream_sizes), sample) == text
+}
+
+test "and around both of those, after a sample" {
+  sample = Sample.new(page(each(1, 2, 1024, 3000), seed: 2))
+  text = page(each(0, 1, 2, 1015, 1016, 1023, 1024, 1025, 1032))
+  stream = compress_pieces(text.map(byte => [byte]), small, sample)
+  expect stream == compress(text, small, sample)
+  expect decompress_pieces(stream.map(byte => [byte]), sample) == text
+}
+
+test "the longest that's read as short is two bytes less after a sample" {
+  (text, sample) = (page(each(65_532, 65_533)), Sample.new(page(3000, seed: 2)))
+  expect decompress(compress(text, Options { level: 1 }, sample), sample: sample) == text
+}
+
+test "nor with a sample" (damages: Damages, level: Level, has_small_window: Bool, seed: u8) {
+  text = concat([page(1200, seed), noise(1100, seed), page(500, seed: 256)])
+  options = Options { level, window_bits: if has_small_window { 10 } else { 22 } }
+  sample = Sample.new(page(900, seed))
+  expect_no_wrong_byte(text, damaged(compress(text, options, sample), damages), sample)
+}
+
+test "with a sample, offsets still count from the stream's start" {
+  sample = Sample.new("123456789")
+  var stream = compress(noise(2000), small, sample)
+  expect decompress(concat([stream, "!"]), sample: sample) fails :trailing_bytes(2036)
+  stream[1500] ^= 1
+  expect decompress(stream, sample: sample) fails :damaged(1047)
+}
+
+test "a stream can't be made to need another sample, or none" {
+  (sample, other) = (Sample.new("123456789"), Sample.new("12345678"))
+  stream = compress("hello", sample: sample)
+  renamed = concat([stream[..6], other.id.le_bytes(), stream[10..]])
+  expect decompress(renamed, sample: other) fails :damaged(10)
+  expect decompress(concat(["RLZ1", stream[4..6], stream[10..]]), sample: sample) fails :damaged(6)
+}
+
+test needed_sample {
+  compress("hello")             => none
+  "RLZ1\u{4}\u{16}"             => none
+  "RLZS\u{4}\u{16}abcd, and so" => 0x6463_6261
+  "RLZS\u{4}\u{16}abc"          => fails :truncated
+  "RL"                          => fails :truncated
+  ""                            => fails :truncated
+  "<!DOCTYPE html><"            => fails :not_rolz
+  "<"                           => fails :not_rolz
+}
+
+expect decompress("RLZS\u{4}\u{16}abcd") fails :needs_sample(0x6463_6261)
+
 test "nothing that's done with a sample changes what it writes" {
   options = Options { level: each(4, 7), window_bits: each(10, 22) }
   (a, b, sample) = (page(2500, seed: 2), page(2500, seed: 3), Sample.new(page(3000)))
   (first_a, first_b) = (compress(a, options, sample), compress(b, options, sample))
 
-  var damaged = copy first_b
-  damaged[30] ^= 1
-  expect decompress(damaged, sample: sample) fails :damaged(10)
+  var flipped = copy first_b
+  flipped[30] ^= 1
+  expect decompress(flipped, sample: sample) fails :damaged(10)
   var dropped = Decoder.new(sample: sample)
   dropped.push(first_b[..first_b.size / 2])
   _ = dropped.next()
