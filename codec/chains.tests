@@ -18,7 +18,7 @@ test "chains agree with rings" (depth_bits: DepthBits, runs: Runs) {
   for table in few_tables { expect slots_of(chains, table) == slots_of(rings, table) }
 }
 
-test "they hold the highest place, and the deepest slot" {
+test "chains hold the highest place, and the deepest slot" {
   var chains = Chains.new(max_depth, most_places)
   for place in 1..most_places { chains.add(7, place) }
   expect slots_of(chains, 7) == List.filled_by(max_depth, slot => most_places - 1 - slot)

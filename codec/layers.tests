@@ -28,7 +28,7 @@ test "layers agree with rings" (depth_bits: DepthBits, sample_size: Length, size
   expect_as_rings(text[..sample_size], text[sample_size..], 1 << depth_bits)
 }
 
-test "they hold the longest sample, and the longest text in one table" {
+test "layers hold the longest sample, and the longest text in one table" {
   sample = List.filled(prepared.max_size, u8(7))
   expect_as_rings(sample, List.filled(each(5, most_places - 4), u8(7)), max_depth)
 }

@@ -38,7 +38,7 @@ test "text that followed other bytes isn't a match" {
   expect search("a lecture, the ", "lecture") is none
 }
 
-test "nor is it when the two contexts share a table and a tag" {
+test "text that followed other bytes isn't a match, even if it has the same table and tag" {
   // Only 1 pair in 256 that shares a table has the same tag, so the tag is planted.
   var tables = Tables.new(16)
   text = concat([[u8(0); context_size], "a lecture, the lecture", [u8(0); margin]])

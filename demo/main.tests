@@ -2,7 +2,7 @@ import server/scenarios { CommandResult, run_command, write_file }
 
 const page = "<li>lecture</li>\n<li>lecture</li>\n<li>seminar</li>\n"
 
-test "it compresses at the level that's asked for" with scenarios {
+test "the demo compresses at the level that's asked for" with scenarios {
   scenarios.run(main, autostart: false, () => {
     stream = rolz.compress(page, rolz.Options { level: 7 })
     expect run_command("-l 7", input: page) == CommandResult { stdout: stream.utf8_lossy() }
@@ -10,7 +10,7 @@ test "it compresses at the level that's asked for" with scenarios {
   })
 }
 
-test "it decompresses, and reports a stream that's cut short" with scenarios {
+test "the demo decompresses, and reports a stream that's cut short" with scenarios {
   scenarios.run(main, autostart: false, () => {
     stream = rolz.compress(page)
     expect run_command("-d", input: stream) == CommandResult { stdout: page }
@@ -20,7 +20,7 @@ test "it decompresses, and reports a stream that's cut short" with scenarios {
   })
 }
 
-test "it takes a sample in both directions" with scenarios {
+test "the demo takes a sample in both directions" with scenarios {
   scenarios.run(main, autostart: false, () => {
     write_file("site", "123456789")
     stream = rolz.compress(page, sample: rolz.Sample.new("123456789"))
@@ -33,7 +33,7 @@ test "it takes a sample in both directions" with scenarios {
   })
 }
 
-test "it refuses a sample that's missing or too long" with scenarios {
+test "the demo refuses a sample that's missing or too long" with scenarios {
   scenarios.run(main, autostart: false, () => {
     write_file("long", List.filled(1_048_577, u8(0)))
     refused = run_command(each("--sample long", "--sample missing"), input: page)

@@ -38,7 +38,7 @@ test "a sample that has an older one's id is refused" with scenarios {
   })
 }
 
-test "so is the second of a crafted pair" with scenarios {
+test "the second sample of a crafted pair is refused" with scenarios {
   scenarios.run(main, autostart: false, () => {
     first = bytes_of("3c703e4665653a203130383730313c2f703ea2176d5b")
     write_site(first)

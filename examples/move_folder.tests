@@ -102,8 +102,8 @@ test "any change to a page is kept, whichever sync of the run it comes in" with 
     (change, name, sample) = (each(Change.all), each("a", "z"), each(old_sample, new_sample))
     run = start_moving_a()
     wait(1s * each(0..4))
-    previous =
-      main_host().run_function(() => { make_change(change, name, stored_with(sample, "howdy")) })
+    edition = stored_with(sample, "howdy")
+    previous = main_host().run_function(() => make_change(change, name, edition))
 
     exit_code = run.wait_for_exit(1m)
     expect text_of(name) == if change == :remove { none } else { "howdy".bytes }

@@ -75,7 +75,7 @@ test "both ends have the same text, tables and odds" (
   _ = expect_in_step(blocks.map(pieces => text_of(pieces)), Int(window_size) + 1, 32, is_short)
 }
 
-test "and after a sample, whether or not it fits the window" (
+test "both ends stay in step after a sample, whether or not it fits the window" (
   sample: Pieces<4>,
   blocks: Blocks,
   window_size: u8,
@@ -86,7 +86,7 @@ test "and after a sample, whether or not it fits the window" (
   _ = expect_in_step(texts, 4 * Int(window_size) + 1, 32, is_short, text_of(sample))
 }
 
-test "and at every depth, once their rings have wrapped" {
+test "both ends stay in step at every depth, once their rings have wrapped" {
   depth = 1 << each(4..=10)
   blocks = [
     letters(3000, 2, seed: 1, first: 'a'),
@@ -96,14 +96,14 @@ test "and at every depth, once their rings have wrapped" {
   expect expect_in_step(blocks, 5000, depth, each(false, true)) == [false, true, false]
 }
 
-test "and at every depth, after a sample that fills their rings or nearly does" {
+test "both ends stay in step at every depth, after a sample that fills their rings or nearly does" {
   set_time_limit(120s)
   (depth, sample) = (1 << each(4..=10), letters(each(500, 4500), 2, seed: 3, first: 'a'))
   blocks = [letters(200, 2, seed: 1, first: 'a'), letters(800, 2, seed: 2, first: 'a')]
   expect expect_in_step(blocks, 5000, depth, each(false, true), sample) == [false, false]
 }
 
-test "and after deep rings have followed the window's slide" {
+test "both ends stay in step after deep rings have followed the window's slide" {
   blocks = List.filled_by(7, seed => letters(2000, 2, seed, first: 'a'))
   expect not expect_in_step(blocks, 3000, each(256, 1024), false).has(true)
 }
@@ -155,7 +155,7 @@ test "a planned text's tables are the reader's too" (
   _ = expect_planned_in_step(text_of(pieces), 1 << depth_bits, is_short)
 }
 
-test "and so are they after a sample" (
+test "a planned text's tables are the reader's after a sample too" (
   sample: Pieces<4>,
   pieces: Pieces<4>,
   depth_bits: DepthBits,
@@ -172,7 +172,7 @@ test "a ring is shallow up to exactly a group of places, and is the reader's on 
   expect shallow_count == if count <= group_size { 5 } else { 3 }
 }
 
-test "a sample's places count towards that group" {
+test "a sample's places count towards the group that a shallow ring can hold" {
   set_time_limit(120s)
   count = each(128, 129, 1100)
   all = concat(["ab".repeat(count), "a!?"])

@@ -72,7 +72,7 @@ test "a moved page has the bytes that storing it afresh gives, and keeps them" (
   expect move_page(moved, from, to) == moved
 }
 
-test "so does a page of each size around a block's end" {
+test "a moved page of each size around a block's end is as if stored afresh" {
   (from, to) = (Sample.new(page(700, seed: 2)), Sample.new(page(3000, seed: 3)))
   text = page(each(1, 1015, 1016, 1023, 1024, 1025, 1031, 1032, 1033, 2048))
   options = Options { window_bits: each(10, 11) }
@@ -80,7 +80,7 @@ test "so does a page of each size around a block's end" {
 }
 
 // The reader is given 131,072 bytes at a time, and noise grows by 23.
-test "and one whose stored bytes end around the end of a piece" {
+test "a moved page whose stored bytes end around the end of a piece is as if stored afresh" {
   (a, b, options) = (sample_a(), sample_b(), Options { level: 1 })
   text = noise(131_072 - 23 + each(-1, 0, 1))
   stored = compress(text, options, a)
@@ -96,14 +96,14 @@ test "a page that has the new sample comes back as it is, whatever old sample is
   expect move_page(moved, from, b) == moved
 }
 
-test "so does a page with no sample, when the new one is none or empty" {
+test "a page with no sample comes back as it is, when the new one is none or empty" {
   stored = compress("hello")
   to: Sample? = each(none, Sample.new(""))
   expect stored.size == 24 and move_page(stored, sample_a(), to) == stored
 }
 
 // The writer would code this text, but a stored block is valid too.
-test "such a page isn't written again" {
+test "a page that has the new sample isn't written again" {
   (text, sample) = ("a".repeat(100), Sample.new(each("", "abcdefghi")))
   fresh = compress(text, sample: sample)
   start = if needed_sample(fresh) is none { 6 } else { 10 }

@@ -14,33 +14,29 @@ fn expect_same(text: [u8], options: Options, sample_text: [u8] = []) {
   expect decompress(stream, sample: sample) == text
 }
 
-test "generated text is written as the plain writer does" (
-  pieces: Pieces<8>,
-  level: Level,
-  seed: u8,
-) {
+test "the plain writer agrees on generated text" (pieces: Pieces<8>, level: Level, seed: u8) {
   text = concat([text_of(pieces, seed), page(300, seed), text_of(pieces, seed)])
   expect_same(text, Options { level, window_bits: if seed % 2 == 0 { 10 } else { 22 } })
 }
 
-test "so is real text" {
+test "the plain writer agrees on real text" {
   expect_same(real_text, Options { level: each(4, 7), window_bits: each(10, 22) })
 }
 
-test "so is text that fills its tables, at each level" {
+test "the plain writer agrees on text that fills its tables, at each level" {
   expect_same(letters(5000, 2), Options { level: each(1..=7) })
 }
 
-test "so is text that slides through the window, with a stored block in it" {
+test "the plain writer agrees on text that slides through the window, and has a stored block" {
   text = concat([page(16_000), noise(2100), page(3000, seed: 2)])
   expect_same(text, Options { level: each(1, 4), window_bits: 10 })
 }
 
-test "so is a run that's longer than any copy" {
+test "the plain writer agrees on a run that's longer than any copy" {
   expect_same(concat(["<p>", List.filled(9000, u8(each(0, 32))), "</p>"]), Options { level: 1 })
 }
 
-test "so is generated text after a sample" (
+test "the plain writer agrees on generated text after a sample" (
   sample: Pieces<8>,
   pieces: Pieces<8>,
   level: Level,
@@ -51,18 +47,18 @@ test "so is generated text after a sample" (
   expect_same(text, Options { level, window_bits }, text_of(sample, seed))
 }
 
-test "so is real text, after a sample that's of any size around a context or the window" {
+test "the plain writer agrees after a sample of each size around a context or the window" {
   split = each(1, 2, 3, 4, 5, 1023, 1024, 1025, 1026, 1027, 2500)
   text = real_text[split..][..each(1000, 1100)]
   expect_same(text, Options { level: 5, window_bits: 10 }, real_text[..split])
 }
 
-test "so is text after a sample that fills its tables, at each level" {
+test "the plain writer agrees on text after a sample that fills its tables, at each level" {
   (text, sample) = (letters(600, 2, seed: 2), letters(4500, 2))
   expect_same(text, Options { level: each(1..=7), window_bits: each(11, 22) }, sample)
 }
 
-test "so is a copy that starts in the sample's last bytes, and runs on into the page" {
+test "the plain writer agrees on a copy that runs from the sample's last bytes into the page" {
   expect_same("abcdefg".repeat(9), Options {}, "<p>fgabcdefg".first_bytes(each(3..=12)))
   expect_same("a".repeat(50), Options {}, "a".repeat(each(1..=5)))
 }

@@ -59,7 +59,7 @@ test "a wrong sample that has the right id gives no text" {
   expect decoder.next() fails :damaged(10)
 }
 
-test "it fails as damage even if the page copies nothing from it" {
+test "a wrong sample that has the right id fails as damage, even if nothing is copied from it" {
   stream = compress("hello", sample: Sample.new("plumless"))
   expect decompress(stream, sample: Sample.new("buckeroo")) fails :damaged(10)
 }
@@ -111,7 +111,7 @@ test "a sample can have a mebibyte, and no more" {
   expect Sample.new(List.filled(1_048_577, u8(0))) fails SampleTooLarge { size: 1_048_577 }
 }
 
-test "and with a sample, whose stream doesn't depend on that either" (
+test "with a sample, neither the stream nor the text depends on how either input is divided" (
   pieces: Pieces<12>,
   level: Level,
   has_small_window: Bool,
@@ -125,7 +125,7 @@ test "and with a sample, whose stream doesn't depend on that either" (
   expect decompress_pieces(divided(stream, stream_sizes), sample) == text
 }
 
-test "and around both of those, after a sample" {
+test "after a sample, text comes back a byte at a time, at each size around a block's end" {
   sample = Sample.new(page(each(1, 2, 1024, 3000), seed: 2))
   text = page(each(0, 1, 2, 1015, 1016, 1023, 1024, 1025, 1032))
   stream = compress_pieces(text.map(byte => [byte]), small, sample)
@@ -133,12 +133,18 @@ test "and around both of those, after a sample" {
   expect decompress_pieces(stream.map(byte => [byte]), sample) == text
 }
 
-test "the longest that's read as short is two bytes less after a sample" {
+// That's two bytes less than with no sample.
+test "after a sample, text comes back at each size around the longest that's read as short" {
   (text, sample) = (page(each(65_532, 65_533)), Sample.new(page(3000, seed: 2)))
   expect decompress(compress(text, Options { level: 1 }, sample), sample: sample) == text
 }
 
-test "nor with a sample" (damages: Damages, level: Level, has_small_window: Bool, seed: u8) {
+test "no wrong byte comes out with a sample, when bytes are changed, added or lost" (
+  damages: Damages,
+  level: Level,
+  has_small_window: Bool,
+  seed: u8,
+) {
   text = concat([page(1200, seed), noise(1100, seed), page(500, seed: 256)])
   options = Options { level, window_bits: if has_small_window { 10 } else { 22 } }
   sample = Sample.new(page(900, seed))
