@@ -2,10 +2,20 @@
 // exception is the test of memory, since only this file can look inside an Encoder or a Decoder.
 
 import codec
+import runtime
+import sim
+import tasks
 import ./codec/texts { Pieces, letters, noise, page, text_of }
 import ./tests/helpers {
   Damages, compress_pieces, damaged, decompress_pieces, divided, expect_no_wrong_byte, small,
 }
+
+// This is "hello", stored with the default options.
+fn hello() -> List<u8> {
+  codec.from_hex("524c5a310416050000000000050000223e3ab068656c6c6f") else panic("it's hex")
+}
+
+expect compress("hello") == hello()
 
 test "the output doesn't depend on how the input is divided" (
   pieces: Pieces<12>,
@@ -18,6 +28,25 @@ test "the output doesn't depend on how the input is divided" (
 test "an encoder that's given nothing writes the empty stream" {
   expect compress_pieces([], Options {}) == compress([])
   expect compress([]).size == 19
+}
+
+test "an encoder writes its header at once, and a block when 8 more bytes have come" {
+  var encoder = Encoder.new(Options { window_bits: 10 }), out = List<u8>()
+  encoder.write("", edit out)
+  expect out.size == 6
+  encoder.write("a".repeat(1031), edit out)
+  expect out.size == 6
+  encoder.write("a", edit out)
+  expect out.size == 24
+
+  var decoder = Decoder.new()
+  decoder.push(out)
+  expect decoder.next() == "a".repeat(1024).bytes
+  expect decoder.next() is none
+
+  encoder.finish(edit out)
+  expect codec.hex(out)
+    == "524c5a31040a0004000200000300008457fb14328e10e966080000010000010000c704b264af00"
 }
 
 test "noise grows only by the headers" {
@@ -122,6 +151,36 @@ test "max_bytes allows exactly that many" {
   expect decompress(stream, max_bytes: 2247) fails :too_large(2247)
 }
 
+test "a max_bytes of 0 allows only an empty page" {
+  expect decompress(compress(""), max_bytes: 0) == []
+  expect decompress(hello(), max_bytes: 0) fails :too_large(0)
+}
+
+test "a page is too large as soon as its block's header has come" {
+  expect decompress(hello()[..19], max_bytes: 4) fails :too_large(4)
+  expect decompress(hello()[..18], max_bytes: 4) fails :truncated
+}
+
+fn words_for_reading(stream: [u8], max_bytes: Size = 100) -> Text? {
+  _ = decompress(stream, max_bytes) catch error { return "{error}" }
+  none
+}
+
+test "each error says what's wrong" {
+  expect words_for_reading("<html>") == "this doesn't start as a rolz stream does"
+  expect words_for_reading(concat([hello()[..23], "p"])) == "the block at byte 6 is damaged"
+  expect words_for_reading(hello(), max_bytes: 4)
+    == "the data expands to more than max_bytes, which is 4"
+}
+
+test "a second stream is refused as trailing bytes, after the first one's text" {
+  var decoder = Decoder.new()
+  decoder.push(hello().repeat(2))
+  expect decoder.next() == "hello".bytes
+  error = try failure_of_next(edit decoder)
+  expect "{error}" == "there's more data after the last block, at byte 24"
+}
+
 test "a decoder returns the blocks before the damage, and then keeps failing" {
   var stream = compress(noise(2000), small)
   stream[1500] ^= 1
@@ -165,6 +224,17 @@ test "finish refuses trailing bytes that next hasn't seen" {
   decoder.push(concat([compress("hello"), "!"]))
   expect decoder.next() == "hello".bytes
   expect decoder.finish() fails :trailing_bytes(24)
+}
+
+test "finish panics if next still has text to return" {
+  sim.allow_panics(1)
+  expect tasks.isolated(() => {
+    var decoder = Decoder.new()
+    decoder.push(hello())
+    decoder.finish()
+  }) fails tasks.StopReport { .. }
+
+  expect (try runtime.last_stop()).message == "call `next` until it returns none, before `finish`"
 }
 
 test "what each end holds has a ceiling that doesn't depend on the input's size" {

@@ -21,6 +21,16 @@ test "a sample is saved under its id, and making it again succeeds" with scenari
   })
 }
 
+test "a sample is the first 65,536 bytes of the typical pages" with scenarios {
+  scenarios.run(main, autostart: false, () => {
+    write_site("a".repeat(40_000))
+    write_file("site/courses.html", "b".repeat(40_000))
+    write_file("site/staff.html", "c".repeat(40_000))
+    expect run_command("") == CommandResult { stdout: "28 bytes hold 5\n" }
+    expect read_file_bytes("samples/1221392355") == concat(["a".repeat(40_000), "b".repeat(25_536)])
+  })
+}
+
 fn expect_refused(id: u32, saved: [u8]) {
   run = run_command("")
   expect read_file_bytes("samples/{id}") == saved

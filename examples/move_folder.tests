@@ -34,6 +34,22 @@ test "every page is moved, and a second run succeeds too" with scenarios {
   })
 }
 
+test "an empty new sample moves pages to none, but a missing old one stops the run" with scenarios {
+  scenarios.run(main, autostart: false, () => {
+    stored = stored_with(old_sample, "hello")
+    write_file("pages/a", stored)
+    write_file("samples/new", "")
+    run = run_command("")
+    expect run.exit_code == 1 and run.stderr.contains("samples/old")
+    expect read_file_bytes("pages/a") == stored
+
+    write_file("samples/old", old_sample)
+    expect run_command("") == CommandResult {}
+    expect read_file_bytes("pages/a")
+      == codec.from_hex("524c5a310416050000000000050000223e3ab068656c6c6f")
+  })
+}
+
 // Each sync takes a second, so this returns while the moved `a` is being written.
 fn start_moving_a() -> HostProcess {
   write_folder()

@@ -1,6 +1,7 @@
 // Callers copy README.md's examples, so those have to be the programs that are tested.
 
 const readme: [u8] = embed "../README.md"
+const store_page: [u8] = embed "../examples/store_page.stet"
 const make_sample: [u8] = embed "../examples/make_sample.stet"
 const move_folder: [u8] = embed "../examples/move_folder.stet"
 
@@ -11,6 +12,7 @@ fn as_shown(program: [u8]) -> Text {
 }
 
 test "README.md shows the programs in examples/" {
+  expect readme.contains("\n\n{as_shown(store_page)}\n")
   expect readme.contains("\n\n{as_shown(make_sample)}\n")
   expect readme.contains("\n\n{as_shown(move_folder)}\n")
 }

@@ -109,6 +109,8 @@ test "an empty page needs its sample too" {
 test "a sample can have a mebibyte, and no more" {
   expect Sample.new(List.filled(1_048_576, u8(0))).id == 0xa738_ea1c
   expect Sample.new(List.filled(1_048_577, u8(0))) fails SampleTooLarge { size: 1_048_577 }
+  expect "{SampleTooLarge { size: 1_048_577 }}"
+    == "a sample can have 1048576 bytes, and this one has 1048577"
 }
 
 test "with a sample, neither the stream nor the text depends on how either input is divided" (
