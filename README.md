@@ -248,7 +248,7 @@ The rest is tested, on generated input and at the edges of blocks and the window
 - **The bytes don't depend on how the input is divided.**
 - **Bytes that are changed, added or lost by accident don't give a wrong byte,** at every level, with a sample or without, and trailing bytes are refused.
 - **A copy reaches the window's last byte,** with small windows and with the default 4 MiB.
-- **The two ends' tables are compared directly,** at every depth, including the shallow rings that a short text gets.
+- **The two ends' tables are compared directly,** at every depth, including the cut rings that a short text gets.
 - **A page's bytes don't depend on what else its sample was used for,** even by other streams and tasks at the same time. No code can change a prepared sample, since it's a `Frozen` value that's never edited.
 - **A moved page has the bytes that storing it afresh gives,** even between samples that have the same id, and a damaged one fails as it does when read. A move's memory is measured by hand: a page with 5 GB of text, stored in 2 MB, took 22 MB.
 - **The largest sample works** for 10 MB of pages, at levels 1, 4 and 7 and in the smallest and largest windows. So does moving them to another.

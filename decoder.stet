@@ -448,9 +448,9 @@ fn Stream.read_block(
   details = try bytes.slice(details_start, end)
 
   if @blocks is none {
-    whole_size = if header.size < frame.full_block_size(@options) { header.size } else { none }
+    total_size = if header.size < frame.full_block_size(@options) { header.size } else { none }
     @blocks =
-      BlockReader.new(frame.window_size(@options), frame.depth(@options), whole_size, @sample)
+      BlockReader.new(frame.window_size(@options), frame.depth(@options), total_size, @sample)
   }
 
   edit blocks = @blocks else panic("it was just made")

@@ -19,9 +19,11 @@ import ./rules { Outcome, Source, first_coder }
 import ./tokens { Beliefs, Coder, Match, Model, Token, first_beliefs, new_model }
 import ./window { Block, Window, WindowSize, most_kept, oldest_for }
 
-pub type Tables = short(Chains) | layered(Layers) | long(Rings)
+// A long text has rings, as a writer does. A short one has chains, which are quicker to set up. If
+// it follows a sample, those are layered over the prepared places, to save recording them again.
+pub type ReaderTables = short(Chains) | layered(Layers) | long(Rings)
 
-pub data BlockReader { window: Window, tables: Tables, model: Box<Model> }
+pub data BlockReader { window: Window, tables: ReaderTables, model: Box<Model> }
 
 // Whether the tables have recorded all of the text, and can take `size` more bytes.
 pub spec fn BlockReader.is_ready_for(self, size: Int) -> Bool {
@@ -64,40 +66,44 @@ pub spec fn Meant.is_reached(self, window: Window, model: Model) -> Bool {
   window.is_tail_of(@source.text, @source.end) and model.beliefs() == @beliefs
 }
 
-// Pass `whole_size` if it's known how much text there will be.
+// Pass `total_size` if it's known how much text there will be.
 pub fn BlockReader.new(
   window_size: WindowSize,
   depth: Depth,
-  whole_size: Size? = none,
+  total_size: Size? = none,
   sample: Frozen<Prepared>? = none,
 ) -> BlockReader {
   claim never panics
-  claim result.is_ready_for(whole_size else 0)
-    and (whole_size is not none or result.tables is :long(_))
+  claim result.is_ready_for(total_size else 0)
+    and (total_size is not none or result.tables is :long(_))
   claim result.window.size == window_size and result.depth() == depth
   claim result.window.starts_after(bytes_of(sample)) and result.model.beliefs() == first_beliefs()
 
-  // This is how many places a short text's own tables would have to take.
-  size = (whole_size else most_places)
-    + if sample is some(prepared) { prepared.unrecorded_size() } else { 0 }
-  if context_size + size > most_places {
+  count = chained_place_count(total_size, sample) else {
     // A long text pays for recording as much of the sample as is in the window.
     window = Window.new(window_size, bytes_of(sample))
     var rings = Rings.new(depth)
-    record_stored(edit rings, window.text, context_size)
+    record_places(edit rings, window.text, context_size)
     return BlockReader { window, tables: :long(rings), model: new_model() }
   }
 
-  window = Window.whole(window_size, bytes_of(sample))
-  tables: Tables = if sample is some(prepared) {
-    var layers = Layers.new(prepared, depth, size, proof_only(window.text))
-    record_stored(edit layers, window.text, prepared.end)
+  window = Window.keeping_all(window_size, bytes_of(sample))
+  tables: ReaderTables = if sample is some(prepared) {
+    var layers = Layers.new(prepared, depth, count, proof_only(window.text))
+    record_places(edit layers, window.text, prepared.end)
     :layered(layers)
   } else {
-    :short(Chains.new(depth, context_size + size))
+    :short(Chains.new(depth, context_size + count))
   }
 
   BlockReader { window, tables, model: new_model() }
+}
+
+// How many places a text would put in chains, or none if it needs rings. Chains can't grow, so the
+// text's size has to be known, and its places have to fit their 16 bits.
+fn chained_place_count(total_size: Size?, sample: Frozen<Prepared>?) -> Size? {
+  count = (try total_size) + (sample?.unrecorded_size() else 0)
+  if context_size + count <= most_places { count } else { none }
 }
 
 // A copy moves this many bytes at a time, so it may write that far past its end. The compiler only
@@ -181,7 +187,7 @@ fn read_block<T: Places>(
     if details.size != size { fail Invalid {} }
     window.text.extend(details)
     proof contexts.later_text_is_ignored(tables, old window.text, window.text, block.start)
-    record_stored(edit tables, window.text, block.start)
+    record_places(edit tables, window.text, block.start)
     model = new_model()
   } else {
     window.text.grow_by(size + stride, 0)
@@ -202,7 +208,8 @@ fn read_block<T: Places>(
   }
 }
 
-fn record_stored<T: Places>(edit tables: T, text: [u8], start: Place) {
+// Records the places from `start` on, for text that has no tokens: a stored block or a sample.
+fn record_places<T: Places>(edit tables: T, text: [u8], start: Place) {
   proved require context_size <= start <= text.size < 1 << 24
   proved require is_current(tables, text, start) and tables.has_room(start, text.size)
   claim never panics

@@ -73,7 +73,7 @@ pub spec fn BlockWriter.source(self) -> Source {
   Source { text: @window.text, end: @window.at, window_size: @window.size, depth: @depth() }
 }
 
-// Shallow rings only have room for the one block that they were planned for.
+// Cut rings only have room for the one block that they were planned for.
 pub spec fn BlockWriter.is_ready_for(self, size: Int) -> Bool {
   Window { text, at, .. } = @window
   @has_recorded()

@@ -18,21 +18,21 @@ pub const group_size = 128
 // A cursor is the index of a table's slot 0, rotated so that its position in the ring is in the top
 // bits. So it wraps around the ring without a test or a mask. Later slots follow slot 0.
 //
-// Tables that aren't open have a cursor of 0, and share an empty ring. Those that are before
-// `shallow_end` lie within one group.
+// Tables that aren't open have a cursor of 0, and share an empty ring. A ring that's before
+// `one_group_end` lies within one group, because the depth is that small or the ring is cut.
 pub type Rings {
   depth_bits: DepthBits,
   ring_count: u32,
-  shallow_end: Size,
+  one_group_end: Size,
   cursors: Box<[u32; table_count]>,
   pub readonly places: List<u32>,
   layout: ProofOnly<List<Ring>>,
 }
   claim @layout.size == table_count
-  claim has_size(@places.size, @ring_count, @shallow_end, @depth_bits)
+  claim has_size(@places.size, @ring_count, @one_group_end, @depth_bits)
   claim @ring_count <= 1 + @cursors.count(cursor => cursor != 0)
   claim every table in 0..table_count {
-    points_to(@cursors[table], @layout[table], @shallow_end, @depth_bits)
+    points_to(@cursors[table], @layout[table], @one_group_end, @depth_bits)
       and @layout[table].end <= rings_end(@ring_count, @depth_bits)
   }
   // No two open tables share an index.
@@ -44,8 +44,8 @@ pub type Rings {
     1 << @depth_bits <= index < rings_end(@ring_count, @depth_bits) or @places[index] == nowhere
   }
 
-// A table has the indexes in `start..end`, and its slot 0 is at `first`. A ring that `open_shallow`
-// cut short has nothing before that, and can't wrap.
+// A table has the indexes in `start..end`, and its slot 0 is at `first`. A *cut* ring, which
+// `open_cut` makes, is shorter than the depth. It has nothing before slot 0, and can't wrap.
 data Ring { start: Int, first: Int, end: Int, is_cut: Bool }
 
 // Where a slot is in `places`, unless it's past the end of a ring that was cut short.
@@ -103,7 +103,7 @@ pub fn Rings.new(depth: Depth) -> Rings {
   Rings {
     depth_bits: depth.trailing_zeros(),
     ring_count: 1,
-    shallow_end: if depth <= group_size { (table_count + 1) * depth } else { depth },
+    one_group_end: if depth <= group_size { (table_count + 1) * depth } else { depth },
     cursors: Box.of([0; table_count]),
     places,
     layout: proof_only(range_list(0, table_count).map(_ => shared_ring(depth))),
@@ -159,7 +159,7 @@ pub Rings is Places {
 
     proof rings_fit(self)
     proof count_with(@cursors, table, @ring_count, cursor => cursor != 0)
-    proof opens(@places.size, @ring_count, @shallow_end, @depth_bits)
+    proof opens(@places.size, @ring_count, @one_group_end, @depth_bits)
     spec start = rings_end(@ring_count, @depth_bits)
     spec depth = @slot_count()
     @layout = proof_only(
@@ -183,7 +183,7 @@ pub Rings is Places {
     claim result == if slot < @slot_count() { @content(table, slot) } else { nowhere }
 
     if slot >= @depth() { return nowhere }
-    proof steps_forward(@cursors[table], @layout[table], @shallow_end, @depth_bits, slot)
+    proof steps_forward(@cursors[table], @layout[table], @one_group_end, @depth_bits, slot)
     cursor = @cursors[table] +% u32(slot) *% @one_slot()
     @places[cursor.rotate_left(@depth_bits)]
   }
@@ -207,7 +207,7 @@ pub inline fn Rings.record(edit self, table: Table, place: Place) -> ignorable I
   }
 
   proof rings_fit(self)
-  proof steps_back(@cursors[table], @layout[table], @shallow_end, @depth_bits)
+  proof steps_back(@cursors[table], @layout[table], @one_group_end, @depth_bits)
   cursor = @cursors[table] -% @one_slot()
   @layout = proof_only(@layout.with_item_at(table, @layout[table].turned()))
   @cursors[table] = cursor
@@ -225,7 +225,7 @@ pub fn Rings.fill(edit self, table: Table, places: [u32]) -> Index {
   claim result == @index_of(table, 0) and result + places.size <= @places.size == old @places.size
 
   proof rings_fit(self)
-  proof fills(@cursors[table], @layout[table], @shallow_end, @depth_bits, places.size)
+  proof fills(@cursors[table], @layout[table], @one_group_end, @depth_bits, places.size)
   cursor = @cursors[table] +% u32(@depth() - places.size) *% @one_slot()
   @layout = proof_only(@layout.with_item_at(table, @layout[table].filled(places.size)))
   @cursors[table] = cursor
@@ -235,9 +235,9 @@ pub fn Rings.fill(edit self, table: Table, places: [u32]) -> Index {
 }
 
 // Opens tables that will never have more than a group of places, before any others are opened. They
-// won't wrap, so each needs only a group of a deep ring. `place_in` doesn't know that, so this is
-// only for a writer.
-pub fn Rings.open_shallow(edit self, tables: [Table]) {
+// won't wrap, so each one's ring is cut to a group. `place_in` can't read those, so this is only
+// for a writer.
+pub fn Rings.open_cut(edit self, tables: [Table]) {
   require @depth() > group_size, @ring_count == 1
   proved require @is_new() and tables.size <= table_count
   proved require every j in 0..tables.size {
@@ -251,7 +251,7 @@ pub fn Rings.open_shallow(edit self, tables: [Table]) {
     @room_in(table) is none or (tables.has(table) and @room_in(table) == group_size)
   }
 
-  proof makes_room(@places.size, @shallow_end, @depth_bits, tables.size)
+  proof makes_room(@places.size, @one_group_end, @depth_bits, tables.size)
   (depth, one_slot) = (@depth(), @one_slot())
   @places.grow_by((tables.size * group_size).round_up(depth), nowhere)
   for i, table in tables {
@@ -274,11 +274,11 @@ pub fn Rings.open_shallow(edit self, tables: [Table]) {
     @layout = proof_only(@layout.with_item_at(table, cut_ring(last + 1)))
   }
 
-  @shallow_end = @places.size
+  @one_group_end = @places.size
   @ring_count = u32(@places.size >> @depth_bits)
 }
 
-pub inline fn Rings.is_shallow(self, table: Table) -> Bool { @newest(table) < @shallow_end }
+pub inline fn Rings.is_in_one_group(self, table: Table) -> Bool { @newest(table) < @one_group_end }
 
 inline fn Rings.one_slot(self) -> u32 { u32(1) << (32 - @depth_bits) }
 
@@ -289,7 +289,7 @@ pub inline fn Rings.slot_at(self, table: Table, index: Size) -> Slot {
   claim never panics
   claim if @owns(table, index) { result == @slot_of(table, index) }
 
-  proof finds_slot(@cursors[table], @layout[table], @shallow_end, @depth_bits, index)
+  proof finds_slot(@cursors[table], @layout[table], @one_group_end, @depth_bits, index)
   (index - @newest(table)) & (@depth() - 1)
 }
 
@@ -309,7 +309,7 @@ pub inline fn Rings.first_group(self, table: Table) -> Index {
     if group % group_size == 0 { @is_last_group(group) == (group == last) }
   }
 
-  claim not @is_shallow(table) or result == last
+  claim not @is_in_one_group(table) or result == last
 
   // The slots that it leaves out come after one that's unused.
   spec unused = @slot_of(table, @ring_start(table))
@@ -323,14 +323,14 @@ pub inline fn Rings.first_group(self, table: Table) -> Index {
   proof finds_groups(self, table)
   newest = @newest(table)
   start = newest & ~(@depth() - 1)
-  if not @is_shallow(table) and @places[start] != nowhere { return start }
+  if not @is_in_one_group(table) and @places[start] != nowhere { return start }
   newest & ~(group_size - 1)
 }
 
 pub spec fn Rings.ring_start(self, table: Table) -> Int { @layout[table].start }
 
 pub spec fn Rings.last_group(self, table: Table) -> Int {
-  if @is_shallow(table) {
+  if @is_in_one_group(table) {
     @newest(table) / group_size * group_size
   } else {
     @layout[table].end - group_size
@@ -339,7 +339,7 @@ pub spec fn Rings.last_group(self, table: Table) -> Int {
 
 // Whether this group is the last that has any of its table's places.
 pub inline fn Rings.is_last_group(self, group: Size) -> Bool {
-  group < @shallow_end or (group + group_size) & (@depth() - 1) == 0
+  group < @one_group_end or (group + group_size) & (@depth() - 1) == 0
 }
 
 // Follows the text when its first `count` bytes are dropped. Places among those become `nowhere`.

@@ -44,7 +44,7 @@ pub spec fn Tables.is_filed(self, text: [u8], end: Int, index: Int) -> Bool {
         and @tags[index] == tag_of(text, place)))
 }
 
-// Whether the places in `start..end` can be recorded without a shallow ring having to wrap.
+// Whether the places in `start..end` can be recorded without a cut ring having to wrap.
 pub spec fn Tables.have_room_for(self, text: [u8], start: Int, end: Int) -> Bool {
   opaque
   every table in 0..table_count {
@@ -75,7 +75,7 @@ pub inline fn Tables.open(edit self, table: Table) {
   }
 }
 
-// Says that `text` is all there will be. Most of its tables then get a shallow ring, so that a
+// Says that `text` is all there will be. Most of its tables then get a cut ring, so that a
 // short page doesn't pay for deep ones. If the text starts with a sample, passing that saves time.
 pub fn Tables.plan_for(edit self, text: [u8], sample: Frozen<Prepared>? = none) {
   proved require @rings.is_new() and @rings.is_uncut() and @is_blank() and text.size < 1 << 24
@@ -116,7 +116,7 @@ pub fn Tables.plan_for(edit self, text: [u8], sample: Frozen<Prepared>? = none) 
 
   rare = used.filter(table => counts[table] <= group_size)
   proof pigeonhole_in_range(used, table => table, 0, table_count)
-  @rings.open_shallow(rare)
+  @rings.open_cut(rare)
   @tags.grow_to(@rings.size(), 0)
 }
 
@@ -256,7 +256,7 @@ pub inline fn Tables.tagged(self, group: Index, tag: u8) -> Lanes {
 
 // Whether one look shows that no slot of the table has this tag.
 pub inline fn Tables.surely_lacks(self, table: Table, tag: u8) -> Bool {
-  @rings.is_shallow(table) and @tagged(@rings.first_group(table), tag).is_empty()
+  @rings.is_in_one_group(table) and @tagged(@rings.first_group(table), tag).is_empty()
 }
 
 // Working on a whole row, and not just comparing, is what gets the search a version for AVX-512.

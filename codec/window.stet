@@ -22,7 +22,7 @@ pub fn Window.new(size: WindowSize, sample: [u8] = []) -> Window {
 }
 
 // Keeps all of the sample, so that its places are those that were prepared.
-pub fn Window.whole(size: WindowSize, sample: [u8]) -> Window {
+pub fn Window.keeping_all(size: WindowSize, sample: [u8]) -> Window {
   proved require sample.size <= max_window_size
   claim never panics
   claim result.size == size and result.starts_after(sample) and result.text == [0, 0] + sample

@@ -26,9 +26,9 @@ fn expect_in_step(
   is_short: Bool,
   sample: [u8] = [],
 ) -> List<Bool> {
-  whole_size = if is_short { blocks.flatten().size } else { none }
+  total_size = if is_short { blocks.flatten().size } else { none }
   var writer = BlockWriter.new(window_size, depth, prepare(sample))
-  var reader = BlockReader.new(window_size, depth, whole_size, prepare(sample))
+  var reader = BlockReader.new(window_size, depth, total_size, prepare(sample))
   var stored = List<Bool>(), contexts = Set<Context>()
   for place in 2..reader.window.at { contexts.add(context_at(reader.window.text, place)) }
   writer.window.text.extend(concat([blocks.flatten(), [u8(0); lookahead]]))
@@ -108,7 +108,7 @@ test "both ends stay in step after deep rings have followed the window's slide" 
   expect not expect_in_step(blocks, 3000, each(256, 1024), false).has(true)
 }
 
-// A table's places, newest first, as a search finds them. `place_in` can't read a shallow ring.
+// A table's places, newest first, as a search finds them. `place_in` can't read a cut ring.
 fn searched_places(writer: BlockWriter, table: Table) -> List<Int> {
   rings = writer.tables.rings
   var places = List.filled(rings.depth(), 0), group = rings.first_group(table)
@@ -125,7 +125,8 @@ fn searched_places(writer: BlockWriter, table: Table) -> List<Int> {
   }
 }
 
-// Writes the text as the only block, and returns how many of its tables had a shallow ring.
+// Writes the text as the only block, and returns how many of its tables lie in one group. In deep
+// tables, those are the ones whose ring is cut.
 fn expect_planned_in_step(text: [u8], depth: Depth, is_short: Bool, sample: [u8] = []) -> Int {
   var writer = BlockWriter.new(1 << 22, depth, prepare(sample))
   var reader =
@@ -144,7 +145,7 @@ fn expect_planned_in_step(text: [u8], depth: Depth, is_short: Bool, sample: [u8]
       == List.filled_by(depth, slot => reader.place_in(table, slot))
   }
 
-  tables.count(table => writer.tables.rings.is_shallow(table))
+  tables.count(table => writer.tables.rings.is_in_one_group(table))
 }
 
 test "a planned text's tables are the reader's too" (
@@ -164,21 +165,21 @@ test "a planned text's tables are the reader's after a sample too" (
   _ = expect_planned_in_step(text_of(pieces), 1 << depth_bits, is_short, text_of(sample))
 }
 
-test "a ring is shallow up to exactly a group of places, and is the reader's on both sides of that" {
+test "a ring is cut up to exactly a group of places, and is the reader's on both sides of that" {
   // The contexts "ab" and "ba" have this many places each. Three other contexts have one each.
   count = each(127, 128, 129, 1100)
   text = "ab".repeat(count) + "a!?"
-  shallow_count = expect_planned_in_step(text, each(256, 512, 1024), each(false, true))
-  expect shallow_count == if count <= group_size { 5 } else { 3 }
+  cut_count = expect_planned_in_step(text, each(256, 512, 1024), each(false, true))
+  expect cut_count == if count <= group_size { 5 } else { 3 }
 }
 
-test "a sample's places count towards the group that a shallow ring can hold" {
+test "a sample's places count towards the group that a cut ring can hold" {
   set_time_limit(120s)
   count = each(128, 129, 1100)
   all = concat(["ab".repeat(count), "a!?"])
   split = each(1, 2, 3, 100, all.size - 3, all.size)
-  shallow_count = expect_planned_in_step(all[split..], each(256, 1024), true, all[..split])
-  expect shallow_count == if count <= group_size { 5 } else { 3 }
+  cut_count = expect_planned_in_step(all[split..], each(256, 1024), true, all[..split])
+  expect cut_count == if count <= group_size { 5 } else { 3 }
 }
 
 test "noise is stored, and later blocks can copy from it" {

@@ -16,7 +16,7 @@ proof fn keeps_order(a: Int, b: Int, a_target: Int, b_target: Int, rate: Int) {
   claim moved(a, a_target, rate) < moved(b, b_target, rate)
 }
 
-// The wrapping arithmetic in `learn` gives the exact answer.
+// The wrapping arithmetic in `taught` gives the exact answer.
 proof fn lane_moves(value: u16, target: u16, rate: u16) {
   require rate < rate_mark, -32768 < target - value < 32768
   claim value +% u16.wrap((i32(i16.wrap(target -% value)) * i32(i16.wrap(rate))) >> 16)

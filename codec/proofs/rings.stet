@@ -70,26 +70,26 @@ spec fn rings_end(count: Int, bits: DepthBits) -> Int {
   count << bits
 }
 
-spec fn has_size(size: Int, count: Int, shallow_end: Int, bits: DepthBits) -> Bool {
+spec fn has_size(size: Int, count: Int, one_group_end: Int, bits: DepthBits) -> Bool {
   opaque
   depth = 1 << bits
   count >= 1
     and size % group_size == 0
     and rings_end(count, bits) <= size < rings_end(count, bits) + group_size
     and if depth <= group_size {
-      shallow_end == (table_count + 1) * depth
+      one_group_end == (table_count + 1) * depth
     } else {
-      depth <= shallow_end <= size and shallow_end % depth == 0
+      depth <= one_group_end <= size and one_group_end % depth == 0
     }
 }
 
-spec fn points_to(cursor: u32, ring: Ring, shallow_end: Int, bits: DepthBits) -> Bool {
+spec fn points_to(cursor: u32, ring: Ring, one_group_end: Int, bits: DepthBits) -> Bool {
   opaque
   (depth, newest) = (1 << bits, Int(cursor.rotate_left(bits)))
   if cursor == 0 {
     ring == shared_ring(depth)
   } else if ring.is_cut {
-    group_size < depth <= ring.start <= ring.first <= ring.end <= shallow_end
+    group_size < depth <= ring.start <= ring.first <= ring.end <= one_group_end
       and ring.start % group_size == 0
       and ring.end == ring.start + group_size
       and newest
@@ -98,7 +98,7 @@ spec fn points_to(cursor: u32, ring: Ring, shallow_end: Int, bits: DepthBits) ->
     newest == ring.first
       and depth <= ring.start <= newest < ring.end == ring.start + depth
       and ring.start % depth == 0
-      and if depth <= group_size { ring.end <= shallow_end } else { ring.start >= shallow_end }
+      and if depth <= group_size { ring.end <= one_group_end } else { ring.start >= one_group_end }
   }
 }
 
@@ -123,25 +123,25 @@ proof fn rings_fit(rings: Rings) {
 
 proof fn starts_empty(depth: Depth) {
   spec bits = depth.trailing_zeros()
-  spec shallow_end = if depth <= group_size { (table_count + 1) * depth } else { depth }
+  spec one_group_end = if depth <= group_size { (table_count + 1) * depth } else { depth }
   claim 4 <= bits <= 10 and 1 << bits == depth
-  claim has_size(max(depth, group_size), 1, shallow_end, bits) and rings_end(1, bits) == depth
-  claim points_to(0, shared_ring(depth), shallow_end, bits)
+  claim has_size(max(depth, group_size), 1, one_group_end, bits) and rings_end(1, bits) == depth
+  claim points_to(0, shared_ring(depth), one_group_end, bits)
 }
 
-proof fn opens(size: Int, count: u32, shallow_end: Int, bits: DepthBits) {
-  require has_size(size, count, shallow_end, bits), count <= table_count
+proof fn opens(size: Int, count: u32, one_group_end: Int, bits: DepthBits) {
+  require has_size(size, count, one_group_end, bits), count <= table_count
 
   spec (start, depth) = (rings_end(count, bits), 1 << bits)
   spec new_size = if start == size { size + max(depth, group_size) } else { size }
   claim start == Int(count) << bits
     and rings_end(count + 1, bits) == start + depth
     and 0 < start < 1 << 32
-  claim has_size(new_size, count + 1, shallow_end, bits)
+  claim has_size(new_size, count + 1, one_group_end, bits)
   claim points_to(
     count,
     Ring { start, first: start, end: start + depth, is_cut: false },
-    shallow_end,
+    one_group_end,
     bits,
   )
 }
@@ -160,43 +160,43 @@ proof fn rotates(cursor: u32, bits: DepthBits, slot: Int) {
     == newest + slot - if newest % depth + slot >= depth { depth } else { 0 }
 }
 
-proof fn steps_back(cursor: u32, ring: Ring, shallow_end: Int, bits: DepthBits) {
-  require points_to(cursor, ring, shallow_end, bits), cursor != 0
+proof fn steps_back(cursor: u32, ring: Ring, one_group_end: Int, bits: DepthBits) {
+  require points_to(cursor, ring, one_group_end, bits), cursor != 0
   require 0 <= ring.start <= ring.first <= ring.end, not ring.is_cut or ring.first > ring.start
 
   spec next = cursor -% (u32(1) << (32 - bits))
   claim next.rotate_left(bits) == ring.turned().first and next != 0
-  claim points_to(next, ring.turned(), shallow_end, bits)
+  claim points_to(next, ring.turned(), one_group_end, bits)
 
   rotates(cursor, bits, 0)
   rotates(next, bits, 0)
-  unfold points_to(cursor, ring, shallow_end, bits)
+  unfold points_to(cursor, ring, one_group_end, bits)
   prove next.rotate_left(bits) == ring.turned().first by { cases bits }
 }
 
-proof fn fills(cursor: u32, ring: Ring, shallow_end: Int, bits: DepthBits, count: Int) {
-  require points_to(cursor, ring, shallow_end, bits), cursor != 0
+proof fn fills(cursor: u32, ring: Ring, one_group_end: Int, bits: DepthBits, count: Int) {
+  require points_to(cursor, ring, one_group_end, bits), cursor != 0
   require ring.first == if ring.is_cut { ring.end } else { ring.start }
   require ring.start >= 0, 0 < count <= ring.end - ring.start, count <= 1 << bits
 
   spec next = cursor +% u32((1 << bits) - count) *% (u32(1) << (32 - bits))
   claim next.rotate_left(bits) == ring.end - count and next != 0
-  claim points_to(next, ring.filled(count), shallow_end, bits)
+  claim points_to(next, ring.filled(count), one_group_end, bits)
 
   rotates(cursor, bits, (1 << bits) - count)
   prove next.rotate_left(bits) == ring.end - count
 }
 
-proof fn steps_forward(cursor: u32, ring: Ring, shallow_end: Int, bits: DepthBits, slot: Int) {
-  require points_to(cursor, ring, shallow_end, bits), not ring.is_cut, 0 <= slot < 1 << bits
+proof fn steps_forward(cursor: u32, ring: Ring, one_group_end: Int, bits: DepthBits, slot: Int) {
+  require points_to(cursor, ring, one_group_end, bits), not ring.is_cut, 0 <= slot < 1 << bits
   claim (cursor +% u32(slot) *% (u32(1) << (32 - bits))).rotate_left(bits)
     == ring.first + slot - if ring.first + slot >= ring.end { 1 << bits } else { 0 }
 
   rotates(cursor, bits, slot)
 }
 
-proof fn makes_room(size: Int, shallow_end: Int, bits: DepthBits, count: Int) {
-  require has_size(size, 1, shallow_end, bits), 1 << bits > group_size, 0 <= count <= table_count
+proof fn makes_room(size: Int, one_group_end: Int, bits: DepthBits, count: Int) {
+  require has_size(size, 1, one_group_end, bits), 1 << bits > group_size, 0 <= count <= table_count
 
   spec new_size = size + (count * group_size).round_up(1 << bits)
   claim size == 1 << bits
@@ -207,18 +207,18 @@ proof fn makes_room(size: Int, shallow_end: Int, bits: DepthBits, count: Int) {
   claim points_to(0, shared_ring(1 << bits), new_size, bits) and rings_end(1, bits) == size
 }
 
-proof fn cuts(last: Int, shallow_end: Int, bits: DepthBits) {
-  require group_size < 1 << bits <= last < shallow_end < 1 << 24, (last + 1) % group_size == 0
+proof fn cuts(last: Int, one_group_end: Int, bits: DepthBits) {
+  require group_size < 1 << bits <= last < one_group_end < 1 << 24, (last + 1) % group_size == 0
 
   spec cursor = u32(last).rotate_right(bits) +% (u32(1) << (32 - bits))
-  claim cursor != 0 and points_to(cursor, cut_ring(last + 1), shallow_end, bits)
+  claim cursor != 0 and points_to(cursor, cut_ring(last + 1), one_group_end, bits)
 
   prove u32(last).rotate_right(bits).rotate_left(bits) == last by { cases bits }
   rotates(cursor, bits, 0)
 }
 
-proof fn finds_slot(cursor: u32, ring: Ring, shallow_end: Int, bits: DepthBits, index: Size) {
-  require points_to(cursor, ring, shallow_end, bits)
+proof fn finds_slot(cursor: u32, ring: Ring, one_group_end: Int, bits: DepthBits, index: Size) {
+  require points_to(cursor, ring, one_group_end, bits)
   claim if ring.start > 0
       and (if ring.is_cut { ring.first } else { ring.start }) <= index < ring.end {
     (index - Int(cursor.rotate_left(bits))) & ((1 << bits) - 1)
@@ -238,8 +238,8 @@ proof fn finds_groups(rings: Rings, table: Table) {
   spec (ring, newest, last) = (rings.layout[table], rings.newest(table), rings.last_group(table))
   claim newest & ~(group_size - 1) == newest / group_size * group_size
   claim last % group_size == 0 and 0 <= last <= rings.places.size - group_size
-  claim if rings.is_shallow(table) {
-    last < rings.shallow_end
+  claim if rings.is_in_one_group(table) {
+    last < rings.one_group_end
       and (ring.start == 0
         or ring.first == ring.end
         or (last <= ring.start and ring.end <= last + group_size))
@@ -248,15 +248,15 @@ proof fn finds_groups(rings: Rings, table: Table) {
       and newest == ring.first
       and newest & ~(rings.depth() - 1) == ring.start
       and ring.start % group_size == 0
-      and rings.shallow_end <= ring.start
+      and rings.one_group_end <= ring.start
       and every group in ring.start..last + 1 {
         ((group + group_size) & (rings.depth() - 1) == 0) == (group == last)
       }
   }
 
   (cursor, bits) = (rings.cursors[table], rings.depth_bits)
-  groups_of_ring(cursor, ring, rings.shallow_end, bits, rings.places.size, rings.ring_count)
-  if not rings.is_shallow(table) {
+  groups_of_ring(cursor, ring, rings.one_group_end, bits, rings.places.size, rings.ring_count)
+  if not rings.is_in_one_group(table) {
     prove every group in ring.start..last + 1 {
       ((group + group_size) & (rings.depth() - 1) == 0) == (group == last)
     } by {
@@ -273,13 +273,13 @@ proof fn ends_ring(start: Int, index: Int, bits: DepthBits) {
 proof fn groups_of_ring(
   cursor: u32,
   ring: Ring,
-  shallow_end: Int,
+  one_group_end: Int,
   bits: DepthBits,
   size: Int,
   count: Int,
 ) {
-  require points_to(cursor, ring, shallow_end, bits),
-    has_size(size, count, shallow_end, bits),
+  require points_to(cursor, ring, one_group_end, bits),
+    has_size(size, count, one_group_end, bits),
     ring.end <= size
 
   spec newest = Int(cursor.rotate_left(bits))
@@ -287,7 +287,7 @@ proof fn groups_of_ring(
 
   require (newest == 0) == (cursor == 0)
 
-  claim if newest < shallow_end {
+  claim if newest < one_group_end {
     group + group_size <= size
       and (ring.start == 0
         or ring.first == ring.end
@@ -299,7 +299,7 @@ proof fn groups_of_ring(
       and ring.start % (1 << bits) == 0
       and ring.start % group_size == 0
       and ring.end % group_size == 0
-      and shallow_end <= ring.start
+      and one_group_end <= ring.start
   }
 }
 
