@@ -26,12 +26,16 @@ DecodeError is Shown {
 // bytes are always enough, and nothing after its header is checked.
 pub fn needed_sample(stream: [u8]) -> u32? fails DecodeError {
   claim never panics
-  claim every whole: Whole {
-    if whole.is_valid() and stream.is_prefix_of(whole.bytes) {
-      if whole.sample.size == 0 {
+  claim every encoding: Encoding {
+    if encoding.is_valid() and stream.is_prefix_of(encoding.bytes) {
+      if encoding.sample.size == 0 {
         if stream.size >= 6 { succeeds and result is none } else { fails :truncated }
       } else {
-        if stream.size >= 10 { succeeds and result == whole.sample_id() } else { fails :truncated }
+        if stream.size >= 10 {
+          succeeds and result == encoding.sample_id()
+        } else {
+          fails :truncated
+        }
       }
     }
   }
@@ -63,18 +67,18 @@ pub unique type Decoder {
     blocks.tables is :long(rings)
       and blocks.window.text.size + 4 * rings.size() <= ceiling(stream.options)
   }
-  claim every whole: Whole {
-    if may_be(whole, @pushed, @max_bytes, bytes_of(@sample)) {
-      @stage.follows(whole, @input.buffered(), @pushed, @returned)
+  claim every encoding: Encoding {
+    if may_be(encoding, @pushed, @max_bytes, bytes_of(@sample)) {
+      @stage.follows(encoding, @input.buffered(), @pushed, @returned)
     }
   }
-  claim every whole: Whole {
-    if needs_another(whole, @pushed, bytes_of(@sample)) {
+  claim every encoding: Encoding {
+    if needs_another(encoding, @pushed, bytes_of(@sample)) {
       @returned.size == 0
         and if @stage is :starting {
           @input.buffered() == @pushed
         } else {
-          @stage == :failed(:needs_sample(whole.sample_id())) and @pushed.size >= 10
+          @stage == :failed(:needs_sample(encoding.sample_id())) and @pushed.size >= 10
         }
     }
   }
@@ -88,20 +92,20 @@ pub spec fn Decoder.is_drained(self) -> Bool { @stage.is_drained(@input.buffered
 
 // Whether the input so far is the start of this stream, its text isn't too large, and it was
 // written with this sample or with none.
-spec fn may_be(whole: Whole, pushed: [u8], max_bytes: Int, sample: [u8]) -> Bool {
-  whole.is_valid()
-    and pushed.is_prefix_of(whole.bytes)
-    and whole.text.size <= max_bytes
-    and (whole.sample.size == 0 or whole.sample == sample)
+spec fn may_be(encoding: Encoding, pushed: [u8], max_bytes: Int, sample: [u8]) -> Bool {
+  encoding.is_valid()
+    and pushed.is_prefix_of(encoding.bytes)
+    and encoding.text.size <= max_bytes
+    and (encoding.sample.size == 0 or encoding.sample == sample)
 }
 
 // Whether the input so far is the start of this stream, and that has a sample whose id isn't this
 // one's. `sample` is empty if the reader has none.
-spec fn needs_another(whole: Whole, pushed: [u8], sample: [u8]) -> Bool {
-  whole.is_valid()
-    and pushed.is_prefix_of(whole.bytes)
-    and whole.sample.size > 0
-    and (sample.size == 0 or crc.crc32_of(0, sample) != whole.sample_id())
+spec fn needs_another(encoding: Encoding, pushed: [u8], sample: [u8]) -> Bool {
+  encoding.is_valid()
+    and pushed.is_prefix_of(encoding.bytes)
+    and encoding.sample.size > 0
+    and (sample.size == 0 or crc.crc32_of(0, sample) != encoding.sample_id())
 }
 
 type Stage = starting | reading(Stream) | ended | failed(DecodeError)
@@ -207,21 +211,21 @@ pub fn Decoder.next(edit self) -> List<u8>? fails DecodeError {
 
   // A valid stream is never refused, and gives just its own text. All of that comes out once the
   // whole stream is in.
-  claim every whole: Whole {
-    if may_be(whole, @pushed, @max_bytes, @sample_bytes()) {
+  claim every encoding: Encoding {
+    if may_be(encoding, @pushed, @max_bytes, @sample_bytes()) {
       succeeds
-        and @returned.is_prefix_of(whole.text)
-        and (result is not none or (@stage is :ended) == (@pushed == whole.bytes))
-        and (@stage is not :ended or @returned == whole.text)
+        and @returned.is_prefix_of(encoding.text)
+        and (result is not none or (@stage is :ended) == (@pushed == encoding.bytes))
+        and (@stage is not :ended or @returned == encoding.text)
     }
   }
 
   // Without the sample that it needs, a stream gives no text, and fails once its header is in.
-  claim every whole: Whole {
-    if needs_another(whole, @pushed, @sample_bytes()) {
+  claim every encoding: Encoding {
+    if needs_another(encoding, @pushed, @sample_bytes()) {
       @returned.size == 0
         and if @pushed.size >= 10 {
-          fails :needs_sample(whole.sample_id())
+          fails :needs_sample(encoding.sample_id())
         } else {
           succeeds and result is none
         }
@@ -238,9 +242,13 @@ pub fn Decoder.finish(take self) fails DecodeError {
   claim terminates
   claim if @stage is :failed(error) { fails error }
   claim if @has_ended() { succeeds == @input.is_empty() }
-  claim every whole: Whole {
-    if may_be(whole, @pushed, @max_bytes, @sample_bytes()) {
-      if @pushed == whole.bytes { succeeds and @returned == whole.text } else { fails :truncated }
+  claim every encoding: Encoding {
+    if may_be(encoding, @pushed, @max_bytes, @sample_bytes()) {
+      if @pushed == encoding.bytes {
+        succeeds and @returned == encoding.text
+      } else {
+        fails :truncated
+      }
     }
   }
 
@@ -301,21 +309,21 @@ fn Stage.advance(
       }
   }
 
-  claim every whole: Whole {
-    if may_be(whole, pushed, max_bytes, bytes_of(sample))
-        and (old self).follows(whole, (old input).buffered(), pushed, _returned) {
+  claim every encoding: Encoding {
+    if may_be(encoding, pushed, max_bytes, bytes_of(sample))
+        and (old self).follows(encoding, (old input).buffered(), pushed, _returned) {
       succeeds
-        and @follows(whole, input.buffered(), pushed, _returned + out[old out.size..])
-        and (result or (self is :ended) == (pushed == whole.bytes))
+        and @follows(encoding, input.buffered(), pushed, _returned + out[old out.size..])
+        and (result or (self is :ended) == (pushed == encoding.bytes))
     }
   }
 
-  claim every whole: Whole {
-    if needs_another(whole, pushed, bytes_of(sample))
+  claim every encoding: Encoding {
+    if needs_another(encoding, pushed, bytes_of(sample))
         and old self is :starting
         and (old input).buffered() == pushed {
       if pushed.size >= 10 {
-        fails :needs_sample(whole.sample_id())
+        fails :needs_sample(encoding.sample_id())
       } else {
         succeeds and not result and self is :starting and input.buffered() == pushed
       }
@@ -351,22 +359,22 @@ fn read_stream_header(
 
   claim if succeeds and result is none { identical(input, old input) }
 
-  claim every whole: Whole {
-    if may_be(whole, _pushed, whole.text.size, bytes_of(sample))
+  claim every encoding: Encoding {
+    if may_be(encoding, _pushed, encoding.text.size, bytes_of(sample))
         and (old input).buffered() == _pushed {
       succeeds
         and if result is some(stream) {
-          stream.follows(whole, input.buffered(), _pushed)
+          stream.follows(encoding, input.buffered(), _pushed)
         } else {
-          _pushed.size < whole.bytes.size
+          _pushed.size < encoding.bytes.size
         }
     }
   }
 
-  claim every whole: Whole {
-    if needs_another(whole, _pushed, bytes_of(sample)) and (old input).buffered() == _pushed {
+  claim every encoding: Encoding {
+    if needs_another(encoding, _pushed, bytes_of(sample)) and (old input).buffered() == _pushed {
       if _pushed.size >= 10 {
-        fails :needs_sample(whole.sample_id())
+        fails :needs_sample(encoding.sample_id())
       } else {
         succeeds and result is none
       }
@@ -424,14 +432,15 @@ fn Stream.read_block(
 
   spec first = old self
   spec waiting = (old input).buffered()
-  claim every whole: Whole {
-    if may_be(whole, _pushed, max_bytes, whole.sample) and first.follows(whole, waiting, _pushed) {
+  claim every encoding: Encoding {
+    if may_be(encoding, _pushed, max_bytes, encoding.sample)
+        and first.follows(encoding, waiting, _pushed) {
       succeeds
         and if result is some(size) {
-          @has_read(whole, size, input.buffered(), _pushed)
-            and out == old out + whole.text[first.text_size..@text_size]
+          @has_read(encoding, size, input.buffered(), _pushed)
+            and out == old out + encoding.text[first.text_size..@text_size]
         } else {
-          _pushed.size < whole.bytes.size
+          _pushed.size < encoding.bytes.size
         }
     }
   }

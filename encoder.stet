@@ -116,7 +116,7 @@ pub fn Encoder.finish(take self, edit out: List<u8>) {
   claim never panics
   claim terminates
   claim (old out).is_prefix_of(out)
-  claim Whole {
+  claim Encoding {
     text: @given,
     options: @options,
     sample: @sample_bytes(),

@@ -11,18 +11,18 @@ pub fn move_page(stored: [u8], from: Sample?, to: Sample?) -> List<u8> fails Dec
   claim if succeeds and result != stored { is_stored_with(result, to) }
 
   // No page is replaced by one with other text, even if the two samples have the same id.
-  claim every whole: Whole {
-    if may_be(whole, stored, system.no_limit, sample_bytes(from)) and succeeds {
-      result == stored or is_moved(whole, result, to)
+  claim every encoding: Encoding {
+    if may_be(encoding, stored, system.no_limit, sample_bytes(from)) and succeeds {
+      result == stored or is_moved(encoding, result, to)
     }
   }
 
   // A page with the old sample, or none, is moved.
-  claim every whole: Whole {
-    if may_be(whole, stored, system.no_limit, sample_bytes(from))
-        and id_needed_by(whole) != id_in_header(to) {
-      if stored == whole.bytes {
-        succeeds and is_moved(whole, result, to)
+  claim every encoding: Encoding {
+    if may_be(encoding, stored, system.no_limit, sample_bytes(from))
+        and id_needed_by(encoding) != id_in_header(to) {
+      if stored == encoding.bytes {
+        succeeds and is_moved(encoding, result, to)
       } else {
         fails :truncated
       }
@@ -30,17 +30,18 @@ pub fn move_page(stored: [u8], from: Sample?, to: Sample?) -> List<u8> fails Dec
   }
 
   // One with the new sample is left alone, whatever the old one is.
-  claim every whole: Whole {
-    if may_be(whole, stored, system.no_limit, whole.sample) and whole.sample == sample_bytes(to) {
+  claim every encoding: Encoding {
+    if may_be(encoding, stored, system.no_limit, encoding.sample)
+        and encoding.sample == sample_bytes(to) {
       write_again never called
-        and if stored == whole.bytes { succeeds and result == stored } else { fails :truncated }
+        and if stored == encoding.bytes { succeeds and result == stored } else { fails :truncated }
     }
   }
 
-  claim every whole: Whole {
-    if needs_another(whole, stored, sample_bytes(from))
-        and needs_another(whole, stored, sample_bytes(to)) {
-      if stored.size >= 10 { fails :needs_sample(whole.sample_id()) } else { fails :truncated }
+  claim every encoding: Encoding {
+    if needs_another(encoding, stored, sample_bytes(from))
+        and needs_another(encoding, stored, sample_bytes(to)) {
+      if stored.size >= 10 { fails :needs_sample(encoding.sample_id()) } else { fails :truncated }
     }
   }
 
@@ -49,21 +50,26 @@ pub fn move_page(stored: [u8], from: Sample?, to: Sample?) -> List<u8> fails Dec
   write_again(stored, header.options, from, to)
 }
 
-spec fn id_needed_by(whole: Whole) -> u32? {
-  if whole.sample.size == 0 { none } else { whole.sample_id() }
+spec fn id_needed_by(encoding: Encoding) -> u32? {
+  if encoding.sample.size == 0 { none } else { encoding.sample_id() }
 }
 
 // Whether these bytes are a stream of the same text, level and window, with this sample.
-spec fn is_moved(whole: Whole, bytes: [u8], sample: Sample?) -> Bool {
-  Whole { text: whole.text, options: whole.options, sample: sample_bytes(sample), bytes }.is_valid()
+spec fn is_moved(encoding: Encoding, bytes: [u8], sample: Sample?) -> Bool {
+  Encoding {
+    text: encoding.text,
+    options: encoding.options,
+    sample: sample_bytes(sample),
+    bytes,
+  }.is_valid()
 }
 
 spec fn is_stored_with(bytes: [u8], sample: Sample?) -> Bool {
-  any whole: Whole {
-    whole.is_valid()
-      and whole.bytes == bytes
-      and whole.sample == sample_bytes(sample)
-      and whole.text.size <= system.no_limit
+  any encoding: Encoding {
+    encoding.is_valid()
+      and encoding.bytes == bytes
+      and encoding.sample == sample_bytes(sample)
+      and encoding.text.size <= system.no_limit
   }
 }
 
@@ -88,9 +94,9 @@ fn id_in_header(sample: Sample?) -> u32? { sample?.prepared?.label.id }
 fn read_through(stored: [u8], sample: Sample?) fails DecodeError {
   claim never panics
   claim terminates
-  claim every whole: Whole {
-    if may_be(whole, stored, system.no_limit, sample_bytes(sample)) {
-      if stored == whole.bytes { succeeds } else { fails :truncated }
+  claim every encoding: Encoding {
+    if may_be(encoding, stored, system.no_limit, sample_bytes(sample)) {
+      if stored == encoding.bytes { succeeds } else { fails :truncated }
     }
   }
 
@@ -106,19 +112,20 @@ fn write_again(stored: [u8], options: Options, from: Sample?, to: Sample?) -> Li
   claim never panics
   claim terminates
   claim if succeeds { is_stored_with(result, to) }
-  claim every whole: Whole {
-    if may_be(whole, stored, system.no_limit, sample_bytes(from)) and whole.options == options {
-      if stored == whole.bytes {
-        succeeds and is_moved(whole, result, to)
+  claim every encoding: Encoding {
+    if may_be(encoding, stored, system.no_limit, sample_bytes(from))
+        and encoding.options == options {
+      if stored == encoding.bytes {
+        succeeds and is_moved(encoding, result, to)
       } else {
         fails :truncated
       }
     }
   }
 
-  claim every whole: Whole {
-    if needs_another(whole, stored, sample_bytes(from)) and stored.size >= 10 {
-      fails :needs_sample(whole.sample_id())
+  claim every encoding: Encoding {
+    if needs_another(encoding, stored, sample_bytes(from)) and stored.size >= 10 {
+      fails :needs_sample(encoding.sample_id())
     }
   }
 
@@ -156,19 +163,19 @@ fn PageReader.next(edit self) -> List<u8>? fails DecodeError {
   }
 
   claim if succeeds and result is some(text) { text.size > 0 }
-  claim every whole: Whole {
-    if may_be(whole, @stored, system.no_limit, @decoder.sample_bytes()) {
+  claim every encoding: Encoding {
+    if may_be(encoding, @stored, system.no_limit, @decoder.sample_bytes()) {
       if succeeds {
-        result is not none or (@stored == whole.bytes and @decoder.returned == whole.text)
+        result is not none or (@stored == encoding.bytes and @decoder.returned == encoding.text)
       } else {
-        fails :truncated and @stored != whole.bytes
+        fails :truncated and @stored != encoding.bytes
       }
     }
   }
 
-  claim every whole: Whole {
-    if needs_another(whole, @stored, @decoder.sample_bytes()) and @stored.size >= 10 {
-      fails :needs_sample(whole.sample_id())
+  claim every encoding: Encoding {
+    if needs_another(encoding, @stored, @decoder.sample_bytes()) and @stored.size >= 10 {
+      fails :needs_sample(encoding.sample_id())
     }
   }
 

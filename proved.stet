@@ -1,7 +1,7 @@
 // The package's main rules, proved of the calls that a user makes.
 
 import ./rolz { Decoder, Encoder, Options, Sample, sample_bytes }
-import ./codec/stream_rules { Whole }
+import ./codec/stream_rules { Encoding }
 
 // Whether a stream was written with no sample, or with the same bytes as the reader's sample has.
 pub spec fn agree(writers: Sample?, readers: Sample?) -> Bool {
@@ -15,7 +15,7 @@ pub proof fn bytes_come_back(bytes: [u8], options: Options, writers: Sample?, re
   claim rolz.decompress(stream, sample: readers) == bytes
 
   // `compress` writes a valid stream, and `decompress` reads any of those.
-  prove Whole { text: bytes, options, sample: sample_bytes(writers), bytes: stream }.is_valid()
+  prove Encoding { text: bytes, options, sample: sample_bytes(writers), bytes: stream }.is_valid()
 }
 
 pub proof fn a_cut_stream_is_refused(
@@ -47,7 +47,7 @@ pub proof fn a_stream_needs_its_sample(
     rolz.decompress(stream, sample: readers) fails :needs_sample(writers.id)
   }
 
-  prove Whole { text: bytes, options, sample: sample_bytes(writers), bytes: stream }.is_valid()
+  prove Encoding { text: bytes, options, sample: sample_bytes(writers), bytes: stream }.is_valid()
 }
 
 // The ids are as a stream's header has them, so none isn't the same as 0.
@@ -69,7 +69,7 @@ pub proof fn a_moved_page_reads_with_the_new_sample(
   spec stored = rolz.compress(text, options, own)
   claim rolz.decompress(rolz.move_page(stored, from, to), sample: to) == text
 
-  prove Whole { text, options, sample: sample_bytes(own), bytes: stored }.is_valid()
+  prove Encoding { text, options, sample: sample_bytes(own), bytes: stored }.is_valid()
 }
 
 // This is for any bytes and samples, even two that have the same id.
@@ -94,12 +94,12 @@ pub fn round_trip(
   claim terminates
 
   stream = write_in_pieces(text, options, writers, text_sizes)
-  spec whole = Whole { text, options, sample: sample_bytes(writers), bytes: stream }
-  read_in_pieces(stream, readers, stream_sizes, proof_only(whole))
+  spec encoding = Encoding { text, options, sample: sample_bytes(writers), bytes: stream }
+  read_in_pieces(stream, readers, stream_sizes, proof_only(encoding))
 }
 
 fn write_in_pieces(text: [u8], options: Options, sample: Sample?, sizes: [Size]) -> List<u8> {
-  claim Whole { text, options, sample: sample_bytes(sample), bytes: result }.is_valid()
+  claim Encoding { text, options, sample: sample_bytes(sample), bytes: result }.is_valid()
 
   var encoder = Encoder.new(options, sample), stream = List<u8>(), at: Size = 0
   for size in sizes {
@@ -119,11 +119,11 @@ fn read_in_pieces(
   stream: [u8],
   sample: Sample?,
   sizes: [Size],
-  whole: ProofOnly<Whole>,
+  encoding: ProofOnly<Encoding>,
 ) -> List<u8> {
-  proved require whole.is_valid() and whole.bytes == stream and whole.text.size <= 1 << 48
-  proved require whole.sample.size == 0 or whole.sample == sample_bytes(sample)
-  claim succeeds and result == whole.text
+  proved require encoding.is_valid() and encoding.bytes == stream and encoding.text.size <= 1 << 48
+  proved require encoding.sample.size == 0 or encoding.sample == sample_bytes(sample)
+  claim succeeds and result == encoding.text
 
   var decoder = Decoder.new(sample: sample), text = List<u8>(), at: Size = 0
   for size in sizes {
@@ -132,27 +132,27 @@ fn read_in_pieces(
     piece = stream[at..].first_items(size)
     decoder.push(piece)
     at += piece.size
-    drain(edit decoder, edit text, whole)
+    drain(edit decoder, edit text, encoding)
   }
 
   decoder.push(stream[at..])
-  drain(edit decoder, edit text, whole)
+  drain(edit decoder, edit text, encoding)
   decoder.finish()
   text
 }
 
-fn drain(edit decoder: Decoder, edit text: List<u8>, _whole: ProofOnly<Whole>) {
-  proved require _whole.is_valid() and decoder.pushed.is_prefix_of(_whole.bytes)
-  proved require decoder.returned == text and decoder.max_bytes >= _whole.text.size
-  proved require _whole.sample.size == 0 or _whole.sample == decoder.sample_bytes()
+fn drain(edit decoder: Decoder, edit text: List<u8>, _encoding: ProofOnly<Encoding>) {
+  proved require _encoding.is_valid() and decoder.pushed.is_prefix_of(_encoding.bytes)
+  proved require decoder.returned == text and decoder.max_bytes >= _encoding.text.size
+  proved require _encoding.sample.size == 0 or _encoding.sample == decoder.sample_bytes()
   claim decoder.sample_bytes() == (old decoder).sample_bytes()
   claim succeeds and decoder.returned == text
   claim decoder.pushed == old decoder.pushed and decoder.max_bytes == old decoder.max_bytes
-  claim if decoder.pushed == _whole.bytes { decoder.has_ended() }
+  claim if decoder.pushed == _encoding.bytes { decoder.has_ended() }
 
   loop {
     invariant decoder.returned == text
-    decreases max(_whole.text.size - text.size, 0)
+    decreases max(_encoding.text.size - text.size, 0)
 
     text.extend(decoder.next() else break)
   }

@@ -15,7 +15,7 @@ import ./codec/prepared { Prepared, bytes_of }
 import ./codec/rings { most_size }
 import ./codec/rules { Source }
 import ./codec/search { lookahead }
-import ./codec/stream_rules { Progress, Whole, first_progress }
+import ./codec/stream_rules { Encoding, Progress, first_progress }
 import ./codec/tokens { Beliefs }
 import ./codec/window { most_kept }
 
@@ -42,7 +42,7 @@ spec fn most_coded(options: Options) -> Int {
 pub fn compress(bytes: [u8], options: Options = Options {}, sample: Sample? = none) -> List<u8> {
   claim never panics
   claim terminates
-  claim Whole { text: bytes, options, sample: sample_bytes(sample), bytes: result }.is_valid()
+  claim Encoding { text: bytes, options, sample: sample_bytes(sample), bytes: result }.is_valid()
 
   var encoder = Encoder.new(options, sample), out = List<u8>()
   encoder.write(bytes, edit out)
@@ -60,15 +60,15 @@ pub fn decompress(
   claim never panics
   claim terminates
   claim if succeeds { result.size <= max_bytes }
-  claim every whole: Whole {
-    if may_be(whole, bytes, max_bytes, sample_bytes(sample)) {
-      if bytes == whole.bytes { succeeds and result == whole.text } else { fails :truncated }
+  claim every encoding: Encoding {
+    if may_be(encoding, bytes, max_bytes, sample_bytes(sample)) {
+      if bytes == encoding.bytes { succeeds and result == encoding.text } else { fails :truncated }
     }
   }
 
-  claim every whole: Whole {
-    if needs_another(whole, bytes, sample_bytes(sample)) {
-      if bytes.size >= 10 { fails :needs_sample(whole.sample_id()) } else { fails :truncated }
+  claim every encoding: Encoding {
+    if needs_another(encoding, bytes, sample_bytes(sample)) {
+      if bytes.size >= 10 { fails :needs_sample(encoding.sample_id()) } else { fails :truncated }
     }
   }
 

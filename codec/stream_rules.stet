@@ -7,7 +7,7 @@ import ./rules { Source }
 import ./tokens { Beliefs, first_beliefs }
 
 // A text, and bytes that may be its stream. The sample is empty if there's none.
-pub spec data Whole { text: List<u8>, options: Options, sample: List<u8>, bytes: List<u8> }
+pub spec data Encoding { text: List<u8>, options: Options, sample: List<u8>, bytes: List<u8> }
 
 // Where an end has got to between blocks, in the text and in the bytes.
 pub spec data Progress { text_size: Int, offset: Int, beliefs: Beliefs, checksum: u32 }
@@ -22,21 +22,21 @@ pub spec fn first_progress(options: Options, sample: [u8]) -> Progress {
   }
 }
 
-pub spec fn Whole.is_valid(self) -> Bool {
+pub spec fn Encoding.is_valid(self) -> Bool {
   opaque
   frame.stream_header(frame.header_for(@options, frame.label_for(@sample))).is_prefix_of(@bytes)
     and @goes_on_from(first_progress(@options, @sample))
 }
 
-pub spec fn Whole.sample_id(self) -> u32 { crc.crc32_of(0, @sample) }
+pub spec fn Encoding.sample_id(self) -> u32 { crc.crc32_of(0, @sample) }
 
 // The text, after the sample and the two zeros that are the first context.
-pub spec fn Whole.history(self) -> List<u8> { [0, 0] + @sample + @text }
+pub spec fn Encoding.history(self) -> List<u8> { [0, 0] + @sample + @text }
 
 // Where a position in the text is in that.
-pub spec fn Whole.place_of(self, position: Int) -> Int { context_size + @sample.size + position }
+pub spec fn Encoding.place_of(self, position: Int) -> Int { context_size + @sample.size + position }
 
-pub spec fn Whole.source_up_to(self, text_size: Int) -> Source {
+pub spec fn Encoding.source_up_to(self, text_size: Int) -> Source {
   Source {
     text: @history(),
     end: @place_of(text_size),
@@ -45,7 +45,7 @@ pub spec fn Whole.source_up_to(self, text_size: Int) -> Source {
   }
 }
 
-pub spec fn Whole.header_at(self, offset: Int) -> BlockHeader? {
+pub spec fn Encoding.header_at(self, offset: Int) -> BlockHeader? {
   if not (0 <= offset <= @bytes.size - block_header_size) { return none }
   frame.parse_block_header(
     @bytes[offset..offset + block_header_size],
@@ -54,7 +54,7 @@ pub spec fn Whole.header_at(self, offset: Int) -> BlockHeader? {
 }
 
 // Whether the rest of the bytes are blocks that give the rest of the text.
-pub spec fn Whole.goes_on_from(self, now: Progress) -> Bool {
+pub spec fn Encoding.goes_on_from(self, now: Progress) -> Bool {
   opaque
 
   decreases max(@bytes.size - now.offset, 0)
@@ -70,7 +70,7 @@ pub spec fn Whole.goes_on_from(self, now: Progress) -> Bool {
   }
 }
 
-pub spec fn Whole.ends_at(self, now: Progress) -> Bool {
+pub spec fn Encoding.ends_at(self, now: Progress) -> Bool {
   (now.text_size, now.offset) == (@text.size, @bytes.size)
 }
 
@@ -84,7 +84,7 @@ pub spec fn Progress.after(self, header: BlockHeader, beliefs: Beliefs) -> Progr
 }
 
 // Whether the next block has the right checksum and payload, and leaves these odds.
-pub spec fn Whole.has_block(self, now: Progress, header: BlockHeader, beliefs: Beliefs) -> Bool {
+pub spec fn Encoding.has_block(self, now: Progress, header: BlockHeader, beliefs: Beliefs) -> Bool {
   (next, kinds_start) = (now.after(header, beliefs), now.offset + block_header_size)
   details_start = kinds_start + header.kinds_size
   now.text_size >= 0

@@ -33,18 +33,18 @@ spec fn is_at_start(
 }
 
 spec fn starts_with(
-  whole: Whole,
+  encoding: Encoding,
   options: Options,
   sample: [u8],
   written: [u8],
   given: [u8],
   text_size: Int,
 ) -> Bool {
-  whole.options == options
-    and whole.sample == sample
-    and written.is_prefix_of(whole.bytes)
-    and 0 <= text_size <= min(given.size, whole.text.size)
-    and every i in 0..text_size { whole.text[i] == given[i] }
+  encoding.options == options
+    and encoding.sample == sample
+    and written.is_prefix_of(encoding.bytes)
+    and 0 <= text_size <= min(given.size, encoding.text.size)
+    and every i in 0..text_size { encoding.text[i] == given[i] }
 }
 
 // Whether what's written is the start of a valid stream, whatever valid blocks come after it.
@@ -58,10 +58,10 @@ spec fn has_written(
 ) -> Bool {
   opaque
   now = progress_of(written, given, blocks, checksum)
-  holds_end_of(blocks, sample, given) and every whole: Whole {
-    if starts_with(whole, options, sample, written, given, now.text_size)
-        and whole.goes_on_from(now) {
-      whole.is_valid()
+  holds_end_of(blocks, sample, given) and every encoding: Encoding {
+    if starts_with(encoding, options, sample, written, given, now.text_size)
+        and encoding.goes_on_from(now) {
+      encoding.is_valid()
     }
   }
 }
@@ -111,7 +111,7 @@ spec fn is_written_block(
 }
 
 proof fn block_is_in_stream(
-  whole: Whole,
+  encoding: Encoding,
   written: [u8],
   given: [u8],
   size: Int,
@@ -124,27 +124,34 @@ proof fn block_is_in_stream(
   spec now = progress_of(written, given, before, first_checksum)
   spec next = progress_of(written + bytes, given, after, checksum)
 
-  require holds_end_of(before, whole.sample, given),
-    is_set_up(after, whole.options),
+  require holds_end_of(before, encoding.sample, given),
+    is_set_up(after, encoding.options),
     before.window.size == after.window.size
   require is_written_block(bytes, size, before, first_checksum, after, checksum),
-    size <= frame.full_block_size(whole.options)
-  require starts_with(whole, whole.options, whole.sample, written + bytes, given, next.text_size)
+    size <= frame.full_block_size(encoding.options)
+  require starts_with(
+    encoding,
+    encoding.options,
+    encoding.sample,
+    written + bytes,
+    given,
+    next.text_size,
+  )
 
-  claim starts_with(whole, whole.options, whole.sample, written, given, now.text_size)
-  claim whole.header_at(now.offset) is some(header)
+  claim starts_with(encoding, encoding.options, encoding.sample, written, given, now.text_size)
+  claim encoding.header_at(now.offset) is some(header)
     and header.size == size
     and now.after(header, next.beliefs) == next
-    and whole.has_block(now, header, next.beliefs)
+    and encoding.has_block(now, header, next.beliefs)
 
   start = frame.block_header_size
   if frame.parse_block_header(bytes[..start], frame.max_block_size) is some(header) {
-    prove whole.header_at(now.offset) == header
+    prove encoding.header_at(now.offset) == header
     middle = start + header.kinds_size
     rules.block_is_same(
-      whole.source_up_to(next.text_size),
+      encoding.source_up_to(next.text_size),
       after.source(),
-      whole.place_of(next.text_size) - after.window.at,
+      encoding.place_of(next.text_size) - after.window.at,
       after.window.at - size,
       bytes[start..middle],
       bytes[middle..],
@@ -178,13 +185,16 @@ proof fn full_block_goes_on(
     progress_of(written, given, before, first_checksum),
     progress_of(written + bytes, given, after, checksum),
   )
-  prove every whole: Whole {
-    if starts_with(whole, options, sample, written + bytes, given, next.text_size)
-        and whole.goes_on_from(next) {
-      starts_with(whole, options, sample, written, given, now.text_size) and whole.goes_on_from(now)
+  prove every encoding: Encoding {
+    if starts_with(encoding, options, sample, written + bytes, given, next.text_size)
+        and encoding.goes_on_from(next) {
+      starts_with(encoding, options, sample, written, given, now.text_size)
+        and encoding.goes_on_from(now)
     }
   } by {
-    block_is_in_stream(whole, written, given, size, before, first_checksum, bytes, after, checksum)
+    block_is_in_stream(
+      encoding, written, given, size, before, first_checksum, bytes, after, checksum,
+    )
   }
 }
 
@@ -209,8 +219,8 @@ proof fn last_block_ends(
     size < frame.full_block_size(options)
   require text.is_prefix_of(given), given.size == text.size + lookahead
 
-  spec whole = Whole { text, options, sample, bytes: written + bytes }
-  claim whole.is_valid()
+  spec encoding = Encoding { text, options, sample, bytes: written + bytes }
+  claim encoding.is_valid()
 
-  block_is_in_stream(whole, written, given, size, before, first_checksum, bytes, after, checksum)
+  block_is_in_stream(encoding, written, given, size, before, first_checksum, bytes, after, checksum)
 }
