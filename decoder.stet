@@ -53,7 +53,7 @@ fn stream_header_in(bytes: [u8]) -> frame.StreamHeader? fails DecodeError {
 pub unique type Decoder {
   input: streams.Buffer,
   pub readonly max_bytes: Size,
-  sample: Frozen<Prepared>?,
+  prepared: Frozen<Prepared>?,
   stage: Stage,
 
   // For claims, all the input that it has been given, and all the text that it has returned.
@@ -68,12 +68,12 @@ pub unique type Decoder {
       and blocks.window.text.size + 4 * rings.size() <= ceiling(stream.options)
   }
   claim every encoding: Encoding {
-    if may_be(encoding, @pushed, @max_bytes, bytes_of(@sample)) {
+    if may_be(encoding, @pushed, @max_bytes, bytes_of(@prepared)) {
       @stage.follows(encoding, @input.buffered(), @pushed, @returned)
     }
   }
   claim every encoding: Encoding {
-    if needs_another(encoding, @pushed, bytes_of(@sample)) {
+    if needs_another(encoding, @pushed, bytes_of(@prepared)) {
       @returned.size == 0
         and if @stage is :starting {
           @input.buffered() == @pushed
@@ -83,7 +83,7 @@ pub unique type Decoder {
     }
   }
 
-pub spec fn Decoder.sample_bytes(self) -> [u8] { bytes_of(@sample) }
+pub spec fn Decoder.sample_bytes(self) -> [u8] { bytes_of(@prepared) }
 
 pub spec fn Decoder.has_ended(self) -> Bool { @stage is :ended }
 
@@ -96,7 +96,7 @@ spec fn may_be(encoding: Encoding, pushed: [u8], max_bytes: Int, sample: [u8]) -
   encoding.is_valid()
     and pushed.is_prefix_of(encoding.bytes)
     and encoding.text.size <= max_bytes
-    and (encoding.sample.size == 0 or encoding.sample == sample)
+    and samples_agree(encoding.sample, sample)
 }
 
 // Whether the input so far is the start of this stream, and that has a sample whose id isn't this
@@ -105,19 +105,24 @@ spec fn needs_another(encoding: Encoding, pushed: [u8], sample: [u8]) -> Bool {
   encoding.is_valid()
     and pushed.is_prefix_of(encoding.bytes)
     and encoding.sample.size > 0
-    and (sample.size == 0 or crc.crc32_of(0, sample) != encoding.sample_id())
+    and id_of(sample) != id_of(encoding.sample)
 }
 
 type Stage = starting | reading(Stream) | ended | failed(DecodeError)
 
-// `sample` is the one that it was written with. `blocks` is made at the first block, which shows
-// whether the text is short.
+// `prepared` is the sample that it was written with. `blocks` is made at the first block, which
+// shows whether the text is short.
 type Stream {
   options: Options,
-  sample: Frozen<Prepared>?,
+  prepared: Frozen<Prepared>?,
   blocks: BlockReader? = none,
   checksum: u32,
   text_size: Size = 0,
+}
+
+fn Stream.new(options: Options, take prepared: Frozen<Prepared>?) -> Stream {
+  checksum = frame.first_checksum(options, prepared?.label)
+  Stream { options, prepared, checksum }
 }
 
 spec fn Stage.is_ready(self, max_bytes: Int) -> Bool {
@@ -176,7 +181,12 @@ pub fn Decoder.new(
   claim result.max_bytes == max_bytes and result.pushed == [] and result.returned == []
   claim result.sample_bytes() == sample_bytes(sample)
 
-  Decoder { input: streams.Buffer.new(), max_bytes, sample: sample?.prepared, stage: :starting }
+  Decoder {
+    input: streams.Buffer.new(),
+    max_bytes,
+    prepared: prepared_of(sample),
+    stage: :starting,
+  }
 }
 
 // Adds input, which is held until `next` decodes it.
@@ -185,7 +195,7 @@ pub fn Decoder.push(edit self, bytes: [u8]) {
   claim @pushed == old @pushed + bytes
     and @returned == old @returned
     and @max_bytes == old @max_bytes
-  claim identical(@stage, old @stage) and identical(@sample, old @sample)
+  claim identical(@stage, old @stage) and identical(@prepared, old @prepared)
 
   if @stage is not :failed(_) { @input.push(bytes) }
   @pushed = proof_only(@pushed + bytes)
@@ -201,7 +211,9 @@ pub fn Decoder.next(edit self) -> List<u8>? fails DecodeError {
   claim if (old self).has_ended() { succeeds == (old @input).is_empty() }
   claim if fails or result is none { @is_drained() }
   claim if (old self).is_drained() and succeeds { result is none }
-  claim @pushed == old @pushed and @max_bytes == old @max_bytes and identical(@sample, old @sample)
+  claim @pushed == old @pushed
+    and @max_bytes == old @max_bytes
+    and identical(@prepared, old @prepared)
   claim if succeeds { @returned == old @returned + (result else []) }
   claim @returned.size <= @max_bytes
   claim if succeeds and result is some(block) { 0 < block.size <= 128 * 1024 }
@@ -267,7 +279,7 @@ fn Decoder.advance(edit self, edit out: List<u8>) -> Bool fails DecodeError {
   has_text = @stage.advance(
     edit @input,
     @max_bytes,
-    @sample,
+    @prepared,
     edit out,
     @pushed,
     @returned,
@@ -284,7 +296,7 @@ fn Stage.advance(
   edit self,
   edit input: streams.Buffer,
   max_bytes: Size,
-  sample: Frozen<Prepared>?,
+  prepared: Frozen<Prepared>?,
   edit out: List<u8>,
   pushed: ProofOnly<List<u8>>,
   _returned: ProofOnly<List<u8>>,
@@ -310,7 +322,7 @@ fn Stage.advance(
   }
 
   claim every encoding: Encoding {
-    if may_be(encoding, pushed, max_bytes, bytes_of(sample))
+    if may_be(encoding, pushed, max_bytes, bytes_of(prepared))
         and (old self).follows(encoding, (old input).buffered(), pushed, _returned) {
       succeeds
         and @follows(encoding, input.buffered(), pushed, _returned + out[old out.size..])
@@ -319,7 +331,7 @@ fn Stage.advance(
   }
 
   claim every encoding: Encoding {
-    if needs_another(encoding, pushed, bytes_of(sample))
+    if needs_another(encoding, pushed, bytes_of(prepared))
         and old self is :starting
         and (old input).buffered() == pushed {
       if pushed.size >= 10 {
@@ -332,7 +344,7 @@ fn Stage.advance(
 
   if self is :failed(error) { fail error }
   if self is :starting {
-    self = :reading(read_stream_header(edit input, sample, pushed) else return false)
+    self = :reading(read_stream_header(edit input, prepared, pushed) else return false)
   }
 
   if edit self is :reading(stream) {
@@ -348,7 +360,7 @@ fn Stage.advance(
 // Returns none, and takes no input, until the whole header has arrived.
 fn read_stream_header(
   edit input: streams.Buffer,
-  sample: Frozen<Prepared>?,
+  prepared: Frozen<Prepared>?,
   _pushed: ProofOnly<List<u8>>,
 ) -> Stream? fails DecodeError {
   claim if succeeds { (result is none) == lacks_header((old input).buffered()) }
@@ -360,7 +372,7 @@ fn read_stream_header(
   claim if succeeds and result is none { identical(input, old input) }
 
   claim every encoding: Encoding {
-    if may_be(encoding, _pushed, encoding.text.size, bytes_of(sample))
+    if may_be(encoding, _pushed, encoding.text.size, bytes_of(prepared))
         and (old input).buffered() == _pushed {
       succeeds
         and if result is some(stream) {
@@ -372,7 +384,7 @@ fn read_stream_header(
   }
 
   claim every encoding: Encoding {
-    if needs_another(encoding, _pushed, bytes_of(sample)) and (old input).buffered() == _pushed {
+    if needs_another(encoding, _pushed, bytes_of(prepared)) and (old input).buffered() == _pushed {
       if _pushed.size >= 10 {
         fails :needs_sample(encoding.sample_id())
       } else {
@@ -382,12 +394,10 @@ fn read_stream_header(
   }
 
   header = try stream_header_in(input.buffered())
-  if header.sample_id is some(id) and sample?.label.id != id { fail :needs_sample(id) }
+  if header.sample_id is some(id) and prepared?.label.id != id { fail :needs_sample(id) }
 
   input.skip(header.size())
-  used = if header.sample_id is none { none } else { sample }
-  checksum = frame.first_checksum(header.options, used?.label)
-  Stream { options: header.options, sample: used, checksum }
+  Stream.new(header.options, if header.sample_id is none { none } else { prepared })
 }
 
 // Appends a block's text to `out`, and returns its size. Returns none, and takes no input, until
@@ -459,7 +469,7 @@ fn Stream.read_block(
   if @blocks is none {
     total_size = if header.size < frame.full_block_size(@options) { header.size } else { none }
     @blocks =
-      BlockReader.new(frame.window_size(@options), frame.depth(@options), total_size, @sample)
+      BlockReader.new(frame.window_size(@options), frame.depth(@options), total_size, @prepared)
   }
 
   edit blocks = @blocks else panic("it was just made")

@@ -3,7 +3,7 @@ part of rolz
 // Compresses bytes that arrive in pieces. The output doesn't depend on how they're divided.
 pub unique type Encoder {
   pub readonly options: Options,
-  sample: Frozen<Prepared>?,
+  prepared: Frozen<Prepared>?,
   blocks: BlockWriter,
   checksum: u32,
   has_header: Bool = false,
@@ -14,9 +14,9 @@ pub unique type Encoder {
   pub readonly written: ProofOnly<List<u8>> = proof_only([]),
 }
   claim if @has_header {
-    has_written(@written, @given, @options, bytes_of(@sample), @blocks, @checksum)
+    has_written(@written, @given, @options, bytes_of(@prepared), @blocks, @checksum)
   } else {
-    @written.size == 0 and is_at_start(@given, @options, bytes_of(@sample), @blocks, @checksum)
+    @written.size == 0 and is_at_start(@given, @options, bytes_of(@prepared), @blocks, @checksum)
   }
   claim is_set_up(@blocks, @options) and @blocks.tables.rings.is_uncut()
   claim @blocks.window.waiting_size() < frame.full_block_size(@options) + lookahead
@@ -24,7 +24,7 @@ pub unique type Encoder {
   // A slot takes 4 bytes for its place and 1 for its tag.
   claim @blocks.window.text.size + 5 * @blocks.tables.rings.size() <= ceiling(@options)
 
-pub spec fn Encoder.sample_bytes(self) -> [u8] { bytes_of(@sample) }
+pub spec fn Encoder.sample_bytes(self) -> [u8] { bytes_of(@prepared) }
 
 spec fn is_set_up(blocks: BlockWriter, options: Options) -> Bool {
   context_size <= blocks.window.at <= blocks.window.text.size
@@ -38,9 +38,9 @@ pub fn Encoder.new(options: Options = Options {}, sample: Sample? = none) -> Enc
   claim result.options == options and result.given == [] and result.written == []
   claim result.sample_bytes() == sample_bytes(sample)
 
-  ready = sample?.prepared
-  blocks = BlockWriter.new(frame.window_size(options), frame.depth(options), ready)
-  Encoder { options, sample: ready, blocks, checksum: frame.first_checksum(options, ready?.label) }
+  prepared = prepared_of(sample)
+  blocks = BlockWriter.new(frame.window_size(options), frame.depth(options), prepared)
+  Encoder { options, prepared, blocks, checksum: frame.first_checksum(options, prepared?.label) }
 }
 
 // Takes the next bytes, and appends to `out` any blocks that they complete.
@@ -48,12 +48,12 @@ pub fn Encoder.write(edit self, bytes: [u8], edit out: List<u8>) {
   claim never panics
   claim terminates
   claim @options == old @options and @blocks.window.waiting_size() >= min(bytes.size, lookahead)
-  claim identical(@sample, old @sample)
+  claim identical(@prepared, old @prepared)
   claim @has_header and @given == old @given + bytes
   claim (old out).is_prefix_of(out) and @written == old @written + out[old out.size..]
 
   if not @has_header {
-    header = frame.stream_header(frame.header_for(@options, @sample?.label))
+    header = frame.stream_header(frame.header_for(@options, @prepared?.label))
     out.extend(header)
     @written = proof_only(header)
     @has_header = true
@@ -71,7 +71,7 @@ pub fn Encoder.write(edit self, bytes: [u8], edit out: List<u8>) {
     invariant min(taken, lookahead) <= @blocks.window.waiting_size() < full_size + lookahead
 
     // What's written is always the start of a valid stream of what has been taken.
-    invariant has_written(@written, @given, @options, bytes_of(@sample), @blocks, @checksum)
+    invariant has_written(@written, @given, @options, bytes_of(@prepared), @blocks, @checksum)
       and @given == old @given + bytes[..taken]
     decreases bytes.size - taken
 
@@ -83,7 +83,7 @@ pub fn Encoder.write(edit self, bytes: [u8], edit out: List<u8>) {
       @given,
       piece,
       @options,
-      bytes_of(@sample),
+      bytes_of(@prepared),
       without_piece,
       @blocks,
       @checksum,
@@ -98,7 +98,7 @@ pub fn Encoder.write(edit self, bytes: [u8], edit out: List<u8>) {
         @written,
         @given,
         @options,
-        bytes_of(@sample),
+        bytes_of(@prepared),
         blocks,
         checksum,
         out[out_size..],

@@ -20,7 +20,7 @@ pub fn move_page(stored: [u8], from: Sample?, to: Sample?) -> List<u8> fails Dec
   // A page with the old sample, or none, is moved.
   claim every encoding: Encoding {
     if may_be(encoding, stored, system.no_limit, sample_bytes(from))
-        and id_needed_by(encoding) != id_in_header(to) {
+        and id_of(encoding.sample) != id_of(sample_bytes(to)) {
       if stored == encoding.bytes {
         succeeds and is_moved(encoding, result, to)
       } else {
@@ -48,10 +48,6 @@ pub fn move_page(stored: [u8], from: Sample?, to: Sample?) -> List<u8> fails Dec
   header = stream_header_in(stored) else fail :truncated
   if is_already_moved(stored, header, from, to) { return copy stored }
   write_again(stored, header.options, from, to)
-}
-
-spec fn id_needed_by(encoding: Encoding) -> u32? {
-  if encoding.sample.size == 0 { none } else { encoding.sample_id() }
 }
 
 // Whether these bytes are a stream of the same text, level and window, with this sample.
@@ -88,8 +84,11 @@ fn is_already_moved(stored: [u8], header: frame.StreamHeader, from: Sample?, to:
   true
 }
 
-// This isn't `sample?.id`, since an empty sample's is 0, which a real one's can be too.
-fn id_in_header(sample: Sample?) -> u32? { sample?.prepared?.label.id }
+fn id_in_header(sample: Sample?) -> u32? {
+  claim result == id_of(sample_bytes(sample))
+
+  prepared_of(sample)?.label.id
+}
 
 fn read_through(stored: [u8], sample: Sample?) fails DecodeError {
   claim never panics
@@ -157,7 +156,7 @@ fn PageReader.new(stored: [u8], sample: Sample?) -> PageReader {
 fn PageReader.next(edit self) -> List<u8>? fails DecodeError {
   claim never panics
   claim terminates
-  claim @stored == old @stored and identical(@decoder.sample, old @decoder.sample)
+  claim @stored == old @stored and identical(@decoder.prepared, old @decoder.prepared)
   claim if succeeds {
     @decoder.returned == old @decoder.returned + (result else [])
   }

@@ -1,11 +1,10 @@
 // The package's main rules, proved of the calls that a user makes.
 
 import ./rolz { Decoder, Encoder, Options, Sample, sample_bytes }
-import ./codec/stream_rules { Encoding }
+import ./codec/stream_rules { Encoding, id_of, samples_agree }
 
-// Whether a stream was written with no sample, or with the same bytes as the reader's sample has.
 pub spec fn agree(writers: Sample?, readers: Sample?) -> Bool {
-  sample_bytes(writers).size == 0 or sample_bytes(writers) == sample_bytes(readers)
+  samples_agree(sample_bytes(writers), sample_bytes(readers))
 }
 
 pub proof fn bytes_come_back(bytes: [u8], options: Options, writers: Sample?, readers: Sample?) {
@@ -43,17 +42,11 @@ pub proof fn a_stream_needs_its_sample(
 
   spec stream = rolz.compress(bytes, options, writers)
   claim rolz.needed_sample(stream.first_items(16)) == writers.id
-  claim if sample_bytes(readers).size == 0 or readers?.id != writers.id {
+  claim if id_of(sample_bytes(readers)) != writers.id {
     rolz.decompress(stream, sample: readers) fails :needs_sample(writers.id)
   }
 
   prove Encoding { text: bytes, options, sample: sample_bytes(writers), bytes: stream }.is_valid()
-}
-
-// The ids are as a stream's header has them, so none isn't the same as 0.
-spec fn have_same_id(a: Sample?, b: Sample?) -> Bool {
-  if sample_bytes(a).size == 0 or sample_bytes(b).size == 0 { return false }
-  a?.id == b?.id
 }
 
 // `own` is the sample that the page was written with.
@@ -64,7 +57,8 @@ pub proof fn a_moved_page_reads_with_the_new_sample(
   from: Sample?,
   to: Sample?,
 ) {
-  require sample_bytes(own) == sample_bytes(to) or (agree(own, from) and not have_same_id(own, to))
+  require sample_bytes(own) == sample_bytes(to)
+    or (agree(own, from) and id_of(sample_bytes(own)) != id_of(sample_bytes(to)))
 
   spec stored = rolz.compress(text, options, own)
   claim rolz.decompress(rolz.move_page(stored, from, to), sample: to) == text
@@ -122,7 +116,7 @@ fn read_in_pieces(
   encoding: ProofOnly<Encoding>,
 ) -> List<u8> {
   proved require encoding.is_valid() and encoding.bytes == stream and encoding.text.size <= 1 << 48
-  proved require encoding.sample.size == 0 or encoding.sample == sample_bytes(sample)
+  proved require samples_agree(encoding.sample, sample_bytes(sample))
   claim succeeds and result == encoding.text
 
   var decoder = Decoder.new(sample: sample), text = List<u8>(), at: Size = 0
@@ -144,7 +138,7 @@ fn read_in_pieces(
 fn drain(edit decoder: Decoder, edit text: List<u8>, _encoding: ProofOnly<Encoding>) {
   proved require _encoding.is_valid() and decoder.pushed.is_prefix_of(_encoding.bytes)
   proved require decoder.returned == text and decoder.max_bytes >= _encoding.text.size
-  proved require _encoding.sample.size == 0 or _encoding.sample == decoder.sample_bytes()
+  proved require samples_agree(_encoding.sample, decoder.sample_bytes())
   claim decoder.sample_bytes() == (old decoder).sample_bytes()
   claim succeeds and decoder.returned == text
   claim decoder.pushed == old decoder.pushed and decoder.max_bytes == old decoder.max_bytes

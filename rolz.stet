@@ -15,7 +15,7 @@ import ./codec/prepared { Prepared, bytes_of }
 import ./codec/rings { most_size }
 import ./codec/rules { Source }
 import ./codec/search { lookahead }
-import ./codec/stream_rules { Encoding, Progress, first_progress }
+import ./codec/stream_rules { Encoding, Progress, first_progress, id_of, samples_agree }
 import ./codec/tokens { Beliefs }
 import ./codec/window { most_kept }
 

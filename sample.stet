@@ -1,3 +1,12 @@
+// A sample, and how each layer of the package says "a sample, or none".
+//
+// - A caller passes a `Sample?`, and an empty `Sample` is the same as none. Only the public calls
+//   and move.stet, which is built on them, see these. They're named `sample`.
+// - An Encoder or a Decoder turns that into a `Frozen<Prepared>?`, by `prepared_of`, and the codec
+//   gets that. It's never empty, so there's just one way to have none. It's named `prepared`.
+// - Claims and windows only need the text. They take bytes, which are empty if there's no sample.
+// - A header and a checksum only need the id and the digest, so frame.stet takes a `Label?`.
+
 part of rolz
 
 pub const max_sample_size = prepared.max_size
@@ -31,9 +40,11 @@ pub fn Sample.new(bytes: [u8]) -> Sample fails SampleTooLarge {
   if bytes.size > max_sample_size { fail SampleTooLarge { size: bytes.size } }
   if bytes.is_empty() { return Sample { id: 0, prepared: none } }
 
-  ready = Prepared.new(bytes)
-  Sample { id: ready.label.id, prepared: Frozen.of(ready) }
+  prepared = Prepared.new(bytes)
+  Sample { id: prepared.label.id, prepared: Frozen.of(prepared) }
 }
 
+fn prepared_of(sample: Sample?) -> Frozen<Prepared>? { sample?.prepared }
+
 // For claims, the bytes that it was prepared from.
-pub spec fn sample_bytes(sample: Sample?) -> [u8] { bytes_of(sample?.prepared) }
+pub spec fn sample_bytes(sample: Sample?) -> [u8] { bytes_of(prepared_of(sample)) }

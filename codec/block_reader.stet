@@ -71,24 +71,25 @@ pub fn BlockReader.new(
   window_size: WindowSize,
   depth: Depth,
   total_size: Size? = none,
-  sample: Frozen<Prepared>? = none,
+  maybe_prepared: Frozen<Prepared>? = none,
 ) -> BlockReader {
   claim never panics
   claim result.is_ready_for(total_size else 0)
     and (total_size is not none or result.tables is :long(_))
   claim result.window.size == window_size and result.depth() == depth
-  claim result.window.starts_after(bytes_of(sample)) and result.model.beliefs() == first_beliefs()
+  claim result.window.starts_after(bytes_of(maybe_prepared))
+    and result.model.beliefs() == first_beliefs()
 
-  count = chained_place_count(total_size, sample) else {
+  count = chained_place_count(total_size, maybe_prepared) else {
     // A long text pays for recording as much of the sample as is in the window.
-    window = Window.new(window_size, bytes_of(sample))
+    window = Window.new(window_size, bytes_of(maybe_prepared))
     var rings = Rings.new(depth)
     record_places(edit rings, window.text, context_size)
     return BlockReader { window, tables: :long(rings), model: new_model() }
   }
 
-  window = Window.keeping_all(window_size, bytes_of(sample))
-  tables: ReaderTables = if sample is some(prepared) {
+  window = Window.keeping_all(window_size, bytes_of(maybe_prepared))
+  tables: ReaderTables = if maybe_prepared is some(prepared) {
     var layers = Layers.new(prepared, depth, count, proof_only(window.text))
     record_places(edit layers, window.text, prepared.end)
     :layered(layers)
@@ -101,8 +102,8 @@ pub fn BlockReader.new(
 
 // How many places a text would put in chains, or none if it needs rings. Chains can't grow, so the
 // text's size has to be known, and its places have to fit their 16 bits.
-fn chained_place_count(total_size: Size?, sample: Frozen<Prepared>?) -> Size? {
-  count = (try total_size) + (sample?.unrecorded_size() else 0)
+fn chained_place_count(total_size: Size?, prepared: Frozen<Prepared>?) -> Size? {
+  count = (try total_size) + (prepared?.unrecorded_size() else 0)
   if context_size + count <= most_places { count } else { none }
 }
 

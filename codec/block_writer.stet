@@ -32,17 +32,21 @@ pub data BlockWriter {
 pub fn BlockWriter.new(
   window_size: WindowSize,
   depth: Depth,
-  sample: Frozen<Prepared>? = none,
+  prepared: Frozen<Prepared>? = none,
 ) -> BlockWriter {
   claim never panics
   claim result.is_new()
   claim result.window.size == window_size and result.depth() == depth
-  claim result.window.starts_after(bytes_of(sample))
+  claim result.window.starts_after(bytes_of(prepared))
   claim result.model.beliefs() == first_beliefs()
 
-  window = Window.new(window_size, bytes_of(sample))
-  prepared = if bytes_of(sample).size <= window_size { sample } else { none }
-  BlockWriter { window, tables: Tables.new(depth), model: new_model(), prepared }
+  window = Window.new(window_size, bytes_of(prepared))
+  BlockWriter {
+    window,
+    tables: Tables.new(depth),
+    model: new_model(),
+    prepared: if bytes_of(prepared).size <= window_size { prepared } else { none },
+  }
 }
 
 // Whether the window's coded text is just a sample, and the tables don't have its places yet.
@@ -50,8 +54,8 @@ pub spec fn BlockWriter.is_unrecorded(self) -> Bool {
   Window { size, text, at } = @window
   @tables.is_blank()
     and context_size <= at <= min(text.size, context_size + size)
-    and if @prepared is some(sample) {
-      sample.starts(text) and at == context_size + sample.bytes.size
+    and if @prepared is some(prepared) {
+      prepared.starts(text) and at == context_size + prepared.bytes.size
     } else {
       true
     }
@@ -120,7 +124,7 @@ pub fn BlockWriter.record_sample(edit self, _first_size: ProofOnly<Size>) {
 
   Window { text, at, .. } = @window
   proof writers_tables.start_blank(@tables, text)
-  if @prepared is some(sample) { @tables.load(sample, proof_only(text), proof_only(end)) }
+  if @prepared is some(prepared) { @tables.load(prepared, proof_only(text), proof_only(end)) }
   for place in (@prepared?.end else context_size)..at {
     // The tables are right at each of these places, and still have room for the first block.
     invariant is_at(@tables, old @tables, text, place, end)

@@ -3,31 +3,31 @@
 
 import ./chains { Chains, most_places }
 import ./contexts { Depth, Place, Places, Table, context_size, has_added, nowhere, table_count }
-import ./prepared { Prepared }
+import ./prepared { Prepared, places_are_latest }
 import ./tokens { Slot }
 
 // `own` has the places that weren't prepared, less `shift`, and `counts` says how many each table
 // has been given.
-pub type Layers { sample: Frozen<Prepared>, own: Chains, counts: Box<[u16; table_count]> }
+pub type Layers { prepared: Frozen<Prepared>, own: Chains, counts: Box<[u16; table_count]> }
   claim every table in 0..table_count { @counts[table] < @own.unused }
 
 // Makes tables for the prepared places, and up to `size` more.
 pub fn Layers.new(
-  take sample: Frozen<Prepared>,
+  take prepared: Frozen<Prepared>,
   depth: Depth,
   size: Size,
   _text: ProofOnly<List<u8>>,
 ) -> Layers {
   require context_size + size <= most_places
-  proved require sample.starts(_text)
-  claim contexts.is_current(result, _text, sample.end)
-  claim result.slot_count() == depth and result.has_room(sample.end, sample.end + size)
+  proved require prepared.starts(_text)
+  claim contexts.is_current(result, _text, prepared.end)
+  claim result.slot_count() == depth and result.has_room(prepared.end, prepared.end + size)
 
-  proof prepared.places_are_latest(sample, _text)
-  Layers { sample, own: Chains.new(depth, context_size + size), counts: Box.of([0; table_count]) }
+  proof places_are_latest(prepared, _text)
+  Layers { prepared, own: Chains.new(depth, context_size + size), counts: Box.of([0; table_count]) }
 }
 
-inline fn Layers.shift(self) -> Size { @sample.end - context_size }
+inline fn Layers.shift(self) -> Size { @prepared.end - context_size }
 
 pub Layers is Places {
   spec fn slot_count(self) -> Int { @own.slot_count() }
@@ -37,7 +37,7 @@ pub Layers is Places {
     if slot < count {
       @own.content(table, slot) + @shift()
     } else {
-      @sample.rows[table].places.get(slot - count) else nowhere
+      @prepared.rows[table].places.get(slot - count) else nowhere
     }
   }
 
@@ -67,7 +67,7 @@ pub Layers is Places {
     if slot < count {
       @own.place_in(table, slot) + @shift()
     } else {
-      @sample.place_in(table, slot - count)
+      @prepared.place_in(table, slot - count)
     }
   }
 }

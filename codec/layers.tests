@@ -9,15 +9,15 @@ type Length = Int where 1 <= it <= 5000
 // Compares layers with rings that were given every place of the sample and of the text after it.
 fn expect_as_rings(sample: [u8], rest: [u8], depth: Depth) {
   text = concat([[u8(0); context_size], sample, rest])
-  ready = Frozen.of(Prepared.new(sample))
-  var layers = Layers.new(ready, depth, text.size - ready.end, proof_only(text))
+  prepared = Frozen.of(Prepared.new(sample))
+  var layers = Layers.new(prepared, depth, text.size - prepared.end, proof_only(text))
   var rings = Rings.new(depth), used = Set<Table>()
   for place in context_size..text.size {
     table = table_of(context_at(text, place))
     used.add(table)
     rings.open(table)
     rings.add(table, place)
-    if place >= ready.end { layers.add(table, place) }
+    if place >= prepared.end { layers.add(table, place) }
   }
 
   for table in used { expect slots_of(layers, table) == slots_of(rings, table) }

@@ -81,6 +81,6 @@ pub inline fn Prepared.place_in(self, table: Table, slot: Size) -> Size {
   @rows[table].places.get(slot) else nowhere
 }
 
-pub fn bytes_of(sample: Frozen<Prepared>?) -> [u8] {
-  if sample is some(prepared) { prepared.bytes } else { [] }
+pub fn bytes_of(maybe_prepared: Frozen<Prepared>?) -> [u8] {
+  if maybe_prepared is some(prepared) { prepared.bytes } else { [] }
 }

@@ -9,6 +9,17 @@ import ./tokens { Beliefs, first_beliefs }
 // A text, and bytes that may be its stream. The sample is empty if there's none.
 pub spec data Encoding { text: List<u8>, options: Options, sample: List<u8>, bytes: List<u8> }
 
+// The id that a stream's header has for this sample. Having none isn't the same as having the id 0,
+// which a real sample can.
+pub spec fn id_of(sample: [u8]) -> u32? {
+  if sample.size == 0 { none } else { crc.crc32_of(0, sample) }
+}
+
+// Whether a stream was written with no sample, or with the same bytes as the reader's sample has.
+pub spec fn samples_agree(writers: [u8], readers: [u8]) -> Bool {
+  writers.size == 0 or writers == readers
+}
+
 // Where an end has got to between blocks, in the text and in the bytes.
 pub spec data Progress { text_size: Int, offset: Int, beliefs: Beliefs, checksum: u32 }
 
@@ -28,6 +39,7 @@ pub spec fn Encoding.is_valid(self) -> Bool {
     and @goes_on_from(first_progress(@options, @sample))
 }
 
+// This is only for a stream that has a sample.
 pub spec fn Encoding.sample_id(self) -> u32 { crc.crc32_of(0, @sample) }
 
 // The text, after the sample and the two zeros that are the first context.

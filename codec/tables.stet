@@ -8,7 +8,7 @@ import ./contexts {
   Depth, Place, Table, agree_before, context_at, context_size, is_current, latest, nowhere, uses,
   table_before, table_count, table_of,
 }
-import ./prepared { Prepared, Row }
+import ./prepared { Prepared, Row, rows_suit }
 import ./rings { Index, Rings, first_capacity, group_size }
 import ./tokens { max_depth, min_length }
 
@@ -77,9 +77,9 @@ pub inline fn Tables.open(edit self, table: Table) {
 
 // Says that `text` is all there will be. Most of its tables then get a cut ring, so that a
 // short page doesn't pay for deep ones. If the text starts with a sample, passing that saves time.
-pub fn Tables.plan_for(edit self, text: [u8], sample: Frozen<Prepared>? = none) {
+pub fn Tables.plan_for(edit self, text: [u8], maybe_prepared: Frozen<Prepared>? = none) {
   proved require @rings.is_new() and @rings.is_uncut() and @is_blank() and text.size < 1 << 24
-  proved require if sample is some(ready) { ready.starts(text) }
+  proved require if maybe_prepared is some(prepared) { prepared.starts(text) }
   claim never panics
   claim @rings.slot_count() == (old @rings).slot_count() and @is_blank()
   claim @have_room_for(text, context_size, text.size)
@@ -87,9 +87,9 @@ pub fn Tables.plan_for(edit self, text: [u8], sample: Frozen<Prepared>? = none) 
   if @rings.depth() <= group_size { return }
 
   var counts = [u32(0); table_count], used = List<Table>()
-  if sample is some(ready) {
-    proof prepared.rows_suit(ready, text)
-    for table, row in ready.rows {
+  if maybe_prepared is some(prepared) {
+    proof rows_suit(prepared, text)
+    for table, row in prepared.rows {
       invariant every other in used { counts[other] > 0 and other < table }
 
       if not row.places.is_empty() { used.push(table) }
@@ -97,7 +97,7 @@ pub fn Tables.plan_for(edit self, text: [u8], sample: Frozen<Prepared>? = none) 
     }
   }
 
-  for place in (sample?.end else context_size)..text.size {
+  for place in (maybe_prepared?.end else context_size)..text.size {
     // A row's count stops at the greatest depth, which is far more than a group.
     invariant every other in 0..table_count {
       min(uses(text, place, other), max_depth) <= counts[other] <= uses(text, place, other)
@@ -121,31 +121,36 @@ pub fn Tables.plan_for(edit self, text: [u8], sample: Frozen<Prepared>? = none) 
 }
 
 // Gives blank tables a sample's prepared places.
-pub fn Tables.load(edit self, sample: Prepared, _text: ProofOnly<List<u8>>, _end: ProofOnly<Int>) {
-  proved require @is_blank() and sample.starts(_text)
-  proved require sample.end <= _end and @have_room_for(_text, context_size, _end)
+pub fn Tables.load(
+  edit self,
+  prepared: Prepared,
+  _text: ProofOnly<List<u8>>,
+  _end: ProofOnly<Int>,
+) {
+  proved require @is_blank() and prepared.starts(_text)
+  proved require prepared.end <= _end and @have_room_for(_text, context_size, _end)
   claim never panics
-  claim @have_recorded(_text, sample.end) and @have_room_for(_text, sample.end, _end)
+  claim @have_recorded(_text, prepared.end) and @have_room_for(_text, prepared.end, _end)
   claim @rings.slot_count() == (old @rings).slot_count()
     and @rings.is_uncut() == (old @rings).is_uncut()
 
-  proof prepared.rows_suit(sample, _text)
-  for table, row in sample.rows {
-    invariant is_loaded_to(old self, self, _text, sample.end, table)
+  proof rows_suit(prepared, _text)
+  for table, row in prepared.rows {
+    invariant is_loaded_to(old self, self, _text, prepared.end, table)
 
     count = min(row.places.size, @rings.depth())
     if count == 0 { continue }
 
     spec unopened = self
     @open(table)
-    proof opening_keeps_loaded(old self, unopened, self, _text, sample.end, table)
-    proof contexts.uses_grow(_text, sample.end, _end, table)
+    proof opening_keeps_loaded(old self, unopened, self, _text, prepared.end, table)
+    proof contexts.uses_grow(_text, prepared.end, _end, table)
     spec unfilled = self
     @fill(table, row.places[..count], row.tags[..count])
-    proof filling_keeps(old self, unfilled, self, _text, sample.end, table, row, count)
+    proof filling_keeps(old self, unfilled, self, _text, prepared.end, table, row, count)
   }
 
-  proof loading_ends(old self, self, _text, sample.end, _end)
+  proof loading_ends(old self, self, _text, prepared.end, _end)
 }
 
 fn Tables.fill(edit self, table: Table, places: [u32], tags: [u8]) {

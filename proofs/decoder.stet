@@ -30,7 +30,7 @@ spec fn Stream.progress(self, waiting: [u8], pushed: [u8]) -> Progress {
 
 spec fn Stream.follows(self, encoding: Encoding, waiting: [u8], pushed: [u8]) -> Bool {
   @options == encoding.options
-    and bytes_of(@sample) == encoding.sample
+    and bytes_of(@prepared) == encoding.sample
     and @text_size <= encoding.text.size
     and waiting.size <= pushed.size
     and waiting == pushed[pushed.size - waiting.size..]
@@ -115,7 +115,7 @@ proof fn block_has_come(
   require if stream.blocks is some(own) {
     blocks.window == own.window
   } else {
-    blocks.window.starts_after(bytes_of(stream.sample))
+    blocks.window.starts_after(bytes_of(stream.prepared))
   }
 
   claim every encoding: Encoding {

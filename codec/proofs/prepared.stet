@@ -22,26 +22,33 @@ proof fn row_ignores_later_text(row: Row, a: [u8], b: [u8], size: Int, end: Int,
 }
 
 // The rows are right for any text that starts with their sample.
-pub proof fn rows_suit(sample: Prepared, text: [u8]) {
-  require sample.starts(text)
+pub proof fn rows_suit(prepared: Prepared, text: [u8]) {
+  require prepared.starts(text)
   claim every table in 0..table_count {
-    row = sample.rows[table]
-    row.is_of(text, sample.end, table)
-      and row.tags.size == row.places.size == min(uses(text, sample.end, table), max_depth)
+    row = prepared.rows[table]
+    row.is_of(text, prepared.end, table)
+      and row.tags.size == row.places.size == min(uses(text, prepared.end, table), max_depth)
   } by {
-    size = context_size + sample.bytes.size
-    row_ignores_later_text(sample.rows[table], [0, 0] + sample.bytes, text, size, sample.end, table)
+    size = context_size + prepared.bytes.size
+    row_ignores_later_text(
+      prepared.rows[table],
+      [0, 0] + prepared.bytes,
+      text,
+      size,
+      prepared.end,
+      table,
+    )
   }
 }
 
-pub proof fn places_are_latest(sample: Prepared, text: [u8]) {
-  require sample.starts(text)
+pub proof fn places_are_latest(prepared: Prepared, text: [u8]) {
+  require prepared.starts(text)
   claim every table in 0..table_count {
     every slot in 0..max_depth {
-      sample.place_in(table, slot) == latest(text, sample.end, table, slot)
+      prepared.place_in(table, slot) == latest(text, prepared.end, table, slot)
     }
   } by {
-    rows_suit(sample, text)
-    contexts.slot_is_used(text, sample.end, table, slot)
+    rows_suit(prepared, text)
+    contexts.slot_is_used(text, prepared.end, table, slot)
   }
 }
