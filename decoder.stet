@@ -29,9 +29,13 @@ pub fn needed_sample(stream: [u8]) -> u32? fails DecodeError {
   claim every encoding: Encoding {
     if encoding.is_valid() and stream.is_prefix_of(encoding.bytes) {
       if encoding.sample.size == 0 {
-        if stream.size >= 6 { succeeds and result is none } else { fails :truncated }
+        if stream.size >= format.header_size_without_sample {
+          succeeds and result is none
+        } else {
+          fails :truncated
+        }
       } else {
-        if stream.size >= 10 {
+        if stream.size >= format.header_size_with_sample {
           succeeds and result == encoding.sample_id()
         } else {
           fails :truncated
@@ -68,17 +72,18 @@ pub unique type Decoder {
       and blocks.window.text.size + 4 * rings.size() <= ceiling(stream.options)
   }
   claim every encoding: Encoding {
-    if may_be(encoding, @pushed, @max_bytes, bytes_of(@prepared)) {
+    if is_readable_start(encoding, @pushed, @max_bytes, bytes_of(@prepared)) {
       @stage.follows(encoding, @input.buffered(), @pushed, @returned)
     }
   }
   claim every encoding: Encoding {
-    if needs_another(encoding, @pushed, bytes_of(@prepared)) {
+    if needs_another_sample(encoding, @pushed, bytes_of(@prepared)) {
       @returned.size == 0
         and if @stage is :starting {
           @input.buffered() == @pushed
         } else {
-          @stage == :failed(:needs_sample(encoding.sample_id())) and @pushed.size >= 10
+          @stage == :failed(:needs_sample(encoding.sample_id()))
+            and @pushed.size >= format.header_size_with_sample
         }
     }
   }
@@ -89,24 +94,6 @@ pub spec fn Decoder.has_ended(self) -> Bool { @stage is :ended }
 
 // Whether `next` has no more text to return from the input so far.
 pub spec fn Decoder.is_drained(self) -> Bool { @stage.is_drained(@input.buffered()) }
-
-// Whether the input so far is the start of this stream, its text isn't too large, and it was
-// written with this sample or with none.
-spec fn may_be(encoding: Encoding, pushed: [u8], max_bytes: Int, sample: [u8]) -> Bool {
-  encoding.is_valid()
-    and pushed.is_prefix_of(encoding.bytes)
-    and encoding.text.size <= max_bytes
-    and samples_agree(encoding.sample, sample)
-}
-
-// Whether the input so far is the start of this stream, and that has a sample whose id isn't this
-// one's. `sample` is empty if the reader has none.
-spec fn needs_another(encoding: Encoding, pushed: [u8], sample: [u8]) -> Bool {
-  encoding.is_valid()
-    and pushed.is_prefix_of(encoding.bytes)
-    and encoding.sample.size > 0
-    and id_of(sample) != id_of(encoding.sample)
-}
 
 type Stage = starting | reading(Stream) | ended | failed(DecodeError)
 
@@ -216,15 +203,17 @@ pub fn Decoder.next(edit self) -> List<u8>? fails DecodeError {
     and identical(@prepared, old @prepared)
   claim if succeeds { @returned == old @returned + (result else []) }
   claim @returned.size <= @max_bytes
-  claim if succeeds and result is some(block) { 0 < block.size <= 128 * 1024 }
+  claim if succeeds and result is some(block) { 0 < block.size <= format.max_block_size }
 
   // It never waits for more than a block of input.
-  claim if succeeds and result is none { @input.size() < 13 + 128 * 1024 }
+  claim if succeeds and result is none {
+    @input.size() < format.block_header_size + format.max_block_size
+  }
 
   // A valid stream is never refused, and gives just its own text. All of that comes out once the
   // whole stream is in.
   claim every encoding: Encoding {
-    if may_be(encoding, @pushed, @max_bytes, @sample_bytes()) {
+    if is_readable_start(encoding, @pushed, @max_bytes, @sample_bytes()) {
       succeeds
         and @returned.is_prefix_of(encoding.text)
         and (result is not none or (@stage is :ended) == (@pushed == encoding.bytes))
@@ -234,9 +223,9 @@ pub fn Decoder.next(edit self) -> List<u8>? fails DecodeError {
 
   // Without the sample that it needs, a stream gives no text, and fails once its header is in.
   claim every encoding: Encoding {
-    if needs_another(encoding, @pushed, @sample_bytes()) {
+    if needs_another_sample(encoding, @pushed, @sample_bytes()) {
       @returned.size == 0
-        and if @pushed.size >= 10 {
+        and if @pushed.size >= format.header_size_with_sample {
           fails :needs_sample(encoding.sample_id())
         } else {
           succeeds and result is none
@@ -255,7 +244,7 @@ pub fn Decoder.finish(take self) fails DecodeError {
   claim if @stage is :failed(error) { fails error }
   claim if @has_ended() { succeeds == @input.is_empty() }
   claim every encoding: Encoding {
-    if may_be(encoding, @pushed, @max_bytes, @sample_bytes()) {
+    if is_readable_start(encoding, @pushed, @max_bytes, @sample_bytes()) {
       if @pushed == encoding.bytes {
         succeeds and @returned == encoding.text
       } else {
@@ -322,7 +311,7 @@ fn Stage.advance(
   }
 
   claim every encoding: Encoding {
-    if may_be(encoding, pushed, max_bytes, bytes_of(prepared))
+    if is_readable_start(encoding, pushed, max_bytes, bytes_of(prepared))
         and (old self).follows(encoding, (old input).buffered(), pushed, _returned) {
       succeeds
         and @follows(encoding, input.buffered(), pushed, _returned + out[old out.size..])
@@ -331,10 +320,10 @@ fn Stage.advance(
   }
 
   claim every encoding: Encoding {
-    if needs_another(encoding, pushed, bytes_of(prepared))
+    if needs_another_sample(encoding, pushed, bytes_of(prepared))
         and old self is :starting
         and (old input).buffered() == pushed {
-      if pushed.size >= 10 {
+      if pushed.size >= format.header_size_with_sample {
         fails :needs_sample(encoding.sample_id())
       } else {
         succeeds and not result and self is :starting and input.buffered() == pushed
@@ -372,7 +361,7 @@ fn read_stream_header(
   claim if succeeds and result is none { identical(input, old input) }
 
   claim every encoding: Encoding {
-    if may_be(encoding, _pushed, encoding.text.size, bytes_of(prepared))
+    if is_readable_start(encoding, _pushed, encoding.text.size, bytes_of(prepared))
         and (old input).buffered() == _pushed {
       succeeds
         and if result is some(stream) {
@@ -384,8 +373,9 @@ fn read_stream_header(
   }
 
   claim every encoding: Encoding {
-    if needs_another(encoding, _pushed, bytes_of(prepared)) and (old input).buffered() == _pushed {
-      if _pushed.size >= 10 {
+    if needs_another_sample(encoding, _pushed, bytes_of(prepared))
+        and (old input).buffered() == _pushed {
+      if _pushed.size >= format.header_size_with_sample {
         fails :needs_sample(encoding.sample_id())
       } else {
         succeeds and result is none
@@ -437,13 +427,13 @@ fn Stream.read_block(
   claim if succeeds and result is not none {
     out[..old out.size] == old out
       and @checksum == frame.next_checksum(old @checksum, out[old out.size..])
-      and (old input).buffered().le32(9) == @checksum
+      and (old input).buffered().le32(format.checksum_offset) == @checksum
   }
 
   spec first = old self
   spec waiting = (old input).buffered()
   claim every encoding: Encoding {
-    if may_be(encoding, _pushed, max_bytes, encoding.sample)
+    if is_readable_start(encoding, _pushed, max_bytes, encoding.sample)
         and first.follows(encoding, waiting, _pushed) {
       succeeds
         and if result is some(size) {

@@ -12,14 +12,14 @@ pub fn move_page(stored: [u8], from: Sample?, to: Sample?) -> List<u8> fails Dec
 
   // No page is replaced by one with other text, even if the two samples have the same id.
   claim every encoding: Encoding {
-    if may_be(encoding, stored, system.no_limit, sample_bytes(from)) and succeeds {
+    if is_readable_start(encoding, stored, system.no_limit, sample_bytes(from)) and succeeds {
       result == stored or is_moved(encoding, result, to)
     }
   }
 
   // A page with the old sample, or none, is moved.
   claim every encoding: Encoding {
-    if may_be(encoding, stored, system.no_limit, sample_bytes(from))
+    if is_readable_start(encoding, stored, system.no_limit, sample_bytes(from))
         and id_of(encoding.sample) != id_of(sample_bytes(to)) {
       if stored == encoding.bytes {
         succeeds and is_moved(encoding, result, to)
@@ -31,7 +31,7 @@ pub fn move_page(stored: [u8], from: Sample?, to: Sample?) -> List<u8> fails Dec
 
   // One with the new sample is left alone, whatever the old one is.
   claim every encoding: Encoding {
-    if may_be(encoding, stored, system.no_limit, encoding.sample)
+    if is_readable_start(encoding, stored, system.no_limit, encoding.sample)
         and encoding.sample == sample_bytes(to) {
       write_again never called
         and if stored == encoding.bytes { succeeds and result == stored } else { fails :truncated }
@@ -39,9 +39,13 @@ pub fn move_page(stored: [u8], from: Sample?, to: Sample?) -> List<u8> fails Dec
   }
 
   claim every encoding: Encoding {
-    if needs_another(encoding, stored, sample_bytes(from))
-        and needs_another(encoding, stored, sample_bytes(to)) {
-      if stored.size >= 10 { fails :needs_sample(encoding.sample_id()) } else { fails :truncated }
+    if needs_another_sample(encoding, stored, sample_bytes(from))
+        and needs_another_sample(encoding, stored, sample_bytes(to)) {
+      if stored.size >= format.header_size_with_sample {
+        fails :needs_sample(encoding.sample_id())
+      } else {
+        fails :truncated
+      }
     }
   }
 
@@ -94,7 +98,7 @@ fn read_through(stored: [u8], sample: Sample?) fails DecodeError {
   claim never panics
   claim terminates
   claim every encoding: Encoding {
-    if may_be(encoding, stored, system.no_limit, sample_bytes(sample)) {
+    if is_readable_start(encoding, stored, system.no_limit, sample_bytes(sample)) {
       if stored == encoding.bytes { succeeds } else { fails :truncated }
     }
   }
@@ -112,7 +116,7 @@ fn write_again(stored: [u8], options: Options, from: Sample?, to: Sample?) -> Li
   claim terminates
   claim if succeeds { is_stored_with(result, to) }
   claim every encoding: Encoding {
-    if may_be(encoding, stored, system.no_limit, sample_bytes(from))
+    if is_readable_start(encoding, stored, system.no_limit, sample_bytes(from))
         and encoding.options == options {
       if stored == encoding.bytes {
         succeeds and is_moved(encoding, result, to)
@@ -123,7 +127,8 @@ fn write_again(stored: [u8], options: Options, from: Sample?, to: Sample?) -> Li
   }
 
   claim every encoding: Encoding {
-    if needs_another(encoding, stored, sample_bytes(from)) and stored.size >= 10 {
+    if needs_another_sample(encoding, stored, sample_bytes(from))
+        and stored.size >= format.header_size_with_sample {
       fails :needs_sample(encoding.sample_id())
     }
   }
@@ -163,7 +168,7 @@ fn PageReader.next(edit self) -> List<u8>? fails DecodeError {
 
   claim if succeeds and result is some(text) { text.size > 0 }
   claim every encoding: Encoding {
-    if may_be(encoding, @stored, system.no_limit, @decoder.sample_bytes()) {
+    if is_readable_start(encoding, @stored, system.no_limit, @decoder.sample_bytes()) {
       if succeeds {
         result is not none or (@stored == encoding.bytes and @decoder.returned == encoding.text)
       } else {
@@ -173,7 +178,8 @@ fn PageReader.next(edit self) -> List<u8>? fails DecodeError {
   }
 
   claim every encoding: Encoding {
-    if needs_another(encoding, @stored, @decoder.sample_bytes()) and @stored.size >= 10 {
+    if needs_another_sample(encoding, @stored, @decoder.sample_bytes())
+        and @stored.size >= format.header_size_with_sample {
       fails :needs_sample(encoding.sample_id())
     }
   }

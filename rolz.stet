@@ -10,12 +10,15 @@ import system
 import ./codec/block_reader { BlockReader, Meant }
 import ./codec/block_writer { BlockWriter }
 import ./codec/contexts { context_size }
+import ./codec/format
 import ./codec/frame
 import ./codec/prepared { Prepared, bytes_of }
 import ./codec/rings { most_size }
 import ./codec/rules { Source }
 import ./codec/search { lookahead }
-import ./codec/stream_rules { Encoding, Progress, first_progress, id_of, samples_agree }
+import ./codec/stream_rules {
+  Encoding, Progress, first_progress, id_of, is_readable_start, needs_another_sample,
+}
 import ./codec/tokens { Beliefs }
 import ./codec/window { most_kept }
 
@@ -61,14 +64,18 @@ pub fn decompress(
   claim terminates
   claim if succeeds { result.size <= max_bytes }
   claim every encoding: Encoding {
-    if may_be(encoding, bytes, max_bytes, sample_bytes(sample)) {
+    if is_readable_start(encoding, bytes, max_bytes, sample_bytes(sample)) {
       if bytes == encoding.bytes { succeeds and result == encoding.text } else { fails :truncated }
     }
   }
 
   claim every encoding: Encoding {
-    if needs_another(encoding, bytes, sample_bytes(sample)) {
-      if bytes.size >= 10 { fails :needs_sample(encoding.sample_id()) } else { fails :truncated }
+    if needs_another_sample(encoding, bytes, sample_bytes(sample)) {
+      if bytes.size >= format.header_size_with_sample {
+        fails :needs_sample(encoding.sample_id())
+      } else {
+        fails :truncated
+      }
     }
   }
 

@@ -112,3 +112,26 @@ pub spec fn Encoding.has_block(self, now: Progress, header: BlockHeader, beliefs
       beliefs,
     )
 }
+
+// Whether the input is the start, or all, of a valid stream that this reader has to accept. Its
+// text is within `max_bytes`, and the reader has any sample that it needs.
+pub spec fn is_readable_start(
+  encoding: Encoding,
+  input: [u8],
+  max_bytes: Int,
+  sample: [u8],
+) -> Bool {
+  encoding.is_valid()
+    and input.is_prefix_of(encoding.bytes)
+    and encoding.text.size <= max_bytes
+    and samples_agree(encoding.sample, sample)
+}
+
+// Whether the input is the start, or all, of a valid stream that has a sample, and the reader has
+// none or one with another id.
+pub spec fn needs_another_sample(encoding: Encoding, input: [u8], sample: [u8]) -> Bool {
+  encoding.is_valid()
+    and input.is_prefix_of(encoding.bytes)
+    and encoding.sample.size > 0
+    and id_of(sample) != id_of(encoding.sample)
+}
