@@ -1,56 +1,6 @@
+// The public reader. Its inner steps are in decoding/.
+
 part of rolz
-
-// An offset counts from the start of the compressed stream.
-pub type DecodeError =
-  | not_rolz
-  | truncated
-  | damaged(offset: Size)
-  | trailing_bytes(offset: Size)
-  | too_large(max_bytes: Size)
-  | needs_sample(id: u32)
-
-DecodeError is Shown {
-  fn text(self) -> Text {
-    match self {
-      :not_rolz => "this doesn't start as a rolz stream does"
-      :truncated => "the compressed data is cut short"
-      :damaged(offset) => "the block at byte {offset} is damaged"
-      :trailing_bytes(offset) => "there's more data after the last block, at byte {offset}"
-      :too_large(max_bytes) => "the data expands to more than max_bytes, which is {max_bytes}"
-      :needs_sample(id) => "this needs the sample whose id is {id} (0x{id.hex(8)})"
-    }
-  }
-}
-
-// Returns the id of the sample that a stream needs, or none if it needs none. The stream's first 16
-// bytes are always enough, and nothing after its header is checked.
-pub fn needed_sample(stream: [u8]) -> u32? fails DecodeError {
-  claim never panics
-  claim every encoding: Encoding {
-    if encoding.is_valid() and stream.is_prefix_of(encoding.bytes) {
-      if encoding.sample.size == 0 {
-        if stream.size >= format.header_size_without_sample {
-          succeeds and result is none
-        } else {
-          fails :truncated
-        }
-      } else {
-        if stream.size >= format.header_size_with_sample {
-          succeeds and result == encoding.sample_id()
-        } else {
-          fails :truncated
-        }
-      }
-    }
-  }
-
-  header = stream_header_in(stream) else fail :truncated
-  header.sample_id
-}
-
-fn stream_header_in(bytes: [u8]) -> frame.StreamHeader? fails DecodeError {
-  frame.parse_stream_header(bytes) catch _ { fail :not_rolz }
-}
 
 // Decompresses bytes that arrive in pieces. `push` each piece, call `next` until it returns none,
 // and call `finish` after the last piece.
@@ -94,69 +44,6 @@ pub spec fn Decoder.has_ended(self) -> Bool { @stage is :ended }
 
 // Whether `next` has no more text to return from the input so far.
 pub spec fn Decoder.is_drained(self) -> Bool { @stage.is_drained(@input.buffered()) }
-
-type Stage = starting | reading(Stream) | ended | failed(DecodeError)
-
-// `prepared` is the sample that it was written with. `blocks` is made at the first block, which
-// shows whether the text is short.
-type Stream {
-  options: Options,
-  prepared: Frozen<Prepared>?,
-  blocks: BlockReader? = none,
-  checksum: u32,
-  text_size: Size = 0,
-}
-
-fn Stream.new(options: Options, take prepared: Frozen<Prepared>?) -> Stream {
-  checksum = frame.first_checksum(options, prepared?.label)
-  Stream { options, prepared, checksum }
-}
-
-spec fn Stage.is_ready(self, max_bytes: Int) -> Bool {
-  if self is :reading(stream) { stream.is_ready(max_bytes) } else { true }
-}
-
-spec fn Stream.is_ready(self, max_bytes: Int) -> Bool {
-  @text_size <= max_bytes
-    and if @blocks is some(blocks) {
-      blocks.tables is :long(_)
-        and blocks.is_ready_for(0)
-        and blocks.window.size == frame.window_size(@options)
-        and blocks.depth() == frame.depth(@options)
-        and blocks.window.at <= most_coded(@options)
-    } else {
-      true
-    }
-}
-
-spec fn Stage.is_drained(self, waiting: [u8]) -> Bool {
-  match self {
-    :starting => lacks_header(waiting)
-    :reading(stream) => lacks_block(waiting, stream.options)
-    :ended | :failed(_) => true
-  }
-}
-
-spec fn lacks_header(waiting: [u8]) -> Bool {
-  frame.parse_stream_header(waiting) returns header and header is none
-}
-
-// Whether some of the next block has yet to arrive.
-spec fn lacks_block(waiting: [u8], options: Options) -> Bool {
-  start = frame.block_header_size
-  waiting.size < start
-    or (frame.parse_block_header(waiting[..start], frame.full_block_size(options)) is some(header)
-      and waiting.size < start + header.kinds_size + header.details_size)
-}
-
-// How much more text may be returned.
-spec fn Stage.allowance(self, max_bytes: Int) -> Int {
-  match self {
-    :starting => max_bytes
-    :reading(stream) => max_bytes - stream.text_size
-    :ended | :failed(_) => 0
-  }
-}
 
 // A few bytes can stand for megabytes, so set `max_bytes` if strangers choose the input. The
 // sample is only used if the stream needs one.
@@ -279,198 +166,4 @@ fn Decoder.advance(edit self, edit out: List<u8>) -> Bool fails DecodeError {
 
   @returned = proof_only(@returned + out[old out.size..])
   has_text
-}
-
-fn Stage.advance(
-  edit self,
-  edit input: streams.Buffer,
-  max_bytes: Size,
-  prepared: Frozen<Prepared>?,
-  edit out: List<u8>,
-  pushed: ProofOnly<List<u8>>,
-  _returned: ProofOnly<List<u8>>,
-) -> Bool fails DecodeError {
-  proved require @is_ready(max_bytes)
-  claim never panics
-  claim terminates
-  claim if old self is :failed(error) { fails error }
-  claim if old self is :ended { succeeds == (old input).is_empty() }
-  claim if succeeds and not result { @is_drained(input.buffered()) }
-  claim if succeeds and (old self).is_drained((old input).buffered()) { not result }
-  claim if succeeds {
-    @is_ready(max_bytes)
-      and out.size + @allowance(max_bytes) <= old out.size + (old self).allowance(max_bytes)
-      and (old out).is_prefix_of(out)
-      and if result {
-        0 < out.size - old out.size <= frame.max_block_size
-          and input.size() < (old input).size()
-          and old self is not :ended
-      } else {
-        out == old out and input.size() < frame.block_header_size + frame.max_block_size
-      }
-  }
-
-  claim every encoding: Encoding {
-    if is_readable_start(encoding, pushed, max_bytes, bytes_of(prepared))
-        and (old self).follows(encoding, (old input).buffered(), pushed, _returned) {
-      succeeds
-        and @follows(encoding, input.buffered(), pushed, _returned + out[old out.size..])
-        and (result or (self is :ended) == (pushed == encoding.bytes))
-    }
-  }
-
-  claim every encoding: Encoding {
-    if needs_another_sample(encoding, pushed, bytes_of(prepared))
-        and old self is :starting
-        and (old input).buffered() == pushed {
-      if pushed.size >= format.header_size_with_sample {
-        fails :needs_sample(encoding.sample_id())
-      } else {
-        succeeds and not result and self is :starting and input.buffered() == pushed
-      }
-    }
-  }
-
-  if self is :failed(error) { fail error }
-  if self is :starting {
-    self = :reading(read_stream_header(edit input, prepared, pushed) else return false)
-  }
-
-  if edit self is :reading(stream) {
-    size = stream.read_block(edit input, max_bytes, edit out, pushed) else return false
-    if size < frame.full_block_size(stream.options) { self = :ended }
-    if size > 0 { return true }
-  }
-
-  if not input.is_empty() { fail :trailing_bytes(input.position()) }
-  false
-}
-
-// Returns none, and takes no input, until the whole header has arrived.
-fn read_stream_header(
-  edit input: streams.Buffer,
-  prepared: Frozen<Prepared>?,
-  _pushed: ProofOnly<List<u8>>,
-) -> Stream? fails DecodeError {
-  claim if succeeds { (result is none) == lacks_header((old input).buffered()) }
-
-  claim if succeeds and result is some(stream) {
-    stream.blocks is none and stream.text_size == 0 and input.size() < (old input).size()
-  }
-
-  claim if succeeds and result is none { identical(input, old input) }
-
-  claim every encoding: Encoding {
-    if is_readable_start(encoding, _pushed, encoding.text.size, bytes_of(prepared))
-        and (old input).buffered() == _pushed {
-      succeeds
-        and if result is some(stream) {
-          stream.follows(encoding, input.buffered(), _pushed)
-        } else {
-          _pushed.size < encoding.bytes.size
-        }
-    }
-  }
-
-  claim every encoding: Encoding {
-    if needs_another_sample(encoding, _pushed, bytes_of(prepared))
-        and (old input).buffered() == _pushed {
-      if _pushed.size >= format.header_size_with_sample {
-        fails :needs_sample(encoding.sample_id())
-      } else {
-        succeeds and result is none
-      }
-    }
-  }
-
-  header = try stream_header_in(input.buffered())
-  if header.sample_id is some(id) and prepared?.label.id != id { fail :needs_sample(id) }
-
-  input.skip(header.size())
-  Stream.new(header.options, if header.sample_id is none { none } else { prepared })
-}
-
-// Appends a block's text to `out`, and returns its size. Returns none, and takes no input, until
-// the whole block has arrived.
-fn Stream.read_block(
-  edit self,
-  edit input: streams.Buffer,
-  max_bytes: Size,
-  edit out: List<u8>,
-  _pushed: ProofOnly<List<u8>>,
-) -> Size? fails DecodeError {
-  proved require @is_ready(max_bytes)
-  claim never panics
-  claim terminates
-  claim @options == old @options
-  claim if fails { out == old out }
-  claim if succeeds {
-    (result is none) == lacks_block((old input).buffered(), @options)
-  }
-
-  claim if succeeds and result is none {
-    out == old out
-      and identical(self, old self)
-      and identical(input, old input)
-      and input.size() < frame.block_header_size + frame.max_block_size
-  }
-
-  claim if succeeds and result is some(size) {
-    out.size == old out.size + size
-      and size <= frame.max_block_size
-      and @text_size == old @text_size + size <= max_bytes
-      and input.size() < (old input).size()
-      and (size < frame.full_block_size(@options) or @is_ready(max_bytes))
-  }
-
-  // No text comes out unless it has the checksum that's in its block's header.
-  claim if succeeds and result is not none {
-    out[..old out.size] == old out
-      and @checksum == frame.next_checksum(old @checksum, out[old out.size..])
-      and (old input).buffered().le32(format.checksum_offset) == @checksum
-  }
-
-  spec first = old self
-  spec waiting = (old input).buffered()
-  claim every encoding: Encoding {
-    if is_readable_start(encoding, _pushed, max_bytes, encoding.sample)
-        and first.follows(encoding, waiting, _pushed) {
-      succeeds
-        and if result is some(size) {
-          @has_read(encoding, size, input.buffered(), _pushed)
-            and out == old out + encoding.text[first.text_size..@text_size]
-        } else {
-          _pushed.size < encoding.bytes.size
-        }
-    }
-  }
-
-  damaged = DecodeError.damaged(input.position())
-  bytes = input.buffered()
-  kinds_start = frame.block_header_size
-  header_bytes = try bytes.slice(0, kinds_start)
-  header = frame.parse_block_header(header_bytes, frame.full_block_size(@options)) else fail damaged
-  if header.size > max_bytes - @text_size { fail :too_large(max_bytes) }
-
-  details_start = kinds_start + header.kinds_size
-  end = details_start + header.details_size
-  details = try bytes.slice(details_start, end)
-
-  if @blocks is none {
-    total_size = if header.size < frame.full_block_size(@options) { header.size } else { none }
-    @blocks =
-      BlockReader.new(frame.window_size(@options), frame.depth(@options), total_size, @prepared)
-  }
-
-  edit blocks = @blocks else panic("it was just made")
-  proof block_has_come(first, waiting, _pushed, header, blocks)
-  blocks.decode(header.size, bytes[kinds_start..details_start], details) catch _ { fail damaged }
-  text = blocks.window.text.last_items(header.size)
-  @checksum = frame.next_checksum(@checksum, text)
-  if @checksum != header.checksum { fail damaged }
-
-  @text_size += text.size
-  input.skip(end)
-  out.extend(text)
-  text.size
 }

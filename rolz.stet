@@ -2,7 +2,9 @@
 
 pub module
 
-part sample, encoder, decoder, move, proofs/encoder, proofs/decoder
+part sample, errors, header, encoder, decoder, move
+part decoding/stage, decoding/stream
+part proofs/encoder, proofs/decoder
 
 import crc
 import streams
