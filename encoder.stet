@@ -7,7 +7,6 @@ pub unique type Encoder {
   blocks: BlockWriter,
   checksum: u32,
   has_header: Bool = false,
-  has_block: Bool = false,
 
   // For claims, all that it has been given, and all that it has appended to any `out`.
   pub readonly given: ProofOnly<List<u8>> = proof_only([]),
@@ -18,9 +17,10 @@ pub unique type Encoder {
   } else {
     @written.size == 0 and is_at_start(@given, @options, bytes_of(@prepared), @blocks, @checksum)
   }
-  claim is_set_up(@blocks, @options) and @blocks.tables.rings.is_uncut()
+  claim is_set_up(@blocks, @options)
+    and @blocks.tables.rings.is_uncut()
+    and @blocks.is_between_blocks()
   claim @blocks.window.waiting_size() < frame.full_block_size(@options) + lookahead
-  claim if @has_block { @blocks.has_recorded() } else { @blocks.is_new() }
   // A slot takes 4 bytes for its place and 1 for its tag.
   claim @blocks.window.text.size + 5 * @blocks.tables.rings.size() <= ceiling(@options)
 
@@ -67,7 +67,7 @@ pub fn Encoder.write(edit self, bytes: [u8], edit out: List<u8>) {
     invariant is_set_up(@blocks, @options)
       and @blocks.tables.rings.is_uncut()
       and taken <= bytes.size
-    invariant if @has_block { @blocks.has_recorded() } else { @blocks.is_new() }
+    invariant @blocks.is_between_blocks()
     invariant min(taken, lookahead) <= @blocks.window.waiting_size() < full_size + lookahead
 
     // What's written is always the start of a valid stream of what has been taken.
@@ -91,9 +91,8 @@ pub fn Encoder.write(edit self, bytes: [u8], edit out: List<u8>) {
     @given = proof_only(@given + piece)
     taken += piece.size
     if @blocks.window.waiting_size() == full_size + lookahead {
-      if not @has_block { @blocks.record_sample(proof_only(full_size)) }
       spec (blocks, checksum, out_size) = (@blocks, @checksum, out.size)
-      write_block(edit @blocks, edit @checksum, full_size, edit out)
+      write_block(edit @blocks, edit @checksum, full_size, is_last: false, edit out)
       proof full_block_goes_on(
         @written,
         @given,
@@ -106,7 +105,6 @@ pub fn Encoder.write(edit self, bytes: [u8], edit out: List<u8>) {
         @checksum,
       )
       @written = proof_only(@written + out[out_size..])
-      @has_block = true
     }
   }
 }
@@ -127,17 +125,11 @@ pub fn Encoder.finish(take self, edit out: List<u8>) {
 
   // These are only read ahead, and never coded.
   @write([u8(0); lookahead], edit out)
-  spec (written, given, unplanned, last_checksum, out_size) =
+  spec (written, given, before, last_checksum, out_size) =
     (@written, @given, @blocks, @checksum, out.size)
-  var Encoder { blocks, checksum, has_block, .. } = take self
+  var Encoder { blocks, checksum, .. } = take self
   size = blocks.window.waiting_size() - lookahead
-  if not has_block {
-    blocks.plan_for_only(size)
-    blocks.record_sample(proof_only(size))
-  }
-
-  spec planned = blocks
-  write_block(edit blocks, edit checksum, size, edit out)
+  write_block(edit blocks, edit checksum, size, is_last: true, edit out)
 
   proof last_block_ends(
     written,
@@ -145,7 +137,7 @@ pub fn Encoder.finish(take self, edit out: List<u8>) {
     text,
     options,
     sample,
-    planned,
+    before,
     last_checksum,
     out[out_size..],
     blocks,
@@ -157,13 +149,14 @@ fn write_block(
   edit blocks: BlockWriter,
   edit checksum: u32,
   size: frame.BlockSize,
+  is_last: Bool,
   edit out: List<u8>,
 ) {
-  proved require blocks.is_ready_for(size)
+  proved require blocks.is_between_blocks()
+  proved require blocks.window.at + size + lookahead <= blocks.window.text.size < 1 << 32
   claim never panics
   claim terminates
-  claim blocks.has_recorded()
-    and blocks.tables.rings.is_uncut() == (old blocks).tables.rings.is_uncut()
+  claim blocks.has_recorded() and (is_last or blocks.is_between_blocks())
   claim blocks.window.size == old blocks.window.size and blocks.depth() == (old blocks).depth()
   claim blocks.window.at <= most_kept(blocks.window.size, most_size(blocks.depth())) + size
   claim (old out).is_prefix_of(out)
@@ -172,7 +165,7 @@ fn write_block(
   start = blocks.window.at
   checksum = frame.next_checksum(checksum, blocks.window.text[start..start + size])
 
-  payload = blocks.encode(size)
+  payload = blocks.encode(size, is_last)
   header = frame.BlockHeader {
     size,
     kinds_size: payload.kinds.size,

@@ -26,16 +26,16 @@ pub data BlockWriter {
   tables: Tables,
   model: Box<Model>,
   prepared: Frozen<Prepared>?,
+  has_set_up_tables: Bool = false,
 }
 
-// If there's a sample, call `record_sample` just before the first block.
 pub fn BlockWriter.new(
   window_size: WindowSize,
   depth: Depth,
   prepared: Frozen<Prepared>? = none,
 ) -> BlockWriter {
   claim never panics
-  claim result.is_new()
+  claim result.is_new() and result.is_between_blocks()
   claim result.window.size == window_size and result.depth() == depth
   claim result.window.starts_after(bytes_of(prepared))
   claim result.model.beliefs() == first_beliefs()
@@ -70,6 +70,11 @@ pub spec fn BlockWriter.has_recorded(self) -> Bool {
     and @tables.have_recorded(@window.text, @window.at)
 }
 
+// Whether it can take another block. It can't after a last one, whose rings may have been cut.
+pub spec fn BlockWriter.is_between_blocks(self) -> Bool {
+  if @has_set_up_tables { @has_recorded() and @tables.rings.is_uncut() } else { @is_new() }
+}
+
 pub spec fn BlockWriter.depth(self) -> Int { @tables.rings.slot_count() }
 
 // The text, up to the end of the latest block.
@@ -92,6 +97,7 @@ pub fn BlockWriter.add_text(edit self, bytes: [u8]) {
   claim identical(@tables, old @tables) and identical(@model, old @model)
   claim if (old self).has_recorded() { @has_recorded() }
   claim if (old self).is_new() { @is_new() }
+  claim @has_set_up_tables == old @has_set_up_tables
 
   @window.text.extend(bytes)
   proof if (old self).has_recorded() {
@@ -99,21 +105,61 @@ pub fn BlockWriter.add_text(edit self, bytes: [u8]) {
   }
 }
 
-// Says that the first block, of `size` bytes, will be the only one.
-pub fn BlockWriter.plan_for_only(edit self, size: BlockSize) {
-  proved require @is_new() and size <= @window.waiting_size()
-  spec end = old @window.at + size
-  claim never panics
-  claim @is_unrecorded() and @tables.have_room_for(@window.text, context_size, end)
-  claim @window == old @window and identical(@model, old @model) and @depth() == (old self).depth()
+// A block that tokens wouldn't shrink is stored. It has no kinds, and its details are its text.
+pub data Payload { kinds: List<u8>, details: List<u8> }
 
-  text = @window.text[..@window.at + size]
-  @tables.plan_for(text, @prepared)
+// Codes the next `size` bytes of the window's text.
+pub fn BlockWriter.encode(edit self, size: BlockSize, is_last: Bool = false) -> Payload {
+  proved require @is_between_blocks()
+  proved require @window.at + size + lookahead <= @window.text.size < 1 << 32
+  claim never panics
+  claim terminates
+  claim @has_recorded() and (is_last or @is_between_blocks())
+  claim @has_encoded(old self, size, result)
+
+  if not @has_set_up_tables { @set_up_tables(size, is_only_block: is_last) }
+  @encode_block(size)
 }
 
-// Puts the sample's places in the tables. That waits for the first block, since the last ones' tags
-// depend on the text after them, and the tables' shape on whether it's the only block.
-pub fn BlockWriter.record_sample(edit self, _first_size: ProofOnly<Size>) {
+// Whether this is the earlier writer after a block of `size` bytes, which has this payload.
+pub spec fn BlockWriter.has_encoded(
+  self,
+  earlier: BlockWriter,
+  size: Int,
+  payload: Payload,
+) -> Bool {
+  @window.size == earlier.window.size
+    and @depth() == earlier.depth()
+    and @window.has_moved_on(earlier.window, size)
+    and @window.at <= most_kept(@window.size, most_size(@depth())) + size
+    and payload.kinds.size + payload.details.size <= size
+    and @source().is_block(
+      @window.at - size,
+      payload.kinds,
+      payload.details,
+      earlier.model.beliefs(),
+      @model.beliefs(),
+    )
+}
+
+// This waits for the first block, of `size` bytes. The tables' shape depends on whether that's the
+// only one, and the tags of a sample's last places depend on its text.
+pub fn BlockWriter.set_up_tables(edit self, size: BlockSize, is_only_block: Bool) {
+  proved require @is_new() and @window.at + size + lookahead <= @window.text.size < 1 << 32
+  claim never panics
+  claim @has_set_up_tables and @is_ready_for(size) and (is_only_block or @tables.rings.is_uncut())
+  claim @window == old @window and identical(@model, old @model) and @depth() == (old self).depth()
+
+  if is_only_block {
+    @tables.plan_for(@window.text[..@window.at + size], @prepared)
+  }
+
+  @record_sample(proof_only(size))
+  @has_set_up_tables = true
+}
+
+// Puts the sample's places in the tables, if there is a sample.
+fn BlockWriter.record_sample(edit self, _first_size: ProofOnly<Size>) {
   spec end = old @window.at + _first_size
   proved require @is_unrecorded() and _first_size + lookahead <= @window.waiting_size()
   proved require @tables.rings.is_uncut()
@@ -137,27 +183,13 @@ pub fn BlockWriter.record_sample(edit self, _first_size: ProofOnly<Size>) {
   }
 }
 
-// A block that tokens wouldn't shrink is stored. It has no kinds, and its details are its text.
-pub data Payload { kinds: List<u8>, details: List<u8> }
-
-// Codes the next `size` bytes of the window's text.
-pub fn BlockWriter.encode(edit self, size: BlockSize) -> Payload {
+fn BlockWriter.encode_block(edit self, size: BlockSize) -> Payload {
   require @window.at + size + lookahead <= @window.text.size
   proved require @is_ready_for(size)
   claim never panics
   claim terminates
   claim @has_recorded() and @tables.rings.is_uncut() == (old @tables).rings.is_uncut()
-  claim @window.size == old @window.size and @depth() == (old self).depth()
-  claim @window.has_moved_on(old @window, size)
-  claim @window.at <= most_kept(@window.size, most_size(@depth())) + size
-  claim result.kinds.size + result.details.size <= size
-  claim @source().is_block(
-    @window.at - size,
-    result.kinds,
-    result.details,
-    (old @model).beliefs(),
-    @model.beliefs(),
-  )
+  claim @has_encoded(old self, size, result)
 
   if @window.slide(@tables.rings.size()) is some(count) {
     @tables.drop_text(count)

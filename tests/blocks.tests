@@ -32,7 +32,9 @@ fn expect_in_step(
   var stored = List<Bool>(), contexts = Set<Context>()
   for place in 2..reader.window.at { contexts.add(context_at(reader.window.text, place)) }
   writer.window.text.extend(concat([blocks.flatten(), [u8(0); lookahead]]))
-  writer.record_sample(proof_only(0))
+
+  // The first block would do this, and the tables are compared even if there's none.
+  if blocks.is_empty() { writer.set_up_tables(0, is_only_block: false) }
   for block in blocks {
     payload = writer.encode(block.size)
     reader.decode(block.size, payload.kinds, payload.details)
@@ -132,9 +134,7 @@ fn expect_planned_in_step(text: [u8], depth: Depth, is_short: Bool, sample: [u8]
   var reader =
     BlockReader.new(1 << 22, depth, if is_short { text.size } else { none }, prepare(sample))
   writer.add_text(concat([text, [u8(0); lookahead]]))
-  writer.plan_for_only(text.size)
-  writer.record_sample(proof_only(text.size))
-  payload = writer.encode(text.size)
+  payload = writer.encode(text.size, is_last: true)
   reader.decode(text.size, payload.kinds, payload.details)
   all = concat([sample, text])
   expect reader.window.text[2..] == all
