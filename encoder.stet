@@ -12,14 +12,8 @@ pub unique type Encoder {
   pub readonly given: ProofOnly<List<u8>> = proof_only([]),
   pub readonly written: ProofOnly<List<u8>> = proof_only([]),
 }
-  claim if @has_header {
-    has_written(@written, @given, @options, bytes_of(@prepared), @blocks, @checksum)
-  } else {
-    @written.size == 0 and is_at_start(@given, @options, bytes_of(@prepared), @blocks, @checksum)
-  }
-  claim is_set_up(@blocks, @options)
-    and @blocks.tables.rings.is_uncut()
-    and @blocks.is_between_blocks()
+  claim if @has_header { @state().is_on_track() } else { @state().is_at_start() }
+  claim is_set_up(@blocks, @options) and @blocks.is_between_blocks()
   claim @blocks.window.waiting_size() < frame.full_block_size(@options) + lookahead
   // A slot takes 4 bytes for its place and 1 for its tag.
   claim @blocks.window.text.size + 5 * @blocks.tables.rings.size() <= ceiling(@options)
@@ -52,60 +46,17 @@ pub fn Encoder.write(edit self, bytes: [u8], edit out: List<u8>) {
   claim @has_header and @given == old @given + bytes
   claim (old out).is_prefix_of(out) and @written == old @written + out[old out.size..]
 
-  if not @has_header {
-    header = frame.stream_header(frame.header_for(@options, @prepared?.label))
-    out.extend(header)
-    @written = proof_only(header)
-    @has_header = true
-  }
+  if not @has_header { @write_header(edit out) }
 
-  // A block waits for the bytes that its search reads ahead, so that it sees the same ones however
-  // they arrive.
-  full_size = frame.full_block_size(@options)
   var taken: Size = 0
   while taken < bytes.size {
-    invariant is_set_up(@blocks, @options)
-      and @blocks.tables.rings.is_uncut()
-      and taken <= bytes.size
-    invariant @blocks.is_between_blocks()
-    invariant min(taken, lookahead) <= @blocks.window.waiting_size() < full_size + lookahead
-
-    // What's written is always the start of a valid stream of what has been taken.
-    invariant has_written(@written, @given, @options, bytes_of(@prepared), @blocks, @checksum)
-      and @given == old @given + bytes[..taken]
+    invariant @has_header and taken <= bytes.size and @given == old @given + bytes[..taken]
+    invariant min(taken, lookahead) <= @blocks.window.waiting_size()
     decreases bytes.size - taken
 
-    piece = bytes[taken..].first_items(full_size + lookahead - @blocks.window.waiting_size())
-    spec without_piece = @blocks
-    @blocks.add_text(piece)
-    proof text_can_wait(
-      @written,
-      @given,
-      piece,
-      @options,
-      bytes_of(@prepared),
-      without_piece,
-      @blocks,
-      @checksum,
-    )
-    @given = proof_only(@given + piece)
+    piece = bytes[taken..].first_items(@room())
+    @write_piece(piece, edit out)
     taken += piece.size
-    if @blocks.window.waiting_size() == full_size + lookahead {
-      spec (blocks, checksum, out_size) = (@blocks, @checksum, out.size)
-      write_block(edit @blocks, edit @checksum, full_size, is_last: false, edit out)
-      proof full_block_goes_on(
-        @written,
-        @given,
-        @options,
-        bytes_of(@prepared),
-        blocks,
-        checksum,
-        out[out_size..],
-        @blocks,
-        @checksum,
-      )
-      @written = proof_only(@written + out[out_size..])
-    }
   }
 }
 
@@ -121,28 +72,49 @@ pub fn Encoder.finish(take self, edit out: List<u8>) {
     bytes: @written + out[old out.size..],
   }.is_valid()
 
-  spec (text, options, sample) = (@given, @options, @sample_bytes())
+  spec text = @given
 
   // These are only read ahead, and never coded.
   @write([u8(0); lookahead], edit out)
-  spec (written, given, before, last_checksum, out_size) =
-    (@written, @given, @blocks, @checksum, out.size)
+  spec (before, start) = (@state(), out.size)
   var Encoder { blocks, checksum, .. } = take self
   size = blocks.window.waiting_size() - lookahead
   write_block(edit blocks, edit checksum, size, is_last: true, edit out)
+  proof last_block_ends(before, before.after_block(out[start..], blocks, checksum), text)
+}
 
-  proof last_block_ends(
-    written,
-    given,
-    text,
-    options,
-    sample,
-    before,
-    last_checksum,
-    out[out_size..],
-    blocks,
-    checksum,
-  )
+fn Encoder.write_header(edit self, edit out: List<u8>) {
+  proved require not @has_header
+
+  header = frame.stream_header(frame.header_for(@options, @prepared?.label))
+  out.extend(header)
+  @written = proof_only(header)
+  @has_header = true
+}
+
+// How many more bytes make the next block ready. It waits for those that its search reads ahead, so
+// that it sees the same ones however they arrive.
+fn Encoder.room(self) -> Size {
+  frame.full_block_size(@options) + lookahead - @blocks.window.waiting_size()
+}
+
+// Takes bytes that there's room for, and writes a block if they fill it.
+fn Encoder.write_piece(edit self, piece: [u8], edit out: List<u8>) {
+  proved require @has_header and piece.size <= @room()
+  claim @has_header and @given == old @given + piece
+  claim (old out).is_prefix_of(out) and @written == old @written + out[old out.size..]
+
+  is_full = piece.size == @room()
+  @blocks.add_text(piece)
+  @given = proof_only(@given + piece)
+  proof text_can_wait((old self).state(), @state(), piece)
+  if not is_full { return }
+
+  spec before = @state()
+  size = frame.full_block_size(@options)
+  write_block(edit @blocks, edit @checksum, size, is_last: false, edit out)
+  @written = proof_only(@written + out[old out.size..])
+  proof full_block_goes_on(before, @state())
 }
 
 fn write_block(

@@ -97,7 +97,7 @@ pub fn BlockWriter.add_text(edit self, bytes: [u8]) {
   claim identical(@tables, old @tables) and identical(@model, old @model)
   claim if (old self).has_recorded() { @has_recorded() }
   claim if (old self).is_new() { @is_new() }
-  claim @has_set_up_tables == old @has_set_up_tables
+  claim if (old self).is_between_blocks() { @is_between_blocks() }
 
   @window.text.extend(bytes)
   proof if (old self).has_recorded() {

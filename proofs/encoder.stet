@@ -1,86 +1,96 @@
 part of rolz
 
+// An Encoder at one moment, as its proofs see it.
+spec data WriterState {
+  options: Options,
+  sample: List<u8>,
+  given: List<u8>,
+  written: List<u8>,
+  blocks: BlockWriter,
+  checksum: u32,
+}
+
+spec fn Encoder.state(self) -> WriterState {
+  WriterState {
+    options: @options,
+    sample: @sample_bytes(),
+    given: @given,
+    written: @written,
+    blocks: @blocks,
+    checksum: @checksum,
+  }
+}
+
+spec fn WriterState.after_block(
+  self,
+  bytes: [u8],
+  blocks: BlockWriter,
+  checksum: u32,
+) -> WriterState {
+  WriterState { ..self, written: @written + bytes, blocks, checksum }
+}
+
+spec fn WriterState.progress(self) -> Progress {
+  Progress {
+    text_size: @given.size - @blocks.window.waiting_size(),
+    offset: @written.size,
+    beliefs: @blocks.model.beliefs(),
+    checksum: @checksum,
+  }
+}
+
+spec fn WriterState.is_at_start(self) -> Bool {
+  first = first_progress(@options, @sample)
+  @given.size == 0
+    and @written.size == 0
+    and @blocks.window.starts_after(@sample)
+    and @blocks.model.beliefs() == first.beliefs
+    and @checksum == first.checksum
+}
+
 // Whether the window's text is the end of the sample and all that was given.
-spec fn holds_end_of(blocks: BlockWriter, sample: [u8], given: [u8]) -> Bool {
-  (history, window) = ([0, 0] + sample + given, blocks.window)
+spec fn WriterState.holds_latest_text(self) -> Bool {
+  (history, window) = ([0, 0] + @sample + @given, @blocks.window)
   dropped = history.size - window.text.size
   context_size <= window.at <= window.text.size
-    and window.waiting_size() <= given.size
+    and window.waiting_size() <= @given.size
     and (dropped == 0 or (dropped > 0 and window.at >= context_size + window.size))
     and window.text == history[dropped..]
 }
 
-spec fn progress_of(written: [u8], given: [u8], blocks: BlockWriter, checksum: u32) -> Progress {
-  Progress {
-    text_size: given.size - blocks.window.waiting_size(),
-    offset: written.size,
-    beliefs: blocks.model.beliefs(),
-    checksum,
-  }
-}
-
-spec fn is_at_start(
-  given: [u8],
-  options: Options,
-  sample: [u8],
-  blocks: BlockWriter,
-  checksum: u32,
-) -> Bool {
-  given.size == 0
-    and blocks.window.starts_after(sample)
-    and blocks.model.beliefs() == first_progress(options, sample).beliefs
-    and checksum == first_progress(options, sample).checksum
-}
-
-spec fn starts_with(
-  encoding: Encoding,
-  options: Options,
-  sample: [u8],
-  written: [u8],
-  given: [u8],
-  text_size: Int,
-) -> Bool {
-  encoding.options == options
-    and encoding.sample == sample
-    and written.is_prefix_of(encoding.bytes)
-    and 0 <= text_size <= min(given.size, encoding.text.size)
-    and every i in 0..text_size { encoding.text[i] == given[i] }
+// Whether an encoding starts with the text that has been coded, and the bytes that were written.
+spec fn WriterState.starts(self, encoding: Encoding) -> Bool {
+  text_size = @progress().text_size
+  encoding.options == @options
+    and encoding.sample == @sample
+    and @written.is_prefix_of(encoding.bytes)
+    and 0 <= text_size <= min(@given.size, encoding.text.size)
+    and every i in 0..text_size { encoding.text[i] == @given[i] }
 }
 
 // Whether what's written is the start of a valid stream, whatever valid blocks come after it.
-spec fn has_written(
-  written: [u8],
-  given: [u8],
-  options: Options,
-  sample: [u8],
-  blocks: BlockWriter,
-  checksum: u32,
-) -> Bool {
+spec fn WriterState.is_on_track(self) -> Bool {
   opaque
-  now = progress_of(written, given, blocks, checksum)
-  holds_end_of(blocks, sample, given) and every encoding: Encoding {
-    if starts_with(encoding, options, sample, written, given, now.text_size)
-        and encoding.goes_on_from(now) {
-      encoding.is_valid()
-    }
+  @holds_latest_text() and every encoding: Encoding {
+    if @starts(encoding) and encoding.goes_on_from(@progress()) { encoding.is_valid() }
   }
 }
 
-proof fn text_can_wait(
-  written: [u8],
-  given: [u8],
-  piece: [u8],
-  options: Options,
-  sample: [u8],
-  before: BlockWriter,
-  after: BlockWriter,
-  checksum: u32,
-) {
-  require has_written(written, given, options, sample, before, checksum),
-    identical(after.model, before.model)
-  require after.window.text == before.window.text + piece
-  require (after.window.at, after.window.size) == (before.window.at, before.window.size)
-  claim has_written(written, given + piece, options, sample, after, checksum)
+proof fn text_can_wait(before: WriterState, after: WriterState, piece: [u8]) {
+  spec window = before.blocks.window
+
+  require before.is_on_track()
+  require identical(after, WriterState {
+    ..before,
+    given: before.given + piece,
+    blocks: after.blocks,
+  })
+
+  require identical(after.blocks.model, before.blocks.model),
+    after.blocks.window.text == window.text + piece
+  require (after.blocks.window.at, after.blocks.window.size) == (window.at, window.size)
+
+  claim after.is_on_track()
 }
 
 // Whether these bytes are a header and a payload for the writer's next `size` bytes.
@@ -110,49 +120,43 @@ spec fn is_written_block(
     )
 }
 
+// Whether this is the earlier state once a block of `size` bytes has been written.
+spec fn WriterState.is_block_after(self, before: WriterState, size: Int) -> Bool {
+  if not before.written.is_prefix_of(@written) { return false }
+  bytes = @written[before.written.size..]
+  identical(self, before.after_block(bytes, @blocks, @checksum))
+    and is_set_up(before.blocks, @options)
+    and is_set_up(@blocks, @options)
+    and is_written_block(bytes, size, before.blocks, before.checksum, @blocks, @checksum)
+}
+
 proof fn block_is_in_stream(
-  encoding: Encoding,
-  written: [u8],
-  given: [u8],
+  before: WriterState,
+  after: WriterState,
   size: Int,
-  before: BlockWriter,
-  first_checksum: u32,
-  bytes: [u8],
-  after: BlockWriter,
-  checksum: u32,
+  encoding: Encoding,
 ) {
-  spec now = progress_of(written, given, before, first_checksum)
-  spec next = progress_of(written + bytes, given, after, checksum)
+  spec now = before.progress()
+  spec next = after.progress()
 
-  require holds_end_of(before, encoding.sample, given),
-    is_set_up(after, encoding.options),
-    before.window.size == after.window.size
-  require is_written_block(bytes, size, before, first_checksum, after, checksum),
-    size <= frame.full_block_size(encoding.options)
-  require starts_with(
-    encoding,
-    encoding.options,
-    encoding.sample,
-    written + bytes,
-    given,
-    next.text_size,
-  )
+  require before.holds_latest_text(), after.is_block_after(before, size), after.starts(encoding)
+  require size <= frame.full_block_size(encoding.options)
 
-  claim starts_with(encoding, encoding.options, encoding.sample, written, given, now.text_size)
+  claim before.starts(encoding)
   claim encoding.header_at(now.offset) is some(header)
     and header.size == size
     and now.after(header, next.beliefs) == next
     and encoding.has_block(now, header, next.beliefs)
 
-  start = frame.block_header_size
+  (bytes, start) = (after.written[now.offset..], frame.block_header_size)
   if frame.parse_block_header(bytes[..start], frame.max_block_size) is some(header) {
     prove encoding.header_at(now.offset) == header
-    middle = start + header.kinds_size
+    (middle, end) = (start + header.kinds_size, after.blocks.window.at)
     rules.block_is_same(
       encoding.source_up_to(next.text_size),
-      after.source(),
-      encoding.place_of(next.text_size) - after.window.at,
-      after.window.at - size,
+      after.blocks.source(),
+      encoding.place_of(next.text_size) - end,
+      end - size,
       bytes[start..middle],
       bytes[middle..],
       now.beliefs,
@@ -161,66 +165,38 @@ proof fn block_is_in_stream(
   }
 }
 
-proof fn full_block_goes_on(
-  written: [u8],
-  given: [u8],
-  options: Options,
-  sample: [u8],
-  before: BlockWriter,
-  first_checksum: u32,
-  bytes: [u8],
-  after: BlockWriter,
-  checksum: u32,
-) {
-  spec size = frame.full_block_size(options)
+proof fn full_block_goes_on(before: WriterState, after: WriterState) {
+  spec size = frame.full_block_size(before.options)
 
-  require has_written(written, given, options, sample, before, first_checksum),
-    is_set_up(before, options),
-    is_set_up(after, options)
-  require is_written_block(bytes, size, before, first_checksum, after, checksum)
+  require before.is_on_track(), after.is_block_after(before, size)
 
-  claim has_written(written + bytes, given, options, sample, after, checksum)
+  claim after.is_on_track()
 
-  (now, next) = (
-    progress_of(written, given, before, first_checksum),
-    progress_of(written + bytes, given, after, checksum),
-  )
   prove every encoding: Encoding {
-    if starts_with(encoding, options, sample, written + bytes, given, next.text_size)
-        and encoding.goes_on_from(next) {
-      starts_with(encoding, options, sample, written, given, now.text_size)
-        and encoding.goes_on_from(now)
+    if after.starts(encoding) and encoding.goes_on_from(after.progress()) {
+      before.starts(encoding) and encoding.goes_on_from(before.progress())
     }
   } by {
-    block_is_in_stream(
-      encoding, written, given, size, before, first_checksum, bytes, after, checksum,
-    )
+    block_is_in_stream(before, after, size, encoding)
   }
 }
 
-proof fn last_block_ends(
-  written: [u8],
-  given: [u8],
-  text: [u8],
-  options: Options,
-  sample: [u8],
-  before: BlockWriter,
-  first_checksum: u32,
-  bytes: [u8],
-  after: BlockWriter,
-  checksum: u32,
-) {
-  spec size = before.window.waiting_size() - lookahead
+// `text` is what was given, less the bytes that `finish` adds to be read ahead.
+proof fn last_block_ends(before: WriterState, after: WriterState, text: [u8]) {
+  spec size = before.blocks.window.waiting_size() - lookahead
 
-  require has_written(written, given, options, sample, before, first_checksum),
-    is_set_up(before, options),
-    is_set_up(after, options)
-  require is_written_block(bytes, size, before, first_checksum, after, checksum),
-    size < frame.full_block_size(options)
-  require text.is_prefix_of(given), given.size == text.size + lookahead
+  require before.is_on_track(), after.is_block_after(before, size)
+  require size < frame.full_block_size(before.options)
+  require text.is_prefix_of(before.given), before.given.size == text.size + lookahead
 
-  spec encoding = Encoding { text, options, sample, bytes: written + bytes }
+  spec encoding = Encoding {
+    text,
+    options: after.options,
+    sample: after.sample,
+    bytes: after.written,
+  }
+
   claim encoding.is_valid()
 
-  block_is_in_stream(encoding, written, given, size, before, first_checksum, bytes, after, checksum)
+  block_is_in_stream(before, after, size, encoding)
 }
