@@ -169,6 +169,8 @@ fn BlockWriter.record_sample(edit self, _first_size: ProofOnly<Size>) {
   claim @window == old @window and identical(@model, old @model)
 
   Window { text, at, .. } = @window
+
+  // Blank tables are right for the start of any text.
   proof writers_tables.start_blank(@tables, text)
   if @prepared is some(prepared) { @tables.load(prepared, proof_only(text), proof_only(end)) }
   for place in (@prepared?.end else context_size)..at {

@@ -139,7 +139,6 @@ inline fn add(edit bytes: List<u8>, at: Size, low: u64, offset: u64) -> u64 {
   sum = Int(bytes[last]) + Int(new_low < offset)
   bytes[last] = u8.wrap(sum)
   if sum > 0xff { carry_into(edit bytes[..last]) }
-  proof last_digit(bytes, at)
   bytes.store_be64(at, new_low)
   new_low
 }

@@ -90,8 +90,6 @@ pub fn Tables.plan_for(edit self, text: [u8], maybe_prepared: Frozen<Prepared>? 
   if maybe_prepared is some(prepared) {
     proof rows_suit(prepared, text)
     for table, row in prepared.rows {
-      invariant every other in used { counts[other] > 0 and other < table }
-
       if not row.places.is_empty() { used.push(table) }
       counts[table] = u32(row.places.size)
     }

@@ -167,8 +167,6 @@ proof fn filling_keeps(
   require end + min_length - 1 <= text.size
   claim is_loaded_to(first, after, text, end, table + 1)
 
-  unfold is_loaded_to(first, before, text, end, table)
-  unfold have_filled(before, after, table, row.places[..count], row.tags[..count])
   prove every slot in 0..first.rings.slot_count() {
     (latest(text, end, table, slot) != nowhere) == (slot < count)
   } by {
