@@ -6,6 +6,7 @@
 
 part proofs/block_writer
 
+import hint
 import ./contexts { Depth, Place, Table, context_at, context_size, table_before, table_of }
 import ./frame { BlockSize }
 import ./prepared { Prepared, bytes_of }
@@ -168,6 +169,8 @@ fn BlockWriter.record_sample(edit self, _first_size: ProofOnly<Size>) {
   claim is_at(@tables, old @tables, @window.text, @window.at, end)
   claim @window == old @window and identical(@model, old @model)
 
+  // Its loop takes 5% more instructions inside its caller.
+  hint.no_inline()
   Window { text, at, .. } = @window
 
   // Blank tables are right for the start of any text.
