@@ -21,7 +21,6 @@ Rule 6 rests on a checksum, and so does rule 9 when two samples have the same id
 12. A page that the folder example can't move is named and left as it was, and never stops another from being moved. That holds within README.md's limit, that a stored page has to fit in memory.
 
 ## Other rules
-- Two streams that are joined end to end aren't one stream. The second is refused as trailing bytes.
 - An `Encoder` has no flush. Text only comes out as whole blocks, or at `finish`.
 - Only ordinary pages have to come out smaller than with a fast compressor. A text with few letters, such as DNA, may not.
 

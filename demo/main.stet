@@ -1,5 +1,9 @@
 // Compresses standard input to standard output, or with -d decompresses it. It holds only a piece
 // at a time, so the input can be of any size.
+//
+//     stet build demo/main.stet -o tmp/rolz
+//     tmp/rolz --level 5 < README.md > tmp/readme.rlz
+//     tmp/rolz -d < tmp/readme.rlz | cmp - README.md
 
 import cli
 import io
