@@ -13,14 +13,14 @@ pub unique type Encoder {
   pub readonly written: ProofOnly<List<u8>> = proof_only([]),
 }
   claim if @has_header { @state().is_on_track() } else { @state().is_at_start() }
-  claim is_set_up(@blocks, @options) and @blocks.is_between_blocks()
+  claim follows_options(@blocks, @options) and @blocks.is_between_blocks()
   claim @blocks.window.waiting_size() < frame.full_block_size(@options) + lookahead
   // A slot takes 4 bytes for its place and 1 for its tag.
   claim @blocks.window.text.size + 5 * @blocks.tables.rings.size() <= ceiling(@options)
 
 pub spec fn Encoder.sample_bytes(self) -> [u8] { bytes_of(@prepared) }
 
-spec fn is_set_up(blocks: BlockWriter, options: Options) -> Bool {
+spec fn follows_options(blocks: BlockWriter, options: Options) -> Bool {
   context_size <= blocks.window.at <= blocks.window.text.size
     and blocks.window.size == frame.window_size(options)
     and blocks.depth() == frame.depth(options)

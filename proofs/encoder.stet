@@ -125,8 +125,8 @@ spec fn WriterState.is_block_after(self, before: WriterState, size: Int) -> Bool
   if not before.written.is_prefix_of(@written) { return false }
   bytes = @written[before.written.size..]
   identical(self, before.after_block(bytes, @blocks, @checksum))
-    and is_set_up(before.blocks, @options)
-    and is_set_up(@blocks, @options)
+    and follows_options(before.blocks, @options)
+    and follows_options(@blocks, @options)
     and is_written_block(bytes, size, before.blocks, before.checksum, @blocks, @checksum)
 }
 
