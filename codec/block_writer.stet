@@ -6,7 +6,6 @@
 
 part proofs/block_writer
 
-import hint
 import ./contexts { Depth, Place, Table, context_at, context_size, table_before, table_of }
 import ./frame { BlockSize }
 import ./prepared { Prepared, bytes_of }
@@ -169,22 +168,32 @@ fn BlockWriter.record_sample(edit self, _first_size: ProofOnly<Size>) {
   claim is_at(@tables, old @tables, @window.text, @window.at, end)
   claim @window == old @window and identical(@model, old @model)
 
-  // Its loop takes 5% more instructions inside its caller.
-  hint.no_inline()
   Window { text, at, .. } = @window
 
   // Blank tables are right for the start of any text.
   proof writers_tables.start_blank(@tables, text)
   if @prepared is some(prepared) { @tables.load(prepared, proof_only(text), proof_only(end)) }
-  for place in (@prepared?.end else context_size)..at {
+  record_places(edit @tables, text, @prepared?.end else context_size, at, proof_only(end))
+}
+
+// Records the places in `start..stop`, and leaves room for those up to `end`.
+fn record_places(edit tables: Tables, text: [u8], start: Place, stop: Place, end: ProofOnly<Int>) {
+  // Testing this once saves the loop its guards.
+  require context_size <= start, stop + lookahead <= text.size
+  proved require is_at(tables, tables, text, start, end)
+  proved require context_size <= start <= stop <= end <= text.size - lookahead
+  claim never panics
+  claim is_at(tables, old tables, text, stop, end)
+
+  for place in start..stop {
     // The tables are right at each of these places, and still have room for the first block.
-    invariant is_at(@tables, old @tables, text, place, end)
+    invariant is_at(tables, old tables, text, place, end)
 
     table = table_at(text, place)
-    spec unopened = @tables
-    @tables.open(table)
-    proof writers_tables.opening_keeps(unopened, @tables, table, text, place, end)
-    record(edit @tables, text, place, table, tag_at(text, place), proof_only(end))
+    spec unopened = tables
+    tables.open(table)
+    proof writers_tables.opening_keeps(unopened, tables, table, text, place, end)
+    record(edit tables, text, place, table, tag_at(text, place), end)
   }
 }
 
